@@ -1,0 +1,2 @@
+# Split Cluster Witness
+A tie-breaker for a small cluster. It chooses one fully connected group of nodes to carry on.

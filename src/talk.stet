@@ -1,0 +1,59 @@
+// Handles one connection: it checks who is calling, and then answers each line.
+import net
+import server/auth_throttle
+import server/config
+import server/listener
+import ./cluster { Cluster, Node }
+
+const max_line_size = 8_192  // This is twice what the longest names need.
+
+pub const options: listener.Options = listener.Options {
+  idle_timeout: 10m,
+  request_read_timeout: 30s,
+  shutdown_timeout: 4s,
+  files_per_connection: 0,
+}
+
+type Caller = node(Node) | observer
+
+// Reads the first line, which has to be `HELLO token`. Returns none if the caller was turned away.
+fn sign_in(
+  edit connection: listener.Connection,
+  cluster: Cluster,
+  tokens: config.Tokens,
+) -> Caller? {
+  connection.mark_idle()
+  line = connection.read_line(max_line_size).utf8_lossy()
+  token = line.strip_prefix("HELLO ") else {
+    connection.send("ERR hello_first\n")
+    return none
+  }
+
+  match auth_throttle.verify_token_text(connection.socket, token, tokens) {
+    :valid(name) => {
+      connection.send("OK {name}\n")
+      return if cluster.find(name) is some(node) { :node(node) } else { :observer }
+    }
+    :invalid => connection.send("ERR bad_token\n")
+    :try_later => connection.send("ERR try_later\n")
+  }
+
+  none
+}
+
+pub fn handle_connection(
+  edit connection: listener.Connection,
+  cluster: Cluster,
+  tokens: config.Tokens,
+) {
+  _ = sign_in(edit connection, cluster, tokens) else return
+}
+
+// The listener calls this whenever a connection ends, unless handle_connection returned normally.
+pub fn send_goodbye(socket: net.Conn, reason: listener.EndReason) {
+  match reason {
+    :full => _ = Net.write(socket, "ERR try_later\n")
+    :too_long => _ = Net.write(socket, "ERR too_long\n")
+    :draining | :idle | :stopped(_) | :closed | :aborted => {}
+  }
+}
