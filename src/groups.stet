@@ -1,0 +1,49 @@
+// Sets of a cluster's nodes.
+import ./cluster { Cluster, Node, max_nodes }
+
+// Bit n is set if node n is a member.
+pub data Group { bits: u16 = 0 }
+
+pub fn Group.has(self, node: Node) -> Bool { ((@bits >> node) & 1) == 1 }
+
+pub fn Group.is_empty(self) -> Bool { @bits == 0 }
+
+pub fn Group.add(edit self, node: Node) {
+  claim every other: Node { @has(other) == (other == node or (old self).has(other)) }
+
+  @bits |= u16(1) << node
+}
+
+// Returns the group of the nodes that pass a test.
+pub fn matching(passes: pure fn(Node) -> Bool) -> Group {
+  claim every node in 0..max_nodes { result.has(node) == passes(node) }
+
+  var group = Group {}
+  for node in 0..max_nodes {
+    if passes(node) { group.add(node) }
+  }
+
+  group
+}
+
+pub proof fn subset_is_smaller(part: Group, whole: Group) {
+  claim if every node in 0..max_nodes { not part.has(node) or whole.has(node) } {
+    part.bits <= whole.bits
+  }
+}
+
+pub fn Group.names(self, cluster: Cluster) -> List<Text> {
+  var names = List<Text>()
+  for node, voter in cluster.voters {
+    if @has(node) { names.push(voter.name) }
+  }
+
+  names
+}
+
+test "a group names its members in the cluster's order" {
+  roster = cluster.parse("c,b,a")
+  expect matching(node => node == 0 or node == 2).names(roster) == ["c", "a"]
+  expect matching(_ => false).is_empty()
+  expect matching(node => node == 15).has(15)
+}

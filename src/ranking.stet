@@ -1,0 +1,152 @@
+// Finds the groups whose members all hear each other, and picks the best of them.
+import ./cluster { Node, Weight, max_nodes }
+import ./groups { Group }
+import ./versions { Version }
+
+// What's known of a node that has a current report.
+pub data Candidate { weight: Weight, hears: Group, version: Version }
+
+// Everything that a choice depends on.
+pub data Survey {
+  candidates: [Candidate?; max_nodes],
+  newest: Version,   // the newest data that anyone has reported
+  incumbent: Group,  // the group that was approved last
+}
+
+// Groups are compared by these fields, in order.
+pub data Rank {
+  weight: Int,
+  up_to_date_copies: Int,
+  is_incumbent: Bool,
+  // This is greater for the group with the first-listed node that the other lacks.
+  precedence: u16,
+}
+
+pub Rank is Ordered
+
+// Every member has a report, which names every other member.
+pub spec fn all_hear_each_other(candidates: [Candidate?; max_nodes], group: Group) -> Bool {
+  every node in 0..max_nodes {
+    if group.has(node) {
+      candidates[node] is some(member) and every other in 0..max_nodes {
+        if group.has(other) and other != node { member.hears.has(other) }
+      }
+    }
+  }
+}
+
+pub spec fn holds_copy_of(
+  candidates: [Candidate?; max_nodes],
+  group: Group,
+  newest: Version,
+) -> Bool {
+  any node in 0..max_nodes {
+    group.has(node)
+      and candidates[node] is some(member)
+      and member.version.epoch >= newest.epoch
+      and member.version.position >= newest.position
+  }
+}
+
+fn Survey.is_connected(self, group: Group) -> Bool {
+  claim result == all_hear_each_other(@candidates, group)
+
+  for node in 0..max_nodes {
+    if not group.has(node) { continue }
+    member = @candidates[node] else return false
+    for other in 0..max_nodes {
+      if group.has(other) and other != node and not member.hears.has(other) { return false }
+    }
+  }
+
+  true
+}
+
+pub fn Survey.is_up_to_date(self, node: Node) -> Bool {
+  @candidates[node] is some(candidate) and candidate.version.covers(@newest)
+}
+
+// Returns the first member that has an up-to-date copy.
+pub fn Survey.source_in(self, group: Group) -> Node? {
+  claim (result is not none) == holds_copy_of(@candidates, group, @newest)
+  claim if result is some(node) { group.has(node) and @is_up_to_date(node) }
+
+  for node in 0..max_nodes {
+    if group.has(node) and @is_up_to_date(node) { return node }
+  }
+
+  none
+}
+
+pub fn Survey.can_win(self, group: Group) -> Bool {
+  claim result
+    == (all_hear_each_other(@candidates, group) and holds_copy_of(@candidates, group, @newest))
+
+  @is_connected(group) and @source_in(group) is not none
+}
+
+spec fn Survey.votes_for(self, group: Group, node: Node) -> Int {
+  if group.has(node) and @candidates[node] is some(member) { member.weight } else { 0 }
+}
+
+pub fn Survey.rank(self, group: Group) -> Rank {
+  claim result.weight == range_list(0, max_nodes).sum(node => @votes_for(group, node))
+  claim result.up_to_date_copies
+    == range_list(0, max_nodes).count(node => group.has(node) and @is_up_to_date(node))
+
+  var weight = 0, up_to_date_copies = 0
+  for node in 0..max_nodes {
+    if group.has(node) and @candidates[node] is some(member) {
+      weight += member.weight
+      if @is_up_to_date(node) { up_to_date_copies += 1 }
+    }
+  }
+
+  Rank {
+    weight,
+    up_to_date_copies,
+    is_incumbent: group == @incumbent,
+    precedence: group.bits.reverse_bits(),
+  }
+}
+
+// Returns the best group that can win, or with `including`, the best that has that node in it.
+pub fn Survey.best_group(self, including: Node? = none) -> Group? {
+  claim if result is some(best) { @can_win(best) and includes(best, including) }
+  claim every rival: Group {
+    if @can_win(rival) and includes(rival, including) {
+      result is some(best) and @rank(rival) <= @rank(best)
+    }
+  }
+
+  // No set of the nodes that have reports has greater bits than all of them together.
+  reporting = groups.matching(node => @candidates[node] is not none)
+  var best: (Group, Rank)? = none
+  prove every rival: Group {
+    if @can_win(rival) { rival.bits <= reporting.bits }
+  } by {
+    groups.subset_is_smaller(rival, reporting)
+  }
+
+  for bits in 0..Int(reporting.bits) + 1 {
+    invariant if best is some((group, rank)) {
+      @can_win(group) and includes(group, including) and rank == @rank(group)
+    }
+
+    invariant every rival: Group {
+      if rival.bits < bits and @can_win(rival) and includes(rival, including) {
+        best is some((_, rank)) and @rank(rival) <= rank
+      }
+    }
+
+    group = Group { bits: u16(bits) }
+    if not includes(group, including) or not @can_win(group) { continue }
+    rank = @rank(group)
+    if best is some((_, best_rank)) and rank <= best_rank { continue }
+    best = (group, rank)
+  }
+
+  best?.0
+}
+
+fn includes(group: Group, required: Node?) -> Bool { group.has(required else return true) }

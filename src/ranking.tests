@@ -1,0 +1,68 @@
+const newest = Version { epoch: 2, position: 100 }
+
+// Nodes are letters here, so "ab" is the group of nodes 0 and 1.
+fn group_of(letters: Str) -> Group { groups.matching(node => letters.has(u8(node) + 'a')) }
+
+fn node(hears: Str, weight: Weight = 1, version: Version = newest) -> Candidate? {
+  Candidate { weight, hears: group_of(hears), version }
+}
+
+fn stale(hears: Str, weight: Weight = 1) -> Candidate? {
+  node(hears, weight, Version { epoch: 2, position: 99 })
+}
+
+fn survey_of(nodes: [Candidate?], incumbent: Str = "") -> Survey {
+  var survey = Survey { candidates: [none; max_nodes], newest, incumbent: group_of(incumbent) }
+  for at, candidate in nodes { survey.candidates[at] = candidate }
+  survey
+}
+
+fn winner(nodes: [Candidate?], incumbent: Str = "") -> Group? {
+  survey_of(nodes, incumbent).best_group()
+}
+
+test "the heavier side of a split wins" {
+  expect winner([node(""), node("c"), node("b")]) == group_of("bc")
+  expect winner([node("", weight: 3), node("c"), node("b")]) == group_of("a")
+}
+
+test "a link that works one way doesn't count" {
+  expect winner([node("bc"), node("c"), node("ab")], incumbent: "bc") == group_of("bc")
+  expect winner([node("b"), node("c"), node("a")]) == group_of("a")
+}
+
+test "of two groups that overlap, one wins" {
+  expect winner([node("b"), node("ac"), node("b", weight: 2)]) == group_of("bc")
+}
+
+test "a node that has no report is left out, even if the others hear it" {
+  expect winner([none, node("ac"), node("ab")]) == group_of("bc")
+}
+
+test "a group with no up-to-date copy loses to any that has one" {
+  expect winner([stale("b", weight: 9), stale("a", weight: 9), node("")]) == group_of("c")
+  expect winner([stale("b"), stale("a")]) is none
+  expect winner([]) is none
+}
+
+test "a copy from an earlier epoch isn't up to date, however long it is" {
+  expect winner([node("", version: Version { epoch: 1, position: 500 })]) is none
+}
+
+test "weight comes first, then fresh copies, then the incumbent, and then the cluster's order" {
+  expect winner([node("b"), node("a"), node("d"), stale("c", weight: 2)]) == group_of("cd")
+  expect winner([node("b"), stale("a"), node("d"), node("c")], incumbent: "ab") == group_of("cd")
+  expect winner([node("b"), node("a"), node("d"), node("c")], incumbent: "cd") == group_of("cd")
+  expect winner([node("d"), node("c"), node("b"), node("a")]) == group_of("ad")
+}
+
+test "the largest cluster can win as a whole" {
+  everyone = "abcdefghijklmnop"
+  expect winner(List.filled(max_nodes, node(everyone, weight: 1_000_000))) == group_of(everyone)
+}
+
+test "the search can be limited to one node's groups" {
+  survey = survey_of([node(""), node("c"), node("b"), stale("")])
+  expect survey.best_group(including: 0) == group_of("a")
+  expect survey.best_group(including: 3) is none
+}
