@@ -1,6 +1,7 @@
 // Finds the groups whose members all hear each other, and picks the best of them.
 import ./cluster { Node, Weight, max_nodes }
 import ./groups { Group }
+import ./verdicts { StopReason }
 import ./versions { Version }
 
 // What's known of a node that has a current report.
@@ -150,3 +151,11 @@ pub fn Survey.best_group(self, including: Node? = none) -> Group? {
 }
 
 fn includes(group: Group, required: Node?) -> Bool { group.has(required else return true) }
+
+// Says why a node isn't in `winner`, which has to be the best group.
+pub fn Survey.why_excluded(self, node: Node, winner: Group) -> StopReason {
+  own = @rank(@best_group(including: node) else return :stale_data)
+  winning = @rank(winner)
+  if own.weight < winning.weight { return :outweighed }
+  if own.up_to_date_copies < winning.up_to_date_copies { :fewer_fresh_copies } else { :lost_tie }
+}

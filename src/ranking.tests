@@ -66,3 +66,22 @@ test "the search can be limited to one node's groups" {
   expect survey.best_group(including: 0) == group_of("a")
   expect survey.best_group(including: 3) is none
 }
+
+test "a node is told why its best group lost" {
+  survey = survey_of([
+    node("b"),
+    node("a"),
+    node("d"),
+    stale("c"),
+    node(""),
+    stale("", weight: 9),
+    node("", weight: 2),
+    node("i"),
+    node("h"),
+  ])
+  expect survey.best_group() == group_of("ab")
+  expect survey.why_excluded(3, group_of("ab")) == :fewer_fresh_copies
+  expect survey.why_excluded(4, group_of("ab")) == :outweighed
+  expect survey.why_excluded(5, group_of("ab")) == :stale_data
+  expect survey.why_excluded(7, group_of("ab")) == :lost_tie
+}

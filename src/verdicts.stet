@@ -1,0 +1,16 @@
+// What the witness tells a node to do, and why.
+import ./groups { Group }
+import ./versions { Epoch, Version }
+
+pub type Verdict =
+  | carry_on(epoch: Epoch, group: Group, lease: Duration)
+  | wait(WaitReason)
+  | stop(reason: StopReason, epoch: Epoch, winner: Group)
+
+pub type WaitReason =
+  | first_reports(missing: Group)
+  | no_up_to_date_copy(newest: Version)
+  | fencing(winner: Group, holdouts: Group)
+
+// Why none of a node's groups won.
+pub type StopReason = stale_data | outweighed | fewer_fresh_copies | lost_tie

@@ -1,0 +1,198 @@
+// Decides which nodes have permission to serve. Nothing here waits or reads a clock.
+import ./cluster { Cluster, Node, max_nodes }
+import ./groups { Group }
+import ./ranking { Candidate, Survey, all_hear_each_other, holds_copy_of }
+import ./verdicts { Verdict }
+import ./versions { Epoch, Version }
+
+// This leaves room to count on from any epoch that a new witness is told of.
+const max_inherited_epoch = 1 << 62
+
+// How long a node's permission lasts, and how long its report counts.
+pub type Lease = Duration where 10ms <= it <= 1h, "has to be from 10ms to 1h"
+
+// A node named an epoch that this witness hasn't reached.
+pub data UnknownEpoch {}
+
+// What the witness has decided and learned so far.
+pub data Record {
+  epoch: Epoch = 0,  // This is 0 until the first group is approved.
+  group: Group = Group {},
+  newest: Version = Version {},
+}
+
+pub type Witness {
+  pub readonly cluster: Cluster,
+  pub readonly lease: Lease,
+  pub readonly record: Record,
+  pub readonly candidates: [Candidate?; max_nodes] = [none; max_nodes],
+  reported_at: [MonotonicTime; max_nodes] = [MonotonicTime.distant_past(); max_nodes],
+  // When each node's permission runs out.
+  pub readonly permissions: [MonotonicTime?; max_nodes] = [none; max_nodes],
+}
+  // **One side only.** No node outside the approved group has permission.
+  claim every node in 0..max_nodes { @permissions[node] is none or @record.group.has(node) }
+
+pub fn Witness.new(cluster: Cluster, lease: Lease) -> Witness {
+  Witness { cluster, lease, record: Record {} }
+}
+
+// The witness waits a tenth longer than a node is told, in case the node's clock runs slow.
+fn with_margin(lease: Lease) -> Duration { lease + lease / 10 }
+
+spec fn is_approval(before: Record, after: Record) -> Bool {
+  after.epoch != before.epoch or after.group != before.group
+}
+
+spec fn is_best(survey: Survey, group: Group) -> Bool {
+  every rival: Group {
+    if survey.can_win(rival) { survey.rank(rival) <= survey.rank(group) }
+  }
+}
+
+// Takes in a node's report, and tells that node what to do.
+pub fn Witness.report(
+  edit self,
+  node: Node,
+  hears: Group,
+  version: Version,
+  now: MonotonicTime,
+) -> Verdict {
+  require node < @cluster.voters.size
+
+  spec was = (old self).record
+
+  // A report is refused only for its epoch, and then changes nothing.
+  claim if version.epoch <= was.epoch { succeeds }
+  claim if fails { identical(self, old self) }
+
+  // Choices rest on each node's own latest report, and on none that's as old as a lease.
+  claim if succeeds {
+    @candidates[node] == Candidate { weight: @cluster.voters[node].weight, hears, version }
+      and @reported_at[node] == now
+  }
+
+  claim if succeeds {
+    every other in 0..max_nodes {
+      if other != node {
+        @reported_at[other] == old @reported_at[other]
+          and @candidates[other]
+            == if @reported_at[other] + @lease > now { old @candidates[other] } else { none }
+      }
+    }
+  }
+
+  // **Connected and up to date.** That goes for a group when it's approved, and each time that a
+  // member is told to carry on.
+  claim if succeeds and (is_approval(was, @record) or result is :carry_on(_, _, _)) {
+    all_hear_each_other(@candidates, @record.group)
+      and holds_copy_of(@candidates, @record.group, @record.newest)
+  }
+
+  // An approved group is the best one, and gets an epoch that no other has had.
+  claim if is_approval(was, @record) {
+    @record.epoch > was.epoch
+      and is_best(Survey { ..@survey(), incumbent: was.group }, @record.group)
+  }
+
+  // **Handover.** The permission of every node that it excludes has ended.
+  claim if is_approval(was, @record) {
+    every other in 0..max_nodes {
+      if not @record.group.has(other) and old @permissions[other] is some(end) { end <= now }
+    }
+  }
+
+  // Permission is noted when it's given, and isn't forgotten before it ends.
+  claim if succeeds and result is :carry_on(epoch, group, lease) {
+    epoch == @record.epoch
+      and group == @record.group
+      and group.has(node)
+      and @permissions[node] is some(end)
+      and end >= now + lease
+  }
+
+  claim every other in 0..max_nodes {
+    @permissions[other] == old @permissions[other]
+      or (old @permissions[other] is some(end) and end <= now)
+      or (succeeds and other == node and result is :carry_on(_, _, _))
+  }
+
+  // What counts as up to date never goes back.
+  claim if was.epoch > 0 {
+    @record.newest.epoch >= was.newest.epoch and @record.newest.position >= was.newest.position
+  }
+
+  @check_epoch(version.epoch)
+  @forget_expired(now)
+  @record.learn_of(version)
+  @candidates[node] = Candidate { weight: @cluster.voters[node].weight, hears, version }
+  @reported_at[node] = now
+  @decide(node, now)
+}
+
+// A witness that has approved nothing yet may be replacing another, so it takes the nodes' word.
+fn Witness.check_epoch(self, epoch: Epoch) {
+  if epoch > (if @record.epoch == 0 { max_inherited_epoch } else { @record.epoch }) {
+    fail UnknownEpoch {}
+  }
+}
+
+fn Witness.forget_expired(edit self, now: MonotonicTime) {
+  for node in 0..max_nodes {
+    if @reported_at[node] + @lease <= now { @candidates[node] = none }
+    if @permissions[node] is some(end) and end <= now { @permissions[node] = none }
+  }
+}
+
+// Once a group is approved, neither part of `newest` goes back, so a copy that takes on a new epoch
+// without the data doesn't count. Before that, the longest copy of the latest epoch is the newest.
+fn Record.learn_of(edit self, version: Version) {
+  is_newest = if @epoch == 0 {
+    (version.epoch, version.position) > (@newest.epoch, @newest.position)
+  } else {
+    version.covers(@newest)
+  }
+
+  if is_newest { @newest = version }
+}
+
+fn Witness.survey(self) -> Survey {
+  Survey { candidates: @candidates, newest: @record.newest, incumbent: @record.group }
+}
+
+fn Witness.decide(edit self, node: Node, now: MonotonicTime) -> Verdict {
+  // A node that has never been heard from may have the only up-to-date copy.
+  missing = groups.matching(other => other < @cluster.voters.size and @candidates[other] is none)
+  if @record.epoch == 0 and not missing.is_empty() { return :wait(:first_reports(missing)) }
+
+  survey = @survey()
+  winner = survey.best_group() else return :wait(:no_up_to_date_copy(@record.newest))
+  if winner != @record.group {
+    holdouts = groups.matching(other => @permissions[other] is not none and not winner.has(other))
+    if holdouts.is_empty() {
+      @approve(winner)
+    } else if winner.has(node) {
+      return :wait(:fencing(winner, holdouts))
+    }
+  }
+
+  if not winner.has(node) {
+    return :stop(survey.why_excluded(node, winner), @record.epoch, winner)
+  }
+
+  @renew(node, now)
+}
+
+fn Witness.approve(edit self, winner: Group) {
+  proved require every node in 0..max_nodes { @permissions[node] is none or winner.has(node) }
+
+  @record.epoch = max(@record.epoch, @record.newest.epoch) + 1
+  @record.group = winner
+}
+
+fn Witness.renew(edit self, node: Node, now: MonotonicTime) -> Verdict {
+  proved require @record.group.has(node)
+
+  @permissions[node] = now + with_margin(@lease)
+  :carry_on(@record.epoch, @record.group, @lease)
+}

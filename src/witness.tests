@@ -1,0 +1,85 @@
+// Nodes are letters here, so "ab" is the group of nodes 0 and 1.
+fn group_of(letters: Str) -> Group { groups.matching(node => letters.has(u8(node) + 'a')) }
+
+fn at(epoch: Epoch, position: versions.Position) -> Version { Version { epoch, position } }
+
+// A witness for a, b and c with a lease of ten seconds, and a clock that the test moves.
+type Bench { witness: Witness, now: MonotonicTime }
+
+fn Bench.new() -> Bench {
+  Bench { witness: Witness(cluster.parse("a,b,c"), 10s), now: Clock.monotonic() }
+}
+
+fn Bench.report(edit self, letter: u8, hears: Str, version: Version = at(1, 100)) -> Verdict {
+  @witness.report(letter - 'a', group_of(hears), version, @now)
+}
+
+// All three nodes have just been given permission in epoch 1.
+fn running() -> Bench {
+  var bench = Bench()
+  for letter in "abc".bytes { _ = bench.report(letter, "abc", at(0, 100)) }
+  for letter in "abc".bytes {
+    expect bench.report(letter, "abc") == :carry_on(1, group_of("abc"), 10s)
+  }
+
+  bench
+}
+
+test "the first group waits until every node has reported" {
+  var bench = Bench()
+  expect bench.report('a', "b", at(0, 0)) == :wait(:first_reports(group_of("bc")))
+  expect bench.report('b', "a", at(0, 0)) == :wait(:first_reports(group_of("c")))
+  _ = bench.report('c', "", at(0, 7))
+  expect bench.witness.record.group == group_of("c")
+}
+
+test "a new group waits until the excluded node's permission has run out" {
+  var bench = running()
+  bench.now += 5s
+  expect bench.report('a', "b") == :wait(:fencing(group_of("ab"), group_of("c")))
+  expect bench.report('b', "a") == :wait(:fencing(group_of("ab"), group_of("c")))
+  expect bench.report('c', "") == :stop(:outweighed, 1, group_of("ab"))
+
+  bench.now += 6s - 1us
+  expect bench.report('a', "b") == :wait(:fencing(group_of("ab"), group_of("c")))
+  bench.now += 1us
+  expect bench.report('a', "b") == :carry_on(2, group_of("ab"), 10s)
+}
+
+test "a split that heals in time leaves the group as it was" {
+  var bench = running()
+  expect bench.report('a', "b") is :wait(_)
+  expect bench.report('a', "bc") == :carry_on(1, group_of("abc"), 10s)
+}
+
+test "nobody wins while the newest data is on a silent node" {
+  var bench = running()
+  _ = bench.report('c', "ab", at(1, 101))
+  bench.now += 1h
+  expect bench.report('a', "b") == :wait(:no_up_to_date_copy(at(1, 101)))
+  expect bench.report('b', "a") == :wait(:no_up_to_date_copy(at(1, 101)))
+  _ = bench.report('b', "a", at(1, 101))
+  expect bench.witness.record.group == group_of("ab")
+}
+
+test "a copy that takes on an epoch without the data isn't the newest" {
+  var bench = Bench()
+  for letter in "abc".bytes { _ = bench.report(letter, "abc", at(0, 100)) }
+  _ = bench.report('a', "bc", at(1, 0))
+  expect bench.witness.record.newest == at(0, 100)
+}
+
+test "an epoch that was never approved is refused" {
+  var bench = running()
+  expect bench.report('a', "bc", at(2, 100)) fails UnknownEpoch {}
+  expect bench.witness.record.newest == at(1, 100)
+}
+
+test "a witness that replaces another counts on from the nodes' latest epoch" {
+  var bench = Bench()
+  expect bench.report('a', "", at(Int.max_value(), 0)) fails UnknownEpoch {}
+  _ = bench.report('a', "", at(4, 500))
+  _ = bench.report('b', "", at(5, 200))
+  _ = bench.report('c', "", at(5, 199))
+  expect bench.witness.record == Record { epoch: 6, group: group_of("b"), newest: at(5, 200) }
+}
