@@ -3,11 +3,14 @@ import ./groups { Group }
 import ./versions { Epoch, Version }
 
 pub type Verdict =
-  | carry_on(epoch: Epoch, group: Group, lease: Duration)
+  | carry_on(reason: CarryOnReason, epoch: Epoch, group: Group, lease: Duration)
   | wait(WaitReason)
   | stop(reason: StopReason, epoch: Epoch, winner: Group)
 
+pub type CarryOnReason = best_group | until_replaced
+
 pub type WaitReason =
+  | starting(left: Duration)
   | first_reports(missing: Group)
   | no_up_to_date_copy(newest: Version)
   | fencing(winner: Group, holdouts: Group)

@@ -2,7 +2,7 @@
 import ./cluster { Cluster, Node, max_nodes }
 import ./groups { Group }
 import ./ranking { Candidate, Survey, all_hear_each_other, holds_copy_of }
-import ./verdicts { Verdict }
+import ./verdicts { CarryOnReason, Verdict, WaitReason }
 import ./versions { Epoch, Version }
 
 // This leaves room to count on from any epoch that a new witness is told of.
@@ -14,17 +14,20 @@ pub type Lease = Duration where 10ms <= it <= 1h, "has to be from 10ms to 1h"
 // A node named an epoch that this witness hasn't reached.
 pub data UnknownEpoch {}
 
-// What the witness has decided and learned so far.
+// What the witness has to remember across a restart.
 pub data Record {
   epoch: Epoch = 0,  // This is 0 until the first group is approved.
   group: Group = Group {},
   newest: Version = Version {},
+  longest_lease: Duration = 0s,  // of any permission that may not have run out
 }
 
 pub type Witness {
   pub readonly cluster: Cluster,
   pub readonly lease: Lease,
   pub readonly record: Record,
+  // Permission that was given before the witness started has run out by this time.
+  pub readonly hold_until: MonotonicTime,
   pub readonly candidates: [Candidate?; max_nodes] = [none; max_nodes],
   reported_at: [MonotonicTime; max_nodes] = [MonotonicTime.distant_past(); max_nodes],
   // When each node's permission runs out.
@@ -32,13 +35,25 @@ pub type Witness {
 }
   // **One side only.** No node outside the approved group has permission.
   claim every node in 0..max_nodes { @permissions[node] is none or @record.group.has(node) }
+  claim @record.longest_lease >= @lease
 
-pub fn Witness.new(cluster: Cluster, lease: Lease) -> Witness {
-  Witness { cluster, lease, record: Record {} }
+// Starts from what was saved. It isn't known who has permission, even with a new record, since this
+// witness may be replacing another.
+pub fn Witness.new(cluster: Cluster, lease: Lease, record: Record, now: MonotonicTime) -> Witness {
+  claim result.hold_until >= now + lease and result.hold_until >= now + record.longest_lease
+  claim result.record == Record { ..record, longest_lease: max(lease, record.longest_lease) }
+
+  longest_lease = max(lease, record.longest_lease)
+  Witness {
+    cluster,
+    lease,
+    record: Record { ..record, longest_lease },
+    hold_until: now + with_margin(longest_lease),
+  }
 }
 
 // The witness waits a tenth longer than a node is told, in case the node's clock runs slow.
-fn with_margin(lease: Lease) -> Duration { lease + lease / 10 }
+fn with_margin(lease: Duration) -> Duration { lease + lease / 10 }
 
 spec fn is_approval(before: Record, after: Record) -> Bool {
   after.epoch != before.epoch or after.group != before.group
@@ -84,7 +99,7 @@ pub fn Witness.report(
 
   // **Connected and up to date.** That goes for a group when it's approved, and each time that a
   // member is told to carry on.
-  claim if succeeds and (is_approval(was, @record) or result is :carry_on(_, _, _)) {
+  claim if succeeds and (is_approval(was, @record) or result is :carry_on(_, _, _, _)) {
     all_hear_each_other(@candidates, @record.group)
       and holds_copy_of(@candidates, @record.group, @record.newest)
   }
@@ -102,8 +117,11 @@ pub fn Witness.report(
     }
   }
 
+  claim if is_approval(was, @record) { now >= old @hold_until }
+  claim @hold_until == old @hold_until
+
   // Permission is noted when it's given, and isn't forgotten before it ends.
-  claim if succeeds and result is :carry_on(epoch, group, lease) {
+  claim if succeeds and result is :carry_on(_, epoch, group, lease) {
     epoch == @record.epoch
       and group == @record.group
       and group.has(node)
@@ -114,7 +132,7 @@ pub fn Witness.report(
   claim every other in 0..max_nodes {
     @permissions[other] == old @permissions[other]
       or (old @permissions[other] is some(end) and end <= now)
-      or (succeeds and other == node and result is :carry_on(_, _, _))
+      or (succeeds and other == node and result is :carry_on(_, _, _, _))
   }
 
   // What counts as up to date never goes back.
@@ -168,6 +186,15 @@ fn Witness.decide(edit self, node: Node, now: MonotonicTime) -> Verdict {
   survey = @survey()
   winner = survey.best_group() else return :wait(:no_up_to_date_copy(@record.newest))
   if winner != @record.group {
+    if @reason_to_delay(now) is some(reason) {
+      // A group that still works isn't interrupted until its replacement is due.
+      if @record.group.has(node) and survey.can_win(@record.group) {
+        return @renew(node, :until_replaced, now)
+      }
+
+      return :wait(reason)
+    }
+
     holdouts = groups.matching(other => @permissions[other] is not none and not winner.has(other))
     if holdouts.is_empty() {
       @approve(winner)
@@ -180,7 +207,11 @@ fn Witness.decide(edit self, node: Node, now: MonotonicTime) -> Verdict {
     return :stop(survey.why_excluded(node, winner), @record.epoch, winner)
   }
 
-  @renew(node, now)
+  @renew(node, :best_group, now)
+}
+
+fn Witness.reason_to_delay(self, now: MonotonicTime) -> WaitReason? {
+  if now < @hold_until { :starting(@hold_until - now) } else { none }
 }
 
 fn Witness.approve(edit self, winner: Group) {
@@ -188,11 +219,12 @@ fn Witness.approve(edit self, winner: Group) {
 
   @record.epoch = max(@record.epoch, @record.newest.epoch) + 1
   @record.group = winner
+  @record.longest_lease = @lease  // Permission from earlier runs has ended.
 }
 
-fn Witness.renew(edit self, node: Node, now: MonotonicTime) -> Verdict {
+fn Witness.renew(edit self, node: Node, reason: CarryOnReason, now: MonotonicTime) -> Verdict {
   proved require @record.group.has(node)
 
   @permissions[node] = now + with_margin(@lease)
-  :carry_on(@record.epoch, @record.group, @lease)
+  :carry_on(reason, @record.epoch, @record.group, @lease)
 }

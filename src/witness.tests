@@ -7,7 +7,12 @@ fn at(epoch: Epoch, position: versions.Position) -> Version { Version { epoch, p
 type Bench { witness: Witness, now: MonotonicTime }
 
 fn Bench.new() -> Bench {
-  Bench { witness: Witness(cluster.parse("a,b,c"), 10s), now: Clock.monotonic() }
+  now = Clock.monotonic()
+  Bench { witness: Witness(cluster.parse("a,b,c"), 10s, Record {}, now), now: now + 11s }
+}
+
+fn Bench.restart(edit self, lease: Lease = 10s) {
+  @witness = Witness(@witness.cluster, lease, @witness.record, @now)
 }
 
 fn Bench.report(edit self, letter: u8, hears: Str, version: Version = at(1, 100)) -> Verdict {
@@ -19,7 +24,7 @@ fn running() -> Bench {
   var bench = Bench()
   for letter in "abc".bytes { _ = bench.report(letter, "abc", at(0, 100)) }
   for letter in "abc".bytes {
-    expect bench.report(letter, "abc") == :carry_on(1, group_of("abc"), 10s)
+    expect bench.report(letter, "abc") == :carry_on(:best_group, 1, group_of("abc"), 10s)
   }
 
   bench
@@ -43,13 +48,13 @@ test "a new group waits until the excluded node's permission has run out" {
   bench.now += 6s - 1us
   expect bench.report('a', "b") == :wait(:fencing(group_of("ab"), group_of("c")))
   bench.now += 1us
-  expect bench.report('a', "b") == :carry_on(2, group_of("ab"), 10s)
+  expect bench.report('a', "b") == :carry_on(:best_group, 2, group_of("ab"), 10s)
 }
 
 test "a split that heals in time leaves the group as it was" {
   var bench = running()
   expect bench.report('a', "b") is :wait(_)
-  expect bench.report('a', "bc") == :carry_on(1, group_of("abc"), 10s)
+  expect bench.report('a', "bc") == :carry_on(:best_group, 1, group_of("abc"), 10s)
 }
 
 test "nobody wins while the newest data is on a silent node" {
@@ -81,5 +86,33 @@ test "a witness that replaces another counts on from the nodes' latest epoch" {
   _ = bench.report('a', "", at(4, 500))
   _ = bench.report('b', "", at(5, 200))
   _ = bench.report('c', "", at(5, 199))
-  expect bench.witness.record == Record { epoch: 6, group: group_of("b"), newest: at(5, 200) }
+  expect bench.witness.record
+    == Record { epoch: 6, group: group_of("b"), newest: at(5, 200), longest_lease: 10s }
+}
+
+test "after a restart, the same group carries on as soon as it has reported" {
+  var bench = running()
+  bench.restart()
+  expect bench.report('a', "bc") == :wait(:starting(11s))
+  expect bench.report('b', "ac") == :wait(:starting(11s))
+  expect bench.report('c', "ab") == :carry_on(:best_group, 1, group_of("abc"), 10s)
+}
+
+test "after a restart, a new group waits out the longest lease that may be running" {
+  var bench = running()
+  for _ in 0..2 { bench.restart(lease: 1s) }
+  bench.now += 11s - 1us
+  expect bench.report('a', "") == :wait(:starting(1us))
+  bench.now += 1us
+  expect bench.report('a', "") == :carry_on(:best_group, 2, group_of("a"), 1s)
+  expect bench.witness.record.longest_lease == 1s
+}
+
+test "a group that works carries on while a larger one has to wait" {
+  var bench = running()
+  bench.now += 11s
+  _ = bench.report('a', "")
+  bench.restart()
+  expect bench.report('b', "a") == :wait(:starting(11s))
+  expect bench.report('a', "b") == :carry_on(:until_replaced, 2, group_of("a"), 10s)
 }
