@@ -1,5 +1,5 @@
 // Sets of a cluster's nodes.
-import ./cluster { Cluster, Node, max_nodes }
+import ./cluster { Cluster, Name, Node, max_nodes }
 
 // Bit n is set if node n is a member.
 pub data Group { bits: u16 = 0 }
@@ -32,8 +32,13 @@ pub proof fn subset_is_smaller(part: Group, whole: Group) {
   }
 }
 
-pub fn Group.names(self, cluster: Cluster) -> List<Text> {
-  var names = List<Text>()
+// Returns the group of the cluster's nodes that are named.
+pub fn of_names(cluster: Cluster, names: [Str]) -> Group {
+  matching(node => cluster.voters.get(node) is some(voter) and names.has(voter.name))
+}
+
+pub fn Group.names(self, cluster: Cluster) -> List<Name> {
+  var names = List<Name>()
   for node, voter in cluster.voters {
     if @has(node) { names.push(voter.name) }
   }

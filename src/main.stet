@@ -1,4 +1,4 @@
-// witness --listen HOST:PORT --nodes NAME[=WEIGHT],...
+// witness --listen HOST:PORT --nodes NAME[=WEIGHT],... [--lease 10s] [--data DIR]
 //
 // Chooses the one group of a split cluster's nodes that may carry on. README.md has the protocol.
 import cli
@@ -7,13 +7,18 @@ import system
 import tasks
 import server/config
 import server/listener
+import server/saved_state
 import ./cluster { Cluster }
+import ./state { database }
 import ./talk
+import ./witness { Lease }
 
 // Chooses the one group of a split cluster's nodes that may carry on.
 data Options is cli.Cli {
   listen: net.Address,  // where nodes connect
   nodes: Text,          // the cluster, as NAME or NAME=WEIGHT, with commas between
+  lease: Lease = 10s,   // how long a node's permission lasts
+  data: cli.File?,      // the folder that the witness saves to (data by default)
 }
 
 // Each node needs a token, in TOKENS. One with any other name is an observer's.
@@ -28,7 +33,20 @@ fn read_tokens(cluster: Cluster) -> config.Tokens {
   tokens
 }
 
-// The exit code is 2 for a bad setting, and 1 for any other failure.
+fn serve(address: net.Address, cluster: Cluster, tokens: config.Tokens) {
+  has_listened = listener.serve(
+    address.host,
+    address.port,
+    talk.options,
+    port => Console.line("listening on {address.line_with_port(port)}"),
+    connection => talk.handle_connection(edit connection, cluster, tokens),
+    talk.send_goodbye,
+  )
+  if not has_listened { tasks.quit(1) }
+}
+
+// The exit code is 2 for a bad setting, 3 if the data is in use, 4 if it's damaged, and 1 for any
+// other failure.
 fn main() {
   system.private_file_modes()  // so that this machine's other users can't read what it saves
   options = cli.read<Options>("witness")
@@ -37,13 +55,9 @@ fn main() {
   }
 
   tokens = read_tokens(roster)
-  has_listened = listener.serve(
-    options.listen.host,
-    options.listen.port,
-    talk.options,
-    port => Console.line("listening on {options.listen.line_with_port(port)}"),
-    connection => talk.handle_connection(edit connection, roster, tokens),
-    talk.send_goodbye,
-  )
-  if not has_listened { tasks.quit(1) }
+  folder: Path = options.data?.path() else "data"
+  with saved_state.Store = database.open_in(folder) {
+    state.start(roster, options.lease)
+    database.upkeep().run(() => serve(options.listen, roster, tokens))
+  }
 }

@@ -1,5 +1,7 @@
 // These tests run the real main on a simulated network, disk and clock.
-import server/scenarios { run_command, write_bytes }
+import server/scenarios {
+  close, move_clock, power_loss, run_command, set_disk_fault, start, wait, write_bytes,
+}
 
 with scenarios
 
@@ -22,6 +24,35 @@ fn with_server(scenario: fn()) {
 fn send(connection: Str, request: Str) -> Text {
   write_bytes(connection, "{request}\n", 1s).bytes().utf8_lossy().trim_end()
 }
+
+// Signs in on a connection that has the caller's name.
+fn connect(name: Str) { expect send(name, "HELLO {token_of(name)}") == "OK {name}" }
+
+fn reconnect(name: Str) {
+  close(name)
+  connect(name)
+}
+
+fn connect_nodes() {
+  for name in ["a", "b", "c"] { connect(name) }
+}
+
+// Starts a server, and has all three nodes given permission in epoch 1.
+fn with_running_cluster(scenario: fn()) {
+  with_server(() => {
+    connect_nodes()
+    wait(11s)
+    for name in ["a", "b", "c"] { _ = send(name, "REPORT 0:100 a b c") }
+    for name in ["a", "b", "c"] {
+      expect send(name, "REPORT 1:100 a b c")
+        == "CONTINUE best_group epoch=1 group=a,b,c lease_ms=10000"
+    }
+
+    scenario()
+  })
+}
+
+// ## Callers
 
 test "a token says who is calling" {
   with_server(() => {
@@ -50,9 +81,86 @@ test "a line that's too long closes the connection" {
 
 test "the witness doesn't start with a bad setting" {
   scenarios.run(main, autostart: false, settings: [tokens_setting()], () => {
-    (flags, message) = each(("--nodes a,a", "listed twice"), ("--nodes a,d", "no token for"))
+    (flags, message) = each(
+      ("--nodes a,a", "listed twice"),
+      ("--nodes a,d", "no token for"),
+      ("--nodes a --lease 0s", "from 10ms to 1h"),
+    )
     ended = run_command("--listen 127.0.0.1:8090 {flags}")
     expect ended.exit_code == 2
     expect ended.stderr.contains(message)
+  })
+}
+
+test "an observer can't report" {
+  with_server(() => {
+    connect("ops")
+    expect send("ops", "REPORT 0:1 a") == "ERR not_a_node"
+  })
+}
+
+test "a bad request closes the connection, and a refused one doesn't" {
+  with_running_cluster(() => {
+    reply = write_bytes("a", "REPORT 2:0\nREPORT\nREPORT 1:100\n", 1s)
+    expect reply.bytes() == "ERR unknown_epoch\nERR bad_request\n"
+    expect reply.is_closed()
+  })
+}
+
+// ## Splits
+
+test "the heavier side carries on once the other's permission has run out" {
+  with_running_cluster(() => {
+    wait(5s)
+    for name in ["a", "b"] { _ = send(name, "REPORT 1:100 a b") }
+    expect send("c", "REPORT 1:100") == "STOP outweighed epoch=1 winner=a,b"
+
+    // Neither a lost connection nor a change of date ends a permission.
+    close("c")
+    move_clock(1h)
+    expect send("a", "REPORT 1:100 b") == "WAIT fencing winner=a,b for=c"
+
+    wait(6s)
+    _ = send("a", "REPORT 1:100 b")
+    expect send("a", "REPORT 2:100 b") == "CONTINUE best_group epoch=2 group=a,b lease_ms=10000"
+  })
+}
+
+// ## Restarts and a bad disk
+
+test "the group and the newest version survive a power failure" {
+  with_running_cluster(() => {
+    expect send("c", "REPORT 1:101 a b").starts_with("CONTINUE")
+    power_loss()
+    start([])
+    for name in ["a", "b", "c"] { reconnect(name) }
+    for name in ["a", "b"] {
+      expect send(name, "REPORT 1:100 a b c") == "WAIT no_up_to_date_copy newest=1:101"
+    }
+
+    expect send("c", "REPORT 1:101 a b") == "CONTINUE best_group epoch=1 group=a,b,c lease_ms=10000"
+  })
+}
+
+test "a restart with a shorter lease still waits out the longer one" {
+  with_running_cluster(() => {
+    start(["--listen", "127.0.0.1:8090", "--nodes", "a,b,c", "--lease", "1s"])
+    power_loss()
+    start([])
+    reconnect("a")
+    wait(9s)
+    expect send("a", "REPORT 1:100").starts_with("WAIT starting")
+    wait(2s)
+    _ = send("a", "REPORT 1:100")
+    expect send("a", "REPORT 2:100") == "CONTINUE best_group epoch=2 group=a lease_ms=1000"
+  })
+}
+
+test "a report that can't be saved gets no permission" {
+  with_running_cluster(() => {
+    set_disk_fault(:full)
+    expect send("a", "REPORT 1:101 b c") == "ERR try_later"
+    set_disk_fault(:ok)
+    expect send("a", "REPORT 1:101 b c").starts_with("CONTINUE")
   })
 }

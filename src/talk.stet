@@ -1,9 +1,13 @@
 // Handles one connection: it checks who is calling, and then answers each line.
+import error
 import net
 import server/auth_throttle
 import server/config
 import server/listener
 import ./cluster { Cluster, Node }
+import ./protocol { Request }
+import ./state
+import ./witness { UnknownEpoch }
 
 const max_line_size = 8_192  // This is twice what the longest names need.
 
@@ -46,7 +50,35 @@ pub fn handle_connection(
   cluster: Cluster,
   tokens: config.Tokens,
 ) {
-  _ = sign_in(edit connection, cluster, tokens) else return
+  caller = sign_in(edit connection, cluster, tokens) else return
+  loop {
+    connection.mark_idle()  // A shutdown doesn't wait for a connection that is between requests.
+    line = connection.read_line(max_line_size)
+
+    // A bad line closes the connection, since the client may be speaking some other protocol.
+    request = protocol.parse(cluster, line) else return connection.send("ERR bad_request\n")
+    reply = respond(cluster, caller, request) catch e {
+      match e {
+        UnknownEpoch(_) => "ERR unknown_epoch"
+        error.Error(failure) => {
+          Log.line("can't save a change: {failure}")
+          "ERR try_later"
+        }
+      }
+    }
+
+    connection.send("{reply}\n")
+  }
+}
+
+fn respond(cluster: Cluster, caller: Caller, request: Request) -> Text {
+  :node(node) = caller else return "ERR not_a_node"
+  match request {
+    :report(version, hears) => {
+      verdict = state.update((witness, now) => witness.report(node, hears, version, now))
+      protocol.verdict_text(cluster, verdict)
+    }
+  }
 }
 
 // The listener calls this whenever a connection ends, unless handle_connection returned normally.

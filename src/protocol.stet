@@ -1,0 +1,55 @@
+// The text of requests and replies. README.md describes it.
+import ./cluster { Cluster, Name }
+import ./groups { Group }
+import ./verdicts { Verdict, WaitReason }
+import ./versions { Version }
+
+pub type Request = report(version: Version, hears: Group)
+
+// ## Requests
+
+pub fn parse(cluster: Cluster, line: [u8]) -> Request? {
+  words = (try line.utf8()).words().list()
+  match words {
+    ["REPORT", version, ..] =>
+      :report(try parse_version(version), try parse_peers(cluster, words[2..]))
+    else => none
+  }
+}
+
+fn parse_version(word: Str) -> Version? {
+  (epoch, position) = word.cut(':')
+  Version { epoch: try epoch.parse_digits(10), position: try (try position).parse_digits(10) }
+}
+
+// A name that isn't in the cluster is skipped, so that the nodes and the witness needn't learn of a
+// change in membership at the same moment.
+fn parse_peers(cluster: Cluster, names: [Str]) -> Group? {
+  if names.any(name => Name.of(name) is none) { return none }
+  groups.of_names(cluster, names)
+}
+
+// ## Replies
+
+pub fn verdict_text(cluster: Cluster, verdict: Verdict) -> Text {
+  match verdict {
+    :carry_on(reason, epoch, group, lease) => "CONTINUE {reason.name} epoch={epoch} group={group_text(cluster, group)} lease_ms={lease.ms()}"
+    :wait(reason) => "WAIT {wait_text(cluster, reason)}"
+    :stop(reason, epoch, winner) =>
+      "STOP {reason.name} epoch={epoch} winner={group_text(cluster, winner)}"
+  }
+}
+
+fn wait_text(cluster: Cluster, reason: WaitReason) -> Text {
+  match reason {
+    :starting(left) => "starting left_ms={left.round_up(1ms).ms()}"
+    :first_reports(missing) => "first_reports for={group_text(cluster, missing)}"
+    :no_up_to_date_copy(newest) => "no_up_to_date_copy newest={version_text(newest)}"
+    :fencing(winner, holdouts) =>
+      "fencing winner={group_text(cluster, winner)} for={group_text(cluster, holdouts)}"
+  }
+}
+
+fn group_text(cluster: Cluster, group: Group) -> Text { group.names(cluster).join(",") }
+
+fn version_text(version: Version) -> Text { "{version.epoch}:{version.position}" }

@@ -1,0 +1,81 @@
+// Keeps the witness in the store, so that no answer is sent before what it rests on is on disk.
+import server/rules
+import server/saved_state
+import server/store
+import ./cluster { Cluster, Name }
+import ./groups
+import ./versions { Epoch, Version }
+import ./witness { Lease, Record, UnknownEpoch, Witness }
+
+// A Record as it's saved. It names its members, since the list of nodes may change between runs.
+data SavedRecord {
+  epoch: Epoch = 0,
+  members: List<Name> = [],
+  newest: Version = Version {},
+  longest_lease: Duration = 0s,
+}
+
+const only_row = 0
+
+pub type State {
+  saved: SavedRecord = SavedRecord {},
+  // Reports and permissions go by the monotonic clock, and mean nothing after a restart. They're in
+  // the store so that they're rolled back along with a change that can't be saved.
+  running: store.Table<Int, Witness, store.Unsaved> = store.Table(),
+}
+
+pub State is store.Tables
+
+pub const database = saved_state.Database<State>.new()
+
+pub State is saved_state.Stored {
+  fn rules(before: State, after: State, edit tx: saved_state.Tx) {
+    tx.guard_rule("the epoch never goes back", after.saved.epoch >= before.saved.epoch)
+  }
+}
+
+fn to_saved(cluster: Cluster, record: Record) -> SavedRecord {
+  SavedRecord {
+    epoch: record.epoch,
+    members: record.group.names(cluster),
+    newest: record.newest,
+    longest_lease: record.longest_lease,
+  }
+}
+
+fn from_saved(cluster: Cluster, saved: SavedRecord) -> Record {
+  Record {
+    epoch: saved.epoch,
+    group: groups.of_names(cluster, saved.members.map(name => name[..])),
+    newest: saved.newest,
+    longest_lease: saved.longest_lease,
+  }
+}
+
+fn State.keep(edit self, witness: Witness) {
+  @saved = to_saved(witness.cluster, witness.record)
+  @running.put(only_row, witness)
+}
+
+fn State.witness(self) -> Witness { @running.get(only_row) else panic("main calls start first") }
+
+pub fn start(cluster: Cluster, lease: Lease) {
+  database.change(rules.no_caller(), (state, tx) => {
+    tx.allow_when_full()
+    state.keep(Witness(cluster, lease, from_saved(cluster, state.saved), Clock.monotonic()))
+  })
+}
+
+// Runs `act` on the witness with the current time, and returns once its effects are on disk. The
+// clock is read inside the change, so that each call sees a time no earlier than the last one's.
+pub fn update<T: Copy + Owned>(
+  act: pure fn(edit Witness, MonotonicTime) -> T fails UnknownEpoch uses nothing,
+) -> T {
+  database.change(rules.no_caller(), (state, tx) => {
+    tx.allow_when_full()
+    var witness = state.witness()
+    outcome = act(edit witness, Clock.monotonic())
+    state.keep(witness)
+    outcome
+  })
+}
