@@ -121,7 +121,7 @@ test "the heavier side carries on once the other's permission has run out" {
     expect send("a", "REPORT 1:100 b") == "WAIT fencing winner=a,b for=c"
 
     wait(6s)
-    _ = send("a", "REPORT 1:100 b")
+    expect send("a", "REPORT 1:100 b") == "WAIT catch_up epoch=2 group=a,b source=a"
     expect send("a", "REPORT 2:100 b") == "CONTINUE best_group epoch=2 group=a,b lease_ms=10000"
   })
 }

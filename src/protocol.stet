@@ -47,6 +47,7 @@ fn wait_text(cluster: Cluster, reason: WaitReason) -> Text {
     :no_up_to_date_copy(newest) => "no_up_to_date_copy newest={version_text(newest)}"
     :fencing(winner, holdouts) =>
       "fencing winner={group_text(cluster, winner)} for={group_text(cluster, holdouts)}"
+    :catch_up(epoch, group, source) => "catch_up epoch={epoch} group={group_text(cluster, group)} source={cluster.voters[source].name}"
   }
 }
 

@@ -1,4 +1,5 @@
 // What the witness tells a node to do, and why.
+import ./cluster { Node }
 import ./groups { Group }
 import ./versions { Epoch, Version }
 
@@ -14,6 +15,7 @@ pub type WaitReason =
   | first_reports(missing: Group)
   | no_up_to_date_copy(newest: Version)
   | fencing(winner: Group, holdouts: Group)
+  | catch_up(epoch: Epoch, group: Group, source: Node)
 
 // Why none of a node's groups won.
 pub type StopReason = stale_data | outweighed | fewer_fresh_copies | lost_tie

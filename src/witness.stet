@@ -135,6 +135,14 @@ pub fn Witness.report(
       or (succeeds and other == node and result is :carry_on(_, _, _, _))
   }
 
+  // **No lost writes.** By the time that a node may carry on, no copy is up to date unless it has
+  // all that the node reported, and has been in step with this epoch.
+  claim if succeeds and result is :carry_on(_, epoch, _, _) {
+    version.epoch == epoch
+      and @record.newest.epoch == epoch
+      and @record.newest.position >= version.position
+  }
+
   // What counts as up to date never goes back.
   claim if was.epoch > 0 {
     @record.newest.epoch >= was.newest.epoch and @record.newest.position >= was.newest.position
@@ -225,6 +233,20 @@ fn Witness.approve(edit self, winner: Group) {
 fn Witness.renew(edit self, node: Node, reason: CarryOnReason, now: MonotonicTime) -> Verdict {
   proved require @record.group.has(node)
 
+  // Nothing may be written in an epoch until the saved `newest` has reached it. Otherwise the group
+  // could write and then vanish, and a node that it had left behind would still look up to date.
+  epoch = @record.epoch
+  if @record.newest.epoch != epoch or @candidates[node]?.version.epoch != epoch {
+    return :wait(:catch_up(epoch, @record.group, @source_for(node)))
+  }
+
   @permissions[node] = now + with_margin(@lease)
-  :carry_on(reason, @record.epoch, @record.group, @lease)
+  :carry_on(reason, epoch, @record.group, @lease)
+}
+
+// Returns the member that a node should copy from, which is itself if it's up to date.
+fn Witness.source_for(self, node: Node) -> Node {
+  survey = @survey()
+  if survey.is_up_to_date(node) { return node }
+  survey.source_in(@record.group) else panic("only a group that can win is renewed")
 }

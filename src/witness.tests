@@ -48,7 +48,8 @@ test "a new group waits until the excluded node's permission has run out" {
   bench.now += 6s - 1us
   expect bench.report('a', "b") == :wait(:fencing(group_of("ab"), group_of("c")))
   bench.now += 1us
-  expect bench.report('a', "b") == :carry_on(:best_group, 2, group_of("ab"), 10s)
+  expect bench.report('a', "b") == :wait(:catch_up(2, group_of("ab"), 0))
+  expect bench.report('a', "b", at(2, 100)) == :carry_on(:best_group, 2, group_of("ab"), 10s)
 }
 
 test "a split that heals in time leaves the group as it was" {
@@ -70,7 +71,7 @@ test "nobody wins while the newest data is on a silent node" {
 test "a copy that takes on an epoch without the data isn't the newest" {
   var bench = Bench()
   for letter in "abc".bytes { _ = bench.report(letter, "abc", at(0, 100)) }
-  _ = bench.report('a', "bc", at(1, 0))
+  expect bench.report('a', "bc", at(1, 0)) == :wait(:catch_up(1, group_of("abc"), 1))
   expect bench.witness.record.newest == at(0, 100)
 }
 
@@ -104,7 +105,8 @@ test "after a restart, a new group waits out the longest lease that may be runni
   bench.now += 11s - 1us
   expect bench.report('a', "") == :wait(:starting(1us))
   bench.now += 1us
-  expect bench.report('a', "") == :carry_on(:best_group, 2, group_of("a"), 1s)
+  expect bench.report('a', "") == :wait(:catch_up(2, group_of("a"), 0))
+  expect bench.report('a', "", at(2, 100)) == :carry_on(:best_group, 2, group_of("a"), 1s)
   expect bench.witness.record.longest_lease == 1s
 }
 
@@ -114,5 +116,37 @@ test "a group that works carries on while a larger one has to wait" {
   _ = bench.report('a', "")
   bench.restart()
   expect bench.report('b', "a") == :wait(:starting(11s))
-  expect bench.report('a', "b") == :carry_on(:until_replaced, 2, group_of("a"), 10s)
+  expect bench.report('a', "b", at(2, 100)) == :carry_on(:until_replaced, 2, group_of("a"), 10s)
+}
+
+test "a node that was left behind can't win, even if the new group reported no writes" {
+  var bench = running()
+  bench.now += 11s
+  _ = bench.report('a', "")
+  expect bench.report('a', "", at(2, 100)) is :carry_on(_, 2, _, _)
+
+  bench.now += 1h
+  expect bench.report('b', "", at(1, 150)) == :wait(:no_up_to_date_copy(at(2, 100)))
+}
+
+test "a node that rejoins has to catch up, and the others don't wait for it" {
+  var bench = running()
+  bench.now += 11s
+  _ = bench.report('b', "")
+  _ = bench.report('b', "", at(2, 120))
+  expect bench.report('a', "b", at(1, 150)) == :stop(:stale_data, 2, group_of("b"))
+
+  _ = bench.report('b', "a", at(2, 120))
+  expect bench.report('a', "b", at(1, 150)) == :wait(:catch_up(3, group_of("ab"), 1))
+  expect bench.report('b', "a", at(3, 120)) == :carry_on(:best_group, 3, group_of("ab"), 10s)
+  expect bench.report('a', "b", at(1, 150)) == :wait(:catch_up(3, group_of("ab"), 1))
+  expect bench.report('a', "b", at(3, 120)) == :carry_on(:best_group, 3, group_of("ab"), 10s)
+}
+
+test "a group that vanishes before it catches up takes nothing with it" {
+  var bench = running()
+  bench.now += 11s
+  expect bench.report('a', "") == :wait(:catch_up(2, group_of("a"), 0))
+  bench.now += 10s
+  expect bench.report('b', "") == :wait(:catch_up(3, group_of("b"), 1))
 }
