@@ -92,10 +92,11 @@ test "the witness doesn't start with a bad setting" {
   })
 }
 
-test "an observer can't report" {
+test "an observer can't report or confirm" {
   with_server(() => {
     connect("ops")
     expect send("ops", "REPORT 0:1 a") == "ERR not_a_node"
+    expect send("ops", "STOPPED 0 0:1") == "ERR not_a_node"
   })
 }
 
@@ -123,6 +124,17 @@ test "the heavier side carries on once the other's permission has run out" {
     wait(6s)
     expect send("a", "REPORT 1:100 b") == "WAIT catch_up epoch=2 group=a,b source=a"
     expect send("a", "REPORT 2:100 b") == "CONTINUE best_group epoch=2 group=a,b lease_ms=10000"
+  })
+}
+
+test "the heavier side carries on as soon as the other has confirmed stopping" {
+  with_running_cluster(() => {
+    for name in ["a", "b"] { _ = send(name, "REPORT 1:100 a b") }
+    expect send("c", "REPORT 1:100") == "STOP outweighed epoch=1 winner=a,b"
+    expect send("c", "STOPPED 1 1:100") == "OK"
+    expect send("a", "REPORT 1:100 b") == "WAIT catch_up epoch=2 group=a,b source=a"
+    expect send("a", "REPORT 2:100 b") == "CONTINUE best_group epoch=2 group=a,b lease_ms=10000"
+    expect send("c", "REPORT 1:100") == "STOP stale_data epoch=2 winner=a,b"
   })
 }
 
@@ -162,5 +174,34 @@ test "a report that can't be saved gets no permission" {
     expect send("a", "REPORT 1:101 b c") == "ERR try_later"
     set_disk_fault(:ok)
     expect send("a", "REPORT 1:101 b c").starts_with("CONTINUE")
+  })
+}
+
+test "an epoch that has ended stays ended after a power failure" {
+  with_running_cluster(() => {
+    expect send("c", "STOPPED 1 1:100") == "OK"
+    power_loss()
+    start([])
+    for name in ["a", "b", "c"] {
+      reconnect(name)
+      expect send(name, "REPORT 1:100 a b c").starts_with("WAIT starting")
+    }
+  })
+}
+
+test "when a member is taken off the list, the others wait out its permission" {
+  with_running_cluster(() => {
+    start(["--listen", "127.0.0.1:8090", "--nodes", "c,b"])
+    for name in ["b", "c"] { reconnect(name) }
+    for _ in 0..2 {
+      for name in ["b", "c"] {
+        expect send(name, "REPORT 1:100 a b c").starts_with("WAIT starting")
+      }
+
+      wait(6s)
+    }
+
+    _ = send("c", "REPORT 1:100 a b c")
+    expect send("b", "REPORT 1:100 a b c") == "WAIT catch_up epoch=2 group=c,b source=b"
   })
 }

@@ -2,9 +2,9 @@
 import ./cluster { Cluster, Name }
 import ./groups { Group }
 import ./verdicts { Verdict, WaitReason }
-import ./versions { Version }
+import ./versions { Epoch, Version }
 
-pub type Request = report(version: Version, hears: Group)
+pub type Request = report(version: Version, hears: Group) | stopped(epoch: Epoch, version: Version)
 
 // ## Requests
 
@@ -13,6 +13,7 @@ pub fn parse(cluster: Cluster, line: [u8]) -> Request? {
   match words {
     ["REPORT", version, ..] =>
       :report(try parse_version(version), try parse_peers(cluster, words[2..]))
+    ["STOPPED", epoch, version] => :stopped(try epoch.parse_digits(10), try parse_version(version))
     else => none
   }
 }

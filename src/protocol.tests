@@ -7,6 +7,8 @@ test "a report has a version, and then the nodes that are heard" {
   expect parse(abc, "REPORT 3:120 newcomer b b") == :report(version, groups.of_names(abc, ["b"]))
 }
 
+expect parse(abc, "STOPPED 4 3:120") == :stopped(4, Version { epoch: 3, position: 120 })
+
 test "a malformed request is refused" {
   line = each(
     "",
@@ -21,6 +23,9 @@ test "a malformed request is refused" {
     "REPORT 1:9223372036854775808",
     "REPORT 1:1 a,b",
     "REPORT 1:1 B",
+    "STOPPED 1",
+    "STOPPED -1 1:1",
+    "STOPPED 1 1:1 a",
   )
   expect parse(abc, line) is none
 }

@@ -11,6 +11,7 @@ import ./witness { Lease, Record, UnknownEpoch, Witness }
 data SavedRecord {
   epoch: Epoch = 0,
   members: List<Name> = [],
+  has_ended: Bool = false,
   newest: Version = Version {},
   longest_lease: Duration = 0s,
 }
@@ -38,15 +39,20 @@ fn to_saved(cluster: Cluster, record: Record) -> SavedRecord {
   SavedRecord {
     epoch: record.epoch,
     members: record.group.names(cluster),
+    has_ended: record.has_ended,
     newest: record.newest,
     longest_lease: record.longest_lease,
   }
 }
 
 fn from_saved(cluster: Cluster, saved: SavedRecord) -> Record {
+  // A member that has been taken off the list may still have permission. Ending the epoch makes the
+  // others wait for that to run out.
+  has_lost_member = saved.members.any(name => cluster.find(name) is none)
   Record {
     epoch: saved.epoch,
     group: groups.of_names(cluster, saved.members.map(name => name[..])),
+    has_ended: saved.has_ended or has_lost_member,
     newest: saved.newest,
     longest_lease: saved.longest_lease,
   }

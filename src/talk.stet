@@ -78,6 +78,10 @@ fn respond(cluster: Cluster, caller: Caller, request: Request) -> Text {
       verdict = state.update((witness, now) => witness.report(node, hears, version, now))
       protocol.verdict_text(cluster, verdict)
     }
+    :stopped(epoch, version) => {
+      state.update((witness, _) => witness.confirm_stop(node, epoch, version))
+      "OK"
+    }
   }
 }
 

@@ -18,6 +18,7 @@ pub data UnknownEpoch {}
 pub data Record {
   epoch: Epoch = 0,  // This is 0 until the first group is approved.
   group: Group = Group {},
+  has_ended: Bool = false,  // A member has stopped, so no more permission is given in this epoch.
   newest: Version = Version {},
   longest_lease: Duration = 0s,  // of any permission that may not have run out
 }
@@ -135,6 +136,11 @@ pub fn Witness.report(
       or (succeeds and other == node and result is :carry_on(_, _, _, _))
   }
 
+  // An epoch that has ended is never resumed.
+  claim if was.has_ended and @record.epoch == was.epoch {
+    @record.has_ended and not (succeeds and result is :carry_on(_, _, _, _))
+  }
+
   // **No lost writes.** By the time that a node may carry on, no copy is up to date unless it has
   // all that the node reported, and has been in step with this epoch.
   claim if succeeds and result is :carry_on(_, epoch, _, _) {
@@ -154,6 +160,35 @@ pub fn Witness.report(
   @candidates[node] = Candidate { weight: @cluster.voters[node].weight, hears, version }
   @reported_at[node] = now
   @decide(node, now)
+}
+
+// Takes in a node's promise that it has stopped, and will never again serve in `epoch` or an
+// earlier one. `version` is where its copy ended up. A confirmation that's late or repeated does no
+// harm, since any permission that the node is given after it is for a later epoch.
+pub fn Witness.confirm_stop(edit self, node: Node, epoch: Epoch, version: Version) {
+  spec was = (old self).record
+  spec is_current = epoch == was.epoch and was.group.has(node)
+
+  claim if epoch <= was.epoch and version.epoch <= was.epoch { succeeds }
+  claim if fails { identical(self, old self) }
+
+  // It ends only this node's permission, and only along with the epoch that the node gave up.
+  claim every other in 0..max_nodes {
+    @permissions[other]
+      == if succeeds and is_current and other == node { none } else { old @permissions[other] }
+  }
+
+  claim @record.has_ended == (was.has_ended or (succeeds and is_current))
+  claim not is_approval(was, @record) and @hold_until == old @hold_until
+  claim if was.epoch > 0 { @record.newest.covers(was.newest) }
+
+  @check_epoch(max(epoch, version.epoch))
+  @record.learn_of(version)
+  if epoch == @record.epoch and @record.group.has(node) {
+    @record.has_ended = true
+    @permissions[node] = none
+    @candidates[node] = none  // It may be shutting down, so it isn't chosen until it reports again.
+  }
 }
 
 // A witness that has approved nothing yet may be replacing another, so it takes the nodes' word.
@@ -193,12 +228,11 @@ fn Witness.decide(edit self, node: Node, now: MonotonicTime) -> Verdict {
 
   survey = @survey()
   winner = survey.best_group() else return :wait(:no_up_to_date_copy(@record.newest))
-  if winner != @record.group {
+  if winner != @record.group or @record.has_ended {
     if @reason_to_delay(now) is some(reason) {
       // A group that still works isn't interrupted until its replacement is due.
-      if @record.group.has(node) and survey.can_win(@record.group) {
-        return @renew(node, :until_replaced, now)
-      }
+      is_working = not @record.has_ended and survey.can_win(@record.group)
+      if is_working and @record.group.has(node) { return @renew(node, :until_replaced, now) }
 
       return :wait(reason)
     }
@@ -227,6 +261,7 @@ fn Witness.approve(edit self, winner: Group) {
 
   @record.epoch = max(@record.epoch, @record.newest.epoch) + 1
   @record.group = winner
+  @record.has_ended = false
   @record.longest_lease = @lease  // Permission from earlier runs has ended.
 }
 

@@ -19,6 +19,10 @@ fn Bench.report(edit self, letter: u8, hears: Str, version: Version = at(1, 100)
   @witness.report(letter - 'a', group_of(hears), version, @now)
 }
 
+fn Bench.stop(edit self, letter: u8, epoch: Epoch, version: Version = at(1, 100)) {
+  @witness.confirm_stop(letter - 'a', epoch, version)
+}
+
 // All three nodes have just been given permission in epoch 1.
 fn running() -> Bench {
   var bench = Bench()
@@ -149,4 +153,41 @@ test "a group that vanishes before it catches up takes nothing with it" {
   expect bench.report('a', "") == :wait(:catch_up(2, group_of("a"), 0))
   bench.now += 10s
   expect bench.report('b', "") == :wait(:catch_up(3, group_of("b"), 1))
+}
+
+test "a new group is approved once every excluded node has confirmed stopping" {
+  var bench = running()
+  for letter in "abc".bytes { _ = bench.report(letter, "") }
+  bench.stop('b', 1)
+  expect bench.report('a', "") == :wait(:fencing(group_of("a"), group_of("c")))
+  bench.stop('c', 1)
+  expect bench.report('a', "") == :wait(:catch_up(2, group_of("a"), 0))
+}
+
+test "a node that stopped comes back in a new epoch, which its old confirmation can't touch" {
+  var bench = running()
+  bench.stop('c', 1)
+  expect bench.report('c', "ab") == :wait(:catch_up(2, group_of("abc"), 2))
+  expect bench.report('c', "ab", at(2, 100)) is :carry_on(_, 2, _, _)
+
+  bench.stop('c', 1)
+  for letter in "ab".bytes {
+    expect bench.report(letter, "ab", at(2, 100)) == :wait(:fencing(group_of("ab"), group_of("c")))
+  }
+}
+
+test "writes that a node made just before it stopped aren't left behind" {
+  var bench = running()
+  bench.stop('c', 1, at(1, 101))
+  expect bench.report('a', "b") == :wait(:no_up_to_date_copy(at(1, 101)))
+  expect bench.report('c', "", at(1, 101)) == :wait(:fencing(group_of("c"), group_of("ab")))
+}
+
+test "a node outside the group can't end its epoch" {
+  var bench = running()
+  bench.now += 11s
+  _ = bench.report('a', "")
+  bench.stop('b', 2)
+  expect bench.report('a', "", at(2, 100)) is :carry_on(_, 2, _, _)
+  expect bench.stop('a', 3) fails UnknownEpoch {}
 }
