@@ -42,7 +42,7 @@ fn with_running_cluster(scenario: fn()) {
   with_server(() => {
     connect_nodes()
     wait(11s)
-    for name in ["a", "b", "c"] { _ = send(name, "REPORT 0:100 a b c") }
+    for name in ["a", "b", "c", "a", "b"] { _ = send(name, "REPORT 0:100 a b c") }
     for name in ["a", "b", "c"] {
       expect send(name, "REPORT 1:100 a b c")
         == "CONTINUE best_group epoch=1 group=a,b,c lease_ms=10000"
@@ -113,7 +113,8 @@ test "a bad request closes the connection, and a refused one doesn't" {
 test "the heavier side carries on once the other's permission has run out" {
   with_running_cluster(() => {
     wait(5s)
-    for name in ["a", "b"] { _ = send(name, "REPORT 1:100 a b") }
+    expect send("a", "REPORT 1:100 b") == "WAIT settling for=b,c"
+    expect send("b", "REPORT 1:100 a") == "WAIT settling for=c"
     expect send("c", "REPORT 1:100") == "STOP outweighed epoch=1 winner=a,b"
 
     // Neither a lost connection nor a change of date ends a permission.
@@ -129,7 +130,8 @@ test "the heavier side carries on once the other's permission has run out" {
 
 test "the heavier side carries on as soon as the other has confirmed stopping" {
   with_running_cluster(() => {
-    for name in ["a", "b"] { _ = send(name, "REPORT 1:100 a b") }
+    expect send("a", "REPORT 1:100 b") == "WAIT settling for=b,c"
+    expect send("b", "REPORT 1:100 a") == "WAIT settling for=c"
     expect send("c", "REPORT 1:100") == "STOP outweighed epoch=1 winner=a,b"
     expect send("c", "STOPPED 1 1:100") == "OK"
     expect send("a", "REPORT 1:100 b") == "WAIT catch_up epoch=2 group=a,b source=a"

@@ -46,6 +46,7 @@ fn wait_text(cluster: Cluster, reason: WaitReason) -> Text {
     :starting(left) => "starting left_ms={left.round_up(1ms).ms()}"
     :first_reports(missing) => "first_reports for={group_text(cluster, missing)}"
     :no_up_to_date_copy(newest) => "no_up_to_date_copy newest={version_text(newest)}"
+    :settling(awaited) => "settling for={group_text(cluster, awaited)}"
     :fencing(winner, holdouts) =>
       "fencing winner={group_text(cluster, winner)} for={group_text(cluster, holdouts)}"
     :catch_up(epoch, group, source) => "catch_up epoch={epoch} group={group_text(cluster, group)} source={cluster.voters[source].name}"

@@ -14,6 +14,7 @@ pub type WaitReason =
   | starting(left: Duration)
   | first_reports(missing: Group)
   | no_up_to_date_copy(newest: Version)
+  | settling(awaited: Group)
   | fencing(winner: Group, holdouts: Group)
   | catch_up(epoch: Epoch, group: Group, source: Node)
 

@@ -31,6 +31,8 @@ pub type Witness {
   pub readonly hold_until: MonotonicTime,
   pub readonly candidates: [Candidate?; max_nodes] = [none; max_nodes],
   reported_at: [MonotonicTime; max_nodes] = [MonotonicTime.distant_past(); max_nodes],
+  // The nodes that have reported since a change of group first seemed to be needed.
+  polled: Group = Group {},
   // When each node's permission runs out.
   pub readonly permissions: [MonotonicTime?; max_nodes] = [none; max_nodes],
 }
@@ -227,13 +229,16 @@ fn Witness.decide(edit self, node: Node, now: MonotonicTime) -> Verdict {
   if @record.epoch == 0 and not missing.is_empty() { return :wait(:first_reports(missing)) }
 
   survey = @survey()
-  winner = survey.best_group() else return :wait(:no_up_to_date_copy(@record.newest))
-  if winner != @record.group or @record.has_ended {
+  best = survey.best_group()
+  needs_change = best is some(group) and (group != @record.group or @record.has_ended)
+  if needs_change { @polled.add(node) } else { @polled = Group {} }
+
+  winner = best else return :wait(:no_up_to_date_copy(@record.newest))
+  if needs_change {
     if @reason_to_delay(now) is some(reason) {
       // A group that still works isn't interrupted until its replacement is due.
       is_working = not @record.has_ended and survey.can_win(@record.group)
       if is_working and @record.group.has(node) { return @renew(node, :until_replaced, now) }
-
       return :wait(reason)
     }
 
@@ -253,7 +258,12 @@ fn Witness.decide(edit self, node: Node, now: MonotonicTime) -> Verdict {
 }
 
 fn Witness.reason_to_delay(self, now: MonotonicTime) -> WaitReason? {
-  if now < @hold_until { :starting(@hold_until - now) } else { none }
+  if now < @hold_until { return :starting(@hold_until - now) }
+
+  // Reports from before a split make dead nodes look alive. Acting on those could stop the only
+  // node that's left, so each has to be sent again or expire.
+  awaited = groups.matching(node => @candidates[node] is not none and not @polled.has(node))
+  if awaited.is_empty() { none } else { :settling(awaited) }
 }
 
 fn Witness.approve(edit self, winner: Group) {
@@ -263,6 +273,7 @@ fn Witness.approve(edit self, winner: Group) {
   @record.group = winner
   @record.has_ended = false
   @record.longest_lease = @lease  // Permission from earlier runs has ended.
+  @polled = Group {}
 }
 
 fn Witness.renew(edit self, node: Node, reason: CarryOnReason, now: MonotonicTime) -> Verdict {

@@ -23,10 +23,16 @@ fn Bench.stop(edit self, letter: u8, epoch: Epoch, version: Version = at(1, 100)
   @witness.confirm_stop(letter - 'a', epoch, version)
 }
 
+// All three nodes have been approved for epoch 1, and none has caught up with it.
+fn approved() -> Bench {
+  var bench = Bench()
+  for letter in "abcab".bytes { _ = bench.report(letter, "abc", at(0, 100)) }
+  bench
+}
+
 // All three nodes have just been given permission in epoch 1.
 fn running() -> Bench {
-  var bench = Bench()
-  for letter in "abc".bytes { _ = bench.report(letter, "abc", at(0, 100)) }
+  var bench = approved()
   for letter in "abc".bytes {
     expect bench.report(letter, "abc") == :carry_on(:best_group, 1, group_of("abc"), 10s)
   }
@@ -39,15 +45,17 @@ test "the first group waits until every node has reported" {
   expect bench.report('a', "b", at(0, 0)) == :wait(:first_reports(group_of("bc")))
   expect bench.report('b', "a", at(0, 0)) == :wait(:first_reports(group_of("c")))
   _ = bench.report('c', "", at(0, 7))
+  for letter in "ab".bytes { _ = bench.report(letter, "ab", at(0, 0)) }
   expect bench.witness.record.group == group_of("c")
 }
 
 test "a new group waits until the excluded node's permission has run out" {
   var bench = running()
   bench.now += 5s
-  expect bench.report('a', "b") == :wait(:fencing(group_of("ab"), group_of("c")))
-  expect bench.report('b', "a") == :wait(:fencing(group_of("ab"), group_of("c")))
+  expect bench.report('a', "b") == :wait(:settling(group_of("bc")))
+  expect bench.report('b', "a") == :wait(:settling(group_of("c")))
   expect bench.report('c', "") == :stop(:outweighed, 1, group_of("ab"))
+  expect bench.report('b', "a") == :wait(:fencing(group_of("ab"), group_of("c")))
 
   bench.now += 6s - 1us
   expect bench.report('a', "b") == :wait(:fencing(group_of("ab"), group_of("c")))
@@ -69,12 +77,12 @@ test "nobody wins while the newest data is on a silent node" {
   expect bench.report('a', "b") == :wait(:no_up_to_date_copy(at(1, 101)))
   expect bench.report('b', "a") == :wait(:no_up_to_date_copy(at(1, 101)))
   _ = bench.report('b', "a", at(1, 101))
+  _ = bench.report('a', "b")
   expect bench.witness.record.group == group_of("ab")
 }
 
 test "a copy that takes on an epoch without the data isn't the newest" {
-  var bench = Bench()
-  for letter in "abc".bytes { _ = bench.report(letter, "abc", at(0, 100)) }
+  var bench = approved()
   expect bench.report('a', "bc", at(1, 0)) == :wait(:catch_up(1, group_of("abc"), 1))
   expect bench.witness.record.newest == at(0, 100)
 }
@@ -88,9 +96,12 @@ test "an epoch that was never approved is refused" {
 test "a witness that replaces another counts on from the nodes' latest epoch" {
   var bench = Bench()
   expect bench.report('a', "", at(Int.max_value(), 0)) fails UnknownEpoch {}
-  _ = bench.report('a', "", at(4, 500))
-  _ = bench.report('b', "", at(5, 200))
-  _ = bench.report('c', "", at(5, 199))
+  for _ in 0..2 {
+    _ = bench.report('a', "", at(4, 500))
+    _ = bench.report('b', "", at(5, 200))
+    _ = bench.report('c', "", at(5, 199))
+  }
+
   expect bench.witness.record
     == Record { epoch: 6, group: group_of("b"), newest: at(5, 200), longest_lease: 10s }
 }
@@ -140,7 +151,7 @@ test "a node that rejoins has to catch up, and the others don't wait for it" {
   _ = bench.report('b', "", at(2, 120))
   expect bench.report('a', "b", at(1, 150)) == :stop(:stale_data, 2, group_of("b"))
 
-  _ = bench.report('b', "a", at(2, 120))
+  expect bench.report('b', "a", at(2, 120)) == :carry_on(:until_replaced, 2, group_of("b"), 10s)
   expect bench.report('a', "b", at(1, 150)) == :wait(:catch_up(3, group_of("ab"), 1))
   expect bench.report('b', "a", at(3, 120)) == :carry_on(:best_group, 3, group_of("ab"), 10s)
   expect bench.report('a', "b", at(1, 150)) == :wait(:catch_up(3, group_of("ab"), 1))
@@ -167,19 +178,22 @@ test "a new group is approved once every excluded node has confirmed stopping" {
 test "a node that stopped comes back in a new epoch, which its old confirmation can't touch" {
   var bench = running()
   bench.stop('c', 1)
+  expect bench.report('c', "ab") == :wait(:settling(group_of("ab")))
+  for letter in "ab".bytes { _ = bench.report(letter, "abc") }
   expect bench.report('c', "ab") == :wait(:catch_up(2, group_of("abc"), 2))
   expect bench.report('c', "ab", at(2, 100)) is :carry_on(_, 2, _, _)
 
   bench.stop('c', 1)
-  for letter in "ab".bytes {
-    expect bench.report(letter, "ab", at(2, 100)) == :wait(:fencing(group_of("ab"), group_of("c")))
-  }
+  for letter in "abc".bytes { _ = bench.report(letter, "ab", at(2, 100)) }
+  expect bench.report('a', "b", at(2, 100)) == :wait(:fencing(group_of("ab"), group_of("c")))
 }
 
 test "writes that a node made just before it stopped aren't left behind" {
   var bench = running()
   bench.stop('c', 1, at(1, 101))
   expect bench.report('a', "b") == :wait(:no_up_to_date_copy(at(1, 101)))
+  _ = bench.report('c', "", at(1, 101))
+  for letter in "ab".bytes { _ = bench.report(letter, "ab") }
   expect bench.report('c', "", at(1, 101)) == :wait(:fencing(group_of("c"), group_of("ab")))
 }
 
@@ -190,4 +204,21 @@ test "a node outside the group can't end its epoch" {
   bench.stop('b', 2)
   expect bench.report('a', "", at(2, 100)) is :carry_on(_, 2, _, _)
   expect bench.stop('a', 3) fails UnknownEpoch {}
+}
+
+test "the last node alive isn't stopped in favor of the dead" {
+  var bench = running()
+  bench.now += 9s
+  expect bench.report('c', "") == :wait(:settling(group_of("ab")))
+  bench.now += 1s
+  expect bench.report('c', "") == :wait(:fencing(group_of("c"), group_of("ab")))
+}
+
+test "each change of group needs fresh reports" {
+  var bench = running()
+  for _ in 0..2 {
+    expect bench.report('a', "b") == :wait(:settling(group_of("bc")))
+    expect bench.report('b', "ac") == :wait(:settling(group_of("c")))
+    expect bench.report('a', "bc") is :carry_on(:best_group, 1, _, _)
+  }
 }
