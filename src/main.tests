@@ -123,7 +123,7 @@ test "the heavier side carries on once the other's permission has run out" {
     expect send("a", "REPORT 1:100 b") == "WAIT fencing winner=a,b for=c"
 
     wait(6s)
-    expect send("a", "REPORT 1:100 b") == "WAIT catch_up epoch=2 group=a,b source=a"
+    expect send("a", "REPORT 1:100 b") == "WAIT open_epoch epoch=2 group=a,b"
     expect send("a", "REPORT 2:100 b") == "CONTINUE best_group epoch=2 group=a,b lease_ms=10000"
   })
 }
@@ -134,9 +134,22 @@ test "the heavier side carries on as soon as the other has confirmed stopping" {
     expect send("b", "REPORT 1:100 a") == "WAIT settling for=c"
     expect send("c", "REPORT 1:100") == "STOP outweighed epoch=1 winner=a,b"
     expect send("c", "STOPPED 1 1:100") == "OK"
-    expect send("a", "REPORT 1:100 b") == "WAIT catch_up epoch=2 group=a,b source=a"
+    expect send("a", "REPORT 1:100 b") == "WAIT open_epoch epoch=2 group=a,b"
     expect send("a", "REPORT 2:100 b") == "CONTINUE best_group epoch=2 group=a,b lease_ms=10000"
     expect send("c", "REPORT 1:100") == "STOP stale_data epoch=2 winner=a,b"
+  })
+}
+
+test "a node with stale data copies from one that has opened the epoch" {
+  with_server(() => {
+    connect_nodes()
+    wait(11s)
+    for name in ["a", "b", "c", "a"] { _ = send(name, "REPORT 0:0 a b c") }
+    expect send("b", "REPORT 0:7 a c") == "WAIT open_epoch epoch=1 group=a,b,c"
+    expect send("a", "REPORT 0:0 b c") == "WAIT opening epoch=1 for=b"
+    expect send("b", "REPORT 1:7 a c").starts_with("CONTINUE")
+    expect send("a", "REPORT 0:0 b c") == "WAIT catch_up epoch=1 group=a,b,c source=b"
+    expect send("a", "REPORT 1:7 b c").starts_with("CONTINUE")
   })
 }
 
@@ -204,6 +217,6 @@ test "when a member is taken off the list, the others wait out its permission" {
     }
 
     _ = send("c", "REPORT 1:100 a b c")
-    expect send("b", "REPORT 1:100 a b c") == "WAIT catch_up epoch=2 group=c,b source=b"
+    expect send("b", "REPORT 1:100 a b c") == "WAIT open_epoch epoch=2 group=c,b"
   })
 }

@@ -49,6 +49,8 @@ fn wait_text(cluster: Cluster, reason: WaitReason) -> Text {
     :settling(awaited) => "settling for={group_text(cluster, awaited)}"
     :fencing(winner, holdouts) =>
       "fencing winner={group_text(cluster, winner)} for={group_text(cluster, holdouts)}"
+    :open_epoch(epoch, group) => "open_epoch epoch={epoch} group={group_text(cluster, group)}"
+    :opening(epoch, source) => "opening epoch={epoch} for={cluster.voters[source].name}"
     :catch_up(epoch, group, source) => "catch_up epoch={epoch} group={group_text(cluster, group)} source={cluster.voters[source].name}"
   }
 }

@@ -16,6 +16,8 @@ pub type WaitReason =
   | no_up_to_date_copy(newest: Version)
   | settling(awaited: Group)
   | fencing(winner: Group, holdouts: Group)
+  | open_epoch(epoch: Epoch, group: Group)
+  | opening(epoch: Epoch, source: Node)
   | catch_up(epoch: Epoch, group: Group, source: Node)
 
 // Why none of a node's groups won.

@@ -283,16 +283,21 @@ fn Witness.renew(edit self, node: Node, reason: CarryOnReason, now: MonotonicTim
   // could write and then vanish, and a node that it had left behind would still look up to date.
   epoch = @record.epoch
   if @record.newest.epoch != epoch or @candidates[node]?.version.epoch != epoch {
-    return :wait(:catch_up(epoch, @record.group, @source_for(node)))
+    return :wait(@step_into_epoch(node))
   }
 
   @permissions[node] = now + with_margin(@lease)
   :carry_on(reason, epoch, @record.group, @lease)
 }
 
-// Returns the member that a node should copy from, which is itself if it's up to date.
-fn Witness.source_for(self, node: Node) -> Node {
+// Says how a member gets in step with a new epoch. An up-to-date one marks its own copy. The others
+// wait for that, since until then it may still be writing, and a copy of it could miss those
+// writes.
+fn Witness.step_into_epoch(self, node: Node) -> WaitReason {
+  Record { epoch, group, newest, .. } = @record
   survey = @survey()
-  if survey.is_up_to_date(node) { return node }
-  survey.source_in(@record.group) else panic("only a group that can win is renewed")
+  if survey.is_up_to_date(node) { return :open_epoch(epoch, group) }
+
+  source = survey.source_in(group) else panic("only a group that can win is renewed")
+  if newest.epoch == epoch { :catch_up(epoch, group, source) } else { :opening(epoch, source) }
 }

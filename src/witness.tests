@@ -60,7 +60,7 @@ test "a new group waits until the excluded node's permission has run out" {
   bench.now += 6s - 1us
   expect bench.report('a', "b") == :wait(:fencing(group_of("ab"), group_of("c")))
   bench.now += 1us
-  expect bench.report('a', "b") == :wait(:catch_up(2, group_of("ab"), 0))
+  expect bench.report('a', "b") == :wait(:open_epoch(2, group_of("ab")))
   expect bench.report('a', "b", at(2, 100)) == :carry_on(:best_group, 2, group_of("ab"), 10s)
 }
 
@@ -83,7 +83,7 @@ test "nobody wins while the newest data is on a silent node" {
 
 test "a copy that takes on an epoch without the data isn't the newest" {
   var bench = approved()
-  expect bench.report('a', "bc", at(1, 0)) == :wait(:catch_up(1, group_of("abc"), 1))
+  expect bench.report('a', "bc", at(1, 0)) == :wait(:opening(1, 1))
   expect bench.witness.record.newest == at(0, 100)
 }
 
@@ -120,7 +120,7 @@ test "after a restart, a new group waits out the longest lease that may be runni
   bench.now += 11s - 1us
   expect bench.report('a', "") == :wait(:starting(1us))
   bench.now += 1us
-  expect bench.report('a', "") == :wait(:catch_up(2, group_of("a"), 0))
+  expect bench.report('a', "") == :wait(:open_epoch(2, group_of("a")))
   expect bench.report('a', "", at(2, 100)) == :carry_on(:best_group, 2, group_of("a"), 1s)
   expect bench.witness.record.longest_lease == 1s
 }
@@ -152,7 +152,8 @@ test "a node that rejoins has to catch up, and the others don't wait for it" {
   expect bench.report('a', "b", at(1, 150)) == :stop(:stale_data, 2, group_of("b"))
 
   expect bench.report('b', "a", at(2, 120)) == :carry_on(:until_replaced, 2, group_of("b"), 10s)
-  expect bench.report('a', "b", at(1, 150)) == :wait(:catch_up(3, group_of("ab"), 1))
+  expect bench.report('a', "b", at(1, 150)) == :wait(:opening(3, 1))
+  expect bench.report('b', "a", at(2, 120)) == :wait(:open_epoch(3, group_of("ab")))
   expect bench.report('b', "a", at(3, 120)) == :carry_on(:best_group, 3, group_of("ab"), 10s)
   expect bench.report('a', "b", at(1, 150)) == :wait(:catch_up(3, group_of("ab"), 1))
   expect bench.report('a', "b", at(3, 120)) == :carry_on(:best_group, 3, group_of("ab"), 10s)
@@ -161,9 +162,9 @@ test "a node that rejoins has to catch up, and the others don't wait for it" {
 test "a group that vanishes before it catches up takes nothing with it" {
   var bench = running()
   bench.now += 11s
-  expect bench.report('a', "") == :wait(:catch_up(2, group_of("a"), 0))
+  expect bench.report('a', "") == :wait(:open_epoch(2, group_of("a")))
   bench.now += 10s
-  expect bench.report('b', "") == :wait(:catch_up(3, group_of("b"), 1))
+  expect bench.report('b', "") == :wait(:open_epoch(3, group_of("b")))
 }
 
 test "a new group is approved once every excluded node has confirmed stopping" {
@@ -172,7 +173,7 @@ test "a new group is approved once every excluded node has confirmed stopping" {
   bench.stop('b', 1)
   expect bench.report('a', "") == :wait(:fencing(group_of("a"), group_of("c")))
   bench.stop('c', 1)
-  expect bench.report('a', "") == :wait(:catch_up(2, group_of("a"), 0))
+  expect bench.report('a', "") == :wait(:open_epoch(2, group_of("a")))
 }
 
 test "a node that stopped comes back in a new epoch, which its old confirmation can't touch" {
@@ -180,7 +181,7 @@ test "a node that stopped comes back in a new epoch, which its old confirmation 
   bench.stop('c', 1)
   expect bench.report('c', "ab") == :wait(:settling(group_of("ab")))
   for letter in "ab".bytes { _ = bench.report(letter, "abc") }
-  expect bench.report('c', "ab") == :wait(:catch_up(2, group_of("abc"), 2))
+  expect bench.report('c', "ab") == :wait(:open_epoch(2, group_of("abc")))
   expect bench.report('c', "ab", at(2, 100)) is :carry_on(_, 2, _, _)
 
   bench.stop('c', 1)
