@@ -1,6 +1,6 @@
 // These tests run the real main on a simulated network, disk and clock.
 import server/scenarios {
-  close, move_clock, power_loss, run_command, set_disk_fault, start, wait, write_bytes,
+  checkpoint, close, move_clock, power_loss, run_command, set_disk_fault, start, wait, write_bytes,
 }
 
 with scenarios
@@ -105,6 +105,25 @@ test "a bad request closes the connection, and a refused one doesn't" {
     reply = write_bytes("a", "REPORT 2:0\nREPORT\nREPORT 1:100\n", 1s)
     expect reply.bytes() == "ERR unknown_epoch\nERR bad_request\n"
     expect reply.is_closed()
+  })
+}
+
+test "STATUS shows the reports and permissions that haven't expired" {
+  with_running_cluster(() => {
+    wait(11s)
+    since = checkpoint()
+    _ = send("b", "REPORT 1:100")
+    expect since.was_logged("approved epoch 2 for")
+    _ = send("b", "REPORT 2:105")
+    _ = send("c", "REPORT 1:100 a b")
+
+    connect("ops")
+    status = send("ops", "STATUS")
+    expect status.starts_with("OK nodes=3 epoch=2 ended=false group=b newest=2:105\n")
+    expect status.ends_with("\nNODE c weight=1 permission_ms=0 version=1:100 hears=a,b")
+
+    wait(11s)
+    expect send("a", "STATUS").lines()[2] == "NODE b weight=1 permission_ms=0"
   })
 }
 

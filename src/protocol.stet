@@ -3,8 +3,12 @@ import ./cluster { Cluster, Name }
 import ./groups { Group }
 import ./verdicts { Verdict, WaitReason }
 import ./versions { Epoch, Version }
+import ./witness { Witness }
 
-pub type Request = report(version: Version, hears: Group) | stopped(epoch: Epoch, version: Version)
+pub type Request =
+  | report(version: Version, hears: Group)
+  | stopped(epoch: Epoch, version: Version)
+  | status
 
 // ## Requests
 
@@ -14,6 +18,7 @@ pub fn parse(cluster: Cluster, line: [u8]) -> Request? {
     ["REPORT", version, ..] =>
       :report(try parse_version(version), try parse_peers(cluster, words[2..]))
     ["STOPPED", epoch, version] => :stopped(try epoch.parse_digits(10), try parse_version(version))
+    ["STATUS"] => :status
     else => none
   }
 }
@@ -55,6 +60,25 @@ fn wait_text(cluster: Cluster, reason: WaitReason) -> Text {
   }
 }
 
-fn group_text(cluster: Cluster, group: Group) -> Text { group.names(cluster).join(",") }
+// Returns a line about the cluster, and then one for each node.
+pub fn status_text(take witness: Witness, now: MonotonicTime) -> Text {
+  witness.forget_expired(now)
+  Witness { cluster, record, .. } = witness
+  var text = "OK nodes={cluster.voters.size} epoch={record.epoch} ended={record.has_ended}"
+  text.add(" group={group_text(cluster, record.group)} newest={version_text(record.newest)}")
+  for node, voter in cluster.voters {
+    left = if witness.permissions[node] is some(end) { end - now } else { 0s }
+    text.add("\nNODE {voter.name} weight={voter.weight} permission_ms={left.round_up(1ms).ms()}")
+    if witness.candidates[node] is some(report) {
+      text.add(" version={version_text(report.version)} hears={group_text(cluster, report.hears)}")
+    }
+  }
+
+  text
+}
+
+fn group_text(cluster: Cluster, group: Group) -> Text {
+  if group.is_empty() { "-" } else { group.names(cluster).join(",") }
+}
 
 fn version_text(version: Version) -> Text { "{version.epoch}:{version.position}" }

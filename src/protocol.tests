@@ -1,3 +1,5 @@
+import ./witness { Record }
+
 const abc = cluster.parse("a,b,c")
 
 test "a report has a version, and then the nodes that are heard" {
@@ -38,4 +40,19 @@ test "no line makes the parser panic" (rest: List<u8>) { _ = parse(abc, concat([
 
 test "a time to wait is rounded up" {
   expect verdict_text(abc, :wait(:starting(1us))) == "WAIT starting left_ms=1"
+}
+
+test "a status has a line for each node" {
+  now = Clock.monotonic()
+  version = Version { epoch: 2, position: 105 }
+  record = Record { epoch: 2, group: groups.of_names(abc, ["b"]), newest: version }
+  var state = Witness(abc, 10s, record, now)
+  _ = state.report(1, Group {}, version, now)
+  _ = state.report(2, groups.of_names(abc, ["a", "b"]), Version { epoch: 1, position: 100 }, now)
+  expect status_text(state, now + 300ms) == """
+    OK nodes=3 epoch=2 ended=false group=b newest=2:105
+    NODE a weight=1 permission_ms=0
+    NODE b weight=1 permission_ms=10700 version=2:105 hears=-
+    NODE c weight=1 permission_ms=0 version=1:100 hears=a,b
+    """
 }

@@ -72,6 +72,8 @@ pub fn start(cluster: Cluster, lease: Lease) {
   })
 }
 
+pub fn current() -> Witness { database.state().witness() }
+
 // Runs `act` on the witness with the current time, and returns once its effects are on disk. The
 // clock is read inside the change, so that each call sees a time no earlier than the last one's.
 pub fn update<T: Copy + Owned>(
@@ -80,8 +82,13 @@ pub fn update<T: Copy + Owned>(
   database.change(rules.no_caller(), (state, tx) => {
     tx.allow_when_full()
     var witness = state.witness()
+    epoch_before = witness.record.epoch
     outcome = act(edit witness, Clock.monotonic())
     state.keep(witness)
+    if state.saved.epoch != epoch_before {
+      tx.log_after_commit("approved epoch {state.saved.epoch} for {state.saved.members.join(",")}")
+    }
+
     outcome
   })
 }

@@ -72,16 +72,17 @@ pub fn handle_connection(
 }
 
 fn respond(cluster: Cluster, caller: Caller, request: Request) -> Text {
-  :node(node) = caller else return "ERR not_a_node"
-  match request {
-    :report(version, hears) => {
+  match (request, caller) {
+    (:status, _) => protocol.status_text(state.current(), Clock.monotonic())
+    (:report(version, hears), :node(node)) => {
       verdict = state.update((witness, now) => witness.report(node, hears, version, now))
       protocol.verdict_text(cluster, verdict)
     }
-    :stopped(epoch, version) => {
+    (:stopped(epoch, version), :node(node)) => {
       state.update((witness, _) => witness.confirm_stop(node, epoch, version))
       "OK"
     }
+    (_, :observer) => "ERR not_a_node"
   }
 }
 

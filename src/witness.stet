@@ -200,7 +200,16 @@ fn Witness.check_epoch(self, epoch: Epoch) {
   }
 }
 
-fn Witness.forget_expired(edit self, now: MonotonicTime) {
+pub fn Witness.forget_expired(edit self, now: MonotonicTime) {
+  claim every node in 0..max_nodes {
+    @permissions[node]
+      == if old @permissions[node] is some(end) and end > now {
+        old @permissions[node]
+      } else {
+        none
+      }
+  }
+
   for node in 0..max_nodes {
     if @reported_at[node] + @lease <= now { @candidates[node] = none }
     if @permissions[node] is some(end) and end <= now { @permissions[node] = none }
