@@ -165,6 +165,14 @@ test "a node with stale data copies from one that has opened the epoch" {
     wait(11s)
     for name in ["a", "b", "c", "a"] { _ = send(name, "REPORT 0:0 a b c") }
     expect send("b", "REPORT 0:7 a c") == "WAIT open_epoch epoch=1 group=a,b,c"
+
+    // A restart doesn't change who opens it.
+    start([])
+    for name in ["a", "b", "c"] { reconnect(name) }
+    for name in ["a", "b", "c"] {
+      _ = send(name, "REPORT 0:{if name == "a" { 0 } else { 7 }} a b c")
+    }
+
     expect send("a", "REPORT 0:0 b c") == "WAIT opening epoch=1 for=b"
     expect send("b", "REPORT 1:7 a c").starts_with("CONTINUE")
     expect send("a", "REPORT 0:0 b c") == "WAIT catch_up epoch=1 group=a,b,c source=b"
@@ -236,6 +244,6 @@ test "when a member is taken off the list, the others wait out its permission" {
     }
 
     _ = send("c", "REPORT 1:100 a b c")
-    expect send("b", "REPORT 1:100 a b c") == "WAIT open_epoch epoch=2 group=c,b"
+    expect send("b", "REPORT 1:100 a b c") == "WAIT opening epoch=2 for=c"
   })
 }

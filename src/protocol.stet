@@ -55,7 +55,7 @@ fn wait_text(cluster: Cluster, reason: WaitReason) -> Text {
     :fencing(winner, holdouts) =>
       "fencing winner={group_text(cluster, winner)} for={group_text(cluster, holdouts)}"
     :open_epoch(epoch, group) => "open_epoch epoch={epoch} group={group_text(cluster, group)}"
-    :opening(epoch, source) => "opening epoch={epoch} for={cluster.voters[source].name}"
+    :opening(epoch, opener) => "opening epoch={epoch} for={cluster.voters[opener].name}"
     :catch_up(epoch, group, source) => "catch_up epoch={epoch} group={group_text(cluster, group)} source={cluster.voters[source].name}"
   }
 }

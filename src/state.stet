@@ -11,6 +11,7 @@ import ./witness { Lease, Record, UnknownEpoch, Witness }
 data SavedRecord {
   epoch: Epoch = 0,
   members: List<Name> = [],
+  opener: Name? = none,
   has_ended: Bool = false,
   newest: Version = Version {},
   longest_lease: Duration = 0s,
@@ -39,6 +40,7 @@ fn to_saved(cluster: Cluster, record: Record) -> SavedRecord {
   SavedRecord {
     epoch: record.epoch,
     members: record.group.names(cluster),
+    opener: cluster.voters[record.opener].name,
     has_ended: record.has_ended,
     newest: record.newest,
     longest_lease: record.longest_lease,
@@ -49,9 +51,11 @@ fn from_saved(cluster: Cluster, saved: SavedRecord) -> Record {
   // A member that has been taken off the list may still have permission. Ending the epoch makes the
   // others wait for that to run out.
   has_lost_member = saved.members.any(name => cluster.find(name) is none)
+  opener = if saved.opener is some(name) { cluster.find(name) } else { none }
   Record {
     epoch: saved.epoch,
     group: groups.of_names(cluster, saved.members.map(name => name[..])),
+    opener: opener else 0,  // If there's none, the epoch is 0 or has ended.
     has_ended: saved.has_ended or has_lost_member,
     newest: saved.newest,
     longest_lease: saved.longest_lease,

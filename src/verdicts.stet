@@ -17,7 +17,7 @@ pub type WaitReason =
   | settling(awaited: Group)
   | fencing(winner: Group, holdouts: Group)
   | open_epoch(epoch: Epoch, group: Group)
-  | opening(epoch: Epoch, source: Node)
+  | opening(epoch: Epoch, opener: Node)
   | catch_up(epoch: Epoch, group: Group, source: Node)
 
 // Why none of a node's groups won.

@@ -18,6 +18,7 @@ pub data UnknownEpoch {}
 pub data Record {
   epoch: Epoch = 0,  // This is 0 until the first group is approved.
   group: Group = Group {},
+  opener: Node = 0,         // the member whose copy the epoch starts from
   has_ended: Bool = false,  // A member has stopped, so no more permission is given in this epoch.
   newest: Version = Version {},
   longest_lease: Duration = 0s,  // of any permission that may not have run out
@@ -138,6 +139,13 @@ pub fn Witness.report(
       or (succeeds and other == node and result is :carry_on(_, _, _, _))
   }
 
+  // Only the opener is told to open an epoch, and only while its copy is up to date.
+  claim if succeeds and result is :wait(:open_epoch(epoch, _)) {
+    epoch == @record.epoch and node == @record.opener and version.covers(@record.newest)
+  }
+
+  claim is_approval(was, @record) or @record.opener == was.opener
+
   // An epoch that has ended is never resumed.
   claim if was.has_ended and @record.epoch == was.epoch {
     @record.has_ended and not (succeeds and result is :carry_on(_, _, _, _))
@@ -239,14 +247,14 @@ fn Witness.decide(edit self, node: Node, now: MonotonicTime) -> Verdict {
 
   survey = @survey()
   best = survey.best_group()
-  needs_change = best is some(group) and (group != @record.group or @record.has_ended)
+  needs_change = best is some(group) and (group != @record.group or not @can_use_epoch())
   if needs_change { @polled.add(node) } else { @polled = Group {} }
 
   winner = best else return :wait(:no_up_to_date_copy(@record.newest))
   if needs_change {
     if @reason_to_delay(now) is some(reason) {
       // A group that still works isn't interrupted until its replacement is due.
-      is_working = not @record.has_ended and survey.can_win(@record.group)
+      is_working = @can_use_epoch() and survey.can_win(@record.group)
       if is_working and @record.group.has(node) { return @renew(node, :until_replaced, now) }
       return :wait(reason)
     }
@@ -266,6 +274,12 @@ fn Witness.decide(edit self, node: Node, now: MonotonicTime) -> Verdict {
   @renew(node, :best_group, now)
 }
 
+// An epoch is given up when a member stops, or if its opener is overtaken before it has opened it.
+fn Witness.can_use_epoch(self) -> Bool {
+  is_open = @record.newest.epoch == @record.epoch
+  not @record.has_ended and (is_open or @survey().is_up_to_date(@record.opener))
+}
+
 fn Witness.reason_to_delay(self, now: MonotonicTime) -> WaitReason? {
   if now < @hold_until { return :starting(@hold_until - now) }
 
@@ -280,6 +294,7 @@ fn Witness.approve(edit self, winner: Group) {
 
   @record.epoch = max(@record.epoch, @record.newest.epoch) + 1
   @record.group = winner
+  @record.opener = @source_in(winner)
   @record.has_ended = false
   @record.longest_lease = @lease  // Permission from earlier runs has ended.
   @polled = Group {}
@@ -299,14 +314,14 @@ fn Witness.renew(edit self, node: Node, reason: CarryOnReason, now: MonotonicTim
   :carry_on(reason, epoch, @record.group, @lease)
 }
 
-// Says how a member gets in step with a new epoch. An up-to-date one marks its own copy. The others
-// wait for that, since until then it may still be writing, and a copy of it could miss those
-// writes.
+// Says how a member gets in step with a new epoch. Only the opener marks its own copy, so that the
+// epoch has one history. The others wait for that, since until then it may still be writing.
 fn Witness.step_into_epoch(self, node: Node) -> WaitReason {
-  Record { epoch, group, newest, .. } = @record
-  survey = @survey()
-  if survey.is_up_to_date(node) { return :open_epoch(epoch, group) }
+  Record { epoch, group, opener, newest, .. } = @record
+  if newest.epoch == epoch { return :catch_up(epoch, group, @source_in(group)) }
+  if node == opener { :open_epoch(epoch, group) } else { :opening(epoch, opener) }
+}
 
-  source = survey.source_in(group) else panic("only a group that can win is renewed")
-  if newest.epoch == epoch { :catch_up(epoch, group, source) } else { :opening(epoch, source) }
+fn Witness.source_in(self, group: Group) -> Node {
+  @survey().source_in(group) else panic("a group that can win has an up-to-date copy")
 }

@@ -83,7 +83,7 @@ test "nobody wins while the newest data is on a silent node" {
 
 test "a copy that takes on an epoch without the data isn't the newest" {
   var bench = approved()
-  expect bench.report('a', "bc", at(1, 0)) == :wait(:opening(1, 1))
+  expect bench.report('b', "ac", at(1, 0)) == :wait(:opening(1, 0))
   expect bench.witness.record.newest == at(0, 100)
 }
 
@@ -103,7 +103,7 @@ test "a witness that replaces another counts on from the nodes' latest epoch" {
   }
 
   expect bench.witness.record
-    == Record { epoch: 6, group: group_of("b"), newest: at(5, 200), longest_lease: 10s }
+    == Record { epoch: 6, group: group_of("b"), opener: 1, newest: at(5, 200), longest_lease: 10s }
 }
 
 test "after a restart, the same group carries on as soon as it has reported" {
@@ -181,7 +181,8 @@ test "a node that stopped comes back in a new epoch, which its old confirmation 
   bench.stop('c', 1)
   expect bench.report('c', "ab") == :wait(:settling(group_of("ab")))
   for letter in "ab".bytes { _ = bench.report(letter, "abc") }
-  expect bench.report('c', "ab") == :wait(:open_epoch(2, group_of("abc")))
+  expect bench.report('c', "ab") == :wait(:opening(2, 0))
+  _ = bench.report('a', "bc", at(2, 100))
   expect bench.report('c', "ab", at(2, 100)) is :carry_on(_, 2, _, _)
 
   bench.stop('c', 1)
@@ -222,4 +223,17 @@ test "each change of group needs fresh reports" {
     expect bench.report('b', "ac") == :wait(:settling(group_of("c")))
     expect bench.report('a', "bc") is :carry_on(:best_group, 1, _, _)
   }
+}
+
+test "only one of the up-to-date members opens an epoch" {
+  var bench = approved()
+  expect bench.report('a', "bc", at(0, 100)) == :wait(:open_epoch(1, group_of("abc")))
+  expect bench.report('b', "ac", at(0, 100)) == :wait(:opening(1, 0))
+}
+
+test "if the opener is overtaken, a new epoch starts from the newer copy" {
+  var bench = approved()
+  expect bench.report('b', "ac", at(0, 101)) == :wait(:settling(group_of("ac")))
+  _ = bench.report('a', "bc", at(1, 100))
+  expect bench.report('c', "ab", at(0, 100)) == :wait(:opening(2, 1))
 }
