@@ -1,0 +1,250 @@
+// Plays a whole cluster against the witness. The nodes do what README.md asks of them, and the
+// checks look only at what those nodes believe and hold.
+import random
+import ./cluster { Node }
+import ./groups { Group }
+import ./verdicts { Verdict }
+import ./versions { Epoch, Version }
+import ./witness { Record, Witness }
+
+const size = 4
+const tick = 50ms
+const reply_timeout = 400ms
+
+// A copy of the data. Each write is a number that no other has.
+data Replica { epoch: Epoch = 0, writes: List<Int> = [] }
+
+data Permission { epoch: Epoch, group: Group, until: MonotonicTime }
+
+data Machine {
+  replica: Replica = Replica {},
+  hears: Group = Group { bits: 0b1111 },
+  reaches_witness: Bool = true,
+  permission: Permission? = none,
+  opened: Epoch? = none,  // It's the only writer in the epoch that it opened.
+  given_up: Epoch? = none,
+  must_confirm: Bool = false,
+  asked_at: MonotonicTime? = none,  // when it sent the request that it's waiting on
+}
+
+type Body = report(Replica, Group) | stopped(Epoch, Replica) | verdict(Verdict) | confirmed
+data Message { due: MonotonicTime, node: Node, asked_at: MonotonicTime, body: Body }
+
+type World {
+  rng: random.Rng,
+  now: MonotonicTime,
+  witness: Witness,
+  machines: List<Machine> = List.filled(size, Machine {}),
+  in_flight: List<Message> = [],
+  is_faulty: Bool = true,
+  write_count: Int = 0,
+  safe_writes: List<Int> = [],  // those in a report that was answered with CONTINUE
+}
+
+fn World.new(seed: u64) -> World {
+  var rng = random.new(seed)
+  roster = cluster.parse(["a", "b", "c", "d"].map(name => "{name}={rng.between(1, 3)}").join(","))
+  now = Clock.monotonic()
+  World { rng, now, witness: Witness(roster, 1s, Record {}, now) }
+}
+
+fn Replica.version(self) -> Version { Version { epoch: @epoch, position: @writes.size } }
+
+fn World.permission_of(self, node: Node) -> Permission? {
+  permission = try @machines[node].permission
+  if @now < permission.until { permission } else { none }
+}
+
+fn World.are_linked(self, one: Node, other: Node) -> Bool {
+  one == other or (@machines[one].hears.has(other) and @machines[other].hears.has(one))
+}
+
+// ## The network
+
+fn World.post(edit self, node: Node, asked_at: MonotonicTime, body: Body) {
+  if not @machines[node].reaches_witness { return }
+  delay = if @is_faulty and @rng.chance(0.03) { tick * @rng.below(60) } else { 0s }
+  @in_flight.push(Message { due: @now + delay, node, asked_at, body })
+}
+
+fn World.deliver(edit self, message: Message) {
+  Message { node, asked_at, .. } = message
+  match message.body {
+    :report(replica, hears) => {
+      verdict = @witness.report(node, hears, replica.version(), @now)
+      if verdict is :carry_on(_, _, _, _) { @keep_safe(replica.writes) }
+      @post(node, asked_at, :verdict(verdict))
+    }
+    :stopped(epoch, replica) => {
+      @witness.confirm_stop(node, epoch, replica.version())
+      @post(node, asked_at, :confirmed)
+    }
+    :verdict(verdict) => if @accepts_reply(node, asked_at) { @obey(node, verdict, asked_at) }
+    :confirmed => if @accepts_reply(node, asked_at) { @machines[node].must_confirm = false }
+  }
+}
+
+fn World.cause_trouble(edit self) {
+  node = @rng.below(size)
+  match @rng.below(120) {
+    0 | 1 => @machines[node].hears = Group { bits: u16(@rng.below(16)) }
+    2 => {
+      side = Group { bits: u16(@rng.below(16)) }
+      for one in 0..size {
+        @machines[one].hears =
+          groups.matching(other => other < size and side.has(other) == side.has(one))
+      }
+    }
+    3 => @heal_links()
+    4 => @machines[node].reaches_witness = false
+    5..=9 => @machines[node].reaches_witness = true
+    10 => if @permission_of(node) is some(permission) { @give_up(node, permission.epoch) }
+    11 => if @rng.chance(0.5) {
+      @witness = Witness(@witness.cluster, 500ms * @rng.between(1, 4), @witness.record, @now)
+    }
+    else => {}
+  }
+}
+
+fn World.heal_links(edit self) {
+  for edit machine in @machines { machine.hears = Group { bits: 0b1111 } }
+}
+
+// ## What a node does
+
+fn World.accepts_reply(edit self, node: Node, asked_at: MonotonicTime) -> Bool {
+  if @machines[node].asked_at != asked_at { return false }
+  @machines[node].asked_at = none
+  true
+}
+
+fn World.give_up(edit self, node: Node, epoch: Epoch) {
+  edit machine = @machines[node]
+  machine.permission = none
+  machine.given_up = epoch
+  machine.must_confirm = true
+  machine.asked_at = none
+}
+
+fn World.obey(edit self, node: Node, verdict: Verdict, asked_at: MonotonicTime) {
+  match verdict {
+    :carry_on(_, epoch, group, lease) => {
+      if @machines[node].given_up is some(last) and epoch <= last { return @give_up(node, last) }
+
+      // Every node's clock runs 9% slow.
+      @machines[node].permission = Permission { epoch, group, until: asked_at + lease * 109 / 100 }
+    }
+    :stop(_, epoch, _) => if @machines[node].given_up != epoch { @give_up(node, epoch) }
+    :wait(:open_epoch(epoch, _)) => {
+      @machines[node].replica.epoch = epoch
+      @machines[node].opened = epoch
+    }
+    :wait(:catch_up(epoch, _, source)) => {
+      replica = @machines[source].replica
+      if @are_linked(node, source) and replica.epoch == epoch { @machines[node].replica = replica }
+    }
+    :wait(_) => {}
+  }
+}
+
+// Makes a write, and passes the data on to most of the followers that it can reach.
+fn World.write(edit self, node: Node) {
+  epoch = @machines[node].replica.epoch
+  if @permission_of(node)?.epoch != epoch or @machines[node].opened != epoch { return }
+
+  @write_count += 1
+  @machines[node].replica.writes.push(@write_count)
+  for other in 0..size {
+    if @are_linked(node, other) and @machines[other].replica.epoch == epoch and @rng.chance(0.9) {
+      @machines[other].replica = @machines[node].replica
+    }
+  }
+}
+
+fn World.ask(edit self, node: Node) {
+  Machine { replica, hears, given_up, must_confirm, asked_at, .. } = @machines[node]
+  if asked_at is some(time) and @now < time + reply_timeout { return }
+
+  @machines[node].asked_at = @now
+  if must_confirm and given_up is some(epoch) {
+    @post(node, @now, :stopped(epoch, replica))
+  } else {
+    @post(node, @now, :report(replica, hears))
+  }
+}
+
+// ## Checks
+
+// A safe write that had been lost would have a different one in its place.
+fn World.keep_safe(edit self, writes: [Int]) {
+  shared = min(writes.size, @safe_writes.size)
+  expect writes[..shared] == @safe_writes[..shared]
+  @safe_writes.extend(writes[shared..])
+}
+
+fn World.check_one_side_serves(self) {
+  for one in 0..size {
+    newer = @permission_of(one) else continue
+    for other in 0..size {
+      if @permission_of(other) is some(older) and older.epoch <= newer.epoch {
+        expect newer.group.has(other)
+      }
+    }
+  }
+}
+
+fn World.run_for(edit self, time: Duration) {
+  for _ in 0..time / tick {
+    @now += tick
+    if @is_faulty { @cause_trouble() }
+
+    var arrived = @in_flight.filter(message => message.due <= @now)
+    @in_flight.retain(message => message.due > @now)
+    @rng.shuffle(edit arrived)
+    for message in arrived { @deliver(message) }
+    for node in 0..size {
+      if @rng.chance(0.1) { @write(node) }
+      if not @is_faulty or @rng.chance(0.7) { @ask(node) }
+    }
+
+    @check_one_side_serves()
+  }
+}
+
+// Checks that one connected group has permission, without a gap, and returns it.
+fn World.steady_group(edit self) -> Group {
+  @run_for(8s)
+  Record { epoch, group, .. } = @witness.record
+  expect not group.is_empty()
+  for _ in 0..60 {
+    @run_for(tick)
+    for node in 0..size {
+      expect (@permission_of(node)?.epoch == epoch) == group.has(node)
+      for other in 0..size {
+        if group.has(node) and group.has(other) { expect @are_linked(node, other) }
+      }
+    }
+  }
+
+  group
+}
+
+test "through any trouble one side serves and no safe write is lost, and then the cluster recovers" {
+  set_time_limit(120s)
+  var world = World(u64(each(0..300)))
+  world.run_for(60s)
+
+  // The links between the nodes stay as they are, but everyone can reach the witness.
+  world.is_faulty = false
+  for edit machine in world.machines { machine.reaches_witness = true }
+  _ = world.steady_group()
+
+  world.heal_links()
+  expect world.steady_group() == Group { bits: 0b1111 }
+}
+
+test "the trouble is enough to change the group often" {
+  var world = World(1)
+  world.run_for(120s)
+  expect world.witness.record.epoch > 15 and world.safe_writes.size > 30
+}
