@@ -1,6 +1,8 @@
 // These tests run the real main on a simulated network, disk and clock.
+import tasks
 import server/scenarios {
   checkpoint, close, move_clock, power_loss, run_command, set_disk_fault, start, wait, write_bytes,
+  write_bytes_until,
 }
 
 with scenarios
@@ -245,5 +247,80 @@ test "when a member is taken off the list, the others wait out its permission" {
 
     _ = send("c", "REPORT 1:100 a b c")
     expect send("b", "REPORT 1:100 a b c") == "WAIT opening epoch=2 for=c"
+  })
+}
+
+// ## Races and faults
+
+// Sends one request on a connection of its own, and returns the reply to it, if there was one.
+fn ask(name: Str, request: Str) -> Text {
+  connection = "{name} {Clock.monotonic_micros()}"
+  reply = write_bytes_until(
+    connection,
+    "HELLO {token_of(name)}\n{request}\n",
+    1s,
+    so_far => so_far.bytes().count(byte => byte == '\n') == 2,
+  )
+  reply.bytes().utf8_lossy().lines().get(1) else ""
+}
+
+test "when every node reports a split at once, only one wins" {
+  with_running_cluster(() => {
+    names = ["a", "b", "c"]
+    simulate(only: [], () => {
+      _ = tasks.map(names, name => send(name, "REPORT 1:100"))
+      verdicts = tasks.map(names, name => send(name, "REPORT 1:100"))
+      expect verdicts == [
+        "WAIT fencing winner=a for=b,c",
+        "STOP lost_tie epoch=1 winner=a",
+        "STOP lost_tie epoch=1 winner=a",
+      ]
+      expect tasks.map(["b", "c"], name => send(name, "STOPPED 1 1:100")) == ["OK", "OK"]
+    })
+
+    expect send("a", "REPORT 1:100") == "WAIT open_epoch epoch=2 group=a"
+  })
+}
+
+// This runs many times, with a crash, a power loss or a bad disk at each write in turn.
+test "whatever fails in a handover, a node that missed safe writes never wins" {
+  with_running_cluster(() => {
+    for name in ["a", "b"] { _ = send(name, "REPORT 1:100 a b") }
+    _ = send("c", "REPORT 1:100")
+    verdict = simulate(() => {
+      _ = ask("c", "STOPPED 1 1:100")
+      if not ask("a", "REPORT 1:100 b").starts_with("WAIT open_epoch epoch=2") { return "" }
+      ask("a", "REPORT 2:100 b")
+    })
+
+    // Only c is left. It may take over exactly when a was never allowed to write, as far as the
+    // witness can tell.
+    power_loss()
+    start([])
+    wait(11s)
+    had_opened = ask("ops", "STATUS").contains("newest=2:100")
+    expect had_opened or not verdict.starts_with("CONTINUE")
+    expect ask("c", "REPORT 1:100")
+      .starts_with(if had_opened { "WAIT no_up_to_date_copy" } else { "WAIT open_epoch" })
+  })
+}
+
+test "whatever fails, a silent node's permission is waited out" {
+  with_running_cluster(() => {
+    wait(5s)
+    asked_at = Clock.monotonic()
+    verdict = simulate(() => ask("c", "REPORT 1:101 a b"))
+
+    // From here on, c can't reach anyone.
+    for _ in 0..30 {
+      if ask("a", "REPORT 1:101").starts_with("WAIT open_epoch") {
+        expect not verdict.starts_with("CONTINUE") or Clock.monotonic() >= asked_at + 10s
+        return
+      }
+
+      wait(1s)
+    }
+
+    panic("a never took over")
   })
 }
