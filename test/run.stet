@@ -1,24 +1,109 @@
-// Runs the built server on real sockets.
+// Runs the built server on real sockets, with the largest cluster and the longest names. The
+// cluster splits, and then the witness is killed and started again.
+import error
 import exec
 import net
 import settings
+import tasks
 
-fn main() {
+const size = 16
+
+fn name_of(node: Int) -> Text { "n{node.zero_pad(2)}".pad_end(253, 'x') }
+
+fn token_of(node: Int) -> Text { "token-0123456789abcdef-{node}" }
+
+fn names_of(first: Int, end: Int, separator: Str) -> Text {
+  List.filled_by(end - first, i => name_of(first + i)).join(separator)
+}
+
+// Starts the server, signs every node in, runs `work`, and then stops or kills the server.
+fn with_server(work: fn([net.Conn]) fails error.Error, is_killed: Bool) {
   program = Env.get("PROGRAM") else panic("PROGRAM isn't set")
   port = settings.port("PORT") else panic("PORT isn't set")
-  command = exec.any_program(program, ["--listen", "127.0.0.1:{port}", "--nodes", "a"])
-  tokens = exec.EnvVar { name: "TOKENS", value: "a:0123456789abcdef" }
-  :started(server) = exec.start(command, exec.Start {
+  nodes = List.filled_by(size, node => "{name_of(node)}=1000000").join(",")
+  tokens = List.filled_by(size, node => "{name_of(node)}:{token_of(node)}").join(",")
+  command =
+    exec.any_program(program, ["--listen", "127.0.0.1:{port}", "--nodes", nodes, "--lease", "5s"])
+  start = exec.Start {
     output: :pipe,
     error: :inherit,
-    settings: [tokens],
-  }) else panic("the server didn't start")
+    env: [exec.Variable { name: "TOKENS", value: tokens }],
+  }
 
+  :started(server) = exec.start(command, start) else panic("the server didn't start")
   if Exec.stream(server, :output)?.next() is none { panic("the server didn't start") }
 
-  client = net.connect("127.0.0.1", port)
-  client.add("HELLO 0123456789abcdef\n".bytes)
-  if (client.next() else []) != "OK a\n" { panic("the token was refused") }
+  var clients = List<net.Conn>()
+  for node in 0..size {
+    clients.push(net.connect("127.0.0.1", port))
+    check(ask(clients[node], "HELLO {token_of(node)}"), "OK {name_of(node)}\n")
+  }
 
-  if exec.stop(server, :term, 10s) is not :exited(0) { panic("the server didn't stop cleanly") }
+  work(clients)
+  if is_killed {
+    _ = exec.stop(server, :kill, 10s)
+  } else if exec.stop(server, :term, 10s) is not :exited(0) {
+    panic("the server didn't stop cleanly")
+  }
+}
+
+fn ask(client: net.Conn, request: Str, lines: Int = 1) -> Text {
+  client.add("{request}\n".bytes)
+  var reply = ""
+  while reply.count("\n") < lines {
+    reply.add((client.next() else panic("no reply")).utf8_lossy())
+  }
+
+  reply
+}
+
+fn check(reply: Str, start: Str) {
+  if not reply.starts_with(start) {
+    Log.line("expected {start}, but got {reply}")
+    panic("a wrong reply")
+  }
+}
+
+// Has the nodes in a range report that they hear each other, until all their replies begin alike.
+fn report_until(clients: [net.Conn], first: Int, end: Int, version: Str, start: Str) {
+  deadline = Clock.monotonic() + 30s
+  request = "REPORT {version} {names_of(first, end, " ")}"
+  loop {
+    replies = List.filled_by(end - first, i => ask(clients[first + i], request))
+    if replies.all(reply => reply.starts_with(start)) { return }
+    if Clock.monotonic() > deadline {
+      for reply in replies { check(reply, start) }
+    }
+
+    _ = tasks.sleep(100ms)
+  }
+}
+
+fn split(clients: [net.Conn]) {
+  report_until(clients, 0, size, "0:9", "WAIT open")
+  report_until(
+    clients,
+    0,
+    size,
+    "1:9",
+    "CONTINUE best_group epoch=1 group={names_of(0, size, ",")} ",
+  )
+  check(ask(clients[0], "STATUS", lines: size + 1), "OK nodes=16 epoch=1")
+
+  for node in 0..7 { _ = ask(clients[node], "REPORT 1:9 {names_of(0, 7, " ")}") }
+  report_until(clients, 7, size, "1:9", "WAIT fencing winner={names_of(7, size, ",")} ")
+  report_until(clients, 0, 7, "1:9", "STOP outweighed epoch=1")
+  for node in 0..7 { check(ask(clients[node], "STOPPED 1 1:9"), "OK\n") }
+  check(ask(clients[7], "REPORT 1:9 {names_of(7, size, " ")}"), "WAIT open_epoch epoch=2")
+  report_until(clients, 7, size, "2:9", "CONTINUE best_group epoch=2")
+}
+
+fn resume(clients: [net.Conn]) {
+  report_until(clients, 0, 7, "1:9", "WAIT no_up_to_date_copy newest=2:9")
+  report_until(clients, 7, size, "2:9", "CONTINUE best_group epoch=2")
+}
+
+fn main() {
+  with_server(split, is_killed: true)
+  with_server(resume, is_killed: false)
 }
