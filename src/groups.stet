@@ -8,6 +8,12 @@ pub fn Group.has(self, node: Node) -> Bool { ((@bits >> node) & 1) == 1 }
 
 pub fn Group.is_empty(self) -> Bool { @bits == 0 }
 
+pub fn Group.is_within(self, whole: Group) -> Bool {
+  claim result == every node in 0..max_nodes { not @has(node) or whole.has(node) }
+
+  (@bits & ~whole.bits) == 0
+}
+
 pub fn Group.add(edit self, node: Node) {
   claim every other: Node { @has(other) == (other == node or (old self).has(other)) }
 
@@ -24,6 +30,10 @@ pub fn matching(passes: pure fn(Node) -> Bool) -> Group {
   }
 
   group
+}
+
+pub proof fn same_members_are_equal(one: Group, other: Group) {
+  claim one == other or any node in 0..max_nodes { one.has(node) != other.has(node) }
 }
 
 pub proof fn subset_is_smaller(part: Group, whole: Group) {

@@ -55,9 +55,9 @@ fn Survey.is_connected(self, group: Group) -> Bool {
   for node in 0..max_nodes {
     if not group.has(node) { continue }
     member = @candidates[node] else return false
-    for other in 0..max_nodes {
-      if group.has(other) and other != node and not member.hears.has(other) { return false }
-    }
+    var heard = member.hears
+    heard.add(node)
+    if not group.is_within(heard) { return false }
   }
 
   true
@@ -111,6 +111,31 @@ pub fn Survey.rank(self, group: Group) -> Rank {
   }
 }
 
+proof fn part_ranks_no_higher(survey: Survey, part: Group, whole: Group) {
+  require part.is_within(whole), all_hear_each_other(survey.candidates, whole)
+
+  claim survey.rank(part) <= survey.rank(whole)
+
+  if part != whole {
+    groups.same_members_are_equal(part, whole)
+    is_lighter_up_to(survey, part, whole, max_nodes)
+  }
+}
+
+proof fn is_lighter_up_to(survey: Survey, part: Group, whole: Group, end: Int) {
+  require part.is_within(whole),
+    all_hear_each_other(survey.candidates, whole),
+    0 <= end <= max_nodes
+
+  spec gap = range_list(0, end).sum(node => survey.votes_for(whole, node))
+    - range_list(0, end).sum(node => survey.votes_for(part, node))
+
+  claim gap >= 0
+  claim gap > 0 or every node in 0..end { part.has(node) == whole.has(node) }
+
+  if end > 0 { is_lighter_up_to(survey, part, whole, end - 1) }
+}
+
 // Returns the best group that can win, or with `including`, the best that has that node in it.
 pub fn Survey.best_group(self, including: Node? = none) -> Group? {
   claim if result is some(best) { @can_win(best) and includes(best, including) }
@@ -129,18 +154,25 @@ pub fn Survey.best_group(self, including: Node? = none) -> Group? {
     groups.subset_is_smaller(rival, reporting)
   }
 
-  for bits in 0..Int(reporting.bits) + 1 {
+  for bits in reverse 0..Int(reporting.bits) + 1 {
     invariant if best is some((group, rank)) {
       @can_win(group) and includes(group, including) and rank == @rank(group)
     }
 
     invariant every rival: Group {
-      if rival.bits < bits and @can_win(rival) and includes(rival, including) {
+      if rival.bits >= bits and @can_win(rival) and includes(rival, including) {
         best is some((_, rank)) and @rank(rival) <= rank
       }
     }
 
     group = Group { bits: u16(bits) }
+
+    // A group comes before its parts, so in a healthy cluster this skips nearly everything.
+    if best is some((whole, _)) and group.is_within(whole) {
+      proof part_ranks_no_higher(self, group, whole)
+      continue
+    }
+
     if not includes(group, including) or not @can_win(group) { continue }
     rank = @rank(group)
     if best is some((_, best_rank)) and rank <= best_rank { continue }
