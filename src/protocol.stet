@@ -67,7 +67,7 @@ pub fn status_text(take witness: Witness, now: MonotonicTime) -> Text {
   var text = "OK nodes={cluster.voters.size} epoch={record.epoch} ended={record.has_ended}"
   text.add(" group={group_text(cluster, record.group)} newest={version_text(record.newest)}")
   for node, voter in cluster.voters {
-    left = if witness.permissions[node] is some(end) { end - now } else { 0s }
+    left = witness.longest_permission(node, now)
     text.add("\nNODE {voter.name} weight={voter.weight} permission_ms={left.round_up(1ms).ms()}")
     if witness.candidates[node] is some(report) {
       text.add(" version={version_text(report.version)} hears={group_text(cluster, report.hears)}")

@@ -46,7 +46,7 @@ test "a status has a line for each node" {
   now = Clock.monotonic()
   version = Version { epoch: 2, position: 105 }
   record = Record { epoch: 2, group: groups.of_names(abc, ["b"]), newest: version }
-  var state = Witness(abc, 10s, record, now)
+  var state = Witness(abc, 10s, record, now - 11s)
   _ = state.report(1, Group {}, version, now)
   _ = state.report(2, groups.of_names(abc, ["a", "b"]), Version { epoch: 1, position: 100 }, now)
   expect status_text(state, now + 300ms) == """
@@ -55,4 +55,10 @@ test "a status has a line for each node" {
     NODE b weight=1 permission_ms=10700 version=2:105 hears=-
     NODE c weight=1 permission_ms=0 version=1:100 hears=a,b
     """
+}
+
+test "just after a start, a status allows for permission that was given before it" {
+  now = Clock.monotonic()
+  expect status_text(Witness(abc, 10s, Record {}, now), now + 1s).lines()[1]
+    == "NODE a weight=1 permission_ms=10000"
 }

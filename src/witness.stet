@@ -224,6 +224,11 @@ pub fn Witness.forget_expired(edit self, now: MonotonicTime) {
   }
 }
 
+// Returns how much longer a node could have permission for, including any from before a restart.
+pub fn Witness.longest_permission(self, node: Node, now: MonotonicTime) -> Duration {
+  max(max(@permissions[node] else now, @hold_until), now) - now
+}
+
 // Once a group is approved, neither part of `newest` goes back, so a copy that takes on a new epoch
 // without the data doesn't count. Before that, the longest copy of the latest epoch is the newest.
 fn Record.learn_of(edit self, version: Version) {
