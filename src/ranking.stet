@@ -145,6 +145,13 @@ pub fn Survey.best_group(self, including: Node? = none) -> Group? {
     }
   }
 
+  // No tie-break ever puts a group ahead of one that has more votes.
+  claim every rival: Group {
+    if @can_win(rival) and includes(rival, including) {
+      result is some(best) and @rank(rival).weight <= @rank(best).weight
+    }
+  }
+
   // No set of the nodes that have reports has greater bits than all of them together.
   reporting = groups.matching(node => @candidates[node] is not none)
   var best: (Group, Rank)? = none

@@ -121,7 +121,13 @@ pub fn Witness.report(
     }
   }
 
-  claim if is_approval(was, @record) { now >= old @hold_until }
+  // So has any from before the start, and until then the saved record allows for it.
+  claim if is_approval(was, @record) {
+    now >= old @hold_until
+  } else {
+    @record.longest_lease == was.longest_lease
+  }
+
   claim @hold_until == old @hold_until
 
   // Permission is noted when it's given, and isn't forgotten before it ends.
@@ -188,9 +194,18 @@ pub fn Witness.confirm_stop(edit self, node: Node, epoch: Epoch, version: Versio
       == if succeeds and is_current and other == node { none } else { old @permissions[other] }
   }
 
+  // It makes up no report, and keeps none for longer.
+  claim @reported_at == old @reported_at
+  claim every other in 0..max_nodes {
+    @candidates[other] is none or @candidates[other] == old @candidates[other]
+  }
+
   claim @record.has_ended == (was.has_ended or (succeeds and is_current))
   claim not is_approval(was, @record) and @hold_until == old @hold_until
-  claim if was.epoch > 0 { @record.newest.covers(was.newest) }
+  claim @record.opener == was.opener and @record.longest_lease == was.longest_lease
+  claim if was.epoch > 0 {
+    @record.newest.epoch >= was.newest.epoch and @record.newest.position >= was.newest.position
+  }
 
   @check_epoch(max(epoch, version.epoch))
   @record.learn_of(version)
