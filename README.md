@@ -1,2 +1,81 @@
 # Split Cluster Witness
-A tie-breaker for a small cluster. It chooses one fully connected group of nodes to carry on.
+A tie-breaker for a cluster of up to 16 nodes. Each node reports which others it can hear and how fresh its data is. The witness chooses one group whose members all hear each other, and tells each node to continue, wait or stop, and why.
+
+A group can win only if it has an up-to-date copy. Of those, the most voting weight wins, then the most up-to-date copies, then the group that's already approved, and then the one with the node that's listed first.
+
+## Running it
+    stet build
+    TOKENS=a:a-0123456789abcdef,b:b-0123456789abcdef \
+      tmp/main --listen 127.0.0.1:7400 --nodes a=2,b --lease 5s --data data
+
+`--nodes` gives each node's name and weight (1 by default). `--lease` is how long a permission or a report lasts (10s by default). Each node needs a random token in TOKENS, and a token with any other name can only ask for STATUS. There's no TLS, so use a private network or a tunnel.
+
+Here are two nodes on a connection each, once the witness has been up for six seconds. They start, lose each other, and b gives way.
+
+    a> HELLO a-0123456789abcdef    OK a
+    b> HELLO b-0123456789abcdef    OK b
+    a> REPORT 0:40 b               WAIT first_reports for=b
+    b> REPORT 0:40 a               WAIT settling for=a
+    a> REPORT 0:40 b               WAIT open_epoch epoch=1 group=a,b
+    a> REPORT 1:40 b               CONTINUE best_group epoch=1 group=a,b lease_ms=5000
+    b> REPORT 0:40 a               WAIT catch_up epoch=1 group=a,b source=a
+    b> REPORT 1:40 a               CONTINUE best_group epoch=1 group=a,b lease_ms=5000
+    a> REPORT 1:55                 WAIT settling for=b
+    b> REPORT 1:55                 STOP outweighed epoch=1 winner=a
+    a> REPORT 1:55                 WAIT fencing winner=a for=b
+    b> STOPPED 1 1:55              OK
+    a> REPORT 1:55                 WAIT open_epoch epoch=2 group=a
+    a> REPORT 2:55                 CONTINUE best_group epoch=2 group=a lease_ms=5000
+
+## The protocol
+It's lines of text over TCP. Each approved group gets a new number, its *epoch*. A copy of the data has a *version*, `EPOCH:POSITION`: the last epoch that it joined (0 at first), and a count that grows with each write and carries on across epochs, such as an index in a log.
+
+| Request | Meaning |
+|-|-|
+| `HELLO token` | This has to come first. The reply is `OK name`. |
+| `REPORT version name…` | "This is my copy, and I hear these nodes." The reply is one of those below. |
+| `STOPPED epoch version` | "I've stopped, my copy ended here, and I'll never serve in this epoch or an earlier one." The reply is `OK`. |
+| `STATUS` | The reply is `OK nodes=N …`, and N lines with each node's report and the longest that it could still have permission. |
+
+| Reply to REPORT | Why |
+|-|-|
+| `CONTINUE best_group` | The node is in the best group. |
+| `CONTINUE until_replaced` | Its group still works, and a better one isn't ready yet. |
+| `WAIT starting` | Permission from before the witness started may still be running. |
+| `WAIT first_reports` | The very first group needs a report from every node. |
+| `WAIT no_up_to_date_copy` | No reporting node has the `newest` data. |
+| `WAIT settling` | A change seems needed, and some nodes haven't reported since. |
+| `WAIT fencing` | The node's group has won, but some excluded nodes still have permission. |
+| `WAIT open_epoch` | The new epoch starts from this node's copy. |
+| `WAIT opening` | It starts from another node's copy, which hasn't been marked yet. |
+| `WAIT catch_up` | This node's copy hasn't joined the epoch. |
+| `STOP stale_data` | None of the node's groups has an up-to-date copy. |
+| `STOP outweighed`, `fewer_fresh_copies`, `lost_tie` | Its best group lost for that reason. |
+
+`ERR bad_token`, `hello_first`, `bad_request` and `too_long` close the connection. `ERR not_a_node` is for an observer, and `ERR unknown_epoch` for an epoch that this witness hasn't reached. After `ERR try_later` or no reply, send the request again, on a new connection if need be.
+
+### What a node has to do
+- Report several times in each lease, whatever the last reply was, and have one request open at a time.
+- **CONTINUE:** serve for `lease_ms`, counted from when you *sent* the report. Stop by yourself when that runs out, even if it's the witness that is down. If you've already sent STOPPED for that epoch or a later one, don't serve, and send STOPPED for that epoch.
+- **WAIT:** you get no new permission, but what you have is good until it runs out.
+- **open_epoch:** stop writing in the old epoch, durably mark your copy with the new one, and report.
+- **catch_up:** stop writing in the old epoch, and replace your copy with the source's, along with its epoch. Never change a copy's epoch in any other way.
+- **STOP:** stop serving, and then send STOPPED with that epoch, so that the others needn't wait. Do the same before a planned shutdown.
+- Keep one history within an epoch, as by having one writer. The witness compares versions, and never sees the data.
+
+The witness protects a write once a report that includes it has been answered with CONTINUE. For a later write to survive a change of group, your own replication has to have put it on every copy in the epoch.
+
+If the witness's folder is lost, or the only up-to-date copy is, start with an empty folder, the same lease and the nodes that remain. It then goes by the newest copy among them. Never restore the folder from a backup, since the witness would forget what it had approved.
+
+## What's proved
+These are about the decisions in src/witness.stet and src/ranking.stet, for any reports, with a clock that doesn't go back.
+- When a group is approved, and whenever a node is told to continue, every member's latest report is less than a lease old and names every other member, and some member's copy is up to date.
+- The search finds a group whenever one can win, and no group that can win outranks the one that's approved, or has more weight.
+- A group is approved only when each node that it excludes has confirmed stopping in the current epoch, or the permission that it was given has run out. After a start, none is approved for a full lease, or for a longer one that was saved.
+- Once a member has confirmed stopping, nobody is told to continue in that epoch, and each approved group has a greater epoch than the last.
+- After a node is told to continue, no copy counts as up to date unless its version has reached the one that the node reported.
+
+That a cluster does recover, and that its safe writes survive, is only tested, on a simulated cluster with splits, delays and restarts. So are the reasons in replies, when to say STOP or WAIT, the order of tie-breaks, the text of the protocol, sign-in, and saving through crashes and disk faults. That the saved epoch never goes back is checked on every change.
+
+## The source
+main.stet starts the server, talk.stet handles a connection, and protocol.stet has the text. state.stet saves each decision before it's sent. witness.stet decides who has permission, and ranking.stet finds the best group. splits.tests has the simulated cluster, whose nodes follow the list above.
