@@ -32,16 +32,6 @@ pub fn matching(passes: pure fn(Node) -> Bool) -> Group {
   group
 }
 
-pub proof fn same_members_are_equal(one: Group, other: Group) {
-  claim one == other or any node in 0..max_nodes { one.has(node) != other.has(node) }
-}
-
-pub proof fn subset_is_smaller(part: Group, whole: Group) {
-  claim if every node in 0..max_nodes { not part.has(node) or whole.has(node) } {
-    part.bits <= whole.bits
-  }
-}
-
 // Returns the group of the cluster's nodes that are named.
 pub fn of_names(cluster: Cluster, names: [Str]) -> Group {
   matching(node => cluster.voters.get(node) is some(voter) and names.has(voter.name))

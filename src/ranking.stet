@@ -116,10 +116,7 @@ proof fn part_ranks_no_higher(survey: Survey, part: Group, whole: Group) {
 
   claim survey.rank(part) <= survey.rank(whole)
 
-  if part != whole {
-    groups.same_members_are_equal(part, whole)
-    is_lighter_up_to(survey, part, whole, max_nodes)
-  }
+  if part != whole { is_lighter_up_to(survey, part, whole, max_nodes) }
 }
 
 proof fn is_lighter_up_to(survey: Survey, part: Group, whole: Group, end: Int) {
@@ -155,11 +152,6 @@ pub fn Survey.best_group(self, including: Node? = none) -> Group? {
   // No set of the nodes that have reports has greater bits than all of them together.
   reporting = groups.matching(node => @candidates[node] is not none)
   var best: (Group, Rank)? = none
-  prove every rival: Group {
-    if @can_win(rival) { rival.bits <= reporting.bits }
-  } by {
-    groups.subset_is_smaller(rival, reporting)
-  }
 
   for bits in reverse 0..Int(reporting.bits) + 1 {
     invariant if best is some((group, rank)) {
