@@ -40,11 +40,12 @@ pub type Witness {
   // **One side only.** No node outside the approved group has permission.
   claim every node in 0..max_nodes { @permissions[node] is none or @record.group.has(node) }
   claim @record.longest_lease >= @lease
+  claim every method { @cluster == old @cluster and @lease == old @lease }
 
 // Starts from what was saved. It isn't known who has permission, even with a new record, since this
 // witness may be replacing another.
 pub fn Witness.new(cluster: Cluster, lease: Lease, record: Record, now: MonotonicTime) -> Witness {
-  claim result.hold_until >= now + lease and result.hold_until >= now + record.longest_lease
+  claim result.hold_until == slow_clock_end(now, max(lease, record.longest_lease))
   claim result.record == Record { ..record, longest_lease: max(lease, record.longest_lease) }
 
   longest_lease = max(lease, record.longest_lease)
@@ -58,6 +59,12 @@ pub fn Witness.new(cluster: Cluster, lease: Lease, record: Record, now: Monotoni
 
 // The witness waits a tenth longer than a node is told, in case the node's clock runs slow.
 fn with_margin(lease: Duration) -> Duration { lease + lease / 10 }
+
+// When a lease ends for a node whose clock takes a tenth too long over it. This is the promise, and
+// with_margin is how it's kept, so neither calls the other.
+pub spec fn slow_clock_end(start: MonotonicTime, lease: Duration) -> MonotonicTime {
+  start + lease + lease / 10
+}
 
 spec fn is_approval(before: Record, after: Record) -> Bool {
   after.epoch != before.epoch or after.group != before.group
@@ -130,13 +137,14 @@ pub fn Witness.report(
 
   claim @hold_until == old @hold_until
 
-  // Permission is noted when it's given, and isn't forgotten before it ends.
+  // Permission is noted when it's given, with time for a slow clock, and isn't forgotten before it
+  // ends.
   claim if succeeds and result is :carry_on(_, epoch, group, lease) {
     epoch == @record.epoch
       and group == @record.group
       and group.has(node)
-      and @permissions[node] is some(end)
-      and end >= now + lease
+      and lease == @lease
+      and @permissions[node] == slow_clock_end(now, lease)
   }
 
   claim every other in 0..max_nodes {
