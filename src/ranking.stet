@@ -2,7 +2,7 @@
 import ./cluster { Node, Weight, max_nodes }
 import ./groups { Group }
 import ./verdicts { StopReason }
-import ./versions { Version }
+import ./versions { Version, reaches }
 
 // What's known of a node that has a current report.
 pub data Candidate { weight: Weight, hears: Group, version: Version }
@@ -42,10 +42,7 @@ pub spec fn holds_copy_of(
   newest: Version,
 ) -> Bool {
   any node in 0..max_nodes {
-    group.has(node)
-      and candidates[node] is some(member)
-      and member.version.epoch >= newest.epoch
-      and member.version.position >= newest.position
+    group.has(node) and candidates[node] is some(member) and reaches(member.version, newest)
   }
 }
 

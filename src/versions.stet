@@ -10,7 +10,15 @@ pub type Position = Int where it >= 0
 // a node that was cut off could pass for newer than those of the group that replaced it.
 pub data Version { epoch: Epoch = 0, position: Position = 0 }
 
+// What claims mean by a version reaching another. They don't call `covers`, so that a slip there
+// can't change them too.
+pub spec fn reaches(version: Version, goal: Version) -> Bool {
+  not (version.epoch < goal.epoch or version.position < goal.position)
+}
+
 // Returns whether a copy at this version has everything that one at `other` has.
 pub fn Version.covers(self, other: Version) -> Bool {
+  claim result == reaches(self, other)
+
   @epoch >= other.epoch and @position >= other.position
 }

@@ -3,7 +3,7 @@ import ./cluster { Cluster, Node, max_nodes }
 import ./groups { Group }
 import ./ranking { Candidate, Survey, all_hear_each_other, holds_copy_of }
 import ./verdicts { CarryOnReason, Verdict, WaitReason }
-import ./versions { Epoch, Version }
+import ./versions { Epoch, Version, reaches }
 
 // This leaves room to count on from any epoch that a new witness is told of.
 const max_inherited_epoch = 1 << 62
@@ -68,6 +68,12 @@ pub spec fn slow_clock_end(start: MonotonicTime, lease: Duration) -> MonotonicTi
 
 spec fn is_approval(before: Record, after: Record) -> Bool {
   after.epoch != before.epoch or after.group != before.group
+}
+
+// `newest` is what a copy has to reach, once a witness that had this record has accepted `version`.
+spec fn takes_in(before: Record, version: Version, newest: Version) -> Bool {
+  is_inherited = before.epoch == 0 and version.epoch > before.newest.epoch
+  newest == if reaches(version, before.newest) or is_inherited { version } else { before.newest }
 }
 
 spec fn is_best(survey: Survey, group: Group) -> Bool {
@@ -155,10 +161,19 @@ pub fn Witness.report(
 
   // Only the opener is told to open an epoch, and only while its copy is up to date.
   claim if succeeds and result is :wait(:open_epoch(epoch, _)) {
-    epoch == @record.epoch and node == @record.opener and version.covers(@record.newest)
+    epoch == @record.epoch and node == @record.opener and reaches(version, @record.newest)
   }
 
   claim is_approval(was, @record) or @record.opener == was.opener
+
+  // A member is only told to copy from one whose copy is up to date, and has joined the epoch.
+  claim if succeeds and result is :wait(:catch_up(epoch, _, source)) {
+    epoch == @record.epoch
+      and @record.newest.epoch == epoch
+      and @record.group.has(source)
+      and @candidates[source] is some(member)
+      and reaches(member.version, @record.newest)
+  }
 
   // An epoch that has ended is never resumed.
   claim if was.has_ended and @record.epoch == was.epoch {
@@ -173,10 +188,9 @@ pub fn Witness.report(
       and @record.newest.position >= version.position
   }
 
-  // What counts as up to date never goes back.
-  claim if was.epoch > 0 {
-    @record.newest.epoch >= was.newest.epoch and @record.newest.position >= was.newest.position
-  }
+  // Its version counts, whatever it's told, and what counts as up to date never goes back.
+  claim if succeeds { takes_in(was, version, @record.newest) }
+  claim if was.epoch > 0 { reaches(@record.newest, was.newest) }
 
   @check_epoch(version.epoch)
   @forget_expired(now)
@@ -211,9 +225,10 @@ pub fn Witness.confirm_stop(edit self, node: Node, epoch: Epoch, version: Versio
   claim @record.has_ended == (was.has_ended or (succeeds and is_current))
   claim not is_approval(was, @record) and @hold_until == old @hold_until
   claim @record.opener == was.opener and @record.longest_lease == was.longest_lease
-  claim if was.epoch > 0 {
-    @record.newest.epoch >= was.newest.epoch and @record.newest.position >= was.newest.position
-  }
+
+  // Its version counts, even if the confirmation is late or comes from outside the group.
+  claim if succeeds { takes_in(was, version, @record.newest) }
+  claim if was.epoch > 0 { reaches(@record.newest, was.newest) }
 
   @check_epoch(max(epoch, version.epoch))
   @record.learn_of(version)

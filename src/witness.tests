@@ -199,6 +199,24 @@ test "writes that a node made just before it stopped aren't left behind" {
   expect bench.report('c', "", at(1, 101)) == :wait(:fencing(group_of("c"), group_of("ab")))
 }
 
+test "a version counts even if its report is told to wait" {
+  var bench = running()
+  expect bench.report('a', "", at(1, 101)) is :wait(_)
+  expect bench.witness.record.newest == at(1, 101)
+
+  for letter in "ab".bytes { _ = bench.report(letter, "ab", at(1, 101)) }
+  expect bench.report('c', "", at(1, 102)) == :wait(:fencing(group_of("c"), group_of("ab")))
+  expect bench.report('a', "b", at(1, 101)) == :stop(:stale_data, 1, group_of("c"))
+}
+
+test "a version counts even if it comes in a late confirmation, from outside the group" {
+  var bench = running()
+  bench.now += 11s
+  expect bench.report('a', "") == :wait(:open_epoch(2, group_of("a")))
+  bench.stop('b', 1, at(1, 101))
+  expect bench.report('a', "", at(2, 100)) == :wait(:no_up_to_date_copy(at(1, 101)))
+}
+
 test "a node outside the group can't end its epoch" {
   var bench = running()
   bench.now += 11s
