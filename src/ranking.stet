@@ -46,6 +46,44 @@ pub spec fn holds_copy_of(
   }
 }
 
+// The order of groups, as README.md gives it. It doesn't use Rank, which is how the code keeps it.
+pub spec fn Survey.beats(self, one: Group, other: Group) -> Bool {
+  if @votes(one) != @votes(other) { return @votes(one) > @votes(other) }
+  if @fresh_copies(one) != @fresh_copies(other) { return @fresh_copies(one) > @fresh_copies(other) }
+  if one == @incumbent or other == @incumbent { return other != @incumbent }
+  has_first_listed(one, other)
+}
+
+pub spec fn Survey.votes(self, group: Group) -> Int {
+  range_list(0, max_nodes).sum(node => @votes_for(group, node))
+}
+
+spec fn Survey.votes_for(self, group: Group, node: Node) -> Int {
+  if group.has(node) and @candidates[node] is some(member) { member.weight } else { 0 }
+}
+
+pub spec fn Survey.fresh_copies(self, group: Group) -> Int {
+  range_list(0, max_nodes).count(node => {
+    group.has(node) and @candidates[node] is some(member) and reaches(member.version, @newest)
+  })
+}
+
+// The first-listed node that's in just one of the groups is in `one`.
+spec fn has_first_listed(one: Group, other: Group) -> Bool {
+  any node in 0..max_nodes {
+    one.has(node)
+      and not other.has(node)
+      and every earlier in 0..node { one.has(earlier) == other.has(earlier) }
+  }
+}
+
+// The group can win, and it beats every other that can.
+pub spec fn Survey.is_best(self, group: Group) -> Bool {
+  @can_win(group) and every rival: Group {
+    if @can_win(rival) and rival != group { @beats(group, rival) }
+  }
+}
+
 fn Survey.is_connected(self, group: Group) -> Bool {
   claim result == all_hear_each_other(@candidates, group)
 
@@ -83,14 +121,10 @@ pub fn Survey.can_win(self, group: Group) -> Bool {
   @is_connected(group) and @source_in(group) is not none
 }
 
-spec fn Survey.votes_for(self, group: Group, node: Node) -> Int {
-  if group.has(node) and @candidates[node] is some(member) { member.weight } else { 0 }
-}
-
 pub fn Survey.rank(self, group: Group) -> Rank {
-  claim result.weight == range_list(0, max_nodes).sum(node => @votes_for(group, node))
-  claim result.up_to_date_copies
-    == range_list(0, max_nodes).count(node => group.has(node) and @is_up_to_date(node))
+  claim result.weight == @votes(group) and result.up_to_date_copies == @fresh_copies(group)
+  claim result.is_incumbent == (group == @incumbent)
+  claim result.precedence == group.bits.reverse_bits()
 
   var weight = 0, up_to_date_copies = 0
   for node in 0..max_nodes {
@@ -106,6 +140,21 @@ pub fn Survey.rank(self, group: Group) -> Rank {
     is_incumbent: group == @incumbent,
     precedence: group.bits.reverse_bits(),
   }
+}
+
+proof fn rank_follows_the_rules(survey: Survey, one: Group, other: Group) {
+  claim (survey.rank(one) > survey.rank(other)) == survey.beats(one, other)
+  claim (survey.rank(one) == survey.rank(other)) == (one == other)
+
+  precedence_follows_the_list(one, other)
+  spec (left, right) = (survey.rank(one), survey.rank(other))
+  prove (left.precedence > right.precedence) == has_first_listed(one, other)
+  prove (left.precedence == right.precedence) == (one == other)
+}
+
+proof fn precedence_follows_the_list(one: Group, other: Group) {
+  claim (one.bits.reverse_bits() > other.bits.reverse_bits()) == has_first_listed(one, other)
+  claim (one.bits.reverse_bits() == other.bits.reverse_bits()) == (one == other)
 }
 
 proof fn part_ranks_no_higher(survey: Survey, part: Group, whole: Group) {
@@ -137,6 +186,10 @@ pub fn Survey.best_group(self, including: Node? = none) -> Group? {
     if @can_win(rival) and includes(rival, including) {
       result is some(best) and @rank(rival) <= @rank(best)
     }
+  }
+
+  claim if including is none {
+    every group: Group { (result == group) == @is_best(group) }
   }
 
   // No tie-break ever puts a group ahead of one that has more votes.
@@ -173,6 +226,17 @@ pub fn Survey.best_group(self, including: Node? = none) -> Group? {
     rank = @rank(group)
     if best is some((_, best_rank)) and rank <= best_rank { continue }
     best = (group, rank)
+  }
+
+  if best is some((winner, _)) {
+    prove every rival: Group {
+      if @rank(rival) <= @rank(winner) and rival != winner {
+        @beats(winner, rival) and not @beats(rival, winner)
+      }
+    } by {
+      rank_follows_the_rules(self, winner, rival)
+      rank_follows_the_rules(self, rival, winner)
+    }
   }
 
   best?.0

@@ -76,10 +76,9 @@ spec fn takes_in(before: Record, version: Version, newest: Version) -> Bool {
   newest == if reaches(version, before.newest) or is_inherited { version } else { before.newest }
 }
 
-spec fn is_best(survey: Survey, group: Group) -> Bool {
-  every rival: Group {
-    if survey.can_win(rival) { survey.rank(rival) <= survey.rank(group) }
-  }
+// What claims judge a choice by. It's built from the fields, and not by the code's `survey`.
+spec fn Witness.survey_against(self, incumbent: Group) -> Survey {
+  Survey { candidates: @candidates, newest: @record.newest, incumbent }
 }
 
 // Takes in a node's report, and tells that node what to do.
@@ -123,8 +122,7 @@ pub fn Witness.report(
 
   // An approved group is the best one, and gets an epoch that no other has had.
   claim if is_approval(was, @record) {
-    @record.epoch > was.epoch
-      and is_best(Survey { ..@survey(), incumbent: was.group }, @record.group)
+    @record.epoch > was.epoch and @survey_against(was.group).is_best(@record.group)
   }
 
   // **Handover.** The permission of every node that it excludes has ended.
