@@ -17,6 +17,15 @@ pub type Node = Int where 0 <= it < max_nodes
 pub data Voter { name: Name, weight: Weight }
 
 pub type Cluster { pub readonly voters: List<Voter> } where 1 <= voters.size <= max_nodes
+  // No two nodes have the same name.
+  claim every later in 0..@voters.size {
+    every earlier in 0..later { @voters[earlier].name != @voters[later].name }
+  }
+
+// Returns whether the list has this name at this node's position.
+pub spec fn Cluster.names_as(self, node: Int, name: Str) -> Bool {
+  @voters.get(node) is some(voter) and voter.name == name
+}
 
 pub table BadCluster | message: Literal {
   bad_name           | "a name has only a-z, 0-9, '.', '_' and '-', and doesn't begin with '-'"
@@ -43,5 +52,7 @@ pub fn parse(text: Str) -> Cluster {
 fn parse_weight(text: Str) -> Weight? { Weight.of(try text.parse_digits(10)) }
 
 pub fn Cluster.find(self, name: Str) -> Node? {
+  claim every node in 0..max_nodes { (result == node) == @names_as(node, name) }
+
   try @voters.find_where(voter => voter.name == name)
 }

@@ -34,10 +34,24 @@ pub fn matching(passes: pure fn(Node) -> Bool) -> Group {
 
 // Returns the group of the cluster's nodes that are named.
 pub fn of_names(cluster: Cluster, names: [Str]) -> Group {
+  claim every node in 0..max_nodes {
+    result.has(node) == (cluster.voters.get(node) is some(voter) and names.has(voter.name))
+  }
+
   matching(node => cluster.voters.get(node) is some(voter) and names.has(voter.name))
 }
 
+// The list has the name of each member that's in the cluster, and no other.
+pub spec fn Group.is_named_by(self, cluster: Cluster, names: [Name]) -> Bool {
+  every node, voter in cluster.voters { names.has(voter.name) == @has(node) }
+    and every name in names {
+      any voter in cluster.voters { voter.name == name }
+    }
+}
+
 pub fn Group.names(self, cluster: Cluster) -> List<Name> {
+  claim @is_named_by(cluster, result)
+
   var names = List<Name>()
   for node, voter in cluster.voters {
     if @has(node) { names.push(voter.name) }

@@ -1,5 +1,5 @@
 // The text of requests and replies. README.md describes it.
-import ./cluster { Cluster, Name }
+import ./cluster { Cluster, Name, max_nodes }
 import ./groups { Group }
 import ./verdicts { Verdict, WaitReason }
 import ./versions { Epoch, Version }
@@ -12,7 +12,32 @@ pub type Request =
 
 // ## Requests
 
+spec fn is_written_as(version: Version, word: [u8]) -> Bool {
+  colon = word.find_where(byte => byte == ':') else return false
+  parsed_int(word[..colon]) == version.epoch and parsed_int(word[colon + 1..]) == version.position
+}
+
 pub fn parse(cluster: Cluster, line: [u8]) -> Request? {
+  spec sent = line.word_list()
+
+  // A report hears just the nodes that it names, and has the version that it gives.
+  claim if result is some(:report(version, hears)) {
+    sent.size >= 2
+      and sent[0] == "REPORT"
+      and is_written_as(version, sent[1])
+      and every node in 0..max_nodes {
+        hears.has(node)
+          == (cluster.voters.get(node) is some(voter) and sent[2..].has(voter.name.bytes))
+      }
+  }
+
+  claim if result is some(:stopped(epoch, version)) {
+    sent.size == 3
+      and sent[0] == "STOPPED"
+      and parsed_int(sent[1]) == epoch
+      and is_written_as(version, sent[2])
+  }
+
   words = (try line.utf8()).words().list()
   match words {
     ["REPORT", version, ..] =>
@@ -38,6 +63,22 @@ fn parse_peers(cluster: Cluster, names: [Str]) -> Group? {
 // ## Replies
 
 pub fn verdict_text(cluster: Cluster, verdict: Verdict) -> Text {
+  claim result.starts_with("CONTINUE") == (verdict is :carry_on(_, _, _, _))
+
+  // The replies that a node acts on have the epoch, the names and the lease that were decided.
+  claim match verdict {
+    :carry_on(_, epoch, group, lease) =>
+      result.ends_with(" epoch={epoch} group={group_text(cluster, group)} lease_ms={lease.ms()}")
+    :stop(_, epoch, winner) =>
+      result.ends_with(" epoch={epoch} winner={group_text(cluster, winner)}")
+    :wait(:open_epoch(epoch, group)) =>
+      result == "WAIT open_epoch epoch={epoch} group={group_text(cluster, group)}"
+    :wait(:catch_up(epoch, group, source)) => result.starts_with(
+      "WAIT catch_up epoch={epoch} group={group_text(cluster, group)} "
+    ) and result.ends_with(" source={cluster.voters[source].name}")
+    :wait(_) => true
+  }
+
   match verdict {
     :carry_on(reason, epoch, group, lease) => "CONTINUE {reason.name} epoch={epoch} group={group_text(cluster, group)} lease_ms={lease.ms()}"
     :wait(reason) => "WAIT {wait_text(cluster, reason)}"
@@ -78,6 +119,11 @@ pub fn status_text(take witness: Witness, now: MonotonicTime) -> Text {
 }
 
 fn group_text(cluster: Cluster, group: Group) -> Text {
+  // Between its commas are the members' names, and no other node's.
+  claim every node, voter in cluster.voters {
+    result.bytes.parts(',').has(voter.name.bytes) == group.has(node)
+  }
+
   if group.is_empty() { "-" } else { group.names(cluster).join(",") }
 }
 

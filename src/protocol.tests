@@ -62,3 +62,25 @@ test "just after a start, a status allows for permission that was given before i
   expect status_text(Witness(abc, 10s, Record {}, now), now + 1s).lines()[1]
     == "NODE a weight=1 permission_ms=10000"
 }
+
+// Each of these names is part of another, or looks like it.
+const similar = cluster.parse("db,db-1,db-10,db.1,1")
+
+test "a report hears just the nodes that it names, and a reply names just its group" {
+  bits = u16(each(0..32))
+  names = ["db", "db-1", "db-10", "db.1", "1"]
+  var named = List<Text>()
+  for node, name in names {
+    if ((bits >> node) & 1) == 1 { named.push(name) }
+  }
+
+  line = "REPORT 1:1 d db- {named.reversed().join(" ")} db-100"
+  expect parse(similar, line) == :report(Version { epoch: 1, position: 1 }, Group { bits })
+  expect verdict_text(similar, :carry_on(:best_group, 1, Group { bits }, 1s))
+    == "CONTINUE best_group epoch=1 group={if bits == 0 { "-" } else { named.join(",") }} lease_ms=1000"
+}
+
+test "a lease is rounded down, so that a node never has longer than the witness waits" {
+  expect verdict_text(abc, :carry_on(:best_group, 1, Group { bits: 1 }, 10_999us))
+    .ends_with(" lease_ms=10")
+}
