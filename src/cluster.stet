@@ -27,6 +27,10 @@ pub spec fn Cluster.names_as(self, node: Int, name: Str) -> Bool {
   @voters.get(node) is some(voter) and voter.name == name
 }
 
+pub spec fn Cluster.lists(self, name: Str) -> Bool {
+  any voter in @voters { voter.name == name }
+}
+
 pub table BadCluster | message: Literal {
   bad_name           | "a name has only a-z, 0-9, '.', '_' and '-', and doesn't begin with '-'"
   bad_weight         | "a weight is a number from 1 to 1000000"

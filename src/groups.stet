@@ -20,6 +20,12 @@ pub fn Group.add(edit self, node: Node) {
   @bits |= u16(1) << node
 }
 
+pub proof fn same_members_are_equal(one: Group, other: Group) {
+  require every node in 0..max_nodes { one.has(node) == other.has(node) }
+
+  claim one == other
+}
+
 // Returns the group of the nodes that pass a test.
 pub fn matching(passes: pure fn(Node) -> Bool) -> Group {
   claim every node in 0..max_nodes { result.has(node) == passes(node) }
@@ -44,9 +50,7 @@ pub fn of_names(cluster: Cluster, names: [Str]) -> Group {
 // The list has the name of each member that's in the cluster, and no other.
 pub spec fn Group.is_named_by(self, cluster: Cluster, names: [Name]) -> Bool {
   every node, voter in cluster.voters { names.has(voter.name) == @has(node) }
-    and every name in names {
-      any voter in cluster.voters { voter.name == name }
-    }
+    and every name in names { cluster.lists(name) }
 }
 
 pub fn Group.names(self, cluster: Cluster) -> List<Name> {

@@ -2,20 +2,9 @@
 import server/rules
 import server/saved_state
 import server/store
-import ./cluster { Cluster, Name }
-import ./groups
-import ./versions { Epoch, Version }
-import ./witness { Lease, Record, UnknownEpoch, Witness }
-
-// A Record as it's saved. It names its members, since the list of nodes may change between runs.
-data SavedRecord {
-  epoch: Epoch = 0,
-  members: List<Name> = [],
-  opener: Name? = none,
-  has_ended: Bool = false,
-  newest: Version = Version {},
-  longest_lease: Duration = 0s,
-}
+import ./cluster { Cluster }
+import ./saved_record { SavedRecord, from_saved, to_saved }
+import ./witness { Lease, UnknownEpoch, Witness }
 
 const only_row = 0
 
@@ -33,32 +22,6 @@ pub const database = saved_state.Database<State>.new()
 pub State is saved_state.Stored {
   fn rules(before: State, after: State, edit tx: saved_state.Tx) {
     tx.guard_rule("the epoch never goes back", after.saved.epoch >= before.saved.epoch)
-  }
-}
-
-fn to_saved(cluster: Cluster, record: Record) -> SavedRecord {
-  SavedRecord {
-    epoch: record.epoch,
-    members: record.group.names(cluster),
-    opener: cluster.voters[record.opener].name,
-    has_ended: record.has_ended,
-    newest: record.newest,
-    longest_lease: record.longest_lease,
-  }
-}
-
-fn from_saved(cluster: Cluster, saved: SavedRecord) -> Record {
-  // A member that has been taken off the list may still have permission. Ending the epoch makes the
-  // others wait for that to run out.
-  has_lost_member = saved.members.any(name => cluster.find(name) is none)
-  opener = if saved.opener is some(name) { cluster.find(name) } else { none }
-  Record {
-    epoch: saved.epoch,
-    group: groups.of_names(cluster, saved.members.map(name => name[..])),
-    opener: opener else 0,  // If there's none, the epoch is 0 or has ended.
-    has_ended: saved.has_ended or has_lost_member,
-    newest: saved.newest,
-    longest_lease: saved.longest_lease,
   }
 }
 

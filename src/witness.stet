@@ -24,6 +24,12 @@ pub data Record {
   longest_lease: Duration = 0s,  // of any permission that may not have run out
 }
 
+// Every node that the record mentions is in the cluster, so it has a name to be saved by.
+pub spec fn Record.fits(self, cluster: Cluster) -> Bool {
+  @opener < cluster.voters.size
+    and every node in cluster.voters.size..max_nodes { not @group.has(node) }
+}
+
 pub type Witness {
   pub readonly cluster: Cluster,
   pub readonly lease: Lease,
@@ -40,11 +46,21 @@ pub type Witness {
   // **One side only.** No node outside the approved group has permission.
   claim every node in 0..max_nodes { @permissions[node] is none or @record.group.has(node) }
   claim @record.longest_lease >= @lease
+  claim @record.fits(@cluster)
+  // Only listed nodes have reports, and each counts for its listed weight.
+  claim every node in 0..max_nodes {
+    if @candidates[node] is some(candidate) {
+      @cluster.voters.get(node)?.weight == candidate.weight
+    }
+  }
   claim every method { @cluster == old @cluster and @lease == old @lease }
 
 // Starts from what was saved. It isn't known who has permission, even with a new record, since this
 // witness may be replacing another.
 pub fn Witness.new(cluster: Cluster, lease: Lease, record: Record, now: MonotonicTime) -> Witness {
+  proved require record.fits(cluster)
+
+  claim result.cluster == cluster and result.lease == lease
   claim result.hold_until == slow_clock_end(now, max(lease, record.longest_lease))
   claim result.record == Record { ..record, longest_lease: max(lease, record.longest_lease) }
 
@@ -332,6 +348,7 @@ fn Witness.reason_to_delay(self, now: MonotonicTime) -> WaitReason? {
 
 fn Witness.approve(edit self, winner: Group) {
   proved require every node in 0..max_nodes { @permissions[node] is none or winner.has(node) }
+  proved require all_hear_each_other(@candidates, winner)
 
   @record.epoch = max(@record.epoch, @record.newest.epoch) + 1
   @record.group = winner

@@ -1,0 +1,82 @@
+// The form in which the witness's record is saved.
+import ./cluster { Cluster, Name }
+import ./groups
+import ./versions { Epoch, Version }
+import ./witness { Record }
+
+// A Record as it's saved. It names its members, since the list of nodes may change between runs.
+pub data SavedRecord {
+  epoch: Epoch = 0,
+  members: List<Name> = [],
+  opener: Name? = none,
+  has_ended: Bool = false,
+  newest: Version = Version {},
+  longest_lease: Duration = 0s,
+}
+
+// It has all that's in the record, with names in place of positions.
+pub spec fn SavedRecord.describes(self, cluster: Cluster, record: Record) -> Bool {
+  @epoch == record.epoch
+    and record.group.is_named_by(cluster, @members)
+    and @opener is some(name)
+    and cluster.names_as(record.opener, name)
+    and @has_ended == record.has_ended
+    and @newest == record.newest
+    and @longest_lease == record.longest_lease
+}
+
+pub fn to_saved(cluster: Cluster, record: Record) -> SavedRecord {
+  claim result.describes(cluster, record)
+
+  SavedRecord {
+    epoch: record.epoch,
+    members: record.group.names(cluster),
+    opener: cluster.voters[record.opener].name,
+    has_ended: record.has_ended,
+    newest: record.newest,
+    longest_lease: record.longest_lease,
+  }
+}
+
+pub fn from_saved(cluster: Cluster, saved: SavedRecord) -> Record {
+  claim result.fits(cluster)
+  claim result.epoch == saved.epoch
+    and result.newest == saved.newest
+    and result.longest_lease == saved.longest_lease
+
+  // The members and the opener are the same nodes, wherever they now are in the list.
+  claim every node, voter in cluster.voters {
+    result.group.has(node) == saved.members.has(voter.name)
+      and (saved.opener != voter.name or result.opener == node)
+  }
+
+  // The epoch carries on just if it hadn't ended, and all of its members are still listed.
+  claim result.has_ended
+    == (saved.has_ended or not every name in saved.members { cluster.lists(name) })
+
+  // A member that has been taken off the list may still have permission. Ending the epoch makes the
+  // others wait for that to run out.
+  has_lost_member = saved.members.any(name => cluster.find(name) is none)
+  opener = if saved.opener is some(name) { cluster.find(name) } else { none }
+  Record {
+    epoch: saved.epoch,
+    group: groups.of_names(cluster, saved.members.map(name => name[..])),
+    opener: opener else 0,  // If there's none, the epoch is 0 or has ended.
+    has_ended: saved.has_ended or has_lost_member,
+    newest: saved.newest,
+    longest_lease: saved.longest_lease,
+  }
+}
+
+// With the same list of nodes, a record reads back exactly as it was.
+pub proof fn reads_back(cluster: Cluster, record: Record) {
+  require record.fits(cluster)
+
+  claim from_saved(cluster, to_saved(cluster, record)) == record
+
+  spec saved = to_saved(cluster, record)
+  spec read = from_saved(cluster, saved)
+  prove every node in 0..cluster.voters.size { read.group.has(node) == record.group.has(node) }
+  groups.same_members_are_equal(read.group, record.group)
+  prove read.opener == record.opener
+}
