@@ -250,6 +250,22 @@ test "when a member is taken off the list, the others wait out its permission" {
   })
 }
 
+test "when the list is reordered and added to, the same nodes carry on in the same epoch" {
+  with_running_cluster(() => {
+    wait(11s)
+    expect send("b", "REPORT 1:100") == "WAIT open_epoch epoch=2 group=b"
+    power_loss()
+    start(["--listen", "127.0.0.1:8090", "--nodes", "c,ops,a,b"])
+    for name in ["a", "b"] { reconnect(name) }
+    connect("ops")
+    expect send("b", "REPORT 1:100") == "WAIT open_epoch epoch=2 group=b"
+    expect send("b", "REPORT 2:100") == "CONTINUE best_group epoch=2 group=b lease_ms=10000"
+    for name in ["a", "ops"] {
+      expect send(name, "REPORT 1:100") == "STOP stale_data epoch=2 winner=b"
+    }
+  })
+}
+
 // ## Races and faults
 
 // Sends one request on a connection of its own, and returns the reply to it, if there was one.
@@ -279,6 +295,17 @@ test "when every node reports a split at once, only one wins" {
     })
 
     expect send("a", "REPORT 1:100") == "WAIT open_epoch epoch=2 group=a"
+  })
+}
+
+// b's report changes nothing that's saved, but its answer rests on a's, which isn't on disk yet.
+test "a report waits for another's version to reach the disk before it's answered" {
+  with_running_cluster(() => {
+    set_disk_fault(:slow(3s))
+    for name in ["a", "b"] { expect send(name, "REPORT 1:101 a b c") == "" }
+    for name in ["a", "b"] {
+      expect write_bytes(name, "", 10s).bytes().starts_with("CONTINUE")
+    }
   })
 }
 

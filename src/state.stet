@@ -21,9 +21,32 @@ pub const database = saved_state.Database<State>.new()
 
 pub State is saved_state.Stored {
   fn rules(before: State, after: State, edit tx: saved_state.Tx) {
-    tx.guard_rule("the epoch never goes back", after.saved.epoch >= before.saved.epoch)
+    (was, now) = (before.saved, after.saved)
+    epoch_holds = now.epoch >= was.epoch
+    newest_holds = was.epoch == 0 or now.newest.covers(was.newest)
+    is_new_epoch = now.epoch != was.epoch
+    end_holds = is_new_epoch or now.has_ended or not was.has_ended
+    lease_holds = is_new_epoch or now.longest_lease >= was.longest_lease
+    tx.guard_rule("the epoch never goes back", epoch_holds)
+    tx.guard_rule("the newest version never goes back", newest_holds)
+    tx.guard_rule("an epoch that has ended stays ended", end_holds)
+    tx.guard_rule("the longest lease is kept until a new epoch", lease_holds)
+
+    // No start or request leaves a decision unsaved, or breaks those rules.
+    if not tx.skips_proof {
+      proved require if before.is_saved() { after.is_saved() }
+      proved require if before.is_saved() { epoch_holds and newest_holds }
+      proved require if before.is_saved() { end_holds and lease_holds }
+    }
   }
 }
+
+// What's saved is the running witness's record. This is true at a start, when none is running.
+spec fn State.is_saved(self) -> Bool {
+  if @running.row(only_row) is some(witness) { @saved.describes(witness.cluster, witness.record) }
+}
+
+pub proof fn nothing_is_unsaved_at_a_start(saved: SavedRecord) { claim State { saved }.is_saved() }
 
 fn State.keep(edit self, witness: Witness) {
   @saved = to_saved(witness.cluster, witness.record)

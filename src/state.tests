@@ -1,0 +1,34 @@
+// These tests break each rule in `State.rules` on purpose. The server never does, so nothing else
+// would notice if a rule were weakened.
+import ./versions { Version }
+
+const ended = SavedRecord {
+  epoch: 3,
+  has_ended: true,
+  newest: Version { epoch: 2, position: 9 },
+  longest_lease: 5s,
+}
+
+fn is_allowed(was: SavedRecord, now: SavedRecord) -> Bool {
+  var tx = saved_state.fake_tx("", Moment.epoch())
+  saved_state.run_rules(State { saved: was }, State { saved: now }, edit tx)
+  tx.broken_rule is none
+}
+
+test "a change can't forget an epoch, its end, a version or a lease" {
+  now = each(
+    SavedRecord { ..ended, epoch: 2 },
+    SavedRecord { ..ended, has_ended: false },
+    SavedRecord { ..ended, longest_lease: 4s },
+    SavedRecord { ..ended, newest: Version { epoch: 1, position: 9 } },
+    SavedRecord { ..ended, epoch: 4, newest: Version { epoch: 3, position: 8 } },
+  )
+  expect not is_allowed(ended, now)
+}
+
+expect is_allowed(ended, SavedRecord { ..ended, epoch: 4, has_ended: false, longest_lease: 1s })
+
+test "before the first group, a shorter copy from a later epoch may become the newest" {
+  was = SavedRecord { newest: Version { epoch: 4, position: 500 } }
+  expect is_allowed(was, SavedRecord { newest: Version { epoch: 5, position: 200 } })
+}
