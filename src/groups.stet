@@ -6,7 +6,11 @@ pub data Group { bits: u16 = 0 }
 
 pub fn Group.has(self, node: Node) -> Bool { ((@bits >> node) & 1) == 1 }
 
-pub fn Group.is_empty(self) -> Bool { @bits == 0 }
+pub fn Group.is_empty(self) -> Bool {
+  claim result == every node in 0..max_nodes { not @has(node) }
+
+  @bits == 0
+}
 
 pub fn Group.is_within(self, whole: Group) -> Bool {
   claim result == every node in 0..max_nodes { not @has(node) or whole.has(node) }

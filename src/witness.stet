@@ -76,27 +76,6 @@ pub fn Witness.new(cluster: Cluster, lease: Lease, record: Record, now: Monotoni
 // The witness waits a tenth longer than a node is told, in case the node's clock runs slow.
 fn with_margin(lease: Duration) -> Duration { lease + lease / 10 }
 
-// When a lease ends for a node whose clock takes a tenth too long over it. This is the promise, and
-// with_margin is how it's kept, so neither calls the other.
-pub spec fn slow_clock_end(start: MonotonicTime, lease: Duration) -> MonotonicTime {
-  start + lease + lease / 10
-}
-
-spec fn is_approval(before: Record, after: Record) -> Bool {
-  after.epoch != before.epoch or after.group != before.group
-}
-
-// `newest` is what a copy has to reach, once a witness that had this record has accepted `version`.
-spec fn takes_in(before: Record, version: Version, newest: Version) -> Bool {
-  is_inherited = before.epoch == 0 and version.epoch > before.newest.epoch
-  newest == if reaches(version, before.newest) or is_inherited { version } else { before.newest }
-}
-
-// What claims judge a choice by. It's built from the fields, and not by the code's `survey`.
-spec fn Witness.survey_against(self, incumbent: Group) -> Survey {
-  Survey { candidates: @candidates, newest: @record.newest, incumbent }
-}
-
 // Takes in a node's report, and tells that node what to do.
 pub fn Witness.report(
   edit self,
@@ -109,7 +88,9 @@ pub fn Witness.report(
 
   spec was = (old self).record
 
-  // A report is refused only for its epoch, and then changes nothing.
+  // Every report is answered. One is refused only for its epoch, and then changes nothing.
+  claim terminates
+  claim never panics except [next_epoch]
   claim if version.epoch <= was.epoch { succeeds }
   claim if fails { identical(self, old self) }
 
@@ -142,11 +123,7 @@ pub fn Witness.report(
   }
 
   // **Handover.** The permission of every node that it excludes has ended.
-  claim if is_approval(was, @record) {
-    every other in 0..max_nodes {
-      if not @record.group.has(other) and old @permissions[other] is some(end) { end <= now }
-    }
-  }
+  claim if is_approval(was, @record) { (old self).has_fenced(@record.group, now) }
 
   // So has any from before the start, and until then the saved record allows for it.
   claim if is_approval(was, @record) {
@@ -205,6 +182,70 @@ pub fn Witness.report(
   // Its version counts, whatever it's told, and what counts as up to date never goes back.
   claim if succeeds { takes_in(was, version, @record.newest) }
   claim if was.epoch > 0 { reaches(@record.newest, was.newest) }
+
+  // **Progress.** A handover happens as soon as it's due, and at no other time.
+  claim if succeeds and @has_settled(old self, node, now) {
+    every winner: Group {
+      if @calls_for_new_epoch(was, winner) and (old self).has_fenced(winner, now) {
+        @record.epoch > was.epoch and @record.group == winner
+      }
+    }
+  }
+
+  claim if is_approval(was, @record) {
+    @calls_for_new_epoch(was, @record.group) and @has_settled(old self, node, now)
+  }
+
+  // While one is called for, a single report from each node is enough to settle it.
+  claim if succeeds and not is_approval(was, @record) {
+    every winner: Group {
+      if @calls_for_new_epoch(was, winner) {
+        every other in 0..max_nodes {
+          @polled.has(other) == (other == node or (old @polled).has(other))
+        }
+      }
+    }
+  }
+
+  // The new epoch has an opener with an up-to-date copy, which is told to open it.
+  claim if is_approval(was, @record) {
+    not @record.has_ended
+      and @record.group.has(@record.opener)
+      and @candidates[@record.opener] is some(opener)
+      and reaches(opener.version, @record.newest)
+  }
+
+  claim if succeeds and @has_best_group() and not @record.has_ended {
+    if node == @record.opener
+        and @record.group.has(node)
+        and version == @record.newest
+        and version.epoch != @record.epoch {
+      result == :wait(:open_epoch(@record.epoch, @record.group))
+    }
+  }
+
+  // A member of a group that works is told to carry on, or first to catch up, until a better group
+  // has settled.
+  claim if succeeds and @is_working() and @record.group.has(node) {
+    if @has_best_group() or not @has_settled(old self, node, now) {
+      if version.epoch == @record.epoch {
+        result is :carry_on(_, _, _, _)
+      } else {
+        result is :wait(:catch_up(_, _, _))
+      }
+    }
+  }
+
+  // Once reports have settled, the nodes outside the winner are told to stop. No member of it is.
+  claim if succeeds and @has_settled(old self, node, now) {
+    every winner: Group {
+      if @calls_for_new_epoch(was, winner) and not winner.has(node) { result is :stop(_, _, _) }
+    }
+  }
+
+  claim if succeeds and result is :stop(_, epoch, winner) {
+    epoch == @record.epoch and not winner.has(node) and @survey_against(was.group).is_best(winner)
+  }
 
   @check_epoch(version.epoch)
   @forget_expired(now)
@@ -270,6 +311,11 @@ pub fn Witness.forget_expired(edit self, now: MonotonicTime) {
       }
   }
 
+  claim every node in 0..max_nodes {
+    @candidates[node]
+      == if @reported_at[node] + @lease > now { old @candidates[node] } else { none }
+  }
+
   for node in 0..max_nodes {
     if @reported_at[node] + @lease <= now { @candidates[node] = none }
     if @permissions[node] is some(end) and end <= now { @permissions[node] = none }
@@ -298,12 +344,22 @@ fn Witness.survey(self) -> Survey {
 }
 
 fn Witness.decide(edit self, node: Node, now: MonotonicTime) -> Verdict {
+  proved require every other in 0..max_nodes {
+    if @permissions[other] is some(end) { end > now }
+  }
+
   // A node that has never been heard from may have the only up-to-date copy.
   missing = groups.matching(other => other < @cluster.voters.size and @candidates[other] is none)
   if @record.epoch == 0 and not missing.is_empty() { return :wait(:first_reports(missing)) }
 
   survey = @survey()
   best = survey.best_group()
+
+  // There's only one best group, so what's decided for this one settles the claims about any.
+  prove every group: Group {
+    @survey_against(@record.group).is_best(group) == (best == group)
+  }
+
   needs_change = best is some(group) and (group != @record.group or not @can_use_epoch())
   if needs_change { @polled.add(node) } else { @polled = Group {} }
 
@@ -317,6 +373,7 @@ fn Witness.decide(edit self, node: Node, now: MonotonicTime) -> Verdict {
     }
 
     holdouts = groups.matching(other => @permissions[other] is not none and not winner.has(other))
+    prove holdouts.is_empty() == @has_fenced(winner, now)
     if holdouts.is_empty() {
       @approve(winner)
     } else if winner.has(node) {
@@ -350,13 +407,16 @@ fn Witness.approve(edit self, winner: Group) {
   proved require every node in 0..max_nodes { @permissions[node] is none or winner.has(node) }
   proved require all_hear_each_other(@candidates, winner)
 
-  @record.epoch = max(@record.epoch, @record.newest.epoch) + 1
+  @record.epoch = next_epoch(max(@record.epoch, @record.newest.epoch))
   @record.group = winner
   @record.opener = @source_in(winner)
   @record.has_ended = false
   @record.longest_lease = @lease  // Permission from earlier runs has ended.
   @polled = Group {}
 }
+
+// This would take 2^62 approvals to overflow.
+fn next_epoch(epoch: Epoch) -> Epoch { epoch + 1 }
 
 fn Witness.renew(edit self, node: Node, reason: CarryOnReason, now: MonotonicTime) -> Verdict {
   proved require @record.group.has(node)
@@ -382,4 +442,68 @@ fn Witness.step_into_epoch(self, node: Node) -> WaitReason {
 
 fn Witness.source_in(self, group: Group) -> Node {
   @survey().source_in(group) else panic("a group that can win has an up-to-date copy")
+}
+
+// ## Terms that the claims use
+
+// When a lease ends for a node whose clock takes a tenth too long over it. This is the promise, and
+// with_margin is how it's kept, so neither calls the other.
+pub spec fn slow_clock_end(start: MonotonicTime, lease: Duration) -> MonotonicTime {
+  start + lease + lease / 10
+}
+
+spec fn is_approval(before: Record, after: Record) -> Bool {
+  after.epoch != before.epoch or after.group != before.group
+}
+
+// `newest` is what a copy has to reach, once a witness that had this record has accepted `version`.
+spec fn takes_in(before: Record, version: Version, newest: Version) -> Bool {
+  is_inherited = before.epoch == 0 and version.epoch > before.newest.epoch
+  newest == if reaches(version, before.newest) or is_inherited { version } else { before.newest }
+}
+
+// What claims judge a choice by. It's built from the fields, and not by the code's `survey`.
+spec fn Witness.survey_against(self, incumbent: Group) -> Survey {
+  Survey { candidates: @candidates, newest: @record.newest, incumbent }
+}
+
+// `winner` is the best group, and it can't have the epoch in `was`: that's another group's, or has
+// ended, or can't be opened, since its opener has no up-to-date copy.
+spec fn Witness.calls_for_new_epoch(self, was: Record, winner: Group) -> Bool {
+  can_be_opened =
+    @candidates[was.opener] is some(opener) and reaches(opener.version, @record.newest)
+  has_every_report = every node in 0..@cluster.voters.size { @candidates[node] is not none }
+  (was.epoch > 0 or has_every_report)
+    and @survey_against(was.group).is_best(winner)
+    and (winner != was.group
+      or was.has_ended
+      or not (@record.newest.epoch == was.epoch or can_be_opened))
+}
+
+// The hold after a start is over, and with this report, each node that isn't silent has reported
+// since a change was called for.
+spec fn Witness.has_settled(self, before: Witness, node: Node, now: MonotonicTime) -> Bool {
+  now >= before.hold_until and every other in 0..max_nodes {
+    other == node or @candidates[other] is none or before.polled.has(other)
+  }
+}
+
+// The permission of every node outside the group has ended.
+spec fn Witness.has_fenced(self, group: Group, now: MonotonicTime) -> Bool {
+  every node in 0..max_nodes {
+    if not group.has(node) and @permissions[node] is some(end) { end <= now }
+  }
+}
+
+// The approved group is connected, has an up-to-date copy, and has opened an epoch that hasn't
+// ended.
+spec fn Witness.is_working(self) -> Bool {
+  @record.epoch > 0
+    and @record.newest.epoch == @record.epoch
+    and not @record.has_ended
+    and @survey_against(@record.group).can_win(@record.group)
+}
+
+spec fn Witness.has_best_group(self) -> Bool {
+  @record.epoch > 0 and @survey_against(@record.group).is_best(@record.group)
 }
