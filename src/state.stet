@@ -37,6 +37,7 @@ pub State is saved_state.Stored {
       proved require if before.is_saved() { after.is_saved() }
       proved require if before.is_saved() { epoch_holds and newest_holds }
       proved require if before.is_saved() { end_holds and lease_holds }
+      proved require if before.is_saved() and has_no_early_group(was) { has_no_early_group(now) }
     }
   }
 }
@@ -44,6 +45,10 @@ pub State is saved_state.Stored {
 // What's saved is the running witness's record. This is true at a start, when none is running.
 spec fn State.is_saved(self) -> Bool {
   if @running.row(only_row) is some(witness) { @saved.describes(witness.cluster, witness.record) }
+}
+
+spec fn has_no_early_group(saved: SavedRecord) -> Bool {
+  saved.epoch > 0 or saved.members.is_empty()
 }
 
 pub proof fn nothing_is_unsaved_at_a_start(saved: SavedRecord) { claim State { saved }.is_saved() }

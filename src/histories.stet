@@ -1,0 +1,112 @@
+// Follows one CONTINUE through all that can happen afterward, to prove that the witness keeps its
+// word across any number of reports, confirmations and restarts. The server never runs this.
+import ./cluster { Cluster, Name, Node, max_nodes }
+import ./groups { Group }
+import ./ranking { holds_copy_of }
+import ./saved_record { from_saved, to_saved }
+import ./verdicts { Verdict }
+import ./versions { Epoch, Version, reaches }
+import ./witness { Lease, Witness, slow_clock_end }
+
+// A CONTINUE that answered this node's report of this version.
+pub data Grant { name: Name, version: Version, at: MonotonicTime, lease: Duration }
+
+// A witness, at some time after it made a grant.
+pub type History {
+  grant: Grant,
+  witness: Witness,
+  now: MonotonicTime,
+  has_confirmed: Bool = false,  // The node has sent STOPPED for the grant's epoch, or a later one.
+}
+  claim 0 < @grant.version.epoch <= @witness.record.epoch
+  claim reaches(@witness.record.newest, @grant.version)
+  claim if @may_be_serving() { @is_waited_for() }
+  claim if @may_be_serving() { @is_in(@witness.record.group) or @witness.record.has_ended }
+
+spec fn History.ends_at(self) -> MonotonicTime { slow_clock_end(@grant.at, @grant.lease) }
+
+spec fn History.may_be_serving(self) -> Bool { @now < @ends_at() and not @has_confirmed }
+
+spec fn History.is_in(self, group: Group) -> Bool {
+  any node in 0..max_nodes {
+    group.has(node) and @witness.cluster.names_as(node, @grant.name)
+  }
+}
+
+// The witness has either the permission itself, or the hold after a start. Either way, what it has
+// saved would make the next start hold for long enough.
+spec fn History.is_waited_for(self) -> Bool {
+  is_noted = any node in 0..max_nodes {
+    @witness.cluster.names_as(node, @grant.name)
+      and @witness.permissions[node] is some(end)
+      and end >= @ends_at()
+  }
+
+  (is_noted and @ends_at() <= slow_clock_end(@now, @witness.lease))
+    or (@ends_at() <= @witness.hold_until
+      and @ends_at() <= slow_clock_end(@now, @witness.record.longest_lease))
+}
+
+// Starts a history from any witness, if it answers this report with CONTINUE.
+pub fn History.begin(
+  take witness: Witness,
+  node: Node,
+  hears: Group,
+  version: Version,
+  now: MonotonicTime,
+) -> History? {
+  require node < witness.cluster.voters.size
+  require witness.record.epoch > 0 or witness.record.group.is_empty()  // State.rules proves this.
+
+  :carry_on(_, _, _, lease) = witness.report(node, hears, version, now) else return none
+  grant = Grant { name: witness.cluster.voters[node].name, version, at: now, lease }
+  History { grant, witness, now }
+}
+
+pub fn History.wait(edit self, time: Duration) {
+  require time >= 0s
+
+  @now += time
+}
+
+pub fn History.report(edit self, node: Node, hears: Group, version: Version) -> Verdict {
+  require node < @witness.cluster.voters.size
+
+  // **One side only.** While the node may be serving, no group without it is approved or carries
+  // on.
+  claim if succeeds and @may_be_serving() {
+    if @witness.record.epoch != old @witness.record.epoch { @is_in(@witness.record.group) }
+  }
+
+  claim if succeeds and @may_be_serving() and result is :carry_on(_, _, group, _) { @is_in(group) }
+
+  // **No lost writes.** Any group that carries on has a copy that reaches the grant's version. So
+  // does any copy that an epoch is opened from, or that a member is told to replace its own with.
+  claim if succeeds {
+    match result {
+      :carry_on(_, _, group, _) => holds_copy_of(@witness.candidates, group, @grant.version)
+      :wait(:open_epoch(_, _)) => reaches(version, @grant.version)
+      :wait(:catch_up(_, _, source)) =>
+        @witness.candidates[source] is some(member) and reaches(member.version, @grant.version)
+      else => true
+    }
+  }
+
+  // A member that's still serving in an earlier epoch is never told to carry on with that copy.
+  claim if succeeds and result is :carry_on(_, _, _, _) { version.epoch >= @grant.version.epoch }
+
+  @witness.report(node, hears, version, @now)
+}
+
+pub fn History.confirm_stop(edit self, node: Node, epoch: Epoch, version: Version) {
+  @witness.confirm_stop(node, epoch, version)
+  if @witness.cluster.find(@grant.name) == node and epoch >= @grant.version.epoch {
+    @has_confirmed = true
+  }
+}
+
+// Only the saved form survives, and the list of nodes and the lease may be anything afterward.
+pub fn History.restart(edit self, cluster: Cluster, lease: Lease) {
+  saved = to_saved(@witness.cluster, @witness.record)
+  @witness = Witness(cluster, lease, from_saved(cluster, saved), @now)
+}

@@ -1,0 +1,18 @@
+import ./witness { Record }
+
+const ab = cluster.parse("a,b")
+
+// This shows that a history can begin, so the claims about one aren't empty.
+test "a grant outlasts restarts that shorten the lease and take its node off the list" {
+  now = Clock.monotonic()
+  version = Version { epoch: 1, position: 7 }
+  record = Record { epoch: 1, group: groups.of_names(ab, ["a"]), newest: version }
+  var history = History.begin(Witness(ab, 10s, record, now), 0, Group {}, version, now)
+    else panic("a wasn't told to continue")
+
+  for nodes in ["b,a", "b"] { history.restart(cluster.parse(nodes), 1s) }
+  history.wait(11s - 1us)
+  expect history.report(0, Group {}, version) == :wait(:starting(1us))
+  history.wait(1us)
+  expect history.report(0, Group {}, version) is :wait(:open_epoch(2, _))
+}
