@@ -11,7 +11,12 @@ import server/saved_state
 import ./cluster { Cluster }
 import ./state { database }
 import ./talk
-import ./witness { Lease }
+import ./witness { Lease, Witness }
+
+// Reports and confirmations only come from a connection, where talk.stet's claims say whose they
+// are.
+claim never uses Witness.report except [talk.handle_connection]
+claim never uses Witness.confirm_stop except [talk.handle_connection]
 
 // Chooses the one group of a split cluster's nodes that may carry on.
 data Options is cli.Cli {

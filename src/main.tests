@@ -102,6 +102,44 @@ test "an observer can't report or confirm" {
   })
 }
 
+test "a connection can't change whose it is" {
+  with_running_cluster(() => {
+    reply = write_bytes("a", "HELLO {token_of("c")}\nSTOPPED 1 1:100\n", 1s)
+    expect reply.bytes() == "ERR bad_request\n"
+    expect reply.is_closed()
+    expect send("c", "REPORT 1:100 a b").starts_with("CONTINUE")
+  })
+}
+
+test "the witness doesn't start if two nodes share a token" {
+  tokens = "TOKENS=a:{token_of("a")},b:{token_of("a")}"
+  scenarios.run(main, autostart: false, settings: [tokens], () => {
+    ended = run_command("--listen 127.0.0.1:8090 --nodes a,b")
+    expect ended.exit_code == 2
+    expect ended.stderr.contains("no token can be repeated")
+    expect not ended.stderr.contains(token_of("a"))
+  })
+}
+
+test "a token isn't sent back or logged, wherever it turns up" {
+  with_running_cluster(() => {
+    since = checkpoint()
+    token = token_of("c")
+    (connection, line) = each(
+      ("stranger", "HELLO {token}"),
+      ("stranger", "HELLO {token}x"),
+      ("stranger", "hello {token}"),
+      ("c", "HELLO {token}"),
+      ("c", "REPORT 1:100 a b {token}"),
+    )
+    for reply in [send(connection, line), send("a", "STATUS")] {
+      expect not reply.is_empty() and not reply.contains(token)
+    }
+
+    expect not since.was_logged(token)
+  })
+}
+
 test "a bad request closes the connection, and a refused one doesn't" {
   with_running_cluster(() => {
     reply = write_bytes("a", "REPORT 2:0\nREPORT\nREPORT 1:100\n", 1s)

@@ -4,10 +4,12 @@ import net
 import server/auth_throttle
 import server/config
 import server/listener
+import server/saved_state
 import ./cluster { Cluster, Node }
 import ./protocol { Request }
 import ./state
-import ./witness { UnknownEpoch }
+import ./verdicts { Verdict }
+import ./witness { UnknownEpoch, Witness }
 
 const max_line_size = 8_192  // This is twice what the longest names need.
 
@@ -45,11 +47,26 @@ fn sign_in(
   none
 }
 
+spec fn is_signed_in_as(cluster: Cluster, node: Node) -> Bool {
+  any auth_throttle.verify_token_text(_, _, _) returned :valid(name) {
+    cluster.names_as(node, name)
+  }
+}
+
 pub fn handle_connection(
   edit connection: listener.Connection,
   cluster: Cluster,
   tokens: config.Tokens,
 ) {
+  // **No node speaks for another.** A report or a confirmation counts only for the node whose token
+  // opened the connection.
+  claim before Witness.report(_, node, _, _, _) { is_signed_in_as(cluster, node) }
+  claim before Witness.confirm_stop(_, node, _, _) { is_signed_in_as(cluster, node) }
+  claim auth_throttle.verify_token_text.calls.size <= 1
+
+  // A caller without a token learns nothing about the cluster.
+  claim before state.current() { auth_throttle.verify_token_text returned :valid(_) }
+
   caller = sign_in(edit connection, cluster, tokens) else return
   loop {
     connection.mark_idle()  // A shutdown doesn't wait for a connection that is between requests.
@@ -72,6 +89,22 @@ pub fn handle_connection(
 }
 
 fn respond(cluster: Cluster, caller: Caller, request: Request) -> Text {
+  // The witness is given just who is calling, and what the request said.
+  claim before Witness.report(_, node, hears, version, _) {
+    caller == :node(node) and request == :report(version, hears)
+  }
+
+  claim before Witness.confirm_stop(_, node, epoch, version) {
+    caller == :node(node) and request == :stopped(epoch, version)
+  }
+
+  // A verdict is only put into words once the store has said that its change is on disk.
+  claim before protocol.verdict_text(_, verdict) {
+    any saved_state.Database<state.State>.change<Verdict>(_, _, _) returned saved {
+      saved == verdict
+    }
+  }
+
   match (request, caller) {
     (:status, _) => protocol.status_text(state.current(), Clock.monotonic())
     (:report(version, hears), :node(node)) => {
