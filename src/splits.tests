@@ -1,12 +1,17 @@
 // Plays a whole cluster against the witness. The nodes do what README.md asks of them, and the
 // checks look only at what those nodes believe and hold.
+//
+// A machine's number is its name's position in `names`. The witness's list changes at restarts, so
+// numbers and groups are translated on their way to it and back.
 import random
-import ./cluster { Node }
+import ./cluster { Cluster, Node }
 import ./groups { Group }
+import ./saved_record { from_saved, to_saved }
 import ./verdicts { Verdict }
 import ./versions { Epoch, Version }
 import ./witness { Record, Witness }
 
+const names: List<Text> = ["a", "b", "c", "d"]
 const size = 4
 const tick = 50ms
 const reply_timeout = 400ms
@@ -27,7 +32,15 @@ data Machine {
   asked_at: MonotonicTime? = none,  // when it sent the request that it's waiting on
 }
 
-type Body = report(Replica, Group) | stopped(Epoch, Replica) | verdict(Verdict) | confirmed
+// What a verdict asks a machine to do.
+type Order =
+  | serve(epoch: Epoch, group: Group, lease: Duration)
+  | stop(Epoch)
+  | open(Epoch)
+  | catch_up(epoch: Epoch, source: Node)
+  | wait
+
+type Body = report(Replica, Group) | stopped(Epoch, Replica) | order(Order) | confirmed
 data Message { due: MonotonicTime, node: Node, asked_at: MonotonicTime, body: Body }
 
 type World {
@@ -43,9 +56,17 @@ type World {
 
 fn World.new(seed: u64) -> World {
   var rng = random.new(seed)
-  roster = cluster.parse(["a", "b", "c", "d"].map(name => "{name}={rng.between(1, 3)}").join(","))
+  count = rng.between(size - 1, size)
+  roster = draw_list(edit rng, count)
   now = Clock.monotonic()
   World { rng, now, witness: Witness(roster, 1s, Record {}, now) }
+}
+
+// Lists this many of the machines, in any order and with any weights.
+fn draw_list(edit rng: random.Rng, count: Int) -> Cluster {
+  var shuffled = copy names
+  rng.shuffle(edit shuffled)
+  cluster.parse(shuffled[..count].map(name => "{name}={rng.between(1, 3)}").join(","))
 }
 
 fn Replica.version(self) -> Version { Version { epoch: @epoch, position: @writes.size } }
@@ -57,6 +78,40 @@ fn World.permission_of(self, node: Node) -> Permission? {
 
 fn World.are_linked(self, one: Node, other: Node) -> Bool {
   one == other or (@machines[one].hears.has(other) and @machines[other].hears.has(one))
+}
+
+// ## The witness
+
+fn World.machine_at(self, position: Node) -> Node {
+  names.find(@witness.cluster.voters[position].name) else panic("only machines are listed")
+}
+
+fn World.position_of(self, node: Node) -> Node? {
+  try @witness.cluster.voters.find_where(voter => voter.name == names[node])
+}
+
+fn World.machines_in(self, positions: Group) -> Group {
+  groups.matching(node => node < size and @position_of(node) is some(at) and positions.has(at))
+}
+
+fn World.positions_of(self, machines: Group) -> Group {
+  groups.matching(at => at < @witness.cluster.voters.size and machines.has(@machine_at(at)))
+}
+
+fn World.order_for(self, verdict: Verdict) -> Order {
+  match verdict {
+    :carry_on(_, epoch, group, lease) => :serve(epoch, @machines_in(group), lease)
+    :stop(_, epoch, _) => :stop(epoch)
+    :wait(:open_epoch(epoch, _)) => :open(epoch)
+    :wait(:catch_up(epoch, _, source)) => :catch_up(epoch, @machine_at(source))
+    :wait(_) => :wait
+  }
+}
+
+// Only the saved form survives, and the lease may change too.
+fn World.restart(edit self, roster: Cluster) {
+  saved = to_saved(@witness.cluster, @witness.record)
+  @witness = Witness(roster, 500ms * @rng.between(1, 4), from_saved(roster, saved), @now)
 }
 
 // ## The network
@@ -71,15 +126,18 @@ fn World.deliver(edit self, message: Message) {
   Message { node, asked_at, .. } = message
   match message.body {
     :report(replica, hears) => {
-      verdict = @witness.report(node, hears, replica.version(), @now)
-      if verdict is :carry_on(_, _, _, _) { @keep_safe(replica.writes) }
-      @post(node, asked_at, :verdict(verdict))
+      position = @position_of(node) else return  // It's only an observer.
+      verdict = @witness.report(position, @positions_of(hears), replica.version(), @now)
+      order = @order_for(verdict)
+      if order is :serve(_, _, _) { @keep_safe(replica.writes) }
+      @post(node, asked_at, :order(order))
     }
     :stopped(epoch, replica) => {
-      @witness.confirm_stop(node, epoch, replica.version())
+      position = @position_of(node) else return
+      @witness.confirm_stop(position, epoch, replica.version())
       @post(node, asked_at, :confirmed)
     }
-    :verdict(verdict) => if @accepts_reply(node, asked_at) { @obey(node, verdict, asked_at) }
+    :order(order) => if @accepts_reply(node, asked_at) { @obey(node, order, asked_at) }
     :confirmed => if @accepts_reply(node, asked_at) { @machines[node].must_confirm = false }
   }
 }
@@ -99,8 +157,11 @@ fn World.cause_trouble(edit self) {
     4 => @machines[node].reaches_witness = false
     5..=9 => @machines[node].reaches_witness = true
     10 => if @permission_of(node) is some(permission) { @give_up(node, permission.epoch) }
-    11 => if @rng.chance(0.5) {
-      @witness = Witness(@witness.cluster, 500ms * @rng.between(1, 4), @witness.record, @now)
+    11 => match @rng.below(8) {
+      0 | 1 => @restart(@witness.cluster)
+      2 | 3 => @restart(draw_list(edit @rng, size))
+      4 => @restart(draw_list(edit @rng, size - 1))
+      else => {}
     }
     else => {}
   }
@@ -126,24 +187,24 @@ fn World.give_up(edit self, node: Node, epoch: Epoch) {
   machine.asked_at = none
 }
 
-fn World.obey(edit self, node: Node, verdict: Verdict, asked_at: MonotonicTime) {
-  match verdict {
-    :carry_on(_, epoch, group, lease) => {
+fn World.obey(edit self, node: Node, order: Order, asked_at: MonotonicTime) {
+  match order {
+    :serve(epoch, group, lease) => {
       if @machines[node].given_up is some(last) and epoch <= last { return @give_up(node, last) }
 
       // Every node's clock runs 9% slow.
       @machines[node].permission = Permission { epoch, group, until: asked_at + lease * 109 / 100 }
     }
-    :stop(_, epoch, _) => if @machines[node].given_up != epoch { @give_up(node, epoch) }
-    :wait(:open_epoch(epoch, _)) => {
+    :stop(epoch) => if @machines[node].given_up != epoch { @give_up(node, epoch) }
+    :open(epoch) => {
       @machines[node].replica.epoch = epoch
       @machines[node].opened = epoch
     }
-    :wait(:catch_up(epoch, _, source)) => {
+    :catch_up(epoch, source) => {
       replica = @machines[source].replica
       if @are_linked(node, source) and replica.epoch == epoch { @machines[node].replica = replica }
     }
-    :wait(_) => {}
+    :wait => {}
   }
 }
 
@@ -214,7 +275,7 @@ fn World.run_for(edit self, time: Duration) {
 // Checks that one connected group has permission, without a gap, and returns it.
 fn World.steady_group(edit self) -> Group {
   @run_for(8s)
-  Record { epoch, group, .. } = @witness.record
+  (epoch, group) = (@witness.record.epoch, @machines_in(@witness.record.group))
   expect not group.is_empty()
   for _ in 0..60 {
     @run_for(tick)
@@ -234,7 +295,8 @@ test "through any trouble one side serves and no safe write is lost, and then th
   var world = World(u64(each(0..300)))
   world.run_for(60s)
 
-  // The links between the nodes stay as they are, but everyone can reach the witness.
+  // The links between the nodes stay as they are, but everyone is listed and reaches the witness.
+  if world.witness.cluster.voters.size < size { world.restart(draw_list(edit world.rng, size)) }
   world.is_faulty = false
   for edit machine in world.machines { machine.reaches_witness = true }
   _ = world.steady_group()
