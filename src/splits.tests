@@ -51,7 +51,9 @@ type World {
   in_flight: List<Message> = [],
   is_faulty: Bool = true,
   write_count: Int = 0,
-  safe_writes: List<Int> = [],  // those in a report that was answered with CONTINUE
+  safe_writes: List<Int> = [],         // those in a report that was answered with CONTINUE
+  newest_shown: Replica = Replica {},  // the newest copy in any request that the witness accepted
+  approved: Group = Group {},          // the machines of the latest approved group
 }
 
 fn World.new(seed: u64) -> World {
@@ -127,14 +129,20 @@ fn World.deliver(edit self, message: Message) {
   match message.body {
     :report(replica, hears) => {
       position = @position_of(node) else return  // It's only an observer.
+      epoch_before = @witness.record.epoch
       verdict = @witness.report(position, @positions_of(hears), replica.version(), @now)
+      if @witness.record.epoch != epoch_before { @approved = @machines_in(@witness.record.group) }
+
       order = @order_for(verdict)
+      @note_shown(replica)
       if order is :serve(_, _, _) { @keep_safe(replica.writes) }
+      if order is :open(_) { @check_has_newest(replica) }
       @post(node, asked_at, :order(order))
     }
     :stopped(epoch, replica) => {
       position = @position_of(node) else return
       @witness.confirm_stop(position, epoch, replica.version())
+      @note_shown(replica)
       @post(node, asked_at, :confirmed)
     }
     :order(order) => if @accepts_reply(node, asked_at) { @obey(node, order, asked_at) }
@@ -192,8 +200,8 @@ fn World.obey(edit self, node: Node, order: Order, asked_at: MonotonicTime) {
     :serve(epoch, group, lease) => {
       if @machines[node].given_up is some(last) and epoch <= last { return @give_up(node, last) }
 
-      // Every node's clock runs 9% slow.
-      @machines[node].permission = Permission { epoch, group, until: asked_at + lease * 109 / 100 }
+      // Every node's clock is as slow as NOTES.md allows for.
+      @machines[node].permission = Permission { epoch, group, until: asked_at + lease * 11 / 10 }
     }
     :stop(epoch) => if @machines[node].given_up != epoch { @give_up(node, epoch) }
     :open(epoch) => {
@@ -243,9 +251,24 @@ fn World.keep_safe(edit self, writes: [Int]) {
   @safe_writes.extend(writes[shared..])
 }
 
+fn World.note_shown(edit self, replica: Replica) {
+  if replica.epoch >= @newest_shown.epoch and replica.writes.size >= @newest_shown.writes.size {
+    @newest_shown = replica
+  }
+}
+
+// This compares the writes themselves, and includes those that were never answered with CONTINUE.
+fn World.check_has_newest(self, replica: Replica) {
+  expect replica.writes.first_items(@newest_shown.writes.size) == @newest_shown.writes
+  expect replica.epoch >= @newest_shown.epoch
+}
+
+// A node that's excluded has to have stopped by the approval, which is some messages before the new
+// group serves.
 fn World.check_one_side_serves(self) {
   for one in 0..size {
     newer = @permission_of(one) else continue
+    expect @approved.has(one)
     for other in 0..size {
       if @permission_of(other) is some(older) and older.epoch <= newer.epoch {
         expect newer.group.has(other)
