@@ -1,6 +1,10 @@
 # Notes
 
 ## Open questions
+- **Should a handover also wait for the members that stay?** The spec only has it wait for excluded
+  nodes, so it doesn't. Two members may then serve in different epochs for up to a lease, and the
+  older epoch's unprotected writes are lost (README.md, "Two epochs at once"). Waiting would close
+  that, but a member that went silent would hold up the new epoch until its permission ran out.
 - **What makes a copy up to date?** The spec doesn't say. Here its version has to reach the newest
   that the witness has accepted from any node, even one that has since gone silent. So a cluster
   waits rather than lose a write that the witness knows of, and a lone node that's ahead beats a
@@ -18,6 +22,8 @@
 4. The best group wins: the most voting weight first, and then the freshest data.
 5. A crash or a restart of the witness breaks none of these.
 6. No node can report, or confirm stopping, for another.
+7. Once a report that includes a write has been answered with CONTINUE, no later epoch starts without
+   that write, unless the witness is given an empty folder.
 
 ## Other rules
 - The witness waits a tenth longer than a lease for permission to run out, in case a clock is slow.

@@ -61,9 +61,16 @@ It's lines of text over TCP. Each approved group gets a new number, its *epoch*.
 - **open_epoch:** stop writing in the old epoch, durably mark your copy with the new one, and report.
 - **catch_up:** stop writing in the old epoch, and replace your copy with the source's, along with its epoch. Never change a copy's epoch in any other way.
 - **STOP:** stop serving, and then send STOPPED with that epoch, so that the others needn't wait. Do the same before a planned shutdown.
-- Keep one history within an epoch, as by having one writer. The witness compares versions, and never sees the data.
+- Keep one history within an epoch, as by having one writer, and never put a write on a copy that has moved on to a later epoch. The witness compares versions, and never sees the data.
 
-The witness protects a write once a report that includes it has been answered with CONTINUE. For a later write to survive a change of group, your own replication has to have put it on every copy in the epoch.
+The witness protects a write once a report that includes it has been answered with CONTINUE. For a later write to survive a change of group, your own replication has to have put it on every member's copy, while each was still in that epoch.
+
+### Two epochs at once
+A handover waits for the nodes that it excludes, but not for those that stay. Say that a, b and c are in epoch 1, which b opened, and c is cut off. Then a may open epoch 2 and be told to continue while b, which hasn't heard yet, still has nearly a lease of permission for epoch 1. That lasts until b gets `catch_up` or its permission runs out, even if a and b lose each other meanwhile.
+- **Promised:** no protected write is lost. Epoch 2 opens from a copy that has them all, and once it's approved, nobody is told to continue in epoch 1. If a later group excludes b, it waits for b as it would for any node.
+- **Not promised:** that only one node serves or writes at a time. b may serve reads that miss a's new writes. Once a has reported its copy as opened, any of b's writes that it lacks are thrown away when b catches up, even if b reports them.
+
+So a CONTINUE isn't a lock. Tell a client that a write is safe only once it's protected or on every member's copy.
 
 If the witness's folder is lost, or the only up-to-date copy is, start with an empty folder, the same lease and the nodes that remain. It then goes by the newest copy among them. Never restore the folder from a backup, since the witness would forget what it had approved.
 

@@ -51,7 +51,11 @@ type World {
   in_flight: List<Message> = [],
   is_faulty: Bool = true,
   write_count: Int = 0,
-  safe_writes: List<Int> = [],         // those in a report that was answered with CONTINUE
+  // those in a report that was answered with CONTINUE, or on every member's copy in their epoch
+  safe_writes: List<Int> = [],
+  // those that a member made in its epoch after another had been told to serve in a later one
+  overlapping_writes: List<Int> = [],
+  served_epoch: Epoch = 0,             // the latest in which a node was told to serve
   newest_shown: Replica = Replica {},  // the newest copy in any request that the witness accepted
   approved: Group = Group {},          // the machines of the latest approved group
 }
@@ -135,7 +139,12 @@ fn World.deliver(edit self, message: Message) {
 
       order = @order_for(verdict)
       @note_shown(replica)
-      if order is :serve(_, _, _) { @keep_safe(replica.writes) }
+      if order is :serve(epoch, _, _) {
+        expect epoch == replica.epoch and epoch >= @served_epoch
+        @served_epoch = epoch
+        @keep_safe(replica.writes)
+      }
+
       if order is :open(_) { @check_has_newest(replica) }
       @post(node, asked_at, :order(order))
     }
@@ -205,6 +214,7 @@ fn World.obey(edit self, node: Node, order: Order, asked_at: MonotonicTime) {
     }
     :stop(epoch) => if @machines[node].given_up != epoch { @give_up(node, epoch) }
     :open(epoch) => {
+      for other, machine in @machines { expect other == node or machine.opened != epoch }
       @machines[node].replica.epoch = epoch
       @machines[node].opened = epoch
     }
@@ -219,15 +229,26 @@ fn World.obey(edit self, node: Node, order: Order, asked_at: MonotonicTime) {
 // Makes a write, and passes the data on to most of the followers that it can reach.
 fn World.write(edit self, node: Node) {
   epoch = @machines[node].replica.epoch
-  if @permission_of(node)?.epoch != epoch or @machines[node].opened != epoch { return }
+  permission = @permission_of(node) else return
+  if permission.epoch != epoch or @machines[node].opened != epoch { return }
 
   @write_count += 1
+  if epoch < @served_epoch {
+    @overlapping_writes.push(@write_count)
+  } else {
+    expect @machines[node].replica.writes.first_items(@safe_writes.size) == @safe_writes
+  }
+
   @machines[node].replica.writes.push(@write_count)
   for other in 0..size {
     if @are_linked(node, other) and @machines[other].replica.epoch == epoch and @rng.chance(0.9) {
       @machines[other].replica = @machines[node].replica
     }
   }
+
+  replica = @machines[node].replica
+  holders = groups.matching(other => other < size and @machines[other].replica == replica)
+  if permission.group.is_within(holders) { @keep_safe(replica.writes) }
 }
 
 fn World.ask(edit self, node: Node) {
@@ -248,6 +269,7 @@ fn World.ask(edit self, node: Node) {
 fn World.keep_safe(edit self, writes: [Int]) {
   shared = min(writes.size, @safe_writes.size)
   expect writes[..shared] == @safe_writes[..shared]
+  expect not writes[shared..].any(write => @overlapping_writes.has(write))
   @safe_writes.extend(writes[shared..])
 }
 
@@ -264,7 +286,8 @@ fn World.check_has_newest(self, replica: Replica) {
 }
 
 // A node that's excluded has to have stopped by the approval, which is some messages before the new
-// group serves.
+// group serves. One that isn't excluded may still be serving in an earlier epoch, as README.md
+// says, so `write` and `keep_safe` check that this costs no safe write.
 fn World.check_one_side_serves(self) {
   for one in 0..size {
     newer = @permission_of(one) else continue
@@ -332,4 +355,16 @@ test "the trouble is enough to change the group often" {
   var world = World(1)
   world.run_for(120s)
   expect world.witness.record.epoch > 15 and world.safe_writes.size > 30
+}
+
+test "the trouble is enough to have members write in two epochs at once" {
+  set_time_limit(120s)
+  var count = 0
+  for seed in 0..100 {
+    var world = World(u64(seed))
+    world.run_for(60s)
+    count += world.overlapping_writes.size
+  }
+
+  expect count > 20
 }

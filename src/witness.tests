@@ -255,3 +255,48 @@ test "if the opener is overtaken, a new epoch starts from the newer copy" {
   _ = bench.report('a', "bc", at(1, 100))
   expect bench.report('c', "ab", at(0, 100)) == :wait(:opening(2, 1))
 }
+
+// ## Two epochs at once
+
+// All three nodes are in epoch 1, which b opened. Then c is cut off and confirms stopping, just
+// after b's permission was renewed, and a and b are approved for epoch 2, which a is told to open.
+fn overlapping() -> Bench {
+  var bench = Bench()
+  for letter in "abca".bytes { _ = bench.report(letter, "abc", at(0, 0)) }
+  expect bench.report('b', "ac", at(0, 100)) == :wait(:open_epoch(1, group_of("abc")))
+  for letter in "bac".bytes { expect bench.report(letter, "abc") is :carry_on(_, 1, _, _) }
+
+  bench.now += 100ms
+  bench.stop('c', 1)
+  _ = bench.report('b', "a")
+  expect bench.report('a', "b") == :wait(:open_epoch(2, group_of("ab")))
+  bench
+}
+
+test "a member's writes in the old epoch are never protected once the new one is open" {
+  var bench = overlapping()
+  expect bench.report('a', "b", at(2, 100)) == :carry_on(:best_group, 2, group_of("ab"), 10s)
+  expect bench.witness.longest_permission(1, bench.now) == 10.9s
+
+  // b has gone on writing. Its report earns it no more time, and doesn't make its copy the newest.
+  expect bench.report('b', "a", at(1, 150)) == :wait(:catch_up(2, group_of("ab"), 0))
+  expect bench.witness.longest_permission(1, bench.now) == 10.9s
+  bench.now += 1h
+  expect bench.report('b', "", at(1, 150)) == :wait(:no_up_to_date_copy(at(2, 100)))
+}
+
+test "a member's writes in the old epoch are kept if they're reported before the new one is open" {
+  var bench = overlapping()
+  expect bench.report('b', "a", at(1, 150)) == :wait(:settling(group_of("a")))
+  expect bench.report('a', "b", at(2, 100)) == :wait(:opening(3, 1))
+  expect bench.report('b', "a", at(3, 150)) == :carry_on(:best_group, 3, group_of("ab"), 10s)
+}
+
+test "a member that's still in the old epoch is waited for like any other, if it's cut off too" {
+  var bench = overlapping()
+  _ = bench.report('a', "b", at(2, 100))
+  bench.now += 10.9s - 1us
+  expect bench.report('a', "", at(2, 100)) == :wait(:fencing(group_of("a"), group_of("b")))
+  bench.now += 1us
+  expect bench.report('a', "", at(2, 100)) == :wait(:open_epoch(3, group_of("a")))
+}
