@@ -84,6 +84,12 @@ pub fn update<T: Copy + Owned>(
       tx.log_after_commit("approved epoch {state.saved.epoch} for {state.saved.members.join(",")}")
     }
 
+    state.claim_to_hold(witness)
     outcome
   })
+}
+
+// This does nothing when it runs. State.rules alone would pass a change that dropped its witness.
+fn State.claim_to_hold(self, witness: Witness) {
+  proved require identical(@running.row(only_row), some(witness))
 }
