@@ -151,15 +151,19 @@ pub fn Witness.report(
   }
 
   // Only the opener is told to open an epoch, and only while its copy is up to date.
-  claim if succeeds and result is :wait(:open_epoch(epoch, _)) {
-    epoch == @record.epoch and node == @record.opener and reaches(version, @record.newest)
+  claim if succeeds and result is :wait(:open_epoch(epoch, group)) {
+    epoch == @record.epoch
+      and group == @record.group
+      and node == @record.opener
+      and reaches(version, @record.newest)
   }
 
   claim is_approval(was, @record) or @record.opener == was.opener
 
   // A member is only told to copy from one whose copy is up to date, and has joined the epoch.
-  claim if succeeds and result is :wait(:catch_up(epoch, _, source)) {
+  claim if succeeds and result is :wait(:catch_up(epoch, group, source)) {
     epoch == @record.epoch
+      and group == @record.group
       and @record.newest.epoch == epoch
       and @record.group.has(source)
       and @candidates[source] is some(member)
