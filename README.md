@@ -75,14 +75,42 @@ So a CONTINUE isn't a lock. Tell a client that a write is safe only once it's pr
 If the witness's folder is lost, or the only up-to-date copy is, start with an empty folder, the same lease and the nodes that remain. It then goes by the newest copy among them. Never restore the folder from a backup, since the witness would forget what it had approved.
 
 ## What's proved
-These are about the decisions in src/witness.stet and src/ranking.stet, for any reports, with a clock that doesn't go back.
-- When a group is approved, and whenever a node is told to continue, every member's latest report is less than a lease old and names every other member, and some member's copy is up to date.
-- The search finds a group whenever one can win, and no group that can win outranks the one that's approved, or has more weight.
-- A group is approved only when each node that it excludes has confirmed stopping in the current epoch, or the permission that it was given has run out. After a start, none is approved for a full lease, or for a longer one that was saved.
-- Once a member has confirmed stopping, nobody is told to continue in that epoch, and each approved group has a greater epoch than the last.
-- After a node is told to continue, no copy counts as up to date unless its version has reached the one that the node reported.
+These hold for any reports, with a clock that doesn't go back.
 
-That a cluster does recover, and that its safe writes survive, is only tested, on a simulated cluster with splits, delays and restarts. So are the reasons in replies, when to say STOP or WAIT, the order of tie-breaks, the text of the protocol, sign-in, and saving through crashes and disk faults. That the saved epoch never goes back is checked on every change.
+**Which group wins**
+- When a group is approved, and whenever a node is told to continue, every member's latest report is less than a lease old and names every other member, and some member's copy is up to date.
+- The group that's approved beats every other that can win, in the order at the top of this page, with the weights in the witness's list.
+- An accepted version that reaches the newest, in both epoch and position, becomes the newest. That goes for any REPORT, whatever its reply, and for any STOPPED. Once a group has been approved, neither part of the newest goes back.
+
+**What a CONTINUE promises,** through any later reports, confirmations and restarts, even with another lease or list of nodes
+- No group without that node is approved or told to continue, until the lease and a tenth more have passed, or the node has sent STOPPED for that epoch or a later one.
+- Any group that's told to continue has a copy that reaches the version which the node reported. So does any copy that a node is told to open an epoch from, or to catch up from.
+- No copy from an earlier epoch is told to continue. A member may still be serving in one, as "Two epochs at once" says.
+
+**When things move**
+- A member of a group that's connected and up to date, in an epoch that's open and hasn't ended, is told to continue, or to catch up if its copy hasn't joined. The only exception is when a better group exists, and reports have settled.
+- A new epoch is approved exactly when it's due: there's a better group or the current epoch can't be used, every node that isn't silent has reported since then, and the excluded nodes' permission has ended. After a start, that's no sooner than the longer of the new and the saved lease, and a tenth more. The very first group also needs a report from every node.
+- Once reports have settled on a new epoch, a node outside its group is told to stop. No member of the best group ever is.
+- Once a member has confirmed stopping in the current epoch, nobody is told to continue in it. Each approved group has a greater epoch than the last.
+- Deciding on a report always ends, and can't panic unless the epoch's number overflows.
+
+**Saving**
+- Every change saves the witness's record, and a verdict is only put into words once the store has finished that change.
+- The record reads back exactly. If the list of nodes has changed, the members and the opener keep their names, and the epoch ends if a member is missing, but not for any other change.
+- No start or request lowers the saved epoch or, after the first group, the newest version. None resumes an epoch that has ended, or shortens the saved lease within an epoch. These four are also checked on every change.
+
+**Names**
+- A report or a confirmation counts only for the node whose token opened the connection, and STATUS needs a token.
+- If a request parses, it has the numbers that were sent, and a report hears just the listed nodes that it names. CONTINUE, STOP, `open_epoch` and `catch_up` name just the members of the group that was decided.
+
+### Where the proofs stop
+They take Stet's libraries at their word that a finished change is on disk, and that a token is its owner's. They compare versions, and can't show that a node does its duties or that its data matches its version. The proof about a CONTINUE uses the server's own functions to decide, save and read back, but it calls them itself.
+
+These are only tested:
+- That a cluster recovers over many reports, and that the writes themselves survive. A simulated cluster tries that with splits, delays, slow clocks, two epochs at once, and restarts that change the list of nodes.
+- That the server gives those functions its settings and the right time, and sends the reply that it worded.
+- That a valid token, request or `--nodes` is accepted and that `--nodes` is read rightly, the reasons in replies, the other WAIT replies, STATUS, and that tokens stay out of replies and the log.
+- Saving through crashes, power failures and disk faults.
 
 ## The source
-main.stet starts the server, talk.stet handles a connection, and protocol.stet has the text. state.stet saves each decision before it's sent. witness.stet decides who has permission, and ranking.stet finds the best group. splits.tests has the simulated cluster, whose nodes follow the list above.
+main.stet starts the server, talk.stet handles a connection, and protocol.stet has the text. state.stet saves each decision before it's sent, in the form that saved_record.stet gives. witness.stet decides who has permission, and ranking.stet finds the best group. histories.stet is only for proofs, and follows a CONTINUE through later events. splits.tests has the simulated cluster, whose nodes follow the list above.
