@@ -1,6 +1,6 @@
 // The form in which the witness's record is saved.
 import ./cluster { Cluster, Name }
-import ./groups
+import ./groups { Group }
 import ./versions { Epoch, Version }
 import ./witness { Record }
 
@@ -18,6 +18,7 @@ pub data SavedRecord {
 pub spec fn SavedRecord.describes(self, cluster: Cluster, record: Record) -> Bool {
   @epoch == record.epoch
     and record.group.is_named_by(cluster, @members)
+    and @members.is_empty() == (record.group == Group {})
     and @opener is some(name)
     and cluster.names_as(record.opener, name)
     and @has_ended == record.has_ended
@@ -26,6 +27,8 @@ pub spec fn SavedRecord.describes(self, cluster: Cluster, record: Record) -> Boo
 }
 
 pub fn to_saved(cluster: Cluster, record: Record) -> SavedRecord {
+  proved require record.fits(cluster)
+
   claim result.describes(cluster, record)
 
   SavedRecord {
@@ -40,6 +43,7 @@ pub fn to_saved(cluster: Cluster, record: Record) -> SavedRecord {
 
 pub fn from_saved(cluster: Cluster, saved: SavedRecord) -> Record {
   claim result.fits(cluster)
+  claim if saved.members.is_empty() { result.group == Group {} }
   claim result.epoch == saved.epoch
     and result.newest == saved.newest
     and result.longest_lease == saved.longest_lease
