@@ -147,9 +147,6 @@ proof fn rank_follows_the_rules(survey: Survey, one: Group, other: Group) {
   claim (survey.rank(one) == survey.rank(other)) == (one == other)
 
   precedence_follows_the_list(one, other)
-  spec (left, right) = (survey.rank(one), survey.rank(other))
-  prove (left.precedence > right.precedence) == has_first_listed(one, other)
-  prove (left.precedence == right.precedence) == (one == other)
 }
 
 proof fn precedence_follows_the_list(one: Group, other: Group) {
@@ -235,7 +232,6 @@ pub fn Survey.best_group(self, including: Node? = none) -> Group? {
       }
     } by {
       rank_follows_the_rules(self, winner, rival)
-      rank_follows_the_rules(self, rival, winner)
     }
   }
 

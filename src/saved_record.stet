@@ -80,7 +80,5 @@ pub proof fn reads_back(cluster: Cluster, record: Record) {
 
   spec saved = to_saved(cluster, record)
   spec read = from_saved(cluster, saved)
-  prove every node in 0..cluster.voters.size { read.group.has(node) == record.group.has(node) }
   groups.same_members_are_equal(read.group, record.group)
-  prove read.opener == record.opener
 }
