@@ -304,6 +304,29 @@ test "when the list is reordered and added to, the same nodes carry on in the sa
   })
 }
 
+test "a node that was given up for lost can't undo the writes made since the witness was replaced" {
+  with_running_cluster(() => {
+    wait(11s)
+    expect send("a", "REPORT 1:100") == "WAIT open_epoch epoch=2 group=a"
+    expect send("a", "REPORT 2:500").starts_with("CONTINUE")
+
+    // a has the only up-to-date copy, and dies. b starts afresh, as README.md says, and writes.
+    start(["--listen", "127.0.0.1:8090", "--nodes", "b", "--data", "empty"])
+    wait(11s)
+    reconnect("b")
+    epoch = send("b", "REPORT 1:100").trim_prefix("WAIT open_epoch epoch=").trim_suffix(" group=b")
+    expect send("b", "REPORT {epoch}:120").starts_with("CONTINUE")
+
+    // a is repaired, and comes back with its old copy, which has none of b's writes.
+    start(["--listen", "127.0.0.1:8090", "--nodes", "a,b", "--data", "empty"])
+    wait(11s)
+    for name in ["a", "b"] { reconnect(name) }
+    _ = send("a", "REPORT 2:500")
+    expect send("b", "REPORT {epoch}:120").starts_with("CONTINUE")
+    expect send("a", "REPORT 2:500") == "STOP stale_data epoch={epoch} winner=b"
+  })
+}
+
 // ## Races and faults
 
 // Sends one request on a connection of its own, and returns the reply to it, if there was one.
