@@ -58,6 +58,7 @@ type World {
   served_epoch: Epoch = 0,             // the latest in which a node was told to serve
   newest_shown: Replica = Replica {},  // the newest copy in any request that the witness accepted
   approved: Group = Group {},          // the machines of the latest approved group
+  is_replacing: Bool = false,          // A replacement witness has approved nothing yet.
 }
 
 fn World.new(seed: u64) -> World {
@@ -120,6 +121,26 @@ fn World.restart(edit self, roster: Cluster) {
   @witness = Witness(roster, 500ms * @rng.between(1, 4), from_saved(roster, saved), @now)
 }
 
+// Starts a witness with an empty folder and the same lease. Requests to the old one are lost.
+fn World.replace_witness(edit self, roster: Cluster) {
+  @witness = Witness(roster, @witness.record.longest_lease, Record {}, @now)
+  @in_flight.retain(message => message.body is :order(_) | :confirmed)
+  @newest_shown = Replica {}
+  @is_replacing = true
+}
+
+// Gives up the safe writes that no listed machine has. No others may be lost.
+fn World.finish_replacing(edit self) {
+  @is_replacing = false
+  listed = List.filled_by(@witness.cluster.voters.size, at => @machines[@machine_at(at)].replica)
+  while not listed.any(replica => replica.writes.starts_with(@safe_writes)) {
+    _ = @safe_writes.pop()
+  }
+
+  // If a whole epoch was lost, the writes that it would have replaced may be the newest after all.
+  if listed.all(replica => replica.epoch < @served_epoch) { @overlapping_writes.clear() }
+}
+
 // ## The network
 
 fn World.post(edit self, node: Node, asked_at: MonotonicTime, body: Body) {
@@ -133,12 +154,15 @@ fn World.deliver(edit self, message: Message) {
   match message.body {
     :report(replica, hears) => {
       position = @position_of(node) else return  // It's only an observer.
+      @note_shown(replica)
       epoch_before = @witness.record.epoch
       verdict = @witness.report(position, @positions_of(hears), replica.version(), @now)
-      if @witness.record.epoch != epoch_before { @approved = @machines_in(@witness.record.group) }
+      if @witness.record.epoch != epoch_before {
+        @approved = @machines_in(@witness.record.group)
+        if @is_replacing { @finish_replacing() }
+      }
 
       order = @order_for(verdict)
-      @note_shown(replica)
       if order is :serve(epoch, _, _) {
         expect epoch == replica.epoch and epoch >= @served_epoch
         @served_epoch = epoch
@@ -176,8 +200,8 @@ fn World.cause_trouble(edit self) {
     10 => if @permission_of(node) is some(permission) { @give_up(node, permission.epoch) }
     11 => match @rng.below(8) {
       0 | 1 => @restart(@witness.cluster)
-      2 | 3 => @restart(draw_list(edit @rng, size))
-      4 => @restart(draw_list(edit @rng, size - 1))
+      2 | 3 if not @is_replacing => @restart(draw_list(edit @rng, size))
+      4 if not @is_replacing => @restart(draw_list(edit @rng, size - 1))
       else => {}
     }
     else => {}
@@ -273,10 +297,12 @@ fn World.keep_safe(edit self, writes: [Int]) {
   @safe_writes.extend(writes[shared..])
 }
 
+// Until a replacement has approved a group, a later epoch counts even if its copy is shorter.
 fn World.note_shown(edit self, replica: Replica) {
-  if replica.epoch >= @newest_shown.epoch and replica.writes.size >= @newest_shown.writes.size {
-    @newest_shown = replica
-  }
+  is_inherited = @is_replacing and replica.epoch > @newest_shown.epoch
+  has_all =
+    replica.epoch >= @newest_shown.epoch and replica.writes.size >= @newest_shown.writes.size
+  if is_inherited or has_all { @newest_shown = replica }
 }
 
 // This compares the writes themselves, and includes those that were never answered with CONTINUE.
@@ -336,19 +362,39 @@ fn World.steady_group(edit self) -> Group {
   group
 }
 
+fn World.check_recovers(edit self) {
+  // The links between the nodes stay as they are, but everyone is listed and reaches the witness.
+  if @witness.cluster.voters.size < size { @restart(draw_list(edit @rng, size)) }
+  @is_faulty = false
+  for edit machine in @machines { machine.reaches_witness = true }
+  _ = @steady_group()
+
+  @heal_links()
+  expect @steady_group() == Group { bits: 0b1111 }
+}
+
 test "through any trouble one side serves and no safe write is lost, and then the cluster recovers" {
   set_time_limit(120s)
   var world = World(u64(each(0..300)))
   world.run_for(60s)
+  world.check_recovers()
+}
 
-  // The links between the nodes stay as they are, but everyone is listed and reaches the witness.
-  if world.witness.cluster.voters.size < size { world.restart(draw_list(edit world.rng, size)) }
+test "the same goes when the witness is replaced, and machines that were left out come back" {
+  set_time_limit(120s)
+  var world = World(u64(each(0..200)))
   world.is_faulty = false
-  for edit machine in world.machines { machine.reaches_witness = true }
-  _ = world.steady_group()
 
-  world.heal_links()
-  expect world.steady_group() == Group { bits: 0b1111 }
+  // A witness can only tell that it's a replacement if a copy has joined an epoch.
+  world.run_for(4s)
+  world.is_faulty = true
+  world.run_for(20s)
+
+  roster = draw_list(edit world.rng, world.rng.between(2, size))
+  world.replace_witness(roster)
+  while world.is_replacing { world.run_for(1s) }
+  world.run_for(20s)
+  world.check_recovers()
 }
 
 test "the trouble is enough to change the group often" {
