@@ -23,7 +23,7 @@
 5. A crash or a restart of the witness breaks none of these.
 6. No node can report, or confirm stopping, for another.
 7. Once a report that includes a write has been answered with CONTINUE, no later epoch starts without
-   that write, unless the witness is given an empty folder.
+   that write, unless the witness is then given an empty folder.
 
 ## Other rules
 - The witness waits a tenth longer than a lease for permission to run out, in case a clock is slow.

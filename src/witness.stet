@@ -8,6 +8,11 @@ import ./versions { Epoch, Version, reaches }
 // This leaves room to count on from any epoch that a new witness is told of.
 const max_inherited_epoch = 1 << 62
 
+// A lost witness may have approved later epochs than any that the remaining copies have joined, so
+// its replacement skips this many. With one number for two epochs, a copy from the earlier could
+// pass for newer than one from the later.
+const epochs_to_skip = 1_000_000_000
+
 // How long a node's permission lasts, and how long its report counts.
 pub type Lease = Duration where 10ms <= it <= 1h, "has to be from 10ms to 1h"
 
@@ -90,7 +95,7 @@ pub fn Witness.report(
 
   // Every report is answered. One is refused only for its epoch, and then changes nothing.
   claim terminates
-  claim never panics except [next_epoch]
+  claim never panics except [Record.next_epoch]
   claim if version.epoch <= was.epoch { succeeds }
   claim if fails { identical(self, old self) }
 
@@ -120,6 +125,16 @@ pub fn Witness.report(
   // An approved group is the best one, and gets an epoch that no other has had.
   claim if is_approval(was, @record) {
     @record.epoch > was.epoch and @survey_against(was.group).is_best(@record.group)
+  }
+
+  // Epochs go up one at a time, so a replacement's first is a billion approvals ahead of the
+  // copies.
+  claim if is_approval(was, @record) {
+    if was.epoch == 0 and @record.newest.epoch > 0 {
+      @record.epoch >= @record.newest.epoch + 1_000_000_000
+    } else {
+      @record.epoch == was.epoch + 1
+    }
   }
 
   // **Handover.** The permission of every node that it excludes has ended.
@@ -411,7 +426,7 @@ fn Witness.approve(edit self, winner: Group) {
   proved require every node in 0..max_nodes { @permissions[node] is none or winner.has(node) }
   proved require all_hear_each_other(@candidates, winner)
 
-  @record.epoch = next_epoch(max(@record.epoch, @record.newest.epoch))
+  @record.epoch = @record.next_epoch()
   @record.group = winner
   @record.opener = @source_in(winner)
   @record.has_ended = false
@@ -419,8 +434,11 @@ fn Witness.approve(edit self, winner: Group) {
   @polled = Group {}
 }
 
-// This would take 2^62 approvals to overflow.
-fn next_epoch(epoch: Epoch) -> Epoch { epoch + 1 }
+// This would take nearly 2^62 approvals to overflow.
+fn Record.next_epoch(self) -> Epoch {
+  is_replacement = @epoch == 0 and @newest.epoch > 0
+  if is_replacement { @newest.epoch + epochs_to_skip } else { @epoch + 1 }
+}
 
 fn Witness.renew(edit self, node: Node, reason: CarryOnReason, now: MonotonicTime) -> Verdict {
   proved require @record.group.has(node)

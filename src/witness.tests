@@ -93,7 +93,7 @@ test "an epoch that was never approved is refused" {
   expect bench.witness.record.newest == at(1, 100)
 }
 
-test "a witness that replaces another counts on from the nodes' latest epoch" {
+test "a witness that replaces another skips far past the nodes' latest epoch" {
   var bench = Bench()
   expect bench.report('a', "", at(Int.max_value(), 0)) fails UnknownEpoch {}
   for _ in 0..2 {
@@ -102,8 +102,13 @@ test "a witness that replaces another counts on from the nodes' latest epoch" {
     _ = bench.report('c', "", at(5, 199))
   }
 
-  expect bench.witness.record
-    == Record { epoch: 6, group: group_of("b"), opener: 1, newest: at(5, 200), longest_lease: 10s }
+  expect bench.witness.record == Record {
+    epoch: 1_000_000_005,
+    group: group_of("b"),
+    opener: 1,
+    newest: at(5, 200),
+    longest_lease: 10s,
+  }
 }
 
 test "after a restart, the same group carries on as soon as it has reported" {
