@@ -3,12 +3,12 @@ fn group_of(letters: Str) -> Group { groups.matching(node => letters.has(u8(node
 
 fn at(epoch: Epoch, position: versions.Position) -> Version { Version { epoch, position } }
 
-// A witness for a, b and c with a lease of ten seconds, and a clock that the test moves.
+// A witness with a lease of ten seconds, and a clock that the test moves.
 type Bench { witness: Witness, now: MonotonicTime }
 
-fn Bench.new() -> Bench {
+fn Bench.new(nodes: Str = "a,b,c") -> Bench {
   now = Clock.monotonic()
-  Bench { witness: Witness(cluster.parse("a,b,c"), 10s, Record {}, now), now: now + 11s }
+  Bench { witness: Witness(cluster.parse(nodes), 10s, Record {}, now), now: now + 11s }
 }
 
 fn Bench.restart(edit self, lease: Lease = 10s) {
@@ -179,6 +179,30 @@ test "a new group is approved once every excluded node has confirmed stopping" {
   expect bench.report('a', "") == :wait(:fencing(group_of("a"), group_of("c")))
   bench.stop('c', 1)
   expect bench.report('a', "") == :wait(:open_epoch(2, group_of("a")))
+}
+
+test "nodes that confirm each STOP still win, if their link returns before the handover" {
+  var bench = Bench(nodes: "a,b,c,d")
+  for letter in "abcdabc".bytes { _ = bench.report(letter, "abcd", at(0, 100)) }
+  for letter in "abcd".bytes { expect bench.report(letter, "abcd") is :carry_on(_, 1, _, _) }
+
+  // Every link fails, and d falls silent, so a's win has to wait for d's permission to run out.
+  for letter in "dab".bytes { _ = bench.report(letter, "") }
+  for letter in "cb".bytes {
+    expect bench.report(letter, "") == :stop(:lost_tie, 1, group_of("a"))
+    bench.stop(letter, 1)
+  }
+
+  // b and c now hear each other, and outweigh a for most of that wait.
+  for _ in 0..11 {
+    bench.now += 1s
+    _ = bench.report('a', "")
+    for letter in "bc".bytes {
+      if bench.report(letter, "bc") is :stop(_, epoch, _) { bench.stop(letter, epoch) }
+    }
+  }
+
+  expect bench.witness.record.group == group_of("bc") and bench.witness.record.epoch == 2
 }
 
 test "a node that stopped comes back in a new epoch, which its old confirmation can't touch" {
