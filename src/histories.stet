@@ -1,5 +1,6 @@
 // Follows one CONTINUE through all that can happen afterward, to prove that the witness keeps its
-// word across any number of reports, confirmations and restarts. The server never runs this.
+// word across any number of reports, confirmations and restarts. It also follows a STOP to its
+// confirmation. The server never runs this.
 import ./cluster { Cluster, Name, Node, max_nodes }
 import ./groups { Group }
 import ./ranking { holds_copy_of }
@@ -109,4 +110,24 @@ pub fn History.confirm_stop(edit self, node: Node, epoch: Epoch, version: Versio
 pub fn History.restart(edit self, cluster: Cluster, lease: Lease) {
   saved = to_saved(@witness.cluster, @witness.record)
   @witness = Witness(cluster, lease, from_saved(cluster, saved), @now)
+}
+
+// A node reports, and if it's told to stop, it confirms that with the same copy.
+pub fn report_and_obey(
+  edit witness: Witness,
+  node: Node,
+  hears: Group,
+  version: Version,
+  now: MonotonicTime,
+) {
+  require node < witness.cluster.voters.size
+
+  :stop(_, epoch, _) = witness.report(node, hears, version, now) else return
+  spec told = witness
+  witness.confirm_stop(node, epoch, version)
+
+  // **Obeying costs nothing.** Every group can win, and ranks, just as it would have if the node
+  // had ignored the STOP.
+  prove witness.candidates == told.candidates
+  prove witness.record.newest == told.record.newest and witness.record.group == told.record.group
 }

@@ -236,7 +236,7 @@ fn World.obey(edit self, node: Node, order: Order, asked_at: MonotonicTime) {
       // Every node's clock is as slow as NOTES.md allows for.
       @machines[node].permission = Permission { epoch, group, until: asked_at + lease * 11 / 10 }
     }
-    :stop(epoch) => if @machines[node].given_up != epoch { @give_up(node, epoch) }
+    :stop(epoch) => @give_up(node, epoch)
     :open(epoch) => {
       for other, machine in @machines { expect other == node or machine.opened != epoch }
       @machines[node].replica.epoch = epoch
