@@ -30,8 +30,10 @@
 - A closed connection ends neither a permission nor a report.
 - After a restart, the approved group carries on as soon as all its members have reported. Any other
   group waits out the start, even if every node confirms stopping.
-- A member that sends STOPPED isn't chosen until it reports again. STOPPED for an earlier epoch, or
-  from outside the group, ends no permission, but its version still counts.
+- A member that sends STOPPED isn't chosen until it reports again, unless its latest report was
+  answered with STOP. That report still counts.
+- STOPPED for an earlier epoch, or from outside the group, ends no permission, but its version still
+  counts.
 - If the node that should open an epoch is overtaken by a newer copy first, a new epoch is approved.
 - A version from a later epoch doesn't become the newest if its position is lower, except before the
   first group is approved.

@@ -82,6 +82,7 @@ These hold for any reports, with a clock that doesn't go back.
 **Which group wins**
 - When a group is approved, and whenever a node is told to continue, every member's latest report is less than a lease old and names every other member, and some member's copy is up to date.
 - The group that's approved beats every other that can win, in the order at the top of this page, with the weights in the witness's list.
+- A node that obeys a STOP loses nothing by it: its report still counts.
 - An accepted version that reaches the newest, in both epoch and position, becomes the newest. That goes for any REPORT, whatever its reply, and for any STOPPED. Once a group has been approved, neither part of the newest goes back.
 
 **What a CONTINUE promises,** through any later reports, confirmations and restarts, even with another lease or list of nodes
@@ -115,4 +116,4 @@ These are only tested:
 - Saving through crashes, power failures and disk faults.
 
 ## The source
-main.stet starts the server, talk.stet handles a connection, and protocol.stet has the text. state.stet saves each decision before it's sent, in the form that saved_record.stet gives. witness.stet decides who has permission, and ranking.stet finds the best group. histories.stet is only for proofs, and follows a CONTINUE through later events. splits.tests has the simulated cluster, whose nodes follow the list above.
+main.stet starts the server, talk.stet handles a connection, and protocol.stet has the text. state.stet saves each decision before it's sent, in the form that saved_record.stet gives. witness.stet decides who has permission, and ranking.stet finds the best group. histories.stet is only for proofs, and follows a CONTINUE or a STOP through later events. splits.tests has the simulated cluster, whose nodes follow the list above.

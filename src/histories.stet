@@ -112,22 +112,26 @@ pub fn History.restart(edit self, cluster: Cluster, lease: Lease) {
   @witness = Witness(cluster, lease, from_saved(cluster, saved), @now)
 }
 
-// A node reports, and if it's told to stop, it confirms that with the same copy.
+// A node reports, and if it's told to stop, it confirms that with the same copy. Returns the
+// witness as it would be if the node had ignored the STOP.
 pub fn report_and_obey(
   edit witness: Witness,
   node: Node,
   hears: Group,
   version: Version,
   now: MonotonicTime,
-) {
+) -> Witness? {
   require node < witness.cluster.voters.size
 
-  :stop(_, epoch, _) = witness.report(node, hears, version, now) else return
-  spec told = witness
-  witness.confirm_stop(node, epoch, version)
+  // **Obeying costs nothing.** It changes nothing that groups are ranked by.
+  claim if succeeds and result is some(ignored) {
+    witness.candidates == ignored.candidates
+      and witness.record.newest == ignored.record.newest
+      and witness.record.group == ignored.record.group
+  }
 
-  // **Obeying costs nothing.** Every group can win, and ranks, just as it would have if the node
-  // had ignored the STOP.
-  prove witness.candidates == told.candidates
-  prove witness.record.newest == told.record.newest and witness.record.group == told.record.group
+  :stop(_, epoch, _) = witness.report(node, hears, version, now) else return none
+  ignored = witness
+  witness.confirm_stop(node, epoch, version)
+  ignored
 }

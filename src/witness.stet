@@ -45,6 +45,8 @@ pub type Witness {
   reported_at: [MonotonicTime; max_nodes] = [MonotonicTime.distant_past(); max_nodes],
   // The nodes that have reported since a change of group first seemed to be needed.
   polled: Group = Group {},
+  // Whether each node's latest report was answered with STOP.
+  pub readonly was_told_to_stop: [Bool; max_nodes] = [false; max_nodes],
   // When each node's permission runs out.
   pub readonly permissions: [MonotonicTime?; max_nodes] = [none; max_nodes],
 }
@@ -266,12 +268,21 @@ pub fn Witness.report(
     epoch == @record.epoch and not winner.has(node) and @survey_against(was.group).is_best(winner)
   }
 
+  claim if succeeds {
+    every other in 0..max_nodes {
+      @was_told_to_stop[other]
+        == if other == node { result is :stop(_, _, _) } else { old @was_told_to_stop[other] }
+    }
+  }
+
   @check_epoch(version.epoch)
   @forget_expired(now)
   @record.learn_of(version)
   @candidates[node] = Candidate { weight: @cluster.voters[node].weight, hears, version }
   @reported_at[node] = now
-  @decide(node, now)
+  verdict = @decide(node, now)
+  @was_told_to_stop[node] = verdict is :stop(_, _, _)
+  verdict
 }
 
 // Takes in a node's promise that it has stopped, and will never again serve in `epoch` or an
@@ -290,10 +301,11 @@ pub fn Witness.confirm_stop(edit self, node: Node, epoch: Epoch, version: Versio
       == if succeeds and is_current and other == node { none } else { old @permissions[other] }
   }
 
-  // It makes up no report, and keeps none for longer.
-  claim @reported_at == old @reported_at
+  // It withdraws only this member's report, and only if the member stopped of its own accord.
+  claim @reported_at == old @reported_at and @was_told_to_stop == old @was_told_to_stop
   claim every other in 0..max_nodes {
-    @candidates[other] is none or @candidates[other] == old @candidates[other]
+    is_withdrawn = succeeds and is_current and other == node and not @was_told_to_stop[node]
+    @candidates[other] == if is_withdrawn { none } else { old @candidates[other] }
   }
 
   claim @record.has_ended == (was.has_ended or (succeeds and is_current))
@@ -309,7 +321,10 @@ pub fn Witness.confirm_stop(edit self, node: Node, epoch: Epoch, version: Versio
   if epoch == @record.epoch and @record.group.has(node) {
     @record.has_ended = true
     @permissions[node] = none
-    @candidates[node] = none  // It may be shutting down, so it isn't chosen until it reports again.
+
+    // A node that stops unasked may be shutting down, so it isn't chosen until it reports again.
+    // One that's only obeying keeps its report, or those who lost could never be ranked together.
+    if not @was_told_to_stop[node] { @candidates[node] = none }
   }
 }
 
