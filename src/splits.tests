@@ -21,6 +21,9 @@ data Replica { epoch: Epoch = 0, writes: List<Int> = [] }
 
 data Permission { epoch: Epoch, group: Group, until: MonotonicTime }
 
+// A catch_up that's under way.
+data Transfer { epoch: Epoch, source: Node, due: MonotonicTime }
+
 data Machine {
   replica: Replica = Replica {},
   hears: Group = Group { bits: 0b1111 },
@@ -29,6 +32,7 @@ data Machine {
   opened: Epoch? = none,  // It's the only writer in the epoch that it opened.
   given_up: Epoch? = none,
   must_confirm: Bool = false,
+  transfer: Transfer? = none,
   asked_at: MonotonicTime? = none,  // when it sent the request that it's waiting on
 }
 
@@ -50,6 +54,7 @@ type World {
   machines: List<Machine> = List.filled(size, Machine {}),
   in_flight: List<Message> = [],
   is_faulty: Bool = true,
+  transfer_time: Duration = 0s,
   write_count: Int = 0,
   // those in a report that was answered with CONTINUE, or on every member's copy in their epoch
   safe_writes: List<Int> = [],
@@ -242,12 +247,19 @@ fn World.obey(edit self, node: Node, order: Order, asked_at: MonotonicTime) {
       @machines[node].replica.epoch = epoch
       @machines[node].opened = epoch
     }
-    :catch_up(epoch, source) => {
-      replica = @machines[source].replica
-      if @are_linked(node, source) and replica.epoch == epoch { @machines[node].replica = replica }
+    :catch_up(epoch, source) => if @machines[node].transfer is none {
+      @machines[node].transfer = Transfer { epoch, source, due: @now + @transfer_time }
     }
     :wait => {}
   }
+}
+
+fn World.finish_transfer(edit self, node: Node) {
+  Transfer { source, due, .. } = @machines[node].transfer else return
+  if @now < due { return }
+
+  @machines[node].transfer = none
+  if @are_linked(node, source) { @machines[node].replica = @machines[source].replica }
 }
 
 // Makes a write, and passes the data on to most of the followers that it can reach.
@@ -336,6 +348,7 @@ fn World.run_for(edit self, time: Duration) {
     @rng.shuffle(edit arrived)
     for message in arrived { @deliver(message) }
     for node in 0..size {
+      @finish_transfer(node)
       if @rng.chance(0.1) { @write(node) }
       if not @is_faulty or @rng.chance(0.7) { @ask(node) }
     }
@@ -395,6 +408,29 @@ test "the same goes when the witness is replaced, and machines that were left ou
   while world.is_replacing { world.run_for(1s) }
   world.run_for(20s)
   world.check_recovers()
+}
+
+test "a slow catch_up doesn't let a node that was left behind lose a safe write" {
+  var world = World(1)
+  world.witness = Witness(cluster.parse("a,b"), 1s, Record {}, world.now)
+  world.is_faulty = false
+  world.transfer_time = 3s
+  while world.machines[1].transfer is none { world.run_for(tick) }
+
+  // b loses the witness, so a has an epoch to itself by the time that b fetches its copy.
+  world.machines[1].reaches_witness = false
+  world.run_for(4s)
+  expect world.permission_of(0)?.group == Group { bits: 0b01 }
+
+  // a makes a write, which is on every member's copy, and is cut off before it can report it.
+  world.machines[0].hears = Group {}
+  world.machines[0].reaches_witness = false
+  world.write(0)
+  expect world.safe_writes.last() == world.write_count
+
+  world.machines[1].reaches_witness = true
+  world.run_for(4s)
+  expect world.permission_of(1) is none
 }
 
 test "the trouble is enough to change the group often" {
