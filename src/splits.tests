@@ -32,7 +32,7 @@ data Machine {
   opened: Epoch? = none,  // It's the only writer in the epoch that it opened.
   given_up: Epoch? = none,
   must_confirm: Bool = false,
-  transfer: Transfer? = none,
+  transfers: List<Transfer> = [],
   asked_at: MonotonicTime? = none,  // when it sent the request that it's waiting on
 }
 
@@ -209,6 +209,7 @@ fn World.cause_trouble(edit self) {
       4 if not @is_replacing => @restart(draw_list(edit @rng, size - 1))
       else => {}
     }
+    12 | 13 => @transfer_time = if @rng.chance(0.3) { tick * @rng.below(80) } else { 0s }
     else => {}
   }
 }
@@ -247,19 +248,20 @@ fn World.obey(edit self, node: Node, order: Order, asked_at: MonotonicTime) {
       @machines[node].replica.epoch = epoch
       @machines[node].opened = epoch
     }
-    :catch_up(epoch, source) => if @machines[node].transfer is none {
-      @machines[node].transfer = Transfer { epoch, source, due: @now + @transfer_time }
-    }
+    :catch_up(epoch, source) =>
+      @machines[node].transfers.push(Transfer { epoch, source, due: @now + @transfer_time })
     :wait => {}
   }
 }
 
-fn World.finish_transfer(edit self, node: Node) {
-  Transfer { source, due, .. } = @machines[node].transfer else return
-  if @now < due { return }
-
-  @machines[node].transfer = none
-  if @are_linked(node, source) { @machines[node].replica = @machines[source].replica }
+fn World.finish_transfers(edit self, node: Node) {
+  finished = @machines[node].transfers.filter(transfer => transfer.due <= @now)
+  @machines[node].transfers.retain(transfer => transfer.due > @now)
+  for transfer in finished {
+    if @are_linked(node, transfer.source) {
+      @machines[node].replica = @machines[transfer.source].replica
+    }
+  }
 }
 
 // Makes a write, and passes the data on to most of the followers that it can reach.
@@ -348,7 +350,7 @@ fn World.run_for(edit self, time: Duration) {
     @rng.shuffle(edit arrived)
     for message in arrived { @deliver(message) }
     for node in 0..size {
-      @finish_transfer(node)
+      @finish_transfers(node)
       if @rng.chance(0.1) { @write(node) }
       if not @is_faulty or @rng.chance(0.7) { @ask(node) }
     }
@@ -379,6 +381,7 @@ fn World.check_recovers(edit self) {
   // The links between the nodes stay as they are, but everyone is listed and reaches the witness.
   if @witness.cluster.voters.size < size { @restart(draw_list(edit @rng, size)) }
   @is_faulty = false
+  @transfer_time = 0s
   for edit machine in @machines { machine.reaches_witness = true }
   _ = @steady_group()
 
@@ -415,7 +418,7 @@ test "a slow catch_up doesn't let a node that was left behind lose a safe write"
   world.witness = Witness(cluster.parse("a,b"), 1s, Record {}, world.now)
   world.is_faulty = false
   world.transfer_time = 3s
-  while world.machines[1].transfer is none { world.run_for(tick) }
+  while world.machines[1].transfers.is_empty() { world.run_for(tick) }
 
   // b loses the witness, so a has an epoch to itself by the time that b fetches its copy.
   world.machines[1].reaches_witness = false
