@@ -59,7 +59,7 @@ It's lines of text over TCP. Each approved group gets a new number, its *epoch*.
 - **CONTINUE:** serve for `lease_ms`, counted from when you *sent* the report. Stop by yourself when that runs out, even if it's the witness that is down. If you've already sent STOPPED for that epoch or a later one, don't serve, and send STOPPED for that epoch.
 - **WAIT:** you get no new permission, but what you have is good until it runs out.
 - **open_epoch:** stop writing in the old epoch, durably mark your copy with the new one, and report.
-- **catch_up:** stop writing in the old epoch, and replace your copy with the source's, along with its epoch. Never change a copy's epoch in any other way.
+- **catch_up:** stop writing in the old epoch, and replace your copy with the source's, along with its epoch. Do it only if the copy that you fetched is in the reply's epoch, and yours is still in an earlier one. Otherwise throw it away, and keep reporting. Never change a copy's epoch in any other way.
 - **STOP:** stop serving, and then send STOPPED with that epoch, so that the others needn't wait. Do the same before a planned shutdown.
 - Keep one history within an epoch, as by having one writer, and never put a write on a copy that has moved on to a later epoch. The witness compares versions, and never sees the data.
 
@@ -110,7 +110,7 @@ These hold for any reports, with a clock that doesn't go back.
 They take Stet's libraries at their word that a finished change is on disk, and that a token is its owner's. They compare versions, and can't show that a node does its duties or that its data matches its version. The proof about a CONTINUE uses the server's own functions to decide, save and read back, but it calls them itself.
 
 These are only tested:
-- That a cluster recovers over many reports, and that the writes themselves survive. A simulated cluster tries that with splits, delays, slow clocks, two epochs at once, and restarts that change the list of nodes.
+- That a cluster recovers over many reports, and that the writes themselves survive. A simulated cluster tries that with splits, delays, slow clocks, slow catch-ups, two epochs at once, restarts that change the list of nodes, and a replaced witness.
 - That the server gives those functions its settings and the right time, and sends the reply that it worded.
 - That a valid token, request or `--nodes` is accepted and that `--nodes` is read rightly, the reasons in replies, the other WAIT replies, STATUS, and that tokens stay out of replies and the log.
 - Saving through crashes, power failures and disk faults.

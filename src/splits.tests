@@ -258,9 +258,10 @@ fn World.finish_transfers(edit self, node: Node) {
   finished = @machines[node].transfers.filter(transfer => transfer.due <= @now)
   @machines[node].transfers.retain(transfer => transfer.due > @now)
   for transfer in finished {
-    if @are_linked(node, transfer.source) {
-      @machines[node].replica = @machines[transfer.source].replica
-    }
+    replica = @machines[transfer.source].replica
+    is_still_due =
+      replica.epoch == transfer.epoch and @machines[node].replica.epoch < transfer.epoch
+    if is_still_due and @are_linked(node, transfer.source) { @machines[node].replica = replica }
   }
 }
 
