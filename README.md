@@ -72,7 +72,7 @@ A handover waits for the nodes that it excludes, but not for those that stay. Sa
 
 So a CONTINUE isn't a lock. Tell a client that a write is safe only once it's protected or on every member's copy.
 
-If the witness's folder is lost, or the only up-to-date copy is, start with an empty folder, the same lease and the nodes that remain. It then goes by the newest copy among them, and skips a billion epochs, so nodes need 64 bits for one. A node that was left out can be listed again later, and its old copy counts as stale. But if none of the remaining copies had joined any of the lost witness's epochs, the new one can't tell which to skip, so erase a node's copy before you list it again.
+If the witness's folder is lost, or the only up-to-date copy is, start with an empty folder, the same lease and the nodes that remain. It then goes by the newest copy among them, which is the longest of the latest epoch, even if a copy from an earlier epoch is longer. It skips a billion epochs, so nodes need 64 bits for one. A node that was left out can be listed again later, and its old copy counts as stale. But if none of the remaining copies had joined any of the lost witness's epochs, the new one can't tell which to skip, so erase a node's copy before you list it again.
 
 Never restore the folder from a backup, since the witness would forget what it had approved.
 

@@ -134,16 +134,17 @@ fn World.replace_witness(edit self, roster: Cluster) {
   @is_replacing = true
 }
 
-// Gives up the safe writes that no listed machine has. No others may be lost.
+// If every copy of the last epoch that served was left out, the cluster goes back to the newest one
+// that's listed. Otherwise it may only lose the safe writes that no listed machine has.
 fn World.finish_replacing(edit self) {
   @is_replacing = false
-  listed = List.filled_by(@witness.cluster.voters.size, at => @machines[@machine_at(at)].replica)
-  while not listed.any(replica => replica.writes.starts_with(@safe_writes)) {
-    _ = @safe_writes.pop()
+  var kept = List.filled_by(@witness.cluster.voters.size, at => @machines[@machine_at(at)].replica)
+  if kept.all(replica => replica.epoch < @served_epoch) {
+    kept = [@newest_shown]
+    @overlapping_writes.clear()
   }
 
-  // If a whole epoch was lost, the writes that it would have replaced may be the newest after all.
-  if listed.all(replica => replica.epoch < @served_epoch) { @overlapping_writes.clear() }
+  while not kept.any(replica => replica.writes.starts_with(@safe_writes)) { _ = @safe_writes.pop() }
 }
 
 // ## The network
