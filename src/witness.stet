@@ -70,6 +70,7 @@ pub fn Witness.new(cluster: Cluster, lease: Lease, record: Record, now: Monotoni
   claim result.cluster == cluster and result.lease == lease
   claim result.hold_until == slow_clock_end(now, max(lease, record.longest_lease))
   claim result.record == Record { ..record, longest_lease: max(lease, record.longest_lease) }
+  claim result.polled.is_empty() and every node in 0..max_nodes { result.candidates[node] is none }
 
   longest_lease = max(lease, record.longest_lease)
   Witness {
@@ -187,7 +188,8 @@ pub fn Witness.report(
       and reaches(member.version, @record.newest)
   }
 
-  // An epoch that has ended is never resumed.
+  // No report ends an epoch, and one that has ended is never resumed.
+  claim was.has_ended or not @record.has_ended
   claim if was.has_ended and @record.epoch == was.epoch {
     @record.has_ended and not (succeeds and result is :carry_on(_, _, _, _))
   }
@@ -226,6 +228,12 @@ pub fn Witness.report(
         }
       }
     }
+  }
+
+  // Reports that settled one change don't count toward the next.
+  claim if is_approval(was, @record) { @polled.is_empty() }
+  claim if succeeds and was.epoch > 0 and not @polled.is_empty() {
+    any winner: Group { @calls_for_new_epoch(was, winner) }
   }
 
   // The new epoch has an opener with an up-to-date copy, which is told to open it.
@@ -302,6 +310,7 @@ pub fn Witness.confirm_stop(edit self, node: Node, epoch: Epoch, version: Versio
   }
 
   // It withdraws only this member's report, and only if the member stopped of its own accord.
+  claim @polled == old @polled
   claim @reported_at == old @reported_at and @was_told_to_stop == old @was_told_to_stop
   claim every other in 0..max_nodes {
     is_withdrawn = succeeds and is_current and other == node and not @was_told_to_stop[node]
