@@ -13,6 +13,11 @@
   node may carry on alone, once the others have stopped or their permission has run out.
 - **May a healthy cluster carry on without the witness?** Here it may not. Permission comes only from
   the witness, so if that's down for longer than a lease, every node stops.
+- **Should the operator be able to give a replacement witness its first epoch?** Now it skips ahead
+  of the copies that it's shown. If none of them had joined any of the lost witness's epochs, it may
+  use those numbers again, and a node that comes back without being erased can undo protected writes.
+- **Should the operator be able to lower the newest version?** Nodes are trusted, so one report with
+  a wrongly high position stops the cluster until the witness is given an empty folder.
 
 ## Rules that must always hold
 1. Two sides of a split never carry on as separate groups. A new group is approved only after every
@@ -37,8 +42,8 @@
 - If the node that should open an epoch is overtaken by a newer copy first, a new epoch is approved.
 - A version from a later epoch doesn't become the newest if its position is lower, except before the
   first group is approved.
-- Names in a report that aren't in `--nodes` are skipped. `--nodes` may change at a restart, and
-  taking a member off it ends the epoch.
+- Names in a report that aren't in `--nodes` are skipped, but a word that can't be a name is a bad
+  request. `--nodes` may change at a restart, and taking a member off it ends the epoch.
 - A name has up to 253 of a-z, 0-9, `.`, `_` and `-`, and doesn't begin with `-`. A weight is from 1
   to 1,000,000, and a lease from 10 ms to an hour.
 - A line may have 8,192 bytes, and a connection that's silent for ten minutes is closed.

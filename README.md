@@ -56,7 +56,7 @@ It's lines of text over TCP. Each approved group gets a new number, its *epoch*.
 
 ### What a node has to do
 - Report several times in each lease, whatever the last reply was, and have one request open at a time.
-- **CONTINUE:** serve for `lease_ms`, counted from when you *sent* the report. Stop by yourself when that runs out, even if it's the witness that is down. If you've already sent STOPPED for that epoch or a later one, don't serve, and send STOPPED for that epoch.
+- **CONTINUE:** serve for `lease_ms`, counted from when you *sent* the report. Stop by yourself when that runs out, even if it's the witness that is down. If you've already sent STOPPED for that epoch or a later one, don't serve, and send STOPPED with the reply's epoch.
 - **WAIT:** you get no new permission, but what you have is good until it runs out.
 - **open_epoch:** stop writing in the old epoch, durably mark your copy with the new one, and report.
 - **catch_up:** stop writing in the old epoch, and replace your copy with the source's, along with its epoch. Do it only if the copy that you fetched is in the reply's epoch, and yours is still in an earlier one. Otherwise throw it away, and keep reporting. Never change a copy's epoch in any other way.
@@ -74,7 +74,7 @@ So a CONTINUE isn't a lock. Tell a client that a write is safe only once it's pr
 
 If the witness's folder is lost, or the only up-to-date copy is, start with an empty folder, the same lease and the nodes that remain. It then goes by the newest copy among them, which is the longest of the latest epoch, even if a copy from an earlier epoch is longer. It skips a billion epochs, so nodes need 64 bits for one. A node that was left out can be listed again later, and its old copy counts as stale. But if none of the remaining copies had joined any of the lost witness's epochs, the new one can't tell which to skip, so erase a node's copy before you list it again.
 
-Never restore the folder from a backup, since the witness would forget what it had approved.
+Never restore the folder from a backup, since the witness would forget what it had approved. For the same reason, use an empty folder if a file in it may have been cut short, which a start can't always detect. Set `BACKUP_SENT=none` to stop the log from asking for backups.
 
 ## What's proved
 These hold for any reports, with a clock that doesn't go back.
