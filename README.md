@@ -93,7 +93,8 @@ These hold for any reports, with a clock that doesn't go back.
 **When things move**
 - A member of a group that's connected and up to date, in an epoch that's open and hasn't ended, is told to continue, or to catch up if its copy hasn't joined. The only exception is when a better group exists, and reports have settled.
 - A new epoch is approved exactly when it's due: there's a better group or the current epoch can't be used, every node that isn't silent has reported since a change was first needed, and the excluded nodes' permission has ended. After a start, that's no sooner than the longer of the new and the saved lease, and a tenth more. The very first group also needs a report from every node.
-- Once reports have settled on a new epoch, a node outside its group is told to stop. No member of the best group ever is.
+- A node outside the best group is told to stop, but if that group needs a new epoch, only once reports have settled and a start has been waited out. No member of the best group ever is.
+- Only a member of the approved group is told to open its epoch or to catch up, and only if the epoch hasn't ended and the member's copy isn't in it yet.
 - Once a member has confirmed stopping in the current epoch, nobody is told to continue in it. No report ends an epoch except by starting the next. Each approved group's epoch is one more than the last, apart from a replacement's skip.
 - Deciding on a report always ends, and can't panic unless the epoch's number overflows.
 

@@ -95,6 +95,7 @@ pub fn Witness.report(
   require node < @cluster.voters.size
 
   spec was = (old self).record
+  spec has_no_early_group = was.epoch > 0 or was.group.is_empty()  // State.rules proves this.
 
   // Every report is answered. One is refused only for its epoch, and then changes nothing.
   claim terminates
@@ -177,6 +178,17 @@ pub fn Witness.report(
   }
 
   claim is_approval(was, @record) or @record.opener == was.opener
+
+  // Only a member is told to join an epoch, and only one that hasn't ended. Any other copy in it
+  // would pass for up to date, though the members don't have to put their writes on it.
+  claim if succeeds and result is :wait(:open_epoch(_, _) | :catch_up(_, _, _)) {
+    @record.group.has(node) and not @record.has_ended
+  }
+
+  // A copy that's already in the epoch is never marked or replaced.
+  claim if succeeds and result is :wait(:open_epoch(_, _) | :catch_up(_, _, _)) {
+    if has_no_early_group { version.epoch < @record.epoch }
+  }
 
   // A member is only told to copy from one whose copy is up to date, and has joined the epoch.
   claim if succeeds and result is :wait(:catch_up(epoch, group, source)) {
@@ -274,6 +286,18 @@ pub fn Witness.report(
 
   claim if succeeds and result is :stop(_, epoch, winner) {
     epoch == @record.epoch and not winner.has(node) and @survey_against(was.group).is_best(winner)
+  }
+
+  // Nobody is stopped for a change that hasn't settled, since its winner may be dead.
+  claim if succeeds and result is :stop(_, _, winner) {
+    if @calls_for_new_epoch(was, winner) { @has_settled(old self, node, now) }
+  }
+
+  // While no change is called for, a node outside the approved group is told to stop.
+  claim if succeeds and was.epoch > 0 and @survey_against(was.group).is_best(was.group) {
+    if not @calls_for_new_epoch(was, was.group) and not was.group.has(node) {
+      result is :stop(_, _, _)
+    }
   }
 
   claim if succeeds {

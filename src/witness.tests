@@ -263,6 +263,13 @@ test "the last node alive isn't stopped in favor of the dead" {
   expect bench.report('c', "") == :wait(:fencing(group_of("c"), group_of("ab")))
 }
 
+test "after a restart, a node that would lose isn't stopped until the start has been waited out" {
+  var bench = running()
+  bench.restart()
+  for letter in "ab".bytes { _ = bench.report(letter, "ab") }
+  expect bench.report('c', "") == :wait(:starting(11s))
+}
+
 test "each change of group needs fresh reports" {
   var bench = running()
   for _ in 0..2 {
