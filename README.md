@@ -84,6 +84,7 @@ These hold for any reports, with a clock that doesn't go back.
 - The group that's approved beats every other that can win, in the order at the top of this page, with the weights in the witness's list.
 - A node that obeys a STOP loses nothing by it: its report still counts.
 - An accepted version that reaches the newest, in both epoch and position, becomes the newest. That goes for any REPORT, whatever its reply, and for any STOPPED. Once a group has been approved, neither part of the newest goes back.
+- A REPORT or a STOPPED is refused for its epoch exactly when that's later than the last one approved, and then changes nothing. Before the first group, any epoch up to 2^62 is accepted.
 
 **What a CONTINUE promises,** through any later reports, confirmations and restarts, even with another lease or list of nodes
 - No group without that node is approved or told to continue, until the lease and a tenth more have passed, or the node has sent STOPPED for that epoch or a later one.

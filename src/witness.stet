@@ -100,7 +100,7 @@ pub fn Witness.report(
   // Every report is answered. One is refused only for its epoch, and then changes nothing.
   claim terminates
   claim never panics except [Record.next_epoch]
-  claim if version.epoch <= was.epoch { succeeds }
+  claim succeeds == can_exist(was, version.epoch)
   claim if fails { identical(self, old self) }
 
   // Choices rest on each node's own latest report, and on none that's as old as a lease.
@@ -218,6 +218,9 @@ pub fn Witness.report(
   claim if succeeds { takes_in(was, version, @record.newest) }
   claim if was.epoch > 0 { reaches(@record.newest, was.newest) }
 
+  // Nor does it get ahead of the approved epoch, where no member's copy could reach it.
+  claim if not has_unreachable_newest(was) { not has_unreachable_newest(@record) }
+
   // **Progress.** A handover happens as soon as it's due, and at no other time.
   claim if succeeds and @has_settled(old self, node, now) {
     every winner: Group {
@@ -324,7 +327,7 @@ pub fn Witness.confirm_stop(edit self, node: Node, epoch: Epoch, version: Versio
   spec was = (old self).record
   spec is_current = epoch == was.epoch and was.group.has(node)
 
-  claim if epoch <= was.epoch and version.epoch <= was.epoch { succeeds }
+  claim succeeds == (can_exist(was, epoch) and can_exist(was, version.epoch))
   claim if fails { identical(self, old self) }
 
   // It ends only this node's permission, and only along with the epoch that the node gave up.
@@ -348,6 +351,7 @@ pub fn Witness.confirm_stop(edit self, node: Node, epoch: Epoch, version: Versio
   // Its version counts, even if the confirmation is late or comes from outside the group.
   claim if succeeds { takes_in(was, version, @record.newest) }
   claim if was.epoch > 0 { reaches(@record.newest, was.newest) }
+  claim if not has_unreachable_newest(was) { not has_unreachable_newest(@record) }
 
   @check_epoch(max(epoch, version.epoch))
   @record.learn_of(version)
@@ -525,6 +529,13 @@ pub spec fn slow_clock_end(start: MonotonicTime, lease: Duration) -> MonotonicTi
 spec fn is_approval(before: Record, after: Record) -> Bool {
   after.epoch != before.epoch or after.group != before.group
 }
+
+// A node could have been told of this epoch, by this witness or by one that it's replacing.
+spec fn can_exist(record: Record, epoch: Epoch) -> Bool {
+  epoch <= record.epoch or (record.epoch == 0 and epoch <= 1 << 62)
+}
+
+spec fn has_unreachable_newest(record: Record) -> Bool { 0 < record.epoch < record.newest.epoch }
 
 // `newest` is what a copy has to reach, once a witness that had this record has accepted `version`.
 spec fn takes_in(before: Record, version: Version, newest: Version) -> Bool {

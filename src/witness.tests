@@ -90,6 +90,7 @@ test "a copy that takes on an epoch without the data isn't the newest" {
 test "an epoch that was never approved is refused" {
   var bench = running()
   expect bench.report('a', "bc", at(2, 100)) fails UnknownEpoch {}
+  expect bench.stop('a', 1, at(2, 100)) fails UnknownEpoch {}
   expect bench.witness.record.newest == at(1, 100)
 }
 
