@@ -100,7 +100,7 @@ These hold for any reports, with a clock that doesn't go back.
 - Deciding on a report always ends, and can't panic unless the epoch's number overflows.
 
 **Saving**
-- Every change saves the witness's record, and a verdict is only put into words once the store has finished that change.
+- Every change saves the witness's record, and a verdict is only put into words once the store has finished that change. The same goes for the OK to a STOPPED.
 - The record reads back exactly. If the list of nodes has changed, the members and the opener keep their names, and the epoch ends if a member is missing, but not for any other change.
 - No start or request lowers the saved epoch or, after the first group, the newest version. None resumes an epoch that has ended, or shortens the saved lease within an epoch. These four are also checked on every change.
 

@@ -259,6 +259,16 @@ test "a report that can't be saved gets no permission" {
   })
 }
 
+test "a confirmation that can't be saved is refused, so that the node sends it again" {
+  with_running_cluster(() => {
+    set_disk_fault(each(:full, :error))
+    expect send("c", "STOPPED 1 1:101") == "ERR try_later"
+    set_disk_fault(:ok)
+    expect send("c", "STOPPED 1 1:101") == "OK"
+    expect send("a", "REPORT 1:100 b") == "WAIT no_up_to_date_copy newest=1:101"
+  })
+}
+
 test "an epoch that has ended stays ended after a power failure" {
   with_running_cluster(() => {
     expect send("c", "STOPPED 1 1:100") == "OK"

@@ -105,6 +105,11 @@ fn respond(cluster: Cluster, caller: Caller, request: Request) -> Text {
     }
   }
 
+  // Likewise, a node's STOPPED only gets its OK once it has been taken in, and that's on disk.
+  claim if succeeds and request is :stopped(_, _) and caller is :node(_) {
+    Witness.confirm_stop returned _ and saved_state.Database<state.State>.change<()> returned _
+  }
+
   match (request, caller) {
     (:status, _) => protocol.status_text(state.current(), Clock.monotonic())
     (:report(version, hears), :node(node)) => {
