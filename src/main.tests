@@ -1,8 +1,8 @@
 // These tests run the real main on a simulated network, disk and clock.
 import tasks
 import server/scenarios {
-  checkpoint, close, move_clock, power_loss, run_command, set_disk_fault, start, wait, write_bytes,
-  write_bytes_until,
+  checkpoint, close, kill, move_clock, power_loss, run_command, set_disk_fault, start, wait,
+  write_bytes, write_bytes_until,
 }
 
 with scenarios
@@ -420,5 +420,28 @@ test "whatever fails, a silent node's permission is waited out" {
     }
 
     panic("a never took over")
+  })
+}
+
+// An approval that fails may still be on the disk, and a start resumes the saved group at once.
+test "whatever fails in an approval, a restart doesn't resume it while the old group serves" {
+  with_running_cluster(() => {
+    // c stops hearing the others, and its permission runs out.
+    wait(8s)
+    expect send("c", "REPORT 1:100").starts_with("WAIT settling")
+    for name in ["a", "b"] { _ = send(name, "REPORT 1:100 a b c") }
+    wait(3s)
+    verdict = simulate(() => ask("a", "REPORT 1:100 b c"))
+
+    // c hears them again. If the approval failed, renewing c changes nothing that's saved.
+    is_c_serving = ask("c", "REPORT 1:100 a b").starts_with("CONTINUE")
+    expect not (is_c_serving and verdict.starts_with("WAIT open_epoch"))
+
+    if each(true, false) { kill() } else { power_loss() }
+    start([])
+    _ = ask("b", "REPORT 1:100 a")
+    if is_c_serving {
+      expect ask("a", "REPORT 1:100 b").starts_with("WAIT starting")
+    }
   })
 }
