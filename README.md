@@ -82,7 +82,7 @@ These hold for any reports, with a clock that doesn't go back.
 **Which group wins**
 - When a group is approved, and whenever a node is told to continue, every member's latest report is less than a lease old and names every other member, and some member's copy is up to date.
 - The group that's approved beats every other that can win, in the order at the top of this page, with the weights in the witness's list.
-- A node that obeys a STOP loses nothing by it: its report still counts.
+- A node's report still counts after it has obeyed a STOP.
 - An accepted version that reaches the newest, in both epoch and position, becomes the newest. That goes for any REPORT, whatever its reply, and for any STOPPED. Once a group has been approved, neither part of the newest goes back.
 - A REPORT or a STOPPED is refused for its epoch exactly when that's later than the last one approved, and then changes nothing. Before the first group, any epoch up to 2^62 is accepted.
 
@@ -95,6 +95,7 @@ These hold for any reports, with a clock that doesn't go back.
 - A member of a group that's connected and up to date, in an epoch that's open and hasn't ended, is told to continue, or to catch up if its copy hasn't joined. The only exception is when a better group exists, and reports have settled.
 - A new epoch is approved exactly when it's due: there's a better group or the current epoch can't be used, every node that isn't silent has reported since a change was first needed, and the excluded nodes' permission has ended. After a start, that's no sooner than the longer of the new and the saved lease, and a tenth more. The very first group also needs a report from every node.
 - A node outside the best group is told to stop, but if that group needs a new epoch, only once reports have settled and a start has been waited out. No member of the best group ever is.
+- A STOP or a CONTINUE gives the true reason, as in the table of replies.
 - Only a member of the approved group is told to open its epoch or to catch up, and only if the epoch hasn't ended and the member's copy isn't in it yet.
 - Once a member has confirmed stopping in the current epoch, nobody is told to continue in it. No report ends an epoch except by starting the next. Each approved group's epoch is one more than the last, apart from a replacement's skip.
 - Deciding on a report always ends, and can't panic unless the epoch's number overflows.
@@ -114,7 +115,7 @@ They take Stet's libraries at their word that a finished change is on disk, and 
 These are only tested:
 - That a cluster recovers over many reports, and that the writes themselves survive. A simulated cluster tries that with splits, delays, slow clocks, slow catch-ups, two epochs at once, restarts that change the list of nodes, and a replaced witness.
 - That the server gives those functions its settings and the right time, and sends the reply that it worded.
-- That a valid token, request or `--nodes` is accepted and that `--nodes` is read rightly, the reasons in replies, the other WAIT replies, STATUS, and that tokens stay out of replies and the log.
+- That a valid token, request or `--nodes` is accepted and that `--nodes` is read rightly, which of the other WAIT replies is given and what it says, STATUS, and that tokens stay out of replies and the log.
 - Saving through crashes, power failures and disk faults.
 
 ## The source

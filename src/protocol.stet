@@ -65,12 +65,14 @@ fn parse_peers(cluster: Cluster, names: [Str]) -> Group? {
 pub fn verdict_text(cluster: Cluster, verdict: Verdict) -> Text {
   claim result.starts_with("CONTINUE") == (verdict is :carry_on(_, _, _, _))
 
-  // The replies that a node acts on have the epoch, the names and the lease that were decided.
+  // The replies that a node acts on have the reason, epoch, names and lease that were decided.
   claim match verdict {
-    :carry_on(_, epoch, group, lease) =>
-      result.ends_with(" epoch={epoch} group={group_text(cluster, group)} lease_ms={lease.ms()}")
-    :stop(_, epoch, winner) =>
-      result.ends_with(" epoch={epoch} winner={group_text(cluster, winner)}")
+    :carry_on(reason, epoch, group, lease) => result.starts_with("CONTINUE {reason.name} ")
+      and result.ends_with(
+        " epoch={epoch} group={group_text(cluster, group)} lease_ms={lease.ms()}"
+      )
+    :stop(reason, epoch, winner) => result.starts_with("STOP {reason.name} ")
+      and result.ends_with(" epoch={epoch} winner={group_text(cluster, winner)}")
     :wait(:open_epoch(epoch, group)) =>
       result == "WAIT open_epoch epoch={epoch} group={group_text(cluster, group)}"
     :wait(:catch_up(epoch, group, source)) => result.starts_with(

@@ -84,6 +84,33 @@ pub spec fn Survey.is_best(self, group: Group) -> Bool {
   }
 }
 
+// The reason is the first test that all of the node's groups fail, of those that README.md lists.
+pub spec fn Survey.is_reason_for_losing(
+  self,
+  reason: StopReason,
+  node: Node,
+  winner: Group,
+) -> Bool {
+  can_compete = any own: Group { own.has(node) and @can_win(own) }
+  can_match_votes = any own: Group {
+    own.has(node) and @can_win(own) and @votes(own) == @votes(winner)
+  }
+
+  can_tie = any own: Group {
+    own.has(node)
+      and @can_win(own)
+      and @votes(own) == @votes(winner)
+      and @fresh_copies(own) == @fresh_copies(winner)
+  }
+
+  match reason {
+    :stale_data => not can_compete
+    :outweighed => can_compete and not can_match_votes
+    :fewer_fresh_copies => can_match_votes and not can_tie
+    :lost_tie => can_tie
+  }
+}
+
 fn Survey.is_connected(self, group: Group) -> Bool {
   claim result == all_hear_each_other(@candidates, group)
 
@@ -242,6 +269,8 @@ fn includes(group: Group, required: Node?) -> Bool { group.has(required else ret
 
 // Says why a node isn't in `winner`, which has to be the best group.
 pub fn Survey.why_excluded(self, node: Node, winner: Group) -> StopReason {
+  claim if @is_best(winner) { @is_reason_for_losing(result, node, winner) }
+
   own = @rank(@best_group(including: node) else return :stale_data)
   winning = @rank(winner)
   if own.weight < winning.weight { return :outweighed }

@@ -291,6 +291,15 @@ pub fn Witness.report(
     epoch == @record.epoch and not winner.has(node) and @survey_against(was.group).is_best(winner)
   }
 
+  // A STOP or a CONTINUE gives the true reason.
+  claim if succeeds and result is :stop(reason, _, winner) {
+    @survey_against(was.group).is_reason_for_losing(reason, node, winner)
+  }
+
+  claim if succeeds and result is :carry_on(reason, _, group, _) {
+    (reason == :best_group) == @survey_against(was.group).is_best(group)
+  }
+
   // Nobody is stopped for a change that hasn't settled, since its winner may be dead.
   claim if succeeds and result is :stop(_, _, winner) {
     if @calls_for_new_epoch(was, winner) { @has_settled(old self, node, now) }
