@@ -199,6 +199,30 @@ test "the heavier side carries on as soon as the other has confirmed stopping" {
   })
 }
 
+test "README.md's example runs as it's shown, and the weights in --nodes decide it" {
+  flags = ["--listen", "127.0.0.1:8090", "--nodes", "a=2,b", "--lease", "5s"]
+  scenarios.run(main, settings: [tokens_setting()] + flags, () => {
+    for name in ["a", "b"] { connect(name) }
+    wait(6s)
+    for (name, request, reply) in [
+      ("a", "REPORT 0:40 b", "WAIT first_reports for=b"),
+      ("b", "REPORT 0:40 a", "WAIT settling for=a"),
+      ("a", "REPORT 0:40 b", "WAIT open_epoch epoch=1 group=a,b"),
+      ("a", "REPORT 1:40 b", "CONTINUE best_group epoch=1 group=a,b lease_ms=5000"),
+      ("b", "REPORT 0:40 a", "WAIT catch_up epoch=1 group=a,b source=a"),
+      ("b", "REPORT 1:40 a", "CONTINUE best_group epoch=1 group=a,b lease_ms=5000"),
+      ("a", "REPORT 1:55", "WAIT settling for=b"),
+      ("b", "REPORT 1:55", "STOP outweighed epoch=1 winner=a"),
+      ("a", "REPORT 1:55", "WAIT fencing winner=a for=b"),
+      ("b", "STOPPED 1 1:55", "OK"),
+      ("a", "REPORT 1:55", "WAIT open_epoch epoch=2 group=a"),
+      ("a", "REPORT 2:55", "CONTINUE best_group epoch=2 group=a lease_ms=5000"),
+    ] {
+      expect send(name, request) == reply
+    }
+  })
+}
+
 test "a node with stale data copies from one that has opened the epoch" {
   with_server(() => {
     connect_nodes()
