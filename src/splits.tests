@@ -9,7 +9,7 @@ import ./groups { Group }
 import ./saved_record { from_saved, to_saved }
 import ./verdicts { Verdict }
 import ./versions { Epoch, Version }
-import ./witness { Record, Witness }
+import ./witness { Lease, Record, Witness }
 
 const names: List<Text> = ["a", "b", "c", "d"]
 const size = 4
@@ -121,14 +121,16 @@ fn World.order_for(self, verdict: Verdict) -> Order {
 }
 
 // Only the saved form survives, and the lease may change too.
-fn World.restart(edit self, roster: Cluster) {
+fn World.restart(edit self, roster: Cluster) { @restart_with(roster, 500ms * @rng.between(1, 4)) }
+
+fn World.restart_with(edit self, roster: Cluster, lease: Lease) {
   saved = to_saved(@witness.cluster, @witness.record)
-  @witness = Witness(roster, 500ms * @rng.between(1, 4), from_saved(roster, saved), @now)
+  @witness = Witness(roster, lease, from_saved(roster, saved), @now)
 }
 
 // Starts a witness with an empty folder and the same lease. Requests to the old one are lost.
 fn World.replace_witness(edit self, roster: Cluster) {
-  @witness = Witness(roster, @witness.record.longest_lease, Record {}, @now)
+  @witness = Witness(roster, @witness.lease, Record {}, @now)
   @in_flight.retain(message => message.body is :order(_) | :confirmed)
   @newest_shown = Replica {}
   @is_replacing = true
@@ -413,6 +415,21 @@ test "the same goes when the witness is replaced, and machines that were left ou
   while world.is_replacing { world.run_for(1s) }
   world.run_for(20s)
   world.check_recovers()
+}
+
+test "a node that's left out of a replacement is waited for, even if the lease was just shortened" {
+  var world = World(1)
+  world.is_faulty = false
+  world.restart_with(cluster.parse("a,b"), 2s)
+  world.run_for(4s)
+  expect world.permission_of(1) is not none
+
+  world.restart_with(cluster.parse("a,b"), 500ms)
+  world.replace_witness(cluster.parse("a"))
+  while world.permission_of(1) is not none {
+    expect world.is_replacing
+    world.run_for(tick)
+  }
 }
 
 test "a slow catch_up doesn't let a node that was left behind lose a safe write" {
