@@ -410,6 +410,8 @@ test "the same goes when the witness is replaced, and machines that were left ou
   world.is_faulty = true
   world.run_for(20s)
 
+  // The machines may still hold permission from earlier runs, which had other leases.
+  for _ in 0..world.rng.below(3) { world.restart(world.witness.cluster) }
   roster = draw_list(edit world.rng, world.rng.between(2, size))
   world.replace_witness(roster)
   while world.is_replacing { world.run_for(1s) }
