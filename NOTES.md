@@ -25,7 +25,8 @@
 2. Every member of the chosen group reports hearing every other member.
 3. A group with no up-to-date copy never wins.
 4. The best group wins: the most voting weight first, and then the freshest data.
-5. A crash or a restart of the witness breaks none of these.
+5. A crash or a restart of the witness breaks none of these. One with an empty folder knows only its
+   own lease, so rule 1 then rests on the operator following README.md.
 6. No node can report, or confirm stopping, for another.
 7. Once a report that includes a write has been answered with CONTINUE, no later epoch starts without
    that write, unless the witness is then given an empty folder.

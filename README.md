@@ -72,7 +72,7 @@ A handover waits for the nodes that it excludes, but not for those that stay. Sa
 
 So a CONTINUE isn't a lock. Tell a client that a write is safe only once it's protected or on every member's copy.
 
-If the witness's folder is lost, or the only up-to-date copy is, start with an empty folder, the same lease and the nodes that remain. It then goes by the newest copy among them, which is the longest of the latest epoch, even if a copy from an earlier epoch is longer. It skips a billion epochs, so nodes need 64 bits for one. A node that was left out can be listed again later, and its old copy counts as stale. But if none of the remaining copies had joined any of the lost witness's epochs, the new one can't tell which to skip, so erase a node's copy before you list it again.
+If the witness's folder is lost, or the only up-to-date copy is, make sure that the old witness has stopped, and start one with an empty folder and the nodes that remain. Give it the longest lease that a node may still hold, which is the earlier one if `--lease` was shortened lately, or it won't wait long enough for the nodes that are left out. It then goes by the newest copy among them, which is the longest of the latest epoch, even if a copy from an earlier epoch is longer. It skips a billion epochs, so nodes need 64 bits for one. A node that was left out can be listed again later, and its old copy counts as stale. But if none of the remaining copies had joined any of the lost witness's epochs, the new one can't tell which to skip, so erase a node's copy before you list it again.
 
 Never restore the folder from a backup, since the witness would forget what it had approved. For the same reason, use an empty folder if a file in it may have been cut short, which a start can't always detect. Set `BACKUP_SENT=none` to stop the log from asking for backups.
 
@@ -86,7 +86,7 @@ These hold for any reports, with a clock that doesn't go back.
 - An accepted version that reaches the newest, in both epoch and position, becomes the newest. That goes for any REPORT, whatever its reply, and for any STOPPED. Once a group has been approved, neither part of the newest goes back.
 - A REPORT or a STOPPED is refused for its epoch exactly when that's later than the last one approved, and then changes nothing. Before the first group, any epoch up to 2^62 is accepted.
 
-**What a CONTINUE promises,** through any later reports, confirmations and restarts, even with another lease or list of nodes
+**What a CONTINUE promises,** through any later reports, confirmations and restarts on the same folder, even with another lease or list of nodes
 - No group without that node is approved or told to continue, until the lease and a tenth more have passed, or the node has sent STOPPED for that epoch or a later one.
 - Any group that's told to continue has a copy that reaches the version which the node reported. So does any copy that a node is told to open an epoch from, or to catch up from.
 - No copy from an earlier epoch is told to continue. A member may still be serving in one, as "Two epochs at once" says.

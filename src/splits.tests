@@ -51,6 +51,7 @@ type World {
   rng: random.Rng,
   now: MonotonicTime,
   witness: Witness,
+  longest_lease: Lease = 1s,  // of any that the operator has started the witness with
   machines: List<Machine> = List.filled(size, Machine {}),
   in_flight: List<Message> = [],
   is_faulty: Bool = true,
@@ -126,11 +127,12 @@ fn World.restart(edit self, roster: Cluster) { @restart_with(roster, 500ms * @rn
 fn World.restart_with(edit self, roster: Cluster, lease: Lease) {
   saved = to_saved(@witness.cluster, @witness.record)
   @witness = Witness(roster, lease, from_saved(roster, saved), @now)
+  @longest_lease = max(@longest_lease, lease)
 }
 
-// Starts a witness with an empty folder and the same lease. Requests to the old one are lost.
+// Starts a witness with an empty folder, as README.md says to. Requests to the old one are lost.
 fn World.replace_witness(edit self, roster: Cluster) {
-  @witness = Witness(roster, @witness.lease, Record {}, @now)
+  @witness = Witness(roster, @longest_lease, Record {}, @now)
   @in_flight.retain(message => message.body is :order(_) | :confirmed)
   @newest_shown = Replica {}
   @is_replacing = true
