@@ -302,7 +302,11 @@ pub fn Witness.report(
 
   // Nobody is stopped for a change that hasn't settled, since its winner may be dead.
   claim if succeeds and result is :stop(_, _, winner) {
-    if @calls_for_new_epoch(was, winner) { @has_settled(old self, node, now) }
+    if @calls_for_new_epoch(was, winner) {
+      @has_settled(old self, node, now)
+    } else {
+      was.epoch > 0 or not has_no_early_group
+    }
   }
 
   // While no change is called for, a node outside the approved group is told to stop.
