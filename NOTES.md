@@ -1,23 +1,7 @@
 # Notes
 
 ## Open questions
-- **Should a handover also wait for the members that stay?** The spec only has it wait for excluded
-  nodes, so it doesn't. Two members may then serve in different epochs for up to a lease, and the
-  older epoch's unprotected writes are lost (README.md, "Two epochs at once"). Waiting would close
-  that, but a member that went silent would hold up the new epoch until its permission ran out.
-- **What makes a copy up to date?** The spec doesn't say. Here its version has to reach the newest
-  that the witness has accepted from any node, even one that has since gone silent. So a cluster
-  waits rather than lose a write that the witness knows of, and a lone node that's ahead beats a
-  heavier group that's behind.
-- **Does the winner need a majority of the votes?** The spec only ranks groups, so it doesn't. One
-  node may carry on alone, once the others have stopped or their permission has run out.
-- **May a healthy cluster carry on without the witness?** Here it may not. Permission comes only from
-  the witness, so if that's down for longer than a lease, every node stops.
-- **Should the operator be able to give a replacement witness its first epoch?** Now it skips ahead
-  of the copies that it's shown. If none of them had joined any of the lost witness's epochs, it may
-  use those numbers again, and a node that comes back without being erased can undo protected writes.
-- **Should the operator be able to lower the newest version?** Nodes are trusted, so one report with
-  a wrongly high position stops the cluster until the witness is given an empty folder.
+None.
 
 ## Rules that must always hold
 1. Two sides of a split never carry on as separate groups. A new group is approved only after every
@@ -29,9 +13,24 @@
    own lease, so rule 1 then rests on the operator following README.md.
 6. No node can report, or confirm stopping, for another.
 7. Once a report that includes a write has been answered with CONTINUE, no later epoch starts without
-   that write, unless the witness is then given an empty folder.
+   that write, unless an operator then accepts a loss or gives the witness an empty folder. This
+   holds in full from one acceptance to the next.
+8. Once a group has been approved, only an operator's accepted ACCEPT_LOSS lowers the newest version,
+   and only from `lost` to `kept`.
+9. Accepting a loss never lets both sides serve: it shortens no wait for an excluded node, and no
+   epoch's number is used again.
+10. A request is judged by the time at which it's decided, so time never goes back between decisions.
 
 ## Other rules
+The owner has decided these five:
+- A handover doesn't wait for the members that stay, so two of them may serve in different epochs
+  for up to a lease.
+- Up to date means reaching the newest version, even if the node that reported it has gone silent.
+- A winner needs no majority.
+- Nobody serves without the witness's permission, so if it's down for longer than a lease, all stop.
+- A replacement witness can't be given its first epoch. README.md's warning stands.
+
+The rest:
 - The witness waits a tenth longer than a lease for permission to run out, in case a clock is slow.
 - A closed connection ends neither a permission nor a report.
 - After a restart, the approved group carries on as soon as all its members have reported. Any other
@@ -48,3 +47,9 @@
 - A name has up to 253 of a-z, 0-9, `.`, `_` and `-`, and doesn't begin with `-`. A weight is from 1
   to 1,000,000, and a lease from 10 ms to an hour.
 - A line may have 8,192 bytes, and a connection that's silent for ten minutes is closed.
+- A name may be repeated in `--operators`, but an empty one is a bad setting. The list isn't saved,
+  so it may change at a restart.
+- A malformed ACCEPT_LOSS is a bad request whoever sends it. One that names an epoch which the
+  witness hasn't reached is refused like any other wrong version, and never with `unknown_epoch`.
+- A loss may be accepted while a start is being waited out. Only reports made since that start are
+  current, and the next group still waits.
