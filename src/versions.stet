@@ -22,3 +22,6 @@ pub fn Version.covers(self, other: Version) -> Bool {
 
   @epoch >= other.epoch and @position >= other.position
 }
+
+// What an operator may accept: "give up `lost`, and carry on from `kept`."
+pub data Loss { lost: Version, kept: Version }

@@ -3,7 +3,7 @@ import ./cluster { Cluster, Node, max_nodes }
 import ./groups { Group }
 import ./ranking { Candidate, Survey, all_hear_each_other, holds_copy_of }
 import ./verdicts { CarryOnReason, Verdict, WaitReason }
-import ./versions { Epoch, Version, reaches }
+import ./versions { Epoch, Loss, Version, reaches }
 
 // This leaves room to count on from any epoch that a new witness is told of.
 const max_inherited_epoch = 1 << 62
@@ -18,6 +18,9 @@ pub type Lease = Duration where 10ms <= it <= 1h, "has to be from 10ms to 1h"
 
 // A node named an epoch that this witness hasn't reached.
 pub data UnknownEpoch {}
+
+// Why a loss wasn't accepted.
+pub type LossRefusal = no_epoch | not_stuck | wrong_version
 
 // What the witness has to remember across a restart.
 pub data Record {
@@ -58,6 +61,13 @@ pub type Witness {
   claim every node in 0..max_nodes {
     if @candidates[node] is some(candidate) {
       @cluster.voters.get(node)?.weight == candidate.weight
+    }
+  }
+  // No report is ahead of the epochs used so far, so a kept version can't be either.
+  claim every node in 0..max_nodes {
+    if @candidates[node] is some(candidate) {
+      candidate.version.epoch
+        <= if @record.epoch == 0 { @record.newest.epoch } else { @record.epoch }
     }
   }
   claim every method { @cluster == old @cluster and @lease == old @lease }
@@ -378,6 +388,72 @@ pub fn Witness.confirm_stop(edit self, node: Node, epoch: Epoch, version: Versio
   }
 }
 
+// Gives up the newest version, which no reporting node has, for the best copy that one does have.
+pub fn Witness.accept_loss(edit self, loss: Loss, now: MonotonicTime) {
+  spec before = old self
+  spec was = before.record
+  spec is_stuck = every node in 0..max_nodes {
+    not (before.shown_version(node, now) is some(version) and reaches(version, was.newest))
+  }
+
+  spec is_reported = any node in 0..max_nodes { before.shown_version(node, now) == loss.kept }
+  spec is_overtaken = any node in 0..max_nodes {
+    before.shown_version(node, now) is some(version)
+      and reaches(version, loss.kept)
+      and (version.epoch > loss.kept.epoch or version.position > loss.kept.position)
+  }
+
+  // The answer is the first of these that applies, and a refusal changes nothing.
+  claim never panics
+  claim if fails { identical(self, old self) }
+  claim if was.epoch == 0 {
+    fails LossRefusal.no_epoch
+  } else if not is_stuck {
+    fails LossRefusal.not_stuck
+  } else if loss.lost != was.newest or not is_reported or is_overtaken {
+    fails LossRefusal.wrong_version
+  } else {
+    succeeds
+  }
+
+  // The newest goes from `lost` to `kept`, the epoch ends, and settling starts afresh.
+  claim if succeeds {
+    @record == Record { ..was, newest: loss.kept, has_ended: true } and @polled.is_empty()
+  }
+
+  claim if not has_unreachable_newest(was) { not has_unreachable_newest(@record) }
+
+  // **One side only.** No permission, report or hold after a start is touched.
+  claim @permissions == old @permissions and @hold_until == old @hold_until
+  claim @candidates == old @candidates and @reported_at == old @reported_at
+  claim @was_told_to_stop == old @was_told_to_stop
+
+  if @record.epoch == 0 { fail LossRefusal.no_epoch }
+  if @has_current_report(now, version => version.covers(@record.newest)) {
+    fail LossRefusal.not_stuck
+  }
+
+  Loss { lost, kept } = loss
+  is_best_copy = @has_current_report(now, version => version == kept)
+    and not @has_current_report(now, version => version != kept and version.covers(kept))
+  if lost != @record.newest or not is_best_copy { fail LossRefusal.wrong_version }
+
+  // If the epoch went on, new writes would get the versions of those that were given up.
+  @record.has_ended = true
+  @record.newest = kept
+  @polled = Group {}
+}
+
+fn Witness.has_current_report(self, now: MonotonicTime, passes: pure fn(Version) -> Bool) -> Bool {
+  any node in 0..max_nodes {
+    @has_reported_lately(node, now) and @candidates[node] is some(report) and passes(report.version)
+  }
+}
+
+fn Witness.has_reported_lately(self, node: Node, now: MonotonicTime) -> Bool {
+  @reported_at[node] + @lease > now
+}
+
 // A witness that has approved nothing yet may be replacing another, so it takes the nodes' word.
 fn Witness.check_epoch(self, epoch: Epoch) {
   if epoch > (if @record.epoch == 0 { max_inherited_epoch } else { @record.epoch }) {
@@ -401,7 +477,7 @@ pub fn Witness.forget_expired(edit self, now: MonotonicTime) {
   }
 
   for node in 0..max_nodes {
-    if @reported_at[node] + @lease <= now { @candidates[node] = none }
+    if not @has_reported_lately(node, now) { @candidates[node] = none }
     if @permissions[node] is some(end) and end <= now { @permissions[node] = none }
   }
 }
@@ -554,6 +630,11 @@ spec fn has_unreachable_newest(record: Record) -> Bool { 0 < record.epoch < reco
 spec fn takes_in(before: Record, version: Version, newest: Version) -> Bool {
   is_inherited = before.epoch == 0 and version.epoch > before.newest.epoch
   newest == if reaches(version, before.newest) or is_inherited { version } else { before.newest }
+}
+
+// The version of the node's report, if STATUS would show it.
+spec fn Witness.shown_version(self, node: Node, now: MonotonicTime) -> Version? {
+  if @reported_at[node] + @lease > now { @candidates[node]?.version } else { none }
 }
 
 // What claims judge a choice by. It's built from the fields, and not by the code's `survey`.

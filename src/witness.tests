@@ -337,3 +337,71 @@ test "a member that's still in the old epoch is waited for like any other, if it
   bench.now += 1us
   expect bench.report('a', "", at(2, 100)) == :wait(:open_epoch(3, group_of("a")))
 }
+
+// ## Accepting a loss
+
+fn Bench.accept(edit self, lost: Version, kept: Version) {
+  @witness.accept_loss(Loss { lost, kept }, @now)
+}
+
+test "a loss can't be accepted before the first group, or while the newest copy is reporting" {
+  var bench = Bench()
+  _ = bench.report('a', "", at(0, 7))
+  expect bench.accept(at(0, 7), at(0, 7)) fails :no_epoch
+
+  bench = running()
+  _ = bench.report('c', "ab", at(1, 101))
+  bench.now += 10s - 1us
+  _ = bench.report('a', "")
+  expect bench.accept(at(1, each(101, 7)), at(1, 100)) fails :not_stuck
+  bench.now += 1us
+  bench.accept(at(1, 101), at(1, 100))
+
+  // c's report has run out, but its permission has a second left.
+  expect bench.report('a', "") == :wait(:fencing(group_of("a"), group_of("bc")))
+  bench.now += 1s
+  expect bench.report('a', "") == :wait(:open_epoch(2, group_of("a")))
+}
+
+test "either of two copies may be kept if neither is ahead, but not one that's behind or silent" {
+  var bench = running()
+  bench.now += 11s
+  _ = bench.report('a', "")
+  _ = bench.report('a', "", at(2, 200))
+  _ = bench.report('a', "", at(2, 190))
+  bench.now += 10s
+  _ = bench.report('b', "", at(1, 250))
+  _ = bench.report('c', "", at(2, 120))
+  expect bench.accept(at(2, 200), at(2, 190)) fails :wrong_version
+
+  behind = each(at(1, 120), at(2, 119))
+  _ = bench.report('a', "", behind)
+  expect bench.accept(at(2, 200), behind) fails :wrong_version
+  expect bench.accept(at(2, 200), at(9, 999)) fails :wrong_version
+
+  kept = each(at(1, 250), at(2, 120))
+  bench.accept(at(2, 200), kept)
+  expect bench.witness.record.newest == kept
+}
+
+test "reports from before an acceptance don't count toward settling the next group" {
+  var bench = running()
+  _ = bench.report('c', "ab", at(1, 101))
+  bench.now += 9s
+  for letter in "ab".bytes { expect bench.report(letter, "ab") is :wait(:settling(_)) }
+
+  bench.now += 2s
+  bench.accept(at(1, 101), at(1, 100))
+  expect bench.report('a', "b") == :wait(:settling(group_of("b")))
+  expect bench.report('b', "a") == :wait(:opening(2, 0))
+}
+
+test "accepting a loss doesn't shorten the wait after a start" {
+  var bench = running()
+  _ = bench.report('c', "ab", at(1, 101))
+  bench.restart(lease: 1s)
+  _ = bench.report('a', "")
+  bench.accept(at(1, 101), at(1, 100))
+  if each(false, true) { bench.restart(lease: 1s) }
+  expect bench.report('a', "") == :wait(:starting(11s))
+}
