@@ -1,4 +1,5 @@
 // witness --listen HOST:PORT --nodes NAME[=WEIGHT],... [--lease 10s] [--data DIR]
+//   [--operators NAME,...]
 //
 // Chooses the one group of a split cluster's nodes that may carry on. README.md has the protocol.
 import cli
@@ -13,10 +14,11 @@ import ./state { database }
 import ./talk
 import ./witness { Lease, Witness }
 
-// Reports and confirmations only come from a connection, where talk.stet's claims say whose they
-// are.
+// Reports, confirmations and acceptances only come from a connection, where talk.stet's claims say
+// whose they are.
 claim never uses Witness.report except [talk.handle_connection]
 claim never uses Witness.confirm_stop except [talk.handle_connection]
+claim never uses Witness.accept_loss except [talk.handle_connection]
 
 // Chooses the one group of a split cluster's nodes that may carry on.
 data Options is cli.Cli {
@@ -24,6 +26,7 @@ data Options is cli.Cli {
   nodes: Text,          // the cluster, as NAME or NAME=WEIGHT, with commas between
   lease: Lease = 10s,   // how long a node's permission lasts
   data: cli.File?,      // the folder that the witness saves to (data by default)
+  operators: Text?,     // the names in TOKENS that may accept a loss, with commas between
 }
 
 // Each node needs a token, in TOKENS. One with any other name is an observer's.
@@ -38,13 +41,28 @@ fn read_tokens(cluster: Cluster) -> config.Tokens {
   tokens
 }
 
-fn serve(address: net.Address, cluster: Cluster, tokens: config.Tokens) {
+// An operator needs a token too, and can't be a node, or that node could give up others' writes.
+fn read_operators(list: Str?, cluster: Cluster, tokens: config.Tokens) -> List<Text> {
+  var operators = List<Text>()
+  for name in (list else return []).split(',') {
+    if not tokens.has(name) {
+      fail config.exit_error(2, "--operators: TOKENS has no token for {name}")
+    }
+
+    if cluster.find(name) is not none { fail config.exit_error(2, "--operators: {name} is a node") }
+    operators.push(name)
+  }
+
+  operators
+}
+
+fn serve(address: net.Address, cluster: Cluster, tokens: config.Tokens, operators: [Text]) {
   has_listened = listener.serve(
     address.host,
     address.port,
     talk.options,
     port => Console.line("listening on {address.line_with_port(port)}"),
-    connection => talk.handle_connection(edit connection, cluster, tokens),
+    connection => talk.handle_connection(edit connection, cluster, tokens, operators),
     talk.send_goodbye,
   )
   if not has_listened { tasks.quit(1) }
@@ -60,9 +78,10 @@ fn main() {
   }
 
   tokens = read_tokens(roster)
+  operators = read_operators(options.operators, roster, tokens)
   folder: Path = options.data?.path() else "data"
   with saved_state.Store = database.open_in(folder) {
     state.start(roster, options.lease)
-    database.upkeep().run(() => serve(options.listen, roster, tokens))
+    database.upkeep().run(() => serve(options.listen, roster, tokens, operators))
   }
 }

@@ -10,7 +10,7 @@ with scenarios
 fn token_of(name: Str) -> Text { "{name}-0123456789abcdef" }
 
 fn tokens_setting() -> Text {
-  "TOKENS={["a", "b", "c", "ops"].map(name => "{name}:{token_of(name)}").join(",")}"
+  "TOKENS={["a", "b", "c", "ops", "watch"].map(name => "{name}:{token_of(name)}").join(",")}"
 }
 
 fn with_server(scenario: fn()) {
@@ -87,6 +87,10 @@ test "the witness doesn't start with a bad setting" {
       ("--nodes a,a", "listed twice"),
       ("--nodes a,d", "no token for"),
       ("--nodes a --lease 0s", "from 10ms to 1h"),
+      ("--nodes a,b --operators a", "a is a node"),
+      ("--nodes a,b --operators ops,b", "b is a node"),
+      ("--nodes a,b --operators nobody", "no token for nobody"),
+      ("--nodes a,b --operators ops,", "no token for"),
     )
     ended = run_command("--listen 127.0.0.1:8090 {flags}")
     expect ended.exit_code == 2
@@ -358,6 +362,108 @@ test "a node that was given up for lost can't undo the writes made since the wit
     _ = send("a", "REPORT 2:500")
     expect send("b", "REPORT {epoch}:120").starts_with("CONTINUE")
     expect send("a", "REPORT 2:500") == "STOP stale_data epoch={epoch} winner=b"
+  })
+}
+
+// ## Accepting a loss
+
+const pair_flags: List<Text> = [
+  "--listen", "127.0.0.1:8090", "--nodes", "a,b", "--lease", "1s", "--operators", "ops",
+]
+
+// Each line has a caller, its request and the exact reply.
+fn play(lines: [(Str, Str, Str)]) {
+  for (name, request, reply) in lines { expect send(name, request) == reply }
+}
+
+// Starts a server with a lease of one second, and has a and b given permission in epoch 1.
+fn with_running_pair(scenario: fn()) {
+  scenarios.run(main, settings: [tokens_setting()] + pair_flags, () => {
+    for name in ["a", "b", "ops", "watch"] { connect(name) }
+    wait(1.2s)
+    play([
+      ("a", "REPORT 0:40 b", "WAIT first_reports for=b"),
+      ("b", "REPORT 0:40 a", "WAIT settling for=a"),
+      ("a", "REPORT 0:40 b", "WAIT open_epoch epoch=1 group=a,b"),
+      ("a", "REPORT 1:40 b", "CONTINUE best_group epoch=1 group=a,b lease_ms=1000"),
+      ("b", "REPORT 1:40 a", "CONTINUE best_group epoch=1 group=a,b lease_ms=1000"),
+    ])
+    scenario()
+  })
+}
+
+// Goes on from there, until a has died with writes that b lacks.
+fn with_lost_writer(scenario: fn()) {
+  with_running_pair(() => {
+    expect send("a", "REPORT 1:55 b").starts_with("CONTINUE")
+    wait(1.2s)
+    expect send("b", "REPORT 1:50") == "WAIT no_up_to_date_copy newest=1:55"
+    scenario()
+  })
+}
+
+test "an operator accepts the loss of a writer, and the log says so once" {
+  with_lost_writer(() => {
+    since = checkpoint()
+    play([
+      ("ops", "ACCEPT_LOSS 1:55 1:50", "OK"),
+      ("b", "REPORT 1:50", "WAIT open_epoch epoch=2 group=b"),
+      ("b", "REPORT 2:50", "CONTINUE best_group epoch=2 group=b lease_ms=1000"),
+      ("a", "REPORT 1:55", "STOP stale_data epoch=2 winner=b"),
+      ("ops", "ACCEPT_LOSS 1:55 1:50", "ERR not_stuck"),
+    ])
+    entry = "operator ops accepted a loss: lost=1:55 kept=1:50"
+    expect since.log_lines().count(line => line.contains(entry)) == 1
+  })
+}
+
+test "an operator takes back a wrong report" {
+  with_running_pair(() => play([
+    ("a", "REPORT 1:999999 b", "CONTINUE best_group epoch=1 group=a,b lease_ms=1000"),
+    ("a", "REPORT 1:45 b", "WAIT no_up_to_date_copy newest=1:999999"),
+    ("ops", "ACCEPT_LOSS 1:999999 1:40", "ERR wrong_version"),
+    ("ops", "ACCEPT_LOSS 1:999999 1:45", "OK"),
+    ("b", "REPORT 1:40 a", "WAIT settling for=a"),
+    ("a", "REPORT 1:45 b", "WAIT open_epoch epoch=2 group=a,b"),
+  ]))
+}
+
+test "a loss is refused for the wrong caller or versions, and the connection stays open" {
+  with_lost_writer(() => {
+    play([
+      ("b", "ACCEPT_LOSS 1:55 1:50", "ERR not_an_operator"),
+      ("watch", "ACCEPT_LOSS 1:55 1:50", "ERR not_an_operator"),
+      ("ops", "REPORT 1:55", "ERR not_a_node"),
+      ("ops", "STOPPED 1 1:55", "ERR not_a_node"),
+      ("ops", "ACCEPT_LOSS 1:54 1:50", "ERR wrong_version"),
+      ("ops", "ACCEPT_LOSS 1:55 1:49", "ERR wrong_version"),
+    ])
+    wait(1.2s)
+    play([
+      ("ops", "ACCEPT_LOSS 1:55 1:50", "ERR wrong_version"),
+      ("b", "REPORT 1:50", "WAIT no_up_to_date_copy newest=1:55"),
+      ("ops", "ACCEPT_LOSS 1:55 1:50", "OK"),
+      ("ops", "ACCEPT_LOSS 1:55 1:50", "ERR not_stuck"),
+    ])
+  })
+}
+
+test "the operators are just those that are listed, and on an empty folder they're told no_epoch" {
+  (flags, operators): (List<Text>, List<Text>) = each(
+    ([], []),
+    (["--operators", "ops"], ["ops"]),
+    (["--operators", "watch,ops,watch"], ["ops", "watch"]),
+  )
+  settings = [tokens_setting(), "--listen", "127.0.0.1:8090", "--nodes", "a,b"] + flags
+  scenarios.run(main, settings: settings, () => {
+    for name in ["a", "ops", "watch"] {
+      connect(name)
+      expect send(name, "ACCEPT_LOSS 1:55 1:50")
+        == if operators.has(name) { "ERR no_epoch" } else { "ERR not_an_operator" }
+
+      reply = write_bytes(name, "ACCEPT_LOSS 1:55\n", 1s)
+      expect reply.bytes() == "ERR bad_request\n" and reply.is_closed()
+    }
   })
 }
 

@@ -2,12 +2,13 @@
 import ./cluster { Cluster, Name, max_nodes }
 import ./groups { Group }
 import ./verdicts { Verdict, WaitReason }
-import ./versions { Epoch, Version }
+import ./versions { Epoch, Loss, Version, version_text }
 import ./witness { Witness }
 
 pub type Request =
   | report(version: Version, hears: Group)
   | stopped(epoch: Epoch, version: Version)
+  | accept_loss(Loss)
   | status
 
 // ## Requests
@@ -38,11 +39,20 @@ pub fn parse(cluster: Cluster, line: [u8]) -> Request? {
       and is_written_as(version, sent[2])
   }
 
+  claim if result is some(:accept_loss(loss)) {
+    sent.size == 3
+      and sent[0] == "ACCEPT_LOSS"
+      and is_written_as(loss.lost, sent[1])
+      and is_written_as(loss.kept, sent[2])
+  }
+
   words = (try line.utf8()).words().list()
   match words {
     ["REPORT", version, ..] =>
       :report(try parse_version(version), try parse_peers(cluster, words[2..]))
     ["STOPPED", epoch, version] => :stopped(try epoch.parse_digits(10), try parse_version(version))
+    ["ACCEPT_LOSS", lost, kept] =>
+      :accept_loss(Loss { lost: try parse_version(lost), kept: try parse_version(kept) })
     ["STATUS"] => :status
     else => none
   }
@@ -128,5 +138,3 @@ fn group_text(cluster: Cluster, group: Group) -> Text {
 
   if group.is_empty() { "-" } else { group.names(cluster).join(",") }
 }
-
-fn version_text(version: Version) -> Text { "{version.epoch}:{version.position}" }

@@ -28,6 +28,11 @@ test "a malformed request is refused" {
     "STOPPED 1",
     "STOPPED -1 1:1",
     "STOPPED 1 1:1 a",
+    "ACCEPT_LOSS",
+    "ACCEPT_LOSS 1:55",
+    "ACCEPT_LOSS 1 1:50",
+    "ACCEPT_LOSS 1:55 1:-1",
+    "ACCEPT_LOSS 1:55 1:50 b",
   )
   expect parse(abc, line) is none
 }

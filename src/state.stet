@@ -4,15 +4,20 @@ import server/saved_state
 import server/store
 import ./cluster { Cluster }
 import ./saved_record { SavedRecord, from_saved, to_saved }
-import ./witness { Lease, UnknownEpoch, Witness }
+import ./versions { Loss, version_text }
+import ./witness { Lease, Witness }
 
 const only_row = 0
+
+data Acceptance { operator: Text, loss: Loss }
 
 pub type State {
   saved: SavedRecord = SavedRecord {},
   // Reports and permissions go by the monotonic clock, and mean nothing after a restart. They're in
   // the store so that they're rolled back along with a change that can't be saved.
   running: store.Table<Int, Witness, store.Unsaved> = store.Table(),
+  // The loss that the latest change accepted, if it accepted one. It's only here for the rules.
+  accepted: store.Table<Int, Loss, store.Unsaved> = store.Table(),
 }
 
 pub State is store.Tables
@@ -23,12 +28,15 @@ pub State is saved_state.Stored {
   fn rules(before: State, after: State, edit tx: saved_state.Tx) {
     (was, now) = (before.saved, after.saved)
     epoch_holds = now.epoch >= was.epoch
-    newest_holds = was.epoch == 0 or now.newest.covers(was.newest)
     is_new_epoch = now.epoch != was.epoch
+    is_accepted_loss = after.accepted.get(only_row) == Loss { lost: was.newest, kept: now.newest }
+      and now.has_ended
+      and not is_new_epoch
+    newest_holds = was.epoch == 0 or now.newest.covers(was.newest) or is_accepted_loss
     end_holds = is_new_epoch or now.has_ended or not was.has_ended
     lease_holds = is_new_epoch or now.longest_lease >= was.longest_lease
     tx.guard_rule("the epoch never goes back", epoch_holds)
-    tx.guard_rule("the newest version never goes back", newest_holds)
+    tx.guard_rule("the newest version only goes back by an accepted loss", newest_holds)
     tx.guard_rule("an epoch that has ended stays ended", end_holds)
     tx.guard_rule("the longest lease is kept until a new epoch", lease_holds)
 
@@ -53,9 +61,10 @@ spec fn has_no_early_group(saved: SavedRecord) -> Bool {
 
 pub proof fn nothing_is_unsaved_at_a_start(saved: SavedRecord) { claim State { saved }.is_saved() }
 
-fn State.keep(edit self, witness: Witness) {
+fn State.keep(edit self, witness: Witness, accepted: Loss? = none) {
   @saved = to_saved(witness.cluster, witness.record)
   @running.put(only_row, witness)
+  if accepted is some(loss) { @accepted.put(only_row, loss) } else { @accepted.remove(only_row) }
 }
 
 fn State.witness(self) -> Witness { @running.get(only_row) else panic("main calls start first") }
@@ -71,15 +80,17 @@ pub fn current() -> Witness { database.state().witness() }
 
 // Runs `act` on the witness with the current time, and returns once its effects are on disk. The
 // clock is read inside the change, so that each call sees a time no earlier than the last one's.
-pub fn update<T: Copy + Owned>(
-  act: pure fn(edit Witness, MonotonicTime) -> T fails UnknownEpoch uses nothing,
+pub fn update<T: Copy + Owned, E: Copy + Owned>(
+  act: pure fn(edit Witness, MonotonicTime) -> T fails E uses nothing,
+  acceptance: Acceptance? = none,
 ) -> T {
   database.change(rules.no_caller(), (state, tx) => {
     tx.allow_when_full()
     var witness = state.witness()
     epoch_before = witness.record.epoch
     outcome = act(edit witness, Clock.monotonic())
-    state.keep(witness)
+    state.keep(witness, acceptance?.loss)
+    if acceptance is some(accepted) { tx.log_after_commit(accepted.log_line()) }
     if state.saved.epoch != epoch_before {
       tx.log_after_commit("approved epoch {state.saved.epoch} for {state.saved.members.join(",")}")
     }
@@ -87,6 +98,16 @@ pub fn update<T: Copy + Owned>(
     state.claim_to_hold(witness)
     outcome
   })
+}
+
+// This is the only change that State.rules lets lower the newest version.
+pub fn accept_loss(operator: Str, loss: Loss) {
+  update((witness, now) => witness.accept_loss(loss, now), Acceptance { operator, loss })
+}
+
+fn Acceptance.log_line(self) -> LogLine {
+  Loss { lost, kept } = @loss
+  "operator {@operator} accepted a loss: lost={version_text(lost)} kept={version_text(kept)}"
 }
 
 // This does nothing when it runs. State.rules alone would pass a change that dropped its witness.

@@ -32,3 +32,21 @@ test "before the first group, a shorter copy from a later epoch may become the n
   was = SavedRecord { newest: Version { epoch: 4, position: 500 } }
   expect is_allowed(was, SavedRecord { newest: Version { epoch: 5, position: 200 } })
 }
+
+test "an acceptance only lets the newest go from lost to kept, as the same epoch ends" {
+  (lost, kept, other) = (ended.newest, Version { epoch: 1, position: 4 }, Version {})
+  lowered = SavedRecord { ..ended, newest: kept }
+  (loss, saved, is_fair) = each(
+    (Loss { lost, kept }, lowered, true),
+    (Loss { lost: other, kept }, lowered, false),
+    (Loss { lost, kept: other }, lowered, false),
+    (Loss { lost, kept }, SavedRecord { ..lowered, has_ended: false }, false),
+    (Loss { lost, kept }, SavedRecord { ..lowered, epoch: 2 }, false),
+    (Loss { lost, kept }, SavedRecord { ..lowered, epoch: 4 }, false),
+    (Loss { lost, kept }, SavedRecord { ..lowered, longest_lease: 4s }, false),
+  )
+  var after = State { saved }, tx = saved_state.fake_tx("", Moment.epoch())
+  after.accepted.put(only_row, loss)
+  saved_state.run_rules(State { saved: SavedRecord { ..ended, has_ended: false } }, after, edit tx)
+  expect (tx.broken_rule is none) == is_fair
+}

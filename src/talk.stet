@@ -9,7 +9,7 @@ import ./cluster { Cluster, Node }
 import ./protocol { Request }
 import ./state
 import ./verdicts { Verdict }
-import ./witness { UnknownEpoch, Witness }
+import ./witness { LossRefusal, UnknownEpoch, Witness }
 
 const max_line_size = 8_192  // This is twice what the longest names need.
 
@@ -20,13 +20,14 @@ pub const options: listener.Options = listener.Options {
   files_per_connection: 0,
 }
 
-type Caller = node(Node) | observer
+type Caller = node(Node) | operator(name: Text) | observer
 
 // Reads the first line, which has to be `HELLO token`. Returns none if the caller was turned away.
 fn sign_in(
   edit connection: listener.Connection,
   cluster: Cluster,
   tokens: config.Tokens,
+  operators: [Text],
 ) -> Caller? {
   connection.mark_idle()
   line = connection.read_line(max_line_size).utf8_lossy()
@@ -38,7 +39,8 @@ fn sign_in(
   match auth_throttle.verify_token_text(connection.socket, token, tokens) {
     :valid(name) => {
       connection.send("OK {name}\n")
-      return if cluster.find(name) is some(node) { :node(node) } else { :observer }
+      if cluster.find(name) is some(node) { return :node(node) }
+      return if operators.has(name) { :operator(name) } else { :observer }
     }
     :invalid => connection.send("ERR bad_token\n")
     :try_later => connection.send("ERR try_later\n")
@@ -57,6 +59,7 @@ pub fn handle_connection(
   edit connection: listener.Connection,
   cluster: Cluster,
   tokens: config.Tokens,
+  operators: [Text],
 ) {
   // **No node speaks for another.** A report or a confirmation counts only for the node whose token
   // opened the connection.
@@ -64,10 +67,17 @@ pub fn handle_connection(
   claim before Witness.confirm_stop(_, node, _, _) { is_signed_in_as(cluster, node) }
   claim auth_throttle.verify_token_text.calls.size <= 1
 
+  // **Only an operator accepts a loss,** and it's under the name of that operator's token.
+  claim never uses Witness.accept_loss except [state.accept_loss]
+  claim before state.accept_loss(operator, _) {
+    operators.has(operator)
+      and any auth_throttle.verify_token_text(_, _, _) returned :valid(name) { name == operator }
+  }
+
   // A caller without a token learns nothing about the cluster.
   claim before state.current() { auth_throttle.verify_token_text returned :valid(_) }
 
-  caller = sign_in(edit connection, cluster, tokens) else return
+  caller = sign_in(edit connection, cluster, tokens, operators) else return
   loop {
     connection.mark_idle()  // A shutdown doesn't wait for a connection that is between requests.
     line = connection.read_line(max_line_size)
@@ -77,6 +87,7 @@ pub fn handle_connection(
     reply = respond(cluster, caller, request) catch e {
       match e {
         UnknownEpoch(_) => "ERR unknown_epoch"
+        LossRefusal(refusal) => "ERR {refusal.name}"
         error.Error(failure) => {
           Log.line("can't save a change: {failure}")
           "ERR try_later"
@@ -98,6 +109,8 @@ fn respond(cluster: Cluster, caller: Caller, request: Request) -> Text {
     caller == :node(node) and request == :stopped(epoch, version)
   }
 
+  claim before Witness.accept_loss(_, loss, _) { request == :accept_loss(loss) }
+
   // A verdict is only put into words once the store has said that its change is on disk.
   claim before protocol.verdict_text(_, verdict) {
     any saved_state.Database<state.State>.change<Verdict>(_, _, _) returned saved {
@@ -110,6 +123,11 @@ fn respond(cluster: Cluster, caller: Caller, request: Request) -> Text {
     Witness.confirm_stop returned _ and saved_state.Database<state.State>.change<()> returned _
   }
 
+  // So does an operator's ACCEPT_LOSS.
+  claim if succeeds and request is :accept_loss(_) and caller is :operator(_) {
+    Witness.accept_loss returned _ and saved_state.Database<state.State>.change<()> returned _
+  }
+
   match (request, caller) {
     (:status, _) => protocol.status_text(state.current(), Clock.monotonic())
     (:report(version, hears), :node(node)) => {
@@ -120,7 +138,12 @@ fn respond(cluster: Cluster, caller: Caller, request: Request) -> Text {
       state.update((witness, _) => witness.confirm_stop(node, epoch, version))
       "OK"
     }
-    (_, :observer) => "ERR not_a_node"
+    (:accept_loss(loss), :operator(name)) => {
+      state.accept_loss(name, loss)
+      "OK"
+    }
+    (:accept_loss(_), :node(_) | :observer) => "ERR not_an_operator"
+    (_, :operator(_) | :observer) => "ERR not_a_node"
   }
 }
 

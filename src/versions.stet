@@ -10,6 +10,8 @@ pub type Position = Int where it >= 0
 // a node that was cut off could pass for newer than those of the group that replaced it.
 pub data Version { epoch: Epoch = 0, position: Position = 0 }
 
+pub fn version_text(version: Version) -> Text { "{version.epoch}:{version.position}" }
+
 // What claims mean by a version reaching another. They don't call `covers`, so that a slip there
 // can't change them too.
 pub spec fn reaches(version: Version, goal: Version) -> Bool {
