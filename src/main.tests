@@ -467,6 +467,68 @@ test "the operators are just those that are listed, and on an empty folder they'
   })
 }
 
+test "after a loss is accepted, an excluded node's permission still has to end" {
+  with_running_pair(() => play([
+    ("b", "REPORT 1:999999 a", "CONTINUE best_group epoch=1 group=a,b lease_ms=1000"),
+    ("b", "REPORT 1:40", "WAIT no_up_to_date_copy newest=1:999999"),
+    ("a", "REPORT 1:40", "WAIT no_up_to_date_copy newest=1:999999"),
+    ("ops", "ACCEPT_LOSS 1:999999 1:40", "OK"),
+    ("b", "REPORT 1:40", "WAIT settling for=a"),
+    ("a", "REPORT 1:40", "WAIT fencing winner=a for=b"),
+  ]))
+}
+
+test "the lost copy wins after all, if it's back before the new epoch opens" {
+  with_lost_writer(() => play([
+    ("ops", "ACCEPT_LOSS 1:55 1:50", "OK"),
+    ("b", "REPORT 1:50", "WAIT open_epoch epoch=2 group=b"),
+    ("a", "REPORT 1:55", "WAIT settling for=b"),
+    ("b", "REPORT 2:50", "STOP stale_data epoch=3 winner=a"),
+  ]))
+}
+
+test "an accepted loss survives a crash or a power failure" {
+  with_lost_writer(() => {
+    expect send("ops", "ACCEPT_LOSS 1:55 1:50") == "OK"
+    if each(true, false) { kill() } else { power_loss() }
+    start([])
+    for name in ["b", "ops"] { reconnect(name) }
+    expect send("ops", "STATUS").lines()[0] == "OK nodes=2 epoch=1 ended=true group=a,b newest=1:50"
+    wait(1.2s)
+    expect send("b", "REPORT 1:50") == "WAIT open_epoch epoch=2 group=b"
+  })
+}
+
+test "when a whole epoch is lost, its number isn't used again" {
+  with_running_pair(() => {
+    wait(1.2s)
+    play([
+      ("a", "REPORT 1:40", "WAIT open_epoch epoch=2 group=a"),
+      ("a", "REPORT 2:70", "CONTINUE best_group epoch=2 group=a lease_ms=1000"),
+    ])
+    wait(1.2s)
+    play([
+      ("b", "REPORT 1:40", "WAIT no_up_to_date_copy newest=2:70"),
+      ("ops", "ACCEPT_LOSS 2:70 1:40", "OK"),
+      ("b", "REPORT 1:40", "WAIT open_epoch epoch=3 group=b"),
+      ("b", "REPORT 3:40", "CONTINUE best_group epoch=3 group=b lease_ms=1000"),
+      ("a", "REPORT 2:70", "STOP stale_data epoch=3 winner=b"),
+    ])
+  })
+}
+
+test "an acceptance that can't be saved isn't taken in or logged, and can be sent again" {
+  with_lost_writer(() => {
+    since = checkpoint()
+    set_disk_fault(each(:full, :error))
+    expect send("ops", "ACCEPT_LOSS 1:55 1:50") == "ERR try_later"
+    set_disk_fault(:ok)
+    expect send("b", "REPORT 1:50") == "WAIT no_up_to_date_copy newest=1:55"
+    expect not since.was_logged("accepted a loss")
+    expect send("ops", "ACCEPT_LOSS 1:55 1:50") == "OK"
+  })
+}
+
 // ## Races and faults
 
 // Sends one request on a connection of its own, and returns the reply to it, if there was one.
@@ -572,6 +634,43 @@ test "whatever fails in an approval, a restart doesn't resume it while the old g
     _ = ask("b", "REPORT 1:100 a")
     if is_c_serving {
       expect ask("a", "REPORT 1:100 b").starts_with("WAIT starting")
+    }
+  })
+}
+
+test "when an acceptance races with the lost copy's return, that copy ends up the newest" {
+  with_lost_writer(() => {
+    requests = [("ops", "ACCEPT_LOSS 1:55 1:50"), ("a", "REPORT 1:55"), ("b", "REPORT 1:50")]
+    simulate(only: [], () => {
+      replies = tasks.map(requests, ((name, request)) => send(name, request))
+      expect replies[0] is "OK" | "ERR not_stuck"
+      expect not replies.any(reply => reply.starts_with("CONTINUE"))
+
+      status = send("watch", "STATUS")
+      expect status.contains(" newest=1:55\n")
+      expect replies[0] == "OK" or status.contains(" ended=false ")
+    })
+  })
+}
+
+test "of two acceptances at once, just one is accepted" {
+  with_lost_writer(() => {
+    expect send("again", "HELLO {token_of("ops")}") == "OK ops"
+    simulate(only: [], () => {
+      replies = tasks.map(["ops", "again"], name => send(name, "ACCEPT_LOSS 1:55 1:50"))
+      expect replies.sorted() == ["ERR not_stuck", "OK"]
+    })
+  })
+}
+
+test "whatever fails in an acceptance, it's saved whole or not at all, and OK means that it's saved" {
+  with_lost_writer(() => {
+    reply = simulate(() => ask("ops", "ACCEPT_LOSS 1:55 1:50"))
+    if each(true, false) { kill() } else { power_loss() }
+    start([])
+    status = ask("watch", "STATUS").lines()[0]
+    if status != "OK nodes=2 epoch=1 ended=true group=a,b newest=1:50" {
+      expect reply != "OK" and status == "OK nodes=2 epoch=1 ended=false group=a,b newest=1:55"
     }
   })
 }
