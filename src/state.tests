@@ -1,6 +1,13 @@
+import sim
+import system { FakeDisk }
+import tasks
+import ./groups
+import ./verdicts { Verdict }
+import ./versions { Epoch, Version }
+
+// ## The rules
 // These tests break each rule in `State.rules` on purpose. The server never does, so nothing else
 // would notice if a rule were weakened.
-import ./versions { Version }
 
 const ended = SavedRecord {
   epoch: 3,
@@ -49,4 +56,56 @@ test "an acceptance only lets the newest go from lost to kept, as the same epoch
   after.accepted.put(only_row, loss)
   saved_state.run_rules(State { saved: SavedRecord { ..ended, has_ended: false } }, after, edit tx)
   expect (tx.broken_rule is none) == is_fair
+}
+
+// ## The clock
+
+const ab = cluster.parse("a,b")
+const both = groups.of_names(ab, ["a", "b"])
+
+fn report(node: cluster.Node, epoch: Epoch) -> Verdict {
+  update((witness, now) => witness.report(node, both, Version { epoch, position: 40 }, now))
+}
+
+// A change can't wait, and a slow sync doesn't hold up the next one. But a change that reads this
+// clock keeps its turn for 1.2 s, as if its thread had been paused.
+type StallingClock {}
+
+StallingClock is Clock {
+  forward now, monotonic_micros
+
+  fn monotonic(self) -> MonotonicTime {
+    sim.block_core(1.2s)
+    Clock.monotonic()
+  }
+}
+
+test "a report that waits its turn is judged by the time at which it's decided"
+    with Fs, Disk, FileInfo, FileControl = FakeDisk.new() {
+  with saved_state.Store = database.open_in("data") {
+    start(ab, 1s)
+    sim.sleep(1.2s)
+    for node in [0, 1, 0] { _ = report(node, 0) }
+    for node in [0, 1] {
+      expect report(node, 1) == :carry_on(:best_group, 1, both, 1s)
+    }
+
+    permission = current().permissions[0]
+    simulate(only: [], () => {
+      (was_held_up, verdict) = tasks.all(
+        () => with Clock = StallingClock {} {
+          database.change(rules.no_caller(), (state, _) => {
+            _ = Clock.monotonic()
+            state.witness().permissions[0] == permission
+          })
+        },
+        () => report(0, 1),
+      )
+      if was_held_up {
+        expect verdict == :wait(:open_epoch(2, groups.of_names(ab, ["a"])))
+      } else {
+        expect verdict == :carry_on(:best_group, 1, both, 1s)
+      }
+    })
+  }
 }
