@@ -8,7 +8,7 @@ import ./cluster { Cluster, Node }
 import ./groups { Group }
 import ./saved_record { from_saved, to_saved }
 import ./verdicts { Verdict }
-import ./versions { Epoch, Version }
+import ./versions { Epoch, Loss, Version }
 import ./witness { Lease, Record, Witness }
 
 const names: List<Text> = ["a", "b", "c", "d"]
@@ -33,6 +33,7 @@ data Machine {
   given_up: Epoch? = none,
   must_confirm: Bool = false,
   transfers: List<Transfer> = [],
+  reported: Replica = Replica {},   // the copy in its latest report to reach the witness
   asked_at: MonotonicTime? = none,  // when it sent the request that it's waiting on
 }
 
@@ -65,6 +66,9 @@ type World {
   newest_shown: Replica = Replica {},  // the newest copy in any request that the witness accepted
   approved: Group = Group {},          // the machines of the latest approved group
   is_replacing: Bool = false,          // A replacement witness has approved nothing yet.
+  has_operator: Bool = false,
+  loss_epoch: Epoch = 0,      // the one that the latest acceptance of a loss ended
+  lost_write_count: Int = 0,  // of safe writes that acceptances gave up
 }
 
 fn World.new(seed: u64) -> World {
@@ -151,6 +155,24 @@ fn World.finish_replacing(edit self) {
   while not kept.any(replica => replica.writes.starts_with(@safe_writes)) { _ = @safe_writes.pop() }
 }
 
+// An impatient operator asks to keep this machine's copy, whether or not the cluster is stuck.
+fn World.try_to_accept_loss(edit self, node: Node) {
+  kept = @machines[node].reported
+  loss = Loss { lost: @newest_shown.version(), kept: kept.version() }
+  @witness.accept_loss(loss, @now) catch _ { return }
+  @loss_epoch = @witness.record.epoch
+  @newest_shown = kept
+  @overlapping_writes.clear()
+  @give_up_writes_missing_from(kept)
+}
+
+fn World.give_up_writes_missing_from(edit self, replica: Replica) {
+  while not replica.writes.starts_with(@safe_writes) {
+    _ = @safe_writes.pop()
+    @lost_write_count += 1
+  }
+}
+
 // ## The network
 
 fn World.post(edit self, node: Node, asked_at: MonotonicTime, body: Body) {
@@ -165,6 +187,7 @@ fn World.deliver(edit self, message: Message) {
     :report(replica, hears) => {
       position = @position_of(node) else return  // It's only an observer.
       @note_shown(replica)
+      @machines[node].reported = replica
       epoch_before = @witness.record.epoch
       verdict = @witness.report(position, @positions_of(hears), replica.version(), @now)
       if @witness.record.epoch != epoch_before {
@@ -195,6 +218,7 @@ fn World.deliver(edit self, message: Message) {
 
 fn World.cause_trouble(edit self) {
   node = @rng.below(size)
+  if @has_operator and @rng.chance(0.3) { @try_to_accept_loss(node) }
   match @rng.below(120) {
     0 | 1 => @machines[node].hears = Group { bits: u16(@rng.below(16)) }
     2 => {
@@ -277,9 +301,10 @@ fn World.write(edit self, node: Node) {
   if permission.epoch != epoch or @machines[node].opened != epoch { return }
 
   @write_count += 1
-  if epoch < @served_epoch {
+  can_be_safe = epoch > @loss_epoch
+  if can_be_safe and epoch < @served_epoch {
     @overlapping_writes.push(@write_count)
-  } else {
+  } else if can_be_safe {
     expect @machines[node].replica.writes.first_items(@safe_writes.size) == @safe_writes
   }
 
@@ -292,7 +317,7 @@ fn World.write(edit self, node: Node) {
 
   replica = @machines[node].replica
   holders = groups.matching(other => other < size and @machines[other].replica == replica)
-  if permission.group.is_within(holders) { @keep_safe(replica.writes) }
+  if can_be_safe and permission.group.is_within(holders) { @keep_safe(replica.writes) }
 }
 
 fn World.ask(edit self, node: Node) {
@@ -322,6 +347,12 @@ fn World.note_shown(edit self, replica: Replica) {
   is_inherited = @is_replacing and replica.epoch > @newest_shown.epoch
   has_all =
     replica.epoch >= @newest_shown.epoch and replica.writes.size >= @newest_shown.writes.size
+
+  // A copy that returns from a later epoch than the kept one's may lack some of its writes.
+  if has_all and @newest_shown.epoch < replica.epoch <= @loss_epoch {
+    @give_up_writes_missing_from(replica)
+  }
+
   if is_inherited or has_all { @newest_shown = replica }
 }
 
@@ -421,6 +452,14 @@ test "the same goes when the witness is replaced, and machines that were left ou
   world.check_recovers()
 }
 
+test "the same goes from one accepted loss to the next" {
+  set_time_limit(120s)
+  var world = World(u64(each(0..200)))
+  world.has_operator = true
+  world.run_for(60s)
+  world.check_recovers()
+}
+
 test "a node that's left out of a replacement is waited for, even if the lease was just shortened" {
   var world = World(1)
   world.is_faulty = false
@@ -475,4 +514,17 @@ test "the trouble is enough to have members write in two epochs at once" {
   }
 
   expect count > 20
+}
+
+test "the trouble is enough to have the operator give up safe writes" {
+  set_time_limit(120s)
+  var count = 0
+  for seed in 0..40 {
+    var world = World(u64(seed))
+    world.has_operator = true
+    world.run_for(60s)
+    count += world.lost_write_count
+  }
+
+  expect count > 100
 }
