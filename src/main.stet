@@ -20,16 +20,6 @@ claim never uses Witness.report except [talk.handle_connection]
 claim never uses Witness.confirm_stop except [talk.handle_connection]
 claim never uses Witness.accept_loss except [talk.handle_connection]
 
-// **A request is judged by the time at which it's decided,** which is read once its change has its
-// turn. Changes take turns, so time never goes back between decisions.
-claim before Witness.report(_, _, _, _, now) inside saved_state.Database.change {
-  Clock.monotonic returned now
-}
-
-claim before Witness.accept_loss(_, _, now) inside saved_state.Database.change {
-  Clock.monotonic returned now
-}
-
 // Chooses the one group of a split cluster's nodes that may carry on.
 data Options is cli.Cli {
   listen: net.Address,  // where nodes connect

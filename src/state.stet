@@ -5,11 +5,9 @@ import server/store
 import ./cluster { Cluster }
 import ./saved_record { SavedRecord, from_saved, to_saved }
 import ./versions { Loss, version_text }
-import ./witness { Lease, Witness }
+import ./witness { Lease, UnknownEpoch, Witness }
 
 const only_row = 0
-
-data Acceptance { operator: Text, loss: Loss }
 
 pub type State {
   saved: SavedRecord = SavedRecord {},
@@ -80,17 +78,15 @@ pub fn current() -> Witness { database.state().witness() }
 
 // Runs `act` on the witness with the current time, and returns once its effects are on disk. The
 // clock is read inside the change, so that each call sees a time no earlier than the last one's.
-pub fn update<T: Copy + Owned, E: Copy + Owned>(
-  act: pure fn(edit Witness, MonotonicTime) -> T fails E uses nothing,
-  acceptance: Acceptance? = none,
+pub fn update<T: Copy + Owned>(
+  act: pure fn(edit Witness, MonotonicTime) -> T fails UnknownEpoch uses nothing,
 ) -> T {
   database.change(rules.no_caller(), (state, tx) => {
     tx.allow_when_full()
     var witness = state.witness()
     epoch_before = witness.record.epoch
     outcome = act(edit witness, Clock.monotonic())
-    state.keep(witness, acceptance?.loss)
-    if acceptance is some(accepted) { tx.log_after_commit(accepted.log_line()) }
+    state.keep(witness)
     if state.saved.epoch != epoch_before {
       tx.log_after_commit("approved epoch {state.saved.epoch} for {state.saved.members.join(",")}")
     }
@@ -102,12 +98,19 @@ pub fn update<T: Copy + Owned, E: Copy + Owned>(
 
 // This is the only change that State.rules lets lower the newest version.
 pub fn accept_loss(operator: Str, loss: Loss) {
-  update((witness, now) => witness.accept_loss(loss, now), Acceptance { operator, loss })
-}
+  database.change(rules.no_caller(), (state, tx) => {
+    // As in `update`, the clock is read once this change has its turn.
+    claim before Witness.accept_loss(_, _, now) { last Clock.monotonic returned now }
 
-fn Acceptance.log_line(self) -> LogLine {
-  Loss { lost, kept } = @loss
-  "operator {@operator} accepted a loss: lost={version_text(lost)} kept={version_text(kept)}"
+    tx.allow_when_full()
+    var witness = state.witness()
+    witness.accept_loss(loss, Clock.monotonic())
+    state.keep(witness, accepted: loss)
+
+    (lost, kept) = (version_text(loss.lost), version_text(loss.kept))
+    tx.log_after_commit("operator {operator} accepted a loss: lost={lost} kept={kept}")
+    state.claim_to_hold(witness)
+  })
 }
 
 // This does nothing when it runs. State.rules alone would pass a change that dropped its witness.
