@@ -1,12 +1,12 @@
 // Follows one CONTINUE through all that can happen afterward, to prove that the witness keeps its
-// word across any number of reports, confirmations and restarts. It also follows a STOP to its
-// confirmation. The server never runs this.
+// word across any number of reports, confirmations, accepted losses and restarts. It also follows a
+// STOP to its confirmation. The server never runs this.
 import ./cluster { Cluster, Name, Node, max_nodes }
 import ./groups { Group }
 import ./ranking { holds_copy_of }
 import ./saved_record { from_saved, to_saved }
 import ./verdicts { Verdict }
-import ./versions { Epoch, Version, reaches }
+import ./versions { Epoch, Loss, Version, reaches }
 import ./witness { Lease, Witness, slow_clock_end }
 
 // A CONTINUE that answered this node's report of this version.
@@ -17,12 +17,17 @@ pub type History {
   grant: Grant,
   witness: Witness,
   now: MonotonicTime,
+  // This is the grant's version, until an operator keeps one that doesn't reach it.
+  protected: Version,
   has_confirmed: Bool = false,  // The node has sent STOPPED for the grant's epoch, or a later one.
 }
   claim 0 < @grant.version.epoch <= @witness.record.epoch
-  claim reaches(@witness.record.newest, @grant.version)
+  claim reaches(@witness.record.newest, @protected)
   claim if @may_be_serving() { @is_waited_for() }
   claim if @may_be_serving() { @is_in(@witness.record.group) or @witness.record.has_ended }
+  claim every method except [accept_loss] { @protected == old @protected }
+  // No epoch's number is used again, since each approval has a greater one than the record's.
+  claim every method { @witness.record.epoch >= old @witness.record.epoch }
 
 spec fn History.ends_at(self) -> MonotonicTime { slow_clock_end(@grant.at, @grant.lease) }
 
@@ -61,7 +66,7 @@ pub fn History.begin(
 
   :carry_on(_, _, _, lease) = witness.report(node, hears, version, now) else return none
   grant = Grant { name: witness.cluster.voters[node].name, version, at: now, lease }
-  History { grant, witness, now }
+  History { grant, witness, now, protected: version }
 }
 
 pub fn History.wait(edit self, time: Duration) {
@@ -81,14 +86,14 @@ pub fn History.report(edit self, node: Node, hears: Group, version: Version) -> 
 
   claim if succeeds and @may_be_serving() and result is :carry_on(_, _, group, _) { @is_in(group) }
 
-  // **No lost writes.** Any group that carries on has a copy that reaches the grant's version. So
+  // **No lost writes.** Any group that carries on has a copy that reaches the protected version. So
   // does any copy that an epoch is opened from, or that a member is told to replace its own with.
   claim if succeeds {
     match result {
-      :carry_on(_, _, group, _) => holds_copy_of(@witness.candidates, group, @grant.version)
-      :wait(:open_epoch(_, _)) => reaches(version, @grant.version)
+      :carry_on(_, _, group, _) => holds_copy_of(@witness.candidates, group, @protected)
+      :wait(:open_epoch(_, _)) => reaches(version, @protected)
       :wait(:catch_up(_, _, source)) =>
-        @witness.candidates[source] is some(member) and reaches(member.version, @grant.version)
+        @witness.candidates[source] is some(member) and reaches(member.version, @protected)
       else => true
     }
   }
@@ -104,6 +109,12 @@ pub fn History.confirm_stop(edit self, node: Node, epoch: Epoch, version: Versio
   if @witness.cluster.find(@grant.name) == node and epoch >= @grant.version.epoch {
     @has_confirmed = true
   }
+}
+
+// History's claims about waiting for the node hold across this, with no exception.
+pub fn History.accept_loss(edit self, loss: Loss) {
+  @witness.accept_loss(loss, @now)
+  if not loss.kept.covers(@protected) { @protected = loss.kept }
 }
 
 // Only the saved form survives, and the list of nodes and the lease may be anything afterward.

@@ -71,6 +71,10 @@ pub type Witness {
     }
   }
   claim every method { @cluster == old @cluster and @lease == old @lease }
+  // Once a group has been approved, only an accepted loss lowers the newest version.
+  claim every method except [accept_loss] {
+    old @record.epoch == 0 or reaches(@record.newest, old @record.newest)
+  }
 
 // Starts from what was saved. It isn't known who has permission, even with a new record, since this
 // witness may be replacing another.
