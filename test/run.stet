@@ -1,5 +1,5 @@
 // Runs the built server on real sockets, with the largest cluster and the longest names. The
-// cluster splits, and then the witness is killed and started again.
+// cluster splits, the witness is killed and started again, and then an operator accepts a loss.
 import error
 import exec
 import net
@@ -7,6 +7,7 @@ import settings
 import tasks
 
 const size = 16
+const operator = size  // Its name, token and connection come after the nodes'.
 
 fn name_of(node: Int) -> Text { "n{node.zero_pad(2)}".pad_end(253, 'x') }
 
@@ -16,14 +17,22 @@ fn names_of(first: Int, end: Int, separator: Str) -> Text {
   List.filled_by(end - first, i => name_of(first + i)).join(separator)
 }
 
-// Starts the server, signs every node in, runs `work`, and then stops or kills the server.
+// Starts the server, signs everyone in, runs `work`, and then stops or kills the server.
 fn with_server(work: fn([net.Conn]) fails error.Error, is_killed: Bool) {
   program = Env.get("PROGRAM") else panic("PROGRAM isn't set")
   port = settings.port("PORT") else panic("PORT isn't set")
   nodes = List.filled_by(size, node => "{name_of(node)}=1000000").join(",")
-  tokens = List.filled_by(size, node => "{name_of(node)}:{token_of(node)}").join(",")
-  command =
-    exec.any_program(program, ["--listen", "127.0.0.1:{port}", "--nodes", nodes, "--lease", "5s"])
+  tokens = List.filled_by(size + 1, node => "{name_of(node)}:{token_of(node)}").join(",")
+  command = exec.any_program(program, [
+    "--listen",
+    "127.0.0.1:{port}",
+    "--nodes",
+    nodes,
+    "--lease",
+    "5s",
+    "--operators",
+    name_of(operator),
+  ])
   start = exec.Start {
     output: :pipe,
     error: :inherit,
@@ -34,7 +43,7 @@ fn with_server(work: fn([net.Conn]) fails error.Error, is_killed: Bool) {
   if Exec.stream(server, :output)?.next() is none { panic("the server didn't start") }
 
   var clients = List<net.Conn>()
-  for node in 0..size {
+  for node in 0..=operator {
     clients.push(net.connect("127.0.0.1", port))
     check(ask(clients[node], "HELLO {token_of(node)}"), "OK {name_of(node)}\n")
   }
@@ -103,7 +112,17 @@ fn resume(clients: [net.Conn]) {
   report_until(clients, 7, size, "2:9", "CONTINUE best_group epoch=2")
 }
 
+fn take_back_wrong_report(clients: [net.Conn]) {
+  wrong = "2:{Int.max_value()}"
+  _ = ask(clients[0], "REPORT {wrong}")
+  report_until(clients, 0, size, "2:9", "WAIT no_up_to_date_copy newest={wrong}")
+  check(ask(clients[operator], "ACCEPT_LOSS {wrong} 2:9"), "OK\n")
+  report_until(clients, 0, size, "2:9", "WAIT open")
+  report_until(clients, 0, size, "3:9", "CONTINUE best_group epoch=3")
+}
+
 fn main() {
   with_server(split, is_killed: true)
   with_server(resume, is_killed: false)
+  with_server(take_back_wrong_report, is_killed: false)
 }
