@@ -8,7 +8,7 @@ A group can win only if it has an up-to-date copy. Of those, the most voting wei
     TOKENS=a:a-0123456789abcdef,b:b-0123456789abcdef \
       tmp/main --listen 127.0.0.1:7400 --nodes a=2,b --lease 5s --data data
 
-`--nodes` gives each node's name and weight (1 by default). `--lease` is how long a permission or a report lasts (10s by default). Each node needs a random token in TOKENS, and a token with any other name can only ask for STATUS. There's no TLS, so use a private network or a tunnel.
+`--nodes` gives each node's name and weight (1 by default). `--lease` is how long a permission or a report lasts (10s by default). Each node needs a random token in TOKENS, and a token with any other name is an observer's, which can only ask for STATUS. `--operators NAME,...` says which observers may also accept a loss (none by default). Each of those names needs a token, and can't be in `--nodes`. There's no TLS, so use a private network or a tunnel.
 
 Here are two nodes on a connection each, once the witness has been up for six seconds. They start, lose each other, and b gives way.
 
@@ -35,6 +35,7 @@ It's lines of text over TCP. Each approved group gets a new number, its *epoch*.
 | `HELLO token` | This has to come first. The reply is `OK name`. |
 | `REPORT version name…` | "This is my copy, and I hear these nodes." The reply is one of those below. |
 | `STOPPED epoch version` | "I've stopped, my copy ended here, and I'll never serve in this epoch or an earlier one." The reply is `OK`. |
+| `ACCEPT_LOSS lost kept` | From an operator: "Give up the version `lost`, and carry on from `kept`." See "Accepting a loss". |
 | `STATUS` | The reply is `OK nodes=N …`, and N lines with each node's report and the longest that it could still have permission. |
 
 | Reply to REPORT | Why |
@@ -52,7 +53,7 @@ It's lines of text over TCP. Each approved group gets a new number, its *epoch*.
 | `STOP stale_data` | None of the node's groups has an up-to-date copy. |
 | `STOP outweighed`, `fewer_fresh_copies`, `lost_tie` | Its best group lost for that reason. |
 
-`ERR bad_token`, `hello_first`, `bad_request` and `too_long` close the connection. `ERR not_a_node` is for an observer, and `ERR unknown_epoch` for an epoch that this witness hasn't reached. After `ERR try_later` or no reply, send the request again, on a new connection if need be.
+`ERR bad_token`, `hello_first`, `bad_request` and `too_long` close the connection. `ERR not_a_node` is for an observer or an operator, and `ERR unknown_epoch` for an epoch that this witness hasn't reached. After `ERR try_later` or no reply, send the request again, on a new connection if need be.
 
 ### What a node has to do
 - Report several times in each lease, whatever the last reply was, and have one request open at a time.
@@ -63,7 +64,7 @@ It's lines of text over TCP. Each approved group gets a new number, its *epoch*.
 - **STOP:** stop serving, and then send STOPPED with that epoch, so that the others needn't wait. Do the same before a planned shutdown.
 - Keep one history within an epoch, as by having one writer, and never put a write on a copy that has moved on to a later epoch. The witness compares versions, and never sees the data.
 
-The witness protects a write once a report that includes it has been answered with CONTINUE. For a later write to survive a change of group, your own replication has to have put it on every member's copy, while each was still in that epoch.
+The witness protects a write once a report that includes it has been answered with CONTINUE. For a later write to survive a change of group, your own replication has to have put it on every member's copy, while each was still in that epoch. Either kind may be lost if an operator accepts a loss.
 
 ### Two epochs at once
 A handover waits for the nodes that it excludes, but not for those that stay. Say that a, b and c are in epoch 1, which b opened, and c is cut off. Then a may open epoch 2 and be told to continue while b, which hasn't heard yet, still has nearly a lease of permission for epoch 1. That lasts until b gets `catch_up` or its permission runs out, even if a and b lose each other meanwhile.
@@ -72,7 +73,33 @@ A handover waits for the nodes that it excludes, but not for those that stay. Sa
 
 So a CONTINUE isn't a lock. Tell a client that a write is safe only once it's protected or on every member's copy.
 
-If the witness's folder is lost, or the only up-to-date copy is, make sure that the old witness has stopped, and start one with an empty folder and the nodes that remain. Give it the longest lease that a node may still hold, which is the earlier one if `--lease` was shortened lately, or it won't wait long enough for the nodes that are left out. It then goes by the newest copy among them, which is the longest of the latest epoch, even if a copy from an earlier epoch is longer. It skips a billion epochs, so nodes need 64 bits for one. A node that was left out can be listed again later, and its old copy counts as stale. But if none of the remaining copies had joined any of the lost witness's epochs, the new one can't tell which to skip, so erase a node's copy before you list it again.
+### Accepting a loss
+If the only up-to-date copy is lost, or a node has reported a version that's too high, every node gets `WAIT no_up_to_date_copy`. The cure is for an operator to accept the loss. **Protected writes may be lost by it.** If a node keeps reporting wrongly, stop it first, or its next report becomes the newest again.
+
+STATUS shows the newest version, and each *current* report. Here a has died at 1:55, and ops is an operator.
+
+    b> REPORT 1:50                 WAIT no_up_to_date_copy newest=1:55
+    ops> ACCEPT_LOSS 1:55 1:50     OK
+    b> REPORT 1:50                 WAIT open_epoch epoch=2 group=b
+    b> REPORT 2:50                 CONTINUE best_group epoch=2 group=b lease_ms=1000
+    a> REPORT 1:55                 STOP stale_data epoch=2 winner=b
+
+The reply is the first of these that applies. A refusal changes nothing, and leaves the connection open.
+
+| Reply to ACCEPT_LOSS | Why |
+|-|-|
+| `ERR not_an_operator` | The caller isn't in `--operators`. |
+| `ERR no_epoch` | No group has been approved yet. |
+| `ERR not_stuck` | A current report has an up-to-date copy. |
+| `ERR wrong_version` | `lost` isn't the newest version, `kept` isn't a current report's, or a current report is ahead of `kept` (as high in both parts, and higher in one). |
+| `OK` | It's saved, and the log names the operator and both versions. |
+
+`kept` becomes the newest version, and the epoch ends. No permission ends, and no report is withdrawn. The next group is chosen, fenced and opened as usual, and only later reports count toward settling it. Until its epoch opens, any copy that comes back and reaches the newest version becomes the newest. So the lost copy can win after all, and if it's from a later epoch than `kept`, it may lack some of that copy's writes.
+
+After `ERR try_later` or no reply, the acceptance may have been saved without being logged. A repeat is then refused, so look at STATUS.
+
+### Replacing the witness
+If the witness's folder is lost, make sure that the old witness has stopped, and start one with an empty folder and the nodes that remain. Give it the longest lease that a node may still hold, which is the earlier one if `--lease` was shortened lately, or it won't wait long enough for the nodes that are left out. It then goes by the newest copy among them, which is the longest of the latest epoch, even if a copy from an earlier epoch is longer. It skips a billion epochs, so nodes need 64 bits for one. A node that was left out can be listed again later, and its old copy counts as stale. But if none of the remaining copies had joined any of the lost witness's epochs, the new one can't tell which to skip, so erase a node's copy before you list it again.
 
 Never restore the folder from a backup, since the witness would forget what it had approved. For the same reason, use an empty folder if a file in it may have been cut short, which a start can't always detect. Set `BACKUP_SENT=none` to stop the log from asking for backups.
 
@@ -83,12 +110,12 @@ These hold for any reports, with a clock that doesn't go back.
 - When a group is approved, and whenever a node is told to continue, every member's latest report is less than a lease old and names every other member, and some member's copy is up to date.
 - The group that's approved beats every other that can win, in the order at the top of this page, with the weights in the witness's list.
 - A node's report still counts after it has obeyed a STOP.
-- An accepted version that reaches the newest, in both epoch and position, becomes the newest. That goes for any REPORT, whatever its reply, and for any STOPPED. Once a group has been approved, neither part of the newest goes back.
+- An accepted version that reaches the newest, in both epoch and position, becomes the newest. That goes for any REPORT, whatever its reply, and for any STOPPED. Once a group has been approved, neither part of the newest goes back, except by an accepted loss.
 - A REPORT or a STOPPED is refused for its epoch exactly when that's later than the last one approved, and then changes nothing. Before the first group, any epoch up to 2^62 is accepted.
 
-**What a CONTINUE promises,** through any later reports, confirmations and restarts on the same folder, even with another lease or list of nodes
+**What a CONTINUE promises,** through any later reports, confirmations, accepted losses and restarts on the same folder, even with another lease or list of nodes
 - No group without that node is approved or told to continue, until the lease and a tenth more have passed, or the node has sent STOPPED for that epoch or a later one.
-- Any group that's told to continue has a copy that reaches the version which the node reported. So does any copy that a node is told to open an epoch from, or to catch up from.
+- Any group that's told to continue has a copy that reaches the version which the node reported. So does any copy that a node is told to open an epoch from, or to catch up from. If an operator keeps a version that doesn't reach it, the promise is about the kept version from then on.
 - No copy from an earlier epoch is told to continue. A member may still be serving in one, as "Two epochs at once" says.
 
 **When things move**
@@ -100,22 +127,26 @@ These hold for any reports, with a clock that doesn't go back.
 - Once a member has confirmed stopping in the current epoch, nobody is told to continue in it. No report ends an epoch except by starting the next. Each approved group's epoch is one more than the last, apart from a replacement's skip.
 - Deciding on a report always ends, and can't panic unless the epoch's number overflows.
 
+**Accepting a loss**
+- An operator's ACCEPT_LOSS is accepted or refused exactly as its table says, and a refusal changes nothing.
+- An acceptance takes the newest version from `lost` to `kept`, ends the epoch, and has every node that isn't silent report again before the next group settles. It changes no permission, report, wait after a start or epoch's number.
+
 **Saving**
-- Every change saves the witness's record, and a verdict is only put into words once the store has finished that change. The same goes for the OK to a STOPPED.
+- Every change saves the witness's record, and a verdict is only put into words once the store has finished that change. The same goes for the OK to a STOPPED or an ACCEPT_LOSS.
 - The record reads back exactly. If the list of nodes has changed, the members and the opener keep their names, and the epoch ends if a member is missing, but not for any other change.
-- No start or request lowers the saved epoch or, after the first group, the newest version. None resumes an epoch that has ended, or shortens the saved lease within an epoch. These four are also checked on every change.
+- No start or request lowers the saved epoch or, after the first group, the newest version, except that an acceptance goes from its `lost` to its `kept` as it ends the epoch. None resumes an epoch that has ended, or shortens the saved lease within an epoch. These four are also checked on every change.
 
 **Names**
-- A report or a confirmation counts only for the node whose token opened the connection, and STATUS needs a token.
+- A report or a confirmation counts only for the node whose token opened the connection, and STATUS needs a token. A loss is accepted only on a connection whose token's name is in the list of operators.
 - If a request parses, it has the numbers that were sent, and a report hears just the listed nodes that it names. CONTINUE, STOP, `open_epoch` and `catch_up` name just the members of the group that was decided.
 
 ### Where the proofs stop
 They take Stet's libraries at their word that a finished change is on disk, and that a token is its owner's. They compare versions, and can't show that a node does its duties or that its data matches its version. The proof about a CONTINUE uses the server's own functions to decide, save and read back, but it calls them itself.
 
 These are only tested:
-- That a cluster recovers over many reports, and that the writes themselves survive. A simulated cluster tries that with splits, delays, slow clocks, slow catch-ups, two epochs at once, restarts that change the list of nodes, and a replaced witness.
-- That the server gives those functions its settings and the right time, and sends the reply that it worded.
-- That a valid token, request or `--nodes` is accepted and that `--nodes` is read rightly, which of the other WAIT replies is given and what it says, STATUS, and that tokens stay out of replies and the log.
+- That a cluster recovers over many reports, and that the writes themselves survive. A simulated cluster tries that with splits, delays, slow clocks, slow catch-ups, two epochs at once, restarts that change the list of nodes, accepted losses, and a replaced witness.
+- That the server gives those functions its settings and the right time, and sends the reply that it worded. One test has a report wait behind another change, to show that it's judged by the time at which it's decided. For ACCEPT_LOSS, it's proved that the clock is read inside the change.
+- That a valid token, request or `--nodes` is accepted and that `--nodes` and `--operators` are read rightly, the words of a refusal and of the log, which of the other WAIT replies is given and what it says, STATUS, and that tokens stay out of replies and the log.
 - Saving through crashes, power failures and disk faults.
 
 ## The source
