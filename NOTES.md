@@ -1,7 +1,11 @@
 # Notes
 
 ## Open questions
-None.
+- If the old writer and an excluded node both still have permission, whom does the old writer's
+  `WAIT fencing` name? It names both. The other members' replies name only the excluded node.
+- Should turning `--one-writer` on wait for permission that was given without it? It doesn't, since
+  those replies named no writer. So a node that writes under one isn't covered by rule 11, and
+  README.md tells the operator to pause writes first.
 
 ## Rules that must always hold
 1. Two sides of a split never carry on as separate groups. A new group is approved only after every
@@ -14,17 +18,22 @@ None.
 6. No node can report, or confirm stopping, for another.
 7. Once a report that includes a write has been answered with CONTINUE, no later epoch starts without
    that write, unless an operator then accepts a loss or gives the witness an empty folder. This
-   holds in full from one acceptance to the next.
+   holds in full from one acceptance to the next. With `--one-writer`, it covers the writes up to
+   the report's mark.
 8. Once a group has been approved, only an operator's accepted ACCEPT_LOSS lowers the newest version,
    and only from `lost` to `kept`.
 9. Accepting a loss never lets both sides serve: it shortens no wait for an excluded node, and no
    epoch's number is used again.
 10. A request is judged by the time at which it's decided, so time never goes back between decisions.
+11. Two nodes never have permission as the writer at the same time, even across restarts of the
+    witness and accepted losses.
+12. Without `--one-writer`, none of its rules apply: a good mark is ignored, and no reply names a
+    writer or waits for one.
 
 ## Other rules
 The owner has decided these five:
 - A handover doesn't wait for the members that stay, so two of them may serve in different epochs
-  for up to a lease.
+  for up to a lease. With `--one-writer`, it does wait for a writer that's being replaced.
 - Up to date means reaching the newest version, even if the node that reported it has gone silent.
 - A winner needs no majority.
 - Nobody serves without the witness's permission, so if it's down for longer than a lease, all stop.
@@ -53,3 +62,10 @@ The rest:
   witness hasn't reached is refused like any other wrong version, and never with `unknown_epoch`.
 - A loss may be accepted while a start is being waited out. Only reports made since that start are
   current, and the next group still waits.
+- A bad mark is a bad request whoever sends it. The word `committed` with no `=` is a node's name.
+- An epoch that was approved without `--one-writer` has its opener as the writer once that's turned
+  on, unless the opener has been off `--nodes` since.
+- Builds from before `--one-writer` saved the first-listed node in place of an opener that was taken
+  off `--nodes`. If that node is a member, it counts as the old writer of the epoch, which has ended.
+- An old writer that's being replaced is waited for even if its permission is only a follower's,
+  from an earlier epoch.
