@@ -19,8 +19,8 @@ pub spec fn SavedRecord.describes(self, cluster: Cluster, record: Record) -> Boo
   @epoch == record.epoch
     and record.group.is_named_by(cluster, @members)
     and @members.is_empty() == (record.group == Group {})
-    and @opener is some(name)
-    and cluster.names_as(record.opener, name)
+    and (@opener is none) == (record.opener is none)
+    and (if @opener is some(name) and record.opener is some(node) { cluster.names_as(node, name) })
     and @has_ended == record.has_ended
     and @newest == record.newest
     and @longest_lease == record.longest_lease
@@ -34,7 +34,7 @@ pub fn to_saved(cluster: Cluster, record: Record) -> SavedRecord {
   SavedRecord {
     epoch: record.epoch,
     members: record.group.names(cluster),
-    opener: cluster.voters[record.opener].name,
+    opener: if record.opener is some(node) { cluster.voters[node].name } else { none },
     has_ended: record.has_ended,
     newest: record.newest,
     longest_lease: record.longest_lease,
@@ -51,7 +51,7 @@ pub fn from_saved(cluster: Cluster, saved: SavedRecord) -> Record {
   // The members and the opener are the same nodes, wherever they now are in the list.
   claim every node, voter in cluster.voters {
     result.group.has(node) == saved.members.has(voter.name)
-      and (saved.opener != voter.name or result.opener == node)
+      and (result.opener == node) == (saved.opener == voter.name)
   }
 
   // The epoch carries on just if it hadn't ended, and all of its members are still listed.
@@ -65,7 +65,7 @@ pub fn from_saved(cluster: Cluster, saved: SavedRecord) -> Record {
   Record {
     epoch: saved.epoch,
     group: groups.of_names(cluster, saved.members.map(name => name[..])),
-    opener: opener else 0,  // If there's none, the epoch is 0 or has ended.
+    opener,  // If there's none, the epoch is 0 or has ended.
     has_ended: saved.has_ended or has_lost_member,
     newest: saved.newest,
     longest_lease: saved.longest_lease,

@@ -26,7 +26,7 @@ pub type LossRefusal = no_epoch | not_stuck | wrong_version
 pub data Record {
   epoch: Epoch = 0,  // This is 0 until the first group is approved.
   group: Group = Group {},
-  opener: Node = 0,         // the member whose copy the epoch starts from
+  opener: Node? = none,     // the member whose copy the epoch starts from, until it's unlisted
   has_ended: Bool = false,  // A member has stopped, so no more permission is given in this epoch.
   newest: Version = Version {},
   longest_lease: Duration = 0s,  // of any permission that may not have run out
@@ -34,7 +34,7 @@ pub data Record {
 
 // Every node that the record mentions is in the cluster, so it has a name to be saved by.
 pub spec fn Record.fits(self, cluster: Cluster) -> Bool {
-  @opener < cluster.voters.size
+  (if @opener is some(opener) { opener < cluster.voters.size })
     and every node in cluster.voters.size..max_nodes { not @group.has(node) }
 }
 
@@ -268,9 +268,9 @@ pub fn Witness.report(
   // The new epoch has an opener with an up-to-date copy, which is told to open it.
   claim if is_approval(was, @record) {
     not @record.has_ended
-      and @record.group.has(@record.opener)
-      and @candidates[@record.opener] is some(opener)
-      and reaches(opener.version, @record.newest)
+      and @record.opener is some(opener)
+      and @record.group.has(opener)
+      and @has_newest(opener)
   }
 
   claim if succeeds and @has_best_group() and not @record.has_ended {
@@ -555,7 +555,8 @@ fn Witness.decide(edit self, node: Node, now: MonotonicTime) -> Verdict {
 // An epoch is given up when a member stops, or if its opener is overtaken before it has opened it.
 fn Witness.can_use_epoch(self) -> Bool {
   is_open = @record.newest.epoch == @record.epoch
-  not @record.has_ended and (is_open or @survey().is_up_to_date(@record.opener))
+  can_be_opened = @record.opener is some(opener) and @survey().is_up_to_date(opener)
+  not @record.has_ended and (is_open or can_be_opened)
 }
 
 fn Witness.reason_to_delay(self, now: MonotonicTime) -> WaitReason? {
@@ -602,8 +603,9 @@ fn Witness.renew(edit self, node: Node, reason: CarryOnReason, now: MonotonicTim
 // Says how a member gets in step with a new epoch. Only the opener marks its own copy, so that the
 // epoch has one history. The others wait for that, since until then it may still be writing.
 fn Witness.step_into_epoch(self, node: Node) -> WaitReason {
-  Record { epoch, group, opener, newest, .. } = @record
+  Record { epoch, group, newest, .. } = @record
   if newest.epoch == epoch { return :catch_up(epoch, group, @source_in(group)) }
+  opener = @record.opener else panic("an epoch that can't be opened is given up")
   if node == opener { :open_epoch(epoch, group) } else { :opening(epoch, opener) }
 }
 
@@ -641,6 +643,10 @@ spec fn Witness.shown_version(self, node: Node, now: MonotonicTime) -> Version? 
   if @reported_at[node] + @lease > now { @candidates[node]?.version } else { none }
 }
 
+spec fn Witness.has_newest(self, node: Node) -> Bool {
+  @candidates[node] is some(report) and reaches(report.version, @record.newest)
+}
+
 // What claims judge a choice by. It's built from the fields, and not by the code's `survey`.
 spec fn Witness.survey_against(self, incumbent: Group) -> Survey {
   Survey { candidates: @candidates, newest: @record.newest, incumbent }
@@ -649,8 +655,7 @@ spec fn Witness.survey_against(self, incumbent: Group) -> Survey {
 // `winner` is the best group, and it can't have the epoch in `was`: that's another group's, or has
 // ended, or can't be opened, since its opener has no up-to-date copy.
 spec fn Witness.calls_for_new_epoch(self, was: Record, winner: Group) -> Bool {
-  can_be_opened =
-    @candidates[was.opener] is some(opener) and reaches(opener.version, @record.newest)
+  can_be_opened = was.opener is some(opener) and @has_newest(opener)
   has_every_report = every node in 0..@cluster.voters.size { @candidates[node] is not none }
   (was.epoch > 0 or has_every_report)
     and @survey_against(was.group).is_best(winner)
