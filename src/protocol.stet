@@ -2,12 +2,13 @@
 import ./cluster { Cluster, Name, max_nodes }
 import ./groups { Group }
 import ./verdicts { Verdict, WaitReason }
-import ./versions { Epoch, Loss, Version, version_text }
+import ./versions { Epoch, Loss, Position, Version, version_text }
 import ./witness { Witness }
 
+// `mark` is how much of its copy the node wants protected.
 pub type Request =
-  | report(version: Version, hears: Group)
-  | stopped(epoch: Epoch, version: Version)
+  | report(version: Version, mark: Position, hears: Group)
+  | stopped(epoch: Epoch, version: Version, mark: Position)
   | accept_loss(Loss)
   | status
 
@@ -18,25 +19,41 @@ spec fn is_written_as(version: Version, word: [u8]) -> Bool {
   parsed_int(word[..colon]) == version.epoch and parsed_int(word[colon + 1..]) == version.position
 }
 
+spec fn has_mark(rest: [[u8]]) -> Bool { rest.size > 0 and rest[0].starts_with("committed=") }
+
+// The words after a version, apart from its mark.
+spec fn after_mark(rest: [[u8]]) -> [[u8]] {
+  if has_mark(rest) { rest[1..] } else { rest }
+}
+
+spec fn is_mark_of(version: Version, mark: Position, rest: [[u8]]) -> Bool {
+  if not has_mark(rest) { return mark == version.position }
+  parsed_int(rest[0]["committed=".size..]) == mark and mark <= version.position
+}
+
 pub fn parse(cluster: Cluster, line: [u8]) -> Request? {
   spec sent = line.word_list()
 
-  // A report hears just the nodes that it names, and has the version that it gives.
-  claim if result is some(:report(version, hears)) {
+  // A report hears just the nodes that it names, and has the version and the mark that it gives.
+  claim if result is some(:report(version, mark, hears)) {
     sent.size >= 2
       and sent[0] == "REPORT"
       and is_written_as(version, sent[1])
+      and is_mark_of(version, mark, sent[2..])
       and every node in 0..max_nodes {
         hears.has(node)
-          == (cluster.voters.get(node) is some(voter) and sent[2..].has(voter.name.bytes))
+          == (cluster.voters.get(node) is some(voter)
+            and after_mark(sent[2..]).has(voter.name.bytes))
       }
   }
 
-  claim if result is some(:stopped(epoch, version)) {
-    sent.size == 3
+  claim if result is some(:stopped(epoch, version, mark)) {
+    sent.size >= 3
       and sent[0] == "STOPPED"
       and parsed_int(sent[1]) == epoch
       and is_written_as(version, sent[2])
+      and is_mark_of(version, mark, sent[3..])
+      and after_mark(sent[3..]).is_empty()
   }
 
   claim if result is some(:accept_loss(loss)) {
@@ -48,9 +65,17 @@ pub fn parse(cluster: Cluster, line: [u8]) -> Request? {
 
   words = (try line.utf8()).words().list()
   match words {
-    ["REPORT", version, ..] =>
-      :report(try parse_version(version), try parse_peers(cluster, words[2..]))
-    ["STOPPED", epoch, version] => :stopped(try epoch.parse_digits(10), try parse_version(version))
+    ["REPORT", word, ..] => {
+      version = try parse_version(word)
+      (mark, names) = try parse_mark(version, words[2..])
+      :report(version, mark, try parse_peers(cluster, names))
+    }
+    ["STOPPED", epoch, word, ..] => {
+      version = try parse_version(word)
+      (mark, rest) = try parse_mark(version, words[3..])
+      if not rest.is_empty() { return none }
+      :stopped(try epoch.parse_digits(10), version, mark)
+    }
     ["ACCEPT_LOSS", lost, kept] =>
       :accept_loss(Loss { lost: try parse_version(lost), kept: try parse_version(kept) })
     ["STATUS"] => :status
@@ -61,6 +86,14 @@ pub fn parse(cluster: Cluster, line: [u8]) -> Request? {
 fn parse_version(word: Str) -> Version? {
   (epoch, position) = word.cut(':')
   Version { epoch: try epoch.parse_digits(10), position: try (try position).parse_digits(10) }
+}
+
+// Reads the words after a version. Returns their mark, which is the whole copy if they don't begin
+// with one, and the words that are left.
+fn parse_mark(version: Version, words: [Str]) -> (Position, [Str])? {
+  digits = words.first()?.strip_prefix("committed=") else return (version.position, words)
+  mark = try digits.parse_digits(10)
+  if mark <= version.position { (mark, words[1..]) } else { none }
 }
 
 // A name that isn't in the cluster is skipped, so that the nodes and the witness needn't learn of a

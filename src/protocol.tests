@@ -4,12 +4,30 @@ const abc = cluster.parse("a,b,c")
 
 test "a report has a version, and then the nodes that are heard" {
   version = Version { epoch: 3, position: 120 }
-  expect parse(abc, "REPORT 3:120 c a") == :report(version, groups.of_names(abc, ["a", "c"]))
-  expect parse(abc, "REPORT 3:120") == :report(version, Group {})
-  expect parse(abc, "REPORT 3:120 newcomer b b") == :report(version, groups.of_names(abc, ["b"]))
+  expect parse(abc, "REPORT 3:120 c a") == :report(version, 120, groups.of_names(abc, ["a", "c"]))
+  expect parse(abc, "REPORT 3:120") == :report(version, 120, Group {})
+  expect parse(abc, "REPORT 3:120 newcomer b b")
+    == :report(version, 120, groups.of_names(abc, ["b"]))
 }
 
-expect parse(abc, "STOPPED 4 3:120") == :stopped(4, Version { epoch: 3, position: 120 })
+expect parse(abc, "STOPPED 4 3:120") == :stopped(4, Version { epoch: 3, position: 120 }, 120)
+
+test "a mark may follow the version, up to its position" (version: Version, other: Position) {
+  mark = each(0, version.position, other)
+  marked = "{version_text(version)} committed={mark}"
+  (report, stopped) = (parse(abc, "REPORT {marked} b"), parse(abc, "STOPPED 4 {marked}"))
+  if mark <= version.position {
+    expect report == :report(version, mark, groups.of_names(abc, ["b"]))
+    expect stopped == :stopped(4, version, mark)
+  } else {
+    expect report is none and stopped is none
+  }
+}
+
+test "a node may be called committed" {
+  expect parse(cluster.parse("committed"), "REPORT 1:9 committed")
+    == :report(Version { epoch: 1, position: 9 }, 9, Group { bits: 1 })
+}
 
 test "a malformed request is refused" {
   line = each(
@@ -25,6 +43,19 @@ test "a malformed request is refused" {
     "REPORT 1:9223372036854775808",
     "REPORT 1:1 a,b",
     "REPORT 1:1 B",
+    "REPORT 1:40 committed=41",
+    "REPORT 1:40 committed=",
+    "REPORT 1:40 committed=-1",
+    "REPORT 1:40 committed=+1",
+    "REPORT 1:40 committed=1:40",
+    "REPORT 1:40 committed=9223372036854775808",
+    "REPORT 1:40 Committed=40",
+    "REPORT committed=40 1:40",
+    "REPORT 1:40 b committed=40",
+    "REPORT 1:40 committed=40 committed=40",
+    "STOPPED 1 1:40 committed=41",
+    "STOPPED 1 1:40 committed=40 a",
+    "STOPPED 1 1:40 committed=40 committed=40",
     "STOPPED 1",
     "STOPPED -1 1:1",
     "STOPPED 1 1:1 a",
@@ -33,6 +64,7 @@ test "a malformed request is refused" {
     "ACCEPT_LOSS 1 1:50",
     "ACCEPT_LOSS 1:55 1:-1",
     "ACCEPT_LOSS 1:55 1:50 b",
+    "ACCEPT_LOSS 1:55 1:50 committed=50",
   )
   expect parse(abc, line) is none
 }
@@ -80,7 +112,7 @@ test "a report hears just the nodes that it names, and a reply names just its gr
   }
 
   line = "REPORT 1:1 d db- {named.reversed().join(" ")} db-100"
-  expect parse(similar, line) == :report(Version { epoch: 1, position: 1 }, Group { bits })
+  expect parse(similar, line) == :report(Version { epoch: 1, position: 1 }, 1, Group { bits })
   expect verdict_text(similar, :carry_on(:best_group, 1, Group { bits }, 1s))
     == "CONTINUE best_group epoch=1 group={if bits == 0 { "-" } else { named.join(",") }} lease_ms=1000"
 }

@@ -102,11 +102,17 @@ pub fn handle_connection(
 fn respond(cluster: Cluster, caller: Caller, request: Request) -> Text {
   // The witness is given just who is calling, and what the request said.
   claim before Witness.report(_, node, hears, version, _) {
-    caller == :node(node) and request == :report(version, hears)
+    caller == :node(node)
+      and request is :report(sent, _, heard)
+      and sent == version
+      and heard == hears
   }
 
   claim before Witness.confirm_stop(_, node, epoch, version) {
-    caller == :node(node) and request == :stopped(epoch, version)
+    caller == :node(node)
+      and request is :stopped(ended, sent, _)
+      and ended == epoch
+      and sent == version
   }
 
   claim before Witness.accept_loss(_, loss, _) { request == :accept_loss(loss) }
@@ -119,7 +125,7 @@ fn respond(cluster: Cluster, caller: Caller, request: Request) -> Text {
   }
 
   // Likewise, a node's STOPPED only gets its OK once it has been taken in, and that's on disk.
-  claim if succeeds and request is :stopped(_, _) and caller is :node(_) {
+  claim if succeeds and request is :stopped(_, _, _) and caller is :node(_) {
     Witness.confirm_stop returned _ and saved_state.Database<state.State>.change<()> returned _
   }
 
@@ -130,11 +136,11 @@ fn respond(cluster: Cluster, caller: Caller, request: Request) -> Text {
 
   match (request, caller) {
     (:status, _) => protocol.status_text(state.current(), Clock.monotonic())
-    (:report(version, hears), :node(node)) => {
+    (:report(version, _, hears), :node(node)) => {
       verdict = state.update((witness, now) => witness.report(node, hears, version, now))
       protocol.verdict_text(cluster, verdict)
     }
-    (:stopped(epoch, version), :node(node)) => {
+    (:stopped(epoch, version, _), :node(node)) => {
       state.update((witness, _) => witness.confirm_stop(node, epoch, version))
       "OK"
     }
