@@ -6,7 +6,7 @@ import ./groups { Group }
 import ./ranking { holds_copy_of }
 import ./saved_record { from_saved, to_saved }
 import ./verdicts { Verdict }
-import ./versions { Epoch, Loss, Version, reaches }
+import ./versions { Epoch, Loss, Position, Version, reaches }
 import ./witness { Lease, Witness, slow_clock_end }
 
 // A CONTINUE that answered this node's report of this version.
@@ -17,7 +17,8 @@ pub type History {
   grant: Grant,
   witness: Witness,
   now: MonotonicTime,
-  // This is the grant's version, until an operator keeps one that doesn't reach it.
+  // This is the grant's version, or with one writer its mark, until an operator keeps a version
+  // that doesn't reach it.
   protected: Version,
   has_confirmed: Bool = false,  // The node has sent STOPPED for the grant's epoch, or a later one.
 }
@@ -59,14 +60,16 @@ pub fn History.begin(
   node: Node,
   hears: Group,
   version: Version,
+  mark: Position,
   now: MonotonicTime,
 ) -> History? {
-  require node < witness.cluster.voters.size
+  require node < witness.cluster.voters.size, mark <= version.position
   require witness.record.epoch > 0 or witness.record.group.is_empty()  // State.rules proves this.
 
-  :carry_on(_, _, _, lease) = witness.report(node, hears, version, now) else return none
+  :carry_on(_, _, _, lease) = witness.report(node, hears, version, mark, now) else return none
   grant = Grant { name: witness.cluster.voters[node].name, version, at: now, lease }
-  History { grant, witness, now, protected: version }
+  protected = if witness.has_one_writer { Version { ..version, position: mark } } else { version }
+  History { grant, witness, now, protected }
 }
 
 pub fn History.wait(edit self, time: Duration) {
@@ -75,8 +78,14 @@ pub fn History.wait(edit self, time: Duration) {
   @now += time
 }
 
-pub fn History.report(edit self, node: Node, hears: Group, version: Version) -> Verdict {
-  require node < @witness.cluster.voters.size
+pub fn History.report(
+  edit self,
+  node: Node,
+  hears: Group,
+  version: Version,
+  mark: Position,
+) -> Verdict {
+  require node < @witness.cluster.voters.size, mark <= version.position
 
   // **One side only.** While the node may be serving, no group without it is approved or carries
   // on.
@@ -101,11 +110,13 @@ pub fn History.report(edit self, node: Node, hears: Group, version: Version) -> 
   // A member that's still serving in an earlier epoch is never told to carry on with that copy.
   claim if succeeds and result is :carry_on(_, _, _, _) { version.epoch >= @grant.version.epoch }
 
-  @witness.report(node, hears, version, @now)
+  @witness.report(node, hears, version, mark, @now)
 }
 
-pub fn History.confirm_stop(edit self, node: Node, epoch: Epoch, version: Version) {
-  @witness.confirm_stop(node, epoch, version)
+pub fn History.confirm_stop(edit self, node: Node, epoch: Epoch, version: Version, mark: Position) {
+  require mark <= version.position
+
+  @witness.confirm_stop(node, epoch, version, mark)
   if @witness.cluster.find(@grant.name) == node and epoch >= @grant.version.epoch {
     @has_confirmed = true
   }
@@ -117,10 +128,10 @@ pub fn History.accept_loss(edit self, loss: Loss) {
   if not loss.kept.covers(@protected) { @protected = loss.kept }
 }
 
-// Only the saved form survives, and the list of nodes and the lease may be anything afterward.
-pub fn History.restart(edit self, cluster: Cluster, lease: Lease) {
+// Only the saved form survives, and the settings may be anything afterward.
+pub fn History.restart(edit self, cluster: Cluster, lease: Lease, has_one_writer: Bool) {
   saved = to_saved(@witness.cluster, @witness.record)
-  @witness = Witness(cluster, lease, from_saved(cluster, saved), @now)
+  @witness = Witness(cluster, lease, from_saved(cluster, saved), @now, has_one_writer)
 }
 
 // A node reports, and if it's told to stop, it confirms that with the same copy. Returns the
@@ -130,9 +141,10 @@ pub fn report_and_obey(
   node: Node,
   hears: Group,
   version: Version,
+  mark: Position,
   now: MonotonicTime,
 ) -> Witness? {
-  require node < witness.cluster.voters.size
+  require node < witness.cluster.voters.size, mark <= version.position
 
   // **Obeying costs nothing.** It changes nothing that groups are ranked by.
   claim if succeeds and result is some(ignored) {
@@ -141,8 +153,8 @@ pub fn report_and_obey(
       and witness.record.group == ignored.record.group
   }
 
-  :stop(_, epoch, _) = witness.report(node, hears, version, now) else return none
+  :stop(_, epoch, _) = witness.report(node, hears, version, mark, now) else return none
   ignored = witness
-  witness.confirm_stop(node, epoch, version)
+  witness.confirm_stop(node, epoch, version, mark)
   ignored
 }

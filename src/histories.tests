@@ -7,12 +7,15 @@ test "a grant outlasts restarts that shorten the lease and take its node off the
   now = Clock.monotonic()
   version = Version { epoch: 1, position: 7 }
   record = Record { epoch: 1, group: groups.of_names(ab, ["a"]), newest: version }
-  var history = History.begin(Witness(ab, 10s, record, now), 0, Group {}, version, now)
+  var history = History.begin(Witness(ab, 10s, record, now), 0, Group {}, version, 7, now)
     else panic("a wasn't told to continue")
 
-  for nodes in ["b,a", "b"] { history.restart(cluster.parse(nodes), 1s) }
+  for nodes in ["b,a", "b"] {
+    history.restart(cluster.parse(nodes), 1s, has_one_writer: false)
+  }
+
   history.wait(11s - 1us)
-  expect history.report(0, Group {}, version) == :wait(:starting(1us))
+  expect history.report(0, Group {}, version, 7) == :wait(:starting(1us))
   history.wait(1us)
-  expect history.report(0, Group {}, version) is :wait(:open_epoch(2, _))
+  expect history.report(0, Group {}, version, 7) is :wait(:open_epoch(2, _))
 }

@@ -1,5 +1,5 @@
 // witness --listen HOST:PORT --nodes NAME[=WEIGHT],... [--lease 10s] [--data DIR]
-//   [--operators NAME,...]
+//   [--operators NAME,...] [--one-writer]
 //
 // Chooses the one group of a split cluster's nodes that may carry on. README.md has the protocol.
 import cli
@@ -22,11 +22,12 @@ claim never uses Witness.accept_loss except [talk.handle_connection]
 
 // Chooses the one group of a split cluster's nodes that may carry on.
 data Options is cli.Cli {
-  listen: net.Address,  // where nodes connect
-  nodes: Text,          // the cluster, as NAME or NAME=WEIGHT, with commas between
-  lease: Lease = 10s,   // how long a node's permission lasts
-  data: cli.File?,      // the folder that the witness saves to (data by default)
-  operators: Text?,     // the names in TOKENS that may accept a loss, with commas between
+  listen: net.Address,       // where nodes connect
+  nodes: Text,               // the cluster, as NAME or NAME=WEIGHT, with commas between
+  lease: Lease = 10s,        // how long a node's permission lasts
+  data: cli.File?,           // the folder that the witness saves to (data by default)
+  operators: Text?,          // the names in TOKENS that may accept a loss, with commas between
+  one_writer: Bool = false,  // name each epoch's writer, and protect only committed writes
 }
 
 // Each node needs a token, in TOKENS. One with any other name is an observer's.
@@ -81,7 +82,7 @@ fn main() {
   operators = read_operators(options.operators, roster, tokens)
   folder: Path = options.data?.path() else "data"
   with saved_state.Store = database.open_in(folder) {
-    state.start(roster, options.lease)
+    state.start(roster, options.lease, options.one_writer)
     database.upkeep().run(() => serve(options.listen, roster, tokens, operators))
   }
 }

@@ -84,8 +84,14 @@ test "a status has a line for each node" {
   version = Version { epoch: 2, position: 105 }
   record = Record { epoch: 2, group: groups.of_names(abc, ["b"]), newest: version }
   var state = Witness(abc, 10s, record, now - 11s)
-  _ = state.report(1, Group {}, version, now)
-  _ = state.report(2, groups.of_names(abc, ["a", "b"]), Version { epoch: 1, position: 100 }, now)
+  _ = state.report(1, Group {}, version, 105, now)
+  _ = state.report(
+    2,
+    groups.of_names(abc, ["a", "b"]),
+    Version { epoch: 1, position: 100 },
+    100,
+    now,
+  )
   expect status_text(state, now + 300ms) == """
     OK nodes=3 epoch=2 ended=false group=b newest=2:105
     NODE a weight=1 permission_ms=0

@@ -189,7 +189,13 @@ fn World.deliver(edit self, message: Message) {
       @note_shown(replica)
       @machines[node].reported = replica
       epoch_before = @witness.record.epoch
-      verdict = @witness.report(position, @positions_of(hears), replica.version(), @now)
+      verdict = @witness.report(
+        position,
+        @positions_of(hears),
+        replica.version(),
+        replica.writes.size,
+        @now,
+      )
       if @witness.record.epoch != epoch_before {
         @approved = @machines_in(@witness.record.group)
         if @is_replacing { @finish_replacing() }
@@ -207,7 +213,7 @@ fn World.deliver(edit self, message: Message) {
     }
     :stopped(epoch, replica) => {
       position = @position_of(node) else return
-      @witness.confirm_stop(position, epoch, replica.version())
+      @witness.confirm_stop(position, epoch, replica.version(), replica.writes.size)
       @note_shown(replica)
       @post(node, asked_at, :confirmed)
     }

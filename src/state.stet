@@ -67,10 +67,11 @@ fn State.keep(edit self, witness: Witness, accepted: Loss? = none) {
 
 fn State.witness(self) -> Witness { @running.get(only_row) else panic("main calls start first") }
 
-pub fn start(cluster: Cluster, lease: Lease) {
+pub fn start(cluster: Cluster, lease: Lease, has_one_writer: Bool) {
   database.change(rules.no_caller(), (state, tx) => {
     tx.allow_when_full()
-    state.keep(Witness(cluster, lease, from_saved(cluster, state.saved), Clock.monotonic()))
+    record = from_saved(cluster, state.saved)
+    state.keep(Witness(cluster, lease, record, Clock.monotonic(), has_one_writer))
   })
 }
 

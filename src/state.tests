@@ -64,7 +64,7 @@ const ab = cluster.parse("a,b")
 const both = groups.of_names(ab, ["a", "b"])
 
 fn report(node: cluster.Node, epoch: Epoch) -> Verdict {
-  update((witness, now) => witness.report(node, both, Version { epoch, position: 40 }, now))
+  update((witness, now) => witness.report(node, both, Version { epoch, position: 40 }, 40, now))
 }
 
 // A change can't wait, and a slow sync doesn't hold up the next one. But a change that reads this
@@ -83,7 +83,7 @@ StallingClock is Clock {
 test "a report that waits its turn is judged by the time at which it's decided"
     with Fs, Disk, FileInfo, FileControl = FakeDisk.new() {
   with saved_state.Store = database.open_in("data") {
-    start(ab, 1s)
+    start(ab, 1s, has_one_writer: false)
     sim.sleep(1.2s)
     for node in [0, 1, 0] { _ = report(node, 0) }
     for node in [0, 1] {

@@ -63,8 +63,8 @@ pub fn handle_connection(
 ) {
   // **No node speaks for another.** A report or a confirmation counts only for the node whose token
   // opened the connection.
-  claim before Witness.report(_, node, _, _, _) { is_signed_in_as(cluster, node) }
-  claim before Witness.confirm_stop(_, node, _, _) { is_signed_in_as(cluster, node) }
+  claim before Witness.report(_, node, _, _, _, _) { is_signed_in_as(cluster, node) }
+  claim before Witness.confirm_stop(_, node, _, _, _) { is_signed_in_as(cluster, node) }
   claim auth_throttle.verify_token_text.calls.size <= 1
 
   // **Only an operator accepts a loss,** and it's under the name of that operator's token.
@@ -101,18 +101,12 @@ pub fn handle_connection(
 
 fn respond(cluster: Cluster, caller: Caller, request: Request) -> Text {
   // The witness is given just who is calling, and what the request said.
-  claim before Witness.report(_, node, hears, version, _) {
-    caller == :node(node)
-      and request is :report(sent, _, heard)
-      and sent == version
-      and heard == hears
+  claim before Witness.report(_, node, hears, version, mark, _) {
+    caller == :node(node) and request == :report(version, mark, hears)
   }
 
-  claim before Witness.confirm_stop(_, node, epoch, version) {
-    caller == :node(node)
-      and request is :stopped(ended, sent, _)
-      and ended == epoch
-      and sent == version
+  claim before Witness.confirm_stop(_, node, epoch, version, mark) {
+    caller == :node(node) and request == :stopped(epoch, version, mark)
   }
 
   claim before Witness.accept_loss(_, loss, _) { request == :accept_loss(loss) }
@@ -136,12 +130,12 @@ fn respond(cluster: Cluster, caller: Caller, request: Request) -> Text {
 
   match (request, caller) {
     (:status, _) => protocol.status_text(state.current(), Clock.monotonic())
-    (:report(version, _, hears), :node(node)) => {
-      verdict = state.update((witness, now) => witness.report(node, hears, version, now))
+    (:report(version, mark, hears), :node(node)) => {
+      verdict = state.update((witness, now) => witness.report(node, hears, version, mark, now))
       protocol.verdict_text(cluster, verdict)
     }
-    (:stopped(epoch, version, _), :node(node)) => {
-      state.update((witness, _) => witness.confirm_stop(node, epoch, version))
+    (:stopped(epoch, version, mark), :node(node)) => {
+      state.update((witness, _) => witness.confirm_stop(node, epoch, version, mark))
       "OK"
     }
     (:accept_loss(loss), :operator(name)) => {

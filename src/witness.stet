@@ -3,7 +3,7 @@ import ./cluster { Cluster, Node, max_nodes }
 import ./groups { Group }
 import ./ranking { Candidate, Survey, all_hear_each_other, holds_copy_of }
 import ./verdicts { CarryOnReason, Verdict, WaitReason }
-import ./versions { Epoch, Loss, Version, reaches }
+import ./versions { Epoch, Loss, Position, Version, reaches }
 
 // This leaves room to count on from any epoch that a new witness is told of.
 const max_inherited_epoch = 1 << 62
@@ -41,6 +41,7 @@ pub spec fn Record.fits(self, cluster: Cluster) -> Bool {
 pub type Witness {
   pub readonly cluster: Cluster,
   pub readonly lease: Lease,
+  pub readonly has_one_writer: Bool,
   pub readonly record: Record,
   // Permission that was given before the witness started has run out by this time.
   pub readonly hold_until: MonotonicTime,
@@ -71,6 +72,7 @@ pub type Witness {
     }
   }
   claim every method { @cluster == old @cluster and @lease == old @lease }
+  claim every method { @has_one_writer == old @has_one_writer }
   // Once a group has been approved, only an accepted loss lowers the newest version.
   claim every method except [accept_loss] {
     old @record.epoch == 0 or reaches(@record.newest, old @record.newest)
@@ -78,10 +80,17 @@ pub type Witness {
 
 // Starts from what was saved. It isn't known who has permission, even with a new record, since this
 // witness may be replacing another.
-pub fn Witness.new(cluster: Cluster, lease: Lease, record: Record, now: MonotonicTime) -> Witness {
+pub fn Witness.new(
+  cluster: Cluster,
+  lease: Lease,
+  record: Record,
+  now: MonotonicTime,
+  has_one_writer: Bool = false,
+) -> Witness {
   proved require record.fits(cluster)
 
   claim result.cluster == cluster and result.lease == lease
+  claim result.has_one_writer == has_one_writer
   claim result.hold_until == slow_clock_end(now, max(lease, record.longest_lease))
   claim result.record == Record { ..record, longest_lease: max(lease, record.longest_lease) }
   claim result.polled.is_empty() and every node in 0..max_nodes { result.candidates[node] is none }
@@ -90,6 +99,7 @@ pub fn Witness.new(cluster: Cluster, lease: Lease, record: Record, now: Monotoni
   Witness {
     cluster,
     lease,
+    has_one_writer,
     record: Record { ..record, longest_lease },
     hold_until: now + with_margin(longest_lease),
   }
@@ -98,15 +108,17 @@ pub fn Witness.new(cluster: Cluster, lease: Lease, record: Record, now: Monotoni
 // The witness waits a tenth longer than a node is told, in case the node's clock runs slow.
 fn with_margin(lease: Duration) -> Duration { lease + lease / 10 }
 
-// Takes in a node's report, and tells that node what to do.
+// Takes in a node's report, and tells that node what to do. `mark` is how much of its copy the node
+// wants protected.
 pub fn Witness.report(
   edit self,
   node: Node,
   hears: Group,
   version: Version,
+  mark: Position,
   now: MonotonicTime,
 ) -> Verdict {
-  require node < @cluster.voters.size
+  require node < @cluster.voters.size, mark <= version.position
 
   spec was = (old self).record
   spec has_no_early_group = was.epoch > 0 or was.group.is_empty()  // State.rules proves this.
@@ -221,15 +233,15 @@ pub fn Witness.report(
   }
 
   // **No lost writes.** By the time that a node may carry on, no copy is up to date unless it has
-  // all that the node reported, and has been in step with this epoch.
+  // all that the node reported, or with one writer marked, and has been in step with this epoch.
   claim if succeeds and result is :carry_on(_, epoch, _, _) {
     version.epoch == epoch
       and @record.newest.epoch == epoch
-      and @record.newest.position >= version.position
+      and @record.newest.position >= if @has_one_writer { mark } else { version.position }
   }
 
   // Its version counts, whatever it's told, and what counts as up to date never goes back.
-  claim if succeeds { takes_in(was, version, @record.newest) }
+  claim if succeeds { (old self).takes_in(version, mark, @record.newest) }
   claim if was.epoch > 0 { reaches(@record.newest, was.newest) }
 
   // Nor does it get ahead of the approved epoch, where no member's copy could reach it.
@@ -339,7 +351,7 @@ pub fn Witness.report(
 
   @check_epoch(version.epoch)
   @forget_expired(now)
-  @record.learn_of(version)
+  @record.learn_of(version, @protected_position(version, mark))
   @candidates[node] = Candidate { weight: @cluster.voters[node].weight, hears, version }
   @reported_at[node] = now
   verdict = @decide(node, now)
@@ -350,7 +362,9 @@ pub fn Witness.report(
 // Takes in a node's promise that it has stopped, and will never again serve in `epoch` or an
 // earlier one. `version` is where its copy ended up. A confirmation that's late or repeated does no
 // harm, since any permission that the node is given after it is for a later epoch.
-pub fn Witness.confirm_stop(edit self, node: Node, epoch: Epoch, version: Version) {
+pub fn Witness.confirm_stop(edit self, node: Node, epoch: Epoch, version: Version, mark: Position) {
+  require mark <= version.position
+
   spec was = (old self).record
   spec is_current = epoch == was.epoch and was.group.has(node)
 
@@ -376,12 +390,12 @@ pub fn Witness.confirm_stop(edit self, node: Node, epoch: Epoch, version: Versio
   claim @record.opener == was.opener and @record.longest_lease == was.longest_lease
 
   // Its version counts, even if the confirmation is late or comes from outside the group.
-  claim if succeeds { takes_in(was, version, @record.newest) }
+  claim if succeeds { (old self).takes_in(version, mark, @record.newest) }
   claim if was.epoch > 0 { reaches(@record.newest, was.newest) }
   claim if not has_unreachable_newest(was) { not has_unreachable_newest(@record) }
 
   @check_epoch(max(epoch, version.epoch))
-  @record.learn_of(version)
+  @record.learn_of(version, @protected_position(version, mark))
   if epoch == @record.epoch and @record.group.has(node) {
     @record.has_ended = true
     @permissions[node] = none
@@ -493,14 +507,16 @@ pub fn Witness.longest_permission(self, node: Node, now: MonotonicTime) -> Durat
 
 // Once a group is approved, neither part of `newest` goes back, so a copy that takes on a new epoch
 // without the data doesn't count. Before that, the longest copy of the latest epoch is the newest.
-fn Record.learn_of(edit self, version: Version) {
-  is_newest = if @epoch == 0 {
-    (version.epoch, version.position) > (@newest.epoch, @newest.position)
-  } else {
-    version.covers(@newest)
+fn Record.learn_of(edit self, version: Version, protected: Position) {
+  if @epoch == 0 {
+    if (version.epoch, version.position) > (@newest.epoch, @newest.position) { @newest = version }
+  } else if version.covers(@newest) {
+    @newest = Version { epoch: version.epoch, position: max(@newest.position, protected) }
   }
+}
 
-  if is_newest { @newest = version }
+fn Witness.protected_position(self, version: Version, mark: Position) -> Position {
+  if @has_one_writer { mark } else { version.position }
 }
 
 fn Witness.survey(self) -> Survey {
@@ -632,8 +648,13 @@ spec fn can_exist(record: Record, epoch: Epoch) -> Bool {
 
 spec fn has_unreachable_newest(record: Record) -> Bool { 0 < record.epoch < record.newest.epoch }
 
-// `newest` is what a copy has to reach, once a witness that had this record has accepted `version`.
-spec fn takes_in(before: Record, version: Version, newest: Version) -> Bool {
+// `newest` is what a copy has to reach, once this witness has accepted `version` with `mark`.
+spec fn Witness.takes_in(self, version: Version, mark: Position, newest: Version) -> Bool {
+  before = @record
+  if @has_one_writer and before.epoch > 0 and reaches(version, before.newest) {
+    return newest.epoch == version.epoch and newest.position == max(before.newest.position, mark)
+  }
+
   is_inherited = before.epoch == 0 and version.epoch > before.newest.epoch
   newest == if reaches(version, before.newest) or is_inherited { version } else { before.newest }
 }

@@ -1,38 +1,53 @@
 // Nodes are letters here, so "ab" is the group of nodes 0 and 1.
 fn group_of(letters: Str) -> Group { groups.matching(node => letters.has(u8(node) + 'a')) }
 
-fn at(epoch: Epoch, position: versions.Position) -> Version { Version { epoch, position } }
+fn at(epoch: Epoch, position: Position) -> Version { Version { epoch, position } }
 
 // A witness with a lease of ten seconds, and a clock that the test moves.
 type Bench { witness: Witness, now: MonotonicTime }
 
-fn Bench.new(nodes: Str = "a,b,c") -> Bench {
+fn Bench.new(nodes: Str = "a,b,c", has_one_writer: Bool = false) -> Bench {
   now = Clock.monotonic()
-  Bench { witness: Witness(cluster.parse(nodes), 10s, Record {}, now), now: now + 11s }
+  Bench {
+    witness: Witness(cluster.parse(nodes), 10s, Record {}, now, has_one_writer),
+    now: now + 11s,
+  }
 }
 
 fn Bench.restart(edit self, lease: Lease = 10s) {
-  @witness = Witness(@witness.cluster, lease, @witness.record, @now)
+  @witness = Witness(@witness.cluster, lease, @witness.record, @now, @witness.has_one_writer)
 }
 
-fn Bench.report(edit self, letter: u8, hears: Str, version: Version = at(1, 100)) -> Verdict {
-  @witness.report(letter - 'a', group_of(hears), version, @now)
+fn Bench.report(
+  edit self,
+  letter: u8,
+  hears: Str,
+  version: Version = at(1, 100),
+  mark: Position? = none,
+) -> Verdict {
+  @witness.report(letter - 'a', group_of(hears), version, mark else version.position, @now)
 }
 
-fn Bench.stop(edit self, letter: u8, epoch: Epoch, version: Version = at(1, 100)) {
-  @witness.confirm_stop(letter - 'a', epoch, version)
+fn Bench.stop(
+  edit self,
+  letter: u8,
+  epoch: Epoch,
+  version: Version = at(1, 100),
+  mark: Position? = none,
+) {
+  @witness.confirm_stop(letter - 'a', epoch, version, mark else version.position)
 }
 
 // All three nodes have been approved for epoch 1, and none has caught up with it.
-fn approved() -> Bench {
-  var bench = Bench()
+fn approved(has_one_writer: Bool = false) -> Bench {
+  var bench = Bench("a,b,c", has_one_writer)
   for letter in "abcab".bytes { _ = bench.report(letter, "abc", at(0, 100)) }
   bench
 }
 
 // All three nodes have just been given permission in epoch 1.
-fn running() -> Bench {
-  var bench = approved()
+fn running(has_one_writer: Bool = false) -> Bench {
+  var bench = approved(has_one_writer)
   for letter in "abc".bytes {
     expect bench.report(letter, "abc") == :carry_on(:best_group, 1, group_of("abc"), 10s)
   }
@@ -404,4 +419,46 @@ test "accepting a loss doesn't shorten the wait after a start" {
   bench.accept(at(1, 101), at(1, 100))
   if each(false, true) { bench.restart(lease: 1s) }
   expect bench.report('a', "") == :wait(:starting(11s))
+}
+
+// ## Committed writes
+
+test "the newest goes up to the mark of a version that reaches it, and never down" {
+  var bench = running(has_one_writer: true)
+  (version, mark, newest) = each(
+    (at(1, 120), 110, at(1, 110)),
+    (at(1, 120), 120, at(1, 120)),
+    (at(1, 120), 90, at(1, 100)),
+    (at(0, 120), 110, at(1, 100)),
+  )
+  if each(true, false) {
+    _ = bench.report('b', "ac", version, mark)
+  } else {
+    bench.stop('b', 1, version, mark)
+  }
+
+  expect bench.witness.record.newest == newest
+}
+
+test "a mark is ignored without the option, and until the first group is approved" {
+  var bench = running()
+  _ = bench.report('a', "bc", at(1, 120), mark: 110)
+  expect bench.witness.record.newest == at(1, 120)
+  bench.stop('a', 1, at(1, 130), mark: 110)
+  expect bench.witness.record.newest == at(1, 130)
+
+  bench = Bench("a", has_one_writer: true)
+  expect bench.report('a', "", at(0, 40), mark: 30) == :wait(:open_epoch(1, group_of("a")))
+  expect bench.witness.record.newest == at(0, 40)
+}
+
+test "an accepted loss goes by whole versions" {
+  var bench = running(has_one_writer: true)
+  _ = bench.report('a', "bc", at(1, 130), mark: 120)
+  bench.now += 11s
+  _ = bench.report('b', "", at(1, 110), mark: 105)
+  expect bench.accept(at(1, 120), at(1, 105)) fails :wrong_version
+  expect bench.accept(at(1, 130), at(1, 110)) fails :wrong_version
+  bench.accept(at(1, 120), at(1, 110))
+  expect bench.witness.record.newest == at(1, 110)
 }
