@@ -66,7 +66,7 @@ pub fn History.begin(
   require node < witness.cluster.voters.size, mark <= version.position
   require witness.record.epoch > 0 or witness.record.group.is_empty()  // State.rules proves this.
 
-  :carry_on(_, _, _, lease) = witness.report(node, hears, version, mark, now) else return none
+  :carry_on(_, _, _, lease, _) = witness.report(node, hears, version, mark, now) else return none
   grant = Grant { name: witness.cluster.voters[node].name, version, at: now, lease }
   protected = if witness.has_one_writer { Version { ..version, position: mark } } else { version }
   History { grant, witness, now, protected }
@@ -93,13 +93,15 @@ pub fn History.report(
     if @witness.record.epoch != old @witness.record.epoch { @is_in(@witness.record.group) }
   }
 
-  claim if succeeds and @may_be_serving() and result is :carry_on(_, _, group, _) { @is_in(group) }
+  claim if succeeds and @may_be_serving() and result is :carry_on(_, _, group, _, _) {
+    @is_in(group)
+  }
 
   // **No lost writes.** Any group that carries on has a copy that reaches the protected version. So
   // does any copy that an epoch is opened from, or that a member is told to replace its own with.
   claim if succeeds {
     match result {
-      :carry_on(_, _, group, _) => holds_copy_of(@witness.candidates, group, @protected)
+      :carry_on(_, _, group, _, _) => holds_copy_of(@witness.candidates, group, @protected)
       :wait(:open_epoch(_, _)) => reaches(version, @protected)
       :wait(:catch_up(_, _, source)) =>
         @witness.candidates[source] is some(member) and reaches(member.version, @protected)
@@ -108,7 +110,7 @@ pub fn History.report(
   }
 
   // A member that's still serving in an earlier epoch is never told to carry on with that copy.
-  claim if succeeds and result is :carry_on(_, _, _, _) { version.epoch >= @grant.version.epoch }
+  claim if succeeds and result is :carry_on(_, _, _, _, _) { version.epoch >= @grant.version.epoch }
 
   @witness.report(node, hears, version, mark, @now)
 }

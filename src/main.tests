@@ -529,6 +529,108 @@ test "an acceptance that can't be saved isn't taken in or logged, and can be sen
   })
 }
 
+// ## One writer
+
+const b_writes = "CONTINUE best_group epoch=1 group=a,b,c lease_ms=1000 writer=b"
+
+fn writer_flags(nodes: Str, has_one_writer: Bool = true) -> List<Text> {
+  var flags: List<Text> = [
+    "--listen",
+    "127.0.0.1:8090",
+    "--nodes",
+    nodes,
+    "--lease",
+    "1s",
+    "--operators",
+    "ops",
+  ]
+  if has_one_writer { flags.push("--one-writer") }
+  flags
+}
+
+fn status_line() -> Text { send("ops", "STATUS").lines()[0] }
+
+fn restart_with(flags: List<Text>) {
+  kill()
+  start(flags)
+  for name in ["a", "b", "c", "ops"] { reconnect(name) }
+}
+
+// Starts a server with --one-writer, and has all three nodes given permission in epoch 1, whose
+// writer is b.
+fn with_writer(scenario: fn()) {
+  scenarios.run(main, settings: [tokens_setting()] + writer_flags("a,b,c"), () => {
+    for name in ["a", "b", "c", "ops"] { connect(name) }
+    wait(1.2s)
+    expect status_line() == "OK nodes=3 epoch=0 ended=false group=- newest=0:0 writer=-"
+    play([
+      ("a", "REPORT 0:38 b c", "WAIT first_reports for=b,c"),
+      ("c", "REPORT 0:38 a b", "WAIT first_reports for=b"),
+      ("b", "REPORT 0:40 committed=30 a c", "WAIT settling for=a,c"),
+      ("a", "REPORT 0:38 b c", "WAIT settling for=c"),
+      ("c", "REPORT 0:38 a b", "WAIT opening epoch=1 for=b"),
+      ("b", "REPORT 1:40 committed=30 a c", b_writes),
+    ])
+    expect status_line() == "OK nodes=3 epoch=1 ended=false group=a,b,c newest=1:40 writer=b"
+    play([("a", "REPORT 1:40 b c", b_writes), ("c", "REPORT 1:40 a b", b_writes)])
+    scenario()
+  })
+}
+
+test "a bad mark is a bad request, with or without the option" {
+  with_writer(() => {
+    if each(false, true) { restart_with(writer_flags("a,b,c", has_one_writer: false)) }
+    for request in [
+      "REPORT 1:40 committed=41",
+      "REPORT 1:40 committed=",
+      "REPORT 1:40 b committed=40",
+      "REPORT 1:40 committed=40 committed=40",
+      "STOPPED 1 1:40 committed=41",
+    ] {
+      expect send("a", request) == "ERR bad_request"
+      reconnect("a")
+    }
+  })
+}
+
+test "a writer that's cut off is outweighed, and the log names the next" {
+  with_writer(() => {
+    since = checkpoint()
+    play([
+      ("b", "REPORT 1:70 committed=50", "WAIT settling for=a,c"),
+      ("a", "REPORT 1:52 committed=50 c", "WAIT settling for=c"),
+      ("c", "REPORT 1:52 committed=50 a", "WAIT fencing winner=a,c for=b"),
+      ("b", "REPORT 1:75 committed=50", "STOP outweighed epoch=1 winner=a,c"),
+      ("b", "STOPPED 1 1:76 committed=50", "OK"),
+      ("a", "REPORT 1:52 committed=50 c", "WAIT open_epoch epoch=2 group=a,c"),
+      (
+        "a",
+        "REPORT 2:52 committed=50 c",
+        "CONTINUE best_group epoch=2 group=a,c lease_ms=1000 writer=a",
+      ),
+    ])
+    expect since.was_logged(`approved epoch 2 for "a,c" writer=a`)
+  })
+}
+
+test "the writer outlasts restarts, until it's taken off the list" {
+  with_writer(() => {
+    restart_with(writer_flags("c,b,a"))
+    expect send("a", "REPORT 1:40 b c").starts_with("WAIT starting left_ms=")
+    expect send("c", "REPORT 1:40 a b").starts_with("WAIT starting left_ms=")
+    expect send("b", "REPORT 1:55 committed=50 a c")
+      == "CONTINUE best_group epoch=1 group=c,b,a lease_ms=1000 writer=b"
+
+    restart_with(writer_flags("a,b,c", has_one_writer: false))
+    expect send("b", "REPORT 1:55 committed=50 a c").starts_with("WAIT starting left_ms=")
+    expect status_line() == "OK nodes=3 epoch=1 ended=false group=a,b,c newest=1:55"
+    restart_with(writer_flags("a,c"))
+    expect status_line() == "OK nodes=2 epoch=1 ended=true group=a,c newest=1:55 writer=-"
+    restart_with(writer_flags("a,b,c"))
+    expect status_line() == "OK nodes=3 epoch=1 ended=true group=a,c newest=1:55 writer=-"
+  })
+}
+
 // ## Races and faults
 
 // Sends one request on a connection of its own, and returns the reply to it, if there was one.

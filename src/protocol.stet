@@ -1,5 +1,5 @@
 // The text of requests and replies. README.md describes it.
-import ./cluster { Cluster, Name, max_nodes }
+import ./cluster { Cluster, Name, Node, max_nodes }
 import ./groups { Group }
 import ./verdicts { Verdict, WaitReason }
 import ./versions { Epoch, Loss, Position, Version, version_text }
@@ -106,13 +106,13 @@ fn parse_peers(cluster: Cluster, names: [Str]) -> Group? {
 // ## Replies
 
 pub fn verdict_text(cluster: Cluster, verdict: Verdict) -> Text {
-  claim result.starts_with("CONTINUE") == (verdict is :carry_on(_, _, _, _))
+  claim result.starts_with("CONTINUE") == (verdict is :carry_on(_, _, _, _, _))
 
   // The replies that a node acts on have the reason, epoch, names and lease that were decided.
   claim match verdict {
-    :carry_on(reason, epoch, group, lease) => result.starts_with("CONTINUE {reason.name} ")
+    :carry_on(reason, epoch, group, lease, writer) => result.starts_with("CONTINUE {reason.name} ")
       and result.ends_with(
-        " epoch={epoch} group={group_text(cluster, group)} lease_ms={lease.ms()}"
+        " epoch={epoch} group={group_text(cluster, group)} lease_ms={lease.ms()}{writer_text(cluster, writer)}"
       )
     :stop(reason, epoch, winner) => result.starts_with("STOP {reason.name} ")
       and result.ends_with(" epoch={epoch} winner={group_text(cluster, winner)}")
@@ -125,7 +125,7 @@ pub fn verdict_text(cluster: Cluster, verdict: Verdict) -> Text {
   }
 
   match verdict {
-    :carry_on(reason, epoch, group, lease) => "CONTINUE {reason.name} epoch={epoch} group={group_text(cluster, group)} lease_ms={lease.ms()}"
+    :carry_on(reason, epoch, group, lease, writer) => "CONTINUE {reason.name} epoch={epoch} group={group_text(cluster, group)} lease_ms={lease.ms()}{writer_text(cluster, writer)}"
     :wait(reason) => "WAIT {wait_text(cluster, reason)}"
     :stop(reason, epoch, winner) =>
       "STOP {reason.name} epoch={epoch} winner={group_text(cluster, winner)}"
@@ -152,6 +152,12 @@ pub fn status_text(take witness: Witness, now: MonotonicTime) -> Text {
   Witness { cluster, record, .. } = witness
   var text = "OK nodes={cluster.voters.size} epoch={record.epoch} ended={record.has_ended}"
   text.add(" group={group_text(cluster, record.group)} newest={version_text(record.newest)}")
+  if witness.has_one_writer {
+    text.add(
+      if witness.writer() is some(writer) { writer_text(cluster, writer) } else { " writer=-" }
+    )
+  }
+
   for node, voter in cluster.voters {
     left = witness.longest_permission(node, now)
     text.add("\nNODE {voter.name} weight={voter.weight} permission_ms={left.round_up(1ms).ms()}")
@@ -161,6 +167,17 @@ pub fn status_text(take witness: Witness, now: MonotonicTime) -> Text {
   }
 
   text
+}
+
+fn writer_text(cluster: Cluster, writer: Node?) -> Text {
+  claim if writer is some(node) {
+    result == " writer={cluster.voters[node].name}"
+  } else {
+    result == ""
+  }
+
+  node = writer else return ""
+  " writer={cluster.voters[node].name}"
 }
 
 fn group_text(cluster: Cluster, group: Group) -> Text {

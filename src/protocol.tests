@@ -100,6 +100,12 @@ test "a status has a line for each node" {
     """
 }
 
+test "the stand-in for an opener, which earlier builds saved, isn't shown as a writer" {
+  now = Clock.monotonic()
+  state = Witness(abc, 10s, Record { opener: 0 }, now, has_one_writer: true)
+  expect status_text(state, now).lines()[0].ends_with(" newest=0:0 writer=-")
+}
+
 test "just after a start, a status allows for permission that was given before it" {
   now = Clock.monotonic()
   expect status_text(Witness(abc, 10s, Record {}, now), now + 1s).lines()[1]
@@ -119,11 +125,11 @@ test "a report hears just the nodes that it names, and a reply names just its gr
 
   line = "REPORT 1:1 d db- {named.reversed().join(" ")} db-100"
   expect parse(similar, line) == :report(Version { epoch: 1, position: 1 }, 1, Group { bits })
-  expect verdict_text(similar, :carry_on(:best_group, 1, Group { bits }, 1s))
+  expect verdict_text(similar, :carry_on(:best_group, 1, Group { bits }, 1s, none))
     == "CONTINUE best_group epoch=1 group={if bits == 0 { "-" } else { named.join(",") }} lease_ms=1000"
 }
 
 test "a lease is rounded down, so that a node never has longer than the witness waits" {
-  expect verdict_text(abc, :carry_on(:best_group, 1, Group { bits: 1 }, 10_999us))
+  expect verdict_text(abc, :carry_on(:best_group, 1, Group { bits: 1 }, 10_999us, none))
     .ends_with(" lease_ms=10")
 }

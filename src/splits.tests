@@ -117,7 +117,7 @@ fn World.positions_of(self, machines: Group) -> Group {
 
 fn World.order_for(self, verdict: Verdict) -> Order {
   match verdict {
-    :carry_on(_, epoch, group, lease) => :serve(epoch, @machines_in(group), lease)
+    :carry_on(_, epoch, group, lease, _) => :serve(epoch, @machines_in(group), lease)
     :stop(_, epoch, _) => :stop(epoch)
     :wait(:open_epoch(epoch, _)) => :open(epoch)
     :wait(:catch_up(epoch, _, source)) => :catch_up(epoch, @machine_at(source))

@@ -89,7 +89,12 @@ pub fn update<T: Copy + Owned>(
     outcome = act(edit witness, Clock.monotonic())
     state.keep(witness)
     if state.saved.epoch != epoch_before {
-      tx.log_after_commit("approved epoch {state.saved.epoch} for {state.saved.members.join(",")}")
+      (epoch, members) = (state.saved.epoch, state.saved.members.join(","))
+      if witness.has_one_writer and state.saved.opener is some(writer) {
+        tx.log_after_commit("approved epoch {epoch} for {members} writer={writer}")
+      } else {
+        tx.log_after_commit("approved epoch {epoch} for {members}")
+      }
     }
 
     state.claim_to_hold(witness)

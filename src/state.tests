@@ -87,7 +87,7 @@ test "a report that waits its turn is judged by the time at which it's decided"
     sim.sleep(1.2s)
     for node in [0, 1, 0] { _ = report(node, 0) }
     for node in [0, 1] {
-      expect report(node, 1) == :carry_on(:best_group, 1, both, 1s)
+      expect report(node, 1) == :carry_on(:best_group, 1, both, 1s, none)
     }
 
     permission = current().permissions[0]
@@ -104,7 +104,7 @@ test "a report that waits its turn is judged by the time at which it's decided"
       if was_held_up {
         expect verdict == :wait(:open_epoch(2, groups.of_names(ab, ["a"])))
       } else {
-        expect verdict == :carry_on(:best_group, 1, both, 1s)
+        expect verdict == :carry_on(:best_group, 1, both, 1s, none)
       }
     })
   }

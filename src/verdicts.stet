@@ -4,7 +4,7 @@ import ./groups { Group }
 import ./versions { Epoch, Version }
 
 pub type Verdict =
-  | carry_on(reason: CarryOnReason, epoch: Epoch, group: Group, lease: Duration)
+  | carry_on(reason: CarryOnReason, epoch: Epoch, group: Group, lease: Duration, writer: Node?)
   | wait(WaitReason)
   | stop(reason: StopReason, epoch: Epoch, winner: Group)
 

@@ -108,6 +108,17 @@ pub fn Witness.new(
 // The witness waits a tenth longer than a node is told, in case the node's clock runs slow.
 fn with_margin(lease: Duration) -> Duration { lease + lease / 10 }
 
+// An epoch's writer is the node that was chosen to open it. Where there was no opener, earlier
+// builds saved the first-listed node, so one that isn't a member doesn't count.
+pub fn Witness.writer(self) -> Node? {
+  claim every node in 0..max_nodes {
+    (result == node) == (@has_one_writer and @record.opener == node and @record.group.has(node))
+  }
+
+  opener = try @record.opener
+  if @has_one_writer and @record.group.has(opener) { opener } else { none }
+}
+
 // Takes in a node's report, and tells that node what to do. `mark` is how much of its copy the node
 // wants protected.
 pub fn Witness.report(
@@ -147,7 +158,7 @@ pub fn Witness.report(
 
   // **Connected and up to date.** That goes for a group when it's approved, and each time that a
   // member is told to carry on.
-  claim if succeeds and (is_approval(was, @record) or result is :carry_on(_, _, _, _)) {
+  claim if succeeds and (is_approval(was, @record) or result is :carry_on(_, _, _, _, _)) {
     all_hear_each_other(@candidates, @record.group)
       and holds_copy_of(@candidates, @record.group, @record.newest)
   }
@@ -181,8 +192,9 @@ pub fn Witness.report(
 
   // Permission is noted when it's given, with time for a slow clock, and isn't forgotten before it
   // ends.
-  claim if succeeds and result is :carry_on(_, epoch, group, lease) {
+  claim if succeeds and result is :carry_on(_, epoch, group, lease, writer) {
     epoch == @record.epoch
+      and writer == @writer()
       and group == @record.group
       and group.has(node)
       and lease == @lease
@@ -192,7 +204,7 @@ pub fn Witness.report(
   claim every other in 0..max_nodes {
     @permissions[other] == old @permissions[other]
       or (old @permissions[other] is some(end) and end <= now)
-      or (succeeds and other == node and result is :carry_on(_, _, _, _))
+      or (succeeds and other == node and result is :carry_on(_, _, _, _, _))
   }
 
   // Only the opener is told to open an epoch, and only while its copy is up to date.
@@ -229,12 +241,12 @@ pub fn Witness.report(
   // No report ends an epoch, and one that has ended is never resumed.
   claim was.has_ended or not @record.has_ended
   claim if was.has_ended and @record.epoch == was.epoch {
-    @record.has_ended and not (succeeds and result is :carry_on(_, _, _, _))
+    @record.has_ended and not (succeeds and result is :carry_on(_, _, _, _, _))
   }
 
   // **No lost writes.** By the time that a node may carry on, no copy is up to date unless it has
   // all that the node reported, or with one writer marked, and has been in step with this epoch.
-  claim if succeeds and result is :carry_on(_, epoch, _, _) {
+  claim if succeeds and result is :carry_on(_, epoch, _, _, _) {
     version.epoch == epoch
       and @record.newest.epoch == epoch
       and @record.newest.position >= if @has_one_writer { mark } else { version.position }
@@ -299,7 +311,7 @@ pub fn Witness.report(
   claim if succeeds and @is_working() and @record.group.has(node) {
     if @has_best_group() or not @has_settled(old self, node, now) {
       if version.epoch == @record.epoch {
-        result is :carry_on(_, _, _, _)
+        result is :carry_on(_, _, _, _, _)
       } else {
         result is :wait(:catch_up(_, _, _))
       }
@@ -322,7 +334,7 @@ pub fn Witness.report(
     @survey_against(was.group).is_reason_for_losing(reason, node, winner)
   }
 
-  claim if succeeds and result is :carry_on(reason, _, group, _) {
+  claim if succeeds and result is :carry_on(reason, _, group, _, _) {
     (reason == :best_group) == @survey_against(was.group).is_best(group)
   }
 
@@ -613,7 +625,7 @@ fn Witness.renew(edit self, node: Node, reason: CarryOnReason, now: MonotonicTim
   }
 
   @permissions[node] = now + with_margin(@lease)
-  :carry_on(reason, epoch, @record.group, @lease)
+  :carry_on(reason, epoch, @record.group, @lease, @writer())
 }
 
 // Says how a member gets in step with a new epoch. Only the opener marks its own copy, so that the

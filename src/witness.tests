@@ -48,8 +48,9 @@ fn approved(has_one_writer: Bool = false) -> Bench {
 // All three nodes have just been given permission in epoch 1.
 fn running(has_one_writer: Bool = false) -> Bench {
   var bench = approved(has_one_writer)
+  writer: Node? = if has_one_writer { 0 } else { none }
   for letter in "abc".bytes {
-    expect bench.report(letter, "abc") == :carry_on(:best_group, 1, group_of("abc"), 10s)
+    expect bench.report(letter, "abc") == :carry_on(:best_group, 1, group_of("abc"), 10s, writer)
   }
 
   bench
@@ -76,13 +77,13 @@ test "a new group waits until the excluded node's permission has run out" {
   expect bench.report('a', "b") == :wait(:fencing(group_of("ab"), group_of("c")))
   bench.now += 1us
   expect bench.report('a', "b") == :wait(:open_epoch(2, group_of("ab")))
-  expect bench.report('a', "b", at(2, 100)) == :carry_on(:best_group, 2, group_of("ab"), 10s)
+  expect bench.report('a', "b", at(2, 100)) == :carry_on(:best_group, 2, group_of("ab"), 10s, none)
 }
 
 test "a split that heals in time leaves the group as it was" {
   var bench = running()
   expect bench.report('a', "b") is :wait(_)
-  expect bench.report('a', "bc") == :carry_on(:best_group, 1, group_of("abc"), 10s)
+  expect bench.report('a', "bc") == :carry_on(:best_group, 1, group_of("abc"), 10s, none)
 }
 
 test "nobody wins while the newest data is on a silent node" {
@@ -132,7 +133,7 @@ test "after a restart, the same group carries on as soon as it has reported" {
   bench.restart()
   expect bench.report('a', "bc") == :wait(:starting(11s))
   expect bench.report('b', "ac") == :wait(:starting(11s))
-  expect bench.report('c', "ab") == :carry_on(:best_group, 1, group_of("abc"), 10s)
+  expect bench.report('c', "ab") == :carry_on(:best_group, 1, group_of("abc"), 10s, none)
 }
 
 test "after a restart, a new group waits out the longest lease that may be running" {
@@ -142,7 +143,7 @@ test "after a restart, a new group waits out the longest lease that may be runni
   expect bench.report('a', "") == :wait(:starting(1us))
   bench.now += 1us
   expect bench.report('a', "") == :wait(:open_epoch(2, group_of("a")))
-  expect bench.report('a', "", at(2, 100)) == :carry_on(:best_group, 2, group_of("a"), 1s)
+  expect bench.report('a', "", at(2, 100)) == :carry_on(:best_group, 2, group_of("a"), 1s, none)
   expect bench.witness.record.longest_lease == 1s
 }
 
@@ -152,14 +153,15 @@ test "a group that works carries on while a larger one has to wait" {
   _ = bench.report('a', "")
   bench.restart()
   expect bench.report('b', "a") == :wait(:starting(11s))
-  expect bench.report('a', "b", at(2, 100)) == :carry_on(:until_replaced, 2, group_of("a"), 10s)
+  expect bench.report('a', "b", at(2, 100))
+    == :carry_on(:until_replaced, 2, group_of("a"), 10s, none)
 }
 
 test "a node that was left behind can't win, even if the new group reported no writes" {
   var bench = running()
   bench.now += 11s
   _ = bench.report('a', "")
-  expect bench.report('a', "", at(2, 100)) is :carry_on(_, 2, _, _)
+  expect bench.report('a', "", at(2, 100)) is :carry_on(_, 2, _, _, _)
 
   bench.now += 1h
   expect bench.report('b', "", at(1, 150)) == :wait(:no_up_to_date_copy(at(2, 100)))
@@ -172,12 +174,13 @@ test "a node that rejoins has to catch up, and the others don't wait for it" {
   _ = bench.report('b', "", at(2, 120))
   expect bench.report('a', "b", at(1, 150)) == :stop(:stale_data, 2, group_of("b"))
 
-  expect bench.report('b', "a", at(2, 120)) == :carry_on(:until_replaced, 2, group_of("b"), 10s)
+  expect bench.report('b', "a", at(2, 120))
+    == :carry_on(:until_replaced, 2, group_of("b"), 10s, none)
   expect bench.report('a', "b", at(1, 150)) == :wait(:opening(3, 1))
   expect bench.report('b', "a", at(2, 120)) == :wait(:open_epoch(3, group_of("ab")))
-  expect bench.report('b', "a", at(3, 120)) == :carry_on(:best_group, 3, group_of("ab"), 10s)
+  expect bench.report('b', "a", at(3, 120)) == :carry_on(:best_group, 3, group_of("ab"), 10s, none)
   expect bench.report('a', "b", at(1, 150)) == :wait(:catch_up(3, group_of("ab"), 1))
-  expect bench.report('a', "b", at(3, 120)) == :carry_on(:best_group, 3, group_of("ab"), 10s)
+  expect bench.report('a', "b", at(3, 120)) == :carry_on(:best_group, 3, group_of("ab"), 10s, none)
 }
 
 test "a group that vanishes before it catches up takes nothing with it" {
@@ -200,7 +203,9 @@ test "a new group is approved once every excluded node has confirmed stopping" {
 test "nodes that confirm each STOP still win, if their link returns before the handover" {
   var bench = Bench(nodes: "a,b,c,d")
   for letter in "abcdabc".bytes { _ = bench.report(letter, "abcd", at(0, 100)) }
-  for letter in "abcd".bytes { expect bench.report(letter, "abcd") is :carry_on(_, 1, _, _) }
+  for letter in "abcd".bytes {
+    expect bench.report(letter, "abcd") is :carry_on(_, 1, _, _, _)
+  }
 
   // Every link fails, and d falls silent, so a's win has to wait for d's permission to run out.
   for letter in "dab".bytes { _ = bench.report(letter, "") }
@@ -228,7 +233,7 @@ test "a node that stopped comes back in a new epoch, which its old confirmation 
   for letter in "ab".bytes { _ = bench.report(letter, "abc") }
   expect bench.report('c', "ab") == :wait(:opening(2, 0))
   _ = bench.report('a', "bc", at(2, 100))
-  expect bench.report('c', "ab", at(2, 100)) is :carry_on(_, 2, _, _)
+  expect bench.report('c', "ab", at(2, 100)) is :carry_on(_, 2, _, _, _)
 
   bench.stop('c', 1)
   for letter in "abc".bytes { _ = bench.report(letter, "ab", at(2, 100)) }
@@ -267,7 +272,7 @@ test "a node outside the group can't end its epoch" {
   bench.now += 11s
   _ = bench.report('a', "")
   bench.stop('b', 2)
-  expect bench.report('a', "", at(2, 100)) is :carry_on(_, 2, _, _)
+  expect bench.report('a', "", at(2, 100)) is :carry_on(_, 2, _, _, _)
   expect bench.stop('a', 3) fails UnknownEpoch {}
 }
 
@@ -291,7 +296,7 @@ test "each change of group needs fresh reports" {
   for _ in 0..2 {
     expect bench.report('a', "b") == :wait(:settling(group_of("bc")))
     expect bench.report('b', "ac") == :wait(:settling(group_of("c")))
-    expect bench.report('a', "bc") is :carry_on(:best_group, 1, _, _)
+    expect bench.report('a', "bc") is :carry_on(:best_group, 1, _, _, _)
   }
 }
 
@@ -316,7 +321,9 @@ fn overlapping() -> Bench {
   var bench = Bench()
   for letter in "abca".bytes { _ = bench.report(letter, "abc", at(0, 0)) }
   expect bench.report('b', "ac", at(0, 100)) == :wait(:open_epoch(1, group_of("abc")))
-  for letter in "bac".bytes { expect bench.report(letter, "abc") is :carry_on(_, 1, _, _) }
+  for letter in "bac".bytes {
+    expect bench.report(letter, "abc") is :carry_on(_, 1, _, _, _)
+  }
 
   bench.now += 100ms
   bench.stop('c', 1)
@@ -327,7 +334,7 @@ fn overlapping() -> Bench {
 
 test "a member's writes in the old epoch are never protected once the new one is open" {
   var bench = overlapping()
-  expect bench.report('a', "b", at(2, 100)) == :carry_on(:best_group, 2, group_of("ab"), 10s)
+  expect bench.report('a', "b", at(2, 100)) == :carry_on(:best_group, 2, group_of("ab"), 10s, none)
   expect bench.witness.longest_permission(1, bench.now) == 10.9s
 
   // b has gone on writing. Its report earns it no more time, and doesn't make its copy the newest.
@@ -341,7 +348,7 @@ test "a member's writes in the old epoch are kept if they're reported before the
   var bench = overlapping()
   expect bench.report('b', "a", at(1, 150)) == :wait(:settling(group_of("a")))
   expect bench.report('a', "b", at(2, 100)) == :wait(:opening(3, 1))
-  expect bench.report('b', "a", at(3, 150)) == :carry_on(:best_group, 3, group_of("ab"), 10s)
+  expect bench.report('b', "a", at(3, 150)) == :carry_on(:best_group, 3, group_of("ab"), 10s, none)
 }
 
 test "a member that's still in the old epoch is waited for like any other, if it's cut off too" {
