@@ -593,6 +593,35 @@ test "a bad mark is a bad request, with or without the option" {
   })
 }
 
+test "when the writer dies, the longest copy that has its committed writes takes over" {
+  with_writer(() => {
+    expect send("b", "REPORT 1:55 committed=50 a c") == b_writes
+    wait(1.2s)
+    play([
+      ("a", "REPORT 1:49 committed=45 c", "WAIT no_up_to_date_copy newest=1:50"),
+      ("c", "REPORT 1:52 committed=48 a", "WAIT settling for=a"),
+      ("a", "REPORT 1:51 committed=48 c", "WAIT opening epoch=2 for=c"),
+      ("c", "REPORT 1:52 committed=48 a", "WAIT open_epoch epoch=2 group=a,c"),
+      (
+        "c",
+        "REPORT 2:52 committed=48 a",
+        "CONTINUE best_group epoch=2 group=a,c lease_ms=1000 writer=c",
+      ),
+    ])
+    expect status_line() == "OK nodes=3 epoch=2 ended=false group=a,c newest=2:50 writer=c"
+    expect send("b", "REPORT 1:55 committed=50") == "STOP stale_data epoch=2 winner=a,c"
+  })
+}
+
+test "when one link breaks, the tie goes to the writer's group" {
+  with_writer(() => play([
+    ("a", "REPORT 1:40 c", "WAIT settling for=b,c"),
+    ("b", "REPORT 1:45 committed=40 c", "WAIT settling for=c"),
+    ("c", "REPORT 1:45 committed=40 a b", "WAIT fencing winner=b,c for=a"),
+    ("a", "REPORT 1:40 c", "STOP lost_tie epoch=1 winner=b,c"),
+  ]))
+}
+
 test "a writer that's cut off is outweighed, and the log names the next" {
   with_writer(() => {
     since = checkpoint()

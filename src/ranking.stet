@@ -12,6 +12,7 @@ pub data Survey {
   candidates: [Candidate?; max_nodes],
   newest: Version,   // the newest data that anyone has reported
   incumbent: Group,  // the group that was approved last
+  writer: Node?,     // the current epoch's, if there is one
 }
 
 // Groups are compared by these fields, in order.
@@ -19,6 +20,7 @@ pub data Rank {
   weight: Int,
   up_to_date_copies: Int,
   is_incumbent: Bool,
+  has_writer: Bool,
   // This is greater for the group with the first-listed node that the other lacks.
   precedence: u16,
 }
@@ -51,6 +53,7 @@ pub spec fn Survey.beats(self, one: Group, other: Group) -> Bool {
   if @votes(one) != @votes(other) { return @votes(one) > @votes(other) }
   if @fresh_copies(one) != @fresh_copies(other) { return @fresh_copies(one) > @fresh_copies(other) }
   if one == @incumbent or other == @incumbent { return other != @incumbent }
+  if @writer is some(writer) and one.has(writer) != other.has(writer) { return one.has(writer) }
   has_first_listed(one, other)
 }
 
@@ -111,6 +114,20 @@ pub spec fn Survey.is_reason_for_losing(
   }
 }
 
+// Of the group's up-to-date members, this one has the highest position. A tie goes to the old
+// writer, and then to the first listed.
+pub spec fn Survey.is_next_opener(self, node: Node, group: Group) -> Bool {
+  chosen = @candidates[node] else return false
+  group.has(node) and reaches(chosen.version, @newest) and every other in 0..max_nodes {
+    if other != node and group.has(other) and @candidates[other] is some(rival) {
+      not reaches(rival.version, @newest)
+        or rival.version.position < chosen.version.position
+        or (rival.version.position == chosen.version.position
+          and (node == @writer or (other != @writer and node < other)))
+    }
+  }
+}
+
 fn Survey.is_connected(self, group: Group) -> Bool {
   claim result == all_hear_each_other(@candidates, group)
 
@@ -141,6 +158,26 @@ pub fn Survey.source_in(self, group: Group) -> Node? {
   none
 }
 
+// Returns the member that would open the group's next epoch. Unless marks count, all up-to-date
+// copies have the same version, so it's the first of them.
+pub fn Survey.opener_for(self, group: Group) -> Node? {
+  claim (result is not none) == holds_copy_of(@candidates, group, @newest)
+  claim every node in 0..max_nodes { (result == node) == @is_next_opener(node, group) }
+
+  var opener: Node? = none, highest = 0
+  for node in 0..max_nodes {
+    if group.has(node) and @is_up_to_date(node) and @candidates[node] is some(member) {
+      position = member.version.position
+      if opener is none or position > highest or (position == highest and node == @writer) {
+        opener = node
+        highest = position
+      }
+    }
+  }
+
+  opener
+}
+
 pub fn Survey.can_win(self, group: Group) -> Bool {
   claim result
     == (all_hear_each_other(@candidates, group) and holds_copy_of(@candidates, group, @newest))
@@ -151,6 +188,7 @@ pub fn Survey.can_win(self, group: Group) -> Bool {
 pub fn Survey.rank(self, group: Group) -> Rank {
   claim result.weight == @votes(group) and result.up_to_date_copies == @fresh_copies(group)
   claim result.is_incumbent == (group == @incumbent)
+  claim result.has_writer == (@writer is some(writer) and group.has(writer))
   claim result.precedence == group.bits.reverse_bits()
 
   var weight = 0, up_to_date_copies = 0
@@ -165,6 +203,7 @@ pub fn Survey.rank(self, group: Group) -> Rank {
     weight,
     up_to_date_copies,
     is_incumbent: group == @incumbent,
+    has_writer: @writer is some(writer) and group.has(writer),
     precedence: group.bits.reverse_bits(),
   }
 }

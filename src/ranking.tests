@@ -11,14 +11,20 @@ fn stale(hears: Str, weight: Weight = 1) -> Candidate? {
   node(hears, weight, Version { epoch: 2, position: 99 })
 }
 
-fn survey_of(nodes: [Candidate?], incumbent: Str = "") -> Survey {
-  var survey = Survey { candidates: [none; max_nodes], newest, incumbent: group_of(incumbent) }
+fn survey_of(nodes: [Candidate?], incumbent: Str = "", writer: Node? = none) -> Survey {
+  var survey = Survey {
+    candidates: [none; max_nodes],
+    newest,
+    incumbent: group_of(incumbent),
+    writer,
+  }
+
   for at, candidate in nodes { survey.candidates[at] = candidate }
   survey
 }
 
-fn winner(nodes: [Candidate?], incumbent: Str = "") -> Group? {
-  survey_of(nodes, incumbent).best_group()
+fn winner(nodes: [Candidate?], incumbent: Str = "", writer: Node? = none) -> Group? {
+  survey_of(nodes, incumbent, writer).best_group()
 }
 
 test "the heavier side of a split wins" {
@@ -54,6 +60,23 @@ test "weight comes first, then fresh copies, then the incumbent, and then the cl
   expect winner([node("b"), stale("a"), node("d"), node("c")], incumbent: "ab") == group_of("cd")
   expect winner([node("b"), node("a"), node("d"), node("c")], incumbent: "cd") == group_of("cd")
   expect winner([node("d"), node("c"), node("b"), node("a")]) == group_of("ad")
+}
+
+test "the writer breaks a tie after the incumbent, and before the cluster's order" {
+  pairs = [node("b"), node("a"), node("d"), node("c")]
+  expect winner(pairs, writer: 3) == group_of("cd")
+  expect winner(pairs, incumbent: "ab", writer: 3) == group_of("ab")
+  expect winner([node("b"), node("a"), stale("d"), node("c")], writer: 3) == group_of("ab")
+}
+
+test "the longest up-to-date copy opens an epoch, then the old writer's, and then the first" {
+  longer = node("", version: Version { epoch: 2, position: 105 })
+  left_behind = node("", version: Version { epoch: 1, position: 500 })
+  nodes = [node(""), longer, longer, longer, left_behind]
+  expect survey_of(nodes).opener_for(group_of("abcde")) == 1
+  expect survey_of(nodes, writer: each(0, 1, 4)).opener_for(group_of("abcde")) == 1
+  expect survey_of(nodes, writer: 2).opener_for(group_of("abcde")) == 2
+  expect survey_of(nodes, writer: 2).opener_for(group_of("ae")) == 0
 }
 
 test "the largest cluster can win as a whole" {

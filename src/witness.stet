@@ -165,7 +165,7 @@ pub fn Witness.report(
 
   // An approved group is the best one, and gets an epoch that no other has had.
   claim if is_approval(was, @record) {
-    @record.epoch > was.epoch and @survey_against(was.group).is_best(@record.group)
+    @record.epoch > was.epoch and @survey_against(was).is_best(@record.group)
   }
 
   // Epochs go up one at a time, so a replacement's first is a billion approvals ahead of the
@@ -295,6 +295,7 @@ pub fn Witness.report(
       and @record.opener is some(opener)
       and @record.group.has(opener)
       and @has_newest(opener)
+      and @survey_against(was).is_next_opener(opener, @record.group)
   }
 
   claim if succeeds and @has_best_group() and not @record.has_ended {
@@ -326,16 +327,16 @@ pub fn Witness.report(
   }
 
   claim if succeeds and result is :stop(_, epoch, winner) {
-    epoch == @record.epoch and not winner.has(node) and @survey_against(was.group).is_best(winner)
+    epoch == @record.epoch and not winner.has(node) and @survey_against(was).is_best(winner)
   }
 
   // A STOP or a CONTINUE gives the true reason.
   claim if succeeds and result is :stop(reason, _, winner) {
-    @survey_against(was.group).is_reason_for_losing(reason, node, winner)
+    @survey_against(was).is_reason_for_losing(reason, node, winner)
   }
 
   claim if succeeds and result is :carry_on(reason, _, group, _, _) {
-    (reason == :best_group) == @survey_against(was.group).is_best(group)
+    (reason == :best_group) == @survey_against(was).is_best(group)
   }
 
   // Nobody is stopped for a change that hasn't settled, since its winner may be dead.
@@ -348,7 +349,7 @@ pub fn Witness.report(
   }
 
   // While no change is called for, a node outside the approved group is told to stop.
-  claim if succeeds and was.epoch > 0 and @survey_against(was.group).is_best(was.group) {
+  claim if succeeds and was.epoch > 0 and @survey_against(was).is_best(was.group) {
     if not @calls_for_new_epoch(was, was.group) and not was.group.has(node) {
       result is :stop(_, _, _)
     }
@@ -532,7 +533,12 @@ fn Witness.protected_position(self, version: Version, mark: Position) -> Positio
 }
 
 fn Witness.survey(self) -> Survey {
-  Survey { candidates: @candidates, newest: @record.newest, incumbent: @record.group }
+  Survey {
+    candidates: @candidates,
+    newest: @record.newest,
+    incumbent: @record.group,
+    writer: @writer(),
+  }
 }
 
 fn Witness.decide(edit self, node: Node, now: MonotonicTime) -> Verdict {
@@ -548,9 +554,7 @@ fn Witness.decide(edit self, node: Node, now: MonotonicTime) -> Verdict {
   best = survey.best_group()
 
   // There's only one best group, so what's decided for this one settles the claims about any.
-  prove every group: Group {
-    @survey_against(@record.group).is_best(group) == (best == group)
-  }
+  prove every group: Group { @survey_against(@record).is_best(group) == (best == group) }
 
   needs_change = best is some(group) and (group != @record.group or not @can_use_epoch())
   if needs_change { @polled.add(node) } else { @polled = Group {} }
@@ -600,9 +604,10 @@ fn Witness.approve(edit self, winner: Group) {
   proved require every node in 0..max_nodes { @permissions[node] is none or winner.has(node) }
   proved require all_hear_each_other(@candidates, winner)
 
+  opener = @survey().opener_for(winner) else panic("a group that can win has an up-to-date copy")
   @record.epoch = @record.next_epoch()
   @record.group = winner
-  @record.opener = @source_in(winner)
+  @record.opener = opener
   @record.has_ended = false
   @record.longest_lease = @lease  // Permission from earlier runs has ended.
   @polled = Group {}
@@ -681,8 +686,18 @@ spec fn Witness.has_newest(self, node: Node) -> Bool {
 }
 
 // What claims judge a choice by. It's built from the fields, and not by the code's `survey`.
-spec fn Witness.survey_against(self, incumbent: Group) -> Survey {
-  Survey { candidates: @candidates, newest: @record.newest, incumbent }
+spec fn Witness.survey_against(self, was: Record) -> Survey {
+  Survey {
+    candidates: @candidates,
+    newest: @record.newest,
+    incumbent: was.group,
+    writer: @writer_in(was),
+  }
+}
+
+spec fn Witness.writer_in(self, record: Record) -> Node? {
+  opener = record.opener else return none
+  if @has_one_writer and record.group.has(opener) { opener } else { none }
 }
 
 // `winner` is the best group, and it can't have the epoch in `was`: that's another group's, or has
@@ -691,7 +706,7 @@ spec fn Witness.calls_for_new_epoch(self, was: Record, winner: Group) -> Bool {
   can_be_opened = was.opener is some(opener) and @has_newest(opener)
   has_every_report = every node in 0..@cluster.voters.size { @candidates[node] is not none }
   (was.epoch > 0 or has_every_report)
-    and @survey_against(was.group).is_best(winner)
+    and @survey_against(was).is_best(winner)
     and (winner != was.group
       or was.has_ended
       or not (@record.newest.epoch == was.epoch or can_be_opened))
@@ -718,9 +733,9 @@ spec fn Witness.is_working(self) -> Bool {
   @record.epoch > 0
     and @record.newest.epoch == @record.epoch
     and not @record.has_ended
-    and @survey_against(@record.group).can_win(@record.group)
+    and @survey_against(@record).can_win(@record.group)
 }
 
 spec fn Witness.has_best_group(self) -> Bool {
-  @record.epoch > 0 and @survey_against(@record.group).is_best(@record.group)
+  @record.epoch > 0 and @survey_against(@record).is_best(@record.group)
 }
