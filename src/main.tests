@@ -642,6 +642,51 @@ test "a writer that's cut off is outweighed, and the log names the next" {
   })
 }
 
+test "when a follower is cut off, the writer's own report approves the epoch, and it stays" {
+  with_writer(() => play([
+    ("b", "REPORT 1:55 committed=50 a", "WAIT settling for=a,c"),
+    ("a", "REPORT 1:58 committed=50 b", "WAIT settling for=c"),
+    ("c", "REPORT 1:50", "STOP outweighed epoch=1 winner=a,b"),
+    ("c", "STOPPED 1 1:50", "OK"),
+    ("a", "REPORT 1:60 committed=50 b", "WAIT writer_report for=b"),
+    ("c", "REPORT 1:50", "STOP outweighed epoch=1 winner=a,b"),
+    ("b", "REPORT 1:60 committed=50 a", "WAIT open_epoch epoch=2 group=a,b"),
+    (
+      "b",
+      "REPORT 2:60 committed=50 a",
+      "CONTINUE best_group epoch=2 group=a,b lease_ms=1000 writer=b",
+    ),
+  ]))
+}
+
+test "an old writer that stays in the group is waited for, if another takes its place" {
+  with_writer(() => {
+    // Each line takes 100 ms in a scene, so the pauses are counted from a fresh CONTINUE.
+    renewed_at = Clock.monotonic()
+    play([
+      ("b", "REPORT 1:40 committed=30 a c", b_writes),
+      ("c", "STOPPED 1 1:40", "OK"),
+      ("a", "REPORT 1:50 committed=40 b", "WAIT settling for=b"),
+      ("b", "REPORT 1:45 committed=40 a", "WAIT fencing winner=a,b for=b"),
+    ])
+    wait(renewed_at + 0.6s - Clock.monotonic())
+    play([
+      ("a", "REPORT 1:50 committed=40 b", "WAIT writer_report for=b"),
+      ("b", "REPORT 1:45 committed=40 a", "WAIT fencing winner=a,b for=b"),
+    ])
+    wait(renewed_at + 1.2s - Clock.monotonic())
+    play([
+      ("b", "REPORT 1:45 committed=40 a", "WAIT opening epoch=2 for=a"),
+      ("a", "REPORT 1:50 committed=40 b", "WAIT open_epoch epoch=2 group=a,b"),
+      (
+        "a",
+        "REPORT 2:50 committed=40 b",
+        "CONTINUE best_group epoch=2 group=a,b lease_ms=1000 writer=a",
+      ),
+    ])
+  })
+}
+
 test "the writer outlasts restarts, until it's taken off the list" {
   with_writer(() => {
     restart_with(writer_flags("c,b,a"))

@@ -140,6 +140,7 @@ fn wait_text(cluster: Cluster, reason: WaitReason) -> Text {
     :settling(awaited) => "settling for={group_text(cluster, awaited)}"
     :fencing(winner, holdouts) =>
       "fencing winner={group_text(cluster, winner)} for={group_text(cluster, holdouts)}"
+    :writer_report(writer) => "writer_report for={cluster.voters[writer].name}"
     :open_epoch(epoch, group) => "open_epoch epoch={epoch} group={group_text(cluster, group)}"
     :opening(epoch, opener) => "opening epoch={epoch} for={cluster.voters[opener].name}"
     :catch_up(epoch, group, source) => "catch_up epoch={epoch} group={group_text(cluster, group)} source={cluster.voters[source].name}"

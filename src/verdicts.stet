@@ -16,6 +16,7 @@ pub type WaitReason =
   | no_up_to_date_copy(newest: Version)
   | settling(awaited: Group)
   | fencing(winner: Group, holdouts: Group)
+  | writer_report(writer: Node)
   | open_epoch(epoch: Epoch, group: Group)
   | opening(epoch: Epoch, opener: Node)
   | catch_up(epoch: Epoch, group: Group, source: Node)

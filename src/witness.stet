@@ -181,6 +181,11 @@ pub fn Witness.report(
   // **Handover.** The permission of every node that it excludes has ended.
   claim if is_approval(was, @record) { (old self).has_fenced(@record.group, now) }
 
+  // **One writer.** So has the old writer's, unless it's the new writer too.
+  claim if (old self).writer() is some(writer) and @writer() != writer {
+    not (old self).has_permission(writer, now)
+  }
+
   // So has any from before the start, and until then the saved record allows for it.
   claim if is_approval(was, @record) {
     now >= old @hold_until
@@ -262,14 +267,18 @@ pub fn Witness.report(
   // **Progress.** A handover happens as soon as it's due, and at no other time.
   claim if succeeds and @has_settled(old self, node, now) {
     every winner: Group {
-      if @calls_for_new_epoch(was, winner) and (old self).has_fenced(winner, now) {
+      if @calls_for_new_epoch(was, winner)
+          and (old self).has_fenced(winner, now)
+          and @is_writer_ready(old self, node, winner, now) {
         @record.epoch > was.epoch and @record.group == winner
       }
     }
   }
 
   claim if is_approval(was, @record) {
-    @calls_for_new_epoch(was, @record.group) and @has_settled(old self, node, now)
+    @calls_for_new_epoch(was, @record.group)
+      and @has_settled(old self, node, now)
+      and @is_writer_ready(old self, node, @record.group, now)
   }
 
   // While one is called for, a single report from each node is enough to settle it.
@@ -568,12 +577,20 @@ fn Witness.decide(edit self, node: Node, now: MonotonicTime) -> Verdict {
       return :wait(reason)
     }
 
-    holdouts = groups.matching(other => @permissions[other] is not none and not winner.has(other))
-    prove holdouts.is_empty() == @has_fenced(winner, now)
-    if holdouts.is_empty() {
+    is_replaced = node == @writer() and survey.opener_for(winner) != node
+    holdouts = groups.matching(other => {
+      @permissions[other] is not none and (not winner.has(other) or (other == node and is_replaced))
+    })
+
+    prove holdouts.is_empty()
+      == (@has_fenced(winner, now) and not (is_replaced and @has_permission(node, now)))
+    if not holdouts.is_empty() {
+      if winner.has(node) { return :wait(:fencing(winner, holdouts)) }
+    } else if @writer() is some(writer) and writer != node and winner.has(writer) {
+      // The writer's last report may be behind the others' only because it was sent earlier.
+      if winner.has(node) { return :wait(:writer_report(writer)) }
+    } else {
       @approve(winner)
-    } else if winner.has(node) {
-      return :wait(:fencing(winner, holdouts))
     }
   }
 
@@ -724,6 +741,26 @@ spec fn Witness.has_settled(self, before: Witness, node: Node, now: MonotonicTim
 spec fn Witness.has_fenced(self, group: Group, now: MonotonicTime) -> Bool {
   every node in 0..max_nodes {
     if not group.has(node) and @permissions[node] is some(end) { end <= now }
+  }
+}
+
+spec fn Witness.has_permission(self, node: Node, now: MonotonicTime) -> Bool {
+  @permissions[node] is some(end) and end > now
+}
+
+// If the old writer is in `winner`, this is its own report, and either it stays the writer or its
+// permission has ended.
+spec fn Witness.is_writer_ready(
+  self,
+  before: Witness,
+  node: Node,
+  winner: Group,
+  now: MonotonicTime,
+) -> Bool {
+  if @writer_in(before.record) is some(writer) and winner.has(writer) {
+    node == writer
+      and (@survey_against(before.record).is_next_opener(writer, winner)
+        or not before.has_permission(writer, now))
   }
 }
 

@@ -469,3 +469,44 @@ test "an accepted loss goes by whole versions" {
   bench.accept(at(1, 120), at(1, 110))
   expect bench.witness.record.newest == at(1, 110)
 }
+
+// ## Changing the writer
+// In a running cluster, the writer is a.
+
+test "a writer that's being replaced is fenced along with an excluded node, to the last moment" {
+  var bench = running(has_one_writer: true)
+  bench.now += 5s
+  expect bench.report('a', "bc") is :carry_on(_, 1, _, _, _)
+  _ = bench.report('c', "")
+  _ = bench.report('b', "a", at(1, 101), mark: 100)
+  expect bench.report('a', "b") == :wait(:fencing(group_of("ab"), group_of("ac")))
+  expect bench.report('b', "a", at(1, 101), mark: 100)
+    == :wait(:fencing(group_of("ab"), group_of("c")))
+
+  bench.now += 6s
+  expect bench.report('b', "a", at(1, 101), mark: 100) == :wait(:writer_report(0))
+  bench.now += 5s - 1us
+  expect bench.report('a', "b") == :wait(:fencing(group_of("ab"), group_of("a")))
+  bench.now += 1us
+  expect bench.report('a', "b") == :wait(:opening(2, 1))
+}
+
+test "a writer that falls silent is only asked for until its report runs out" {
+  var bench = running(has_one_writer: true)
+  bench.stop('c', 1)
+  _ = bench.report('a', "b")
+  expect bench.report('b', "a") == :wait(:writer_report(0))
+  bench.now += 10s
+  expect bench.report('b', "a") == :wait(:fencing(group_of("b"), group_of("a")))
+  bench.now += 1s
+  expect bench.report('b', "a") == :wait(:open_epoch(2, group_of("b")))
+}
+
+test "accepting a loss doesn't shorten the wait for the old writer" {
+  var bench = running(has_one_writer: true)
+  _ = bench.report('a', "bc", at(1, 120))
+  _ = bench.report('a', "bc", at(0, 0))
+  bench.accept(at(1, 120), at(1, 100))
+  for letter in "bc".bytes { _ = bench.report(letter, "abc") }
+  expect bench.report('a', "bc", at(0, 0)) == :wait(:fencing(group_of("abc"), group_of("a")))
+}
