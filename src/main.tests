@@ -687,6 +687,23 @@ test "an old writer that stays in the group is waited for, if another takes its 
   })
 }
 
+test "a writer whose report was overtaken reports again, and one that lost its disk gives way" {
+  with_writer(() => play([
+    ("a", "REPORT 1:50 b c", b_writes),
+    ("b", "REPORT 1:45 a c", "WAIT writer_behind newest=1:50"),
+    ("b", "REPORT 1:51 a c", b_writes),
+    ("a", "REPORT 1:51 b c", b_writes),
+    ("b", "REPORT 0:0 a c", "WAIT writer_behind newest=1:51"),
+    ("c", "REPORT 1:51 a b", b_writes),
+    ("b", "STOPPED 1 0:0", "OK"),
+    ("b", "REPORT 0:0 a c", "WAIT settling for=a,c"),
+    ("a", "REPORT 1:51 b c", "WAIT settling for=c"),
+    ("c", "REPORT 1:51 a b", "WAIT writer_report for=b"),
+    ("b", "REPORT 0:0 a c", "WAIT opening epoch=2 for=a"),
+    ("a", "REPORT 1:51 b c", "WAIT open_epoch epoch=2 group=a,b,c"),
+  ]))
+}
+
 test "the writer outlasts restarts, until it's taken off the list" {
   with_writer(() => {
     restart_with(writer_flags("c,b,a"))

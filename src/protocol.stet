@@ -144,6 +144,7 @@ fn wait_text(cluster: Cluster, reason: WaitReason) -> Text {
     :open_epoch(epoch, group) => "open_epoch epoch={epoch} group={group_text(cluster, group)}"
     :opening(epoch, opener) => "opening epoch={epoch} for={cluster.voters[opener].name}"
     :catch_up(epoch, group, source) => "catch_up epoch={epoch} group={group_text(cluster, group)} source={cluster.voters[source].name}"
+    :writer_behind(newest) => "writer_behind newest={version_text(newest)}"
   }
 }
 

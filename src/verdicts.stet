@@ -20,6 +20,7 @@ pub type WaitReason =
   | open_epoch(epoch: Epoch, group: Group)
   | opening(epoch: Epoch, opener: Node)
   | catch_up(epoch: Epoch, group: Group, source: Node)
+  | writer_behind(newest: Version)
 
 // Why none of a node's groups won.
 pub type StopReason = stale_data | outweighed | fewer_fresh_copies | lost_tie

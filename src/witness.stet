@@ -257,6 +257,11 @@ pub fn Witness.report(
       and @record.newest.position >= if @has_one_writer { mark } else { version.position }
   }
 
+  // No node is let write on a copy that lacks a protected write.
+  claim if succeeds and result is :carry_on(_, _, _, _, writer) and writer == node {
+    reaches(version, @record.newest)
+  }
+
   // Its version counts, whatever it's told, and what counts as up to date never goes back.
   claim if succeeds { (old self).takes_in(version, mark, @record.newest) }
   claim if was.epoch > 0 { reaches(@record.newest, was.newest) }
@@ -317,10 +322,12 @@ pub fn Witness.report(
   }
 
   // A member of a group that works is told to carry on, or first to catch up, until a better group
-  // has settled.
+  // has settled. The writer has to be up to date for that.
   claim if succeeds and @is_working() and @record.group.has(node) {
     if @has_best_group() or not @has_settled(old self, node, now) {
-      if version.epoch == @record.epoch {
+      if node == @writer() and not reaches(version, @record.newest) {
+        result == :wait(:writer_behind(@record.newest))
+      } else if version.epoch == @record.epoch {
         result is :carry_on(_, _, _, _, _)
       } else {
         result is :wait(:catch_up(_, _, _))
@@ -639,10 +646,16 @@ fn Record.next_epoch(self) -> Epoch {
 fn Witness.renew(edit self, node: Node, reason: CarryOnReason, now: MonotonicTime) -> Verdict {
   proved require @record.group.has(node)
 
+  // A writer that had lost writes would give new ones the same versions, even if it first copied
+  // from a follower, since another may be further on.
+  Record { epoch, newest, .. } = @record
+  if node == @writer() and not @survey().is_up_to_date(node) {
+    return :wait(:writer_behind(newest))
+  }
+
   // Nothing may be written in an epoch until the saved `newest` has reached it. Otherwise the group
   // could write and then vanish, and a node that it had left behind would still look up to date.
-  epoch = @record.epoch
-  if @record.newest.epoch != epoch or @candidates[node]?.version.epoch != epoch {
+  if newest.epoch != epoch or @candidates[node]?.version.epoch != epoch {
     return :wait(@step_into_epoch(node))
   }
 
