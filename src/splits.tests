@@ -8,7 +8,7 @@ import ./cluster { Cluster, Node }
 import ./groups { Group }
 import ./saved_record { from_saved, to_saved }
 import ./verdicts { Verdict }
-import ./versions { Epoch, Loss, Version }
+import ./versions { Epoch, Loss, Position, Version }
 import ./witness { Lease, Record, Witness }
 
 const names: List<Text> = ["a", "b", "c", "d"]
@@ -19,7 +19,7 @@ const reply_timeout = 400ms
 // A copy of the data. Each write is a number that no other has.
 data Replica { epoch: Epoch = 0, writes: List<Int> = [] }
 
-data Permission { epoch: Epoch, group: Group, until: MonotonicTime }
+data Permission { epoch: Epoch, group: Group, writer: Node?, until: MonotonicTime }
 
 // A catch_up that's under way.
 data Transfer { epoch: Epoch, source: Node, due: MonotonicTime }
@@ -32,6 +32,7 @@ data Machine {
   opened: Epoch? = none,  // It's the only writer in the epoch that it opened.
   given_up: Epoch? = none,
   must_confirm: Bool = false,
+  synced: Position = 0,  // It syncs its copy before each request.
   transfers: List<Transfer> = [],
   reported: Replica = Replica {},   // the copy in its latest report to reach the witness
   asked_at: MonotonicTime? = none,  // when it sent the request that it's waiting on
@@ -39,13 +40,18 @@ data Machine {
 
 // What a verdict asks a machine to do.
 type Order =
-  | serve(epoch: Epoch, group: Group, lease: Duration)
+  | serve(epoch: Epoch, group: Group, lease: Duration, writer: Node?)
   | stop(Epoch)
   | open(Epoch)
   | catch_up(epoch: Epoch, source: Node)
   | wait
 
-type Body = report(Replica, Group) | stopped(Epoch, Replica) | order(Order) | confirmed
+type Body =
+  | report(Replica, Position, Group)
+  | stopped(Epoch, Replica, Position)
+  | order(Order)
+  | confirmed
+
 data Message { due: MonotonicTime, node: Node, asked_at: MonotonicTime, body: Body }
 
 type World {
@@ -66,17 +72,24 @@ type World {
   newest_shown: Replica = Replica {},  // the newest copy in any request that the witness accepted
   approved: Group = Group {},          // the machines of the latest approved group
   is_replacing: Bool = false,          // A replacement witness has approved nothing yet.
+  sends_marks: Bool,
+  switches_option: Bool = false,  // A restart may turn --one-writer on or off.
   has_operator: Bool = false,
   loss_epoch: Epoch = 0,      // the one that the latest acceptance of a loss ended
   lost_write_count: Int = 0,  // of safe writes that acceptances gave up
 }
 
-fn World.new(seed: u64) -> World {
+fn World.new(seed: u64, has_one_writer: Bool = false) -> World {
   var rng = random.new(seed)
   count = rng.between(size - 1, size)
   roster = draw_list(edit rng, count)
   now = Clock.monotonic()
-  World { rng, now, witness: Witness(roster, 1s, Record {}, now) }
+  World {
+    rng,
+    now,
+    witness: Witness(roster, 1s, Record {}, now, has_one_writer),
+    sends_marks: has_one_writer,
+  }
 }
 
 // Lists this many of the machines, in any order and with any weights.
@@ -117,7 +130,8 @@ fn World.positions_of(self, machines: Group) -> Group {
 
 fn World.order_for(self, verdict: Verdict) -> Order {
   match verdict {
-    :carry_on(_, epoch, group, lease, _) => :serve(epoch, @machines_in(group), lease)
+    :carry_on(_, epoch, group, lease, writer) =>
+      :serve(epoch, @machines_in(group), lease, writer.map(at => @machine_at(at)))
     :stop(_, epoch, _) => :stop(epoch)
     :wait(:open_epoch(epoch, _)) => :open(epoch)
     :wait(:catch_up(epoch, _, source)) => :catch_up(epoch, @machine_at(source))
@@ -130,13 +144,14 @@ fn World.restart(edit self, roster: Cluster) { @restart_with(roster, 500ms * @rn
 
 fn World.restart_with(edit self, roster: Cluster, lease: Lease) {
   saved = to_saved(@witness.cluster, @witness.record)
-  @witness = Witness(roster, lease, from_saved(roster, saved), @now)
+  has_one_writer = if @switches_option { @rng.chance(0.5) } else { @witness.has_one_writer }
+  @witness = Witness(roster, lease, from_saved(roster, saved), @now, has_one_writer)
   @longest_lease = max(@longest_lease, lease)
 }
 
 // Starts a witness with an empty folder, as README.md says to. Requests to the old one are lost.
 fn World.replace_witness(edit self, roster: Cluster) {
-  @witness = Witness(roster, @longest_lease, Record {}, @now)
+  @witness = Witness(roster, @longest_lease, Record {}, @now, @witness.has_one_writer)
   @in_flight.retain(message => message.body is :order(_) | :confirmed)
   @newest_shown = Replica {}
   @is_replacing = true
@@ -184,37 +199,34 @@ fn World.post(edit self, node: Node, asked_at: MonotonicTime, body: Body) {
 fn World.deliver(edit self, message: Message) {
   Message { node, asked_at, .. } = message
   match message.body {
-    :report(replica, hears) => {
+    :report(replica, mark, hears) => {
       position = @position_of(node) else return  // It's only an observer.
-      @note_shown(replica)
+      protected = @protected_count(replica, mark)
+      @note_shown(replica, protected)
       @machines[node].reported = replica
       epoch_before = @witness.record.epoch
-      verdict = @witness.report(
-        position,
-        @positions_of(hears),
-        replica.version(),
-        replica.writes.size,
-        @now,
-      )
+      verdict = @witness.report(position, @positions_of(hears), replica.version(), mark, @now)
       if @witness.record.epoch != epoch_before {
         @approved = @machines_in(@witness.record.group)
         if @is_replacing { @finish_replacing() }
       }
 
       order = @order_for(verdict)
-      if order is :serve(epoch, _, _) {
+      if order is :serve(epoch, _, _, writer) {
+        expect (writer is not none) == @witness.has_one_writer
+        if writer is some(named) { expect @machines[named].opened == epoch }
         expect epoch == replica.epoch and epoch >= @served_epoch
         @served_epoch = epoch
-        @keep_safe(replica.writes)
+        @keep_safe(replica.writes[..protected])
       }
 
       if order is :open(_) { @check_has_newest(replica) }
       @post(node, asked_at, :order(order))
     }
-    :stopped(epoch, replica) => {
+    :stopped(epoch, replica, mark) => {
       position = @position_of(node) else return
-      @witness.confirm_stop(position, epoch, replica.version(), replica.writes.size)
-      @note_shown(replica)
+      @witness.confirm_stop(position, epoch, replica.version(), mark)
+      @note_shown(replica, @protected_count(replica, mark))
       @post(node, asked_at, :confirmed)
     }
     :order(order) => if @accepts_reply(node, asked_at) { @obey(node, order, asked_at) }
@@ -245,6 +257,7 @@ fn World.cause_trouble(edit self) {
       else => {}
     }
     12 | 13 => @transfer_time = if @rng.chance(0.3) { tick * @rng.below(80) } else { 0s }
+    14..=16 if @sends_marks => @crash_if_writer(node)
     else => {}
   }
 }
@@ -269,13 +282,27 @@ fn World.give_up(edit self, node: Node, epoch: Epoch) {
   machine.asked_at = none
 }
 
+// It loses the writes that it hadn't synced, though a follower may have them.
+fn World.crash_if_writer(edit self, node: Node) {
+  permission = @permission_of(node) else return
+  if permission.writer != node or permission.epoch != @machines[node].replica.epoch { return }
+  kept = max(@machines[node].synced, @safe_writes.size)
+  @machines[node].replica.writes.truncate(kept)
+  @give_up(node, @machines[node].replica.epoch)
+}
+
 fn World.obey(edit self, node: Node, order: Order, asked_at: MonotonicTime) {
   match order {
-    :serve(epoch, group, lease) => {
+    :serve(epoch, group, lease, writer) => {
       if @machines[node].given_up is some(last) and epoch <= last { return @give_up(node, last) }
 
       // Every node's clock is as slow as NOTES.md allows for.
-      @machines[node].permission = Permission { epoch, group, until: asked_at + lease * 11 / 10 }
+      @machines[node].permission = Permission {
+        epoch,
+        group,
+        writer,
+        until: asked_at + lease * 11 / 10,
+      }
     }
     :stop(epoch) => @give_up(node, epoch)
     :open(epoch) => {
@@ -304,7 +331,13 @@ fn World.finish_transfers(edit self, node: Node) {
 fn World.write(edit self, node: Node) {
   epoch = @machines[node].replica.epoch
   permission = @permission_of(node) else return
-  if permission.epoch != epoch or @machines[node].opened != epoch { return }
+  is_writer = if permission.writer is some(writer) {
+    writer == node
+  } else {
+    @machines[node].opened == epoch
+  }
+
+  if permission.epoch != epoch or not is_writer { return }
 
   @write_count += 1
   can_be_safe = epoch > @loss_epoch
@@ -331,10 +364,13 @@ fn World.ask(edit self, node: Node) {
   if asked_at is some(time) and @now < time + reply_timeout { return }
 
   @machines[node].asked_at = @now
+  @machines[node].synced = replica.writes.size
+  uncommitted = if @sends_marks { @rng.between(0, min(replica.writes.size, 9)) } else { 0 }
+  mark = replica.writes.size - uncommitted
   if must_confirm and given_up is some(epoch) {
-    @post(node, @now, :stopped(epoch, replica))
+    @post(node, @now, :stopped(epoch, replica, mark))
   } else {
-    @post(node, @now, :report(replica, hears))
+    @post(node, @now, :report(replica, mark, hears))
   }
 }
 
@@ -348,8 +384,12 @@ fn World.keep_safe(edit self, writes: [Int]) {
   @safe_writes.extend(writes[shared..])
 }
 
+fn World.protected_count(self, replica: Replica, mark: Position) -> Int {
+  if @witness.has_one_writer and @witness.record.epoch > 0 { mark } else { replica.writes.size }
+}
+
 // Until a replacement has approved a group, a later epoch counts even if its copy is shorter.
-fn World.note_shown(edit self, replica: Replica) {
+fn World.note_shown(edit self, replica: Replica, protected: Int) {
   is_inherited = @is_replacing and replica.epoch > @newest_shown.epoch
   has_all =
     replica.epoch >= @newest_shown.epoch and replica.writes.size >= @newest_shown.writes.size
@@ -359,7 +399,11 @@ fn World.note_shown(edit self, replica: Replica) {
     @give_up_writes_missing_from(replica)
   }
 
-  if is_inherited or has_all { @newest_shown = replica }
+  if is_inherited or has_all {
+    count = max(@newest_shown.writes.size, protected)
+    @newest_shown = replica
+    @newest_shown.writes.truncate(count)
+  }
 }
 
 // This compares the writes themselves, and includes those that were never answered with CONTINUE.
@@ -378,6 +422,7 @@ fn World.check_one_side_serves(self) {
     for other in 0..size {
       if @permission_of(other) is some(older) and older.epoch <= newer.epoch {
         expect newer.group.has(other)
+        expect one == other or newer.writer != one or older.writer != other
       }
     }
   }
@@ -439,9 +484,26 @@ test "through any trouble one side serves and no safe write is lost, and then th
   world.check_recovers()
 }
 
+test "the same goes with one writer and marks, and no two epochs are written in at once" {
+  set_time_limit(120s)
+  var world = World(u64(each(0..200)), has_one_writer: true)
+  world.run_for(60s)
+  expect world.overlapping_writes.is_empty()
+  world.check_recovers()
+}
+
+test "the same goes with one writer and accepted losses, even if restarts switch the option" {
+  set_time_limit(120s)
+  var world = World(u64(each(0..100)), has_one_writer: true)
+  world.has_operator = true
+  world.switches_option = each(false, true)
+  world.run_for(60s)
+  world.check_recovers()
+}
+
 test "the same goes when the witness is replaced, and machines that were left out come back" {
   set_time_limit(120s)
-  var world = World(u64(each(0..200)))
+  var world = World(u64(each(0..200)), has_one_writer: each(false, true))
   world.is_faulty = false
 
   // A witness can only tell that it's a replacement if a copy has joined an epoch.
