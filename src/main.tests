@@ -867,3 +867,40 @@ test "whatever fails in an acceptance, it's saved whole or not at all, and OK me
     }
   })
 }
+
+test "when the members report a handover at once, the writer stays the writer" {
+  with_writer(() => {
+    expect send("c", "STOPPED 1 1:40") == "OK"
+    simulate(only: [], () => {
+      for _ in 0..2 {
+        _ = tasks.map(["a", "b"], name => send(name, "REPORT 1:60 committed=40 a b"))
+      }
+    })
+
+    expect status_line() == "OK nodes=3 epoch=2 ended=false group=a,b newest=1:40 writer=b"
+  })
+}
+
+test "whatever fails as the writer is replaced, a restart doesn't let both write" {
+  with_running_cluster(() => {
+    connect("ops")
+    restart_with(["--listen", "127.0.0.1:8090", "--nodes", "a,b,c", "--one-writer"])
+    wait(8s)
+    for name in ["a", "b"] { _ = send(name, "REPORT 1:100 a b") }
+    wait(3s)
+    play([
+      ("b", "REPORT 1:110 committed=100 a c", "WAIT writer_report for=a"),
+      ("c", "REPORT 1:100 a b", "STOP lost_tie epoch=1 winner=a,b"),
+    ])
+
+    // a's first report makes b the writer. If that fails, its second resumes epoch 1.
+    (verdict, renewal) = simulate(() => (ask("a", "REPORT 1:100 b"), ask("a", "REPORT 1:100 b c")))
+    is_a_writing = renewal.ends_with(" writer=a")
+    if each(true, false) { kill() } else { power_loss() }
+    start([])
+    _ = ask("a", "REPORT 1:100 b")
+    is_b_writing = ask("b", "REPORT 2:110 committed=100 a").ends_with(" writer=b")
+    expect not (is_a_writing and is_b_writing)
+    expect is_b_writing or verdict != "WAIT opening epoch=2 for=b"
+  })
+}
