@@ -10,7 +10,7 @@ import ./versions { Epoch, Loss, Position, Version, reaches }
 import ./witness { Lease, Witness, slow_clock_end }
 
 // A CONTINUE that answered this node's report of this version.
-pub data Grant { name: Name, version: Version, at: MonotonicTime, lease: Duration }
+pub data Grant { name: Name, version: Version, at: MonotonicTime, lease: Duration, is_writer: Bool }
 
 // A witness, at some time after it made a grant.
 pub type History {
@@ -26,6 +26,14 @@ pub type History {
   claim reaches(@witness.record.newest, @protected)
   claim if @may_be_serving() { @is_waited_for() }
   claim if @may_be_serving() { @is_in(@witness.record.group) or @witness.record.has_ended }
+  // While the node may be writing, no other becomes the opener. Either it's still the writer, or a
+  // restart has changed that, and nothing is approved until its permission has run out.
+  claim if @may_be_writing() and @witness.record.opener is some(opener) {
+    @witness.cluster.names_as(opener, @grant.name)
+  }
+  claim if @may_be_writing() {
+    @witness.writer() is not none or @ends_at() <= @witness.hold_until
+  }
   claim every method except [accept_loss] { @protected == old @protected }
   // No epoch's number is used again, since each approval has a greater one than the record's.
   claim every method { @witness.record.epoch >= old @witness.record.epoch }
@@ -33,6 +41,8 @@ pub type History {
 spec fn History.ends_at(self) -> MonotonicTime { slow_clock_end(@grant.at, @grant.lease) }
 
 spec fn History.may_be_serving(self) -> Bool { @now < @ends_at() and not @has_confirmed }
+
+spec fn History.may_be_writing(self) -> Bool { @grant.is_writer and @may_be_serving() }
 
 spec fn History.is_in(self, group: Group) -> Bool {
   any node in 0..max_nodes {
@@ -66,8 +76,10 @@ pub fn History.begin(
   require node < witness.cluster.voters.size, mark <= version.position
   require witness.record.epoch > 0 or witness.record.group.is_empty()  // State.rules proves this.
 
-  :carry_on(_, _, _, lease, _) = witness.report(node, hears, version, mark, now) else return none
-  grant = Grant { name: witness.cluster.voters[node].name, version, at: now, lease }
+  :carry_on(_, _, _, lease, writer) =
+    witness.report(node, hears, version, mark, now) else return none
+  name = witness.cluster.voters[node].name
+  grant = Grant { name, version, at: now, lease, is_writer: writer == node }
   protected = if witness.has_one_writer { Version { ..version, position: mark } } else { version }
   History { grant, witness, now, protected }
 }
@@ -95,6 +107,11 @@ pub fn History.report(
 
   claim if succeeds and @may_be_serving() and result is :carry_on(_, _, group, _, _) {
     @is_in(group)
+  }
+
+  // **One writer.** While the node may be writing, no CONTINUE names any other as the writer.
+  claim if succeeds and @may_be_writing() and result is :carry_on(_, _, _, _, some(writer)) {
+    @witness.cluster.names_as(writer, @grant.name)
   }
 
   // **No lost writes.** Any group that carries on has a copy that reaches the protected version. So
