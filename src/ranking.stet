@@ -114,18 +114,23 @@ pub spec fn Survey.is_reason_for_losing(
   }
 }
 
-// Of the group's up-to-date members, this one has the highest position. A tie goes to the old
-// writer, and then to the first listed.
+// It's an up-to-date member, and is preferred to every other.
 pub spec fn Survey.is_next_opener(self, node: Node, group: Group) -> Bool {
-  chosen = @candidates[node] else return false
-  group.has(node) and reaches(chosen.version, @newest) and every other in 0..max_nodes {
-    if other != node and group.has(other) and @candidates[other] is some(rival) {
-      not reaches(rival.version, @newest)
-        or rival.version.position < chosen.version.position
-        or (rival.version.position == chosen.version.position
-          and (node == @writer or (other != @writer and node < other)))
-    }
+  @can_open(node, group) and every other in 0..max_nodes {
+    if other != node and @can_open(other, group) { @is_preferred(node, other) }
   }
+}
+
+spec fn Survey.can_open(self, node: Node, group: Group) -> Bool {
+  group.has(node) and @candidates[node] is some(member) and reaches(member.version, @newest)
+}
+
+// The higher position wins. A tie goes to the old writer, and then to the first listed.
+spec fn Survey.is_preferred(self, one: Node, other: Node) -> Bool {
+  position = @candidates[one]?.version.position else return false
+  other_position = @candidates[other]?.version.position else return true
+  if position != other_position { return position > other_position }
+  one == @writer or (other != @writer and one < other)
 }
 
 fn Survey.is_connected(self, group: Group) -> Bool {
@@ -166,6 +171,16 @@ pub fn Survey.opener_for(self, group: Group) -> Node? {
 
   var opener: Node? = none, highest = 0
   for node in 0..max_nodes {
+    invariant if opener is some(best) {
+      best < node and @can_open(best, group) and @candidates[best]?.version.position == highest
+    }
+
+    invariant every other in 0..node {
+      if @can_open(other, group) {
+        opener is some(best) and (other == best or @is_preferred(best, other))
+      }
+    }
+
     if group.has(node) and @is_up_to_date(node) and @candidates[node] is some(member) {
       position = member.version.position
       if opener is none or position > highest or (position == highest and node == @writer) {

@@ -257,7 +257,7 @@ pub fn Witness.report(
       and @record.newest.position >= if @has_one_writer { mark } else { version.position }
   }
 
-  // No node is let write on a copy that lacks a protected write.
+  // No node may write on a copy that lacks a protected write.
   claim if succeeds and result is :carry_on(_, _, _, _, writer) and writer == node {
     reaches(version, @record.newest)
   }
@@ -584,6 +584,7 @@ fn Witness.decide(edit self, node: Node, now: MonotonicTime) -> Verdict {
       return :wait(reason)
     }
 
+    // A writer that's being replaced is waited for even if it stays, or two nodes could write.
     is_replaced = node == @writer() and survey.opener_for(winner) != node
     holdouts = groups.matching(other => {
       @permissions[other] is not none and (not winner.has(other) or (other == node and is_replaced))
@@ -627,6 +628,7 @@ fn Witness.reason_to_delay(self, now: MonotonicTime) -> WaitReason? {
 fn Witness.approve(edit self, winner: Group) {
   proved require every node in 0..max_nodes { @permissions[node] is none or winner.has(node) }
   proved require all_hear_each_other(@candidates, winner)
+  proved require holds_copy_of(@candidates, winner, @record.newest)
 
   opener = @survey().opener_for(winner) else panic("a group that can win has an up-to-date copy")
   @record.epoch = @record.next_epoch()
