@@ -1,14 +1,14 @@
 # Split Cluster Witness
 A tie-breaker for a cluster of up to 16 nodes. Each node reports which others it can hear and how fresh its data is. The witness chooses one group whose members all hear each other, and tells each node to continue, wait or stop, and why.
 
-A group can win only if it has an up-to-date copy. Of those, the most voting weight wins, then the most up-to-date copies, then the group that's already approved, and then the one with the node that's listed first.
+A group can win only if it has an up-to-date copy. Of those, the most voting weight wins, then the most up-to-date copies, then the group that's already approved, then (with `--one-writer`) one with the current writer, and then the one with the node that's listed first.
 
 ## Running it
     stet build
     TOKENS=a:a-0123456789abcdef,b:b-0123456789abcdef \
       tmp/main --listen 127.0.0.1:7400 --nodes a=2,b --lease 5s --data data
 
-`--nodes` gives each node's name and weight (1 by default). `--lease` is how long a permission or a report lasts (10s by default). Each node needs a random token in TOKENS, and a token with any other name is an observer's, which can only ask for STATUS. `--operators NAME,...` says which observers may also accept a loss (none by default). Each of those names needs a token, and can't be in `--nodes`. There's no TLS, so use a private network or a tunnel.
+`--nodes` gives each node's name and weight (1 by default). `--lease` is how long a permission or a report lasts (10s by default). Each node needs a random token in TOKENS, and a token with any other name is an observer's, which can only ask for STATUS. `--operators NAME,...` says which observers may also accept a loss (none by default). Each of those names needs a token, and can't be in `--nodes`. `--one-writer` is for a cluster with one writer, as "One writer" says. There's no TLS, so use a private network or a tunnel.
 
 Here are two nodes on a connection each, once the witness has been up for six seconds. They start, lose each other, and b gives way.
 
@@ -33,8 +33,8 @@ It's lines of text over TCP. Each approved group gets a new number, its *epoch*.
 | Request | Meaning |
 |-|-|
 | `HELLO token` | This has to come first. The reply is `OK name`. |
-| `REPORT version name…` | "This is my copy, and I hear these nodes." The reply is one of those below. |
-| `STOPPED epoch version` | "I've stopped, my copy ended here, and I'll never serve in this epoch or an earlier one." The reply is `OK`. |
+| `REPORT version [mark] name…` | "This is my copy, and I hear these nodes." The reply is one of those below. |
+| `STOPPED epoch version [mark]` | "I've stopped, my copy ended here, and I'll never serve in this epoch or an earlier one." The reply is `OK`. |
 | `ACCEPT_LOSS lost kept` | From an operator: "Give up the version `lost`, and carry on from `kept`." See "Accepting a loss". |
 | `STATUS` | The reply is `OK nodes=N …`, and N lines with each node's report and the longest that it could still have permission. |
 
@@ -46,10 +46,12 @@ It's lines of text over TCP. Each approved group gets a new number, its *epoch*.
 | `WAIT first_reports` | The very first group needs a report from every node. |
 | `WAIT no_up_to_date_copy` | No reporting node has the `newest` data. |
 | `WAIT settling` | A change seems needed, and some nodes haven't reported since. |
-| `WAIT fencing` | The node's group has won, but some excluded nodes still have permission. |
+| `WAIT fencing` | The node's group has won, but some excluded nodes, or a writer that's being replaced, still have permission. |
+| `WAIT writer_report` | The old writer is in the winning group, so only its report can approve the new epoch. |
 | `WAIT open_epoch` | The new epoch starts from this node's copy. |
 | `WAIT opening` | It starts from another node's copy, which hasn't been marked yet. |
 | `WAIT catch_up` | This node's copy hasn't joined the epoch. |
+| `WAIT writer_behind` | This node is the writer, and its report doesn't reach the `newest` version. |
 | `STOP stale_data` | None of the node's groups has an up-to-date copy. |
 | `STOP outweighed`, `fewer_fresh_copies`, `lost_tie` | Its best group lost for that reason. |
 
@@ -67,11 +69,47 @@ It's lines of text over TCP. Each approved group gets a new number, its *epoch*.
 The witness protects a write once a report that includes it has been answered with CONTINUE. For a later write to survive a change of group, your own replication has to have put it on every member's copy, while each was still in that epoch. Either kind may be lost if an operator accepts a loss.
 
 ### Two epochs at once
-A handover waits for the nodes that it excludes, but not for those that stay. Say that a, b and c are in epoch 1, which b opened, and c is cut off. Then a may open epoch 2 and be told to continue while b, which hasn't heard yet, still has nearly a lease of permission for epoch 1. That lasts until b gets `catch_up` or its permission runs out, even if a and b lose each other meanwhile.
+A handover waits for the nodes that it excludes, but not for those that stay. Say that a, b and c are in epoch 1, which b opened, and c is cut off. Then a may open epoch 2 and be told to continue while b, which hasn't heard yet, still has nearly a lease of permission for epoch 1. That lasts until b gets `catch_up` or its permission runs out, even if a and b lose each other meanwhile. Without `--one-writer`:
 - **Promised:** no protected write is lost. Epoch 2 opens from a copy that has them all, and once it's approved, nobody is told to continue in epoch 1. If a later group excludes b, it waits for b as it would for any node.
 - **Not promised:** that only one node serves or writes at a time. b may serve reads that miss a's new writes. Once a has reported its copy as opened, any of b's writes that it lacks are thrown away when b catches up, even if b reports them.
 
 So a CONTINUE isn't a lock. Tell a client that a write is safe only once it's protected or on every member's copy.
+
+### One writer
+With `--one-writer`, the witness says who may write, and a writer's last few writes needn't hold up a failover.
+
+A REPORT or a STOPPED may have a *mark*, `committed=POSITION`, straight after its version: "protect my writes up to here; later ones may be dropped." Leaving it out marks the whole copy. When a version reaches the newest, the newest takes its epoch, and the higher of its own position and the mark. Being up to date, and ACCEPT_LOSS, still go by whole versions. A mark that's malformed, misplaced, repeated or above the version's position is always a bad request. A good one is ignored without the option, and until the first group is approved.
+
+An epoch's *writer* is the node that was chosen to open it, which is the up-to-date member with the highest reported position. A tie goes to the old writer, and then to the first listed. Every CONTINUE, STATUS's first line and the log's line for a new epoch end with ` writer=NAME`. STATUS has `writer=-` before the first group, and from when the writer is taken off `--nodes` until the next epoch.
+
+If the old writer is in the winning group, only its own report approves the new epoch. If that would make another member the writer, the old one gets `WAIT fencing` with its own name, until its permission has run out or it has sent STOPPED.
+
+Here b is the writer of a, b and c, and dies with writes that nobody has copied. Its permission runs out after the first line.
+
+    b> REPORT 1:55 committed=50 a c    CONTINUE best_group epoch=1 group=a,b,c lease_ms=1000 writer=b
+    a> REPORT 1:49 committed=45 c      WAIT no_up_to_date_copy newest=1:50
+    c> REPORT 1:52 committed=48 a      WAIT settling for=a
+    a> REPORT 1:51 committed=48 c      WAIT opening epoch=2 for=c
+    c> REPORT 1:52 committed=48 a      WAIT open_epoch epoch=2 group=a,c
+    c> REPORT 2:52 committed=48 a      CONTINUE best_group epoch=2 group=a,c lease_ms=1000 writer=c
+    b> REPORT 1:55 committed=50        STOP stale_data epoch=2 winner=a,c
+
+Beside every node's duties, **a writer has to:**
+- Write only under a CONTINUE that names it, and only in that reply's epoch.
+- Report only what's durable, and mark what clients are to be promised. If it marks a write that no follower has, or leaves the mark out, a failover has to wait for that write. That goes for STOPPED too.
+- Send STOPPED after it restarts, before it writes again. A follower may have writes that the restart lost, and new ones would get the same versions. Give the copy's epoch, or STATUS's if the copy is lost.
+- Report again after `writer_behind`, since the report may only have been overtaken on its way. That reply ends no epoch or permission. If its copy really lacks those writes, it has to stop, and send STOPPED with the epoch of `newest`.
+
+**A follower has to** copy the writer's history, make no writes of its own, and report its whole version. Its mark is the latest committed position that it knows of, or its own position if that's lower.
+
+| Promise | With the option | Without it |
+|-|-|-|
+| Once a report is answered with CONTINUE, no later epoch starts without | its writes up to the mark | any of its writes |
+| Two nodes never have permission as the writer at once | yes, even across restarts and accepted losses | no |
+
+An accepted loss or an empty folder may still lose protected writes. Even with the option, a follower that's still in the old epoch may serve reads that miss new writes.
+
+The option may be turned on or off at a restart. Once it's on, the current epoch's opener is the writer at once, while permission that was given without it may still be running. So pause writes and let the copies catch up before you turn it on, and then write only under a CONTINUE that names the writer.
 
 ### Accepting a loss
 If the only up-to-date copy is lost, or a node has reported a version that's too high, every node gets `WAIT no_up_to_date_copy`. The cure is for an operator to accept the loss. **Protected writes may be lost by it.** If a node keeps reporting wrongly, stop it first, or its next report becomes the newest again.
@@ -110,17 +148,22 @@ These hold for any reports, with a clock that doesn't go back.
 - When a group is approved, and whenever a node is told to continue, every member's latest report is less than a lease old and names every other member, and some member's copy is up to date.
 - The group that's approved beats every other that can win, in the order at the top of this page, with the weights in the witness's list.
 - A node's report still counts after it has obeyed a STOP.
-- An accepted version that reaches the newest, in both epoch and position, becomes the newest. That goes for any REPORT, whatever its reply, and for any STOPPED. Once a group has been approved, neither part of the newest goes back, except by an accepted loss.
+- An accepted version that reaches the newest, in both epoch and position, becomes the newest, or with `--one-writer` moves it up to the mark as "One writer" says. That goes for any REPORT, whatever its reply, and for any STOPPED. Once a group has been approved, neither part of the newest goes back, except by an accepted loss.
 - A REPORT or a STOPPED is refused for its epoch exactly when that's later than the last one approved, and then changes nothing. Before the first group, any epoch up to 2^62 is accepted.
 
-**What a CONTINUE promises,** through any later reports, confirmations, accepted losses and restarts on the same folder, even with another lease or list of nodes
+**What a CONTINUE promises,** through any later reports, confirmations, accepted losses and restarts on the same folder, even with another lease or list of nodes, or with `--one-writer` switched
 - No group without that node is approved or told to continue, until the lease and a tenth more have passed, or the node has sent STOPPED for that epoch or a later one.
-- Any group that's told to continue has a copy that reaches the version which the node reported. So does any copy that a node is told to open an epoch from, or to catch up from. If an operator keeps a version that doesn't reach it, the promise is about the kept version from then on.
+- Any group that's told to continue has a copy that reaches the version which the node reported, or its mark if `--one-writer` was on then. So does any copy that a node is told to open an epoch from, or to catch up from. If an operator keeps a version that doesn't reach it, the promise is about the kept version from then on.
 - No copy from an earlier epoch is told to continue. A member may still be serving in one, as "Two epochs at once" says.
+- If it named the node itself as the writer, no CONTINUE names another until the lease and a tenth more have passed, or the node has sent STOPPED for that epoch or a later one.
+
+**The writer,** with `--one-writer`
+- A new epoch's writer is chosen as "One writer" says. Any writer that a CONTINUE names is that epoch's opener, and without the option it names none.
+- The writer is only told to continue while its copy is up to date.
 
 **When things move**
-- A member of a group that's connected and up to date, in an epoch that's open and hasn't ended, is told to continue, or to catch up if its copy hasn't joined. The only exception is when a better group exists, and reports have settled.
-- A new epoch is approved exactly when it's due: there's a better group or the current epoch can't be used, every node that isn't silent has reported since a change was first needed, and the excluded nodes' permission has ended. After a start, that's no sooner than the longer of the new and the saved lease, and a tenth more. The very first group also needs a report from every node.
+- A member of a group that's connected and up to date, in an epoch that's open and hasn't ended, is told to continue, or to catch up if its copy hasn't joined. A writer that isn't up to date gets `writer_behind` instead. The only exception is when a better group exists, and reports have settled.
+- A new epoch is approved exactly when it's due: there's a better group or the current epoch can't be used, every node that isn't silent has reported since a change was first needed, and the excluded nodes' permission has ended. After a start, that's no sooner than the longer of the new and the saved lease, and a tenth more. The very first group also needs a report from every node. If the old writer is in the group, it takes that node's own report, and if it's being replaced, the end of its permission.
 - A node outside the best group is told to stop, but if that group needs a new epoch, only once reports have settled and a start has been waited out. No member of the best group ever is.
 - A STOP or a CONTINUE gives the true reason, as in the table of replies.
 - Only a member of the approved group is told to open its epoch or to catch up, and only if the epoch hasn't ended and the member's copy isn't in it yet.
@@ -133,20 +176,20 @@ These hold for any reports, with a clock that doesn't go back.
 
 **Saving**
 - Every change saves the witness's record, and a verdict is only put into words once the store has finished that change. The same goes for the OK to a STOPPED or an ACCEPT_LOSS.
-- The record reads back exactly. If the list of nodes has changed, the members and the opener keep their names, and the epoch ends if a member is missing, but not for any other change.
+- The record reads back exactly. If the list of nodes has changed, the members and the opener keep their names, nobody takes the place of a missing opener, and the epoch ends if a member is missing, but not for any other change.
 - No start or request lowers the saved epoch or, after the first group, the newest version, except that an acceptance goes from its `lost` to its `kept` as it ends the epoch. None resumes an epoch that has ended, or shortens the saved lease within an epoch. These four are also checked on every change.
 
 **Names**
 - A report or a confirmation counts only for the node whose token opened the connection, and STATUS needs a token. A loss is accepted only on a connection whose token's name is in the list of operators.
-- If a request parses, it has the numbers that were sent, and a report hears just the listed nodes that it names. CONTINUE, STOP, `open_epoch` and `catch_up` name just the members of the group that was decided.
+- If a request parses, it has the numbers that were sent, its mark isn't above its position, and a report hears just the listed nodes that it names. CONTINUE, STOP, `open_epoch` and `catch_up` name just the members of the group that was decided, and CONTINUE its writer.
 
 ### Where the proofs stop
 They take Stet's libraries at their word that a finished change is on disk, and that a token is its owner's. They compare versions, and can't show that a node does its duties or that its data matches its version. The proof about a CONTINUE uses the server's own functions to decide, save and read back, but it calls them itself.
 
 These are only tested:
-- That a cluster recovers over many reports, and that the writes themselves survive. A simulated cluster tries that with splits, delays, slow clocks, slow catch-ups, two epochs at once, restarts that change the list of nodes, accepted losses, and a replaced witness.
+- That a cluster recovers over many reports, and that the writes themselves survive. A simulated cluster tries that with splits, delays, slow clocks, slow catch-ups, two epochs at once, restarts that change the list of nodes, accepted losses, and a replaced witness. It also runs with `--one-writer`, marks, and writers that crash and lose their last writes.
 - That the server gives those functions its settings and the right time, and sends the reply that it worded. One test has a report wait behind another change, to show that it's judged by the time at which it's decided. For ACCEPT_LOSS, it's proved that the clock is read inside the change.
-- That a valid token, request or `--nodes` is accepted and that `--nodes` and `--operators` are read rightly, the words of a refusal and of the log, which of the other WAIT replies is given and what it says, STATUS, and that tokens stay out of replies and the log.
+- That a valid token, request or `--nodes` is accepted and that `--nodes` and `--operators` are read rightly, that a misplaced or repeated mark is refused, that every CONTINUE names a writer with `--one-writer`, that the replies without it are what they were before it existed, the words of a refusal and of the log, which of the other WAIT replies is given and what it says, STATUS, and that tokens stay out of replies and the log.
 - Saving through crashes, power failures and disk faults.
 
 ## The source
