@@ -1,5 +1,6 @@
 // Runs the built server on real sockets, with the largest cluster and the longest names. The
 // cluster splits, the witness is killed and started again, and then an operator accepts a loss.
+// Last, --one-writer is turned on, and the writer is replaced.
 import error
 import exec
 import net
@@ -18,12 +19,16 @@ fn names_of(first: Int, end: Int, separator: Str) -> Text {
 }
 
 // Starts the server, signs everyone in, runs `work`, and then stops or kills the server.
-fn with_server(work: fn([net.Conn]) fails error.Error, is_killed: Bool) {
+fn with_server(
+  work: fn([net.Conn]) fails error.Error,
+  is_killed: Bool,
+  has_one_writer: Bool = false,
+) {
   program = Env.get("PROGRAM") else panic("PROGRAM isn't set")
   port = settings.port("PORT") else panic("PORT isn't set")
   nodes = List.filled_by(size, node => "{name_of(node)}=1000000").join(",")
   tokens = List.filled_by(size + 1, node => "{name_of(node)}:{token_of(node)}").join(",")
-  command = exec.any_program(program, [
+  var flags: List<Text> = [
     "--listen",
     "127.0.0.1:{port}",
     "--nodes",
@@ -32,7 +37,9 @@ fn with_server(work: fn([net.Conn]) fails error.Error, is_killed: Bool) {
     "5s",
     "--operators",
     name_of(operator),
-  ])
+  ]
+  if has_one_writer { flags.push("--one-writer") }
+  command = exec.any_program(program, flags)
   start = exec.Start {
     output: :pipe,
     error: :inherit,
@@ -121,8 +128,25 @@ fn take_back_wrong_report(clients: [net.Conn]) {
   report_until(clients, 0, size, "3:9", "CONTINUE best_group epoch=3")
 }
 
+fn replace_writer(clients: [net.Conn]) {
+  (last, everyone) = (size - 1, names_of(0, size, " "))
+  (position, mark) = (Int.max_value(), Int.max_value() - 1)
+  terms = "group={names_of(0, size, ",")} lease_ms=5000"
+  report_until(clients, 0, size, "3:9", "CONTINUE best_group epoch=3 {terms} writer={name_of(0)}\n")
+
+  check(ask(clients[last], "REPORT 3:{position} committed={mark} {everyone}"), "CONTINUE")
+  check(ask(clients[0], "REPORT 3:9 {everyone}"), "WAIT writer_behind newest=3:{mark}\n")
+  check(ask(clients[0], "STOPPED 3 3:9 committed=9"), "OK\n")
+  report_until(clients, last, size, "3:{position} committed={mark}", "WAIT open_epoch epoch=4")
+  check(
+    ask(clients[last], "REPORT 4:{position} committed={mark}"),
+    "CONTINUE best_group epoch=4 group={name_of(last)} lease_ms=5000 writer={name_of(last)}\n",
+  )
+}
+
 fn main() {
   with_server(split, is_killed: true)
   with_server(resume, is_killed: false)
   with_server(take_back_wrong_report, is_killed: false)
+  with_server(replace_writer, is_killed: false, has_one_writer: true)
 }
