@@ -66,7 +66,7 @@ It's lines of text over TCP. Each approved group gets a new number, its *epoch*.
 - **STOP:** stop serving, and then send STOPPED with that epoch, so that the others needn't wait. Do the same before a planned shutdown.
 - Keep one history within an epoch, as by having one writer, and never put a write on a copy that has moved on to a later epoch. The witness compares versions, and never sees the data.
 
-The witness protects a write once a report that includes it has been answered with CONTINUE. For a later write to survive a change of group, your own replication has to have put it on every member's copy, while each was still in that epoch. Either kind may be lost if an operator accepts a loss.
+The witness protects a write once a report that includes it has been answered with CONTINUE. With `--one-writer`, that goes only for the writes up to the report's mark. For a later write to survive a change of group, your own replication has to have put it on every member's copy, while each was still in that epoch. Either kind may be lost if an operator accepts a loss.
 
 ### Two epochs at once
 A handover waits for the nodes that it excludes, but not for those that stay. Say that a, b and c are in epoch 1, which b opened, and c is cut off. Then a may open epoch 2 and be told to continue while b, which hasn't heard yet, still has nearly a lease of permission for epoch 1. That lasts until b gets `catch_up` or its permission runs out, even if a and b lose each other meanwhile. Without `--one-writer`:
