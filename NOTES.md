@@ -1,11 +1,12 @@
 # Notes
 
 ## Open questions
-- If the old writer and an excluded node both still have permission, whom does the old writer's
-  `WAIT fencing` name? It names both. The other members' replies name only the excluded node.
-- Should turning `--one-writer` on wait for permission that was given without it? It doesn't, since
-  those replies named no writer. So a node that writes under one isn't covered by rule 11, and
-  README.md tells the operator to pause writes first.
+- What if a move names a node that's in the winning group, but lacks a protected write? Rule 7 keeps
+  it from being the writer as it is. On a busy cluster it's usually just behind, so the handover
+  waits for it, with `WAIT moving`. The ticket gives no limit, so if it never gets those writes, as
+  when the old writer has gone, nobody serves until an operator replaces or drops the move.
+- What if that node hasn't even joined the epoch, or the epoch isn't open? Nobody is told to catch
+  up in an epoch that has ended, so a wait could never end. All goes as without a move.
 
 ## Rules that must always hold
 1. Two sides of a split never carry on as separate groups. A new group is approved only after every
@@ -29,15 +30,23 @@
     witness and accepted losses.
 12. Without `--one-writer`, none of its rules apply: a good mark is ignored, and no reply names a
     writer or waits for one.
+13. Only an operator can move the writer.
+14. A move never changes how groups are ranked, and chooses the writer of one epoch at most.
+15. Where no move is accepted, every other request gets the reply that it would if there were no
+    MOVE_WRITER.
 
 ## Other rules
-The owner has decided these five:
+The owner has decided these seven:
 - A handover doesn't wait for the members that stay, so two of them may serve in different epochs
   for up to a lease. With `--one-writer`, it does wait for a writer that's being replaced.
 - Up to date means reaching the newest version, even if the node that reported it has gone silent.
 - A winner needs no majority.
 - Nobody serves without the witness's permission, so if it's down for longer than a lease, all stop.
 - A replacement witness can't be given its first epoch. README.md's warning stands.
+- If the old writer and an excluded node both still have permission, the old writer's `WAIT fencing`
+  names both.
+- Turning `--one-writer` on doesn't wait for permission that was given without it. So a node that
+  writes under one isn't covered by rule 11, and README.md tells the operator to pause writes first.
 
 The rest:
 - The witness waits a tenth longer than a lease for permission to run out, in case a clock is slow.
@@ -69,3 +78,6 @@ The rest:
   off `--nodes`. If that node is a member, it counts as the old writer of the epoch, which has ended.
 - An old writer that's being replaced is waited for even if its permission is only a follower's,
   from an earlier epoch.
+- When a move chooses the writer, every member's `WAIT fencing` names the old writer, for as long as
+  that has permission. Otherwise the other members' replies name only the excluded nodes.
+- A move doesn't start the settling afresh, and an accepted loss doesn't drop a move.
