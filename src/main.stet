@@ -14,11 +14,12 @@ import ./state { database }
 import ./talk
 import ./witness { Lease, Witness }
 
-// Reports, confirmations and acceptances only come from a connection, where talk.stet's claims say
-// whose they are.
+// Reports, confirmations, acceptances and moves only come from a connection, where talk.stet's
+// claims say whose they are.
 claim never uses Witness.report except [talk.handle_connection]
 claim never uses Witness.confirm_stop except [talk.handle_connection]
 claim never uses Witness.accept_loss except [talk.handle_connection]
+claim never uses Witness.move_writer except [talk.handle_connection]
 
 // Chooses the one group of a split cluster's nodes that may carry on.
 data Options is cli.Cli {
@@ -26,7 +27,7 @@ data Options is cli.Cli {
   nodes: Text,               // the cluster, as NAME or NAME=WEIGHT, with commas between
   lease: Lease = 10s,        // how long a node's permission lasts
   data: cli.File?,           // the folder that the witness saves to (data by default)
-  operators: Text?,          // the names in TOKENS that may accept a loss, with commas between
+  operators: Text?,          // who may accept a loss or move the writer, with commas between
   one_writer: Bool = false,  // name each epoch's writer, and protect only committed writes
 }
 

@@ -135,6 +135,7 @@ test "a token isn't sent back or logged, wherever it turns up" {
       ("stranger", "hello {token}"),
       ("c", "HELLO {token}"),
       ("c", "REPORT 1:100 a b {token}"),
+      ("c", "MOVE_WRITER {token}"),
     )
     for reply in [send(connection, line), send("a", "STATUS")] {
       expect not reply.is_empty() and not reply.contains(token)
@@ -719,6 +720,113 @@ test "the writer outlasts restarts, until it's taken off the list" {
     expect status_line() == "OK nodes=2 epoch=1 ended=true group=a,c newest=1:55 writer=-"
     restart_with(writer_flags("a,b,c"))
     expect status_line() == "OK nodes=3 epoch=1 ended=true group=a,c newest=1:55 writer=-"
+  })
+}
+
+// ## Moving the writer
+
+// Ends like `with_writer`, and passes on the time of b's report that got its CONTINUE. Each line
+// takes 100 ms in a scene, so pauses are counted from then.
+fn with_writer_to_move(scenario: fn(MonotonicTime)) {
+  scenarios.run(main, settings: [tokens_setting()] + writer_flags("a,b,c"), () => {
+    for name in ["a", "b", "c", "ops", "watch"] { connect(name) }
+    wait(1.2s)
+    play([
+      ("ops", "MOVE_WRITER b", "ERR no_writer"),
+      ("a", "REPORT 0:38 b c", "WAIT first_reports for=b,c"),
+      ("c", "REPORT 0:38 a b", "WAIT first_reports for=b"),
+      ("b", "REPORT 0:40 a c", "WAIT settling for=a,c"),
+      ("a", "REPORT 0:38 b c", "WAIT settling for=c"),
+      ("c", "REPORT 0:38 a b", "WAIT opening epoch=1 for=b"),
+    ])
+    renewed_at = Clock.monotonic()
+    play([
+      ("b", "REPORT 1:40 a c", b_writes),
+      ("a", "REPORT 1:40 b c", b_writes),
+      ("c", "REPORT 1:40 a b", b_writes),
+    ])
+    scenario(renewed_at)
+  })
+}
+
+test "a move is refused for the wrong caller or name, and the connection stays open" {
+  with_writer_to_move(_ => {
+    since = checkpoint()
+    for (name, request, reply) in [
+      ("c", "MOVE_WRITER c", "ERR not_an_operator"),
+      ("watch", "MOVE_WRITER c", "ERR not_an_operator"),
+      ("watch", "MOVE_WRITER d", "ERR not_an_operator"),
+      ("ops", "MOVE_WRITER d", "ERR not_a_member"),
+      ("ops", "MOVE_WRITER {token_of("ops")}", "ERR not_a_member"),
+    ] {
+      expect send(name, request) == reply
+      expect send(name, "STATUS").lines()[0]
+        == "OK nodes=3 epoch=1 ended=false group=a,b,c newest=1:40 writer=b"
+    }
+
+    expect not since.was_logged("named the writer") and not since.was_logged(token_of("ops"))
+  })
+}
+
+test "a malformed move is a bad request, whoever sends it" {
+  with_writer_to_move(_ => {
+    request = each("MOVE_WRITER", "MOVE_WRITER a c", "MOVE_WRITER C")
+    reply = write_bytes(each("ops", "c"), "{request}\n", 1s)
+    expect reply.bytes() == "ERR bad_request\n" and reply.is_closed()
+  })
+}
+
+test "naming the current writer ends no epoch, and only drops a pending move" {
+  with_writer_to_move(_ => {
+    since = checkpoint()
+    play([
+      ("ops", "MOVE_WRITER b", "OK"),
+      ("b", "REPORT 1:40 a c", b_writes),
+      ("ops", "MOVE_WRITER c", "OK"),
+      ("ops", "MOVE_WRITER b", "OK"),
+    ])
+    expect status_line() == "OK nodes=3 epoch=1 ended=true group=a,b,c newest=1:40 writer=b"
+    play([
+      ("a", "REPORT 1:40 b c", "WAIT settling for=b,c"),
+      ("b", "REPORT 1:40 a c", "WAIT settling for=c"),
+      ("c", "REPORT 1:40 a b", "WAIT writer_report for=b"),
+      ("b", "REPORT 1:40 a c", "WAIT open_epoch epoch=2 group=a,b,c"),
+    ])
+    for (name, count) in [("b", 2), ("c", 1)] {
+      entry = "operator ops named the writer: {name}"
+      expect since.log_lines().count(line => line.contains(entry)) == count
+    }
+  })
+}
+
+test "if the named node is cut off, all goes as without a move" {
+  with_writer_to_move(_ => {
+    play([
+      ("ops", "MOVE_WRITER c", "OK"),
+      ("b", "REPORT 1:40 a", "WAIT settling for=a,c"),
+      ("a", "REPORT 1:40 b", "WAIT settling for=c"),
+      ("c", "REPORT 1:40", "STOP outweighed epoch=1 winner=a,b"),
+      ("c", "STOPPED 1 1:40", "OK"),
+      ("a", "REPORT 1:40 b", "WAIT writer_report for=b"),
+      ("b", "REPORT 1:40 a", "WAIT open_epoch epoch=2 group=a,b"),
+    ])
+    expect status_line() == "OK nodes=3 epoch=2 ended=false group=a,b newest=1:40 writer=b"
+  })
+}
+
+test "a restart drops a move, but its epoch stays ended" {
+  with_writer_to_move(_ => {
+    ended = "OK nodes=3 epoch=1 ended=true group=a,b,c newest=1:40 writer=b"
+    expect send("ops", "MOVE_WRITER c") == "OK"
+    expect status_line() == "{ended} moving_to=c"
+    restart_with(writer_flags("a,b,c"))
+    expect status_line() == ended
+    restart_with(writer_flags("a,b,c", has_one_writer: false))
+    expect send("ops", "MOVE_WRITER c") == "ERR no_writer"
+
+    // Nor is there a writer to move once it's off the list.
+    restart_with(writer_flags("a,c"))
+    for name in ["c", "d"] { expect send("ops", "MOVE_WRITER {name}") == "ERR no_writer" }
   })
 }
 

@@ -10,6 +10,7 @@ pub type Request =
   | report(version: Version, mark: Position, hears: Group)
   | stopped(epoch: Epoch, version: Version, mark: Position)
   | accept_loss(Loss)
+  | move_writer(Name)
   | status
 
 // ## Requests
@@ -63,6 +64,10 @@ pub fn parse(cluster: Cluster, line: [u8]) -> Request? {
       and is_written_as(loss.kept, sent[2])
   }
 
+  claim if result is some(:move_writer(name)) {
+    sent.size == 2 and sent[0] == "MOVE_WRITER" and sent[1] == name.bytes
+  }
+
   words = (try line.utf8()).words().list()
   match words {
     ["REPORT", word, ..] => {
@@ -78,6 +83,7 @@ pub fn parse(cluster: Cluster, line: [u8]) -> Request? {
     }
     ["ACCEPT_LOSS", lost, kept] =>
       :accept_loss(Loss { lost: try parse_version(lost), kept: try parse_version(kept) })
+    ["MOVE_WRITER", name] => :move_writer(try Name.of(name))
     ["STATUS"] => :status
     else => none
   }
@@ -160,6 +166,7 @@ pub fn status_text(take witness: Witness, now: MonotonicTime) -> Text {
     )
   }
 
+  if witness.moving_to is some(named) { text.add(" moving_to={cluster.voters[named].name}") }
   for node, voter in cluster.voters {
     left = witness.longest_permission(node, now)
     text.add("\nNODE {voter.name} weight={voter.weight} permission_ms={left.round_up(1ms).ms()}")

@@ -29,6 +29,12 @@ test "a node may be called committed" {
     == :report(Version { epoch: 1, position: 9 }, 9, Group { bits: 1 })
 }
 
+test "a move may have any name, even one that isn't listed" {
+  name = each("c", "newcomer", "x".repeat(253))
+  expect parse(abc, "MOVE_WRITER {name}") == :move_writer(name)
+  expect parse(abc, "MOVE_WRITER {name.pad_end(254, 'x')}") is none
+}
+
 test "a malformed request is refused" {
   line = each(
     "",
@@ -65,6 +71,11 @@ test "a malformed request is refused" {
     "ACCEPT_LOSS 1:55 1:-1",
     "ACCEPT_LOSS 1:55 1:50 b",
     "ACCEPT_LOSS 1:55 1:50 committed=50",
+    "MOVE_WRITER",
+    "MOVE_WRITER a c",
+    "MOVE_WRITER a,c",
+    "MOVE_WRITER C",
+    "MOVE_WRITER -",
   )
   expect parse(abc, line) is none
 }

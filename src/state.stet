@@ -119,6 +119,18 @@ pub fn accept_loss(operator: Str, loss: Loss) {
   })
 }
 
+// The end of the epoch is saved, but the move itself isn't.
+pub fn move_writer(operator: Str, name: Str) {
+  database.change(rules.no_caller(), (state, tx) => {
+    tx.allow_when_full()
+    var witness = state.witness()
+    witness.move_writer(name)
+    state.keep(witness)
+    tx.log_after_commit("operator {operator} named the writer: {name}")
+    state.claim_to_hold(witness)
+  })
+}
+
 // This does nothing when it runs. State.rules alone would pass a change that dropped its witness.
 fn State.claim_to_hold(self, witness: Witness) {
   proved require identical(@running.row(only_row), some(witness))

@@ -9,7 +9,7 @@ import ./cluster { Cluster, Node }
 import ./protocol { Request }
 import ./state
 import ./verdicts { Verdict }
-import ./witness { LossRefusal, UnknownEpoch, Witness }
+import ./witness { LossRefusal, MoveRefusal, UnknownEpoch, Witness }
 
 const max_line_size = 8_192  // This is twice what the longest names need.
 
@@ -74,6 +74,13 @@ pub fn handle_connection(
       and any auth_throttle.verify_token_text(_, _, _) returned :valid(name) { name == operator }
   }
 
+  // **Only an operator moves the writer,** likewise.
+  claim never uses Witness.move_writer except [state.move_writer]
+  claim before state.move_writer(operator, _) {
+    operators.has(operator)
+      and any auth_throttle.verify_token_text(_, _, _) returned :valid(name) { name == operator }
+  }
+
   // A caller without a token learns nothing about the cluster.
   claim before state.current() { auth_throttle.verify_token_text returned :valid(_) }
 
@@ -88,6 +95,7 @@ pub fn handle_connection(
       match e {
         UnknownEpoch(_) => "ERR unknown_epoch"
         LossRefusal(refusal) => "ERR {refusal.name}"
+        MoveRefusal(refusal) => "ERR {refusal.name}"
         error.Error(failure) => {
           Log.line("can't save a change: {failure}")
           "ERR try_later"
@@ -110,6 +118,7 @@ fn respond(cluster: Cluster, caller: Caller, request: Request) -> Text {
   }
 
   claim before Witness.accept_loss(_, loss, _) { request == :accept_loss(loss) }
+  claim before Witness.move_writer(_, name) { request is :move_writer(named) and named == name }
 
   // A verdict is only put into words once the store has said that its change is on disk.
   claim before protocol.verdict_text(_, verdict) {
@@ -123,9 +132,13 @@ fn respond(cluster: Cluster, caller: Caller, request: Request) -> Text {
     Witness.confirm_stop returned _ and saved_state.Database<state.State>.change<()> returned _
   }
 
-  // So does an operator's ACCEPT_LOSS.
+  // So does an operator's ACCEPT_LOSS or MOVE_WRITER.
   claim if succeeds and request is :accept_loss(_) and caller is :operator(_) {
     Witness.accept_loss returned _ and saved_state.Database<state.State>.change<()> returned _
+  }
+
+  claim if succeeds and request is :move_writer(_) and caller is :operator(_) {
+    Witness.move_writer returned _ and saved_state.Database<state.State>.change<()> returned _
   }
 
   match (request, caller) {
@@ -142,7 +155,11 @@ fn respond(cluster: Cluster, caller: Caller, request: Request) -> Text {
       state.accept_loss(name, loss)
       "OK"
     }
-    (:accept_loss(_), :node(_) | :observer) => "ERR not_an_operator"
+    (:move_writer(named), :operator(name)) => {
+      state.move_writer(name, named)
+      "OK"
+    }
+    (:accept_loss(_) | :move_writer(_), :node(_) | :observer) => "ERR not_an_operator"
     (_, :operator(_) | :observer) => "ERR not_a_node"
   }
 }

@@ -22,12 +22,15 @@ pub data UnknownEpoch {}
 // Why a loss wasn't accepted.
 pub type LossRefusal = no_epoch | not_stuck | wrong_version
 
+// Why the writer wasn't moved.
+pub type MoveRefusal = no_writer | not_a_member
+
 // What the witness has to remember across a restart.
 pub data Record {
   epoch: Epoch = 0,  // This is 0 until the first group is approved.
   group: Group = Group {},
   opener: Node? = none,     // the member whose copy the epoch starts from, until it's unlisted
-  has_ended: Bool = false,  // A member has stopped, so no more permission is given in this epoch.
+  has_ended: Bool = false,  // No more permission is given in this epoch.
   newest: Version = Version {},
   longest_lease: Duration = 0s,  // of any permission that may not have run out
 }
@@ -53,6 +56,8 @@ pub type Witness {
   pub readonly was_told_to_stop: [Bool; max_nodes] = [false; max_nodes],
   // When each node's permission runs out.
   pub readonly permissions: [MonotonicTime?; max_nodes] = [none; max_nodes],
+  // The member that an operator has named as the next epoch's writer. A restart forgets it.
+  pub readonly moving_to: Node? = none,
 }
   // **One side only.** No node outside the approved group has permission.
   claim every node in 0..max_nodes { @permissions[node] is none or @record.group.has(node) }
@@ -70,6 +75,14 @@ pub type Witness {
       candidate.version.epoch
         <= if @record.epoch == 0 { @record.newest.epoch } else { @record.epoch }
     }
+  }
+  // While a move is pending, the epoch has ended, and its writer is another member.
+  claim if @moving_to is some(named) {
+    @record.has_ended and @record.group.has(named) and @writer() is some(writer) and writer != named
+  }
+  // Nothing else starts a move or changes it, and it lasts just until the next epoch is approved.
+  claim every method except [move_writer] {
+    @moving_to == if @record.epoch == old @record.epoch { old @moving_to } else { none }
   }
   claim every method { @cluster == old @cluster and @lease == old @lease }
   claim every method { @has_one_writer == old @has_one_writer }
@@ -90,7 +103,7 @@ pub fn Witness.new(
   proved require record.fits(cluster)
 
   claim result.cluster == cluster and result.lease == lease
-  claim result.has_one_writer == has_one_writer
+  claim result.has_one_writer == has_one_writer and result.moving_to is none
   claim result.hold_until == slow_clock_end(now, max(lease, record.longest_lease))
   claim result.record == Record { ..record, longest_lease: max(lease, record.longest_lease) }
   claim result.polled.is_empty() and every node in 0..max_nodes { result.candidates[node] is none }
@@ -491,6 +504,50 @@ pub fn Witness.accept_loss(edit self, loss: Loss, now: MonotonicTime) {
   @polled = Group {}
 }
 
+// Ends the epoch, so that the named member can be the next one's writer.
+pub fn Witness.move_writer(edit self, name: Str) {
+  spec was = (old self).record
+  spec is_member = any node in 0..max_nodes {
+    was.group.has(node) and (old @cluster).names_as(node, name)
+  }
+
+  // The answer is the first of these that applies, and a refusal changes nothing.
+  claim never panics
+  claim if fails { identical(self, old self) }
+  claim if @writer_in(was) is none {
+    fails MoveRefusal.no_writer
+  } else if not is_member {
+    fails MoveRefusal.not_a_member
+  } else {
+    succeeds
+  }
+
+  // Naming the writer only drops a pending move. Naming another member ends the epoch.
+  claim if succeeds {
+    if @writer_in(was) is some(writer) and @cluster.names_as(writer, name) {
+      @moving_to is none and @record == was
+    } else {
+      @moving_to is some(named)
+        and @cluster.names_as(named, name)
+        and @record == Record { ..was, has_ended: true }
+    }
+  }
+
+  // It touches nothing that groups are ranked, settled or fenced by.
+  claim identical(self, Witness { ..old self, record: @record, moving_to: @moving_to })
+
+  writer = @writer() else fail MoveRefusal.no_writer
+  named = @cluster.find(name) else fail MoveRefusal.not_a_member
+  if not @record.group.has(named) { fail MoveRefusal.not_a_member }
+
+  if named == writer {
+    @moving_to = none
+  } else {
+    @record.has_ended = true
+    @moving_to = named
+  }
+}
+
 fn Witness.has_current_report(self, now: MonotonicTime, passes: pure fn(Version) -> Bool) -> Bool {
   any node in 0..max_nodes {
     @has_reported_lately(node, now) and @candidates[node] is some(report) and passes(report.version)
@@ -609,7 +666,7 @@ fn Witness.decide(edit self, node: Node, now: MonotonicTime) -> Verdict {
   @renew(node, :best_group, now)
 }
 
-// An epoch is given up when a member stops, or if its opener is overtaken before it has opened it.
+// An epoch is given up once it has ended, or if its opener is overtaken before it has opened it.
 fn Witness.can_use_epoch(self) -> Bool {
   is_open = @record.newest.epoch == @record.epoch
   can_be_opened = @record.opener is some(opener) and @survey().is_up_to_date(opener)
@@ -637,6 +694,7 @@ fn Witness.approve(edit self, winner: Group) {
   @record.has_ended = false
   @record.longest_lease = @lease  // Permission from earlier runs has ended.
   @polled = Group {}
+  @moving_to = none
 }
 
 // This would take nearly 2^62 approvals to overflow.
