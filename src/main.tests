@@ -749,6 +749,42 @@ fn with_writer_to_move(scenario: fn(MonotonicTime)) {
   })
 }
 
+const c_writes = "CONTINUE best_group epoch=2 group=a,b,c lease_ms=1000 writer=c"
+
+test "the named node becomes the writer, though other copies are longer" {
+  with_writer_to_move(renewed_at => {
+    expect send("ops", "MOVE_WRITER c") == "OK"
+    expect status_line()
+      == "OK nodes=3 epoch=1 ended=true group=a,b,c newest=1:40 writer=b moving_to=c"
+    wait(renewed_at + 0.6s - Clock.monotonic())
+    play([
+      ("b", "REPORT 1:46 committed=42 a c", "WAIT settling for=a,c"),
+      ("a", "REPORT 1:45 committed=42 b c", "WAIT settling for=c"),
+    ])
+    wait(renewed_at + 1.2s - Clock.monotonic())
+    expect send("c", "REPORT 1:43 committed=42 a b") == "WAIT open_epoch epoch=2 group=a,b,c"
+    expect status_line() == "OK nodes=3 epoch=2 ended=false group=a,b,c newest=1:42 writer=c"
+    play([
+      ("c", "REPORT 2:43 committed=42 a b", c_writes),
+      ("b", "REPORT 1:46 committed=42 a c", "WAIT catch_up epoch=2 group=a,b,c source=c"),
+      ("b", "REPORT 2:43 committed=42 a c", c_writes),
+    ])
+  })
+}
+
+test "a second move replaces the first, and the old writer shuts down" {
+  with_writer_to_move(_ => play([
+    ("ops", "MOVE_WRITER a", "OK"),
+    ("ops", "MOVE_WRITER c", "OK"),
+    ("b", "STOPPED 1 1:40", "OK"),
+    ("c", "REPORT 1:40 a", "WAIT settling for=a"),
+    ("a", "REPORT 1:40 c", "WAIT opening epoch=2 for=c"),
+    ("c", "REPORT 1:40 a", "WAIT open_epoch epoch=2 group=a,c"),
+    ("c", "REPORT 2:40 a", "CONTINUE best_group epoch=2 group=a,c lease_ms=1000 writer=c"),
+    ("ops", "MOVE_WRITER b", "ERR not_a_member"),
+  ]))
+}
+
 test "a move is refused for the wrong caller or name, and the connection stays open" {
   with_writer_to_move(_ => {
     since = checkpoint()

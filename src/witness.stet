@@ -322,7 +322,11 @@ pub fn Witness.report(
       and @record.opener is some(opener)
       and @record.group.has(opener)
       and @has_newest(opener)
-      and @survey_against(was).is_next_opener(opener, @record.group)
+      and if @follows_move(old self, @record.group) {
+        opener == old @moving_to
+      } else {
+        @survey_against(was).is_next_opener(opener, @record.group)
+      }
   }
 
   claim if succeeds and @has_best_group() and not @record.has_ended {
@@ -642,16 +646,23 @@ fn Witness.decide(edit self, node: Node, now: MonotonicTime) -> Verdict {
     }
 
     // A writer that's being replaced is waited for even if it stays, or two nodes could write.
-    is_replaced = node == @writer() and survey.opener_for(winner) != node
+    // Unless a move has decided that, only its own report can.
+    successor = @successor_in(winner)
+    is_replaced = successor is not none or (node == @writer() and survey.opener_for(winner) != node)
     holdouts = groups.matching(other => {
-      @permissions[other] is not none and (not winner.has(other) or (other == node and is_replaced))
+      @permissions[other] is not none
+        and (not winner.has(other) or (other == @writer() and is_replaced))
     })
 
     prove holdouts.is_empty()
-      == (@has_fenced(winner, now) and not (is_replaced and @has_permission(node, now)))
+      == (@has_fenced(winner, now)
+        and not (is_replaced and @writer() is some(writer) and @has_permission(writer, now)))
     if not holdouts.is_empty() {
       if winner.has(node) { return :wait(:fencing(winner, holdouts)) }
-    } else if @writer() is some(writer) and writer != node and winner.has(writer) {
+    } else if successor is none
+        and @writer() is some(writer)
+        and writer != node
+        and winner.has(writer) {
       // The writer's last report may be behind the others' only because it was sent earlier.
       if winner.has(node) { return :wait(:writer_report(writer)) }
     } else {
@@ -673,6 +684,12 @@ fn Witness.can_use_epoch(self) -> Bool {
   not @record.has_ended and (is_open or can_be_opened)
 }
 
+// Returns the member that a pending move makes this group's writer.
+fn Witness.successor_in(self, winner: Group) -> Node? {
+  named = try @moving_to
+  if winner.has(named) and @survey().is_up_to_date(named) { named } else { none }
+}
+
 fn Witness.reason_to_delay(self, now: MonotonicTime) -> WaitReason? {
   if now < @hold_until { return :starting(@hold_until - now) }
 
@@ -687,7 +704,9 @@ fn Witness.approve(edit self, winner: Group) {
   proved require all_hear_each_other(@candidates, winner)
   proved require holds_copy_of(@candidates, winner, @record.newest)
 
-  opener = @survey().opener_for(winner) else panic("a group that can win has an up-to-date copy")
+  opener = @successor_in(winner)
+    else @survey().opener_for(winner)
+    else panic("a group that can win has an up-to-date copy")
   @record.epoch = @record.next_epoch()
   @record.group = winner
   @record.opener = opener
@@ -821,8 +840,13 @@ spec fn Witness.has_permission(self, node: Node, now: MonotonicTime) -> Bool {
   @permissions[node] is some(end) and end > now
 }
 
-// If the old writer is in `winner`, this is its own report, and either it stays the writer or its
-// permission has ended.
+// A move was pending, and the node that it names is an up-to-date member of `winner`.
+spec fn Witness.follows_move(self, before: Witness, winner: Group) -> Bool {
+  before.moving_to is some(named) and winner.has(named) and @has_newest(named)
+}
+
+// With a move to follow, the old writer's permission has ended. Otherwise, if the old writer is in
+// `winner`, this is its own report, and either it stays the writer or its permission has ended.
 spec fn Witness.is_writer_ready(
   self,
   before: Witness,
@@ -830,7 +854,9 @@ spec fn Witness.is_writer_ready(
   winner: Group,
   now: MonotonicTime,
 ) -> Bool {
-  if @writer_in(before.record) is some(writer) and winner.has(writer) {
+  writer = @writer_in(before.record) else return true
+  if @follows_move(before, winner) { return not before.has_permission(writer, now) }
+  if winner.has(writer) {
     node == writer
       and (@survey_against(before.record).is_next_opener(writer, winner)
         or not before.has_permission(writer, now))

@@ -510,3 +510,54 @@ test "accepting a loss doesn't shorten the wait for the old writer" {
   for letter in "bc".bytes { _ = bench.report(letter, "abc") }
   expect bench.report('a', "bc", at(0, 0)) == :wait(:fencing(group_of("abc"), group_of("a")))
 }
+
+// ## Moving the writer
+
+// In a running cluster, an operator has just named c, and everyone has reported since.
+fn moving() -> Bench {
+  var bench = running(has_one_writer: true)
+  bench.witness.move_writer("c")
+  bench.now += 5s
+  for letter in "abc".bytes { _ = bench.report(letter, "abc") }
+  bench
+}
+
+test "a move waits for the old writer's permission to the last moment, whoever reports" {
+  var bench = moving()
+  letter = each("abc".bytes)
+  bench.now += 6s - 1us
+  expect bench.report(letter, "abc") == :wait(:fencing(group_of("abc"), group_of("a")))
+  bench.now += 1us
+  expect bench.report(letter, "abc")
+    == :wait(if letter == 'c' { :open_epoch(2, group_of("abc")) } else { :opening(2, 2) })
+}
+
+test "a move waits for an excluded node too, and any node's report may then approve it" {
+  var bench = moving()
+  expect bench.report('b', "") == :stop(:outweighed, 1, group_of("ac"))
+  expect bench.report('c', "a") == :wait(:fencing(group_of("ac"), group_of("ab")))
+  bench.now += 6s
+  expect bench.report('b', "") == :stop(:outweighed, 2, group_of("ac"))
+  expect bench.witness.writer() == 2
+}
+
+test "a tie still goes to the old writer's group, and not to the named node's" {
+  var bench = moving()
+  _ = bench.report('a', "b")
+  expect bench.report('c', "b") == :stop(:lost_tie, 1, group_of("ab"))
+}
+
+test "a move is spent on one epoch, even if its node is overtaken before it opens that" {
+  var bench = moving()
+  bench.now += 6s
+  expect bench.report('b', "ac") == :wait(:opening(2, 2))
+  for letter in "ab".bytes { _ = bench.report(letter, "abc", at(1, 101)) }
+  expect bench.report('c', "ab") == :wait(:opening(3, 0))
+}
+
+test "a move leaves alone the reports that have settled a change" {
+  var bench = moving()
+  bench.witness.move_writer("b")
+  bench.now += 6s
+  expect bench.report('b', "ac") == :wait(:open_epoch(2, group_of("abc")))
+}
