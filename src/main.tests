@@ -772,6 +772,20 @@ test "the named node becomes the writer, though other copies are longer" {
   })
 }
 
+test "on a busy cluster, a move waits for its node to get the writer's last committed writes" {
+  with_writer_to_move(_ => play([
+    ("ops", "MOVE_WRITER c", "OK"),
+    ("a", "REPORT 1:45 committed=42 b c", "WAIT settling for=b,c"),
+    ("c", "REPORT 1:43 committed=42 a b", "WAIT settling for=b"),
+    ("b", "REPORT 1:50 committed=45 a c", "WAIT fencing winner=a,b,c for=b"),
+    ("b", "STOPPED 1 1:52 committed=50", "OK"),
+    ("b", "REPORT 1:52 committed=50 a c", "WAIT moving for=c newest=1:50"),
+    ("c", "REPORT 1:48 committed=45 a b", "WAIT moving for=c newest=1:50"),
+    ("c", "REPORT 1:51 committed=50 a b", "WAIT open_epoch epoch=2 group=a,b,c"),
+    ("c", "REPORT 2:51 committed=50 a b", c_writes),
+  ]))
+}
+
 test "a second move replaces the first, and the old writer shuts down" {
   with_writer_to_move(_ => play([
     ("ops", "MOVE_WRITER a", "OK"),

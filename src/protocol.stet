@@ -147,6 +147,8 @@ fn wait_text(cluster: Cluster, reason: WaitReason) -> Text {
     :fencing(winner, holdouts) =>
       "fencing winner={group_text(cluster, winner)} for={group_text(cluster, holdouts)}"
     :writer_report(writer) => "writer_report for={cluster.voters[writer].name}"
+    :moving(successor, newest) =>
+      "moving for={cluster.voters[successor].name} newest={version_text(newest)}"
     :open_epoch(epoch, group) => "open_epoch epoch={epoch} group={group_text(cluster, group)}"
     :opening(epoch, opener) => "opening epoch={epoch} for={cluster.voters[opener].name}"
     :catch_up(epoch, group, source) => "catch_up epoch={epoch} group={group_text(cluster, group)} source={cluster.voters[source].name}"

@@ -17,6 +17,7 @@ pub type WaitReason =
   | settling(awaited: Group)
   | fencing(winner: Group, holdouts: Group)
   | writer_report(writer: Node)
+  | moving(successor: Node, newest: Version)
   | open_epoch(epoch: Epoch, group: Group)
   | opening(epoch: Epoch, opener: Node)
   | catch_up(epoch: Epoch, group: Group, source: Node)

@@ -659,6 +659,9 @@ fn Witness.decide(edit self, node: Node, now: MonotonicTime) -> Verdict {
         and not (is_replaced and @writer() is some(writer) and @has_permission(writer, now)))
     if not holdouts.is_empty() {
       if winner.has(node) { return :wait(:fencing(winner, holdouts)) }
+    } else if successor is some(named) and not survey.is_up_to_date(named) {
+      // On a busy cluster a follower is usually a few writes behind, until the writer has stopped.
+      if winner.has(node) { return :wait(:moving(named, @record.newest)) }
     } else if successor is none
         and @writer() is some(writer)
         and writer != node
@@ -684,10 +687,17 @@ fn Witness.can_use_epoch(self) -> Bool {
   not @record.has_ended and (is_open or can_be_opened)
 }
 
-// Returns the member that a pending move makes this group's writer.
+// Returns the member that a pending move makes this group's writer, once it's up to date. A copy
+// that would first have to join the epoch never will be, since nobody joins one that has ended.
 fn Witness.successor_in(self, winner: Group) -> Node? {
   named = try @moving_to
-  if winner.has(named) and @survey().is_up_to_date(named) { named } else { none }
+  can_be_ready = @survey().is_up_to_date(named) or @is_in_step(named)
+  if winner.has(named) and can_be_ready { named } else { none }
+}
+
+// Returns whether the epoch is open, and this node's copy has joined it.
+fn Witness.is_in_step(self, node: Node) -> Bool {
+  @record.newest.epoch == @record.epoch and @candidates[node]?.version.epoch == @record.epoch
 }
 
 fn Witness.reason_to_delay(self, now: MonotonicTime) -> WaitReason? {
@@ -734,9 +744,7 @@ fn Witness.renew(edit self, node: Node, reason: CarryOnReason, now: MonotonicTim
 
   // Nothing may be written in an epoch until the saved `newest` has reached it. Otherwise the group
   // could write and then vanish, and a node that it had left behind would still look up to date.
-  if newest.epoch != epoch or @candidates[node]?.version.epoch != epoch {
-    return :wait(@step_into_epoch(node))
-  }
+  if not @is_in_step(node) { return :wait(@step_into_epoch(node)) }
 
   @permissions[node] = now + with_margin(@lease)
   :carry_on(reason, epoch, @record.group, @lease, @writer())
@@ -840,13 +848,19 @@ spec fn Witness.has_permission(self, node: Node, now: MonotonicTime) -> Bool {
   @permissions[node] is some(end) and end > now
 }
 
-// A move was pending, and the node that it names is an up-to-date member of `winner`.
+// A move was pending, and the node that it names is in `winner`. Its copy is up to date, or else
+// it's following the writer in the epoch that the move ended.
 spec fn Witness.follows_move(self, before: Witness, winner: Group) -> Bool {
-  before.moving_to is some(named) and winner.has(named) and @has_newest(named)
+  named = before.moving_to else return false
+  is_following = @candidates[named] is some(report)
+    and report.version.epoch == before.record.epoch
+    and @record.newest.epoch == before.record.epoch
+  winner.has(named) and (@has_newest(named) or is_following)
 }
 
-// With a move to follow, the old writer's permission has ended. Otherwise, if the old writer is in
-// `winner`, this is its own report, and either it stays the writer or its permission has ended.
+// With a move to follow, its node is up to date and the old writer's permission has ended.
+// Otherwise, if the old writer is in `winner`, this is its own report, and either it stays the
+// writer or its permission has ended.
 spec fn Witness.is_writer_ready(
   self,
   before: Witness,
@@ -855,7 +869,10 @@ spec fn Witness.is_writer_ready(
   now: MonotonicTime,
 ) -> Bool {
   writer = @writer_in(before.record) else return true
-  if @follows_move(before, winner) { return not before.has_permission(writer, now) }
+  if @follows_move(before, winner) and before.moving_to is some(named) {
+    return @has_newest(named) and not before.has_permission(writer, now)
+  }
+
   if winner.has(writer) {
     node == writer
       and (@survey_against(before.record).is_next_opener(writer, winner)

@@ -561,3 +561,59 @@ test "a move leaves alone the reports that have settled a change" {
   bench.now += 6s
   expect bench.report('b', "ac") == :wait(:open_epoch(2, group_of("abc")))
 }
+
+test "a move outlasts an accepted loss" {
+  var bench = moving()
+  _ = bench.report('a', "bc", at(1, 120))
+  _ = bench.report('a', "bc")
+  bench.accept(at(1, 120), at(1, 100))
+  bench.now += 6s
+  for letter in "ab".bytes { _ = bench.report(letter, "abc") }
+  expect bench.report('c', "ab") == :wait(:open_epoch(2, group_of("abc")))
+}
+
+test "a move waits for its node to have every protected write, however long that takes" {
+  var bench = moving()
+  expect bench.report('a', "bc", at(1, 130), mark: 120)
+    == :wait(:fencing(group_of("abc"), group_of("a")))
+  for position in 100..120 {
+    bench.now += 6s
+    expect bench.report('a', "bc", at(1, 130), mark: 120) == :wait(:moving(2, at(1, 120)))
+    for letter in "bc".bytes {
+      expect bench.report(letter, "abc", at(1, position)) == :wait(:moving(2, at(1, 120)))
+    }
+  }
+
+  expect bench.report('c', "ab", at(1, 120)) == :wait(:open_epoch(2, group_of("abc")))
+}
+
+test "the wait for a named node that's behind ends if it falls silent, or the move is changed" {
+  var bench = moving()
+  bench.stop('a', 1, at(1, 120))
+  expect bench.report('b', "c", at(1, 120)) == :wait(:moving(2, at(1, 120)))
+  expect bench.report('a', "") == :stop(:stale_data, 1, group_of("bc"))
+  if each("a", "b", none) is some(name) {
+    bench.witness.move_writer(name)
+  } else {
+    bench.now += 10s
+  }
+
+  expect bench.report('b', "c", at(1, 120)) is :wait(:open_epoch(2, _))
+}
+
+test "a named node that hasn't joined the epoch can't catch up, so it isn't waited for" {
+  var bench = moving()
+  bench.now += 6s
+  expect bench.report('c', "ab", at(0, each(0, 100, 150))) == :wait(:writer_report(0))
+  expect bench.report('a', "bc") == :wait(:open_epoch(2, group_of("abc")))
+  expect bench.witness.moving_to is none
+}
+
+test "before an epoch is open, a move is followed just if its node is up to date" {
+  var bench = approved(has_one_writer: true)
+  bench.witness.move_writer("c")
+  (position, writer) = each((100, 2), (99, 0))
+  _ = bench.report('c', "ab", at(0, position))
+  for letter in "ba".bytes { _ = bench.report(letter, "abc", at(0, 100)) }
+  expect bench.witness.record.epoch == 2 and bench.witness.writer() == writer
+}
