@@ -77,6 +77,10 @@ type World {
   has_operator: Bool = false,
   loss_epoch: Epoch = 0,      // the one that the latest acceptance of a loss ended
   lost_write_count: Int = 0,  // of safe writes that acceptances gave up
+  moves_writer: Bool = false,
+  named: Node? = none,       // the machine of the move that the operator is waiting on
+  moved_count: Int = 0,      // of epochs whose writer was the named machine
+  move_wait_count: Int = 0,  // of replies that said that it was behind
 }
 
 fn World.new(seed: u64, has_one_writer: Bool = false) -> World {
@@ -146,6 +150,7 @@ fn World.restart_with(edit self, roster: Cluster, lease: Lease) {
   saved = to_saved(@witness.cluster, @witness.record)
   has_one_writer = if @switches_option { @rng.chance(0.5) } else { @witness.has_one_writer }
   @witness = Witness(roster, lease, from_saved(roster, saved), @now, has_one_writer)
+  @named = none
   @longest_lease = max(@longest_lease, lease)
 }
 
@@ -181,6 +186,31 @@ fn World.try_to_accept_loss(edit self, node: Node) {
   @give_up_writes_missing_from(kept)
 }
 
+fn World.writer(self) -> Node? { @witness.writer().map(at => @machine_at(at)) }
+
+fn World.try_to_move_writer(edit self, node: Node) {
+  @witness.move_writer(names[node]) catch _ { return }
+  @named = if node == @writer() { none } else { node }
+}
+
+// A named member that had joined the open epoch is the next one's writer.
+fn World.check_move(edit self, ended_epoch: Epoch) {
+  node = @named.take() else return
+  if @writer() == node { @moved_count += 1 }
+  had_joined = @machines[node].reported.epoch == ended_epoch and @newest_shown.epoch == ended_epoch
+  if @approved.has(node) and had_joined { expect @writer() == node }
+}
+
+// As README.md says, the operator drops a move whose node can't get the writes that it lacks.
+fn World.drop_stuck_move(edit self) {
+  node = @named else return
+  writer = @writer() else panic("a move has a writer to replace")
+  count = @newest_shown.writes.size
+  expect @machines[node].replica.writes.size < count
+  expect not @can_copy(node, writer) or @machines[writer].replica.writes.size < count
+  @try_to_move_writer(writer)
+}
+
 fn World.give_up_writes_missing_from(edit self, replica: Replica) {
   while not replica.writes.starts_with(@safe_writes) {
     _ = @safe_writes.pop()
@@ -209,7 +239,10 @@ fn World.deliver(edit self, message: Message) {
       if @witness.record.epoch != epoch_before {
         @approved = @machines_in(@witness.record.group)
         if @is_replacing { @finish_replacing() }
+        @check_move(epoch_before)
       }
+
+      if verdict is :wait(:moving(_, _)) { @move_wait_count += 1 }
 
       order = @order_for(verdict)
       if order is :serve(epoch, _, _, writer) {
@@ -237,6 +270,7 @@ fn World.deliver(edit self, message: Message) {
 fn World.cause_trouble(edit self) {
   node = @rng.below(size)
   if @has_operator and @rng.chance(0.3) { @try_to_accept_loss(node) }
+  if @moves_writer and @rng.chance(0.03) { @try_to_move_writer(node) }
   match @rng.below(120) {
     0 | 1 => @machines[node].hears = Group { bits: u16(@rng.below(16)) }
     2 => {
@@ -359,6 +393,18 @@ fn World.write(edit self, node: Node) {
   if can_be_safe and permission.group.is_within(holders) { @keep_safe(replica.writes) }
 }
 
+fn World.can_copy(self, node: Node, writer: Node) -> Bool {
+  (own, source) = (@machines[node].replica, @machines[writer].replica)
+  @are_linked(node, writer) and own.epoch == source.epoch and source.writes.starts_with(own.writes)
+}
+
+// During a move no later write may come to fill a gap, so a follower slowly fetches what it missed.
+fn World.follow_old_writer(edit self, node: Node) {
+  if @named is not none and @writer() is some(writer) and @can_copy(node, writer) {
+    if @rng.chance(0.05) or not @is_faulty { @machines[node].replica = @machines[writer].replica }
+  }
+}
+
 fn World.ask(edit self, node: Node) {
   Machine { replica, hears, given_up, must_confirm, asked_at, .. } = @machines[node]
   if asked_at is some(time) and @now < time + reply_timeout { return }
@@ -439,6 +485,7 @@ fn World.run_for(edit self, time: Duration) {
     for message in arrived { @deliver(message) }
     for node in 0..size {
       @finish_transfers(node)
+      @follow_old_writer(node)
       if @rng.chance(0.1) { @write(node) }
       if not @is_faulty or @rng.chance(0.7) { @ask(node) }
     }
@@ -471,6 +518,11 @@ fn World.check_recovers(edit self) {
   @is_faulty = false
   @transfer_time = 0s
   for edit machine in @machines { machine.reaches_witness = true }
+  if @named is not none {
+    @run_for(8s)
+    @drop_stuck_move()
+  }
+
   _ = @steady_group()
 
   @heal_links()
@@ -499,6 +551,28 @@ test "the same goes with one writer and accepted losses, even if restarts switch
   world.switches_option = each(false, true)
   world.run_for(60s)
   world.check_recovers()
+}
+
+test "the same goes while an operator moves the writer, with or without accepted losses" {
+  set_time_limit(120s)
+  var world = World(u64(each(0..150)), has_one_writer: true)
+  world.moves_writer = true
+  world.has_operator = each(false, true)
+  world.run_for(60s)
+  expect world.overlapping_writes.is_empty()
+  world.check_recovers()
+}
+
+test "on a busy cluster with no trouble, each move makes its node the writer" {
+  set_time_limit(120s)
+  var world = World(u64(each(0..50)), has_one_writer: true)
+  world.check_recovers()
+  for _ in 0..10 {
+    node = world.rng.below(size)
+    world.try_to_move_writer(node)
+    world.run_for(3s)
+    expect world.permission_of(node)?.writer == node
+  }
 }
 
 test "the same goes when the witness is replaced, and machines that were left out come back" {
@@ -595,4 +669,18 @@ test "the trouble is enough to have the operator give up safe writes" {
   }
 
   expect count > 100
+}
+
+test "the trouble is enough to have moves succeed, and wait for a node that's behind" {
+  set_time_limit(120s)
+  var moved_count = 0, wait_count = 0
+  for seed in 0..40 {
+    var world = World(u64(seed), has_one_writer: true)
+    world.moves_writer = true
+    world.run_for(60s)
+    moved_count += world.moved_count
+    wait_count += world.move_wait_count
+  }
+
+  expect moved_count > 100 and wait_count > 100
 }
