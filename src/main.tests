@@ -864,6 +864,18 @@ test "if the named node is cut off, all goes as without a move" {
   })
 }
 
+test "a move that can't be saved isn't taken in or logged, and can be sent again" {
+  with_writer_to_move(_ => {
+    since = checkpoint()
+    set_disk_fault(each(:full, :error))
+    expect send("ops", "MOVE_WRITER c") == "ERR try_later"
+    set_disk_fault(:ok)
+    expect status_line() == "OK nodes=3 epoch=1 ended=false group=a,b,c newest=1:40 writer=b"
+    expect not since.was_logged("named the writer")
+    expect send("ops", "MOVE_WRITER c") == "OK"
+  })
+}
+
 test "a restart drops a move, but its epoch stays ended" {
   with_writer_to_move(_ => {
     ended = "OK nodes=3 epoch=1 ended=true group=a,b,c newest=1:40 writer=b"
@@ -1060,5 +1072,50 @@ test "whatever fails as the writer is replaced, a restart doesn't let both write
     is_b_writing = ask("b", "REPORT 2:110 committed=100 a").ends_with(" writer=b")
     expect not (is_a_writing and is_b_writing)
     expect is_b_writing or verdict != "WAIT opening epoch=2 for=b"
+  })
+}
+
+test "of two moves at once, the one that's left pending chooses the writer" {
+  with_writer_to_move(_ => {
+    expect send("again", "HELLO {token_of("ops")}") == "OK ops"
+    requests = [("ops", "MOVE_WRITER a"), ("again", "MOVE_WRITER c"), ("b", "STOPPED 1 1:40")]
+    simulate(only: [], () => {
+      expect tasks.map(requests, ((name, request)) => send(name, request)) == ["OK", "OK", "OK"]
+      named = status_line().cut_text(" moving_to=").1 else panic("no move is pending")
+      _ = tasks.map(["a", "c"], name => send(name, "REPORT 1:40 a c"))
+      expect status_line() == "OK nodes=3 epoch=2 ended=false group=a,c newest=1:40 writer={named}"
+    })
+  })
+}
+
+test "when a move races with the writer's renewal, the new permission is waited for too" {
+  with_writer_to_move(renewed_at => {
+    wait(renewed_at + 0.7s - Clock.monotonic())
+    requests = [("ops", "MOVE_WRITER c"), ("b", "REPORT 1:40 a c")]
+    simulate(only: [], () => {
+      replies = tasks.map(requests, ((name, request)) => send(name, request))
+      expect replies[0] == "OK"
+      _ = tasks.map(["a", "b", "c"], name => send(name, "REPORT 1:40 a b c"))
+      wait(renewed_at + 1.3s - Clock.monotonic())
+      expect send("c", "REPORT 1:40 a b")
+        == if replies[1] == b_writes {
+          "WAIT fencing winner=a,b,c for=b"
+        } else {
+          "WAIT open_epoch epoch=2 group=a,b,c"
+        }
+    })
+  })
+}
+
+test "whatever fails in a move, OK means that the epoch stays ended" {
+  with_writer_to_move(_ => {
+    reply = simulate(() => ask("ops", "MOVE_WRITER c"))
+    if each(true, false) { kill() } else { power_loss() }
+    start([])
+    status = ask("watch", "STATUS").lines()[0]
+    if status != "OK nodes=3 epoch=1 ended=true group=a,b,c newest=1:40 writer=b" {
+      expect reply != "OK"
+      expect status == "OK nodes=3 epoch=1 ended=false group=a,b,c newest=1:40 writer=b"
+    }
   })
 }
