@@ -1,6 +1,6 @@
 // Follows one CONTINUE through all that can happen afterward, to prove that the witness keeps its
-// word across any number of reports, confirmations, accepted losses and restarts. It also follows a
-// STOP to its confirmation. The server never runs this.
+// word across any number of reports, confirmations, accepted losses, moves and restarts. It also
+// follows a STOP to its confirmation. The server never runs this.
 import ./cluster { Cluster, Name, Node, max_nodes }
 import ./groups { Group }
 import ./ranking { holds_copy_of }
@@ -146,6 +146,9 @@ pub fn History.accept_loss(edit self, loss: Loss) {
   @witness.accept_loss(loss, @now)
   if not loss.kept.covers(@protected) { @protected = loss.kept }
 }
+
+// They hold across this too, so a move can't make two writers or lose a protected write.
+pub fn History.move_writer(edit self, name: Str) { @witness.move_writer(name) }
 
 // Only the saved form survives, and the settings may be anything afterward.
 pub fn History.restart(edit self, cluster: Cluster, lease: Lease, has_one_writer: Bool) {

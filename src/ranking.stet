@@ -168,6 +168,7 @@ pub fn Survey.source_in(self, group: Group) -> Node? {
 pub fn Survey.opener_for(self, group: Group) -> Node? {
   claim (result is not none) == holds_copy_of(@candidates, group, @newest)
   claim every node in 0..max_nodes { (result == node) == @is_next_opener(node, group) }
+  claim if result is some(node) { group.has(node) and @is_up_to_date(node) }
 
   var opener: Node? = none, highest = 0
   for node in 0..max_nodes {

@@ -401,6 +401,8 @@ pub fn Witness.report(
   @candidates[node] = Candidate { weight: @cluster.voters[node].weight, hears, version }
   @reported_at[node] = now
   verdict = @decide(node, now)
+  prove @candidates[node]?.version == version
+  prove if verdict is :wait(:open_epoch(_, _)) { @has_newest(node) }
   @was_told_to_stop[node] = verdict is :stop(_, _, _)
   verdict
 }
@@ -713,6 +715,7 @@ fn Witness.approve(edit self, winner: Group) {
   proved require every node in 0..max_nodes { @permissions[node] is none or winner.has(node) }
   proved require all_hear_each_other(@candidates, winner)
   proved require holds_copy_of(@candidates, winner, @record.newest)
+  proved require if @successor_in(winner) is some(named) { @has_newest(named) }
 
   opener = @successor_in(winner)
     else @survey().opener_for(winner)
@@ -734,6 +737,9 @@ fn Record.next_epoch(self) -> Epoch {
 
 fn Witness.renew(edit self, node: Node, reason: CarryOnReason, now: MonotonicTime) -> Verdict {
   proved require @record.group.has(node)
+  proved require @record.newest.epoch == @record.epoch
+    or (@record.opener is some(opener) and @has_newest(opener))
+  proved require holds_copy_of(@candidates, @record.group, @record.newest)
 
   // A writer that had lost writes would give new ones the same versions, even if it first copied
   // from a follower, since another may be further on.
