@@ -1,6 +1,6 @@
 // Runs the built server on real sockets, with the largest cluster and the longest names. The
 // cluster splits, the witness is killed and started again, and then an operator accepts a loss.
-// Last, --one-writer is turned on, and the writer is replaced.
+// Last, --one-writer is turned on, and the writer is replaced, and then moved.
 import error
 import exec
 import net
@@ -144,9 +144,38 @@ fn replace_writer(clients: [net.Conn]) {
   )
 }
 
+fn move_writer(clients: [net.Conn]) {
+  (last, everyone) = (size - 1, names_of(0, size, " "))
+  (position, mark) = (Int.max_value(), Int.max_value() - 1)
+  terms = "group={names_of(0, size, ",")} lease_ms=5000"
+  report_until(clients, 0, size, "4:{mark}", "WAIT open")
+  report_until(clients, 0, size, "5:{mark}", "CONTINUE best_group epoch=5 {terms}")
+
+  check(ask(clients[operator], "MOVE_WRITER {name_of(0)}"), "OK\n")
+  check(
+    ask(clients[operator], "STATUS", lines: size + 1),
+    "OK nodes=16 epoch=5 ended=true group={names_of(0, size, ",")} newest=5:{mark} writer={name_of(last)} moving_to={name_of(0)}\n",
+  )
+
+  // The old writer stops with one more write, which the named node has to get first.
+  check(ask(clients[last], "STOPPED 5 5:{position}"), "OK\n")
+  check(ask(clients[last], "REPORT 5:{position} {everyone}"), "WAIT settling")
+  for node in 1..last { _ = ask(clients[node], "REPORT 5:{mark} {everyone}") }
+  check(
+    ask(clients[0], "REPORT 5:{mark} {everyone}"),
+    "WAIT moving for={name_of(0)} newest=5:{position}\n",
+  )
+  check(ask(clients[0], "REPORT 5:{position} {everyone}"), "WAIT open_epoch epoch=6")
+  check(
+    ask(clients[0], "REPORT 6:{position} {everyone}"),
+    "CONTINUE best_group epoch=6 {terms} writer={name_of(0)}\n",
+  )
+}
+
 fn main() {
   with_server(split, is_killed: true)
   with_server(resume, is_killed: false)
   with_server(take_back_wrong_report, is_killed: false)
   with_server(replace_writer, is_killed: false, has_one_writer: true)
+  with_server(move_writer, is_killed: false, has_one_writer: true)
 }
