@@ -8,7 +8,7 @@ A group can win only if it has an up-to-date copy. Of those, the most voting wei
     TOKENS=a:a-0123456789abcdef,b:b-0123456789abcdef \
       tmp/main --listen 127.0.0.1:7400 --nodes a=2,b --lease 5s --data data
 
-`--nodes` gives each node's name and weight (1 by default). `--lease` is how long a permission or a report lasts (10s by default). Each node needs a random token in TOKENS, and a token with any other name is an observer's, which can only ask for STATUS. `--operators NAME,...` says which observers may also accept a loss (none by default). Each of those names needs a token, and can't be in `--nodes`. `--one-writer` is for a cluster with one writer, as "One writer" says. There's no TLS, so use a private network or a tunnel.
+`--nodes` gives each node's name and weight (1 by default). `--lease` is how long a permission or a report lasts (10s by default). Each node needs a random token in TOKENS, and a token with any other name is an observer's, which can only ask for STATUS. `--operators NAME,...` says which observers may also accept a loss or move the writer (none by default). Each of those names needs a token, and can't be in `--nodes`. `--one-writer` is for a cluster with one writer, as "One writer" says. There's no TLS, so use a private network or a tunnel.
 
 Here are two nodes on a connection each, once the witness has been up for six seconds. They start, lose each other, and b gives way.
 
@@ -36,6 +36,7 @@ It's lines of text over TCP. Each approved group gets a new number, its *epoch*.
 | `REPORT version [mark] name…` | "This is my copy, and I hear these nodes." The reply is one of those below. |
 | `STOPPED epoch version [mark]` | "I've stopped, my copy ended here, and I'll never serve in this epoch or an earlier one." The reply is `OK`. |
 | `ACCEPT_LOSS lost kept` | From an operator: "Give up the version `lost`, and carry on from `kept`." See "Accepting a loss". |
+| `MOVE_WRITER name` | From an operator: "Make this member the writer." See "Moving the writer". |
 | `STATUS` | The reply is `OK nodes=N …`, and N lines with each node's report and the longest that it could still have permission. |
 
 | Reply to REPORT | Why |
@@ -48,6 +49,7 @@ It's lines of text over TCP. Each approved group gets a new number, its *epoch*.
 | `WAIT settling` | A change seems needed, and some nodes haven't reported since. |
 | `WAIT fencing` | The node's group has won, but some excluded nodes, or a writer that's being replaced, still have permission. |
 | `WAIT writer_report` | The old writer is in the winning group, so only its report can approve the new epoch. |
+| `WAIT moving` | An operator has named the next writer, and its report doesn't reach the `newest` version yet. |
 | `WAIT open_epoch` | The new epoch starts from this node's copy. |
 | `WAIT opening` | It starts from another node's copy, which hasn't been marked yet. |
 | `WAIT catch_up` | This node's copy hasn't joined the epoch. |
@@ -80,9 +82,9 @@ With `--one-writer`, the witness says who may write, and a writer's last few wri
 
 A REPORT or a STOPPED may have a *mark*, `committed=POSITION`, straight after its version: "protect my writes up to here; later ones may be dropped." Leaving it out marks the whole copy. When a version reaches the newest, the newest takes its epoch, and the higher of its own position and the mark. Being up to date, and ACCEPT_LOSS, still go by whole versions. A mark that's malformed, misplaced, repeated or above the version's position is always a bad request. A good one is ignored without the option, and until the first group is approved.
 
-An epoch's *writer* is the node that was chosen to open it, which is the up-to-date member with the highest reported position. A tie goes to the old writer, and then to the first listed. Every CONTINUE, STATUS's first line and the log's line for a new epoch end with ` writer=NAME`. STATUS has `writer=-` before the first group, and from when the writer is taken off `--nodes` until the next epoch.
+An epoch's *writer* is the node that was chosen to open it. Unless an operator moves the writer, that's the up-to-date member with the highest reported position. A tie goes to the old writer, and then to the first listed. Every CONTINUE, STATUS's first line and the log's line for a new epoch end with ` writer=NAME`. STATUS has `writer=-` before the first group, and from when the writer is taken off `--nodes` until the next epoch.
 
-If the old writer is in the winning group, only its own report approves the new epoch. If that would make another member the writer, the old one gets `WAIT fencing` with its own name, until its permission has run out or it has sent STOPPED.
+Without a move, if the old writer is in the winning group, only its own report approves the new epoch. If that would make another member the writer, the old one gets `WAIT fencing` with its own name, until its permission has run out or it has sent STOPPED.
 
 Here b is the writer of a, b and c, and dies with writes that nobody has copied. Its permission runs out after the first line.
 
@@ -110,6 +112,36 @@ Beside every node's duties, **a writer has to:**
 An accepted loss or an empty folder may still lose protected writes. Even with the option, a follower that's still in the old epoch may serve reads that miss new writes.
 
 The option may be turned on or off at a restart. Once it's on, the current epoch's opener is the writer at once, while permission that was given without it may still be running. So pause writes and let the copies catch up before you turn it on, and then write only under a CONTINUE that names the writer.
+
+### Moving the writer
+Before maintenance on the writer's machine, an operator can have another member take over. Here b is the writer of a, b and c, and ops is an operator. b's permission runs out before c's first report.
+
+    ops> MOVE_WRITER c                 OK
+    ops> STATUS                        OK nodes=3 epoch=1 ended=true group=a,b,c newest=1:40 writer=b moving_to=c
+    b> REPORT 1:46 committed=42 a c    WAIT settling for=a,c
+    a> REPORT 1:45 committed=42 b c    WAIT settling for=c
+    c> REPORT 1:43 committed=42 a b    WAIT open_epoch epoch=2 group=a,b,c
+    c> REPORT 2:43 committed=42 a b    CONTINUE best_group epoch=2 group=a,b,c lease_ms=1000 writer=c
+    ops> STATUS                        OK nodes=3 epoch=2 ended=false group=a,b,c newest=2:42 writer=c
+
+Shut b down once STATUS shows `writer=c` and a `newest` in the new epoch. If it shows another writer, ask again.
+
+The reply is the first of these that applies. A refusal changes nothing, and leaves the connection open.
+
+| Reply to MOVE_WRITER | Why |
+|-|-|
+| `ERR not_an_operator` | The caller isn't in `--operators`. |
+| `ERR no_writer` | `--one-writer` is off, or STATUS shows `writer=-`. |
+| `ERR not_a_member` | The name isn't in the approved group. |
+| `OK` | The log names the operator and the node. |
+
+A move ends the epoch, and is *pending* until the next one is approved. Meanwhile STATUS's first line ends with ` moving_to=NAME`. A later move replaces it, and a restart of the witness drops it. Naming the current writer only drops a pending move. An epoch that has ended stays ended.
+
+Groups are ranked and settled as usual. If the named node is in the winning group, it's the next writer, even if another copy is longer, so writes above the mark may be dropped. There's no `writer_report` wait, and any node's report may approve the epoch. But first:
+- The old writer's permission has to run out, unless it sends STOPPED. Until then the members get `WAIT fencing`.
+- The named node has to be up to date. Until then they get `WAIT moving for=NAME newest=VERSION`, so a follower has to go on copying from the old writer after the epoch has ended. **This wait has no limit, and nobody gets permission during it.** If the node can't get those writes, as when the old writer has gone, name another member, or the current writer to drop the move.
+
+All goes as without a move if the named node isn't in the winning group. The same goes if it's behind, and either its copy hasn't joined the epoch or that isn't open yet, since nobody is told to catch up in an epoch that has ended. A move chooses one epoch's writer at most, so if its node is overtaken before it opens that epoch, the one after has the usual choice.
 
 ### Accepting a loss
 If the only up-to-date copy is lost, or a node has reported a version that's too high, every node gets `WAIT no_up_to_date_copy`. The cure is for an operator to accept the loss. **Protected writes may be lost by it.** If a node keeps reporting wrongly, stop it first, or its next report becomes the newest again.
@@ -151,19 +183,21 @@ These hold for any reports, with a clock that doesn't go back.
 - An accepted version that reaches the newest, in both epoch and position, becomes the newest, or with `--one-writer` moves it up to the mark as "One writer" says. That goes for any REPORT, whatever its reply, and for any STOPPED. Once a group has been approved, neither part of the newest goes back, except by an accepted loss.
 - A REPORT or a STOPPED is refused for its epoch exactly when that's later than the last one approved, and then changes nothing. Before the first group, any epoch up to 2^62 is accepted.
 
-**What a CONTINUE promises,** through any later reports, confirmations, accepted losses and restarts on the same folder, even with another lease or list of nodes, or with `--one-writer` switched
+**What a CONTINUE promises,** through any later reports, confirmations, accepted losses, moves and restarts on the same folder, even with another lease or list of nodes, or with `--one-writer` switched
 - No group without that node is approved or told to continue, until the lease and a tenth more have passed, or the node has sent STOPPED for that epoch or a later one.
 - Any group that's told to continue has a copy that reaches the version which the node reported, or its mark if `--one-writer` was on then. So does any copy that a node is told to open an epoch from, or to catch up from. If an operator keeps a version that doesn't reach it, the promise is about the kept version from then on.
 - No copy from an earlier epoch is told to continue. A member may still be serving in one, as "Two epochs at once" says.
 - If it named the node itself as the writer, no CONTINUE names another until the lease and a tenth more have passed, or the node has sent STOPPED for that epoch or a later one.
 
 **The writer,** with `--one-writer`
-- A new epoch's writer is chosen as "One writer" says. Any writer that a CONTINUE names is that epoch's opener, and without the option it names none.
+- A new epoch's writer is chosen as "One writer" and "Moving the writer" say. Any writer that a CONTINUE names is that epoch's opener, and without the option it names none.
 - The writer is only told to continue while its copy is up to date.
+- An operator's MOVE_WRITER is accepted or refused exactly as its table says, and a refusal changes nothing. An accepted one only ends the epoch and leaves that move pending, or if it names the writer, only drops a pending move.
+- No other request starts or changes a move, and it's gone once an epoch is approved or the witness restarts. It has no part in which group is best.
 
 **When things move**
 - A member of a group that's connected and up to date, in an epoch that's open and hasn't ended, is told to continue, or to catch up if its copy hasn't joined. A writer that isn't up to date gets `writer_behind` instead. The only exception is when a better group exists, and reports have settled.
-- A new epoch is approved exactly when it's due: there's a better group or the current epoch can't be used, every node that isn't silent has reported since a change was first needed, and the excluded nodes' permission has ended. After a start, that's no sooner than the longer of the new and the saved lease, and a tenth more. The very first group also needs a report from every node. If the old writer is in the group, it takes that node's own report, and if it's being replaced, the end of its permission.
+- A new epoch is approved exactly when it's due: there's a better group or the current epoch can't be used, every node that isn't silent has reported since a change was first needed, and the excluded nodes' permission has ended. After a start, that's no sooner than the longer of the new and the saved lease, and a tenth more. The very first group also needs a report from every node. If the old writer is in the group, it takes that node's own report, and if it's being replaced, the end of its permission. When a move chooses the writer, any node's report will do, once the old writer's permission has ended and the named node is up to date.
 - A node outside the best group is told to stop, but if that group needs a new epoch, only once reports have settled and a start has been waited out. No member of the best group ever is.
 - A STOP or a CONTINUE gives the true reason, as in the table of replies.
 - Only a member of the approved group is told to open its epoch or to catch up, and only if the epoch hasn't ended and the member's copy isn't in it yet.
@@ -175,21 +209,21 @@ These hold for any reports, with a clock that doesn't go back.
 - An acceptance takes the newest version from `lost` to `kept`, ends the epoch, and has every node that isn't silent report again before the next group settles. It changes no permission, report, wait after a start or epoch's number.
 
 **Saving**
-- Every change saves the witness's record, and a verdict is only put into words once the store has finished that change. The same goes for the OK to a STOPPED or an ACCEPT_LOSS.
+- Every change saves the witness's record, and a verdict is only put into words once the store has finished that change. The same goes for the OK to a STOPPED, an ACCEPT_LOSS or a MOVE_WRITER.
 - The record reads back exactly. If the list of nodes has changed, the members and the opener keep their names, nobody takes the place of a missing opener, and the epoch ends if a member is missing, but not for any other change.
 - No start or request lowers the saved epoch or, after the first group, the newest version, except that an acceptance goes from its `lost` to its `kept` as it ends the epoch. None resumes an epoch that has ended, or shortens the saved lease within an epoch. These four are also checked on every change.
 
 **Names**
-- A report or a confirmation counts only for the node whose token opened the connection, and STATUS needs a token. A loss is accepted only on a connection whose token's name is in the list of operators.
-- If a request parses, it has the numbers that were sent, its mark isn't above its position, and a report hears just the listed nodes that it names. CONTINUE, STOP, `open_epoch` and `catch_up` name just the members of the group that was decided, and CONTINUE its writer.
+- A report or a confirmation counts only for the node whose token opened the connection, and STATUS needs a token. A loss or a move is accepted only on a connection whose token's name is in the list of operators.
+- If a request parses, it has the numbers that were sent, or a move's name, its mark isn't above its position, and a report hears just the listed nodes that it names. CONTINUE, STOP, `open_epoch` and `catch_up` name just the members of the group that was decided, and CONTINUE its writer.
 
 ### Where the proofs stop
 They take Stet's libraries at their word that a finished change is on disk, and that a token is its owner's. They compare versions, and can't show that a node does its duties or that its data matches its version. The proof about a CONTINUE uses the server's own functions to decide, save and read back, but it calls them itself.
 
 These are only tested:
-- That a cluster recovers over many reports, and that the writes themselves survive. A simulated cluster tries that with splits, delays, slow clocks, slow catch-ups, two epochs at once, restarts that change the list of nodes, accepted losses, and a replaced witness. It also runs with `--one-writer`, marks, and writers that crash and lose their last writes.
+- That a cluster recovers over many reports, and that the writes themselves survive. A simulated cluster tries that with splits, delays, slow clocks, slow catch-ups, two epochs at once, restarts that change the list of nodes, accepted losses, and a replaced witness. It also runs with `--one-writer`, marks, writers that crash and lose their last writes, and moves. Its operator drops a move whose node can't get the writes that it lacks.
 - That the server gives those functions its settings and the right time, and sends the reply that it worded. One test has a report wait behind another change, to show that it's judged by the time at which it's decided. For ACCEPT_LOSS, it's proved that the clock is read inside the change.
-- That a valid token, request or `--nodes` is accepted and that `--nodes` and `--operators` are read rightly, that a misplaced or repeated mark is refused, that every CONTINUE names a writer with `--one-writer`, that the replies without it are what they were before it existed, the words of a refusal and of the log, which of the other WAIT replies is given and what it says, STATUS, and that tokens stay out of replies and the log.
+- That a valid token, request or `--nodes` is accepted and that `--nodes` and `--operators` are read rightly, that a misplaced or repeated mark is refused, that every CONTINUE names a writer with `--one-writer`, that the replies without it, or without a move, are what they were before those existed, the words of a refusal and of the log, which of the other WAIT replies is given and what it says, STATUS, and that tokens stay out of replies and the log.
 - Saving through crashes, power failures and disk faults.
 
 ## The source
