@@ -174,30 +174,39 @@ If the witness's folder is lost, make sure that the old witness has stopped, and
 Never restore the folder from a backup, since the witness would forget what it had approved. For the same reason, use an empty folder if a file in it may have been cut short, which a start can't always detect. Set `BACKUP_SENT=none` to stop the log from asking for backups.
 
 ## What's proved
-These hold for any reports, with a clock that doesn't go back.
+These hold for any reports, as long as the clock doesn't go back and the witness's folder stays intact. An epoch's *opener* is the node whose copy it starts from.
 
 **Which group wins**
 - When a group is approved, and whenever a node is told to continue, every member's latest report is less than a lease old and names every other member, and some member's copy is up to date.
 - The group that's approved beats every other that can win, in the order at the top of this page, with the weights in the witness's list.
-- A node's report still counts after it has obeyed a STOP.
-- An accepted version that reaches the newest, in both epoch and position, becomes the newest, or with `--one-writer` moves it up to the mark as "One writer" says. That goes for any REPORT, whatever its reply, and for any STOPPED. Once a group has been approved, neither part of the newest goes back, except by an accepted loss.
+- If a node's latest report was answered with STOP, sending STOPPED doesn't withdraw that report.
+- A version that reaches the newest, in both epoch and position, becomes the newest. With `--one-writer`, it counts only up to its mark, as "One writer" says. That goes for every REPORT and STOPPED that isn't refused, even one that gets WAIT or STOP.
+- Once a group has been approved, neither part of the newest version goes back, except by an accepted loss.
 - A REPORT or a STOPPED is refused for its epoch exactly when that's later than the last one approved, and then changes nothing. Before the first group, any epoch up to 2^62 is accepted.
 
 **What a CONTINUE promises,** through any later reports, confirmations, accepted losses, moves and restarts on the same folder, even with another lease or list of nodes, or with `--one-writer` switched
 - No group without that node is approved or told to continue, until the lease and a tenth more have passed, or the node has sent STOPPED for that epoch or a later one.
-- Any group that's told to continue has a copy that reaches the version which the node reported, or its mark if `--one-writer` was on then. So does any copy that a node is told to open an epoch from, or to catch up from. If an operator keeps a version that doesn't reach it, the promise is about the kept version from then on.
+- The version that the node reported is protected, or only up to its mark if `--one-writer` was on then. Every group that's told to continue has a copy that reaches it, and epochs are opened and caught up only from such a copy. If an operator accepts a loss and keeps a version that doesn't reach it, the kept one is protected in its place.
 - No copy from an earlier epoch is told to continue. A member may still be serving in one, as "Two epochs at once" says.
 - If it named the node itself as the writer, no CONTINUE names another until the lease and a tenth more have passed, or the node has sent STOPPED for that epoch or a later one.
 
 **The writer,** with `--one-writer`
 - A new epoch's writer is chosen as "One writer" and "Moving the writer" say. Any writer that a CONTINUE names is that epoch's opener, and without the option it names none.
 - The writer is only told to continue while its copy is up to date.
-- An operator's MOVE_WRITER is accepted or refused exactly as its table says, and a refusal changes nothing. An accepted one only ends the epoch and leaves that move pending, or if it names the writer, only drops a pending move.
+- An operator's MOVE_WRITER is accepted or refused exactly as its table says, and a refusal changes nothing.
+- Naming another member only ends the epoch and leaves that move pending. Naming the writer only drops a pending move.
 - No other request starts or changes a move, and it's gone once an epoch is approved or the witness restarts. It has no part in which group is best.
 
-**When things move**
-- A member of a group that's connected and up to date, in an epoch that's open and hasn't ended, is told to continue, or to catch up if its copy hasn't joined. A writer that isn't up to date gets `writer_behind` instead. The only exception is when a better group exists, and reports have settled.
-- A new epoch is approved exactly when it's due: there's a better group or the current epoch can't be used, every node that isn't silent has reported since a change was first needed, and the excluded nodes' permission has ended. After a start, that's no sooner than the longer of the new and the saved lease, and a tenth more. The very first group also needs a report from every node. If the old writer is in the group, it takes that node's own report, and if it's being replaced, the end of its permission. When a move chooses the writer, any node's report will do, once the old writer's permission has ended and the named node is up to date.
+None of that promises that the named node gets to write. After an OK, the wait for it may never end, or another node may become the writer, so check STATUS.
+
+**When each reply is given**
+- While the approved group is connected and has an up-to-date copy, and its epoch is open and hasn't ended, its members are told to continue. One whose copy hasn't joined is told to catch up, and a writer that isn't up to date gets `writer_behind`. That lasts until there's a better group and reports have settled.
+- A report approves a new epoch exactly when all of these hold:
+  - Some group can win, and either it's better than the approved group, or the current epoch has ended or can't be opened.
+  - Reports have settled: every node that isn't silent has reported since a change was first needed. The very first group needs a report from every node.
+  - The excluded nodes' permission has ended, and so has the old writer's if it's being replaced.
+  - Since the witness started, a lease and a tenth more have passed, going by the longer of the new and the saved lease.
+  - If a move chooses the writer, the named node is up to date. Otherwise, if the old writer is in the group, the report is its own.
 - A node outside the best group is told to stop, but if that group needs a new epoch, only once reports have settled and a start has been waited out. No member of the best group ever is.
 - A STOP or a CONTINUE gives the true reason, as in the table of replies.
 - Only a member of the approved group is told to open its epoch or to catch up, and only if the epoch hasn't ended and the member's copy isn't in it yet.
@@ -209,21 +218,26 @@ These hold for any reports, with a clock that doesn't go back.
 - An acceptance takes the newest version from `lost` to `kept`, ends the epoch, and has every node that isn't silent report again before the next group settles. It changes no permission, report, wait after a start or epoch's number.
 
 **Saving**
-- Every change saves the witness's record, and a verdict is only put into words once the store has finished that change. The same goes for the OK to a STOPPED, an ACCEPT_LOSS or a MOVE_WRITER.
+- Every change saves the witness's *record*: the epoch, its members and opener, whether it has ended, the newest version and the longest lease. Reports, permissions and a pending move aren't saved.
+- A CONTINUE, a WAIT or a STOP is only given once the record is saved. So is the OK to a STOPPED, an ACCEPT_LOSS or a MOVE_WRITER.
 - The record reads back exactly. If the list of nodes has changed, the members and the opener keep their names, nobody takes the place of a missing opener, and the epoch ends if a member is missing, but not for any other change.
 - No start or request lowers the saved epoch or, after the first group, the newest version, except that an acceptance goes from its `lost` to its `kept` as it ends the epoch. None resumes an epoch that has ended, or shortens the saved lease within an epoch. These four are also checked on every change.
 
 **Names**
 - A report or a confirmation counts only for the node whose token opened the connection, and STATUS needs a token. A loss or a move is accepted only on a connection whose token's name is in the list of operators.
-- If a request parses, it has the numbers that were sent, or a move's name, its mark isn't above its position, and a report hears just the listed nodes that it names. CONTINUE, STOP, `open_epoch` and `catch_up` name just the members of the group that was decided, and CONTINUE its writer.
+- A request that isn't refused as bad is read with the numbers and names that were sent, apart from heard nodes that aren't listed. Its mark is never above its position.
+- CONTINUE, STOP, `open_epoch` and `catch_up` name just the members of the group that was decided. A CONTINUE names the writer that was decided.
 
 ### Where the proofs stop
-They take Stet's libraries at their word that a finished change is on disk, and that a token is its owner's. They compare versions, and can't show that a node does its duties or that its data matches its version. The proof about a CONTINUE uses the server's own functions to decide, save and read back, but it calls them itself.
+They take Stet's libraries at their word that a finished change is on disk, and that a token is its owner's. They compare versions, and can't show that a node does its duties or that its data matches its version. They cover the functions that decide, save and read back, and only part of how the server joins those together.
 
 These are only tested:
 - That a cluster recovers over many reports, and that the writes themselves survive. A simulated cluster tries that with splits, delays, slow clocks, slow catch-ups, two epochs at once, restarts that change the list of nodes, accepted losses, and a replaced witness. It also runs with `--one-writer`, marks, writers that crash and lose their last writes, and moves. Its operator drops a move whose node can't get the writes that it lacks.
-- That the server gives those functions its settings and the right time, and sends the reply that it worded. One test has a report wait behind another change, to show that it's judged by the time at which it's decided. For ACCEPT_LOSS, it's proved that the clock is read inside the change.
-- That a valid token, request or `--nodes` is accepted and that `--nodes` and `--operators` are read rightly, that a misplaced or repeated mark is refused, that every CONTINUE names a writer with `--one-writer`, that the replies without it, or without a move, are what they were before those existed, the words of a refusal and of the log, which of the other WAIT replies is given and what it says, STATUS, and that tokens stay out of replies and the log.
+- That the server starts from the whole saved record, gives those functions its settings, the right time and each request that it reads, and sends the reply that it worded. One test has a report wait behind another change, to show that it's judged by the time at which it's decided. For ACCEPT_LOSS, it's proved that the clock is read inside the change.
+- That valid tokens, requests and settings are accepted, that `--nodes` and `--operators` are read rightly, and that a listed operator is treated as one.
+- That a misplaced or repeated mark is refused, and that every CONTINUE names a writer with `--one-writer`.
+- That the replies without `--one-writer`, or without a move, are what they were before those existed.
+- STATUS, the words of a refusal and of the log, which of the other WAIT replies is given and what it says, and that tokens stay out of replies and the log.
 - Saving through crashes, power failures and disk faults.
 
 ## The source
