@@ -1,8 +1,8 @@
 // These tests run the real main on a simulated network, disk and clock.
 import tasks
 import server/scenarios {
-  checkpoint, close, kill, move_clock, power_loss, run_command, set_disk_fault, start, wait,
-  write_bytes, write_bytes_until,
+  checkpoint, close, kill, main_host, move_clock, power_loss, run_command, set_disk_fault, start,
+  wait, write_bytes, write_bytes_until,
 }
 
 with scenarios
@@ -889,6 +889,82 @@ test "a restart drops a move, but its epoch stays ended" {
     // Nor is there a writer to move once it's off the list.
     restart_with(writer_flags("a,c"))
     for name in ["c", "d"] { expect send("ops", "MOVE_WRITER {name}") == "ERR no_writer" }
+  })
+}
+
+// ## Lulls
+
+// The nodes send these reports again and again for this long, in turn, and at most every 0.2 s.
+fn repeat(reports: [(Str, Str)], time: Duration) {
+  end = Clock.monotonic() + time
+  while Clock.monotonic() < end {
+    next_round = min(Clock.monotonic() + 0.2s, end)
+    for (name, report) in reports { _ = send(name, report) }
+    if Clock.monotonic() < next_round { wait(next_round - Clock.monotonic()) }
+  }
+}
+
+test "after a lull during a split, the heavier side wins, though a lone node is back first" {
+  with_writer_to_move(_ => {
+    lines: List<(Str, Str, Str)> = [
+      ("a", "REPORT 1:40", "WAIT settling for=b,c"),
+      ("b", "REPORT 1:40 c", "WAIT settling for=c"),
+      ("c", "REPORT 1:40 b", "WAIT writer_report for=b"),
+    ]
+    match each("unreachable", "paused", "can't save") {
+      "paused" => {
+        main_host().pause(1.2s)
+        for (name, request, _) in lines { _ = write_bytes(name, "{request}\n", 10ms) }
+        wait(1.2s)
+        for (name, _, reply) in lines { expect write_bytes(name, "", 1s).bytes() == "{reply}\n" }
+      }
+      "can't save" => {
+        set_disk_fault(:full)
+        repeat([("b", "REPORT 1:41 a c")], 1.2s)
+        set_disk_fault(:ok)
+        play(lines)
+      }
+      else => {
+        wait(1.2s)
+        play(lines)
+      }
+    }
+
+    play([
+      ("a", "REPORT 1:40", "STOP outweighed epoch=1 winner=b,c"),
+      ("b", "REPORT 1:40 c", "WAIT open_epoch epoch=2 group=b,c"),
+    ])
+  })
+}
+
+test "a lull with no split changes nothing, and doesn't slow the next failover" {
+  with_writer_to_move(_ => {
+    wait(0.4s)
+    expect send("a", "REPORT 1:40 b c") == b_writes
+    wait(0.8s)
+    play([
+      ("a", "REPORT 1:40 b c", "WAIT settling for=b,c"),
+      ("b", "REPORT 1:46 committed=40 a c", "WAIT settling for=c"),
+      ("c", "REPORT 1:40 a b", b_writes),
+      ("b", "REPORT 1:46 committed=40 a c", b_writes),
+      ("a", "REPORT 1:40 c", "WAIT settling for=b,c"),
+      ("c", "REPORT 1:40 a", "WAIT settling for=b"),
+    ])
+    repeat([("a", "REPORT 1:40 c"), ("c", "REPORT 1:40 a")], 1.4s)
+    expect send("a", "REPORT 1:40 c") == "WAIT open_epoch epoch=2 group=a,c"
+  })
+}
+
+test "after a lull that began at a start, every node is awaited for a lease" {
+  with_writer_to_move(_ => {
+    restart_with(writer_flags("a,b,c"))
+    wait(1.4s)
+    for _ in 0..2 {
+      expect send("a", "REPORT 1:40") == "WAIT settling for=b,c"
+      repeat([("a", "REPORT 1:40")], 0.6s)
+    }
+
+    expect send("a", "REPORT 1:40") == "WAIT open_epoch epoch=2 group=a"
   })
 }
 
