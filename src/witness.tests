@@ -39,15 +39,15 @@ fn Bench.stop(
 }
 
 // All three nodes have been approved for epoch 1, and none has caught up with it.
-fn approved(has_one_writer: Bool = false) -> Bench {
-  var bench = Bench("a,b,c", has_one_writer)
+fn approved(has_one_writer: Bool = false, nodes: Str = "a,b,c") -> Bench {
+  var bench = Bench(nodes, has_one_writer)
   for letter in "abcab".bytes { _ = bench.report(letter, "abc", at(0, 100)) }
   bench
 }
 
 // All three nodes have just been given permission in epoch 1.
-fn running(has_one_writer: Bool = false) -> Bench {
-  var bench = approved(has_one_writer)
+fn running(has_one_writer: Bool = false, nodes: Str = "a,b,c") -> Bench {
+  var bench = approved(has_one_writer, nodes)
   writer: Node? = if has_one_writer { 0 } else { none }
   for letter in "abc".bytes {
     expect bench.report(letter, "abc") == :carry_on(:best_group, 1, group_of("abc"), 10s, writer)
@@ -616,4 +616,42 @@ test "before an epoch is open, a move is followed just if its node is up to date
   _ = bench.report('c', "ab", at(0, position))
   for letter in "ba".bytes { _ = bench.report(letter, "abc", at(0, 100)) }
   expect bench.witness.record.epoch == 2 and bench.witness.writer() == writer
+}
+
+// ## Lulls
+
+type Side = left | middle | right
+type Second = Int where 0 <= it < 10
+
+// Where a node is during a lull, and how long after the lull it starts to report again.
+data Comeback { side: Side, after: Second }
+
+test "whatever the lull, if all are back within a lease, only the heaviest side is ever chosen" (
+  comebacks: [Comeback; 3],
+  extra_ms: u16,
+  is_restart: Bool,
+  has_one_writer: Bool,
+) {
+  // No two sides weigh the same.
+  var bench = running(has_one_writer, nodes: "a=2,b=3,c=4")
+  sides = Side.all.map(side => groups.matching(node => node < 3 and comebacks[node].side == side))
+  heaviest = sides.max_by(side => [0, 1, 2].filter(node => side.has(node)).sum(node => node + 2))
+    else panic("there are three sides")
+
+  if is_restart { bench.restart() }
+  bench.now += 5s + 1us + Duration.from_ms(extra_ms)
+  for second in 0..40 {
+    for node, Comeback { side, after } in comebacks {
+      if second < after { continue }
+      verdict = bench.witness.report(node, sides[Int(side)], at(1, 100), 100, bench.now)
+      if verdict is :stop(_, _, winner) { expect winner == heaviest }
+    }
+
+    expect bench.witness.record.epoch == 1 or bench.witness.record.group == heaviest
+    bench.now += 1s
+  }
+
+  // With no split, the epoch carries on, and so does its writer.
+  expect bench.witness.record.group == heaviest
+  expect bench.witness.record.epoch == if heaviest == group_of("abc") { 1 } else { 2 }
 }
