@@ -7,6 +7,9 @@
   when the old writer has gone, nobody serves until an operator replaces or drops the move.
 - What if that node hasn't even joined the epoch, or the epoch isn't open? Nobody is told to catch
   up in an epoch that has ended, so a wait could never end. All goes as without a move.
+- Does a STOPPED end the wait for an awaited node whose report isn't current? It does if the report
+  has only expired. If the node hasn't reported since the start, there's nothing to withdraw, and the
+  witness can't tell whether it was only obeying a STOP, so it's still awaited.
 
 ## Rules that must always hold
 1. Two sides of a split never carry on as separate groups. A new group is approved only after every
@@ -34,6 +37,8 @@
 14. A move never changes how groups are ranked, and chooses the writer of one epoch at most.
 15. Where no move is accepted, every other request gets the reply that it would if there were no
     MOVE_WRITER.
+16. No epoch is approved while a node that's awaited after a lull has no current report.
+17. Failover is no slower for rule 16 where there's no lull.
 
 ## Other rules
 The owner has decided these seven:
@@ -50,6 +55,8 @@ The owner has decided these seven:
 
 The rest:
 - The witness waits a tenth longer than a lease for permission to run out, in case a clock is slow.
+- A lull begins at the last report that was taken in, and at a start only if there's been none. A
+  second lull neither ends nor renews the wait for a node that had no current report when it began.
 - A closed connection ends neither a permission nor a report.
 - After a restart, the approved group carries on as soon as all its members have reported. Any other
   group waits out the start, even if every node confirms stopping.

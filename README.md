@@ -46,7 +46,7 @@ It's lines of text over TCP. Each approved group gets a new number, its *epoch*.
 | `WAIT starting` | Permission from before the witness started may still be running. |
 | `WAIT first_reports` | The very first group needs a report from every node. |
 | `WAIT no_up_to_date_copy` | No reporting node has the `newest` data. |
-| `WAIT settling` | A change seems needed, and some nodes haven't reported since. |
+| `WAIT settling` | A change seems needed, and some nodes haven't reported since, or are awaited after a lull. |
 | `WAIT fencing` | The node's group has won, but some excluded nodes, or a writer that's being replaced, still have permission. |
 | `WAIT writer_report` | The old writer is in the winning group, so only its report can approve the new epoch. |
 | `WAIT moving` | An operator has named the next writer, and its report doesn't reach the `newest` version yet. |
@@ -60,7 +60,7 @@ It's lines of text over TCP. Each approved group gets a new number, its *epoch*.
 `ERR bad_token`, `hello_first`, `bad_request` and `too_long` close the connection. `ERR not_a_node` is for an observer or an operator, and `ERR unknown_epoch` for an epoch that this witness hasn't reached. After `ERR try_later` or no reply, send the request again, on a new connection if need be.
 
 ### What a node has to do
-- Report several times in each lease, whatever the last reply was, and have one request open at a time.
+- Report several times in each lease, with well under half a lease between reports, whatever the last reply was, and have one request open at a time.
 - **CONTINUE:** serve for `lease_ms`, counted from when you *sent* the report. Stop by yourself when that runs out, even if it's the witness that is down. If you've already sent STOPPED for that epoch or a later one, don't serve, and send STOPPED with the reply's epoch.
 - **WAIT:** you get no new permission, but what you have is good until it runs out.
 - **open_epoch:** stop writing in the old epoch, durably mark your copy with the new one, and report.
@@ -69,6 +69,16 @@ It's lines of text over TCP. Each approved group gets a new number, its *epoch*.
 - Keep one history within an epoch, as by having one writer, and never put a write on a copy that has moved on to a later epoch. The witness compares versions, and never sees the data.
 
 The witness protects a write once a report that includes it has been answered with CONTINUE. With `--one-writer`, that goes only for the writes up to the report's mark. For a later write to survive a change of group, your own replication has to have put it on every member's copy, while each was still in that epoch. Either kind may be lost if an operator accepts a loss.
+
+### After a lull
+A *lull* is more than half a lease in which the witness takes in no report, as when it stalls, can't save or is out of reach. Each node whose report was current when the lull began is *awaited* for a lease after it ends. If it began at a start, every listed node is. While an awaited node has no current report, no change settles, so the first node back doesn't win alone. A STOPPED that withdraws a node's report ends its wait. An expired report still puts nobody in a group.
+
+Here a was cut off from b and c during a lull, and every report has expired.
+
+    a> REPORT 1:40      WAIT settling for=b,c
+    b> REPORT 1:40 c    WAIT settling for=c
+    c> REPORT 1:40 b    WAIT opening epoch=2 for=b
+    a> REPORT 1:40      STOP outweighed epoch=2 winner=b,c
 
 ### Two epochs at once
 A handover waits for the nodes that it excludes, but not for those that stay. Say that a, b and c are in epoch 1, which b opened, and c is cut off. Then a may open epoch 2 and be told to continue while b, which hasn't heard yet, still has nearly a lease of permission for epoch 1. That lasts until b gets `catch_up` or its permission runs out, even if a and b lose each other meanwhile. Without `--one-writer`:
@@ -86,7 +96,7 @@ An epoch's *writer* is the node that was chosen to open it. Unless an operator m
 
 Without a move, if the old writer is in the winning group, only its own report approves the new epoch. If that would make another member the writer, the old one gets `WAIT fencing` with its own name, until its permission has run out or it has sent STOPPED.
 
-Here b is the writer of a, b and c, and dies with writes that nobody has copied. Its permission runs out after the first line.
+Here b is the writer of a, b and c, and dies with writes that nobody has copied. Its permission runs out after the first line, while a keeps reporting.
 
     b> REPORT 1:55 committed=50 a c    CONTINUE best_group epoch=1 group=a,b,c lease_ms=1000 writer=b
     a> REPORT 1:49 committed=45 c      WAIT no_up_to_date_copy newest=1:50
@@ -146,7 +156,7 @@ All goes as without a move if the named node isn't in the winning group. The sam
 ### Accepting a loss
 If the only up-to-date copy is lost, or a node has reported a version that's too high, every node gets `WAIT no_up_to_date_copy`. The cure is for an operator to accept the loss. **Protected writes may be lost by it.** If a node keeps reporting wrongly, stop it first, or its next report becomes the newest again.
 
-STATUS shows the newest version, and each *current* report. Here a has died at 1:55, and ops is an operator.
+STATUS shows the newest version, and each *current* report. Here a has died at 1:55, b has kept reporting, and ops is an operator.
 
     b> REPORT 1:50                 WAIT no_up_to_date_copy newest=1:55
     ops> ACCEPT_LOSS 1:55 1:50     OK
@@ -203,10 +213,11 @@ None of that promises that the named node gets to write. After an OK, the wait f
 - While the approved group is connected and has an up-to-date copy, and its epoch is open and hasn't ended, its members are told to continue. One whose copy hasn't joined is told to catch up, and a writer that isn't up to date gets `writer_behind`. That lasts until there's a better group and reports have settled.
 - A report approves a new epoch exactly when all of these hold:
   - Some group can win, and either it's better than the approved group, or the current epoch has ended or can't be opened.
-  - Reports have settled: every node that isn't silent has reported since a change was first needed. The very first group needs a report from every node.
+  - Reports have settled: every node that isn't silent has reported since a change was first needed, and no silent node is awaited. The very first group needs a report from every node.
   - The excluded nodes' permission has ended, and so has the old writer's if it's being replaced.
   - Since the witness started, a lease and a tenth more have passed, going by the longer of the new and the saved lease.
   - If a move chooses the writer, the named node is up to date. Otherwise, if the old writer is in the group, the report is its own.
+- Nodes are awaited just as "After a lull" says. With no lull, none is.
 - A node outside the best group is told to stop, but if that group needs a new epoch, only once reports have settled and a start has been waited out. No member of the best group ever is.
 - A STOP or a CONTINUE gives the true reason, as in the table of replies.
 - Only a member of the approved group is told to open its epoch or to catch up, and only if the epoch hasn't ended and the member's copy isn't in it yet.
@@ -232,7 +243,7 @@ None of that promises that the named node gets to write. After an OK, the wait f
 They take Stet's libraries at their word that a finished change is on disk, and that a token is its owner's. They compare versions, and can't show that a node does its duties or that its data matches its version. They cover the functions that decide, save and read back, and only part of how the server joins those together.
 
 These are only tested:
-- That a cluster recovers over many reports, and that the writes themselves survive. A simulated cluster tries that with splits, delays, slow clocks, slow catch-ups, two epochs at once, restarts that change the list of nodes, accepted losses, and a replaced witness. It also runs with `--one-writer`, marks, writers that crash and lose their last writes, and moves. Its operator drops a move whose node can't get the writes that it lacks.
+- That a cluster recovers over many reports, and that the writes themselves survive. A simulated cluster tries that with splits, delays, slow clocks, a witness that stalls, slow catch-ups, two epochs at once, restarts that change the list of nodes, accepted losses, and a replaced witness. It also runs with `--one-writer`, marks, writers that crash and lose their last writes, and moves. Its operator drops a move whose node can't get the writes that it lacks.
 - That the server starts from the whole saved record, gives those functions its settings, the right time and each request that it reads, and sends the reply that it worded. One test has a report wait behind another change, to show that it's judged by the time at which it's decided. For ACCEPT_LOSS, it's proved that the clock is read inside the change.
 - That valid tokens, requests and settings are accepted, that `--nodes` and `--operators` are read rightly, and that a listed operator is treated as one.
 - That a misplaced or repeated mark is refused, and that every CONTINUE names a writer with `--one-writer`.

@@ -39,6 +39,16 @@ fn connect_nodes() {
   for name in ["a", "b", "c"] { connect(name) }
 }
 
+// The nodes send these reports again and again for this long, in turn, and at most every 0.2 s.
+fn repeat(reports: [(Str, Str)], time: Duration) {
+  end = Clock.monotonic() + time
+  while Clock.monotonic() < end {
+    next_round = min(Clock.monotonic() + 0.2s, end)
+    for (name, report) in reports { _ = send(name, report) }
+    if Clock.monotonic() < next_round { wait(next_round - Clock.monotonic()) }
+  }
+}
+
 // Starts a server, and has all three nodes given permission in epoch 1.
 fn with_running_cluster(scenario: fn()) {
   with_server(() => {
@@ -155,8 +165,8 @@ test "a bad request closes the connection, and a refused one doesn't" {
 
 test "STATUS shows the reports and permissions that haven't expired" {
   with_running_cluster(() => {
-    wait(11s)
     since = checkpoint()
+    repeat([("b", "REPORT 1:100")], 11s)
     _ = send("b", "REPORT 1:100")
     expect since.was_logged("approved epoch 2 for")
     _ = send("b", "REPORT 2:105")
@@ -273,7 +283,7 @@ test "a restart with a shorter lease still waits out the longer one" {
     reconnect("a")
     wait(9s)
     expect send("a", "REPORT 1:100").starts_with("WAIT starting")
-    wait(2s)
+    repeat([("a", "REPORT 1:100")], 2s)
     _ = send("a", "REPORT 1:100")
     expect send("a", "REPORT 2:100") == "CONTINUE best_group epoch=2 group=a lease_ms=1000"
   })
@@ -329,7 +339,7 @@ test "when a member is taken off the list, the others wait out its permission" {
 
 test "when the list is reordered and added to, the same nodes carry on in the same epoch" {
   with_running_cluster(() => {
-    wait(11s)
+    repeat([("b", "REPORT 1:100")], 11s)
     expect send("b", "REPORT 1:100") == "WAIT open_epoch epoch=2 group=b"
     power_loss()
     start(["--listen", "127.0.0.1:8090", "--nodes", "c,ops,a,b"])
@@ -345,7 +355,7 @@ test "when the list is reordered and added to, the same nodes carry on in the sa
 
 test "a node that was given up for lost can't undo the writes made since the witness was replaced" {
   with_running_cluster(() => {
-    wait(11s)
+    repeat([("a", "REPORT 1:100")], 11s)
     expect send("a", "REPORT 1:100") == "WAIT open_epoch epoch=2 group=a"
     expect send("a", "REPORT 2:500").starts_with("CONTINUE")
 
@@ -397,7 +407,7 @@ fn with_running_pair(scenario: fn()) {
 fn with_lost_writer(scenario: fn()) {
   with_running_pair(() => {
     expect send("a", "REPORT 1:55 b").starts_with("CONTINUE")
-    wait(1.2s)
+    repeat([("b", "REPORT 1:50")], 1.2s)
     expect send("b", "REPORT 1:50") == "WAIT no_up_to_date_copy newest=1:55"
     scenario()
   })
@@ -495,19 +505,19 @@ test "an accepted loss survives a crash or a power failure" {
     start([])
     for name in ["b", "ops"] { reconnect(name) }
     expect send("ops", "STATUS").lines()[0] == "OK nodes=2 epoch=1 ended=true group=a,b newest=1:50"
-    wait(1.2s)
+    repeat([("b", "REPORT 1:50")], 1.2s)
     expect send("b", "REPORT 1:50") == "WAIT open_epoch epoch=2 group=b"
   })
 }
 
 test "when a whole epoch is lost, its number isn't used again" {
   with_running_pair(() => {
-    wait(1.2s)
+    repeat([("a", "REPORT 1:40")], 1.2s)
     play([
       ("a", "REPORT 1:40", "WAIT open_epoch epoch=2 group=a"),
       ("a", "REPORT 2:70", "CONTINUE best_group epoch=2 group=a lease_ms=1000"),
     ])
-    wait(1.2s)
+    repeat([("b", "REPORT 1:40")], 1.2s)
     play([
       ("b", "REPORT 1:40", "WAIT no_up_to_date_copy newest=2:70"),
       ("ops", "ACCEPT_LOSS 2:70 1:40", "OK"),
@@ -597,7 +607,7 @@ test "a bad mark is a bad request, with or without the option" {
 test "when the writer dies, the longest copy that has its committed writes takes over" {
   with_writer(() => {
     expect send("b", "REPORT 1:55 committed=50 a c") == b_writes
-    wait(1.2s)
+    repeat([("a", "REPORT 1:49 committed=45 c")], 1.2s)
     play([
       ("a", "REPORT 1:49 committed=45 c", "WAIT no_up_to_date_copy newest=1:50"),
       ("c", "REPORT 1:52 committed=48 a", "WAIT settling for=a"),
@@ -894,16 +904,6 @@ test "a restart drops a move, but its epoch stays ended" {
 
 // ## Lulls
 
-// The nodes send these reports again and again for this long, in turn, and at most every 0.2 s.
-fn repeat(reports: [(Str, Str)], time: Duration) {
-  end = Clock.monotonic() + time
-  while Clock.monotonic() < end {
-    next_round = min(Clock.monotonic() + 0.2s, end)
-    for (name, report) in reports { _ = send(name, report) }
-    if Clock.monotonic() < next_round { wait(next_round - Clock.monotonic()) }
-  }
-}
-
 test "after a lull during a split, the heavier side wins, though a lone node is back first" {
   with_writer_to_move(_ => {
     lines: List<(Str, Str, Str)> = [
@@ -1026,7 +1026,11 @@ test "whatever fails in a handover, a node that missed safe writes never wins" {
     // witness can tell.
     power_loss()
     start([])
-    wait(11s)
+    for _ in 0..3 {
+      _ = ask("c", "REPORT 1:100")
+      wait(4s)
+    }
+
     had_opened = ask("ops", "STATUS").contains("newest=2:100")
     expect had_opened or not verdict.starts_with("CONTINUE")
     expect ask("c", "REPORT 1:100")
@@ -1131,8 +1135,11 @@ test "whatever fails as the writer is replaced, a restart doesn't let both write
   with_running_cluster(() => {
     connect("ops")
     restart_with(["--listen", "127.0.0.1:8090", "--nodes", "a,b,c", "--one-writer"])
-    wait(8s)
-    for name in ["a", "b"] { _ = send(name, "REPORT 1:100 a b") }
+    for _ in 0..2 {
+      wait(4s)
+      for name in ["a", "b"] { _ = send(name, "REPORT 1:100 a b") }
+    }
+
     wait(3s)
     play([
       ("b", "REPORT 1:110 committed=100 a c", "WAIT writer_report for=a"),

@@ -143,7 +143,7 @@ fn wait_text(cluster: Cluster, reason: WaitReason) -> Text {
     :starting(left) => "starting left_ms={left.round_up(1ms).ms()}"
     :first_reports(missing) => "first_reports for={group_text(cluster, missing)}"
     :no_up_to_date_copy(newest) => "no_up_to_date_copy newest={version_text(newest)}"
-    :settling(awaited) => "settling for={group_text(cluster, awaited)}"
+    :settling(missing) => "settling for={group_text(cluster, missing)}"
     :fencing(winner, holdouts) =>
       "fencing winner={group_text(cluster, winner)} for={group_text(cluster, holdouts)}"
     :writer_report(writer) => "writer_report for={cluster.voters[writer].name}"

@@ -61,6 +61,7 @@ type World {
   longest_lease: Lease = 1s,  // of any that the operator has started the witness with
   machines: List<Machine> = List.filled(size, Machine {}),
   in_flight: List<Message> = [],
+  stalled_until: MonotonicTime = MonotonicTime.distant_past(),  // Requests queue up until then.
   is_faulty: Bool = true,
   transfer_time: Duration = 0s,
   write_count: Int = 0,
@@ -223,7 +224,9 @@ fn World.give_up_writes_missing_from(edit self, replica: Replica) {
 fn World.post(edit self, node: Node, asked_at: MonotonicTime, body: Body) {
   if not @machines[node].reaches_witness { return }
   delay = if @is_faulty and @rng.chance(0.03) { tick * @rng.below(60) } else { 0s }
-  @in_flight.push(Message { due: @now + delay, node, asked_at, body })
+  is_request = body is :report(_, _, _) | :stopped(_, _, _)
+  due = if is_request { max(@now + delay, @stalled_until) } else { @now + delay }
+  @in_flight.push(Message { due, node, asked_at, body })
 }
 
 fn World.deliver(edit self, message: Message) {
@@ -288,6 +291,7 @@ fn World.cause_trouble(edit self) {
       0 | 1 => @restart(@witness.cluster)
       2 | 3 if not @is_replacing => @restart(draw_list(edit @rng, size))
       4 if not @is_replacing => @restart(draw_list(edit @rng, size - 1))
+      5 => @stalled_until = @now + tick * @rng.below(40)
       else => {}
     }
     12 | 13 => @transfer_time = if @rng.chance(0.3) { tick * @rng.below(80) } else { 0s }
@@ -401,7 +405,7 @@ fn World.can_copy(self, node: Node, writer: Node) -> Bool {
 // During a move no later write may come to fill a gap, so a follower slowly fetches what it missed.
 fn World.follow_old_writer(edit self, node: Node) {
   if @named is not none and @writer() is some(writer) and @can_copy(node, writer) {
-    if @rng.chance(0.05) or not @is_faulty { @machines[node].replica = @machines[writer].replica }
+    if @rng.chance(0.02) or not @is_faulty { @machines[node].replica = @machines[writer].replica }
   }
 }
 

@@ -102,7 +102,7 @@ test "a report that waits its turn is judged by the time at which it's decided"
         () => report(0, 1),
       )
       if was_held_up {
-        expect verdict == :wait(:open_epoch(2, groups.of_names(ab, ["a"])))
+        expect verdict == :wait(:settling(groups.of_names(ab, ["b"])))
       } else {
         expect verdict == :carry_on(:best_group, 1, both, 1s, none)
       }

@@ -14,7 +14,7 @@ pub type WaitReason =
   | starting(left: Duration)
   | first_reports(missing: Group)
   | no_up_to_date_copy(newest: Version)
-  | settling(awaited: Group)
+  | settling(missing: Group)
   | fencing(winner: Group, holdouts: Group)
   | writer_report(writer: Node)
   | moving(successor: Node, newest: Version)

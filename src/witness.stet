@@ -50,6 +50,10 @@ pub type Witness {
   pub readonly hold_until: MonotonicTime,
   pub readonly candidates: [Candidate?; max_nodes] = [none; max_nodes],
   reported_at: [MonotonicTime; max_nodes] = [MonotonicTime.distant_past(); max_nodes],
+  heard_from: Group = Group {},  // the nodes that have had a report taken in since the start
+  quiet_since: MonotonicTime,    // when the latest report was taken in, or else the start
+  // After a lull, no change settles without a node's report until this time.
+  awaited_until: [MonotonicTime; max_nodes] = [MonotonicTime.distant_past(); max_nodes],
   // The nodes that have reported since a change of group first seemed to be needed.
   polled: Group = Group {},
   // Whether each node's latest report was answered with STOP.
@@ -84,6 +88,11 @@ pub type Witness {
   claim every method except [move_writer] {
     @moving_to == if @record.epoch == old @record.epoch { old @moving_to } else { none }
   }
+  // Only a report ends a lull, and nothing but a STOPPED cuts short the wait after one.
+  claim every method except [report] {
+    @quiet_since == old @quiet_since and @heard_from == old @heard_from
+  }
+  claim every method except [report, confirm_stop] { @awaited_until == old @awaited_until }
   claim every method { @cluster == old @cluster and @lease == old @lease }
   claim every method { @has_one_writer == old @has_one_writer }
   // Once a group has been approved, only an accepted loss lowers the newest version.
@@ -107,6 +116,8 @@ pub fn Witness.new(
   claim result.hold_until == slow_clock_end(now, max(lease, record.longest_lease))
   claim result.record == Record { ..record, longest_lease: max(lease, record.longest_lease) }
   claim result.polled.is_empty() and every node in 0..max_nodes { result.candidates[node] is none }
+  claim result.quiet_since == now and result.heard_from.is_empty()
+  claim every node in 0..max_nodes { result.awaited_until[node] == MonotonicTime.distant_past() }
 
   longest_lease = max(lease, record.longest_lease)
   Witness {
@@ -115,6 +126,7 @@ pub fn Witness.new(
     has_one_writer,
     record: Record { ..record, longest_lease },
     hold_until: now + with_margin(longest_lease),
+    quiet_since: now,
   }
 }
 
@@ -166,6 +178,27 @@ pub fn Witness.report(
           and @candidates[other]
             == if @reported_at[other] + @lease > now { old @candidates[other] } else { none }
       }
+    }
+  }
+
+  // **Lulls.** A report that ends one has its nodes awaited for a lease, and no other starts a
+  // wait.
+  claim if succeeds {
+    @quiet_since == now and every other in 0..max_nodes {
+      @heard_from.has(other) == (other == node or (old @heard_from).has(other))
+        and @awaited_until[other]
+          == if (old self).is_owed_a_wait(other, now) {
+            now + @lease
+          } else {
+            old @awaited_until[other]
+          }
+    }
+  }
+
+  // No epoch is approved while an awaited node has no current report.
+  claim if is_approval(was, @record) {
+    every other in 0..max_nodes {
+      @awaited_until[other] <= now or @candidates[other] is not none
     }
   }
 
@@ -396,6 +429,7 @@ pub fn Witness.report(
   }
 
   @check_epoch(version.epoch)
+  @end_quiet(node, now)
   @forget_expired(now)
   @record.learn_of(version, @protected_position(version, mark))
   @candidates[node] = Candidate { weight: @cluster.voters[node].weight, hears, version }
@@ -425,12 +459,16 @@ pub fn Witness.confirm_stop(edit self, node: Node, epoch: Epoch, version: Versio
       == if succeeds and is_current and other == node { none } else { old @permissions[other] }
   }
 
-  // It withdraws only this member's report, and only if the member stopped of its own accord.
+  // It withdraws only this member's report, and only if the member stopped of its own accord. If
+  // there was a report to withdraw, even an expired one, the member is no longer awaited.
   claim @polled == old @polled
   claim @reported_at == old @reported_at and @was_told_to_stop == old @was_told_to_stop
   claim every other in 0..max_nodes {
     is_withdrawn = succeeds and is_current and other == node and not @was_told_to_stop[node]
-    @candidates[other] == if is_withdrawn { none } else { old @candidates[other] }
+    ends_wait = is_withdrawn and @heard_from.has(node)
+    @candidates[other] == (if is_withdrawn { none } else { old @candidates[other] })
+      and @awaited_until[other]
+        == if ends_wait { MonotonicTime.distant_past() } else { old @awaited_until[other] }
   }
 
   claim @record.has_ended == (was.has_ended or (succeeds and is_current))
@@ -450,7 +488,10 @@ pub fn Witness.confirm_stop(edit self, node: Node, epoch: Epoch, version: Versio
 
     // A node that stops unasked may be shutting down, so it isn't chosen until it reports again.
     // One that's only obeying keeps its report, or those who lost could never be ranked together.
-    if not @was_told_to_stop[node] { @candidates[node] = none }
+    if not @was_told_to_stop[node] {
+      @candidates[node] = none
+      if @heard_from.has(node) { @awaited_until[node] = MonotonicTime.distant_past() }
+    }
   }
 }
 
@@ -562,6 +603,20 @@ fn Witness.has_current_report(self, now: MonotonicTime, passes: pure fn(Version)
 
 fn Witness.has_reported_lately(self, node: Node, now: MonotonicTime) -> Bool {
   @reported_at[node] + @lease > now
+}
+
+// If no report has come for more than half a lease, the fault may be the witness's own. So that the
+// first node back doesn't win alone, the others get a lease in which to report again.
+fn Witness.end_quiet(edit self, node: Node, now: MonotonicTime) {
+  if now > @quiet_since + @lease / 2 {
+    for other in 0..@cluster.voters.size {
+      was_current = @candidates[other] is not none and @has_reported_lately(other, @quiet_since)
+      if was_current or @heard_from.is_empty() { @awaited_until[other] = now + @lease }
+    }
+  }
+
+  @quiet_since = now
+  @heard_from.add(node)
 }
 
 // A witness that has approved nothing yet may be replacing another, so it takes the nodes' word.
@@ -706,9 +761,12 @@ fn Witness.reason_to_delay(self, now: MonotonicTime) -> WaitReason? {
   if now < @hold_until { return :starting(@hold_until - now) }
 
   // Reports from before a split make dead nodes look alive. Acting on those could stop the only
-  // node that's left, so each has to be sent again or expire.
-  awaited = groups.matching(node => @candidates[node] is not none and not @polled.has(node))
-  if awaited.is_empty() { none } else { :settling(awaited) }
+  // node that's left, so each has to be sent again or expire. A lull makes live nodes look dead.
+  missing = groups.matching(node => {
+    if @candidates[node] is none { now < @awaited_until[node] } else { not @polled.has(node) }
+  })
+
+  if missing.is_empty() { none } else { :settling(missing) }
 }
 
 fn Witness.approve(edit self, winner: Group) {
@@ -835,11 +893,24 @@ spec fn Witness.calls_for_new_epoch(self, was: Record, winner: Group) -> Bool {
       or not (@record.newest.epoch == was.epoch or can_be_opened))
 }
 
-// The hold after a start is over, and with this report, each node that isn't silent has reported
-// since a change was called for.
+// A report at `now` would end a lull. Either the node's report was current when that began, or it
+// began at the start, and the node is listed.
+spec fn Witness.is_owed_a_wait(self, node: Node, now: MonotonicTime) -> Bool {
+  began = @quiet_since
+  now > began + @lease / 2
+    and node < @cluster.voters.size
+    and (@heard_from.is_empty() or @shown_version(node, began) is not none)
+}
+
+// The hold after a start is over, and with this report, each node has reported since a change was
+// called for, unless it's silent and isn't awaited.
 spec fn Witness.has_settled(self, before: Witness, node: Node, now: MonotonicTime) -> Bool {
   now >= before.hold_until and every other in 0..max_nodes {
-    other == node or @candidates[other] is none or before.polled.has(other)
+    if @candidates[other] is none {
+      @awaited_until[other] <= now
+    } else {
+      other == node or before.polled.has(other)
+    }
   }
 }
 

@@ -28,6 +28,24 @@ fn Bench.report(
   @witness.report(letter - 'a', group_of(hears), version, mark else version.position, @now)
 }
 
+// Lets time pass with no lull, since this node reports every half a lease, though not at the end.
+fn Bench.repeat(
+  edit self,
+  time: Duration,
+  letter: u8,
+  hears: Str,
+  version: Version = at(1, 100),
+  mark: Position? = none,
+) {
+  end = @now + time
+  while @now + @witness.lease / 2 < end {
+    @now += @witness.lease / 2
+    _ = @report(letter, hears, version, mark)
+  }
+
+  @now = end
+}
+
 fn Bench.stop(
   edit self,
   letter: u8,
@@ -89,7 +107,7 @@ test "a split that heals in time leaves the group as it was" {
 test "nobody wins while the newest data is on a silent node" {
   var bench = running()
   _ = bench.report('c', "ab", at(1, 101))
-  bench.now += 1h
+  bench.repeat(1h, 'a', "b")
   expect bench.report('a', "b") == :wait(:no_up_to_date_copy(at(1, 101)))
   expect bench.report('b', "a") == :wait(:no_up_to_date_copy(at(1, 101)))
   _ = bench.report('b', "a", at(1, 101))
@@ -139,7 +157,7 @@ test "after a restart, the same group carries on as soon as it has reported" {
 test "after a restart, a new group waits out the longest lease that may be running" {
   var bench = running()
   for _ in 0..2 { bench.restart(lease: 1s) }
-  bench.now += 11s - 1us
+  bench.repeat(11s - 1us, 'a', "")
   expect bench.report('a', "") == :wait(:starting(1us))
   bench.now += 1us
   expect bench.report('a', "") == :wait(:open_epoch(2, group_of("a")))
@@ -149,7 +167,7 @@ test "after a restart, a new group waits out the longest lease that may be runni
 
 test "a group that works carries on while a larger one has to wait" {
   var bench = running()
-  bench.now += 11s
+  bench.repeat(11s, 'a', "")
   _ = bench.report('a', "")
   bench.restart()
   expect bench.report('b', "a") == :wait(:starting(11s))
@@ -159,7 +177,7 @@ test "a group that works carries on while a larger one has to wait" {
 
 test "a node that was left behind can't win, even if the new group reported no writes" {
   var bench = running()
-  bench.now += 11s
+  bench.repeat(11s, 'a', "")
   _ = bench.report('a', "")
   expect bench.report('a', "", at(2, 100)) is :carry_on(_, 2, _, _, _)
 
@@ -169,7 +187,7 @@ test "a node that was left behind can't win, even if the new group reported no w
 
 test "a node that rejoins has to catch up, and the others don't wait for it" {
   var bench = running()
-  bench.now += 11s
+  bench.repeat(11s, 'b', "")
   _ = bench.report('b', "")
   _ = bench.report('b', "", at(2, 120))
   expect bench.report('a', "b", at(1, 150)) == :stop(:stale_data, 2, group_of("b"))
@@ -185,9 +203,9 @@ test "a node that rejoins has to catch up, and the others don't wait for it" {
 
 test "a group that vanishes before it catches up takes nothing with it" {
   var bench = running()
-  bench.now += 11s
+  bench.repeat(11s, 'a', "")
   expect bench.report('a', "") == :wait(:open_epoch(2, group_of("a")))
-  bench.now += 10s
+  bench.repeat(10s, 'b', "")
   expect bench.report('b', "") == :wait(:open_epoch(3, group_of("b")))
 }
 
@@ -261,7 +279,7 @@ test "a version counts even if its report is told to wait" {
 
 test "a version counts even if it comes in a late confirmation, from outside the group" {
   var bench = running()
-  bench.now += 11s
+  bench.repeat(11s, 'a', "")
   expect bench.report('a', "") == :wait(:open_epoch(2, group_of("a")))
   bench.stop('b', 1, at(1, 101))
   expect bench.report('a', "", at(2, 100)) == :wait(:no_up_to_date_copy(at(1, 101)))
@@ -269,7 +287,7 @@ test "a version counts even if it comes in a late confirmation, from outside the
 
 test "a node outside the group can't end its epoch" {
   var bench = running()
-  bench.now += 11s
+  bench.repeat(11s, 'a', "")
   _ = bench.report('a', "")
   bench.stop('b', 2)
   expect bench.report('a', "", at(2, 100)) is :carry_on(_, 2, _, _, _)
@@ -278,7 +296,7 @@ test "a node outside the group can't end its epoch" {
 
 test "the last node alive isn't stopped in favor of the dead" {
   var bench = running()
-  bench.now += 9s
+  bench.repeat(9s, 'c', "")
   expect bench.report('c', "") == :wait(:settling(group_of("ab")))
   bench.now += 1s
   expect bench.report('c', "") == :wait(:fencing(group_of("c"), group_of("ab")))
@@ -354,7 +372,7 @@ test "a member's writes in the old epoch are kept if they're reported before the
 test "a member that's still in the old epoch is waited for like any other, if it's cut off too" {
   var bench = overlapping()
   _ = bench.report('a', "b", at(2, 100))
-  bench.now += 10.9s - 1us
+  bench.repeat(10.9s - 1us, 'a', "", at(2, 100))
   expect bench.report('a', "", at(2, 100)) == :wait(:fencing(group_of("a"), group_of("b")))
   bench.now += 1us
   expect bench.report('a', "", at(2, 100)) == :wait(:open_epoch(3, group_of("a")))
@@ -373,7 +391,7 @@ test "a loss can't be accepted before the first group, or while the newest copy 
 
   bench = running()
   _ = bench.report('c', "ab", at(1, 101))
-  bench.now += 10s - 1us
+  bench.repeat(10s - 1us, 'a', "")
   _ = bench.report('a', "")
   expect bench.accept(at(1, each(101, 7)), at(1, 100)) fails :not_stuck
   bench.now += 1us
@@ -387,7 +405,7 @@ test "a loss can't be accepted before the first group, or while the newest copy 
 
 test "either of two copies may be kept if neither is ahead, but not one that's behind or silent" {
   var bench = running()
-  bench.now += 11s
+  bench.repeat(11s, 'a', "")
   _ = bench.report('a', "")
   _ = bench.report('a', "", at(2, 200))
   _ = bench.report('a', "", at(2, 190))
@@ -409,7 +427,7 @@ test "either of two copies may be kept if neither is ahead, but not one that's b
 test "reports from before an acceptance don't count toward settling the next group" {
   var bench = running()
   _ = bench.report('c', "ab", at(1, 101))
-  bench.now += 9s
+  bench.repeat(9s, 'a', "ab")
   for letter in "ab".bytes { expect bench.report(letter, "ab") is :wait(:settling(_)) }
 
   bench.now += 2s
@@ -483,7 +501,7 @@ test "a writer that's being replaced is fenced along with an excluded node, to t
   expect bench.report('b', "a", at(1, 101), mark: 100)
     == :wait(:fencing(group_of("ab"), group_of("c")))
 
-  bench.now += 6s
+  bench.repeat(6s, 'b', "a", at(1, 101), mark: 100)
   expect bench.report('b', "a", at(1, 101), mark: 100) == :wait(:writer_report(0))
   bench.now += 5s - 1us
   expect bench.report('a', "b") == :wait(:fencing(group_of("ab"), group_of("a")))
@@ -496,7 +514,7 @@ test "a writer that falls silent is only asked for until its report runs out" {
   bench.stop('c', 1)
   _ = bench.report('a', "b")
   expect bench.report('b', "a") == :wait(:writer_report(0))
-  bench.now += 10s
+  bench.repeat(10s, 'b', "a")
   expect bench.report('b', "a") == :wait(:fencing(group_of("b"), group_of("a")))
   bench.now += 1s
   expect bench.report('b', "a") == :wait(:open_epoch(2, group_of("b")))
@@ -595,7 +613,7 @@ test "the wait for a named node that's behind ends if it falls silent, or the mo
   if each("a", "b", none) is some(name) {
     bench.witness.move_writer(name)
   } else {
-    bench.now += 10s
+    bench.repeat(10s, 'b', "c", at(1, 120))
   }
 
   expect bench.report('b', "c", at(1, 120)) is :wait(:open_epoch(2, _))
@@ -654,4 +672,79 @@ test "whatever the lull, if all are back within a lease, only the heaviest side 
   // With no split, the epoch carries on, and so does its writer.
   expect bench.witness.record.group == heaviest
   expect bench.witness.record.epoch == if heaviest == group_of("abc") { 1 } else { 2 }
+}
+
+test "half a lease without a report isn't a lull, and a moment more is" {
+  var bench = running()
+  (quiet, failover) = each((5s, 11s), (5s + 1us, 15s + 1us))
+  bench.now += quiet
+  _ = bench.report('a', "")
+  bench.repeat(failover - quiet - 1us, 'a', "")
+  expect bench.report('a', "") == :wait(
+    if quiet == 5s { :fencing(group_of("a"), group_of("bc")) } else { :settling(group_of("bc")) }
+  )
+
+  bench.now += 1us
+  expect bench.report('a', "") == :wait(:open_epoch(2, group_of("a")))
+}
+
+test "a second lull neither ends nor renews the wait for a node whose report had expired" {
+  var bench = running()
+  bench.now += 1h
+  _ = bench.report('a', "")
+  expect bench.report('b', "") == :wait(:settling(group_of("c")))
+  bench.now += 10s - 1us
+  expect bench.report('a', "") == :wait(:settling(group_of("c")))
+  bench.now += 1us
+  expect bench.report('a', "") == :wait(:settling(group_of("b")))
+  expect bench.report('b', "") == :stop(:lost_tie, 2, group_of("a"))
+}
+
+test "a lone node that reports less often than once a lease still takes over" {
+  var bench = running()
+  bench.now += 11s
+  expect bench.report('a', "") == :wait(:settling(group_of("bc")))
+  bench.now += 11s
+  expect bench.report('a', "") == :wait(:open_epoch(2, group_of("a")))
+}
+
+test "a node isn't awaited once its STOPPED has withdrawn its report, current or expired" {
+  var bench = running()
+  bench.now += 11s
+  moment = each("in the lull", "after it", "after reporting")
+  if moment == "in the lull" { bench.stop('c', 1) }
+  _ = bench.report('a', "b")
+  if moment == "after reporting" { _ = bench.report('c', "ab") }
+  if moment != "in the lull" { bench.stop('c', 1) }
+  expect bench.report('a', "b") == :wait(:settling(group_of("b")))
+  expect bench.report('b', "a") == :wait(:opening(2, 0))
+}
+
+test "a STOPPED that withdraws no report ends no wait" {
+  var bench = running()
+  kind = each("obeying", "late", "never reported")
+  if kind == "obeying" {
+    for letter in "ab".bytes { _ = bench.report(letter, "ab") }
+    expect bench.report('c', "") is :stop(_, _, _)
+  }
+
+  if kind == "never reported" { bench.restart() }
+  bench.now += 11s
+  _ = bench.report('a', "b")
+  bench.stop('c', if kind == "late" { 0 } else { 1 })
+  expect bench.report('b', "a") == :wait(:settling(group_of("c")))
+}
+
+test "a group that works carries on while a node outside it is awaited" {
+  var bench = running()
+  bench.repeat(11s, 'a', "")
+  _ = bench.report('a', "")
+  for letter in "bc".bytes { _ = bench.report(letter, "") }
+  _ = bench.report('a', "b", at(2, 100))
+  bench.now += 11s
+  _ = bench.report('a', "b", at(2, 100))
+  _ = bench.report('b', "a")
+  expect bench.report('a', "b", at(2, 100))
+    == :carry_on(:until_replaced, 2, group_of("a"), 10s, none)
+  expect bench.report('b', "a") == :wait(:settling(group_of("c")))
 }
