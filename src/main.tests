@@ -2,7 +2,7 @@
 import tasks
 import server/scenarios {
   checkpoint, close, kill, main_host, move_clock, power_loss, run_command, set_disk_fault, start,
-  wait, write_bytes, write_bytes_until,
+  wait, write_bytes, write_bytes_until, write_file,
 }
 
 with scenarios
@@ -965,6 +965,36 @@ test "after a lull that began at a start, every node is awaited for a lease" {
     }
 
     expect send("a", "REPORT 1:40") == "WAIT open_epoch epoch=2 group=a"
+  })
+}
+
+// ## Lost epochs
+
+test "a report of an unknown epoch holds up approvals, and is logged once" {
+  with_writer_to_move(_ => {
+    restart_with(writer_flags("a,b,c"))
+    since = checkpoint()
+    play([
+      ("c", "REPORT 2:90 a", "ERR unknown_epoch"),
+      ("b", "REPORT 1:40", "WAIT unknown_epoch for=c"),
+    ])
+    repeat([("c", "REPORT 2:90 a"), ("b", "REPORT 1:40")], 2s)
+    expect send("b", "REPORT 1:40") == "WAIT unknown_epoch for=c"
+    expect status_line() == "OK nodes=3 epoch=1 ended=false group=a,b,c newest=1:40 writer=b"
+    repeat([("b", "REPORT 1:40")], 1.2s)
+    expect send("b", "REPORT 1:40") == "WAIT open_epoch epoch=2 group=b"
+    expect since.log_lines().count(line => line.contains("node c reported unknown epoch 2")) == 1
+  })
+}
+
+test "a start on a damaged folder says to replace the witness, and not to restore a backup" {
+  with_writer_to_move(_ => {
+    kill()
+    for file in ["state.0", "state.1"] { write_file("data/{file}", "x".repeat(500)) }
+    ended = run_command(writer_flags("a,b,c").join(" "))
+    expect ended.exit_code == 4
+    expect ended.stderr.contains("damaged") and not ended.stderr.contains("restore")
+    expect ended.stderr.trim_end().ends_with("replace the witness")
   })
 }
 
