@@ -748,3 +748,33 @@ test "a group that works carries on while a node outside it is awaited" {
     == :carry_on(:until_replaced, 2, group_of("a"), 10s, none)
   expect bench.report('b', "a") == :wait(:settling(group_of("c")))
 }
+
+// ## Lost epochs
+
+type Letter = u8 where 'a' <= it <= 'c'
+
+data Turn { letter: Letter, hears: u8, is_stopping: Bool, after: Second }
+
+test "whatever the others do, no epoch is used again while a node that has been in it reports" (
+  ahead: Letter,
+  lost_epochs: Second,
+  turns: List<Turn>,
+  has_one_writer: Bool,
+) {
+  // The witness is back in epoch 1, and one node has been in later ones.
+  var bench = running(has_one_writer)
+  bench.restart()
+  for Turn { letter, hears, is_stopping, after } in turns {
+    expect bench.report(ahead, "abc", at(2 + lost_epochs, 190)) fails UnknownEpoch {}
+    bench.now += 1s * after
+    if letter == ahead { continue }
+    if is_stopping {
+      bench.stop(letter, 1)
+    } else {
+      heard = Group { bits: hears & 0b111 }
+      expect bench.witness.report(letter - 'a', heard, at(1, 100), 100, bench.now) is :wait(_)
+    }
+
+    expect bench.witness.record.epoch == 1
+  }
+}
