@@ -37,8 +37,9 @@
 14. A move never changes how groups are ranked, and chooses the writer of one epoch at most.
 15. Where no move is accepted, every other request gets the reply that it would if there were no
     MOVE_WRITER.
-16. No epoch is approved while a node that's awaited after a lull has no current report.
-17. Failover is no slower for rule 16 where there's no lull.
+16. No epoch is approved while a node that's awaited after a lull has no current report, or while a
+    report that was refused for its epoch holds things up.
+17. Failover is no slower for rule 16 where there's no lull and no report is refused.
 
 ## Other rules
 The owner has decided these seven:
@@ -57,6 +58,8 @@ The rest:
 - The witness waits a tenth longer than a lease for permission to run out, in case a clock is slow.
 - A lull begins at the last report that was taken in, and at a start only if there's been none. A
   second lull neither ends nor renews the wait for a node that had no current report when it began.
+- A refused report isn't taken in, so it ends no lull, and its node's earlier report still counts. A
+  refused STOPPED holds nothing up. A restart forgets a hold, until the node reports again.
 - A closed connection ends neither a permission nor a report.
 - After a restart, the approved group carries on as soon as all its members have reported. Any other
   group waits out the start, even if every node confirms stopping.

@@ -43,6 +43,7 @@ It's lines of text over TCP. Each approved group gets a new number, its *epoch*.
 |-|-|
 | `CONTINUE best_group` | The node is in the best group. |
 | `CONTINUE until_replaced` | Its group still works, and a better one isn't ready yet. |
+| `WAIT unknown_epoch` | A change seems needed, but some nodes have reported an epoch that this witness hasn't reached. This comes ahead of `starting` and `settling`. |
 | `WAIT starting` | Permission from before the witness started may still be running. |
 | `WAIT first_reports` | The very first group needs a report from every node. |
 | `WAIT no_up_to_date_copy` | No reporting node has the `newest` data. |
@@ -178,8 +179,16 @@ The reply is the first of these that applies. A refusal changes nothing, and lea
 
 After `ERR try_later` or no reply, the acceptance may have been saved without being logged. A repeat is then refused, so look at STATUS.
 
+### An epoch that the witness doesn't know
+If a REPORT gets `ERR unknown_epoch`, either the node is wrong or the witness has lost epochs, as when a file was cut short or it has run on the wrong folder. A stale node could then win. So for a lease, or until that node sends a report that's taken in, no epoch is approved, and any change that's needed counts as unsettled. A group that works carries on. The log names the node and its epoch when the hold begins.
+
+    c> REPORT 2:90 a    ERR unknown_epoch
+    b> REPORT 1:40      WAIT unknown_epoch for=c
+
+**If the node is wrong, stop it. Otherwise replace the witness.** Don't just stop a node that's right, since the hold would end and its protected writes could be lost.
+
 ### Replacing the witness
-If the witness's folder is lost, make sure that the old witness has stopped, and start one with an empty folder and the nodes that remain. Give it the longest lease that a node may still hold, which is the earlier one if `--lease` was shortened lately, or it won't wait long enough for the nodes that are left out. It then goes by the newest copy among them, which is the longest of the latest epoch, even if a copy from an earlier epoch is longer. It skips a billion epochs, so nodes need 64 bits for one. A node that was left out can be listed again later, and its old copy counts as stale. But if none of the remaining copies had joined any of the lost witness's epochs, the new one can't tell which to skip, so erase a node's copy before you list it again.
+If the witness's folder is lost or damaged, or has lost epochs, make sure that the old witness has stopped, and start one with an empty folder and the nodes that remain. Give it the longest lease that a node may still hold, which is the earlier one if `--lease` was shortened lately, or it won't wait long enough for the nodes that are left out. It then goes by the newest copy among them, which is the longest of the latest epoch, even if a copy from an earlier epoch is longer. It skips a billion epochs, so nodes need 64 bits for one. A node that was left out can be listed again later, and its old copy counts as stale. But if none of the remaining copies had joined any of the lost witness's epochs, the new one can't tell which to skip, so erase a node's copy before you list it again.
 
 Never restore the folder from a backup, since the witness would forget what it had approved. For the same reason, use an empty folder if a file in it may have been cut short, which a start can't always detect. Set `BACKUP_SENT=none` to stop the log from asking for backups.
 
@@ -192,7 +201,7 @@ These hold for any reports, as long as the clock doesn't go back and the witness
 - If a node's latest report was answered with STOP, sending STOPPED doesn't withdraw that report.
 - A version that reaches the newest, in both epoch and position, becomes the newest. With `--one-writer`, it counts only up to its mark, as "One writer" says. That goes for every REPORT and STOPPED that isn't refused, even one that gets WAIT or STOP.
 - Once a group has been approved, neither part of the newest version goes back, except by an accepted loss.
-- A REPORT or a STOPPED is refused for its epoch exactly when that's later than the last one approved, and then changes nothing. Before the first group, any epoch up to 2^62 is accepted.
+- A REPORT or a STOPPED is refused for its epoch exactly when that's later than the last one approved. Before the first group, any epoch up to 2^62 is accepted. A refused STOPPED changes nothing. A refused REPORT only holds up approvals, for a lease or until one of that node's reports is taken in.
 
 **What a CONTINUE promises,** through any later reports, confirmations, accepted losses, moves and restarts on the same folder, even with another lease or list of nodes, or with `--one-writer` switched
 - No group without that node is approved or told to continue, until the lease and a tenth more have passed, or the node has sent STOPPED for that epoch or a later one.
@@ -214,11 +223,12 @@ None of that promises that the named node gets to write. After an OK, the wait f
 - A report approves a new epoch exactly when all of these hold:
   - Some group can win, and either it's better than the approved group, or the current epoch has ended or can't be opened.
   - Reports have settled: every node that isn't silent has reported since a change was first needed, and no silent node is awaited. The very first group needs a report from every node.
+  - No refused report is holding things up.
   - The excluded nodes' permission has ended, and so has the old writer's if it's being replaced.
   - Since the witness started, a lease and a tenth more have passed, going by the longer of the new and the saved lease.
   - If a move chooses the writer, the named node is up to date. Otherwise, if the old writer is in the group, the report is its own.
 - Nodes are awaited just as "After a lull" says. With no lull, none is.
-- A node outside the best group is told to stop, but if that group needs a new epoch, only once reports have settled and a start has been waited out. No member of the best group ever is.
+- A node outside the best group is told to stop, but if that group needs a new epoch, only once reports have settled, no refused report holds things up and a start has been waited out. No member of the best group ever is.
 - A STOP or a CONTINUE gives the true reason, as in the table of replies.
 - Only a member of the approved group is told to open its epoch or to catch up, and only if the epoch hasn't ended and the member's copy isn't in it yet.
 - Once a member has confirmed stopping in the current epoch, nobody is told to continue in it. No report ends an epoch except by starting the next. Each approved group's epoch is one more than the last, apart from a replacement's skip.
@@ -244,7 +254,7 @@ They take Stet's libraries at their word that a finished change is on disk, and 
 
 These are only tested:
 - That a cluster recovers over many reports, and that the writes themselves survive. A simulated cluster tries that with splits, delays, slow clocks, a witness that stalls, slow catch-ups, two epochs at once, restarts that change the list of nodes, accepted losses, and a replaced witness. It also runs with `--one-writer`, marks, writers that crash and lose their last writes, and moves. Its operator drops a move whose node can't get the writes that it lacks.
-- That the server starts from the whole saved record, gives those functions its settings, the right time and each request that it reads, and sends the reply that it worded. One test has a report wait behind another change, to show that it's judged by the time at which it's decided. For ACCEPT_LOSS, it's proved that the clock is read inside the change.
+- That the server starts from the whole saved record, gives those functions its settings, the right time and each request that it reads, and sends the reply that it worded. One test has a report wait behind another change, to show that it's judged by the time at which it's decided. For REPORT and ACCEPT_LOSS, it's proved that the clock is read inside the change.
 - That valid tokens, requests and settings are accepted, that `--nodes` and `--operators` are read rightly, and that a listed operator is treated as one.
 - That a misplaced or repeated mark is refused, and that every CONTINUE names a writer with `--one-writer`.
 - That the replies without `--one-writer`, or without a move, are what they were before those existed.

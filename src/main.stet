@@ -10,7 +10,7 @@ import server/config
 import server/listener
 import server/saved_state
 import ./cluster { Cluster }
-import ./state { database }
+import ./state { State, database }
 import ./talk
 import ./witness { Lease, Witness }
 
@@ -58,6 +58,17 @@ fn read_operators(list: Str?, cluster: Cluster, tokens: config.Tokens) -> List<T
   operators
 }
 
+// The store's own advice is to restore a backup, which would forget epochs that were approved.
+fn open_store(folder: Path) -> saved_state.OpenStore<State> {
+  database.open_in(folder) catch e {
+    if e.cause is not :damaged { fail e }
+    fail config.exit_error(
+      4,
+      "the folder {folder} is damaged. A backup would forget what was approved, so follow README.md and replace the witness",
+    )
+  }
+}
+
 fn serve(address: net.Address, cluster: Cluster, tokens: config.Tokens, operators: [Text]) {
   has_listened = listener.serve(
     address.host,
@@ -82,7 +93,7 @@ fn main() {
   tokens = read_tokens(roster)
   operators = read_operators(options.operators, roster, tokens)
   folder: Path = options.data?.path() else "data"
-  with saved_state.Store = database.open_in(folder) {
+  with saved_state.Store = open_store(folder) {
     state.start(roster, options.lease, options.one_writer)
     database.upkeep().run(() => serve(options.listen, roster, tokens, operators))
   }

@@ -987,6 +987,45 @@ test "a report of an unknown epoch holds up approvals, and is logged once" {
   })
 }
 
+test "a node is logged again when it begins to hold things up again" {
+  with_writer_to_move(_ => {
+    since = checkpoint()
+    expect send("c", "REPORT 7:90 a b") == "ERR unknown_epoch"
+    if each(true, false) { wait(1s) } else { expect send("c", "REPORT 1:40 a b") == b_writes }
+    for _ in 0..2 { expect send("c", "REPORT 7:90 a b") == "ERR unknown_epoch" }
+    expect since.log_lines().count(line => line.contains("node c reported unknown epoch 7")) == 2
+  })
+}
+
+test "when a refusal races with an approval, the log has no approval after it" {
+  with_writer_to_move(_ => {
+    for name in ["a", "c"] { expect send(name, "STOPPED 1 1:40") == "OK" }
+    simulate(only: [], () => {
+      since = checkpoint()
+      requests = [("c", "REPORT 9:90"), ("b", "REPORT 1:40")]
+      replies = tasks.map(requests, ((name, request)) => send(name, request))
+      first = since.log_lines().first_where(line => line.contains(" epoch ")) else panic("no line")
+      expect replies == [
+        "ERR unknown_epoch",
+        if first.contains("approved") {
+          "WAIT open_epoch epoch=2 group=b"
+        } else {
+          "WAIT unknown_epoch for=c"
+        },
+      ]
+    })
+  })
+}
+
+test "a hold needs nothing saved, so a bad disk doesn't stop it" {
+  with_writer_to_move(_ => {
+    set_disk_fault(each(:full, :error), optional: true)
+    expect send("c", "REPORT 2:90") == "ERR unknown_epoch"
+    set_disk_fault(:ok)
+    expect send("b", "REPORT 1:40") == "WAIT unknown_epoch for=c"
+  })
+}
+
 test "a start on a damaged folder says to replace the witness, and not to restore a backup" {
   with_writer_to_move(_ => {
     kill()

@@ -140,6 +140,7 @@ pub fn verdict_text(cluster: Cluster, verdict: Verdict) -> Text {
 
 fn wait_text(cluster: Cluster, reason: WaitReason) -> Text {
   match reason {
+    :unknown_epoch(ahead) => "unknown_epoch for={group_text(cluster, ahead)}"
     :starting(left) => "starting left_ms={left.round_up(1ms).ms()}"
     :first_reports(missing) => "first_reports for={group_text(cluster, missing)}"
     :no_up_to_date_copy(newest) => "no_up_to_date_copy newest={version_text(newest)}"

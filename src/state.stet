@@ -2,9 +2,11 @@
 import server/rules
 import server/saved_state
 import server/store
-import ./cluster { Cluster }
+import ./cluster { Cluster, Node }
+import ./groups { Group }
 import ./saved_record { SavedRecord, from_saved, to_saved }
-import ./versions { Loss, version_text }
+import ./verdicts { Verdict }
+import ./versions { Epoch, Loss, Position, Version, version_text }
 import ./witness { Lease, UnknownEpoch, Witness }
 
 const only_row = 0
@@ -77,18 +79,31 @@ pub fn start(cluster: Cluster, lease: Lease, has_one_writer: Bool) {
 
 pub fn current() -> Witness { database.state().witness() }
 
-// Runs `act` on the witness with the current time, and returns once its effects are on disk. The
-// clock is read inside the change, so that each call sees a time no earlier than the last one's.
-pub fn update<T: Copy + Owned>(
-  act: pure fn(edit Witness, MonotonicTime) -> T fails UnknownEpoch uses nothing,
-) -> T {
-  database.change(rules.no_caller(), (state, tx) => {
+// Like each change below, this returns once its effects are on disk. The clock is read inside the
+// change, so that each call sees a time no earlier than the last one's.
+pub fn report(node: Node, hears: Group, version: Version, mark: Position) -> Verdict {
+  answer = database.change(rules.no_caller(), (state, tx) => {
+    claim before Witness.report(_, _, _, _, _, now) { last Clock.monotonic returned now }
+
     tx.allow_when_full()
-    var witness = state.witness()
-    epoch_before = witness.record.epoch
-    outcome = act(edit witness, Clock.monotonic())
+    before = state.witness()
+    var witness = copy before
+    now = Clock.monotonic()
+
+    // A refusal mustn't fail the change, or the hold that it starts would be rolled back.
+    verdict: Verdict? = witness.report(node, hears, version, mark, now) catch UnknownEpoch(_) {
+      none
+    }
+
     state.keep(witness)
-    if state.saved.epoch != epoch_before {
+    if verdict is none and not before.is_held_up_by(node, now) {
+      name = witness.cluster.voters[node].name
+      tx.log_after_commit(
+        "node {name} reported unknown epoch {version.epoch}, so approvals are on hold. Stop the node if it's wrong, or else replace the witness"
+      )
+    }
+
+    if witness.record.epoch != before.record.epoch {
       (epoch, members) = (state.saved.epoch, state.saved.members.join(","))
       if witness.has_one_writer and state.saved.opener is some(writer) {
         tx.log_after_commit("approved epoch {epoch} for {members} writer={writer}")
@@ -98,14 +113,25 @@ pub fn update<T: Copy + Owned>(
     }
 
     state.claim_to_hold(witness)
-    outcome
+    verdict
+  })
+
+  answer else fail UnknownEpoch {}
+}
+
+pub fn confirm_stop(node: Node, epoch: Epoch, version: Version, mark: Position) {
+  database.change(rules.no_caller(), (state, tx) => {
+    tx.allow_when_full()
+    var witness = state.witness()
+    witness.confirm_stop(node, epoch, version, mark)
+    state.keep(witness)
+    state.claim_to_hold(witness)
   })
 }
 
 // This is the only change that State.rules lets lower the newest version.
 pub fn accept_loss(operator: Str, loss: Loss) {
   database.change(rules.no_caller(), (state, tx) => {
-    // As in `update`, the clock is read once this change has its turn.
     claim before Witness.accept_loss(_, _, now) { last Clock.monotonic returned now }
 
     tx.allow_when_full()

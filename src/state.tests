@@ -1,9 +1,6 @@
 import sim
 import system { FakeDisk }
 import tasks
-import ./groups
-import ./verdicts { Verdict }
-import ./versions { Epoch, Version }
 
 // ## The rules
 // These tests break each rule in `State.rules` on purpose. The server never does, so nothing else
@@ -63,8 +60,8 @@ test "an acceptance only lets the newest go from lost to kept, as the same epoch
 const ab = cluster.parse("a,b")
 const both = groups.of_names(ab, ["a", "b"])
 
-fn report(node: cluster.Node, epoch: Epoch) -> Verdict {
-  update((witness, now) => witness.report(node, both, Version { epoch, position: 40 }, 40, now))
+fn report_in(node: Node, epoch: Epoch) -> Verdict {
+  report(node, both, Version { epoch, position: 40 }, 40)
 }
 
 // A change can't wait, and a slow sync doesn't hold up the next one. But a change that reads this
@@ -85,9 +82,9 @@ test "a report that waits its turn is judged by the time at which it's decided"
   with saved_state.Store = database.open_in("data") {
     start(ab, 1s, has_one_writer: false)
     sim.sleep(1.2s)
-    for node in [0, 1, 0] { _ = report(node, 0) }
+    for node in [0, 1, 0] { _ = report_in(node, 0) }
     for node in [0, 1] {
-      expect report(node, 1) == :carry_on(:best_group, 1, both, 1s, none)
+      expect report_in(node, 1) == :carry_on(:best_group, 1, both, 1s, none)
     }
 
     permission = current().permissions[0]
@@ -99,7 +96,7 @@ test "a report that waits its turn is judged by the time at which it's decided"
             state.witness().permissions[0] == permission
           })
         },
-        () => report(0, 1),
+        () => report_in(0, 1),
       )
       if was_held_up {
         expect verdict == :wait(:settling(groups.of_names(ab, ["b"])))

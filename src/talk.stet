@@ -122,7 +122,7 @@ fn respond(cluster: Cluster, caller: Caller, request: Request) -> Text {
 
   // A verdict is only put into words once the store has said that its change is on disk.
   claim before protocol.verdict_text(_, verdict) {
-    any saved_state.Database<state.State>.change<Verdict>(_, _, _) returned saved {
+    any saved_state.Database<state.State>.change<Verdict?>(_, _, _) returned saved {
       saved == verdict
     }
   }
@@ -144,11 +144,11 @@ fn respond(cluster: Cluster, caller: Caller, request: Request) -> Text {
   match (request, caller) {
     (:status, _) => protocol.status_text(state.current(), Clock.monotonic())
     (:report(version, mark, hears), :node(node)) => {
-      verdict = state.update((witness, now) => witness.report(node, hears, version, mark, now))
+      verdict = state.report(node, hears, version, mark)
       protocol.verdict_text(cluster, verdict)
     }
     (:stopped(epoch, version, mark), :node(node)) => {
-      state.update((witness, _) => witness.confirm_stop(node, epoch, version, mark))
+      state.confirm_stop(node, epoch, version, mark)
       "OK"
     }
     (:accept_loss(loss), :operator(name)) => {

@@ -11,6 +11,7 @@ pub type Verdict =
 pub type CarryOnReason = best_group | until_replaced
 
 pub type WaitReason =
+  | unknown_epoch(ahead: Group)
   | starting(left: Duration)
   | first_reports(missing: Group)
   | no_up_to_date_copy(newest: Version)

@@ -54,6 +54,8 @@ pub type Witness {
   quiet_since: MonotonicTime,    // when the latest report was taken in, or else the start
   // After a lull, no change settles without a node's report until this time.
   awaited_until: [MonotonicTime; max_nodes] = [MonotonicTime.distant_past(); max_nodes],
+  // A node whose report was refused holds up every change until this time.
+  refused_until: [MonotonicTime; max_nodes] = [MonotonicTime.distant_past(); max_nodes],
   // The nodes that have reported since a change of group first seemed to be needed.
   polled: Group = Group {},
   // Whether each node's latest report was answered with STOP.
@@ -93,6 +95,8 @@ pub type Witness {
     @quiet_since == old @quiet_since and @heard_from == old @heard_from
   }
   claim every method except [report, confirm_stop] { @awaited_until == old @awaited_until }
+  // Only a report starts or ends a hold for an unknown epoch.
+  claim every method except [report] { @refused_until == old @refused_until }
   claim every method { @cluster == old @cluster and @lease == old @lease }
   claim every method { @has_one_writer == old @has_one_writer }
   // Once a group has been approved, only an accepted loss lowers the newest version.
@@ -117,7 +121,10 @@ pub fn Witness.new(
   claim result.record == Record { ..record, longest_lease: max(lease, record.longest_lease) }
   claim result.polled.is_empty() and every node in 0..max_nodes { result.candidates[node] is none }
   claim result.quiet_since == now and result.heard_from.is_empty()
-  claim every node in 0..max_nodes { result.awaited_until[node] == MonotonicTime.distant_past() }
+  claim every node in 0..max_nodes {
+    result.awaited_until[node] == MonotonicTime.distant_past()
+      and result.refused_until[node] == MonotonicTime.distant_past()
+  }
 
   longest_lease = max(lease, record.longest_lease)
   Witness {
@@ -159,11 +166,30 @@ pub fn Witness.report(
   spec was = (old self).record
   spec has_no_early_group = was.epoch > 0 or was.group.is_empty()  // State.rules proves this.
 
-  // Every report is answered. One is refused only for its epoch, and then changes nothing.
+  // Every report is answered. One is refused only for its epoch, and then only starts a hold.
   claim terminates
   claim never panics except [Record.next_epoch]
   claim succeeds == can_exist(was, version.epoch)
-  claim if fails { identical(self, old self) }
+  claim if fails {
+    identical(self, Witness { ..old self, refused_until: @refused_until })
+  }
+
+  // **Lost epochs.** That lasts for a lease, or until one of the node's reports is taken in, and
+  // meanwhile no epoch is approved.
+  claim every other in 0..max_nodes {
+    @refused_until[other]
+      == if other != node {
+        old @refused_until[other]
+      } else if fails {
+        now + @lease
+      } else {
+        MonotonicTime.distant_past()
+      }
+  }
+
+  claim if is_approval(was, @record) {
+    every other in 0..max_nodes { @refused_until[other] <= now }
+  }
 
   // Choices rest on each node's own latest report, and on none that's as old as a lease.
   claim if succeeds {
@@ -428,7 +454,13 @@ pub fn Witness.report(
     }
   }
 
-  @check_epoch(version.epoch)
+  // A node that's ahead suggests that this witness has lost epochs, and would use them again.
+  if not @knows_epoch(version.epoch) {
+    @refused_until[node] = now + @lease
+    fail UnknownEpoch {}
+  }
+
+  @refused_until[node] = MonotonicTime.distant_past()
   @end_quiet(node, now)
   @forget_expired(now)
   @record.learn_of(version, @protected_position(version, mark))
@@ -480,7 +512,7 @@ pub fn Witness.confirm_stop(edit self, node: Node, epoch: Epoch, version: Versio
   claim if was.epoch > 0 { reaches(@record.newest, was.newest) }
   claim if not has_unreachable_newest(was) { not has_unreachable_newest(@record) }
 
-  @check_epoch(max(epoch, version.epoch))
+  if not @knows_epoch(max(epoch, version.epoch)) { fail UnknownEpoch {} }
   @record.learn_of(version, @protected_position(version, mark))
   if epoch == @record.epoch and @record.group.has(node) {
     @record.has_ended = true
@@ -620,10 +652,13 @@ fn Witness.end_quiet(edit self, node: Node, now: MonotonicTime) {
 }
 
 // A witness that has approved nothing yet may be replacing another, so it takes the nodes' word.
-fn Witness.check_epoch(self, epoch: Epoch) {
-  if epoch > (if @record.epoch == 0 { max_inherited_epoch } else { @record.epoch }) {
-    fail UnknownEpoch {}
-  }
+fn Witness.knows_epoch(self, epoch: Epoch) -> Bool {
+  epoch <= if @record.epoch == 0 { max_inherited_epoch } else { @record.epoch }
+}
+
+// Returns whether a refused report of this node's is holding up any change.
+pub fn Witness.is_held_up_by(self, node: Node, now: MonotonicTime) -> Bool {
+  now < @refused_until[node]
 }
 
 pub fn Witness.forget_expired(edit self, now: MonotonicTime) {
@@ -758,6 +793,8 @@ fn Witness.is_in_step(self, node: Node) -> Bool {
 }
 
 fn Witness.reason_to_delay(self, now: MonotonicTime) -> WaitReason? {
+  ahead = groups.matching(node => @is_held_up_by(node, now))
+  if not ahead.is_empty() { return :unknown_epoch(ahead) }
   if now < @hold_until { return :starting(@hold_until - now) }
 
   // Reports from before a split make dead nodes look alive. Acting on those could stop the only
@@ -902,15 +939,16 @@ spec fn Witness.is_owed_a_wait(self, node: Node, now: MonotonicTime) -> Bool {
     and (@heard_from.is_empty() or @shown_version(node, began) is not none)
 }
 
-// The hold after a start is over, and with this report, each node has reported since a change was
-// called for, unless it's silent and isn't awaited.
+// The hold after a start is over, and no refused report holds things up. With this report, each
+// node has reported since a change was called for, unless it's silent and isn't awaited.
 spec fn Witness.has_settled(self, before: Witness, node: Node, now: MonotonicTime) -> Bool {
   now >= before.hold_until and every other in 0..max_nodes {
-    if @candidates[other] is none {
-      @awaited_until[other] <= now
-    } else {
-      other == node or before.polled.has(other)
-    }
+    @refused_until[other] <= now
+      and if @candidates[other] is none {
+        @awaited_until[other] <= now
+      } else {
+        other == node or before.polled.has(other)
+      }
   }
 }
 

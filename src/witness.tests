@@ -778,3 +778,57 @@ test "whatever the others do, no epoch is used again while a node that has been 
     expect bench.witness.record.epoch == 1
   }
 }
+
+test "a refused report holds up a change for a lease, or until its node's next is taken in" {
+  var bench = running()
+  for letter in "ab".bytes { _ = bench.report(letter, "ab") }
+  bench.now += 5s
+  expect bench.report('c', "", at(2, 100)) fails UnknownEpoch {}
+  expect bench.report('a', "b") == :wait(:unknown_epoch(group_of("c")))
+
+  // A STOPPED doesn't end the hold.
+  bench.stop('c', 1)
+  for pause in [0s, 5s, 5s - 1us] {
+    bench.now += pause
+    for letter in "ab".bytes {
+      expect bench.report(letter, "ab") == :wait(:unknown_epoch(group_of("c")))
+    }
+  }
+
+  if each(true, false) { bench.now += 1us } else { _ = bench.report('c', "") }
+  expect bench.report('a', "b") == :wait(:open_epoch(2, group_of("ab")))
+}
+
+test "each refused node is named, ahead of a start, and a refused STOPPED holds nothing up" {
+  var bench = running()
+  bench.restart()
+  expect bench.stop('b', 2) fails UnknownEpoch {}
+  expect bench.report('a', "") == :wait(:starting(11s))
+  for letter in "bc".bytes {
+    expect bench.report(letter, "", at(2, 100)) fails UnknownEpoch {}
+  }
+
+  expect bench.report('a', "") == :wait(:unknown_epoch(group_of("bc")))
+  expect bench.report('b', "") == :wait(:unknown_epoch(group_of("c")))
+}
+
+test "a group that works carries on while a refused report holds up a better one" {
+  var bench = running()
+  bench.repeat(11s, 'a', "")
+  _ = bench.report('a', "")
+  expect bench.report('c', "", at(3, 100)) fails UnknownEpoch {}
+  expect bench.report('a', "b", at(2, 100)) == :carry_on(:best_group, 2, group_of("a"), 10s, none)
+  expect bench.report('b', "a") == :wait(:unknown_epoch(group_of("c")))
+  expect bench.report('a', "b", at(2, 100))
+    == :carry_on(:until_replaced, 2, group_of("a"), 10s, none)
+}
+
+test "a refused report doesn't end a lull" {
+  var bench = running()
+  for _ in 0..3 {
+    bench.now += 4s
+    expect bench.report('c', "", at(2, 100)) fails UnknownEpoch {}
+  }
+
+  expect bench.report('c', "") == :wait(:settling(group_of("ab")))
+}
