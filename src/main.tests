@@ -861,6 +861,7 @@ test "naming the current writer ends no epoch, and only drops a pending move" {
 
 test "if the named node is cut off, all goes as without a move" {
   with_writer_to_move(_ => {
+    since = checkpoint()
     play([
       ("ops", "MOVE_WRITER c", "OK"),
       ("b", "REPORT 1:40 a", "WAIT settling for=a,c"),
@@ -871,6 +872,27 @@ test "if the named node is cut off, all goes as without a move" {
       ("b", "REPORT 1:40 a", "WAIT open_epoch epoch=2 group=a,b"),
     ])
     expect status_line() == "OK nodes=3 epoch=2 ended=false group=a,b newest=1:40 writer=b"
+    expect since.was_logged("the move to c wasn't followed: the writer of epoch 2 is b")
+  })
+}
+
+test "if the writer dies during a move, a member with its writes takes over after four leases" {
+  with_writer_to_move(_ => {
+    since = checkpoint()
+    play([
+      ("ops", "MOVE_WRITER c", "OK"),
+      ("b", "REPORT 1:46 committed=45 a c", "WAIT settling for=a,c"),
+      ("a", "REPORT 1:45 committed=45 c", "WAIT settling for=c"),
+      ("c", "REPORT 1:43 committed=42 a", "WAIT fencing winner=a,c for=b"),
+    ])
+    reports = [("a", "REPORT 1:45 committed=45 c"), ("c", "REPORT 1:43 committed=42 a")]
+    repeat(reports, 3.4s)
+    expect send("a", "REPORT 1:45 committed=45 c") == "WAIT moving for=c newest=1:45"
+    repeat(reports, 1s)
+    expect send("a", "REPORT 1:45 committed=45 c") == "WAIT open_epoch epoch=2 group=a,c"
+    expect status_line() == "OK nodes=3 epoch=2 ended=false group=a,c newest=1:45 writer=a"
+    entry = "the move to c wasn't followed: the writer of epoch 2 is a"
+    expect since.log_lines().count(line => line.contains(entry)) == 1
   })
 }
 
