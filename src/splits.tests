@@ -202,16 +202,6 @@ fn World.check_move(edit self, ended_epoch: Epoch) {
   if @approved.has(node) and had_joined { expect @writer() == node }
 }
 
-// As README.md says, the operator drops a move whose node can't get the writes that it lacks.
-fn World.drop_stuck_move(edit self) {
-  node = @named else return
-  writer = @writer() else panic("a move has a writer to replace")
-  count = @newest_shown.writes.size
-  expect @machines[node].replica.writes.size < count
-  expect not @can_copy(node, writer) or @machines[writer].replica.writes.size < count
-  @try_to_move_writer(writer)
-}
-
 fn World.give_up_writes_missing_from(edit self, replica: Replica) {
   while not replica.writes.starts_with(@safe_writes) {
     _ = @safe_writes.pop()
@@ -522,11 +512,9 @@ fn World.check_recovers(edit self) {
   @is_faulty = false
   @transfer_time = 0s
   for edit machine in @machines { machine.reaches_witness = true }
-  if @named is not none {
-    @run_for(8s)
-    @drop_stuck_move()
-  }
 
+  // A move may hold things up for four leases, but the operator does nothing more.
+  if @named is not none { @run_for(@witness.lease * 4) }
   _ = @steady_group()
 
   @heal_links()
@@ -564,6 +552,18 @@ test "the same goes while an operator moves the writer, with or without accepted
   world.has_operator = each(false, true)
   world.run_for(60s)
   expect world.overlapping_writes.is_empty()
+  world.check_recovers()
+}
+
+test "a cluster recovers by itself from any split that comes during a move" {
+  set_time_limit(120s)
+  var world = World(u64(each(0..100)), has_one_writer: true)
+  world.check_recovers()
+  world.try_to_move_writer(world.rng.below(size))
+  for edit machine in world.machines { machine.hears = Group { bits: u16(world.rng.below(16)) } }
+
+  // The writer makes its last writes, which only some followers get.
+  for node in 0..size { world.write(node) }
   world.check_recovers()
 }
 
