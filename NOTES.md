@@ -1,12 +1,9 @@
 # Notes
 
 ## Open questions
-- What if a move names a node that's in the winning group, but lacks a protected write? Rule 7 keeps
-  it from being the writer as it is. On a busy cluster it's usually just behind, so the handover
-  waits for it, with `WAIT moving`. The ticket gives no limit, so if it never gets those writes, as
-  when the old writer has gone, nobody serves until an operator replaces or drops the move.
-- What if that node hasn't even joined the epoch, or the epoch isn't open? Nobody is told to catch
-  up in an epoch that has ended, so a wait could never end. All goes as without a move.
+- What if a move names a node that's behind, and hasn't even joined the epoch, or the epoch isn't
+  open? Nobody is told to catch up in an epoch that has ended, so it isn't waited for. All goes as
+  without a move.
 - Does a STOPPED end the wait for an awaited node whose report isn't current? It does if the report
   has only expired. If the node hasn't reported since the start, there's nothing to withdraw, and the
   witness can't tell whether it was only obeying a STOP, so it's still awaited.
@@ -91,3 +88,5 @@ The rest:
 - When a move chooses the writer, every member's `WAIT fencing` names the old writer, for as long as
   that has permission. Otherwise the other members' replies name only the excluded nodes.
 - A move doesn't start the settling afresh, and an accepted loss doesn't drop a move.
+- Naming the same node again starts its four leases afresh. A move that's replaced or dropped, or
+  lost in a restart, isn't logged as one that wasn't followed.

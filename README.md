@@ -150,9 +150,9 @@ A move ends the epoch, and is *pending* until the next one is approved. Meanwhil
 
 Groups are ranked and settled as usual. If the named node is in the winning group, it's the next writer, even if another copy is longer, so writes above the mark may be dropped. There's no `writer_report` wait, and any node's report may approve the epoch. But first:
 - The old writer's permission has to run out, unless it sends STOPPED. Until then the members get `WAIT fencing`.
-- The named node has to be up to date. Until then they get `WAIT moving for=NAME newest=VERSION`, so a follower has to go on copying from the old writer after the epoch has ended. **This wait has no limit, and nobody gets permission during it.** If the node can't get those writes, as when the old writer has gone, name another member, or the current writer to drop the move.
+- The named node has to be up to date. Until then they get `WAIT moving for=NAME newest=VERSION`, so a follower has to go on copying from the old writer after the epoch has ended. **Nobody gets permission during this wait,** which ends four leases after the latest accepted move. To end it sooner, name another member, or the current writer to drop the move.
 
-All goes as without a move if the named node isn't in the winning group. The same goes if it's behind, and either its copy hasn't joined the epoch or that isn't open yet, since nobody is told to catch up in an epoch that has ended. A move chooses one epoch's writer at most, so if its node is overtaken before it opens that epoch, the one after has the usual choice.
+All goes as without a move if the named node isn't in the winning group. The same goes if it's behind once those four leases are up. It isn't waited for at all if its copy hasn't joined the epoch or that isn't open yet, since nobody is told to catch up in an epoch that has ended. The move stays pending until an epoch is approved, and if that has another writer, the log says that the move wasn't followed, and names both. A move chooses one epoch's writer at most, so if its node is overtaken before it opens that epoch, the one after has the usual choice.
 
 ### Accepting a loss
 If the only up-to-date copy is lost, or a node has reported a version that's too high, every node gets `WAIT no_up_to_date_copy`. The cure is for an operator to accept the loss. **Protected writes may be lost by it.** If a node keeps reporting wrongly, stop it first, or its next report becomes the newest again.
@@ -214,9 +214,10 @@ These hold for any reports, as long as the clock doesn't go back and the witness
 - The writer is only told to continue while its copy is up to date.
 - An operator's MOVE_WRITER is accepted or refused exactly as its table says, and a refusal changes nothing.
 - Naming another member only ends the epoch and leaves that move pending. Naming the writer only drops a pending move.
+- From four leases after the latest accepted move, nobody gets `WAIT moving`, and a named node that's behind has no part in when an epoch is approved, or who writes in it.
 - No other request starts or changes a move, and it's gone once an epoch is approved or the witness restarts. It has no part in which group is best.
 
-None of that promises that the named node gets to write. After an OK, the wait for it may never end, or another node may become the writer, so check STATUS.
+None of that promises that the named node gets to write. After an OK, another node may become the writer, so check STATUS.
 
 **When each reply is given**
 - While the approved group is connected and has an up-to-date copy, and its epoch is open and hasn't ended, its members are told to continue. One whose copy hasn't joined is told to catch up, and a writer that isn't up to date gets `writer_behind`. That lasts until there's a better group and reports have settled.
@@ -253,8 +254,8 @@ None of that promises that the named node gets to write. After an OK, the wait f
 They take Stet's libraries at their word that a finished change is on disk, and that a token is its owner's. They compare versions, and can't show that a node does its duties or that its data matches its version. They cover the functions that decide, save and read back, and only part of how the server joins those together.
 
 These are only tested:
-- That a cluster recovers over many reports, and that the writes themselves survive. A simulated cluster tries that with splits, delays, slow clocks, a witness that stalls, slow catch-ups, two epochs at once, restarts that change the list of nodes, accepted losses, and a replaced witness. It also runs with `--one-writer`, marks, writers that crash and lose their last writes, and moves. Its operator drops a move whose node can't get the writes that it lacks.
-- That the server starts from the whole saved record, gives those functions its settings, the right time and each request that it reads, and sends the reply that it worded. One test has a report wait behind another change, to show that it's judged by the time at which it's decided. For REPORT and ACCEPT_LOSS, it's proved that the clock is read inside the change.
+- That a cluster recovers over many reports, and that the writes themselves survive. A simulated cluster tries that with splits, delays, slow clocks, a witness that stalls, slow catch-ups, two epochs at once, restarts that change the list of nodes, accepted losses, and a replaced witness. It also runs with `--one-writer`, marks, writers that crash and lose their last writes, and moves.
+- That the server starts from the whole saved record, gives those functions its settings, the right time and each request that it reads, and sends the reply that it worded. One test has a report wait behind another change, to show that it's judged by the time at which it's decided. For REPORT, ACCEPT_LOSS and MOVE_WRITER, it's proved that the clock is read inside the change.
 - That valid tokens, requests and settings are accepted, that `--nodes` and `--operators` are read rightly, and that a listed operator is treated as one.
 - That a misplaced or repeated mark is refused, and that every CONTINUE names a writer with `--one-writer`.
 - That the replies without `--one-writer`, or without a move, are what they were before those existed.

@@ -148,7 +148,7 @@ pub fn History.accept_loss(edit self, loss: Loss) {
 }
 
 // They hold across this too, so a move can't make two writers or lose a protected write.
-pub fn History.move_writer(edit self, name: Str) { @witness.move_writer(name) }
+pub fn History.move_writer(edit self, name: Str) { @witness.move_writer(name, @now) }
 
 // Only the saved form survives, and the settings may be anything afterward.
 pub fn History.restart(edit self, cluster: Cluster, lease: Lease, has_one_writer: Bool) {

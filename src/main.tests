@@ -763,6 +763,7 @@ const c_writes = "CONTINUE best_group epoch=2 group=a,b,c lease_ms=1000 writer=c
 
 test "the named node becomes the writer, though other copies are longer" {
   with_writer_to_move(renewed_at => {
+    since = checkpoint()
     expect send("ops", "MOVE_WRITER c") == "OK"
     expect status_line()
       == "OK nodes=3 epoch=1 ended=true group=a,b,c newest=1:40 writer=b moving_to=c"
@@ -779,6 +780,7 @@ test "the named node becomes the writer, though other copies are longer" {
       ("b", "REPORT 1:46 committed=42 a c", "WAIT catch_up epoch=2 group=a,b,c source=c"),
       ("b", "REPORT 2:43 committed=42 a c", c_writes),
     ])
+    expect not since.was_logged("wasn't followed")
   })
 }
 
@@ -852,6 +854,7 @@ test "naming the current writer ends no epoch, and only drops a pending move" {
       ("c", "REPORT 1:40 a b", "WAIT writer_report for=b"),
       ("b", "REPORT 1:40 a c", "WAIT open_epoch epoch=2 group=a,b,c"),
     ])
+    expect not since.was_logged("wasn't followed")
     for (name, count) in [("b", 2), ("c", 1)] {
       entry = "operator ops named the writer: {name}"
       expect since.log_lines().count(line => line.contains(entry)) == count

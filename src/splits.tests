@@ -79,7 +79,8 @@ type World {
   loss_epoch: Epoch = 0,      // the one that the latest acceptance of a loss ended
   lost_write_count: Int = 0,  // of safe writes that acceptances gave up
   moves_writer: Bool = false,
-  named: Node? = none,       // the machine of the move that the operator is waiting on
+  named: Node? = none,  // the machine of the move that the operator is waiting on
+  named_at: MonotonicTime = MonotonicTime.distant_past(),
   moved_count: Int = 0,      // of epochs whose writer was the named machine
   move_wait_count: Int = 0,  // of replies that said that it was behind
 }
@@ -190,16 +191,23 @@ fn World.try_to_accept_loss(edit self, node: Node) {
 fn World.writer(self) -> Node? { @witness.writer().map(at => @machine_at(at)) }
 
 fn World.try_to_move_writer(edit self, node: Node) {
-  @witness.move_writer(names[node]) catch _ { return }
+  @witness.move_writer(names[node], @now) catch _ { return }
   @named = if node == @writer() { none } else { node }
+  @named_at = @now
 }
 
-// A named member that had joined the open epoch is the next one's writer.
+// A named member is the next writer if it's up to date, and for four leases if it had joined the
+// open epoch.
 fn World.check_move(edit self, ended_epoch: Epoch) {
   node = @named.take() else return
   if @writer() == node { @moved_count += 1 }
-  had_joined = @machines[node].reported.epoch == ended_epoch and @newest_shown.epoch == ended_epoch
-  if @approved.has(node) and had_joined { expect @writer() == node }
+  reported = @machines[node].reported
+  is_up_to_date = reported.version().covers(@newest_shown.version())
+  had_joined = reported.epoch == ended_epoch and @newest_shown.epoch == ended_epoch
+  is_waited_for = had_joined and @now < @named_at + @witness.lease * 4
+  if @approved.has(node) {
+    expect (@writer() == node) == (is_up_to_date or is_waited_for)
+  }
 }
 
 fn World.give_up_writes_missing_from(edit self, replica: Replica) {

@@ -110,6 +110,13 @@ pub fn report(node: Node, hears: Group, version: Version, mark: Position) -> Ver
       } else {
         tx.log_after_commit("approved epoch {epoch} for {members}")
       }
+
+      if before.moving_to is some(named) and witness.writer() is some(writer) and writer != named {
+        (wanted, chosen) = (witness.cluster.voters[named].name, witness.cluster.voters[writer].name)
+        tx.log_after_commit(
+          "the move to {wanted} wasn't followed: the writer of epoch {epoch} is {chosen}"
+        )
+      }
     }
 
     state.claim_to_hold(witness)
@@ -148,9 +155,11 @@ pub fn accept_loss(operator: Str, loss: Loss) {
 // The end of the epoch is saved, but the move itself isn't.
 pub fn move_writer(operator: Str, name: Str) {
   database.change(rules.no_caller(), (state, tx) => {
+    claim before Witness.move_writer(_, _, now) { last Clock.monotonic returned now }
+
     tx.allow_when_full()
     var witness = state.witness()
-    witness.move_writer(name)
+    witness.move_writer(name, Clock.monotonic())
     state.keep(witness)
     tx.log_after_commit("operator {operator} named the writer: {name}")
     state.claim_to_hold(witness)

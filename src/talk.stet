@@ -118,7 +118,7 @@ fn respond(cluster: Cluster, caller: Caller, request: Request) -> Text {
   }
 
   claim before Witness.accept_loss(_, loss, _) { request == :accept_loss(loss) }
-  claim before Witness.move_writer(_, name) { request is :move_writer(named) and named == name }
+  claim before Witness.move_writer(_, name, _) { request is :move_writer(named) and named == name }
 
   // A verdict is only put into words once the store has said that its change is on disk.
   claim before protocol.verdict_text(_, verdict) {

@@ -13,6 +13,9 @@ const max_inherited_epoch = 1 << 62
 // pass for newer than one from the later.
 const epochs_to_skip = 1_000_000_000
 
+// A move waits this many leases for its node to catch up. After that, failover matters more.
+const leases_to_wait_for_move = 4
+
 // How long a node's permission lasts, and how long its report counts.
 pub type Lease = Duration where 10ms <= it <= 1h, "has to be from 10ms to 1h"
 
@@ -64,6 +67,7 @@ pub type Witness {
   pub readonly permissions: [MonotonicTime?; max_nodes] = [none; max_nodes],
   // The member that an operator has named as the next epoch's writer. A restart forgets it.
   pub readonly moving_to: Node? = none,
+  moved_at: MonotonicTime = MonotonicTime.distant_past(),  // when the latest move was accepted
 }
   // **One side only.** No node outside the approved group has permission.
   claim every node in 0..max_nodes { @permissions[node] is none or @record.group.has(node) }
@@ -90,6 +94,7 @@ pub type Witness {
   claim every method except [move_writer] {
     @moving_to == if @record.epoch == old @record.epoch { old @moving_to } else { none }
   }
+  claim every method except [move_writer] { @moved_at == old @moved_at }
   // Only a report ends a lull, and nothing but a STOPPED cuts short the wait after one.
   claim every method except [report] {
     @quiet_since == old @quiet_since and @heard_from == old @heard_from
@@ -358,6 +363,9 @@ pub fn Witness.report(
       and @is_writer_ready(old self, node, @record.group, now)
   }
 
+  // **A move doesn't switch off failover.** Nobody is kept waiting for it after four leases.
+  claim if succeeds and result is :wait(:moving(_, _)) { now < @moved_at + @lease * 4 }
+
   // While one is called for, a single report from each node is enough to settle it.
   claim if succeeds and not is_approval(was, @record) {
     every winner: Group {
@@ -381,7 +389,7 @@ pub fn Witness.report(
       and @record.opener is some(opener)
       and @record.group.has(opener)
       and @has_newest(opener)
-      and if @follows_move(old self, @record.group) {
+      and if @follows_move(old self, @record.group, now) {
         opener == old @moving_to
       } else {
         @survey_against(was).is_next_opener(opener, @record.group)
@@ -584,7 +592,7 @@ pub fn Witness.accept_loss(edit self, loss: Loss, now: MonotonicTime) {
 }
 
 // Ends the epoch, so that the named member can be the next one's writer.
-pub fn Witness.move_writer(edit self, name: Str) {
+pub fn Witness.move_writer(edit self, name: Str, now: MonotonicTime) {
   spec was = (old self).record
   spec is_member = any node in 0..max_nodes {
     was.group.has(node) and (old @cluster).names_as(node, name)
@@ -602,6 +610,7 @@ pub fn Witness.move_writer(edit self, name: Str) {
   }
 
   // Naming the writer only drops a pending move. Naming another member ends the epoch.
+  claim if succeeds { @moved_at == now }
   claim if succeeds {
     if @writer_in(was) is some(writer) and @cluster.names_as(writer, name) {
       @moving_to is none and @record == was
@@ -613,12 +622,18 @@ pub fn Witness.move_writer(edit self, name: Str) {
   }
 
   // It touches nothing that groups are ranked, settled or fenced by.
-  claim identical(self, Witness { ..old self, record: @record, moving_to: @moving_to })
+  claim identical(self, Witness {
+    ..old self,
+    record: @record,
+    moving_to: @moving_to,
+    moved_at: @moved_at,
+  })
 
   writer = @writer() else fail MoveRefusal.no_writer
   named = @cluster.find(name) else fail MoveRefusal.not_a_member
   if not @record.group.has(named) { fail MoveRefusal.not_a_member }
 
+  @moved_at = now
   if named == writer {
     @moving_to = none
   } else {
@@ -739,7 +754,7 @@ fn Witness.decide(edit self, node: Node, now: MonotonicTime) -> Verdict {
 
     // A writer that's being replaced is waited for even if it stays, or two nodes could write.
     // Unless a move has decided that, only its own report can.
-    successor = @successor_in(winner)
+    successor = @successor_in(winner, now)
     is_replaced = successor is not none or (node == @writer() and survey.opener_for(winner) != node)
     holdouts = groups.matching(other => {
       @permissions[other] is not none
@@ -761,7 +776,7 @@ fn Witness.decide(edit self, node: Node, now: MonotonicTime) -> Verdict {
       // The writer's last report may be behind the others' only because it was sent earlier.
       if winner.has(node) { return :wait(:writer_report(writer)) }
     } else {
-      @approve(winner)
+      @approve(winner, now)
     }
   }
 
@@ -781,9 +796,11 @@ fn Witness.can_use_epoch(self) -> Bool {
 
 // Returns the member that a pending move makes this group's writer, once it's up to date. A copy
 // that would first have to join the epoch never will be, since nobody joins one that has ended.
-fn Witness.successor_in(self, winner: Group) -> Node? {
+// Any other is only given so long, since the old writer may be gone.
+fn Witness.successor_in(self, winner: Group, now: MonotonicTime) -> Node? {
   named = try @moving_to
-  can_be_ready = @survey().is_up_to_date(named) or @is_in_step(named)
+  has_time = now < @moved_at + @lease * leases_to_wait_for_move
+  can_be_ready = @survey().is_up_to_date(named) or (@is_in_step(named) and has_time)
   if winner.has(named) and can_be_ready { named } else { none }
 }
 
@@ -806,13 +823,13 @@ fn Witness.reason_to_delay(self, now: MonotonicTime) -> WaitReason? {
   if missing.is_empty() { none } else { :settling(missing) }
 }
 
-fn Witness.approve(edit self, winner: Group) {
+fn Witness.approve(edit self, winner: Group, now: MonotonicTime) {
   proved require every node in 0..max_nodes { @permissions[node] is none or winner.has(node) }
   proved require all_hear_each_other(@candidates, winner)
   proved require holds_copy_of(@candidates, winner, @record.newest)
-  proved require if @successor_in(winner) is some(named) { @has_newest(named) }
+  proved require if @successor_in(winner, now) is some(named) { @has_newest(named) }
 
-  opener = @successor_in(winner)
+  opener = @successor_in(winner, now)
     else @survey().opener_for(winner)
     else panic("a group that can win has an up-to-date copy")
   @record.epoch = @record.next_epoch()
@@ -964,12 +981,13 @@ spec fn Witness.has_permission(self, node: Node, now: MonotonicTime) -> Bool {
 }
 
 // A move was pending, and the node that it names is in `winner`. Its copy is up to date, or else
-// it's following the writer in the epoch that the move ended.
-spec fn Witness.follows_move(self, before: Witness, winner: Group) -> Bool {
+// it's following the writer in the epoch that the move ended, less than four leases ago.
+spec fn Witness.follows_move(self, before: Witness, winner: Group, now: MonotonicTime) -> Bool {
   named = before.moving_to else return false
   is_following = @candidates[named] is some(report)
     and report.version.epoch == before.record.epoch
     and @record.newest.epoch == before.record.epoch
+    and now < before.moved_at + @lease * 4
   winner.has(named) and (@has_newest(named) or is_following)
 }
 
@@ -984,7 +1002,7 @@ spec fn Witness.is_writer_ready(
   now: MonotonicTime,
 ) -> Bool {
   writer = @writer_in(before.record) else return true
-  if @follows_move(before, winner) and before.moving_to is some(named) {
+  if @follows_move(before, winner, now) and before.moving_to is some(named) {
     return @has_newest(named) and not before.has_permission(writer, now)
   }
 

@@ -531,10 +531,12 @@ test "accepting a loss doesn't shorten the wait for the old writer" {
 
 // ## Moving the writer
 
+fn Bench.move(edit self, name: Str) { @witness.move_writer(name, @now) }
+
 // In a running cluster, an operator has just named c, and everyone has reported since.
 fn moving() -> Bench {
   var bench = running(has_one_writer: true)
-  bench.witness.move_writer("c")
+  bench.move("c")
   bench.now += 5s
   for letter in "abc".bytes { _ = bench.report(letter, "abc") }
   bench
@@ -575,7 +577,7 @@ test "a move is spent on one epoch, even if its node is overtaken before it open
 
 test "a move leaves alone the reports that have settled a change" {
   var bench = moving()
-  bench.witness.move_writer("b")
+  bench.move("b")
   bench.now += 6s
   expect bench.report('b', "ac") == :wait(:open_epoch(2, group_of("abc")))
 }
@@ -590,12 +592,13 @@ test "a move outlasts an accepted loss" {
   expect bench.report('c', "ab") == :wait(:open_epoch(2, group_of("abc")))
 }
 
-test "a move waits for its node to have every protected write, however long that takes" {
+test "a move waits for its node to have every protected write" {
   var bench = moving()
   expect bench.report('a', "bc", at(1, 130), mark: 120)
     == :wait(:fencing(group_of("abc"), group_of("a")))
+  bench.now += 6s
   for position in 100..120 {
-    bench.now += 6s
+    bench.now += 1s
     expect bench.report('a', "bc", at(1, 130), mark: 120) == :wait(:moving(2, at(1, 120)))
     for letter in "bc".bytes {
       expect bench.report(letter, "abc", at(1, position)) == :wait(:moving(2, at(1, 120)))
@@ -605,13 +608,54 @@ test "a move waits for its node to have every protected write, however long that
   expect bench.report('c', "ab", at(1, 120)) == :wait(:open_epoch(2, group_of("abc")))
 }
 
+// a, the writer, has stopped with writes that b has and c lacks. b and c report for this long.
+fn Bench.wait_for_c(edit self, time: Duration) {
+  @stop('a', 1, at(1, 120))
+  for _ in 0..10 {
+    @now += time / 10
+    _ = @report('b', "c", at(1, 120))
+    expect @report('c', "b") == :wait(:moving(2, at(1, 120)))
+  }
+}
+
+test "a node that's behind is waited for until four leases after the latest accepted move" {
+  var bench = moving()
+  bench.wait_for_c(20s)
+  expect bench.move("d") fails :not_a_member
+  is_repeated = each(false, true)
+  if is_repeated { bench.move("c") }
+  bench.wait_for_c(if is_repeated { 39s } else { 14s })
+
+  bench.now += 1s - 1us
+  expect bench.report('b', "c", at(1, 120)) == :wait(:moving(2, at(1, 120)))
+  bench.now += 1us
+  expect bench.report('b', "c", at(1, 120)) == :wait(:open_epoch(2, group_of("bc")))
+}
+
+test "after four leases a move is still pending, and is followed if its node is up to date" {
+  var bench = moving()
+  for _ in 0..7 {
+    _ = bench.report('a', "bc", at(1, 120))
+    bench.now += 5s
+    for letter in "bc".bytes { _ = bench.report(letter, "abc") }
+  }
+
+  expect bench.report('b', "ac") == :wait(:writer_report(0))
+  expect bench.witness.moving_to == 2
+  if each(true, false) {
+    expect bench.report('c', "ab", at(1, 120)) == :wait(:open_epoch(2, group_of("abc")))
+  } else {
+    expect bench.report('a', "bc", at(1, 120)) == :wait(:open_epoch(2, group_of("abc")))
+  }
+}
+
 test "the wait for a named node that's behind ends if it falls silent, or the move is changed" {
   var bench = moving()
   bench.stop('a', 1, at(1, 120))
   expect bench.report('b', "c", at(1, 120)) == :wait(:moving(2, at(1, 120)))
   expect bench.report('a', "") == :stop(:stale_data, 1, group_of("bc"))
   if each("a", "b", none) is some(name) {
-    bench.witness.move_writer(name)
+    bench.move(name)
   } else {
     bench.repeat(10s, 'b', "c", at(1, 120))
   }
@@ -629,7 +673,7 @@ test "a named node that hasn't joined the epoch can't catch up, so it isn't wait
 
 test "before an epoch is open, a move is followed just if its node is up to date" {
   var bench = approved(has_one_writer: true)
-  bench.witness.move_writer("c")
+  bench.move("c")
   (position, writer) = each((100, 2), (99, 0))
   _ = bench.report('c', "ab", at(0, position))
   for letter in "ba".bytes { _ = bench.report(letter, "abc", at(0, 100)) }
