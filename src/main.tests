@@ -10,7 +10,7 @@ with scenarios
 fn token_of(name: Str) -> Text { "{name}-0123456789abcdef" }
 
 fn tokens_setting() -> Text {
-  "TOKENS={["a", "b", "c", "ops", "watch"].map(name => "{name}:{token_of(name)}").join(",")}"
+  "TOKENS={["a", "b", "c", "ops", "watch", "graph"].map(name => "{name}:{token_of(name)}").join(",")}"
 }
 
 fn with_server(scenario: fn()) {
@@ -1059,6 +1059,49 @@ test "a start on a damaged folder says to replace the witness, and not to restor
     expect ended.exit_code == 4
     expect ended.stderr.contains("damaged") and not ended.stderr.contains("restore")
     expect ended.stderr.trim_end().ends_with("replace the witness")
+  })
+}
+
+// ## Observers
+
+// Signs in on the connection with this name and number, and returns the reply.
+fn hello(name: Str, number: Int) -> Text { send("{name} {number}", "HELLO {token_of(name)}") }
+
+test "each observer may have 16 connections at once, and nodes and operators have no limit" {
+  with_writer_to_move(_ => {
+    for number in 0..16 { expect hello("graph", number) == "OK graph" }
+    reply = write_bytes("graph 16", "HELLO {token_of("graph")}\nSTATUS\n", 1s)
+    expect reply.bytes() == "ERR try_later\n" and reply.is_closed()
+
+    for number in 0..16 {
+      expect send("graph {number}", "STATUS").starts_with("OK nodes=3")
+    }
+
+    expect hello("watch", 0) == "OK watch"
+    for name in ["a", "ops"] {
+      for number in 0..17 { expect hello(name, number) == "OK {name}" }
+    }
+
+    // However a connection ends, it makes room for just one more.
+    match each("closed", "bad request", "too long") {
+      "closed" => close("graph 0")
+      "bad request" => expect send("graph 0", "HELP") == "ERR bad_request"
+      else => expect send("graph 0", "x".repeat(9_000)) == "ERR too_long"
+    }
+
+    wait(100ms)
+    expect hello("graph", 17) == "OK graph"
+    expect hello("graph", 18) == "ERR try_later"
+  })
+}
+
+test "of an observer's HELLOs at the same time, just those that fit are accepted" {
+  with_server(() => {
+    for number in 0..14 { expect hello("graph", number) == "OK graph" }
+    simulate(only: [], () => {
+      replies = tasks.map([14, 15, 16], number => hello("graph", number))
+      expect replies.sorted() == ["ERR try_later", "OK graph", "OK graph"]
+    })
   })
 }
 
