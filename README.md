@@ -60,6 +60,8 @@ It's lines of text over TCP. Each approved group gets a new number, its *epoch*.
 
 `ERR bad_token`, `hello_first`, `bad_request` and `too_long` close the connection. `ERR not_a_node` is for an observer or an operator, and `ERR unknown_epoch` for an epoch that this witness hasn't reached. After `ERR try_later` or no reply, send the request again, on a new connection if need be.
 
+Each observer's name may have 16 connections at once. A further HELLO gets `ERR try_later`, and is closed. Nodes and operators have no such limit.
+
 ### What a node has to do
 - Report several times in each lease, with well under half a lease between reports, whatever the last reply was, and have one request open at a time.
 - **CONTINUE:** serve for `lease_ms`, counted from when you *sent* the report. Stop by yourself when that runs out, even if it's the witness that is down. If you've already sent STOPPED for that epoch or a later one, don't serve, and send STOPPED with the reply's epoch.
@@ -260,6 +262,7 @@ These are only tested:
 - That a misplaced or repeated mark is refused, and that every CONTINUE names a writer with `--one-writer`.
 - That the replies without `--one-writer`, or without a move, are what they were before those existed.
 - STATUS, the words of a refusal and of the log, which of the other WAIT replies is given and what it says, and that tokens stay out of replies and the log.
+- The limit on an observer's connections, and that one which leaks them can't lock a node out.
 - Saving through crashes, power failures and disk faults.
 
 ## The source

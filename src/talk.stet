@@ -5,6 +5,7 @@ import server/auth_throttle
 import server/config
 import server/listener
 import server/saved_state
+import server/slots
 import ./cluster { Cluster, Node }
 import ./protocol { Request }
 import ./state
@@ -12,6 +13,9 @@ import ./verdicts { Verdict }
 import ./witness { LossRefusal, MoveRefusal, UnknownEpoch, Witness }
 
 const max_line_size = 8_192  // This is twice what the longest names need.
+
+// Without this, one observer's idle connections could leave no room for a node's.
+const observer_limit = slots.Limit { name: "an observer's connections", max_per_key: 16 }
 
 pub const options: listener.Options = listener.Options {
   idle_timeout: 10m,
@@ -22,13 +26,9 @@ pub const options: listener.Options = listener.Options {
 
 type Caller = node(Node) | operator(name: Text) | observer
 
-// Reads the first line, which has to be `HELLO token`. Returns none if the caller was turned away.
-fn sign_in(
-  edit connection: listener.Connection,
-  cluster: Cluster,
-  tokens: config.Tokens,
-  operators: [Text],
-) -> Caller? {
+// Reads the first line, which has to be `HELLO token`. Returns the token's name, or none if the
+// caller was turned away.
+fn sign_in(edit connection: listener.Connection, tokens: config.Tokens) -> Text? {
   connection.mark_idle()
   line = connection.read_line(max_line_size).utf8_lossy()
   token = line.strip_prefix("HELLO ") else {
@@ -37,11 +37,7 @@ fn sign_in(
   }
 
   match auth_throttle.verify_token_text(connection.socket, token, tokens) {
-    :valid(name) => {
-      connection.send("OK {name}\n")
-      if cluster.find(name) is some(node) { return :node(node) }
-      return if operators.has(name) { :operator(name) } else { :observer }
-    }
+    :valid(name) => return name
     :invalid => connection.send("ERR bad_token\n")
     :try_later => connection.send("ERR try_later\n")
   }
@@ -84,7 +80,22 @@ pub fn handle_connection(
   // A caller without a token learns nothing about the cluster.
   claim before state.current() { auth_throttle.verify_token_text returned :valid(_) }
 
-  caller = sign_in(edit connection, cluster, tokens, operators) else return
+  name = sign_in(edit connection, tokens) else return
+  if cluster.find(name) is some(node) {
+    return converse(edit connection, cluster, name, :node(node))
+  }
+
+  if operators.has(name) {
+    return converse(edit connection, cluster, name, :operator(name))
+  }
+
+  slots.try_run(observer_limit, name, () => converse(edit connection, cluster, name, :observer))
+    else connection.send("ERR try_later\n")
+}
+
+// Answers the caller's HELLO, and then each of its requests.
+fn converse(edit connection: listener.Connection, cluster: Cluster, name: Str, caller: Caller) {
+  connection.send("OK {name}\n")
   loop {
     connection.mark_idle()  // A shutdown doesn't wait for a connection that is between requests.
     line = connection.read_line(max_line_size)
