@@ -544,14 +544,14 @@ test "an acceptance that can't be saved isn't taken in or logged, and can be sen
 
 const b_writes = "CONTINUE best_group epoch=1 group=a,b,c lease_ms=1000 writer=b"
 
-fn writer_flags(nodes: Str, has_one_writer: Bool = true) -> List<Text> {
+fn writer_flags(nodes: Str, has_one_writer: Bool = true, lease: Str = "1s") -> List<Text> {
   var flags: List<Text> = [
     "--listen",
     "127.0.0.1:8090",
     "--nodes",
     nodes,
     "--lease",
-    "1s",
+    lease,
     "--operators",
     "ops",
   ]
@@ -1102,6 +1102,40 @@ test "of an observer's HELLOs at the same time, just those that fit are accepted
       replies = tasks.map([14, 15, 16], number => hello("graph", number))
       expect replies.sorted() == ["ERR try_later", "OK graph", "OK graph"]
     })
+  })
+}
+
+// ## Old leases
+
+fn restart_with_lease(lease: Str) { restart_with(writer_flags("a,b,c", lease: lease)) }
+
+// The node is told to wait this long, less the second at most that the scene's lines have taken.
+fn expect_start_to_take(name: Str, time: Duration) {
+  reply = send(name, "REPORT 1:40 a b c")
+  left = reply.strip_prefix("WAIT starting left_ms=")?.to_int() else panic("it got {reply}")
+  expect time.ms() - 1_000 < left <= time.ms()
+}
+
+test "a start waits out an earlier lease only while it may be running" {
+  with_writer_to_move(_ => {
+    restart_with_lease("1h")
+    restart_with_lease("1s")
+    expect_start_to_take("a", 1.1s)
+
+    restart_with_lease("3s")
+    for name in ["a", "b"] { expect_start_to_take(name, 3.3s) }
+    expect send("c", "REPORT 1:40 a b")
+      == "CONTINUE best_group epoch=1 group=a,b,c lease_ms=3000 writer=b"
+
+    restart_with_lease("1s")
+    expect_start_to_take("a", 3.3s)
+    restart_with_lease("1s")
+    for name in ["a", "b"] { expect_start_to_take(name, 3.3s) }
+    expect send("c", "REPORT 1:40 a b") == b_writes
+
+    repeat([("a", "REPORT 1:40 b c"), ("b", "REPORT 1:40 a c"), ("c", "REPORT 1:40 a b")], 3.6s)
+    restart_with_lease("1s")
+    expect_start_to_take("a", 1.1s)
   })
 }
 
