@@ -876,3 +876,45 @@ test "a refused report doesn't end a lull" {
 
   expect bench.report('c', "") == :wait(:settling(group_of("ab")))
 }
+
+// ## Old leases
+
+type Tens = Int where 1 <= it <= 4
+
+// Reports come from every node, so that any group that was approved is told to continue.
+type Event = start(lease: Tens) | pause(Tens) | reports | refused_report | confirmation
+
+test "a start waits out every permission, and no lease that was unused or has been waited out" (
+  has_group: Bool,
+  events: List<Event>,
+) {
+  var bench = if has_group { running() } else { Bench() }
+  var counted: List<Duration> = [10s]  // the leases of the runs that a start has to allow for
+  var served_until = if has_group { bench.now + 11s } else { bench.now }
+  for event in events {
+    match event {
+      :start(tens) => {
+        lease = 10s * tens
+        bench.restart(lease)
+        expect bench.witness.hold_until >= served_until
+        expect bench.witness.hold_until == bench.now + max(counted.max() else 0s, lease) * 11 / 10
+
+        // It may be replacing a witness that gave permission for this long.
+        if bench.witness.record.epoch == 0 { counted.push(lease) }
+      }
+      :pause(tens) => bench.now += 11s * tens
+      :reports => {
+        if bench.now >= bench.witness.hold_until { counted.clear() }
+        counted.push(bench.witness.lease)
+        for letter in "abc".bytes {
+          verdict = bench.report(letter, "abc", at(bench.witness.record.epoch, 100))
+          if verdict is :carry_on(_, _, _, lease, _) {
+            served_until = max(served_until, bench.now + lease * 11 / 10)
+          }
+        }
+      }
+      :refused_report => expect bench.report('a', "", at(Int.max_value(), 0)) fails UnknownEpoch {}
+      :confirmation => bench.stop('a', 0, at(0, 100))
+    }
+  }
+}
