@@ -37,6 +37,7 @@
 16. No epoch is approved while a node that's awaited after a lull has no current report, or while a
     report that was refused for its epoch holds things up.
 17. Failover is no slower for rule 16 where there's no lull and no report is refused.
+18. A start waits out every permission that may be running.
 
 ## Other rules
 The owner has decided these seven:

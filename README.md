@@ -10,6 +10,8 @@ A group can win only if it has an up-to-date copy. Of those, the most voting wei
 
 `--nodes` gives each node's name and weight (1 by default). `--lease` is how long a permission or a report lasts (10s by default). Each node needs a random token in TOKENS, and a token with any other name is an observer's, which can only ask for STATUS. `--operators NAME,...` says which observers may also accept a loss or move the writer (none by default). Each of those names needs a token, and can't be in `--nodes`. `--one-writer` is for a cluster with one writer, as "One writer" says. There's no TLS, so use a private network or a tunnel.
 
+A start approves no new group until its lease and a tenth more have passed, or an earlier run's if that's longer. Once a group has been approved, a run that takes in no report doesn't count for this, so a mistyped `--lease` can be put right at once. And once a report is taken in after a start has been waited out, the leases from before that start are forgotten.
+
 Here are two nodes on a connection each, once the witness has been up for six seconds. They start, lose each other, and b gives way.
 
     a> HELLO a-0123456789abcdef    OK a
@@ -243,9 +245,10 @@ None of that promises that the named node gets to write. After an OK, another no
 
 **Saving**
 - Every change saves the witness's *record*: the epoch, its members and opener, whether it has ended, the newest version and the longest lease. Reports, permissions and a pending move aren't saved.
+- Once a group has been approved, a start leaves the saved lease as it was. A report that's taken in raises it to the run's own, and makes it just that once the start has been waited out.
 - A CONTINUE, a WAIT or a STOP is only given once the record is saved. So is the OK to a STOPPED, an ACCEPT_LOSS or a MOVE_WRITER.
 - The record reads back exactly. If the list of nodes has changed, the members and the opener keep their names, nobody takes the place of a missing opener, and the epoch ends if a member is missing, but not for any other change.
-- No start or request lowers the saved epoch or, after the first group, the newest version, except that an acceptance goes from its `lost` to its `kept` as it ends the epoch. None resumes an epoch that has ended, or shortens the saved lease within an epoch. These four are also checked on every change.
+- No start or request lowers the saved epoch or, after the first group, the newest version, except that an acceptance goes from its `lost` to its `kept` as it ends the epoch. None resumes an epoch that has ended, or shortens the saved lease, except to the run's own once its start has been waited out. These four are also checked on every change.
 
 **Names**
 - A report or a confirmation counts only for the node whose token opened the connection, and STATUS needs a token. A loss or a move is accepted only on a connection whose token's name is in the list of operators.

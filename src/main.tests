@@ -1139,6 +1139,15 @@ test "a start waits out an earlier lease only while it may be running" {
   })
 }
 
+test "before the first group, even a run that takes in no report lengthens the next start's wait" {
+  scenarios.run(main, settings: [tokens_setting()] + writer_flags("a,b,c", lease: "1h"), () => {
+    for name in ["a", "b", "c", "ops"] { connect(name) }
+    restart_with_lease("1s")
+    for name in ["a", "b"] { _ = send(name, "REPORT 1:40 a b c") }
+    expect_start_to_take("c", 66m)
+  })
+}
+
 // ## Races and faults
 
 // Sends one request on a connection of its own, and returns the reply to it, if there was one.
@@ -1371,5 +1380,20 @@ test "whatever fails in a move, OK means that the epoch stays ended" {
       expect reply != "OK"
       expect status == "OK nodes=3 epoch=1 ended=false group=a,b,c newest=1:40 writer=b"
     }
+  })
+}
+
+test "whatever fails as a longer lease is first used, the next start waits it out" {
+  with_writer_to_move(_ => {
+    restart_with_lease("1m")
+    verdict = simulate(() => {
+      for name in ["a", "b"] { _ = ask(name, "REPORT 1:40 a b c") }
+      ask("c", "REPORT 1:40 a b")
+    })
+
+    if each(true, false) { kill() } else { power_loss() }
+    start(writer_flags("a,b,c"))
+    reconnect("a")
+    if verdict.starts_with("CONTINUE") { expect_start_to_take("a", 66s) }
   })
 }

@@ -34,11 +34,11 @@ pub State is saved_state.Stored {
       and not is_new_epoch
     newest_holds = was.epoch == 0 or now.newest.covers(was.newest) or is_accepted_loss
     end_holds = is_new_epoch or now.has_ended or not was.has_ended
-    lease_holds = is_new_epoch or now.longest_lease >= was.longest_lease
+    lease_holds = now.longest_lease >= was.longest_lease or after.has_outlasted_old_leases()
     tx.guard_rule("the epoch never goes back", epoch_holds)
     tx.guard_rule("the newest version only goes back by an accepted loss", newest_holds)
     tx.guard_rule("an epoch that has ended stays ended", end_holds)
-    tx.guard_rule("the longest lease is kept until a new epoch", lease_holds)
+    tx.guard_rule("the longest lease is kept until a start has been waited out", lease_holds)
 
     // No start or request leaves a decision unsaved, or breaks those rules.
     if not tx.skips_proof {
@@ -48,6 +48,12 @@ pub State is saved_state.Stored {
       proved require if before.is_saved() and has_no_early_group(was) { has_no_early_group(now) }
     }
   }
+}
+
+// A report has been taken in since the start was waited out, and this run's own lease is saved.
+fn State.has_outlasted_old_leases(self) -> Bool {
+  witness = @running.get(only_row) else return false
+  witness.quiet_since >= witness.hold_until and @saved.longest_lease == witness.lease
 }
 
 // What's saved is the running witness's record. This is true at a start, when none is running.

@@ -24,13 +24,27 @@ test "a change can't forget an epoch, its end, a version or a lease" {
     SavedRecord { ..ended, epoch: 2 },
     SavedRecord { ..ended, has_ended: false },
     SavedRecord { ..ended, longest_lease: 4s },
+    SavedRecord { ..ended, epoch: 4, longest_lease: 4s },
     SavedRecord { ..ended, newest: Version { epoch: 1, position: 9 } },
     SavedRecord { ..ended, epoch: 4, newest: Version { epoch: 3, position: 8 } },
   )
   expect not is_allowed(ended, now)
 }
 
-expect is_allowed(ended, SavedRecord { ..ended, epoch: 4, has_ended: false, longest_lease: 1s })
+expect is_allowed(ended, SavedRecord { ..ended, epoch: 4, has_ended: false })
+
+test "the saved lease may only go down to the run's own, once a report comes after the hold" {
+  (quiet, longest_lease, is_fair) =
+    each((5.5s, 1s, true), (5.5s - 1us, 1s, false), (5.5s, 10ms, false))
+  now = Clock.monotonic()
+  var witness = Witness(ab, 1s, from_saved(ab, ended), now)
+  _ = witness.report(0, Group {}, Version {}, 0, now + quiet)
+  var after = State { saved: SavedRecord { ..ended, longest_lease } }
+  var tx = saved_state.fake_tx("", Moment.epoch())
+  after.running.put(only_row, witness)
+  saved_state.run_rules(State { saved: ended }, after, edit tx)
+  expect (tx.broken_rule is none) == is_fair
+}
 
 test "before the first group, a shorter copy from a later epoch may become the newest" {
   was = SavedRecord { newest: Version { epoch: 4, position: 500 } }

@@ -54,7 +54,8 @@ pub type Witness {
   pub readonly candidates: [Candidate?; max_nodes] = [none; max_nodes],
   reported_at: [MonotonicTime; max_nodes] = [MonotonicTime.distant_past(); max_nodes],
   heard_from: Group = Group {},  // the nodes that have had a report taken in since the start
-  quiet_since: MonotonicTime,    // when the latest report was taken in, or else the start
+  // When the latest report was taken in, or else when the witness started.
+  pub readonly quiet_since: MonotonicTime,
   // After a lull, no change settles without a node's report until this time.
   awaited_until: [MonotonicTime; max_nodes] = [MonotonicTime.distant_past(); max_nodes],
   // A node whose report was refused holds up every change until this time.
@@ -71,7 +72,10 @@ pub type Witness {
 }
   // **One side only.** No node outside the approved group has permission.
   claim every node in 0..max_nodes { @permissions[node] is none or @record.group.has(node) }
-  claim @record.longest_lease >= @lease
+  // The next start would wait out any permission that this run has given.
+  claim every node in 0..max_nodes {
+    @permissions[node] is none or @record.longest_lease >= @lease
+  }
   claim @record.fits(@cluster)
   // Only listed nodes have reports, and each counts for its listed weight.
   claim every node in 0..max_nodes {
@@ -123,7 +127,13 @@ pub fn Witness.new(
   claim result.cluster == cluster and result.lease == lease
   claim result.has_one_writer == has_one_writer and result.moving_to is none
   claim result.hold_until == slow_clock_end(now, max(lease, record.longest_lease))
-  claim result.record == Record { ..record, longest_lease: max(lease, record.longest_lease) }
+  claim result.record
+    == if record.epoch > 0 {
+      record
+    } else {
+      Record { ..record, longest_lease: max(lease, record.longest_lease) }
+    }
+
   claim result.polled.is_empty() and every node in 0..max_nodes { result.candidates[node] is none }
   claim result.quiet_since == now and result.heard_from.is_empty()
   claim every node in 0..max_nodes {
@@ -131,12 +141,14 @@ pub fn Witness.new(
       and result.refused_until[node] == MonotonicTime.distant_past()
   }
 
+  // A lease only has to be saved once a report is taken in. But a witness that has approved nothing
+  // may be replacing another, and then its lease stands for that one's.
   longest_lease = max(lease, record.longest_lease)
   Witness {
     cluster,
     lease,
     has_one_writer,
-    record: Record { ..record, longest_lease },
+    record: if record.epoch > 0 { record } else { Record { ..record, longest_lease } },
     hold_until: now + with_margin(longest_lease),
     quiet_since: now,
   }
@@ -263,11 +275,10 @@ pub fn Witness.report(
     not (old self).has_permission(writer, now)
   }
 
-  // So has any from before the start, and until then the saved record allows for it.
-  claim if is_approval(was, @record) {
-    now >= old @hold_until
-  } else {
-    @record.longest_lease == was.longest_lease
+  // So has any from before the start. The saved record allows for that just until then.
+  claim if is_approval(was, @record) { now >= old @hold_until }
+  claim if succeeds {
+    @record.longest_lease == if now < @hold_until { max(was.longest_lease, @lease) } else { @lease }
   }
 
   claim @hold_until == old @hold_until
@@ -471,6 +482,14 @@ pub fn Witness.report(
   @refused_until[node] = MonotonicTime.distant_past()
   @end_quiet(node, now)
   @forget_expired(now)
+
+  // This run may now give permission, and after the hold, any from earlier runs has ended.
+  @record.longest_lease = if now < @hold_until {
+    max(@record.longest_lease, @lease)
+  } else {
+    @lease
+  }
+
   @record.learn_of(version, @protected_position(version, mark))
   @candidates[node] = Candidate { weight: @cluster.voters[node].weight, hears, version }
   @reported_at[node] = now
@@ -836,7 +855,6 @@ fn Witness.approve(edit self, winner: Group, now: MonotonicTime) {
   @record.group = winner
   @record.opener = opener
   @record.has_ended = false
-  @record.longest_lease = @lease  // Permission from earlier runs has ended.
   @polled = Group {}
   @moving_to = none
 }
