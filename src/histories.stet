@@ -59,9 +59,9 @@ spec fn History.is_waited_for(self) -> Bool {
       and end >= @ends_at()
   }
 
-  (is_noted and @ends_at() <= slow_clock_end(@now, @witness.lease))
-    or (@ends_at() <= @witness.hold_until
-      and @ends_at() <= slow_clock_end(@now, @witness.record.longest_lease))
+  @ends_at() <= slow_clock_end(@now, @witness.record.longest_lease)
+    and ((is_noted and @ends_at() <= slow_clock_end(@now, @witness.lease))
+      or @ends_at() <= @witness.hold_until)
 }
 
 // Starts a history from any witness, if it answers this report with CONTINUE.

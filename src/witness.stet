@@ -72,10 +72,6 @@ pub type Witness {
 }
   // **One side only.** No node outside the approved group has permission.
   claim every node in 0..max_nodes { @permissions[node] is none or @record.group.has(node) }
-  // The next start would wait out any permission that this run has given.
-  claim every node in 0..max_nodes {
-    @permissions[node] is none or @record.longest_lease >= @lease
-  }
   claim @record.fits(@cluster)
   // Only listed nodes have reports, and each counts for its listed weight.
   claim every node in 0..max_nodes {
@@ -100,12 +96,14 @@ pub type Witness {
   }
   claim every method except [move_writer] { @moved_at == old @moved_at }
   // Only a report ends a lull, and nothing but a STOPPED cuts short the wait after one.
-  claim every method except [report] {
+  claim every method except [report, take_in, end_quiet] {
     @quiet_since == old @quiet_since and @heard_from == old @heard_from
   }
-  claim every method except [report, confirm_stop] { @awaited_until == old @awaited_until }
+  claim every method except [report, take_in, end_quiet, confirm_stop] {
+    @awaited_until == old @awaited_until
+  }
   // Only a report starts or ends a hold for an unknown epoch.
-  claim every method except [report] { @refused_until == old @refused_until }
+  claim every method except [report, take_in] { @refused_until == old @refused_until }
   claim every method { @cluster == old @cluster and @lease == old @lease }
   claim every method { @has_one_writer == old @has_one_writer }
   // Once a group has been approved, only an accepted loss lowers the newest version.
@@ -479,23 +477,9 @@ pub fn Witness.report(
     fail UnknownEpoch {}
   }
 
-  @refused_until[node] = MonotonicTime.distant_past()
-  @end_quiet(node, now)
-  @forget_expired(now)
-
-  // This run may now give permission, and after the hold, any from earlier runs has ended.
-  @record.longest_lease = if now < @hold_until {
-    max(@record.longest_lease, @lease)
-  } else {
-    @lease
-  }
-
-  @record.learn_of(version, @protected_position(version, mark))
-  @candidates[node] = Candidate { weight: @cluster.voters[node].weight, hears, version }
-  @reported_at[node] = now
+  @take_in(node, hears, version, mark, now)
   verdict = @decide(node, now)
   prove @candidates[node]?.version == version
-  prove if verdict is :wait(:open_epoch(_, _)) { @has_newest(node) }
   @was_told_to_stop[node] = verdict is :stop(_, _, _)
   verdict
 }
@@ -671,6 +655,71 @@ fn Witness.has_reported_lately(self, node: Node, now: MonotonicTime) -> Bool {
   @reported_at[node] + @lease > now
 }
 
+// Notes a report that wasn't refused. The claims say all that changes, which keeps report's proof
+// within reach.
+fn Witness.take_in(
+  edit self,
+  node: Node,
+  hears: Group,
+  version: Version,
+  mark: Position,
+  now: MonotonicTime,
+) {
+  proved require node < @cluster.voters.size,
+    mark <= version.position,
+    can_exist(@record, version.epoch)
+
+  claim @record == Record {
+    ..old @record,
+    newest: @record.newest,
+    longest_lease: if now < @hold_until { max(old @record.longest_lease, @lease) } else { @lease },
+  }
+
+  claim (old self).takes_in(version, mark, @record.newest)
+  claim @quiet_since == now
+    and @polled == old @polled
+    and @hold_until == old @hold_until
+    and @was_told_to_stop == old @was_told_to_stop
+
+  claim @candidates[node] == Candidate { weight: @cluster.voters[node].weight, hears, version }
+    and @reported_at[node] == now
+  claim every other in 0..max_nodes {
+    if other != node {
+      @reported_at[other] == old @reported_at[other]
+        and @candidates[other]
+          == if @reported_at[other] + @lease > now { old @candidates[other] } else { none }
+    }
+  }
+
+  claim every other in 0..max_nodes {
+    @permissions[other]
+      == if (old self).has_permission(other, now) { old @permissions[other] } else { none }
+  }
+
+  claim every other in 0..max_nodes {
+    @refused_until[other]
+      == if other == node { MonotonicTime.distant_past() } else { old @refused_until[other] }
+  }
+
+  claim every other in 0..max_nodes {
+    @heard_from.has(other) == (other == node or (old @heard_from).has(other))
+      and @awaited_until[other]
+        == if (old self).is_owed_a_wait(other, now) {
+          now + @lease
+        } else {
+          old @awaited_until[other]
+        }
+  }
+
+  @refused_until[node] = MonotonicTime.distant_past()
+  @end_quiet(node, now)
+  @forget_expired(now)
+  @record.allow_for(@lease, has_held: now >= @hold_until)
+  @record.learn_of(version, @protected_position(version, mark))
+  @candidates[node] = Candidate { weight: @cluster.voters[node].weight, hears, version }
+  @reported_at[node] = now
+}
+
 // If no report has come for more than half a lease, the fault may be the witness's own. So that the
 // first node back doesn't win alone, the others get a lease in which to report again.
 fn Witness.end_quiet(edit self, node: Node, now: MonotonicTime) {
@@ -731,6 +780,11 @@ fn Record.learn_of(edit self, version: Version, protected: Position) {
   }
 }
 
+// This run may now give permission. After the hold, any from earlier runs has ended.
+fn Record.allow_for(edit self, lease: Lease, has_held: Bool) {
+  @longest_lease = if has_held { lease } else { max(@longest_lease, lease) }
+}
+
 fn Witness.protected_position(self, version: Version, mark: Position) -> Position {
   if @has_one_writer { mark } else { version.position }
 }
@@ -745,8 +799,52 @@ fn Witness.survey(self) -> Survey {
 }
 
 fn Witness.decide(edit self, node: Node, now: MonotonicTime) -> Verdict {
+  proved require @candidates[node] is not none
   proved require every other in 0..max_nodes {
     if @permissions[other] is some(end) { end > now }
+  }
+
+  spec was = (old self).record
+
+  // The rules are claimed of `report`. These are the parts that are too slow to prove from there.
+  claim identical(self, Witness {
+    ..old self,
+    record: @record,
+    polled: @polled,
+    permissions: @permissions,
+    moving_to: @moving_to,
+  })
+
+  claim @record.newest == old @record.newest and @record.longest_lease == old @record.longest_lease
+  claim if result is :wait(:open_epoch(epoch, group)) {
+    epoch == @record.epoch
+      and group == @record.group
+      and node == @record.opener
+      and @has_newest(node)
+  }
+
+  claim is_approval(was, @record) or @record.opener == was.opener
+  claim if is_approval(was, @record) {
+    @record.epoch
+        == (if was.epoch == 0 and was.newest.epoch > 0 {
+          was.newest.epoch + epochs_to_skip
+        } else {
+          was.epoch + 1
+        })
+      and @calls_for_new_epoch(was, @record.group)
+      and @has_settled(old self, node, now)
+      and (old self).has_fenced(@record.group, now)
+      and @is_writer_ready(old self, node, @record.group, now)
+  }
+
+  claim if @has_settled(old self, node, now) {
+    every winner: Group {
+      if @calls_for_new_epoch(was, winner)
+          and (old self).has_fenced(winner, now)
+          and @is_writer_ready(old self, node, winner, now) {
+        @record.epoch > was.epoch and @record.group == winner
+      }
+    }
   }
 
   // A node that has never been heard from may have the only up-to-date copy.
@@ -796,9 +894,11 @@ fn Witness.decide(edit self, node: Node, now: MonotonicTime) -> Verdict {
       if winner.has(node) { return :wait(:writer_report(writer)) }
     } else {
       @approve(winner, now)
+      prove @record.group == winner
     }
   }
 
+  prove if winner.has(node) { @record.group == winner }
   if not winner.has(node) {
     return :stop(survey.why_excluded(node, winner), @record.epoch, winner)
   }
@@ -817,6 +917,8 @@ fn Witness.can_use_epoch(self) -> Bool {
 // that would first have to join the epoch never will be, since nobody joins one that has ended.
 // Any other is only given so long, since the old writer may be gone.
 fn Witness.successor_in(self, winner: Group, now: MonotonicTime) -> Node? {
+  claim result == if @follows_move(self, winner, now) { @moving_to } else { none }
+
   named = try @moving_to
   has_time = now < @moved_at + @lease * leases_to_wait_for_move
   can_be_ready = @survey().is_up_to_date(named) or (@is_in_step(named) and has_time)
@@ -829,6 +931,13 @@ fn Witness.is_in_step(self, node: Node) -> Bool {
 }
 
 fn Witness.reason_to_delay(self, now: MonotonicTime) -> WaitReason? {
+  claim result is none | some(:unknown_epoch(_) | :starting(_) | :settling(_))
+  claim (result is none)
+    == (now >= @hold_until and every node in 0..max_nodes {
+      @refused_until[node] <= now
+        and if @candidates[node] is none { @awaited_until[node] <= now } else { @polled.has(node) }
+    })
+
   ahead = groups.matching(node => @is_held_up_by(node, now))
   if not ahead.is_empty() { return :unknown_epoch(ahead) }
   if now < @hold_until { return :starting(@hold_until - now) }
