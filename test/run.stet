@@ -1,6 +1,7 @@
 // Runs the built server on real sockets, with the largest cluster and the longest names. The
 // cluster splits, the witness is killed and started again, and then an operator accepts a loss.
-// Last, --one-writer is turned on, and the writer is replaced, and then moved.
+// Next, --one-writer is turned on, and the writer is replaced, and then moved. Last, a lull and
+// unknown epochs hold back a lone node.
 import error
 import exec
 import net
@@ -172,10 +173,20 @@ fn move_writer(clients: [net.Conn]) {
   )
 }
 
+fn hold_back_lone_node(clients: [net.Conn]) {
+  (version, others) = ("6:{Int.max_value()}", names_of(1, size, ","))
+  _ = tasks.sleep(5.6s)
+  check(ask(clients[0], "REPORT {version}"), "WAIT settling for={others}\n")
+  report_until(clients, 1, size, "{Int.max_value()}:0", "ERR unknown_epoch\n")
+  check(ask(clients[0], "REPORT {version}"), "WAIT unknown_epoch for={others}\n")
+  report_until(clients, 0, size, version, "CONTINUE best_group epoch=6")
+}
+
 fn main() {
   with_server(split, is_killed: true)
   with_server(resume, is_killed: false)
   with_server(take_back_wrong_report, is_killed: false)
   with_server(replace_writer, is_killed: false, has_one_writer: true)
   with_server(move_writer, is_killed: false, has_one_writer: true)
+  with_server(hold_back_lone_node, is_killed: false, has_one_writer: true)
 }
