@@ -78,7 +78,7 @@ The witness protects a write once a report that includes it has been answered wi
 ### After a lull
 A *lull* is more than half a lease in which the witness takes in no report, as when it stalls, can't save or is out of reach. Each node whose report was current when the lull began is *awaited* for a lease after it ends. If it began at a start, every listed node is. While an awaited node has no current report, no change settles, so the first node back doesn't win alone. A STOPPED that withdraws a node's report ends its wait. An expired report still puts nobody in a group.
 
-Here a was cut off from b and c during a lull, and every report has expired.
+Here a was cut off from b and c during a lull, and every report and permission has expired. `--one-writer` is off.
 
     a> REPORT 1:40      WAIT settling for=b,c
     b> REPORT 1:40 c    WAIT settling for=c
@@ -205,7 +205,7 @@ These hold for any reports, as long as the clock doesn't go back and the witness
 - If a node's latest report was answered with STOP, sending STOPPED doesn't withdraw that report.
 - A version that reaches the newest, in both epoch and position, becomes the newest. With `--one-writer`, it counts only up to its mark, as "One writer" says. That goes for every REPORT and STOPPED that isn't refused, even one that gets WAIT or STOP.
 - Once a group has been approved, neither part of the newest version goes back, except by an accepted loss.
-- A REPORT or a STOPPED is refused for its epoch exactly when that's later than the last one approved. Before the first group, any epoch up to 2^62 is accepted. A refused STOPPED changes nothing. A refused REPORT only holds up approvals, for a lease or until one of that node's reports is taken in.
+- A REPORT or a STOPPED is refused for its epoch exactly when that's later than the last one approved. Before the first group, any epoch up to 2^62 is accepted. A refused STOPPED changes nothing. A refused REPORT only holds up any change of group or epoch, for a lease or until one of that node's reports is taken in.
 
 **What a CONTINUE promises,** through any later reports, confirmations, accepted losses, moves and restarts on the same folder, even with another lease or list of nodes, or with `--one-writer` switched
 - No group without that node is approved or told to continue, until the lease and a tenth more have passed, or the node has sent STOPPED for that epoch or a later one.
@@ -261,6 +261,8 @@ They take Stet's libraries at their word that a finished change is on disk, and 
 These are only tested:
 - That a cluster recovers over many reports, and that the writes themselves survive. A simulated cluster tries that with splits, delays, slow clocks, a witness that stalls, slow catch-ups, two epochs at once, restarts that change the list of nodes, accepted losses, and a replaced witness. It also runs with `--one-writer`, marks, writers that crash and lose their last writes, and moves.
 - That the server starts from the whole saved record, gives those functions its settings, the right time and each request that it reads, and sends the reply that it worded. One test has a report wait behind another change, to show that it's judged by the time at which it's decided. For REPORT, ACCEPT_LOSS and MOVE_WRITER, it's proved that the clock is read inside the change.
+- That the server keeps the hold that a refused REPORT starts, and what it says of a damaged folder.
+- That the heaviest side wins after a lull, if every node is back within a lease.
 - That valid tokens, requests and settings are accepted, that `--nodes` and `--operators` are read rightly, and that a listed operator is treated as one.
 - That a misplaced or repeated mark is refused, and that every CONTINUE names a writer with `--one-writer`.
 - That the replies without `--one-writer`, or without a move, are what they were before those existed.
