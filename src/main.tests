@@ -1022,22 +1022,18 @@ test "a node is logged again when it begins to hold things up again" {
   })
 }
 
-test "when a refusal races with an approval, the log has no approval after it" {
+// c is refused just if its report is decided before epoch 2 is approved.
+test "when a report of the next epoch races with its approval, a refusal means no approval" {
   with_writer_to_move(_ => {
     for name in ["a", "c"] { expect send(name, "STOPPED 1 1:40") == "OK" }
     simulate(only: [], () => {
-      since = checkpoint()
-      requests = [("c", "REPORT 9:90"), ("b", "REPORT 1:40")]
+      requests = [("c", "REPORT 2:90"), ("b", "REPORT 1:40")]
       replies = tasks.map(requests, ((name, request)) => send(name, request))
-      first = since.log_lines().first_where(line => line.contains(" epoch ")) else panic("no line")
-      expect replies == [
-        "ERR unknown_epoch",
-        if first.contains("approved") {
-          "WAIT open_epoch epoch=2 group=b"
-        } else {
-          "WAIT unknown_epoch for=c"
-        },
-      ]
+      if replies[0] == "ERR unknown_epoch" {
+        expect replies[1] == "WAIT unknown_epoch for=c"
+      } else {
+        expect replies == ["WAIT settling for=b", "WAIT open_epoch epoch=2 group=b"]
+      }
     })
   })
 }
