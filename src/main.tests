@@ -1380,6 +1380,7 @@ test "whatever fails in a move, OK means that the epoch stays ended" {
 }
 
 test "whatever fails as a longer lease is first used, the next start waits it out" {
+  set_time_limit(120s)
   with_writer_to_move(_ => {
     restart_with_lease("1m")
     verdict = simulate(() => {
