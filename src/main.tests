@@ -7,24 +7,70 @@ import server/scenarios {
 
 with scenarios
 
+// ## Helpers: starting the witness
+
+// What goes on the command line. A flag that's none is left out, so the lease is then 10 s.
+data Setup {
+  nodes: Text = "a,b,c",
+  lease: Text? = none,
+  operators: Text? = none,
+  folder: Text? = none,
+  has_one_writer: Bool = false,
+}
+
+const pair = Setup { nodes: "a,b", lease: "1s", operators: "ops" }
+const one_writer = Setup { lease: "1s", operators: "ops", has_one_writer: true }
+
+fn Setup.flags(self) -> List<Text> {
+  var flags: List<Text> = ["--listen", "127.0.0.1:8090", "--nodes", @nodes]
+  if @lease is some(lease) { flags.extend(["--lease", lease]) }
+  if @operators is some(operators) { flags.extend(["--operators", operators]) }
+  if @folder is some(folder) { flags.extend(["--data", folder]) }
+  if @has_one_writer { flags.push("--one-writer") }
+  flags
+}
+
+fn Setup.command_line(self) -> Text { @flags().join(" ") }
+
 fn token_of(name: Str) -> Text { "{name}-0123456789abcdef" }
 
 fn tokens_setting() -> Text {
   "TOKENS={["a", "b", "c", "ops", "watch", "graph"].map(name => "{name}:{token_of(name)}").join(",")}"
 }
 
-fn with_server(scenario: fn()) {
-  scenarios.run(
-    main,
-    settings: [tokens_setting(), "--listen", "127.0.0.1:8090", "--nodes", "a,b,c"],
-    scenario,
-  )
+fn with_server(setup: Setup, scenario: fn()) {
+  scenarios.run(main, settings: [tokens_setting()] + setup.flags(), scenario)
 }
 
+fn restart_with(setup: Setup) {
+  kill()
+  start(setup.flags())
+  for name in ["a", "b", "c", "ops"] { reconnect(name) }
+}
+
+// The test runs once with each way to die.
+fn crash() {
+  if each(true, false) { kill() } else { power_loss() }
+}
+
+// ## Helpers: talking to it
+
 // Sends a request on the named connection, which stays open. Returns the reply, which is empty if
-// there wasn't one.
+// there wasn't one. This takes 100 ms of the scene's time.
 fn send(connection: Str, request: Str) -> Text {
   write_bytes(connection, "{request}\n", 1s).bytes().utf8_lossy().trim_end()
+}
+
+// Sends one request on a connection of its own, and returns the reply to it, if there was one.
+fn ask(name: Str, request: Str) -> Text {
+  connection = "{name} {Clock.monotonic_micros()}"
+  reply = write_bytes_until(
+    connection,
+    "HELLO {token_of(name)}\n{request}\n",
+    1s,
+    so_far => so_far.bytes().count(byte => byte == '\n') == 2,
+  )
+  reply.bytes().utf8_lossy().lines().get(1) else ""
 }
 
 // Signs in on a connection that has the caller's name.
@@ -39,6 +85,11 @@ fn connect_nodes() {
   for name in ["a", "b", "c"] { connect(name) }
 }
 
+// Each line has a caller, its request and the exact reply.
+fn play(lines: [(Str, Str, Str)]) {
+  for (name, request, reply) in lines { expect send(name, request) == reply }
+}
+
 // The nodes send these reports again and again for this long, in turn, and at most every 0.2 s.
 fn repeat(reports: [(Str, Str)], time: Duration) {
   end = Clock.monotonic() + time
@@ -49,9 +100,24 @@ fn repeat(reports: [(Str, Str)], time: Duration) {
   }
 }
 
+fn status_line() -> Text { send("ops", "STATUS").lines()[0] }
+
+fn times_logged(since: scenarios.Checkpoint, entry: Str) -> Int {
+  since.log_lines().count(line => line.contains(entry))
+}
+
+// The node is told to wait this long, less the second at most that the scene's lines have taken.
+fn expect_start_to_take(name: Str, time: Duration) {
+  reply = send(name, "REPORT 1:40 a b c")
+  left = reply.strip_prefix("WAIT starting left_ms=")?.to_int() else panic("it got {reply}")
+  expect time.ms() - 1_000 < left <= time.ms()
+}
+
+// ## Helpers: clusters to begin with
+
 // Starts a server, and has all three nodes given permission in epoch 1.
 fn with_running_cluster(scenario: fn()) {
-  with_server(() => {
+  with_server(Setup {}, () => {
     connect_nodes()
     wait(11s)
     for name in ["a", "b", "c", "a", "b"] { _ = send(name, "REPORT 0:100 a b c") }
@@ -64,17 +130,74 @@ fn with_running_cluster(scenario: fn()) {
   })
 }
 
+// Starts a server with a lease of one second, and has a and b given permission in epoch 1.
+fn with_running_pair(scenario: fn()) {
+  with_server(pair, () => {
+    for name in ["a", "b", "ops", "watch"] { connect(name) }
+    wait(1.2s)
+    play([
+      ("a", "REPORT 0:40 b", "WAIT first_reports for=b"),
+      ("b", "REPORT 0:40 a", "WAIT settling for=a"),
+      ("a", "REPORT 0:40 b", "WAIT open_epoch epoch=1 group=a,b"),
+      ("a", "REPORT 1:40 b", "CONTINUE best_group epoch=1 group=a,b lease_ms=1000"),
+      ("b", "REPORT 1:40 a", "CONTINUE best_group epoch=1 group=a,b lease_ms=1000"),
+    ])
+    scenario()
+  })
+}
+
+// Goes on from there, until a has died with writes that b lacks.
+fn with_lost_writer(scenario: fn()) {
+  with_running_pair(() => {
+    expect send("a", "REPORT 1:55 b").starts_with("CONTINUE")
+    repeat([("b", "REPORT 1:50")], 1.2s)
+    expect send("b", "REPORT 1:50") == "WAIT no_up_to_date_copy newest=1:55"
+    scenario()
+  })
+}
+
+const b_writes = "CONTINUE best_group epoch=1 group=a,b,c lease_ms=1000 writer=b"
+
+// Starts a server with --one-writer, and has all three nodes given permission in epoch 1, whose
+// writer is b.
+fn with_writer(scenario: fn()) {
+  with_server(one_writer, () => {
+    _ = open_first_epoch()
+    scenario()
+  })
+}
+
+// Returns when b sent the report that got its CONTINUE, for tests that count its lease from then.
+fn open_first_epoch() -> MonotonicTime {
+  for name in ["a", "b", "c", "ops", "watch"] { connect(name) }
+  wait(1.2s)
+  play([
+    ("a", "REPORT 0:38 b c", "WAIT first_reports for=b,c"),
+    ("c", "REPORT 0:38 a b", "WAIT first_reports for=b"),
+    ("b", "REPORT 0:40 a c", "WAIT settling for=a,c"),
+    ("a", "REPORT 0:38 b c", "WAIT settling for=c"),
+    ("c", "REPORT 0:38 a b", "WAIT opening epoch=1 for=b"),
+  ])
+  renewed_at = Clock.monotonic()
+  play([
+    ("b", "REPORT 1:40 a c", b_writes),
+    ("a", "REPORT 1:40 b c", b_writes),
+    ("c", "REPORT 1:40 a b", b_writes),
+  ])
+  renewed_at
+}
+
 // ## Callers
 
 test "a token says who is calling" {
-  with_server(() => {
+  with_server(Setup {}, () => {
     name = each("a", "ops")
     expect send(name, "HELLO {token_of(name)}") == "OK {name}"
   })
 }
 
 test "a caller without a token is turned away, and its later lines aren't run" {
-  with_server(() => {
+  with_server(Setup {}, () => {
     (line, refusal) =
       each(("HELLO a", "bad_token"), ("HELLO ", "bad_token"), ("STATUS", "hello_first"))
     reply = write_bytes("stranger", "{line}\nHELLO {token_of("a")}\n", 1s)
@@ -84,7 +207,7 @@ test "a caller without a token is turned away, and its later lines aren't run" {
 }
 
 test "a line that's too long closes the connection" {
-  with_server(() => {
+  with_server(Setup {}, () => {
     reply = write_bytes("stranger", "x".repeat(9_000), 1s)
     expect reply.bytes() == "ERR too_long\n"
     expect reply.is_closed()
@@ -93,23 +216,23 @@ test "a line that's too long closes the connection" {
 
 test "the witness doesn't start with a bad setting" {
   scenarios.run(main, autostart: false, settings: [tokens_setting()], () => {
-    (flags, message) = each(
-      ("--nodes a,a", "listed twice"),
-      ("--nodes a,d", "no token for"),
-      ("--nodes a --lease 0s", "from 10ms to 1h"),
-      ("--nodes a,b --operators a", "a is a node"),
-      ("--nodes a,b --operators ops,b", "b is a node"),
-      ("--nodes a,b --operators nobody", "no token for nobody"),
-      ("--nodes a,b --operators ops,", "no token for"),
+    (setup, message) = each(
+      (Setup { nodes: "a,a" }, "listed twice"),
+      (Setup { nodes: "a,d" }, "no token for"),
+      (Setup { nodes: "a", lease: "0s" }, "from 10ms to 1h"),
+      (Setup { nodes: "a,b", operators: "a" }, "a is a node"),
+      (Setup { nodes: "a,b", operators: "ops,b" }, "b is a node"),
+      (Setup { nodes: "a,b", operators: "nobody" }, "no token for nobody"),
+      (Setup { nodes: "a,b", operators: "ops," }, "no token for"),
     )
-    ended = run_command("--listen 127.0.0.1:8090 {flags}")
+    ended = run_command(setup.command_line())
     expect ended.exit_code == 2
     expect ended.stderr.contains(message)
   })
 }
 
 test "an observer can't report or confirm" {
-  with_server(() => {
+  with_server(Setup {}, () => {
     connect("ops")
     expect send("ops", "REPORT 0:1 a") == "ERR not_a_node"
     expect send("ops", "STOPPED 0 0:1") == "ERR not_a_node"
@@ -128,7 +251,7 @@ test "a connection can't change whose it is" {
 test "the witness doesn't start if two nodes share a token" {
   tokens = "TOKENS=a:{token_of("a")},b:{token_of("a")}"
   scenarios.run(main, autostart: false, settings: [tokens], () => {
-    ended = run_command("--listen 127.0.0.1:8090 --nodes a,b")
+    ended = run_command(Setup { nodes: "a,b" }.command_line())
     expect ended.exit_code == 2
     expect ended.stderr.contains("no token can be repeated")
     expect not ended.stderr.contains(token_of("a"))
@@ -215,11 +338,10 @@ test "the heavier side carries on as soon as the other has confirmed stopping" {
 }
 
 test "README.md's example runs as it's shown, and the weights in --nodes decide it" {
-  flags = ["--listen", "127.0.0.1:8090", "--nodes", "a=2,b", "--lease", "5s"]
-  scenarios.run(main, settings: [tokens_setting()] + flags, () => {
+  with_server(Setup { nodes: "a=2,b", lease: "5s" }, () => {
     for name in ["a", "b"] { connect(name) }
     wait(6s)
-    for (name, request, reply) in [
+    play([
       ("a", "REPORT 0:40 b", "WAIT first_reports for=b"),
       ("b", "REPORT 0:40 a", "WAIT settling for=a"),
       ("a", "REPORT 0:40 b", "WAIT open_epoch epoch=1 group=a,b"),
@@ -232,14 +354,12 @@ test "README.md's example runs as it's shown, and the weights in --nodes decide 
       ("b", "STOPPED 1 1:55", "OK"),
       ("a", "REPORT 1:55", "WAIT open_epoch epoch=2 group=a"),
       ("a", "REPORT 2:55", "CONTINUE best_group epoch=2 group=a lease_ms=5000"),
-    ] {
-      expect send(name, request) == reply
-    }
+    ])
   })
 }
 
 test "a node with stale data copies from one that has opened the epoch" {
-  with_server(() => {
+  with_server(Setup {}, () => {
     connect_nodes()
     wait(11s)
     for name in ["a", "b", "c", "a"] { _ = send(name, "REPORT 0:0 a b c") }
@@ -277,7 +397,7 @@ test "the group and the newest version survive a power failure" {
 
 test "a restart with a shorter lease still waits out the longer one" {
   with_running_cluster(() => {
-    start(["--listen", "127.0.0.1:8090", "--nodes", "a,b,c", "--lease", "1s"])
+    start(Setup { lease: "1s" }.flags())
     power_loss()
     start([])
     reconnect("a")
@@ -322,7 +442,7 @@ test "an epoch that has ended stays ended after a power failure" {
 
 test "when a member is taken off the list, the others wait out its permission" {
   with_running_cluster(() => {
-    start(["--listen", "127.0.0.1:8090", "--nodes", "c,b"])
+    start(Setup { nodes: "c,b" }.flags())
     for name in ["b", "c"] { reconnect(name) }
     for _ in 0..2 {
       for name in ["b", "c"] {
@@ -342,7 +462,7 @@ test "when the list is reordered and added to, the same nodes carry on in the sa
     repeat([("b", "REPORT 1:100")], 11s)
     expect send("b", "REPORT 1:100") == "WAIT open_epoch epoch=2 group=b"
     power_loss()
-    start(["--listen", "127.0.0.1:8090", "--nodes", "c,ops,a,b"])
+    start(Setup { nodes: "c,ops,a,b" }.flags())
     for name in ["a", "b"] { reconnect(name) }
     connect("ops")
     expect send("b", "REPORT 1:100") == "WAIT open_epoch epoch=2 group=b"
@@ -360,14 +480,14 @@ test "a node that was given up for lost can't undo the writes made since the wit
     expect send("a", "REPORT 2:500").starts_with("CONTINUE")
 
     // a has the only up-to-date copy, and dies. b starts afresh, as README.md says, and writes.
-    start(["--listen", "127.0.0.1:8090", "--nodes", "b", "--data", "empty"])
+    start(Setup { nodes: "b", folder: "empty" }.flags())
     wait(11s)
     reconnect("b")
     epoch = send("b", "REPORT 1:100").trim_prefix("WAIT open_epoch epoch=").trim_suffix(" group=b")
     expect send("b", "REPORT {epoch}:120").starts_with("CONTINUE")
 
     // a is repaired, and comes back with its old copy, which has none of b's writes.
-    start(["--listen", "127.0.0.1:8090", "--nodes", "a,b", "--data", "empty"])
+    start(Setup { nodes: "a,b", folder: "empty" }.flags())
     wait(11s)
     for name in ["a", "b"] { reconnect(name) }
     _ = send("a", "REPORT 2:500")
@@ -377,41 +497,6 @@ test "a node that was given up for lost can't undo the writes made since the wit
 }
 
 // ## Accepting a loss
-
-const pair_flags: List<Text> = [
-  "--listen", "127.0.0.1:8090", "--nodes", "a,b", "--lease", "1s", "--operators", "ops",
-]
-
-// Each line has a caller, its request and the exact reply.
-fn play(lines: [(Str, Str, Str)]) {
-  for (name, request, reply) in lines { expect send(name, request) == reply }
-}
-
-// Starts a server with a lease of one second, and has a and b given permission in epoch 1.
-fn with_running_pair(scenario: fn()) {
-  scenarios.run(main, settings: [tokens_setting()] + pair_flags, () => {
-    for name in ["a", "b", "ops", "watch"] { connect(name) }
-    wait(1.2s)
-    play([
-      ("a", "REPORT 0:40 b", "WAIT first_reports for=b"),
-      ("b", "REPORT 0:40 a", "WAIT settling for=a"),
-      ("a", "REPORT 0:40 b", "WAIT open_epoch epoch=1 group=a,b"),
-      ("a", "REPORT 1:40 b", "CONTINUE best_group epoch=1 group=a,b lease_ms=1000"),
-      ("b", "REPORT 1:40 a", "CONTINUE best_group epoch=1 group=a,b lease_ms=1000"),
-    ])
-    scenario()
-  })
-}
-
-// Goes on from there, until a has died with writes that b lacks.
-fn with_lost_writer(scenario: fn()) {
-  with_running_pair(() => {
-    expect send("a", "REPORT 1:55 b").starts_with("CONTINUE")
-    repeat([("b", "REPORT 1:50")], 1.2s)
-    expect send("b", "REPORT 1:50") == "WAIT no_up_to_date_copy newest=1:55"
-    scenario()
-  })
-}
 
 test "an operator accepts the loss of a writer, and the log says so once" {
   with_lost_writer(() => {
@@ -424,7 +509,7 @@ test "an operator accepts the loss of a writer, and the log says so once" {
       ("ops", "ACCEPT_LOSS 1:55 1:50", "ERR not_stuck"),
     ])
     entry = "operator ops accepted a loss: lost=1:55 kept=1:50"
-    expect since.log_lines().count(line => line.contains(entry)) == 1
+    expect times_logged(since, entry) == 1
   })
 }
 
@@ -460,13 +545,9 @@ test "a loss is refused for the wrong caller or versions, and the connection sta
 }
 
 test "the operators are just those that are listed, and on an empty folder they're told no_epoch" {
-  (flags, operators): (List<Text>, List<Text>) = each(
-    ([], []),
-    (["--operators", "ops"], ["ops"]),
-    (["--operators", "watch,ops,watch"], ["ops", "watch"]),
-  )
-  settings = [tokens_setting(), "--listen", "127.0.0.1:8090", "--nodes", "a,b"] + flags
-  scenarios.run(main, settings: settings, () => {
+  (listed, operators): (Text?, List<Text>) =
+    each((none, []), ("ops", ["ops"]), ("watch,ops,watch", ["ops", "watch"]))
+  with_server(Setup { nodes: "a,b", operators: listed }, () => {
     for name in ["a", "ops", "watch"] {
       connect(name)
       expect send(name, "ACCEPT_LOSS 1:55 1:50")
@@ -501,7 +582,7 @@ test "the lost copy wins after all, if it's back before the new epoch opens" {
 test "an accepted loss survives a crash or a power failure" {
   with_lost_writer(() => {
     expect send("ops", "ACCEPT_LOSS 1:55 1:50") == "OK"
-    if each(true, false) { kill() } else { power_loss() }
+    crash()
     start([])
     for name in ["b", "ops"] { reconnect(name) }
     expect send("ops", "STATUS").lines()[0] == "OK nodes=2 epoch=1 ended=true group=a,b newest=1:50"
@@ -542,39 +623,13 @@ test "an acceptance that can't be saved isn't taken in or logged, and can be sen
 
 // ## One writer
 
-const b_writes = "CONTINUE best_group epoch=1 group=a,b,c lease_ms=1000 writer=b"
-
-fn writer_flags(nodes: Str, has_one_writer: Bool = true, lease: Str = "1s") -> List<Text> {
-  var flags: List<Text> = [
-    "--listen",
-    "127.0.0.1:8090",
-    "--nodes",
-    nodes,
-    "--lease",
-    lease,
-    "--operators",
-    "ops",
-  ]
-  if has_one_writer { flags.push("--one-writer") }
-  flags
-}
-
-fn status_line() -> Text { send("ops", "STATUS").lines()[0] }
-
-fn restart_with(flags: List<Text>) {
-  kill()
-  start(flags)
-  for name in ["a", "b", "c", "ops"] { reconnect(name) }
-}
-
-// Starts a server with --one-writer, and has all three nodes given permission in epoch 1, whose
-// writer is b.
-fn with_writer(scenario: fn()) {
-  scenarios.run(main, settings: [tokens_setting()] + writer_flags("a,b,c"), () => {
+test "the first epoch has a writer, and marks count only once it's approved" {
+  with_server(one_writer, () => {
     for name in ["a", "b", "c", "ops"] { connect(name) }
     wait(1.2s)
     expect status_line() == "OK nodes=3 epoch=0 ended=false group=- newest=0:0 writer=-"
     play([
+      ("ops", "MOVE_WRITER b", "ERR no_writer"),
       ("a", "REPORT 0:38 b c", "WAIT first_reports for=b,c"),
       ("c", "REPORT 0:38 a b", "WAIT first_reports for=b"),
       ("b", "REPORT 0:40 committed=30 a c", "WAIT settling for=a,c"),
@@ -584,13 +639,12 @@ fn with_writer(scenario: fn()) {
     ])
     expect status_line() == "OK nodes=3 epoch=1 ended=false group=a,b,c newest=1:40 writer=b"
     play([("a", "REPORT 1:40 b c", b_writes), ("c", "REPORT 1:40 a b", b_writes)])
-    scenario()
   })
 }
 
 test "a bad mark is a bad request, with or without the option" {
   with_writer(() => {
-    if each(false, true) { restart_with(writer_flags("a,b,c", has_one_writer: false)) }
+    if each(false, true) { restart_with(Setup { ..one_writer, has_one_writer: false }) }
     for request in [
       "REPORT 1:40 committed=41",
       "REPORT 1:40 committed=",
@@ -717,52 +771,29 @@ test "a writer whose report was overtaken reports again, and one that lost its d
 
 test "the writer outlasts restarts, until it's taken off the list" {
   with_writer(() => {
-    restart_with(writer_flags("c,b,a"))
+    restart_with(Setup { ..one_writer, nodes: "c,b,a" })
     expect send("a", "REPORT 1:40 b c").starts_with("WAIT starting left_ms=")
     expect send("c", "REPORT 1:40 a b").starts_with("WAIT starting left_ms=")
     expect send("b", "REPORT 1:55 committed=50 a c")
       == "CONTINUE best_group epoch=1 group=c,b,a lease_ms=1000 writer=b"
 
-    restart_with(writer_flags("a,b,c", has_one_writer: false))
+    restart_with(Setup { ..one_writer, has_one_writer: false })
     expect send("b", "REPORT 1:55 committed=50 a c").starts_with("WAIT starting left_ms=")
     expect status_line() == "OK nodes=3 epoch=1 ended=false group=a,b,c newest=1:55"
-    restart_with(writer_flags("a,c"))
+    restart_with(Setup { ..one_writer, nodes: "a,c" })
     expect status_line() == "OK nodes=2 epoch=1 ended=true group=a,c newest=1:55 writer=-"
-    restart_with(writer_flags("a,b,c"))
+    restart_with(one_writer)
     expect status_line() == "OK nodes=3 epoch=1 ended=true group=a,c newest=1:55 writer=-"
   })
 }
 
 // ## Moving the writer
 
-// Ends like `with_writer`, and passes on the time of b's report that got its CONTINUE. Each line
-// takes 100 ms in a scene, so pauses are counted from then.
-fn with_writer_to_move(scenario: fn(MonotonicTime)) {
-  scenarios.run(main, settings: [tokens_setting()] + writer_flags("a,b,c"), () => {
-    for name in ["a", "b", "c", "ops", "watch"] { connect(name) }
-    wait(1.2s)
-    play([
-      ("ops", "MOVE_WRITER b", "ERR no_writer"),
-      ("a", "REPORT 0:38 b c", "WAIT first_reports for=b,c"),
-      ("c", "REPORT 0:38 a b", "WAIT first_reports for=b"),
-      ("b", "REPORT 0:40 a c", "WAIT settling for=a,c"),
-      ("a", "REPORT 0:38 b c", "WAIT settling for=c"),
-      ("c", "REPORT 0:38 a b", "WAIT opening epoch=1 for=b"),
-    ])
-    renewed_at = Clock.monotonic()
-    play([
-      ("b", "REPORT 1:40 a c", b_writes),
-      ("a", "REPORT 1:40 b c", b_writes),
-      ("c", "REPORT 1:40 a b", b_writes),
-    ])
-    scenario(renewed_at)
-  })
-}
-
 const c_writes = "CONTINUE best_group epoch=2 group=a,b,c lease_ms=1000 writer=c"
 
 test "the named node becomes the writer, though other copies are longer" {
-  with_writer_to_move(renewed_at => {
+  with_server(one_writer, () => {
+    renewed_at = open_first_epoch()
     since = checkpoint()
     expect send("ops", "MOVE_WRITER c") == "OK"
     expect status_line()
@@ -785,7 +816,7 @@ test "the named node becomes the writer, though other copies are longer" {
 }
 
 test "on a busy cluster, a move waits for its node to get the writer's last committed writes" {
-  with_writer_to_move(_ => play([
+  with_writer(() => play([
     ("ops", "MOVE_WRITER c", "OK"),
     ("a", "REPORT 1:45 committed=42 b c", "WAIT settling for=b,c"),
     ("c", "REPORT 1:43 committed=42 a b", "WAIT settling for=b"),
@@ -799,7 +830,7 @@ test "on a busy cluster, a move waits for its node to get the writer's last comm
 }
 
 test "a second move replaces the first, and the old writer shuts down" {
-  with_writer_to_move(_ => play([
+  with_writer(() => play([
     ("ops", "MOVE_WRITER a", "OK"),
     ("ops", "MOVE_WRITER c", "OK"),
     ("b", "STOPPED 1 1:40", "OK"),
@@ -812,7 +843,7 @@ test "a second move replaces the first, and the old writer shuts down" {
 }
 
 test "a move is refused for the wrong caller or name, and the connection stays open" {
-  with_writer_to_move(_ => {
+  with_writer(() => {
     since = checkpoint()
     for (name, request, reply) in [
       ("c", "MOVE_WRITER c", "ERR not_an_operator"),
@@ -831,7 +862,7 @@ test "a move is refused for the wrong caller or name, and the connection stays o
 }
 
 test "a malformed move is a bad request, whoever sends it" {
-  with_writer_to_move(_ => {
+  with_writer(() => {
     request = each("MOVE_WRITER", "MOVE_WRITER a c", "MOVE_WRITER C")
     reply = write_bytes(each("ops", "c"), "{request}\n", 1s)
     expect reply.bytes() == "ERR bad_request\n" and reply.is_closed()
@@ -839,7 +870,7 @@ test "a malformed move is a bad request, whoever sends it" {
 }
 
 test "naming the current writer ends no epoch, and only drops a pending move" {
-  with_writer_to_move(_ => {
+  with_writer(() => {
     since = checkpoint()
     play([
       ("ops", "MOVE_WRITER b", "OK"),
@@ -857,13 +888,13 @@ test "naming the current writer ends no epoch, and only drops a pending move" {
     expect not since.was_logged("wasn't followed")
     for (name, count) in [("b", 2), ("c", 1)] {
       entry = "operator ops named the writer: {name}"
-      expect since.log_lines().count(line => line.contains(entry)) == count
+      expect times_logged(since, entry) == count
     }
   })
 }
 
 test "if the named node is cut off, all goes as without a move" {
-  with_writer_to_move(_ => {
+  with_writer(() => {
     since = checkpoint()
     play([
       ("ops", "MOVE_WRITER c", "OK"),
@@ -880,7 +911,7 @@ test "if the named node is cut off, all goes as without a move" {
 }
 
 test "if the writer dies during a move, a member with its writes takes over after four leases" {
-  with_writer_to_move(_ => {
+  with_writer(() => {
     since = checkpoint()
     play([
       ("ops", "MOVE_WRITER c", "OK"),
@@ -895,12 +926,12 @@ test "if the writer dies during a move, a member with its writes takes over afte
     expect send("a", "REPORT 1:45 committed=45 c") == "WAIT open_epoch epoch=2 group=a,c"
     expect status_line() == "OK nodes=3 epoch=2 ended=false group=a,c newest=1:45 writer=a"
     entry = "the move to c wasn't followed: the writer of epoch 2 is a"
-    expect since.log_lines().count(line => line.contains(entry)) == 1
+    expect times_logged(since, entry) == 1
   })
 }
 
 test "a move that can't be saved isn't taken in or logged, and can be sent again" {
-  with_writer_to_move(_ => {
+  with_writer(() => {
     since = checkpoint()
     set_disk_fault(each(:full, :error))
     expect send("ops", "MOVE_WRITER c") == "ERR try_later"
@@ -912,17 +943,17 @@ test "a move that can't be saved isn't taken in or logged, and can be sent again
 }
 
 test "a restart drops a move, but its epoch stays ended" {
-  with_writer_to_move(_ => {
+  with_writer(() => {
     ended = "OK nodes=3 epoch=1 ended=true group=a,b,c newest=1:40 writer=b"
     expect send("ops", "MOVE_WRITER c") == "OK"
     expect status_line() == "{ended} moving_to=c"
-    restart_with(writer_flags("a,b,c"))
+    restart_with(one_writer)
     expect status_line() == ended
-    restart_with(writer_flags("a,b,c", has_one_writer: false))
+    restart_with(Setup { ..one_writer, has_one_writer: false })
     expect send("ops", "MOVE_WRITER c") == "ERR no_writer"
 
     // Nor is there a writer to move once it's off the list.
-    restart_with(writer_flags("a,c"))
+    restart_with(Setup { ..one_writer, nodes: "a,c" })
     for name in ["c", "d"] { expect send("ops", "MOVE_WRITER {name}") == "ERR no_writer" }
   })
 }
@@ -930,7 +961,7 @@ test "a restart drops a move, but its epoch stays ended" {
 // ## Lulls
 
 test "after a lull during a split, the heavier side wins, though a lone node is back first" {
-  with_writer_to_move(_ => {
+  with_writer(() => {
     lines: List<(Str, Str, Str)> = [
       ("a", "REPORT 1:40", "WAIT settling for=b,c"),
       ("b", "REPORT 1:40 c", "WAIT settling for=c"),
@@ -963,7 +994,7 @@ test "after a lull during a split, the heavier side wins, though a lone node is 
 }
 
 test "a lull with no split changes nothing, and doesn't slow the next failover" {
-  with_writer_to_move(_ => {
+  with_writer(() => {
     wait(0.4s)
     expect send("a", "REPORT 1:40 b c") == b_writes
     wait(0.8s)
@@ -981,8 +1012,8 @@ test "a lull with no split changes nothing, and doesn't slow the next failover" 
 }
 
 test "after a lull that began at a start, every node is awaited for a lease" {
-  with_writer_to_move(_ => {
-    restart_with(writer_flags("a,b,c"))
+  with_writer(() => {
+    restart_with(one_writer)
     wait(1.4s)
     for _ in 0..2 {
       expect send("a", "REPORT 1:40") == "WAIT settling for=b,c"
@@ -996,8 +1027,8 @@ test "after a lull that began at a start, every node is awaited for a lease" {
 // ## Lost epochs
 
 test "a report of an unknown epoch holds up approvals, and is logged once" {
-  with_writer_to_move(_ => {
-    restart_with(writer_flags("a,b,c"))
+  with_writer(() => {
+    restart_with(one_writer)
     since = checkpoint()
     play([
       ("c", "REPORT 2:90 a", "ERR unknown_epoch"),
@@ -1008,23 +1039,23 @@ test "a report of an unknown epoch holds up approvals, and is logged once" {
     expect status_line() == "OK nodes=3 epoch=1 ended=false group=a,b,c newest=1:40 writer=b"
     repeat([("b", "REPORT 1:40")], 1.2s)
     expect send("b", "REPORT 1:40") == "WAIT open_epoch epoch=2 group=b"
-    expect since.log_lines().count(line => line.contains("node c reported unknown epoch 2")) == 1
+    expect times_logged(since, "node c reported unknown epoch 2") == 1
   })
 }
 
 test "a node is logged again when it begins to hold things up again" {
-  with_writer_to_move(_ => {
+  with_writer(() => {
     since = checkpoint()
     expect send("c", "REPORT 7:90 a b") == "ERR unknown_epoch"
     if each(true, false) { wait(1s) } else { expect send("c", "REPORT 1:40 a b") == b_writes }
     for _ in 0..2 { expect send("c", "REPORT 7:90 a b") == "ERR unknown_epoch" }
-    expect since.log_lines().count(line => line.contains("node c reported unknown epoch 7")) == 2
+    expect times_logged(since, "node c reported unknown epoch 7") == 2
   })
 }
 
 // c is refused just if its report is decided before epoch 2 is approved.
 test "when a report of the next epoch races with its approval, a refusal means no approval" {
-  with_writer_to_move(_ => {
+  with_writer(() => {
     for name in ["a", "c"] { expect send(name, "STOPPED 1 1:40") == "OK" }
     simulate(only: [], () => {
       requests = [("c", "REPORT 2:90"), ("b", "REPORT 1:40")]
@@ -1039,7 +1070,7 @@ test "when a report of the next epoch races with its approval, a refusal means n
 }
 
 test "a hold needs nothing saved, so a bad disk doesn't stop it" {
-  with_writer_to_move(_ => {
+  with_writer(() => {
     set_disk_fault(each(:full, :error), optional: true)
     expect send("c", "REPORT 2:90") == "ERR unknown_epoch"
     set_disk_fault(:ok)
@@ -1048,10 +1079,10 @@ test "a hold needs nothing saved, so a bad disk doesn't stop it" {
 }
 
 test "a start on a damaged folder says to replace the witness, and not to restore a backup" {
-  with_writer_to_move(_ => {
+  with_writer(() => {
     kill()
     for file in ["state.0", "state.1"] { write_file("data/{file}", "x".repeat(500)) }
-    ended = run_command(writer_flags("a,b,c").join(" "))
+    ended = run_command(one_writer.command_line())
     expect ended.exit_code == 4
     expect ended.stderr.contains("damaged") and not ended.stderr.contains("restore")
     expect ended.stderr.trim_end().ends_with("replace the witness")
@@ -1064,7 +1095,7 @@ test "a start on a damaged folder says to replace the witness, and not to restor
 fn hello(name: Str, number: Int) -> Text { send("{name} {number}", "HELLO {token_of(name)}") }
 
 test "each observer may have 16 connections at once, and nodes and operators have no limit" {
-  with_writer_to_move(_ => {
+  with_writer(() => {
     for number in 0..16 { expect hello("graph", number) == "OK graph" }
     reply = write_bytes("graph 16", "HELLO {token_of("graph")}\nSTATUS\n", 1s)
     expect reply.bytes() == "ERR try_later\n" and reply.is_closed()
@@ -1092,7 +1123,7 @@ test "each observer may have 16 connections at once, and nodes and operators hav
 }
 
 test "of an observer's HELLOs at the same time, just those that fit are accepted" {
-  with_server(() => {
+  with_server(Setup {}, () => {
     for number in 0..14 { expect hello("graph", number) == "OK graph" }
     simulate(only: [], () => {
       replies = tasks.map([14, 15, 16], number => hello("graph", number))
@@ -1103,60 +1134,39 @@ test "of an observer's HELLOs at the same time, just those that fit are accepted
 
 // ## Old leases
 
-fn restart_with_lease(lease: Str) { restart_with(writer_flags("a,b,c", lease: lease)) }
-
-// The node is told to wait this long, less the second at most that the scene's lines have taken.
-fn expect_start_to_take(name: Str, time: Duration) {
-  reply = send(name, "REPORT 1:40 a b c")
-  left = reply.strip_prefix("WAIT starting left_ms=")?.to_int() else panic("it got {reply}")
-  expect time.ms() - 1_000 < left <= time.ms()
-}
-
 test "a start waits out an earlier lease only while it may be running" {
-  with_writer_to_move(_ => {
-    restart_with_lease("1h")
-    restart_with_lease("1s")
+  with_writer(() => {
+    restart_with(Setup { ..one_writer, lease: "1h" })
+    restart_with(one_writer)
     expect_start_to_take("a", 1.1s)
 
-    restart_with_lease("3s")
+    restart_with(Setup { ..one_writer, lease: "3s" })
     for name in ["a", "b"] { expect_start_to_take(name, 3.3s) }
     expect send("c", "REPORT 1:40 a b")
       == "CONTINUE best_group epoch=1 group=a,b,c lease_ms=3000 writer=b"
 
-    restart_with_lease("1s")
+    restart_with(one_writer)
     expect_start_to_take("a", 3.3s)
-    restart_with_lease("1s")
+    restart_with(one_writer)
     for name in ["a", "b"] { expect_start_to_take(name, 3.3s) }
     expect send("c", "REPORT 1:40 a b") == b_writes
 
     repeat([("a", "REPORT 1:40 b c"), ("b", "REPORT 1:40 a c"), ("c", "REPORT 1:40 a b")], 3.6s)
-    restart_with_lease("1s")
+    restart_with(one_writer)
     expect_start_to_take("a", 1.1s)
   })
 }
 
 test "before the first group, even a run that takes in no report lengthens the next start's wait" {
-  scenarios.run(main, settings: [tokens_setting()] + writer_flags("a,b,c", lease: "1h"), () => {
+  with_server(Setup { ..one_writer, lease: "1h" }, () => {
     for name in ["a", "b", "c", "ops"] { connect(name) }
-    restart_with_lease("1s")
+    restart_with(one_writer)
     for name in ["a", "b"] { _ = send(name, "REPORT 1:40 a b c") }
     expect_start_to_take("c", 66m)
   })
 }
 
 // ## Races and faults
-
-// Sends one request on a connection of its own, and returns the reply to it, if there was one.
-fn ask(name: Str, request: Str) -> Text {
-  connection = "{name} {Clock.monotonic_micros()}"
-  reply = write_bytes_until(
-    connection,
-    "HELLO {token_of(name)}\n{request}\n",
-    1s,
-    so_far => so_far.bytes().count(byte => byte == '\n') == 2,
-  )
-  reply.bytes().utf8_lossy().lines().get(1) else ""
-}
 
 test "when every node reports a split at once, only one wins" {
   with_running_cluster(() => {
@@ -1248,7 +1258,7 @@ test "whatever fails in an approval, a restart doesn't resume it while the old g
     is_c_serving = ask("c", "REPORT 1:100 a b").starts_with("CONTINUE")
     expect not (is_c_serving and verdict.starts_with("WAIT open_epoch"))
 
-    if each(true, false) { kill() } else { power_loss() }
+    crash()
     start([])
     _ = ask("b", "REPORT 1:100 a")
     if is_c_serving {
@@ -1285,7 +1295,7 @@ test "of two acceptances at once, just one is accepted" {
 test "whatever fails in an acceptance, it's saved whole or not at all, and OK means that it's saved" {
   with_lost_writer(() => {
     reply = simulate(() => ask("ops", "ACCEPT_LOSS 1:55 1:50"))
-    if each(true, false) { kill() } else { power_loss() }
+    crash()
     start([])
     status = ask("watch", "STATUS").lines()[0]
     if status != "OK nodes=2 epoch=1 ended=true group=a,b newest=1:50" {
@@ -1310,7 +1320,7 @@ test "when the members report a handover at once, the writer stays the writer" {
 test "whatever fails as the writer is replaced, a restart doesn't let both write" {
   with_running_cluster(() => {
     connect("ops")
-    restart_with(["--listen", "127.0.0.1:8090", "--nodes", "a,b,c", "--one-writer"])
+    restart_with(Setup { has_one_writer: true })
     for _ in 0..2 {
       wait(4s)
       for name in ["a", "b"] { _ = send(name, "REPORT 1:100 a b") }
@@ -1325,7 +1335,7 @@ test "whatever fails as the writer is replaced, a restart doesn't let both write
     // a's first report makes b the writer. If that fails, its second resumes epoch 1.
     (verdict, renewal) = simulate(() => (ask("a", "REPORT 1:100 b"), ask("a", "REPORT 1:100 b c")))
     is_a_writing = renewal.ends_with(" writer=a")
-    if each(true, false) { kill() } else { power_loss() }
+    crash()
     start([])
     _ = ask("a", "REPORT 1:100 b")
     is_b_writing = ask("b", "REPORT 2:110 committed=100 a").ends_with(" writer=b")
@@ -1335,7 +1345,7 @@ test "whatever fails as the writer is replaced, a restart doesn't let both write
 }
 
 test "of two moves at once, the one that's left pending chooses the writer" {
-  with_writer_to_move(_ => {
+  with_writer(() => {
     expect send("again", "HELLO {token_of("ops")}") == "OK ops"
     requests = [("ops", "MOVE_WRITER a"), ("again", "MOVE_WRITER c"), ("b", "STOPPED 1 1:40")]
     simulate(only: [], () => {
@@ -1348,7 +1358,8 @@ test "of two moves at once, the one that's left pending chooses the writer" {
 }
 
 test "when a move races with the writer's renewal, the new permission is waited for too" {
-  with_writer_to_move(renewed_at => {
+  with_server(one_writer, () => {
+    renewed_at = open_first_epoch()
     wait(renewed_at + 0.7s - Clock.monotonic())
     requests = [("ops", "MOVE_WRITER c"), ("b", "REPORT 1:40 a c")]
     simulate(only: [], () => {
@@ -1367,9 +1378,9 @@ test "when a move races with the writer's renewal, the new permission is waited 
 }
 
 test "whatever fails in a move, OK means that the epoch stays ended" {
-  with_writer_to_move(_ => {
+  with_writer(() => {
     reply = simulate(() => ask("ops", "MOVE_WRITER c"))
-    if each(true, false) { kill() } else { power_loss() }
+    crash()
     start([])
     status = ask("watch", "STATUS").lines()[0]
     if status != "OK nodes=3 epoch=1 ended=true group=a,b,c newest=1:40 writer=b" {
@@ -1381,15 +1392,15 @@ test "whatever fails in a move, OK means that the epoch stays ended" {
 
 test "whatever fails as a longer lease is first used, the next start waits it out" {
   set_time_limit(120s)
-  with_writer_to_move(_ => {
-    restart_with_lease("1m")
+  with_writer(() => {
+    restart_with(Setup { ..one_writer, lease: "1m" })
     verdict = simulate(() => {
       for name in ["a", "b"] { _ = ask(name, "REPORT 1:40 a b c") }
       ask("c", "REPORT 1:40 a b")
     })
 
-    if each(true, false) { kill() } else { power_loss() }
-    start(writer_flags("a,b,c"))
+    crash()
+    start(one_writer.flags())
     reconnect("a")
     if verdict.starts_with("CONTINUE") { expect_start_to_take("a", 66s) }
   })
