@@ -5,15 +5,13 @@
 import error
 import exec
 import net
-import settings
 import tasks
+import ./server { ask, check }
 
 const size = 16
 const operator = size  // Its name, token and connection come after the nodes'.
 
 fn name_of(node: Int) -> Text { "n{node.zero_pad(2)}".pad_end(253, 'x') }
-
-fn token_of(node: Int) -> Text { "token-0123456789abcdef-{node}" }
 
 fn names_of(first: Int, end: Int, separator: Str) -> Text {
   List.filled_by(end - first, i => name_of(first + i)).join(separator)
@@ -25,13 +23,11 @@ fn with_server(
   is_killed: Bool,
   has_one_writer: Bool = false,
 ) {
-  program = Env.get("PROGRAM") else panic("PROGRAM isn't set")
-  port = settings.port("PORT") else panic("PORT isn't set")
   nodes = List.filled_by(size, node => "{name_of(node)}=1000000").join(",")
-  tokens = List.filled_by(size + 1, node => "{name_of(node)}:{token_of(node)}").join(",")
+  names = List.filled_by(size + 1, name_of)
   var flags: List<Text> = [
     "--listen",
-    "127.0.0.1:{port}",
+    "127.0.0.1:{server.port()}",
     "--nodes",
     nodes,
     "--lease",
@@ -40,45 +36,9 @@ fn with_server(
     name_of(operator),
   ]
   if has_one_writer { flags.push("--one-writer") }
-  command = exec.any_program(program, flags)
-  start = exec.Start {
-    output: :pipe,
-    error: :inherit,
-    env: [exec.Variable { name: "TOKENS", value: tokens }],
-  }
-
-  :started(server) = exec.start(command, start) else panic("the server didn't start")
-  if Exec.stream(server, :output)?.next() is none { panic("the server didn't start") }
-
-  var clients = List<net.Conn>()
-  for node in 0..=operator {
-    clients.push(net.connect("127.0.0.1", port))
-    check(ask(clients[node], "HELLO {token_of(node)}"), "OK {name_of(node)}\n")
-  }
-
-  work(clients)
-  if is_killed {
-    _ = exec.stop(server, :kill, 10s)
-  } else if exec.stop(server, :term, 10s) is not :exited(0) {
-    panic("the server didn't stop cleanly")
-  }
-}
-
-fn ask(client: net.Conn, request: Str, lines: Int = 1) -> Text {
-  client.add("{request}\n".bytes)
-  var reply = ""
-  while reply.count("\n") < lines {
-    reply.add((client.next() else panic("no reply")).utf8_lossy())
-  }
-
-  reply
-}
-
-fn check(reply: Str, start: Str) {
-  if not reply.starts_with(start) {
-    Log.line("expected {start}, but got {reply}")
-    panic("a wrong reply")
-  }
+  running = server.start(exec.any_program(server.program(), flags), [server.tokens_for(names)])
+  work(names.map(name => server.sign_in(name)))
+  if is_killed { _ = exec.stop(running, :kill, 10s) } else { server.stop(running) }
 }
 
 // Has the nodes in a range report that they hear each other, until all their replies begin alike.
