@@ -107,8 +107,8 @@ fn times_logged(since: scenarios.Checkpoint, entry: Str) -> Int {
 }
 
 // The node is told to wait this long, less the second at most that the scene's lines have taken.
-fn expect_start_to_take(name: Str, time: Duration) {
-  reply = send(name, "REPORT 1:40 a b c")
+fn expect_start_to_take(name: Str, time: Duration, report: Str = "REPORT 1:40 a b c") {
+  reply = send(name, report)
   left = reply.strip_prefix("WAIT starting left_ms=")?.to_int() else panic("it got {reply}")
   expect time.ms() - 1_000 < left <= time.ms()
 }
@@ -609,6 +609,42 @@ test "when a whole epoch is lost, its number isn't used again" {
   })
 }
 
+test "if an opener dies before anyone has caught up, it takes an operator, though no write is lost" {
+  with_writer(() => {
+    play([
+      ("c", "STOPPED 1 1:40", "OK"),
+      ("a", "REPORT 1:40 b", "WAIT settling for=b"),
+      ("b", "REPORT 1:40 a", "WAIT open_epoch epoch=2 group=a,b"),
+      ("b", "REPORT 2:40 a", "CONTINUE best_group epoch=2 group=a,b lease_ms=1000 writer=b"),
+      ("a", "REPORT 1:40", "WAIT settling for=b"),
+    ])
+    repeat([("a", "REPORT 1:40")], 1.2s)
+    play([
+      ("a", "REPORT 1:40", "WAIT no_up_to_date_copy newest=2:40"),
+      ("ops", "ACCEPT_LOSS 2:40 1:40", "OK"),
+      ("a", "REPORT 1:40", "WAIT open_epoch epoch=3 group=a"),
+    ])
+  })
+}
+
+test "before the first group, only an empty folder clears a version that's too high" {
+  with_server(one_writer, () => {
+    for name in ["a", "b", "c", "ops"] { connect(name) }
+    wait(1.2s)
+    play([
+      ("a", "REPORT 0:4000 b c", "WAIT first_reports for=b,c"),
+      ("a", "REPORT 0:40 b c", "WAIT first_reports for=b,c"),
+      ("b", "REPORT 0:40 a c", "WAIT first_reports for=c"),
+      ("c", "REPORT 0:40 a b", "WAIT no_up_to_date_copy newest=0:4000"),
+      ("ops", "ACCEPT_LOSS 0:4000 0:40", "ERR no_epoch"),
+    ])
+    restart_with(one_writer)
+    expect status_line() == "OK nodes=3 epoch=0 ended=false group=- newest=0:4000 writer=-"
+    restart_with(Setup { ..one_writer, folder: "empty" })
+    expect status_line() == "OK nodes=3 epoch=0 ended=false group=- newest=0:0 writer=-"
+  })
+}
+
 test "an acceptance that can't be saved isn't taken in or logged, and can be sent again" {
   with_lost_writer(() => {
     since = checkpoint()
@@ -766,6 +802,37 @@ test "a writer whose report was overtaken reports again, and one that lost its d
     ("c", "REPORT 1:51 a b", "WAIT writer_report for=b"),
     ("b", "REPORT 0:0 a c", "WAIT opening epoch=2 for=a"),
     ("a", "REPORT 1:51 b c", "WAIT open_epoch epoch=2 group=a,b,c"),
+  ]))
+}
+
+test "an opener that can't mark its copy holds everyone up, until it falls silent" {
+  with_writer(() => {
+    play([
+      ("b", "STOPPED 1 1:40", "OK"),
+      ("a", "REPORT 1:40 c", "WAIT settling for=c"),
+      ("c", "REPORT 1:40 a", "WAIT opening epoch=2 for=a"),
+      ("a", "REPORT 1:40 c", "WAIT open_epoch epoch=2 group=a,c"),
+    ])
+    repeat([("a", "REPORT 1:40 c"), ("c", "REPORT 1:40 a")], 2s)
+    expect send("c", "REPORT 1:40 a") == "WAIT opening epoch=2 for=a"
+    repeat([("c", "REPORT 1:40 a")], 1.4s)
+    expect send("c", "REPORT 1:40 a") == "WAIT open_epoch epoch=3 group=c"
+  })
+}
+
+test "fresher copies break a tie, and the node that lost rejoins when its link comes back" {
+  with_writer(() => play([
+    ("b", "REPORT 1:45 a", "WAIT settling for=a,c"),
+    ("a", "REPORT 1:45 b c", "WAIT settling for=c"),
+    ("c", "REPORT 1:40 a", "STOP fewer_fresh_copies epoch=1 winner=a,b"),
+    ("c", "STOPPED 1 1:40", "OK"),
+    ("b", "REPORT 1:45 a", "WAIT open_epoch epoch=2 group=a,b"),
+    ("b", "REPORT 2:45 a", "CONTINUE best_group epoch=2 group=a,b lease_ms=1000 writer=b"),
+    ("c", "REPORT 1:40 a b", "STOP stale_data epoch=2 winner=a,b"),
+    ("b", "REPORT 2:45 a c", "CONTINUE until_replaced epoch=2 group=a,b lease_ms=1000 writer=b"),
+    ("a", "REPORT 1:45 b c", "WAIT catch_up epoch=2 group=a,b source=b"),
+    ("c", "REPORT 1:40 a b", "WAIT writer_report for=b"),
+    ("b", "REPORT 2:45 a c", "WAIT open_epoch epoch=3 group=a,b,c"),
   ]))
 }
 
@@ -1050,6 +1117,45 @@ test "a node is logged again when it begins to hold things up again" {
     if each(true, false) { wait(1s) } else { expect send("c", "REPORT 1:40 a b") == b_writes }
     for _ in 0..2 { expect send("c", "REPORT 7:90 a b") == "ERR unknown_epoch" }
     expect times_logged(since, "node c reported unknown epoch 7") == 2
+  })
+}
+
+test "a restart forgets a hold, and a node wins alone if only its report gets in before a lull" {
+  with_writer(() => {
+    play([
+      ("c", "REPORT 2:90 a b", "ERR unknown_epoch"),
+      ("a", "REPORT 1:40", "WAIT unknown_epoch for=c"),
+    ])
+    kill()
+    start([])
+    for name in ["a", "b"] { reconnect(name) }
+    expect_start_to_take("a", 1.1s, report: "REPORT 1:40")
+    wait(1.4s)
+    play([
+      ("a", "REPORT 1:40", "WAIT open_epoch epoch=2 group=a"),
+      ("b", "REPORT 1:40 c", "STOP lost_tie epoch=2 winner=a"),
+    ])
+  })
+}
+
+test "a refused report holds up a move, which is then followed" {
+  with_writer(() => {
+    since = checkpoint()
+    play([
+      ("ops", "MOVE_WRITER c", "OK"),
+      ("b", "STOPPED 1 1:40", "OK"),
+      ("b", "REPORT 2:40", "ERR unknown_epoch"),
+      ("a", "REPORT 1:40 c", "WAIT unknown_epoch for=b"),
+      ("c", "REPORT 1:40 a", "WAIT unknown_epoch for=b"),
+    ])
+    expect status_line()
+      == "OK nodes=3 epoch=1 ended=true group=a,b,c newest=1:40 writer=b moving_to=c"
+    play([
+      ("b", "REPORT 1:40", "STOP outweighed epoch=2 winner=a,c"),
+      ("c", "REPORT 1:40 a", "WAIT open_epoch epoch=2 group=a,c"),
+    ])
+    expect since.was_logged(`approved epoch 2 for "a,c" writer=c`)
+    expect not since.was_logged("wasn't followed")
   })
 }
 
