@@ -74,6 +74,14 @@ fn running(has_one_writer: Bool = false, nodes: Str = "a,b,c") -> Bench {
   bench
 }
 
+// The others have fallen silent, and this node has just been told to open epoch 2 by itself.
+fn left_alone(name: Str) -> Bench {
+  var bench = running()
+  bench.repeat(11s, name[0], "")
+  expect bench.report(name[0], "") == :wait(:open_epoch(2, group_of(name)))
+  bench
+}
+
 test "the first group waits until every node has reported" {
   var bench = Bench()
   expect bench.report('a', "b", at(0, 0)) == :wait(:first_reports(group_of("bc")))
@@ -166,9 +174,7 @@ test "after a restart, a new group waits out the longest lease that may be runni
 }
 
 test "a group that works carries on while a larger one has to wait" {
-  var bench = running()
-  bench.repeat(11s, 'a', "")
-  _ = bench.report('a', "")
+  var bench = left_alone("a")
   bench.restart()
   expect bench.report('b', "a") == :wait(:starting(11s))
   expect bench.report('a', "b", at(2, 100))
@@ -176,9 +182,7 @@ test "a group that works carries on while a larger one has to wait" {
 }
 
 test "a node that was left behind can't win, even if the new group reported no writes" {
-  var bench = running()
-  bench.repeat(11s, 'a', "")
-  _ = bench.report('a', "")
+  var bench = left_alone("a")
   expect bench.report('a', "", at(2, 100)) is :carry_on(_, 2, _, _, _)
 
   bench.now += 1h
@@ -186,9 +190,7 @@ test "a node that was left behind can't win, even if the new group reported no w
 }
 
 test "a node that rejoins has to catch up, and the others don't wait for it" {
-  var bench = running()
-  bench.repeat(11s, 'b', "")
-  _ = bench.report('b', "")
+  var bench = left_alone("b")
   _ = bench.report('b', "", at(2, 120))
   expect bench.report('a', "b", at(1, 150)) == :stop(:stale_data, 2, group_of("b"))
 
@@ -202,9 +204,7 @@ test "a node that rejoins has to catch up, and the others don't wait for it" {
 }
 
 test "a group that vanishes before it catches up takes nothing with it" {
-  var bench = running()
-  bench.repeat(11s, 'a', "")
-  expect bench.report('a', "") == :wait(:open_epoch(2, group_of("a")))
+  var bench = left_alone("a")
   bench.repeat(10s, 'b', "")
   expect bench.report('b', "") == :wait(:open_epoch(3, group_of("b")))
 }
@@ -278,17 +278,13 @@ test "a version counts even if its report is told to wait" {
 }
 
 test "a version counts even if it comes in a late confirmation, from outside the group" {
-  var bench = running()
-  bench.repeat(11s, 'a', "")
-  expect bench.report('a', "") == :wait(:open_epoch(2, group_of("a")))
+  var bench = left_alone("a")
   bench.stop('b', 1, at(1, 101))
   expect bench.report('a', "", at(2, 100)) == :wait(:no_up_to_date_copy(at(1, 101)))
 }
 
 test "a node outside the group can't end its epoch" {
-  var bench = running()
-  bench.repeat(11s, 'a', "")
-  _ = bench.report('a', "")
+  var bench = left_alone("a")
   bench.stop('b', 2)
   expect bench.report('a', "", at(2, 100)) is :carry_on(_, 2, _, _, _)
   expect bench.stop('a', 3) fails UnknownEpoch {}
@@ -404,9 +400,7 @@ test "a loss can't be accepted before the first group, or while the newest copy 
 }
 
 test "either of two copies may be kept if neither is ahead, but not one that's behind or silent" {
-  var bench = running()
-  bench.repeat(11s, 'a', "")
-  _ = bench.report('a', "")
+  var bench = left_alone("a")
   _ = bench.report('a', "", at(2, 200))
   _ = bench.report('a', "", at(2, 190))
   bench.now += 10s
@@ -683,10 +677,10 @@ test "before an epoch is open, a move is followed just if its node is up to date
 // ## Lulls
 
 type Side = left | middle | right
-type Second = Int where 0 <= it < 10
+type Seconds = Int where 0 <= it < 10
 
 // Where a node is during a lull, and how long after the lull it starts to report again.
-data Comeback { side: Side, after: Second }
+data Comeback { side: Side, after: Seconds }
 
 test "whatever the lull, if all are back within a lease, only the heaviest side is ever chosen" (
   comebacks: [Comeback; 3],
@@ -780,9 +774,7 @@ test "a STOPPED that withdraws no report ends no wait" {
 }
 
 test "a group that works carries on while a node outside it is awaited" {
-  var bench = running()
-  bench.repeat(11s, 'a', "")
-  _ = bench.report('a', "")
+  var bench = left_alone("a")
   for letter in "bc".bytes { _ = bench.report(letter, "") }
   _ = bench.report('a', "b", at(2, 100))
   bench.now += 11s
@@ -796,12 +788,13 @@ test "a group that works carries on while a node outside it is awaited" {
 // ## Lost epochs
 
 type Letter = u8 where 'a' <= it <= 'c'
+type EpochCount = Int where 0 <= it < 10
 
-data Turn { letter: Letter, hears: u8, is_stopping: Bool, after: Second }
+data Turn { letter: Letter, hears: u8, is_stopping: Bool, after: Seconds }
 
 test "whatever the others do, no epoch is used again while a node that has been in it reports" (
   ahead: Letter,
-  lost_epochs: Second,
+  lost_epochs: EpochCount,
   turns: List<Turn>,
   has_one_writer: Bool,
 ) {
@@ -857,9 +850,7 @@ test "each refused node is named, ahead of a start, and a refused STOPPED holds 
 }
 
 test "a group that works carries on while a refused report holds up a better one" {
-  var bench = running()
-  bench.repeat(11s, 'a', "")
-  _ = bench.report('a', "")
+  var bench = left_alone("a")
   expect bench.report('c', "", at(3, 100)) fails UnknownEpoch {}
   expect bench.report('a', "b", at(2, 100)) == :carry_on(:best_group, 2, group_of("a"), 10s, none)
   expect bench.report('b', "a") == :wait(:unknown_epoch(group_of("c")))
