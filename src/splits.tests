@@ -54,35 +54,52 @@ type Body =
 
 data Message { due: MonotonicTime, node: Node, asked_at: MonotonicTime, body: Body }
 
-type World {
-  rng: random.Rng,
-  now: MonotonicTime,
-  witness: Witness,
-  longest_lease: Lease = 1s,  // of any that the operator has started the witness with
-  machines: List<Machine> = List.filled(size, Machine {}),
-  in_flight: List<Message> = [],
-  stalled_until: MonotonicTime = MonotonicTime.distant_past(),  // Requests queue up until then.
+// What a test turns on or off. Links, delays, stalls and restarts are all under `is_faulty`.
+data Switches {
   is_faulty: Bool = true,
-  transfer_time: Duration = 0s,
-  write_count: Int = 0,
+  sends_marks: Bool,
+  flips_one_writer: Bool = false,  // A restart may turn --one-writer on or off.
+  accepts_losses: Bool = false,
+  moves_writer: Bool = false,
+}
+
+// The move that the operator is waiting on.
+data MoveRequest { machine: Node, at: MonotonicTime }
+
+// What the checks remember of the run.
+data Ledger {
   // those in a report that was answered with CONTINUE, or on every member's copy in their epoch
   safe_writes: List<Int> = [],
   // those that a member made in its epoch after another had been told to serve in a later one
   overlapping_writes: List<Int> = [],
   served_epoch: Epoch = 0,             // the latest in which a node was told to serve
+  loss_epoch: Epoch = 0,               // the one that the latest acceptance of a loss ended
   newest_shown: Replica = Replica {},  // the newest copy in any request that the witness accepted
   approved: Group = Group {},          // the machines of the latest approved group
-  is_replacing: Bool = false,          // A replacement witness has approved nothing yet.
-  sends_marks: Bool,
-  switches_option: Bool = false,  // A restart may turn --one-writer on or off.
-  has_operator: Bool = false,
-  loss_epoch: Epoch = 0,      // the one that the latest acceptance of a loss ended
-  lost_write_count: Int = 0,  // of safe writes that acceptances gave up
-  moves_writer: Bool = false,
-  named: Node? = none,  // the machine of the move that the operator is waiting on
-  named_at: MonotonicTime = MonotonicTime.distant_past(),
-  moved_count: Int = 0,      // of epochs whose writer was the named machine
-  move_wait_count: Int = 0,  // of replies that said that it was behind
+}
+
+// These only show that the trouble is enough to reach the cases that matter.
+data Counts {
+  lost_writes: Int = 0,     // safe writes that acceptances gave up
+  followed_moves: Int = 0,  // epochs whose writer was the named machine
+  move_waits: Int = 0,      // replies that said that it was behind
+}
+
+type World {
+  rng: random.Rng,
+  now: MonotonicTime,
+  witness: Witness,
+  longest_lease: Lease = 1s,   // of any that the operator has started the witness with
+  is_replacing: Bool = false,  // A replacement witness has approved nothing yet.
+  move: MoveRequest? = none,
+  machines: List<Machine> = List.filled(size, Machine {}),
+  last_write: Int = 0,
+  in_flight: List<Message> = [],
+  stalled_until: MonotonicTime? = none,  // Requests queue up until then.
+  transfer_time: Duration = 0s,
+  switches: Switches,
+  ledger: Ledger = Ledger {},
+  counts: Counts = Counts {},
 }
 
 fn World.new(seed: u64, has_one_writer: Bool = false) -> World {
@@ -94,7 +111,7 @@ fn World.new(seed: u64, has_one_writer: Bool = false) -> World {
     rng,
     now,
     witness: Witness(roster, 1s, Record {}, now, has_one_writer),
-    sends_marks: has_one_writer,
+    switches: Switches { sends_marks: has_one_writer },
   }
 }
 
@@ -150,9 +167,14 @@ fn World.restart(edit self, roster: Cluster) { @restart_with(roster, 500ms * @rn
 
 fn World.restart_with(edit self, roster: Cluster, lease: Lease) {
   saved = to_saved(@witness.cluster, @witness.record)
-  has_one_writer = if @switches_option { @rng.chance(0.5) } else { @witness.has_one_writer }
+  has_one_writer = if @switches.flips_one_writer {
+    @rng.chance(0.5)
+  } else {
+    @witness.has_one_writer
+  }
+
   @witness = Witness(roster, lease, from_saved(roster, saved), @now, has_one_writer)
-  @named = none
+  @move = none
   @longest_lease = max(@longest_lease, lease)
 }
 
@@ -160,7 +182,7 @@ fn World.restart_with(edit self, roster: Cluster, lease: Lease) {
 fn World.replace_witness(edit self, roster: Cluster) {
   @witness = Witness(roster, @longest_lease, Record {}, @now, @witness.has_one_writer)
   @in_flight.retain(message => message.body is :order(_) | :confirmed)
-  @newest_shown = Replica {}
+  @ledger.newest_shown = Replica {}
   @is_replacing = true
 }
 
@@ -169,22 +191,24 @@ fn World.replace_witness(edit self, roster: Cluster) {
 fn World.finish_replacing(edit self) {
   @is_replacing = false
   var kept = List.filled_by(@witness.cluster.voters.size, at => @machines[@machine_at(at)].replica)
-  if kept.all(replica => replica.epoch < @served_epoch) {
-    kept = [@newest_shown]
-    @overlapping_writes.clear()
+  if kept.all(replica => replica.epoch < @ledger.served_epoch) {
+    kept = [@ledger.newest_shown]
+    @ledger.overlapping_writes.clear()
   }
 
-  while not kept.any(replica => replica.writes.starts_with(@safe_writes)) { _ = @safe_writes.pop() }
+  while not kept.any(replica => replica.writes.starts_with(@ledger.safe_writes)) {
+    _ = @ledger.safe_writes.pop()
+  }
 }
 
 // An impatient operator asks to keep this machine's copy, whether or not the cluster is stuck.
 fn World.try_to_accept_loss(edit self, node: Node) {
   kept = @machines[node].reported
-  loss = Loss { lost: @newest_shown.version(), kept: kept.version() }
+  loss = Loss { lost: @ledger.newest_shown.version(), kept: kept.version() }
   @witness.accept_loss(loss, @now) catch _ { return }
-  @loss_epoch = @witness.record.epoch
-  @newest_shown = kept
-  @overlapping_writes.clear()
+  @ledger.loss_epoch = @witness.record.epoch
+  @ledger.newest_shown = kept
+  @ledger.overlapping_writes.clear()
   @give_up_writes_missing_from(kept)
 }
 
@@ -192,28 +216,27 @@ fn World.writer(self) -> Node? { @witness.writer().map(at => @machine_at(at)) }
 
 fn World.try_to_move_writer(edit self, node: Node) {
   @witness.move_writer(names[node], @now) catch _ { return }
-  @named = if node == @writer() { none } else { node }
-  @named_at = @now
+  @move = if node == @writer() { none } else { MoveRequest { machine: node, at: @now } }
 }
 
 // A named member is the next writer if it's up to date, and for four leases if it had joined the
 // open epoch.
 fn World.check_move(edit self, ended_epoch: Epoch) {
-  node = @named.take() else return
-  if @writer() == node { @moved_count += 1 }
+  MoveRequest { machine: node, at } = @move.take() else return
+  if @writer() == node { @counts.followed_moves += 1 }
   reported = @machines[node].reported
-  is_up_to_date = reported.version().covers(@newest_shown.version())
-  had_joined = reported.epoch == ended_epoch and @newest_shown.epoch == ended_epoch
-  is_waited_for = had_joined and @now < @named_at + @witness.lease * 4
-  if @approved.has(node) {
+  is_up_to_date = reported.version().covers(@ledger.newest_shown.version())
+  had_joined = reported.epoch == ended_epoch and @ledger.newest_shown.epoch == ended_epoch
+  is_waited_for = had_joined and @now < at + @witness.lease * 4
+  if @ledger.approved.has(node) {
     expect (@writer() == node) == (is_up_to_date or is_waited_for)
   }
 }
 
 fn World.give_up_writes_missing_from(edit self, replica: Replica) {
-  while not replica.writes.starts_with(@safe_writes) {
-    _ = @safe_writes.pop()
-    @lost_write_count += 1
+  while not replica.writes.starts_with(@ledger.safe_writes) {
+    _ = @ledger.safe_writes.pop()
+    @counts.lost_writes += 1
   }
 }
 
@@ -221,9 +244,9 @@ fn World.give_up_writes_missing_from(edit self, replica: Replica) {
 
 fn World.post(edit self, node: Node, asked_at: MonotonicTime, body: Body) {
   if not @machines[node].reaches_witness { return }
-  delay = if @is_faulty and @rng.chance(0.03) { tick * @rng.below(60) } else { 0s }
+  delay = if @switches.is_faulty and @rng.chance(0.03) { tick * @rng.below(60) } else { 0s }
   is_request = body is :report(_, _, _) | :stopped(_, _, _)
-  due = if is_request { max(@now + delay, @stalled_until) } else { @now + delay }
+  due = if is_request { max(@now + delay, @stalled_until else @now) } else { @now + delay }
   @in_flight.push(Message { due, node, asked_at, body })
 }
 
@@ -238,19 +261,19 @@ fn World.deliver(edit self, message: Message) {
       epoch_before = @witness.record.epoch
       verdict = @witness.report(position, @positions_of(hears), replica.version(), mark, @now)
       if @witness.record.epoch != epoch_before {
-        @approved = @machines_in(@witness.record.group)
+        @ledger.approved = @machines_in(@witness.record.group)
         if @is_replacing { @finish_replacing() }
         @check_move(epoch_before)
       }
 
-      if verdict is :wait(:moving(_, _)) { @move_wait_count += 1 }
+      if verdict is :wait(:moving(_, _)) { @counts.move_waits += 1 }
 
       order = @order_for(verdict)
       if order is :serve(epoch, _, _, writer) {
         expect (writer is not none) == @witness.has_one_writer
         if writer is some(named) { expect @machines[named].opened == epoch }
-        expect epoch == replica.epoch and epoch >= @served_epoch
-        @served_epoch = epoch
+        expect epoch == replica.epoch and epoch >= @ledger.served_epoch
+        @ledger.served_epoch = epoch
         @keep_safe(replica.writes[..protected])
       }
 
@@ -270,8 +293,8 @@ fn World.deliver(edit self, message: Message) {
 
 fn World.cause_trouble(edit self) {
   node = @rng.below(size)
-  if @has_operator and @rng.chance(0.3) { @try_to_accept_loss(node) }
-  if @moves_writer and @rng.chance(0.03) { @try_to_move_writer(node) }
+  if @switches.accepts_losses and @rng.chance(0.3) { @try_to_accept_loss(node) }
+  if @switches.moves_writer and @rng.chance(0.03) { @try_to_move_writer(node) }
   match @rng.below(120) {
     0 | 1 => @machines[node].hears = Group { bits: u16(@rng.below(16)) }
     2 => {
@@ -293,7 +316,7 @@ fn World.cause_trouble(edit self) {
       else => {}
     }
     12 | 13 => @transfer_time = if @rng.chance(0.3) { tick * @rng.below(80) } else { 0s }
-    14..=16 if @sends_marks => @crash_if_writer(node)
+    14..=16 if @switches.sends_marks => @crash_if_writer(node)
     else => {}
   }
 }
@@ -322,7 +345,7 @@ fn World.give_up(edit self, node: Node, epoch: Epoch) {
 fn World.crash_if_writer(edit self, node: Node) {
   permission = @permission_of(node) else return
   if permission.writer != node or permission.epoch != @machines[node].replica.epoch { return }
-  kept = max(@machines[node].synced, @safe_writes.size)
+  kept = max(@machines[node].synced, @ledger.safe_writes.size)
   @machines[node].replica.writes.truncate(kept)
   @give_up(node, @machines[node].replica.epoch)
 }
@@ -375,15 +398,16 @@ fn World.write(edit self, node: Node) {
 
   if permission.epoch != epoch or not is_writer { return }
 
-  @write_count += 1
-  can_be_safe = epoch > @loss_epoch
-  if can_be_safe and epoch < @served_epoch {
-    @overlapping_writes.push(@write_count)
+  @last_write += 1
+  can_be_safe = epoch > @ledger.loss_epoch
+  if can_be_safe and epoch < @ledger.served_epoch {
+    @ledger.overlapping_writes.push(@last_write)
   } else if can_be_safe {
-    expect @machines[node].replica.writes.first_items(@safe_writes.size) == @safe_writes
+    expect @machines[node].replica.writes.first_items(@ledger.safe_writes.size)
+      == @ledger.safe_writes
   }
 
-  @machines[node].replica.writes.push(@write_count)
+  @machines[node].replica.writes.push(@last_write)
   for other in 0..size {
     if @are_linked(node, other) and @machines[other].replica.epoch == epoch and @rng.chance(0.9) {
       @machines[other].replica = @machines[node].replica
@@ -402,8 +426,10 @@ fn World.can_copy(self, node: Node, writer: Node) -> Bool {
 
 // During a move no later write may come to fill a gap, so a follower slowly fetches what it missed.
 fn World.follow_old_writer(edit self, node: Node) {
-  if @named is not none and @writer() is some(writer) and @can_copy(node, writer) {
-    if @rng.chance(0.02) or not @is_faulty { @machines[node].replica = @machines[writer].replica }
+  if @move is not none and @writer() is some(writer) and @can_copy(node, writer) {
+    if @rng.chance(0.02) or not @switches.is_faulty {
+      @machines[node].replica = @machines[writer].replica
+    }
   }
 }
 
@@ -413,7 +439,7 @@ fn World.ask(edit self, node: Node) {
 
   @machines[node].asked_at = @now
   @machines[node].synced = replica.writes.size
-  uncommitted = if @sends_marks { @rng.between(0, min(replica.writes.size, 9)) } else { 0 }
+  uncommitted = if @switches.sends_marks { @rng.between(0, min(replica.writes.size, 9)) } else { 0 }
   mark = replica.writes.size - uncommitted
   if must_confirm and given_up is some(epoch) {
     @post(node, @now, :stopped(epoch, replica, mark))
@@ -426,10 +452,10 @@ fn World.ask(edit self, node: Node) {
 
 // A safe write that had been lost would have a different one in its place.
 fn World.keep_safe(edit self, writes: [Int]) {
-  shared = min(writes.size, @safe_writes.size)
-  expect writes[..shared] == @safe_writes[..shared]
-  expect not writes[shared..].any(write => @overlapping_writes.has(write))
-  @safe_writes.extend(writes[shared..])
+  shared = min(writes.size, @ledger.safe_writes.size)
+  expect writes[..shared] == @ledger.safe_writes[..shared]
+  expect not writes[shared..].any(write => @ledger.overlapping_writes.has(write))
+  @ledger.safe_writes.extend(writes[shared..])
 }
 
 fn World.protected_count(self, replica: Replica, mark: Position) -> Int {
@@ -438,26 +464,26 @@ fn World.protected_count(self, replica: Replica, mark: Position) -> Int {
 
 // Until a replacement has approved a group, a later epoch counts even if its copy is shorter.
 fn World.note_shown(edit self, replica: Replica, protected: Int) {
-  is_inherited = @is_replacing and replica.epoch > @newest_shown.epoch
-  has_all =
-    replica.epoch >= @newest_shown.epoch and replica.writes.size >= @newest_shown.writes.size
+  is_inherited = @is_replacing and replica.epoch > @ledger.newest_shown.epoch
+  has_all = replica.epoch >= @ledger.newest_shown.epoch
+    and replica.writes.size >= @ledger.newest_shown.writes.size
 
   // A copy that returns from a later epoch than the kept one's may lack some of its writes.
-  if has_all and @newest_shown.epoch < replica.epoch <= @loss_epoch {
+  if has_all and @ledger.newest_shown.epoch < replica.epoch <= @ledger.loss_epoch {
     @give_up_writes_missing_from(replica)
   }
 
   if is_inherited or has_all {
-    count = max(@newest_shown.writes.size, protected)
-    @newest_shown = replica
-    @newest_shown.writes.truncate(count)
+    count = max(@ledger.newest_shown.writes.size, protected)
+    @ledger.newest_shown = replica
+    @ledger.newest_shown.writes.truncate(count)
   }
 }
 
 // This compares the writes themselves, and includes those that were never answered with CONTINUE.
 fn World.check_has_newest(self, replica: Replica) {
-  expect replica.writes.first_items(@newest_shown.writes.size) == @newest_shown.writes
-  expect replica.epoch >= @newest_shown.epoch
+  expect replica.writes.first_items(@ledger.newest_shown.writes.size) == @ledger.newest_shown.writes
+  expect replica.epoch >= @ledger.newest_shown.epoch
 }
 
 // A node that's excluded has to have stopped by the approval, which is some messages before the new
@@ -466,7 +492,7 @@ fn World.check_has_newest(self, replica: Replica) {
 fn World.check_one_side_serves(self) {
   for one in 0..size {
     newer = @permission_of(one) else continue
-    expect @approved.has(one)
+    expect @ledger.approved.has(one)
     for other in 0..size {
       if @permission_of(other) is some(older) and older.epoch <= newer.epoch {
         expect newer.group.has(other)
@@ -479,7 +505,7 @@ fn World.check_one_side_serves(self) {
 fn World.run_for(edit self, time: Duration) {
   for _ in 0..time / tick {
     @now += tick
-    if @is_faulty { @cause_trouble() }
+    if @switches.is_faulty { @cause_trouble() }
 
     var arrived = @in_flight.filter(message => message.due <= @now)
     @in_flight.retain(message => message.due > @now)
@@ -489,7 +515,7 @@ fn World.run_for(edit self, time: Duration) {
       @finish_transfers(node)
       @follow_old_writer(node)
       if @rng.chance(0.1) { @write(node) }
-      if not @is_faulty or @rng.chance(0.7) { @ask(node) }
+      if not @switches.is_faulty or @rng.chance(0.7) { @ask(node) }
     }
 
     @check_one_side_serves()
@@ -517,12 +543,12 @@ fn World.steady_group(edit self) -> Group {
 fn World.check_recovers(edit self) {
   // The links between the nodes stay as they are, but everyone is listed and reaches the witness.
   if @witness.cluster.voters.size < size { @restart(draw_list(edit @rng, size)) }
-  @is_faulty = false
+  @switches.is_faulty = false
   @transfer_time = 0s
   for edit machine in @machines { machine.reaches_witness = true }
 
   // A move may hold things up for four leases, but the operator does nothing more.
-  if @named is not none { @run_for(@witness.lease * 4) }
+  if @move is not none { @run_for(@witness.lease * 4) }
   _ = @steady_group()
 
   @heal_links()
@@ -540,15 +566,15 @@ test "the same goes with one writer and marks, and no two epochs are written in 
   set_time_limit(120s)
   var world = World(u64(each(0..200)), has_one_writer: true)
   world.run_for(60s)
-  expect world.overlapping_writes.is_empty()
+  expect world.ledger.overlapping_writes.is_empty()
   world.check_recovers()
 }
 
 test "the same goes with one writer and accepted losses, even if restarts switch the option" {
   set_time_limit(120s)
   var world = World(u64(each(0..100)), has_one_writer: true)
-  world.has_operator = true
-  world.switches_option = each(false, true)
+  world.switches.accepts_losses = true
+  world.switches.flips_one_writer = each(false, true)
   world.run_for(60s)
   world.check_recovers()
 }
@@ -556,10 +582,10 @@ test "the same goes with one writer and accepted losses, even if restarts switch
 test "the same goes while an operator moves the writer, with or without accepted losses" {
   set_time_limit(120s)
   var world = World(u64(each(0..150)), has_one_writer: true)
-  world.moves_writer = true
-  world.has_operator = each(false, true)
+  world.switches.moves_writer = true
+  world.switches.accepts_losses = each(false, true)
   world.run_for(60s)
-  expect world.overlapping_writes.is_empty()
+  expect world.ledger.overlapping_writes.is_empty()
   world.check_recovers()
 }
 
@@ -590,11 +616,11 @@ test "on a busy cluster with no trouble, each move makes its node the writer" {
 test "the same goes when the witness is replaced, and machines that were left out come back" {
   set_time_limit(120s)
   var world = World(u64(each(0..200)), has_one_writer: each(false, true))
-  world.is_faulty = false
+  world.switches.is_faulty = false
 
   // A witness can only tell that it's a replacement if a copy has joined an epoch.
   world.run_for(4s)
-  world.is_faulty = true
+  world.switches.is_faulty = true
   world.run_for(20s)
 
   // The machines may still hold permission from earlier runs, which had other leases.
@@ -609,14 +635,14 @@ test "the same goes when the witness is replaced, and machines that were left ou
 test "the same goes from one accepted loss to the next" {
   set_time_limit(120s)
   var world = World(u64(each(0..200)))
-  world.has_operator = true
+  world.switches.accepts_losses = true
   world.run_for(60s)
   world.check_recovers()
 }
 
 test "a node that's left out of a replacement is waited for, even if the lease was just shortened" {
   var world = World(1)
-  world.is_faulty = false
+  world.switches.is_faulty = false
   world.restart_with(cluster.parse("a,b"), 2s)
   world.run_for(4s)
   expect world.permission_of(1) is not none
@@ -632,7 +658,7 @@ test "a node that's left out of a replacement is waited for, even if the lease w
 test "a slow catch_up doesn't let a node that was left behind lose a safe write" {
   var world = World(1)
   world.witness = Witness(cluster.parse("a,b"), 1s, Record {}, world.now)
-  world.is_faulty = false
+  world.switches.is_faulty = false
   world.transfer_time = 3s
   while world.machines[1].transfers.is_empty() { world.run_for(tick) }
 
@@ -645,7 +671,7 @@ test "a slow catch_up doesn't let a node that was left behind lose a safe write"
   world.machines[0].hears = Group {}
   world.machines[0].reaches_witness = false
   world.write(0)
-  expect world.safe_writes.last() == world.write_count
+  expect world.ledger.safe_writes.last() == world.last_write
 
   world.machines[1].reaches_witness = true
   world.run_for(4s)
@@ -655,7 +681,7 @@ test "a slow catch_up doesn't let a node that was left behind lose a safe write"
 test "the trouble is enough to change the group often" {
   var world = World(1)
   world.run_for(120s)
-  expect world.witness.record.epoch > 15 and world.safe_writes.size > 30
+  expect world.witness.record.epoch > 15 and world.ledger.safe_writes.size > 30
 }
 
 test "the trouble is enough to have members write in two epochs at once" {
@@ -664,7 +690,7 @@ test "the trouble is enough to have members write in two epochs at once" {
   for seed in 0..100 {
     var world = World(u64(seed))
     world.run_for(60s)
-    count += world.overlapping_writes.size
+    count += world.ledger.overlapping_writes.size
   }
 
   expect count > 20
@@ -675,9 +701,9 @@ test "the trouble is enough to have the operator give up safe writes" {
   var count = 0
   for seed in 0..40 {
     var world = World(u64(seed))
-    world.has_operator = true
+    world.switches.accepts_losses = true
     world.run_for(60s)
-    count += world.lost_write_count
+    count += world.counts.lost_writes
   }
 
   expect count > 100
@@ -688,10 +714,10 @@ test "the trouble is enough to have moves succeed, and wait for a node that's be
   var moved_count = 0, wait_count = 0
   for seed in 0..40 {
     var world = World(u64(seed), has_one_writer: true)
-    world.moves_writer = true
+    world.switches.moves_writer = true
     world.run_for(60s)
-    moved_count += world.moved_count
-    wait_count += world.move_wait_count
+    moved_count += world.counts.followed_moves
+    wait_count += world.counts.move_waits
   }
 
   expect moved_count > 100 and wait_count > 100
