@@ -122,6 +122,8 @@ fn draw_list(edit rng: random.Rng, count: Int) -> Cluster {
   cluster.parse(shuffled[..count].map(name => "{name}={rng.between(1, 3)}").join(","))
 }
 
+fn draw_group(edit rng: random.Rng) -> Group { Group { bits: u16(rng.below(1 << size)) } }
+
 fn Replica.version(self) -> Version { Version { epoch: @epoch, position: @writes.size } }
 
 fn World.permission_of(self, node: Node) -> Permission? {
@@ -291,33 +293,69 @@ fn World.deliver(edit self, message: Message) {
   }
 }
 
+// ## Trouble
+
+// What may happen in a tick, and in how many ticks out of 120.
+table Trouble       | chances: Size {
+  lopsided_links    | 2
+  clean_split       | 1
+  healed_links      | 1
+  lost_witness      | 1
+  regained_witness  | 5
+  unasked_stop      | 1
+  witness_trouble   | 1
+  new_transfer_time | 2
+  writer_crash      | 3
+  nothing           | 103
+}
+
+table WitnessTrouble  | chances: Size {
+  restart             | 2
+  restart_with_all    | 2
+  restart_without_one | 1
+  stall               | 1
+  nothing             | 2
+}
+
+const troubles = Trouble.all.flat_map(trouble => List.filled(trouble.chances, trouble))
+
+const witness_troubles =
+  WitnessTrouble.all.flat_map(trouble => List.filled(trouble.chances, trouble))
+
 fn World.cause_trouble(edit self) {
   node = @rng.below(size)
   if @switches.accepts_losses and @rng.chance(0.3) { @try_to_accept_loss(node) }
   if @switches.moves_writer and @rng.chance(0.03) { @try_to_move_writer(node) }
-  match @rng.below(120) {
-    0 | 1 => @machines[node].hears = Group { bits: u16(@rng.below(16)) }
-    2 => {
-      side = Group { bits: u16(@rng.below(16)) }
-      for one in 0..size {
-        @machines[one].hears =
-          groups.matching(other => other < size and side.has(other) == side.has(one))
-      }
+  match troubles[@rng.below(troubles.size)] {
+    :lopsided_links => @machines[node].hears = draw_group(edit @rng)
+    :clean_split => @split_off(draw_group(edit @rng))
+    :healed_links => @heal_links()
+    :lost_witness => @machines[node].reaches_witness = false
+    :regained_witness => @machines[node].reaches_witness = true
+    :unasked_stop => if @permission_of(node) is some(permission) {
+      @give_up(node, permission.epoch)
     }
-    3 => @heal_links()
-    4 => @machines[node].reaches_witness = false
-    5..=9 => @machines[node].reaches_witness = true
-    10 => if @permission_of(node) is some(permission) { @give_up(node, permission.epoch) }
-    11 => match @rng.below(8) {
-      0 | 1 => @restart(@witness.cluster)
-      2 | 3 if not @is_replacing => @restart(draw_list(edit @rng, size))
-      4 if not @is_replacing => @restart(draw_list(edit @rng, size - 1))
-      5 => @stalled_until = @now + tick * @rng.below(40)
-      else => {}
-    }
-    12 | 13 => @transfer_time = if @rng.chance(0.3) { tick * @rng.below(80) } else { 0s }
-    14..=16 if @switches.sends_marks => @crash_if_writer(node)
-    else => {}
+    :witness_trouble => @trouble_witness()
+    :new_transfer_time => @transfer_time = if @rng.chance(0.3) { tick * @rng.below(80) } else { 0s }
+    :writer_crash => if @switches.sends_marks { @crash_if_writer(node) }
+    :nothing => {}
+  }
+}
+
+fn World.trouble_witness(edit self) {
+  match witness_troubles[@rng.below(witness_troubles.size)] {
+    :restart => @restart(@witness.cluster)
+    :restart_with_all => if not @is_replacing { @restart(draw_list(edit @rng, size)) }
+    :restart_without_one => if not @is_replacing { @restart(draw_list(edit @rng, size - 1)) }
+    :stall => @stalled_until = @now + tick * @rng.below(40)
+    :nothing => {}
+  }
+}
+
+fn World.split_off(edit self, side: Group) {
+  for one in 0..size {
+    @machines[one].hears =
+      groups.matching(other => other < size and side.has(other) == side.has(one))
   }
 }
 
@@ -555,6 +593,9 @@ fn World.check_recovers(edit self) {
   expect @steady_group() == Group { bits: 0b1111 }
 }
 
+// ## Tests
+// A cluster stays safe if one side serves at a time, and no safe write is lost.
+
 test "through any trouble one side serves and no safe write is lost, and then the cluster recovers" {
   set_time_limit(120s)
   var world = World(u64(each(0..300)))
@@ -562,7 +603,7 @@ test "through any trouble one side serves and no safe write is lost, and then th
   world.check_recovers()
 }
 
-test "the same goes with one writer and marks, and no two epochs are written in at once" {
+test "with one writer and marks, a troubled cluster stays safe, never writes in two epochs, and recovers" {
   set_time_limit(120s)
   var world = World(u64(each(0..200)), has_one_writer: true)
   world.run_for(60s)
@@ -570,7 +611,7 @@ test "the same goes with one writer and marks, and no two epochs are written in 
   world.check_recovers()
 }
 
-test "the same goes with one writer and accepted losses, even if restarts switch the option" {
+test "with accepted losses, a troubled cluster stays safe and recovers, even if restarts flip --one-writer" {
   set_time_limit(120s)
   var world = World(u64(each(0..100)), has_one_writer: true)
   world.switches.accepts_losses = true
@@ -579,7 +620,7 @@ test "the same goes with one writer and accepted losses, even if restarts switch
   world.check_recovers()
 }
 
-test "the same goes while an operator moves the writer, with or without accepted losses" {
+test "while an operator moves the writer, a troubled cluster stays safe and recovers, even with losses" {
   set_time_limit(120s)
   var world = World(u64(each(0..150)), has_one_writer: true)
   world.switches.moves_writer = true
@@ -594,7 +635,7 @@ test "a cluster recovers by itself from any split that comes during a move" {
   var world = World(u64(each(0..100)), has_one_writer: true)
   world.check_recovers()
   world.try_to_move_writer(world.rng.below(size))
-  for edit machine in world.machines { machine.hears = Group { bits: u16(world.rng.below(16)) } }
+  for edit machine in world.machines { machine.hears = draw_group(edit world.rng) }
 
   // The writer makes its last writes, which only some followers get.
   for node in 0..size { world.write(node) }
@@ -613,7 +654,7 @@ test "on a busy cluster with no trouble, each move makes its node the writer" {
   }
 }
 
-test "the same goes when the witness is replaced, and machines that were left out come back" {
+test "when the witness is replaced and unlisted machines come back, the cluster stays safe and recovers" {
   set_time_limit(120s)
   var world = World(u64(each(0..200)), has_one_writer: each(false, true))
   world.switches.is_faulty = false
@@ -632,7 +673,7 @@ test "the same goes when the witness is replaced, and machines that were left ou
   world.check_recovers()
 }
 
-test "the same goes from one accepted loss to the next" {
+test "without one writer, a troubled cluster stays safe between accepted losses, and recovers" {
   set_time_limit(120s)
   var world = World(u64(each(0..200)))
   world.switches.accepts_losses = true
