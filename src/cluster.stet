@@ -1,4 +1,4 @@
-// Who is in the cluster, and sets of those nodes.
+// The cluster's nodes, with their names and weights.
 
 // Choosing a group tries every set of nodes, so each further node would double that work.
 pub const max_nodes = 16

@@ -1,4 +1,4 @@
-import ./witness { Record }
+import ./records { Record }
 
 const ab = cluster.parse("a,b")
 

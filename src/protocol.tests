@@ -1,4 +1,4 @@
-import ./witness { Record }
+import ./records { Record }
 
 const abc = cluster.parse("a,b,c")
 

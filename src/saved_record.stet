@@ -1,8 +1,8 @@
 // The form in which the witness's record is saved.
 import ./cluster { Cluster, Name }
 import ./groups { Group }
+import ./records { Record }
 import ./versions { Epoch, Version }
-import ./witness { Record }
 
 // A Record as it's saved. It names its members, since the list of nodes may change between runs.
 pub data SavedRecord {

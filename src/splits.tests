@@ -6,10 +6,11 @@
 import random
 import ./cluster { Cluster, Node }
 import ./groups { Group }
+import ./records { Record }
 import ./saved_record { from_saved, to_saved }
 import ./verdicts { Verdict }
 import ./versions { Epoch, Loss, Position, Version }
-import ./witness { Lease, Record, Witness }
+import ./witness { Lease, Witness }
 
 const names: List<Text> = ["a", "b", "c", "d"]
 const size = 4

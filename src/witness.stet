@@ -1,17 +1,12 @@
 // Decides which nodes have permission to serve. Nothing here waits or reads a clock.
+part witness_terms
+
 import ./cluster { Cluster, Node, max_nodes }
 import ./groups { Group }
 import ./ranking { Candidate, Survey, all_hear_each_other, holds_copy_of }
+import ./records { Record, can_exist, epochs_to_skip, has_unreachable_newest, is_approval }
 import ./verdicts { CarryOnReason, Verdict, WaitReason }
 import ./versions { Epoch, Loss, Position, Version, reaches }
-
-// This leaves room to count on from any epoch that a new witness is told of.
-const max_inherited_epoch = 1 << 62
-
-// A lost witness may have approved later epochs than any that the remaining copies have joined, so
-// its replacement skips this many. With one number for two epochs, a copy from the earlier could
-// pass for newer than one from the later.
-const epochs_to_skip = 1_000_000_000
 
 // A move waits this many leases for its node to catch up. After that, failover matters more.
 const leases_to_wait_for_move = 4
@@ -27,22 +22,6 @@ pub type LossRefusal = no_epoch | not_stuck | wrong_version
 
 // Why the writer wasn't moved.
 pub type MoveRefusal = no_writer | not_a_member
-
-// What the witness has to remember across a restart.
-pub data Record {
-  epoch: Epoch = 0,  // This is 0 until the first group is approved.
-  group: Group = Group {},
-  opener: Node? = none,     // the member whose copy the epoch starts from, until it's unlisted
-  has_ended: Bool = false,  // No more permission is given in this epoch.
-  newest: Version = Version {},
-  longest_lease: Duration = 0s,  // of any permission that may not have run out
-}
-
-// Every node that the record mentions is in the cluster, so it has a name to be saved by.
-pub spec fn Record.fits(self, cluster: Cluster) -> Bool {
-  (if @opener is some(opener) { opener < cluster.voters.size })
-    and every node in cluster.voters.size..max_nodes { not @group.has(node) }
-}
 
 pub type Witness {
   pub readonly cluster: Cluster,
@@ -472,7 +451,7 @@ pub fn Witness.report(
   }
 
   // A node that's ahead suggests that this witness has lost epochs, and would use them again.
-  if not @knows_epoch(version.epoch) {
+  if not @record.knows_epoch(version.epoch) {
     @refused_until[node] = now + @lease
     fail UnknownEpoch {}
   }
@@ -523,7 +502,7 @@ pub fn Witness.confirm_stop(edit self, node: Node, epoch: Epoch, version: Versio
   claim if was.epoch > 0 { reaches(@record.newest, was.newest) }
   claim if not has_unreachable_newest(was) { not has_unreachable_newest(@record) }
 
-  if not @knows_epoch(max(epoch, version.epoch)) { fail UnknownEpoch {} }
+  if not @record.knows_epoch(max(epoch, version.epoch)) { fail UnknownEpoch {} }
   @record.learn_of(version, @protected_position(version, mark))
   if epoch == @record.epoch and @record.group.has(node) {
     @record.has_ended = true
@@ -734,11 +713,6 @@ fn Witness.end_quiet(edit self, node: Node, now: MonotonicTime) {
   @heard_from.add(node)
 }
 
-// A witness that has approved nothing yet may be replacing another, so it takes the nodes' word.
-fn Witness.knows_epoch(self, epoch: Epoch) -> Bool {
-  epoch <= if @record.epoch == 0 { max_inherited_epoch } else { @record.epoch }
-}
-
 // Returns whether a refused report of this node's is holding up any change.
 pub fn Witness.is_held_up_by(self, node: Node, now: MonotonicTime) -> Bool {
   now < @refused_until[node]
@@ -768,21 +742,6 @@ pub fn Witness.forget_expired(edit self, now: MonotonicTime) {
 // Returns how much longer a node could have permission for, including any from before a restart.
 pub fn Witness.longest_permission(self, node: Node, now: MonotonicTime) -> Duration {
   max(max(@permissions[node] else now, @hold_until), now) - now
-}
-
-// Once a group is approved, neither part of `newest` goes back, so a copy that takes on a new epoch
-// without the data doesn't count. Before that, the longest copy of the latest epoch is the newest.
-fn Record.learn_of(edit self, version: Version, protected: Position) {
-  if @epoch == 0 {
-    if (version.epoch, version.position) > (@newest.epoch, @newest.position) { @newest = version }
-  } else if version.covers(@newest) {
-    @newest = Version { epoch: version.epoch, position: max(@newest.position, protected) }
-  }
-}
-
-// This run may now give permission. After the hold, any from earlier runs has ended.
-fn Record.allow_for(edit self, lease: Lease, has_held: Bool) {
-  @longest_lease = if has_held { lease } else { max(@longest_lease, lease) }
 }
 
 fn Witness.protected_position(self, version: Version, mark: Position) -> Position {
@@ -968,12 +927,6 @@ fn Witness.approve(edit self, winner: Group, now: MonotonicTime) {
   @moving_to = none
 }
 
-// This would take nearly 2^62 approvals to overflow.
-fn Record.next_epoch(self) -> Epoch {
-  is_replacement = @epoch == 0 and @newest.epoch > 0
-  if is_replacement { @newest.epoch + epochs_to_skip } else { @epoch + 1 }
-}
-
 fn Witness.renew(edit self, node: Node, reason: CarryOnReason, now: MonotonicTime) -> Verdict {
   proved require @record.group.has(node)
   proved require @record.newest.epoch == @record.epoch
@@ -1006,149 +959,4 @@ fn Witness.step_into_epoch(self, node: Node) -> WaitReason {
 
 fn Witness.source_in(self, group: Group) -> Node {
   @survey().source_in(group) else panic("a group that can win has an up-to-date copy")
-}
-
-// ## Terms that the claims use
-
-// When a lease ends for a node whose clock takes a tenth too long over it. This is the promise, and
-// with_margin is how it's kept, so neither calls the other.
-pub spec fn slow_clock_end(start: MonotonicTime, lease: Duration) -> MonotonicTime {
-  start + lease + lease / 10
-}
-
-spec fn is_approval(before: Record, after: Record) -> Bool {
-  after.epoch != before.epoch or after.group != before.group
-}
-
-// A node could have been told of this epoch, by this witness or by one that it's replacing.
-spec fn can_exist(record: Record, epoch: Epoch) -> Bool {
-  epoch <= record.epoch or (record.epoch == 0 and epoch <= 1 << 62)
-}
-
-spec fn has_unreachable_newest(record: Record) -> Bool { 0 < record.epoch < record.newest.epoch }
-
-// `newest` is what a copy has to reach, once this witness has accepted `version` with `mark`.
-spec fn Witness.takes_in(self, version: Version, mark: Position, newest: Version) -> Bool {
-  before = @record
-  if @has_one_writer and before.epoch > 0 and reaches(version, before.newest) {
-    return newest.epoch == version.epoch and newest.position == max(before.newest.position, mark)
-  }
-
-  is_inherited = before.epoch == 0 and version.epoch > before.newest.epoch
-  newest == if reaches(version, before.newest) or is_inherited { version } else { before.newest }
-}
-
-// The version of the node's report, if STATUS would show it.
-spec fn Witness.shown_version(self, node: Node, now: MonotonicTime) -> Version? {
-  if @reported_at[node] + @lease > now { @candidates[node]?.version } else { none }
-}
-
-spec fn Witness.has_newest(self, node: Node) -> Bool {
-  @candidates[node] is some(report) and reaches(report.version, @record.newest)
-}
-
-// What claims judge a choice by. It's built from the fields, and not by the code's `survey`.
-spec fn Witness.survey_against(self, was: Record) -> Survey {
-  Survey {
-    candidates: @candidates,
-    newest: @record.newest,
-    incumbent: was.group,
-    writer: @writer_in(was),
-  }
-}
-
-spec fn Witness.writer_in(self, record: Record) -> Node? {
-  opener = record.opener else return none
-  if @has_one_writer and record.group.has(opener) { opener } else { none }
-}
-
-// `winner` is the best group, and it can't have the epoch in `was`: that's another group's, or has
-// ended, or can't be opened, since its opener has no up-to-date copy.
-spec fn Witness.calls_for_new_epoch(self, was: Record, winner: Group) -> Bool {
-  can_be_opened = was.opener is some(opener) and @has_newest(opener)
-  has_every_report = every node in 0..@cluster.voters.size { @candidates[node] is not none }
-  (was.epoch > 0 or has_every_report)
-    and @survey_against(was).is_best(winner)
-    and (winner != was.group
-      or was.has_ended
-      or not (@record.newest.epoch == was.epoch or can_be_opened))
-}
-
-// A report at `now` would end a lull. Either the node's report was current when that began, or it
-// began at the start, and the node is listed.
-spec fn Witness.is_owed_a_wait(self, node: Node, now: MonotonicTime) -> Bool {
-  began = @quiet_since
-  now > began + @lease / 2
-    and node < @cluster.voters.size
-    and (@heard_from.is_empty() or @shown_version(node, began) is not none)
-}
-
-// The hold after a start is over, and no refused report holds things up. With this report, each
-// node has reported since a change was called for, unless it's silent and isn't awaited.
-spec fn Witness.has_settled(self, before: Witness, node: Node, now: MonotonicTime) -> Bool {
-  now >= before.hold_until and every other in 0..max_nodes {
-    @refused_until[other] <= now
-      and if @candidates[other] is none {
-        @awaited_until[other] <= now
-      } else {
-        other == node or before.polled.has(other)
-      }
-  }
-}
-
-// The permission of every node outside the group has ended.
-spec fn Witness.has_fenced(self, group: Group, now: MonotonicTime) -> Bool {
-  every node in 0..max_nodes {
-    if not group.has(node) and @permissions[node] is some(end) { end <= now }
-  }
-}
-
-spec fn Witness.has_permission(self, node: Node, now: MonotonicTime) -> Bool {
-  @permissions[node] is some(end) and end > now
-}
-
-// A move was pending, and the node that it names is in `winner`. Its copy is up to date, or else
-// it's following the writer in the epoch that the move ended, less than four leases ago.
-spec fn Witness.follows_move(self, before: Witness, winner: Group, now: MonotonicTime) -> Bool {
-  named = before.moving_to else return false
-  is_following = @candidates[named] is some(report)
-    and report.version.epoch == before.record.epoch
-    and @record.newest.epoch == before.record.epoch
-    and now < before.moved_at + @lease * 4
-  winner.has(named) and (@has_newest(named) or is_following)
-}
-
-// With a move to follow, its node is up to date and the old writer's permission has ended.
-// Otherwise, if the old writer is in `winner`, this is its own report, and either it stays the
-// writer or its permission has ended.
-spec fn Witness.is_writer_ready(
-  self,
-  before: Witness,
-  node: Node,
-  winner: Group,
-  now: MonotonicTime,
-) -> Bool {
-  writer = @writer_in(before.record) else return true
-  if @follows_move(before, winner, now) and before.moving_to is some(named) {
-    return @has_newest(named) and not before.has_permission(writer, now)
-  }
-
-  if winner.has(writer) {
-    node == writer
-      and (@survey_against(before.record).is_next_opener(writer, winner)
-        or not before.has_permission(writer, now))
-  }
-}
-
-// The approved group is connected, has an up-to-date copy, and has opened an epoch that hasn't
-// ended.
-spec fn Witness.is_working(self) -> Bool {
-  @record.epoch > 0
-    and @record.newest.epoch == @record.epoch
-    and not @record.has_ended
-    and @survey_against(@record).can_win(@record.group)
-}
-
-spec fn Witness.has_best_group(self) -> Bool {
-  @record.epoch > 0 and @survey_against(@record).is_best(@record.group)
 }

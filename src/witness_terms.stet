@@ -1,0 +1,134 @@
+// The terms that the witness's claims use. The server never runs these.
+part of witness
+
+// When a lease ends for a node whose clock takes a tenth too long over it. This is the promise, and
+// with_margin is how it's kept, so neither calls the other.
+pub spec fn slow_clock_end(start: MonotonicTime, lease: Duration) -> MonotonicTime {
+  start + lease + lease / 10
+}
+
+// `newest` is what a copy has to reach, once this witness has accepted `version` with `mark`.
+spec fn Witness.takes_in(self, version: Version, mark: Position, newest: Version) -> Bool {
+  before = @record
+  if @has_one_writer and before.epoch > 0 and reaches(version, before.newest) {
+    return newest.epoch == version.epoch and newest.position == max(before.newest.position, mark)
+  }
+
+  is_inherited = before.epoch == 0 and version.epoch > before.newest.epoch
+  newest == if reaches(version, before.newest) or is_inherited { version } else { before.newest }
+}
+
+// The version of the node's report, if STATUS would show it.
+spec fn Witness.shown_version(self, node: Node, now: MonotonicTime) -> Version? {
+  if @reported_at[node] + @lease > now { @candidates[node]?.version } else { none }
+}
+
+spec fn Witness.has_newest(self, node: Node) -> Bool {
+  @candidates[node] is some(report) and reaches(report.version, @record.newest)
+}
+
+// What claims judge a choice by. It's built from the fields, and not by the code's `survey`.
+spec fn Witness.survey_against(self, was: Record) -> Survey {
+  Survey {
+    candidates: @candidates,
+    newest: @record.newest,
+    incumbent: was.group,
+    writer: @writer_in(was),
+  }
+}
+
+spec fn Witness.writer_in(self, record: Record) -> Node? {
+  opener = record.opener else return none
+  if @has_one_writer and record.group.has(opener) { opener } else { none }
+}
+
+// `winner` is the best group, and it can't have the epoch in `was`: that's another group's, or has
+// ended, or can't be opened, since its opener has no up-to-date copy.
+spec fn Witness.calls_for_new_epoch(self, was: Record, winner: Group) -> Bool {
+  can_be_opened = was.opener is some(opener) and @has_newest(opener)
+  has_every_report = every node in 0..@cluster.voters.size { @candidates[node] is not none }
+  (was.epoch > 0 or has_every_report)
+    and @survey_against(was).is_best(winner)
+    and (winner != was.group
+      or was.has_ended
+      or not (@record.newest.epoch == was.epoch or can_be_opened))
+}
+
+// A report at `now` would end a lull. Either the node's report was current when that began, or it
+// began at the start, and the node is listed.
+spec fn Witness.is_owed_a_wait(self, node: Node, now: MonotonicTime) -> Bool {
+  began = @quiet_since
+  now > began + @lease / 2
+    and node < @cluster.voters.size
+    and (@heard_from.is_empty() or @shown_version(node, began) is not none)
+}
+
+// The hold after a start is over, and no refused report holds things up. With this report, each
+// node has reported since a change was called for, unless it's silent and isn't awaited.
+spec fn Witness.has_settled(self, before: Witness, node: Node, now: MonotonicTime) -> Bool {
+  now >= before.hold_until and every other in 0..max_nodes {
+    @refused_until[other] <= now
+      and if @candidates[other] is none {
+        @awaited_until[other] <= now
+      } else {
+        other == node or before.polled.has(other)
+      }
+  }
+}
+
+// The permission of every node outside the group has ended.
+spec fn Witness.has_fenced(self, group: Group, now: MonotonicTime) -> Bool {
+  every node in 0..max_nodes {
+    if not group.has(node) and @permissions[node] is some(end) { end <= now }
+  }
+}
+
+spec fn Witness.has_permission(self, node: Node, now: MonotonicTime) -> Bool {
+  @permissions[node] is some(end) and end > now
+}
+
+// A move was pending, and the node that it names is in `winner`. Its copy is up to date, or else
+// it's following the writer in the epoch that the move ended, less than four leases ago.
+spec fn Witness.follows_move(self, before: Witness, winner: Group, now: MonotonicTime) -> Bool {
+  named = before.moving_to else return false
+  is_following = @candidates[named] is some(report)
+    and report.version.epoch == before.record.epoch
+    and @record.newest.epoch == before.record.epoch
+    and now < before.moved_at + @lease * 4
+  winner.has(named) and (@has_newest(named) or is_following)
+}
+
+// With a move to follow, its node is up to date and the old writer's permission has ended.
+// Otherwise, if the old writer is in `winner`, this is its own report, and either it stays the
+// writer or its permission has ended.
+spec fn Witness.is_writer_ready(
+  self,
+  before: Witness,
+  node: Node,
+  winner: Group,
+  now: MonotonicTime,
+) -> Bool {
+  writer = @writer_in(before.record) else return true
+  if @follows_move(before, winner, now) and before.moving_to is some(named) {
+    return @has_newest(named) and not before.has_permission(writer, now)
+  }
+
+  if winner.has(writer) {
+    node == writer
+      and (@survey_against(before.record).is_next_opener(writer, winner)
+        or not before.has_permission(writer, now))
+  }
+}
+
+// The approved group is connected, has an up-to-date copy, and has opened an epoch that hasn't
+// ended.
+spec fn Witness.is_working(self) -> Bool {
+  @record.epoch > 0
+    and @record.newest.epoch == @record.epoch
+    and not @record.has_ended
+    and @survey_against(@record).can_win(@record.group)
+}
+
+spec fn Witness.has_best_group(self) -> Bool {
+  @record.epoch > 0 and @survey_against(@record).is_best(@record.group)
+}
