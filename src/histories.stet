@@ -32,7 +32,7 @@ pub type History {
     @witness.cluster.names_as(opener, @grant.name)
   }
   claim if @may_be_writing() {
-    @witness.writer() is not none or @ends_at() <= @witness.hold_until
+    @witness.writer() is not none or @ends_at() <= @witness.starting_until
   }
   claim every method except [accept_loss] { @protected == old @protected }
   // No epoch's number is used again, since each approval has a greater one than the record's.
@@ -50,8 +50,8 @@ spec fn History.is_in(self, group: Group) -> Bool {
   }
 }
 
-// The witness has either the permission itself, or the hold after a start. Either way, what it has
-// saved would make the next start hold for long enough.
+// The witness has either the permission itself, or the wait after a start. Either way, what it has
+// saved would make the next start wait for long enough.
 spec fn History.is_waited_for(self) -> Bool {
   is_noted = any node in 0..max_nodes {
     @witness.cluster.names_as(node, @grant.name)
@@ -61,7 +61,7 @@ spec fn History.is_waited_for(self) -> Bool {
 
   @ends_at() <= slow_clock_end(@now, @witness.record.longest_lease)
     and ((is_noted and @ends_at() <= slow_clock_end(@now, @witness.lease))
-      or @ends_at() <= @witness.hold_until)
+      or @ends_at() <= @witness.starting_until)
 }
 
 // Starts a history from any witness, if it answers this report with CONTINUE.

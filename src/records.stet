@@ -41,9 +41,9 @@ pub fn Record.learn_of(edit self, version: Version, protected: Position) {
   }
 }
 
-// This run may now give permission. After the hold, any from earlier runs has ended.
-pub fn Record.allow_for(edit self, lease: Duration, has_held: Bool) {
-  @longest_lease = if has_held { lease } else { max(@longest_lease, lease) }
+// This run may now give permission. Once the start's wait is over, any from earlier runs has ended.
+pub fn Record.allow_for(edit self, lease: Duration, is_start_over: Bool) {
+  @longest_lease = if is_start_over { lease } else { max(@longest_lease, lease) }
 }
 
 // ## Terms that claims use

@@ -53,7 +53,7 @@ pub State is saved_state.Stored {
 // A report has been taken in since the start was waited out, and this run's own lease is saved.
 fn State.has_outlasted_old_leases(self) -> Bool {
   witness = @running.get(only_row) else return false
-  witness.quiet_since >= witness.hold_until and @saved.longest_lease == witness.lease
+  witness.lull_begins_at >= witness.starting_until and @saved.longest_lease == witness.lease
 }
 
 // What's saved is the running witness's record. This is true at a start, when none is running.
@@ -125,7 +125,7 @@ pub fn report(node: Node, hears: Group, version: Version, mark: Position) -> Ver
       }
     }
 
-    state.claim_to_hold(witness)
+    state.prove_is_kept(witness)
     verdict
   })
 
@@ -138,7 +138,7 @@ pub fn confirm_stop(node: Node, epoch: Epoch, version: Version, mark: Position) 
     var witness = state.witness()
     witness.confirm_stop(node, epoch, version, mark)
     state.keep(witness)
-    state.claim_to_hold(witness)
+    state.prove_is_kept(witness)
   })
 }
 
@@ -154,7 +154,7 @@ pub fn accept_loss(operator: Str, loss: Loss) {
 
     (lost, kept) = (version_text(loss.lost), version_text(loss.kept))
     tx.log_after_commit("operator {operator} accepted a loss: lost={lost} kept={kept}")
-    state.claim_to_hold(witness)
+    state.prove_is_kept(witness)
   })
 }
 
@@ -168,11 +168,11 @@ pub fn move_writer(operator: Str, name: Str) {
     witness.move_writer(name, Clock.monotonic())
     state.keep(witness)
     tx.log_after_commit("operator {operator} named the writer: {name}")
-    state.claim_to_hold(witness)
+    state.prove_is_kept(witness)
   })
 }
 
 // This does nothing when it runs. State.rules alone would pass a change that dropped its witness.
-fn State.claim_to_hold(self, witness: Witness) {
+fn State.prove_is_kept(self, witness: Witness) {
   proved require identical(@running.row(only_row), some(witness))
 }

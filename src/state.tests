@@ -33,12 +33,12 @@ test "a change can't forget an epoch, its end, a version or a lease" {
 
 expect is_allowed(ended, SavedRecord { ..ended, epoch: 4, has_ended: false })
 
-test "the saved lease may only go down to the run's own, once a report comes after the hold" {
-  (quiet, longest_lease, is_fair) =
+test "the saved lease may only go down to the run's own, once a report follows the start's wait" {
+  (pause, longest_lease, is_fair) =
     each((5.5s, 1s, true), (5.5s - 1us, 1s, false), (5.5s, 10ms, false))
   now = Clock.monotonic()
   var witness = Witness(ab, 1s, from_saved(ab, ended), now)
-  _ = witness.report(0, Group {}, Version {}, 0, now + quiet)
+  _ = witness.report(0, Group {}, Version {}, 0, now + pause)
   var after = State { saved: SavedRecord { ..ended, longest_lease } }
   var tx = saved_state.fake_tx("", Moment.epoch())
   after.running.put(only_row, witness)

@@ -29,16 +29,16 @@ pub type Witness {
   pub readonly has_one_writer: Bool,
   pub readonly record: Record,
   // Permission that was given before the witness started has run out by this time.
-  pub readonly hold_until: MonotonicTime,
+  pub readonly starting_until: MonotonicTime,
   pub readonly candidates: [Candidate?; max_nodes] = [none; max_nodes],
   reported_at: [MonotonicTime; max_nodes] = [MonotonicTime.distant_past(); max_nodes],
   heard_from: Group = Group {},  // the nodes that have had a report taken in since the start
-  // When the latest report was taken in, or else when the witness started.
-  pub readonly quiet_since: MonotonicTime,
+  // A lull is counted from the latest report that was taken in, or else from the start.
+  pub readonly lull_begins_at: MonotonicTime,
   // After a lull, no change settles without a node's report until this time.
   awaited_until: [MonotonicTime; max_nodes] = [MonotonicTime.distant_past(); max_nodes],
-  // A node whose report was refused holds up every change until this time.
-  refused_until: [MonotonicTime; max_nodes] = [MonotonicTime.distant_past(); max_nodes],
+  // A refused report starts a hold, in which no change settles. This is when each node's ends.
+  holding_until: [MonotonicTime; max_nodes] = [MonotonicTime.distant_past(); max_nodes],
   // The nodes that have reported since a change of group first seemed to be needed.
   polled: Group = Group {},
   // Whether each node's latest report was answered with STOP.
@@ -75,14 +75,14 @@ pub type Witness {
   }
   claim every method except [move_writer] { @moved_at == old @moved_at }
   // Only a report ends a lull, and nothing but a STOPPED cuts short the wait after one.
-  claim every method except [report, take_in, end_quiet] {
-    @quiet_since == old @quiet_since and @heard_from == old @heard_from
+  claim every method except [report, take_in, end_lull] {
+    @lull_begins_at == old @lull_begins_at and @heard_from == old @heard_from
   }
-  claim every method except [report, take_in, end_quiet, confirm_stop] {
+  claim every method except [report, take_in, end_lull, confirm_stop] {
     @awaited_until == old @awaited_until
   }
   // Only a report starts or ends a hold for an unknown epoch.
-  claim every method except [report, take_in] { @refused_until == old @refused_until }
+  claim every method except [report, take_in] { @holding_until == old @holding_until }
   claim every method { @cluster == old @cluster and @lease == old @lease }
   claim every method { @has_one_writer == old @has_one_writer }
   // Once a group has been approved, only an accepted loss lowers the newest version.
@@ -103,7 +103,7 @@ pub fn Witness.new(
 
   claim result.cluster == cluster and result.lease == lease
   claim result.has_one_writer == has_one_writer and result.moving_to is none
-  claim result.hold_until == slow_clock_end(now, max(lease, record.longest_lease))
+  claim result.starting_until == slow_clock_end(now, max(lease, record.longest_lease))
   claim result.record
     == if record.epoch > 0 {
       record
@@ -112,10 +112,10 @@ pub fn Witness.new(
     }
 
   claim result.polled.is_empty() and every node in 0..max_nodes { result.candidates[node] is none }
-  claim result.quiet_since == now and result.heard_from.is_empty()
+  claim result.lull_begins_at == now and result.heard_from.is_empty()
   claim every node in 0..max_nodes {
     result.awaited_until[node] == MonotonicTime.distant_past()
-      and result.refused_until[node] == MonotonicTime.distant_past()
+      and result.holding_until[node] == MonotonicTime.distant_past()
   }
 
   // A lease only has to be saved once a report is taken in. But a witness that has approved nothing
@@ -126,8 +126,8 @@ pub fn Witness.new(
     lease,
     has_one_writer,
     record: if record.epoch > 0 { record } else { Record { ..record, longest_lease } },
-    hold_until: now + with_margin(longest_lease),
-    quiet_since: now,
+    starting_until: now + with_margin(longest_lease),
+    lull_begins_at: now,
   }
 }
 
@@ -165,15 +165,15 @@ pub fn Witness.report(
   claim never panics except [Record.next_epoch]
   claim succeeds == can_exist(was, version.epoch)
   claim if fails {
-    identical(self, Witness { ..old self, refused_until: @refused_until })
+    identical(self, Witness { ..old self, holding_until: @holding_until })
   }
 
   // **Lost epochs.** That lasts for a lease, or until one of the node's reports is taken in, and
   // meanwhile no epoch is approved.
   claim every other in 0..max_nodes {
-    @refused_until[other]
+    @holding_until[other]
       == if other != node {
-        old @refused_until[other]
+        old @holding_until[other]
       } else if fails {
         now + @lease
       } else {
@@ -182,7 +182,7 @@ pub fn Witness.report(
   }
 
   claim if is_approval(was, @record) {
-    every other in 0..max_nodes { @refused_until[other] <= now }
+    every other in 0..max_nodes { @holding_until[other] <= now }
   }
 
   // Choices rest on each node's own latest report, and on none that's as old as a lease.
@@ -204,7 +204,7 @@ pub fn Witness.report(
   // **Lulls.** A report that ends one has its nodes awaited for a lease, and no other starts a
   // wait.
   claim if succeeds {
-    @quiet_since == now and every other in 0..max_nodes {
+    @lull_begins_at == now and every other in 0..max_nodes {
       @heard_from.has(other) == (other == node or (old @heard_from).has(other))
         and @awaited_until[other]
           == if (old self).is_owed_a_wait(other, now) {
@@ -253,12 +253,13 @@ pub fn Witness.report(
   }
 
   // So has any from before the start. The saved record allows for that just until then.
-  claim if is_approval(was, @record) { now >= old @hold_until }
+  claim if is_approval(was, @record) { now >= old @starting_until }
   claim if succeeds {
-    @record.longest_lease == if now < @hold_until { max(was.longest_lease, @lease) } else { @lease }
+    @record.longest_lease
+      == if now < @starting_until { max(was.longest_lease, @lease) } else { @lease }
   }
 
-  claim @hold_until == old @hold_until
+  claim @starting_until == old @starting_until
 
   // Permission is noted when it's given, with time for a slow clock, and isn't forgotten before it
   // ends.
@@ -452,7 +453,7 @@ pub fn Witness.report(
 
   // A node that's ahead suggests that this witness has lost epochs, and would use them again.
   if not @record.knows_epoch(version.epoch) {
-    @refused_until[node] = now + @lease
+    @holding_until[node] = now + @lease
     fail UnknownEpoch {}
   }
 
@@ -494,7 +495,7 @@ pub fn Witness.confirm_stop(edit self, node: Node, epoch: Epoch, version: Versio
   }
 
   claim @record.has_ended == (was.has_ended or (succeeds and is_current))
-  claim not is_approval(was, @record) and @hold_until == old @hold_until
+  claim not is_approval(was, @record) and @starting_until == old @starting_until
   claim @record.opener == was.opener and @record.longest_lease == was.longest_lease
 
   // Its version counts, even if the confirmation is late or comes from outside the group.
@@ -552,8 +553,8 @@ pub fn Witness.accept_loss(edit self, loss: Loss, now: MonotonicTime) {
 
   claim if not has_unreachable_newest(was) { not has_unreachable_newest(@record) }
 
-  // **One side only.** No permission, report or hold after a start is touched.
-  claim @permissions == old @permissions and @hold_until == old @hold_until
+  // **One side only.** No permission, report or wait after a start is touched.
+  claim @permissions == old @permissions and @starting_until == old @starting_until
   claim @candidates == old @candidates and @reported_at == old @reported_at
   claim @was_told_to_stop == old @was_told_to_stop
 
@@ -651,13 +652,17 @@ fn Witness.take_in(
   claim @record == Record {
     ..old @record,
     newest: @record.newest,
-    longest_lease: if now < @hold_until { max(old @record.longest_lease, @lease) } else { @lease },
+    longest_lease: if now < @starting_until {
+      max(old @record.longest_lease, @lease)
+    } else {
+      @lease
+    },
   }
 
   claim (old self).takes_in(version, mark, @record.newest)
-  claim @quiet_since == now
+  claim @lull_begins_at == now
     and @polled == old @polled
-    and @hold_until == old @hold_until
+    and @starting_until == old @starting_until
     and @was_told_to_stop == old @was_told_to_stop
 
   claim @candidates[node] == Candidate { weight: @cluster.voters[node].weight, hears, version }
@@ -676,8 +681,8 @@ fn Witness.take_in(
   }
 
   claim every other in 0..max_nodes {
-    @refused_until[other]
-      == if other == node { MonotonicTime.distant_past() } else { old @refused_until[other] }
+    @holding_until[other]
+      == if other == node { MonotonicTime.distant_past() } else { old @holding_until[other] }
   }
 
   claim every other in 0..max_nodes {
@@ -690,10 +695,10 @@ fn Witness.take_in(
         }
   }
 
-  @refused_until[node] = MonotonicTime.distant_past()
-  @end_quiet(node, now)
+  @holding_until[node] = MonotonicTime.distant_past()
+  @end_lull(node, now)
   @forget_expired(now)
-  @record.allow_for(@lease, has_held: now >= @hold_until)
+  @record.allow_for(@lease, is_start_over: now >= @starting_until)
   @record.learn_of(version, @protected_position(version, mark))
   @candidates[node] = Candidate { weight: @cluster.voters[node].weight, hears, version }
   @reported_at[node] = now
@@ -701,21 +706,21 @@ fn Witness.take_in(
 
 // If no report has come for more than half a lease, the fault may be the witness's own. So that the
 // first node back doesn't win alone, the others get a lease in which to report again.
-fn Witness.end_quiet(edit self, node: Node, now: MonotonicTime) {
-  if now > @quiet_since + @lease / 2 {
+fn Witness.end_lull(edit self, node: Node, now: MonotonicTime) {
+  if now > @lull_begins_at + @lease / 2 {
     for other in 0..@cluster.voters.size {
-      was_current = @candidates[other] is not none and @has_reported_lately(other, @quiet_since)
+      was_current = @candidates[other] is not none and @has_reported_lately(other, @lull_begins_at)
       if was_current or @heard_from.is_empty() { @awaited_until[other] = now + @lease }
     }
   }
 
-  @quiet_since = now
+  @lull_begins_at = now
   @heard_from.add(node)
 }
 
 // Returns whether a refused report of this node's is holding up any change.
 pub fn Witness.is_held_up_by(self, node: Node, now: MonotonicTime) -> Bool {
-  now < @refused_until[node]
+  now < @holding_until[node]
 }
 
 pub fn Witness.forget_expired(edit self, now: MonotonicTime) {
@@ -741,7 +746,7 @@ pub fn Witness.forget_expired(edit self, now: MonotonicTime) {
 
 // Returns how much longer a node could have permission for, including any from before a restart.
 pub fn Witness.longest_permission(self, node: Node, now: MonotonicTime) -> Duration {
-  max(max(@permissions[node] else now, @hold_until), now) - now
+  max(max(@permissions[node] else now, @starting_until), now) - now
 }
 
 fn Witness.protected_position(self, version: Version, mark: Position) -> Position {
@@ -892,14 +897,14 @@ fn Witness.is_in_step(self, node: Node) -> Bool {
 fn Witness.reason_to_delay(self, now: MonotonicTime) -> WaitReason? {
   claim result is none | some(:unknown_epoch(_) | :starting(_) | :settling(_))
   claim (result is none)
-    == (now >= @hold_until and every node in 0..max_nodes {
-      @refused_until[node] <= now
+    == (now >= @starting_until and every node in 0..max_nodes {
+      @holding_until[node] <= now
         and if @candidates[node] is none { @awaited_until[node] <= now } else { @polled.has(node) }
     })
 
   ahead = groups.matching(node => @is_held_up_by(node, now))
   if not ahead.is_empty() { return :unknown_epoch(ahead) }
-  if now < @hold_until { return :starting(@hold_until - now) }
+  if now < @starting_until { return :starting(@starting_until - now) }
 
   // Reports from before a split make dead nodes look alive. Acting on those could stop the only
   // node that's left, so each has to be sent again or expire. A lull makes live nodes look dead.

@@ -714,12 +714,12 @@ test "whatever the lull, if all are back within a lease, only the heaviest side 
 
 test "half a lease without a report isn't a lull, and a moment more is" {
   var bench = running()
-  (quiet, failover) = each((5s, 11s), (5s + 1us, 15s + 1us))
-  bench.now += quiet
+  (pause, failover) = each((5s, 11s), (5s + 1us, 15s + 1us))
+  bench.now += pause
   _ = bench.report('a', "")
-  bench.repeat(failover - quiet - 1us, 'a', "")
+  bench.repeat(failover - pause - 1us, 'a', "")
   expect bench.report('a', "") == :wait(
-    if quiet == 5s { :fencing(group_of("a"), group_of("bc")) } else { :settling(group_of("bc")) }
+    if pause == 5s { :fencing(group_of("a"), group_of("bc")) } else { :settling(group_of("bc")) }
   )
 
   bench.now += 1us
@@ -887,15 +887,16 @@ test "a start waits out every permission, and no lease that was unused or has be
       :start(tens) => {
         lease = 10s * tens
         bench.restart(lease)
-        expect bench.witness.hold_until >= served_until
-        expect bench.witness.hold_until == bench.now + max(counted.max() else 0s, lease) * 11 / 10
+        expect bench.witness.starting_until >= served_until
+        expect bench.witness.starting_until
+          == bench.now + max(counted.max() else 0s, lease) * 11 / 10
 
         // It may be replacing a witness that gave permission for this long.
         if bench.witness.record.epoch == 0 { counted.push(lease) }
       }
       :pause(tens) => bench.now += 11s * tens
       :reports => {
-        if bench.now >= bench.witness.hold_until { counted.clear() }
+        if bench.now >= bench.witness.starting_until { counted.clear() }
         counted.push(bench.witness.lease)
         for letter in "abc".bytes {
           verdict = bench.report(letter, "abc", at(bench.witness.record.epoch, 100))

@@ -57,17 +57,17 @@ spec fn Witness.calls_for_new_epoch(self, was: Record, winner: Group) -> Bool {
 // A report at `now` would end a lull. Either the node's report was current when that began, or it
 // began at the start, and the node is listed.
 spec fn Witness.is_owed_a_wait(self, node: Node, now: MonotonicTime) -> Bool {
-  began = @quiet_since
+  began = @lull_begins_at
   now > began + @lease / 2
     and node < @cluster.voters.size
     and (@heard_from.is_empty() or @shown_version(node, began) is not none)
 }
 
-// The hold after a start is over, and no refused report holds things up. With this report, each
+// The wait after a start is over, and no refused report holds things up. With this report, each
 // node has reported since a change was called for, unless it's silent and isn't awaited.
 spec fn Witness.has_settled(self, before: Witness, node: Node, now: MonotonicTime) -> Bool {
-  now >= before.hold_until and every other in 0..max_nodes {
-    @refused_until[other] <= now
+  now >= before.starting_until and every other in 0..max_nodes {
+    @holding_until[other] <= now
       and if @candidates[other] is none {
         @awaited_until[other] <= now
       } else {
