@@ -24,6 +24,12 @@ pub fn Group.add(edit self, node: Node) {
   @bits |= u16(1) << node
 }
 
+pub fn Group.remove(edit self, node: Node) {
+  claim every other: Node { @has(other) == (other != node and (old self).has(other)) }
+
+  @bits &= ~(u16(1) << node)
+}
+
 pub proof fn same_members_are_equal(one: Group, other: Group) {
   require every node in 0..max_nodes { one.has(node) == other.has(node) }
 

@@ -169,7 +169,7 @@ pub fn status_text(take witness: Witness, now: MonotonicTime) -> Text {
     )
   }
 
-  if witness.moving_to is some(named) { text.add(" moving_to={cluster.voters[named].name}") }
+  if witness.pending_move is some(move) { text.add(" moving_to={cluster.voters[move.to].name}") }
   for node, voter in cluster.voters {
     left = witness.longest_permission(node, now)
     text.add("\nNODE {voter.name} weight={voter.weight} permission_ms={left.round_up(1ms).ms()}")

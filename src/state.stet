@@ -117,7 +117,9 @@ pub fn report(node: Node, hears: Group, version: Version, mark: Position) -> Ver
         tx.log_after_commit("approved epoch {epoch} for {members}")
       }
 
-      if before.moving_to is some(named) and witness.writer() is some(writer) and writer != named {
+      if before.pending_move?.to is some(named)
+          and witness.writer() is some(writer)
+          and writer != named {
         (wanted, chosen) = (witness.cluster.voters[named].name, witness.cluster.voters[writer].name)
         tx.log_after_commit(
           "the move to {wanted} wasn't followed: the writer of epoch {epoch} is {chosen}"

@@ -23,6 +23,12 @@ pub type LossRefusal = no_epoch | not_stuck | wrong_version
 // Why the writer wasn't moved.
 pub type MoveRefusal = no_writer | not_a_member
 
+// An operator has named this member as the next epoch's writer.
+pub data Move { to: Node, accepted_at: MonotonicTime }
+
+// When something ends, for each node that has it.
+pub type Deadlines = [MonotonicTime?; max_nodes]
+
 pub type Witness {
   pub readonly cluster: Cluster,
   pub readonly lease: Lease,
@@ -30,24 +36,23 @@ pub type Witness {
   pub readonly record: Record,
   // Permission that was given before the witness started has run out by this time.
   pub readonly starting_until: MonotonicTime,
-  pub readonly candidates: [Candidate?; max_nodes] = [none; max_nodes],
-  reported_at: [MonotonicTime; max_nodes] = [MonotonicTime.distant_past(); max_nodes],
-  heard_from: Group = Group {},  // the nodes that have had a report taken in since the start
   // A lull is counted from the latest report that was taken in, or else from the start.
   pub readonly lull_begins_at: MonotonicTime,
+  // Each node's latest report, until that expires or is withdrawn.
+  pub readonly candidates: [Candidate?; max_nodes] = [none; max_nodes],
+  // When that report expires. This is none only if the node hasn't reported since the start.
+  current_until: Deadlines = [none; max_nodes],
+  // When each node's permission runs out.
+  pub readonly permissions: Deadlines = [none; max_nodes],
   // After a lull, no change settles without a node's report until this time.
-  awaited_until: [MonotonicTime; max_nodes] = [MonotonicTime.distant_past(); max_nodes],
+  awaited_until: Deadlines = [none; max_nodes],
   // A refused report starts a hold, in which no change settles. This is when each node's ends.
-  holding_until: [MonotonicTime; max_nodes] = [MonotonicTime.distant_past(); max_nodes],
+  holding_until: Deadlines = [none; max_nodes],
   // The nodes that have reported since a change of group first seemed to be needed.
   polled: Group = Group {},
-  // Whether each node's latest report was answered with STOP.
-  pub readonly was_told_to_stop: [Bool; max_nodes] = [false; max_nodes],
-  // When each node's permission runs out.
-  pub readonly permissions: [MonotonicTime?; max_nodes] = [none; max_nodes],
-  // The member that an operator has named as the next epoch's writer. A restart forgets it.
-  pub readonly moving_to: Node? = none,
-  moved_at: MonotonicTime = MonotonicTime.distant_past(),  // when the latest move was accepted
+  // The nodes whose latest report was answered with STOP.
+  pub readonly told_to_stop: Group = Group {},
+  pub readonly pending_move: Move? = none,  // A restart forgets it.
 }
   // **One side only.** No node outside the approved group has permission.
   claim every node in 0..max_nodes { @permissions[node] is none or @record.group.has(node) }
@@ -66,18 +71,19 @@ pub type Witness {
     }
   }
   // While a move is pending, the epoch has ended, and its writer is another member.
-  claim if @moving_to is some(named) {
-    @record.has_ended and @record.group.has(named) and @writer() is some(writer) and writer != named
+  claim if @pending_move is some(move) {
+    @record.has_ended
+      and @record.group.has(move.to)
+      and @writer() is some(writer)
+      and writer != move.to
   }
   // Nothing else starts a move or changes it, and it lasts just until the next epoch is approved.
   claim every method except [move_writer] {
-    @moving_to == if @record.epoch == old @record.epoch { old @moving_to } else { none }
+    @pending_move == if @record.epoch == old @record.epoch { old @pending_move } else { none }
   }
-  claim every method except [move_writer] { @moved_at == old @moved_at }
   // Only a report ends a lull, and nothing but a STOPPED cuts short the wait after one.
-  claim every method except [report, take_in, end_lull] {
-    @lull_begins_at == old @lull_begins_at and @heard_from == old @heard_from
-  }
+  claim every method except [report, take_in, end_lull] { @lull_begins_at == old @lull_begins_at }
+  claim every method except [report, take_in] { @current_until == old @current_until }
   claim every method except [report, take_in, end_lull, confirm_stop] {
     @awaited_until == old @awaited_until
   }
@@ -102,7 +108,7 @@ pub fn Witness.new(
   proved require record.fits(cluster)
 
   claim result.cluster == cluster and result.lease == lease
-  claim result.has_one_writer == has_one_writer and result.moving_to is none
+  claim result.has_one_writer == has_one_writer and result.pending_move is none
   claim result.starting_until == slow_clock_end(now, max(lease, record.longest_lease))
   claim result.record
     == if record.epoch > 0 {
@@ -111,11 +117,12 @@ pub fn Witness.new(
       Record { ..record, longest_lease: max(lease, record.longest_lease) }
     }
 
-  claim result.polled.is_empty() and every node in 0..max_nodes { result.candidates[node] is none }
-  claim result.lull_begins_at == now and result.heard_from.is_empty()
+  claim result.polled.is_empty() and result.lull_begins_at == now
   claim every node in 0..max_nodes {
-    result.awaited_until[node] == MonotonicTime.distant_past()
-      and result.holding_until[node] == MonotonicTime.distant_past()
+    result.candidates[node] is none
+      and result.current_until[node] is none
+      and result.awaited_until[node] is none
+      and result.holding_until[node] is none
   }
 
   // A lease only has to be saved once a report is taken in. But a witness that has approved nothing
@@ -133,6 +140,10 @@ pub fn Witness.new(
 
 // The witness waits a tenth longer than a node is told, in case the node's clock runs slow.
 fn with_margin(lease: Duration) -> Duration { lease + lease / 10 }
+
+fn is_running(deadline: MonotonicTime?, now: MonotonicTime) -> Bool {
+  deadline is some(end) and now < end
+}
 
 // An epoch's writer is the node that was chosen to open it. Where there was no opener, earlier
 // builds saved the first-listed node, so one that isn't a member doesn't count.
@@ -172,31 +183,25 @@ pub fn Witness.report(
   // meanwhile no epoch is approved.
   claim every other in 0..max_nodes {
     @holding_until[other]
-      == if other != node {
-        old @holding_until[other]
-      } else if fails {
-        now + @lease
-      } else {
-        MonotonicTime.distant_past()
-      }
+      == if other != node { old @holding_until[other] } else if fails { now + @lease } else { none }
   }
 
   claim if is_approval(was, @record) {
-    every other in 0..max_nodes { @holding_until[other] <= now }
+    every other in 0..max_nodes { not lasts_past(@holding_until[other], now) }
   }
 
   // Choices rest on each node's own latest report, and on none that's as old as a lease.
   claim if succeeds {
     @candidates[node] == Candidate { weight: @cluster.voters[node].weight, hears, version }
-      and @reported_at[node] == now
+      and @current_until[node] == now + @lease
   }
 
   claim if succeeds {
     every other in 0..max_nodes {
       if other != node {
-        @reported_at[other] == old @reported_at[other]
+        @current_until[other] == old @current_until[other]
           and @candidates[other]
-            == if @reported_at[other] + @lease > now { old @candidates[other] } else { none }
+            == if lasts_past(@current_until[other], now) { old @candidates[other] } else { none }
       }
     }
   }
@@ -205,20 +210,19 @@ pub fn Witness.report(
   // wait.
   claim if succeeds {
     @lull_begins_at == now and every other in 0..max_nodes {
-      @heard_from.has(other) == (other == node or (old @heard_from).has(other))
-        and @awaited_until[other]
-          == if (old self).is_owed_a_wait(other, now) {
-            now + @lease
-          } else {
-            old @awaited_until[other]
-          }
+      @awaited_until[other]
+        == if (old self).is_owed_a_wait(other, now) {
+          now + @lease
+        } else {
+          old @awaited_until[other]
+        }
     }
   }
 
   // No epoch is approved while an awaited node has no current report.
   claim if is_approval(was, @record) {
     every other in 0..max_nodes {
-      @awaited_until[other] <= now or @candidates[other] is not none
+      not lasts_past(@awaited_until[other], now) or @candidates[other] is not none
     }
   }
 
@@ -353,7 +357,9 @@ pub fn Witness.report(
   }
 
   // **A move doesn't switch off failover.** Nobody is kept waiting for it after four leases.
-  claim if succeeds and result is :wait(:moving(_, _)) { now < @moved_at + @lease * 4 }
+  claim if succeeds and result is :wait(:moving(_, _)) {
+    @pending_move is some(move) and now < move.accepted_at + @lease * 4
+  }
 
   // While one is called for, a single report from each node is enough to settle it.
   claim if succeeds and not is_approval(was, @record) {
@@ -379,7 +385,7 @@ pub fn Witness.report(
       and @record.group.has(opener)
       and @has_newest(opener)
       and if @follows_move(old self, @record.group, now) {
-        opener == old @moving_to
+        opener == (old @pending_move)?.to
       } else {
         @survey_against(was).is_next_opener(opener, @record.group)
       }
@@ -446,8 +452,8 @@ pub fn Witness.report(
 
   claim if succeeds {
     every other in 0..max_nodes {
-      @was_told_to_stop[other]
-        == if other == node { result is :stop(_, _, _) } else { old @was_told_to_stop[other] }
+      @told_to_stop.has(other)
+        == if other == node { result is :stop(_, _, _) } else { (old @told_to_stop).has(other) }
     }
   }
 
@@ -460,7 +466,7 @@ pub fn Witness.report(
   @take_in(node, hears, version, mark, now)
   verdict = @decide(node, now)
   prove @candidates[node]?.version == version
-  @was_told_to_stop[node] = verdict is :stop(_, _, _)
+  if verdict is :stop(_, _, _) { @told_to_stop.add(node) } else { @told_to_stop.remove(node) }
   verdict
 }
 
@@ -485,13 +491,12 @@ pub fn Witness.confirm_stop(edit self, node: Node, epoch: Epoch, version: Versio
   // It withdraws only this member's report, and only if the member stopped of its own accord. If
   // there was a report to withdraw, even an expired one, the member is no longer awaited.
   claim @polled == old @polled
-  claim @reported_at == old @reported_at and @was_told_to_stop == old @was_told_to_stop
+  claim @told_to_stop == old @told_to_stop
   claim every other in 0..max_nodes {
-    is_withdrawn = succeeds and is_current and other == node and not @was_told_to_stop[node]
-    ends_wait = is_withdrawn and @heard_from.has(node)
+    is_withdrawn = succeeds and is_current and other == node and not @told_to_stop.has(node)
+    ends_wait = is_withdrawn and @current_until[node] is not none
     @candidates[other] == (if is_withdrawn { none } else { old @candidates[other] })
-      and @awaited_until[other]
-        == if ends_wait { MonotonicTime.distant_past() } else { old @awaited_until[other] }
+      and @awaited_until[other] == if ends_wait { none } else { old @awaited_until[other] }
   }
 
   claim @record.has_ended == (was.has_ended or (succeeds and is_current))
@@ -511,9 +516,9 @@ pub fn Witness.confirm_stop(edit self, node: Node, epoch: Epoch, version: Versio
 
     // A node that stops unasked may be shutting down, so it isn't chosen until it reports again.
     // One that's only obeying keeps its report, or those who lost could never be ranked together.
-    if not @was_told_to_stop[node] {
+    if not @told_to_stop.has(node) {
       @candidates[node] = none
-      if @heard_from.has(node) { @awaited_until[node] = MonotonicTime.distant_past() }
+      if @current_until[node] is not none { @awaited_until[node] = none }
     }
   }
 }
@@ -555,8 +560,8 @@ pub fn Witness.accept_loss(edit self, loss: Loss, now: MonotonicTime) {
 
   // **One side only.** No permission, report or wait after a start is touched.
   claim @permissions == old @permissions and @starting_until == old @starting_until
-  claim @candidates == old @candidates and @reported_at == old @reported_at
-  claim @was_told_to_stop == old @was_told_to_stop
+  claim @candidates == old @candidates
+  claim @told_to_stop == old @told_to_stop
 
   if @record.epoch == 0 { fail LossRefusal.no_epoch }
   if @has_current_report(now, version => version.covers(@record.newest)) {
@@ -593,35 +598,29 @@ pub fn Witness.move_writer(edit self, name: Str, now: MonotonicTime) {
   }
 
   // Naming the writer only drops a pending move. Naming another member ends the epoch.
-  claim if succeeds { @moved_at == now }
   claim if succeeds {
     if @writer_in(was) is some(writer) and @cluster.names_as(writer, name) {
-      @moving_to is none and @record == was
+      @pending_move is none and @record == was
     } else {
-      @moving_to is some(named)
-        and @cluster.names_as(named, name)
+      @pending_move is some(move)
+        and @cluster.names_as(move.to, name)
+        and move.accepted_at == now
         and @record == Record { ..was, has_ended: true }
     }
   }
 
   // It touches nothing that groups are ranked, settled or fenced by.
-  claim identical(self, Witness {
-    ..old self,
-    record: @record,
-    moving_to: @moving_to,
-    moved_at: @moved_at,
-  })
+  claim identical(self, Witness { ..old self, record: @record, pending_move: @pending_move })
 
   writer = @writer() else fail MoveRefusal.no_writer
   named = @cluster.find(name) else fail MoveRefusal.not_a_member
   if not @record.group.has(named) { fail MoveRefusal.not_a_member }
 
-  @moved_at = now
   if named == writer {
-    @moving_to = none
+    @pending_move = none
   } else {
     @record.has_ended = true
-    @moving_to = named
+    @pending_move = Move { to: named, accepted_at: now }
   }
 }
 
@@ -632,7 +631,7 @@ fn Witness.has_current_report(self, now: MonotonicTime, passes: pure fn(Version)
 }
 
 fn Witness.has_reported_lately(self, node: Node, now: MonotonicTime) -> Bool {
-  @reported_at[node] + @lease > now
+  is_running(@current_until[node], now)
 }
 
 // Notes a report that wasn't refused. The claims say all that changes, which keeps report's proof
@@ -663,15 +662,15 @@ fn Witness.take_in(
   claim @lull_begins_at == now
     and @polled == old @polled
     and @starting_until == old @starting_until
-    and @was_told_to_stop == old @was_told_to_stop
+    and @told_to_stop == old @told_to_stop
 
   claim @candidates[node] == Candidate { weight: @cluster.voters[node].weight, hears, version }
-    and @reported_at[node] == now
+    and @current_until[node] == now + @lease
   claim every other in 0..max_nodes {
     if other != node {
-      @reported_at[other] == old @reported_at[other]
+      @current_until[other] == old @current_until[other]
         and @candidates[other]
-          == if @reported_at[other] + @lease > now { old @candidates[other] } else { none }
+          == if lasts_past(@current_until[other], now) { old @candidates[other] } else { none }
     }
   }
 
@@ -681,66 +680,60 @@ fn Witness.take_in(
   }
 
   claim every other in 0..max_nodes {
-    @holding_until[other]
-      == if other == node { MonotonicTime.distant_past() } else { old @holding_until[other] }
+    @holding_until[other] == if other == node { none } else { old @holding_until[other] }
   }
 
   claim every other in 0..max_nodes {
-    @heard_from.has(other) == (other == node or (old @heard_from).has(other))
-      and @awaited_until[other]
-        == if (old self).is_owed_a_wait(other, now) {
-          now + @lease
-        } else {
-          old @awaited_until[other]
-        }
+    @awaited_until[other]
+      == if (old self).is_owed_a_wait(other, now) {
+        now + @lease
+      } else {
+        old @awaited_until[other]
+      }
   }
 
-  @holding_until[node] = MonotonicTime.distant_past()
-  @end_lull(node, now)
+  @holding_until[node] = none
+  @end_lull(now)
   @forget_expired(now)
   @record.allow_for(@lease, is_start_over: now >= @starting_until)
   @record.learn_of(version, @protected_position(version, mark))
   @candidates[node] = Candidate { weight: @cluster.voters[node].weight, hears, version }
-  @reported_at[node] = now
+  @current_until[node] = now + @lease
 }
 
 // If no report has come for more than half a lease, the fault may be the witness's own. So that the
 // first node back doesn't win alone, the others get a lease in which to report again.
-fn Witness.end_lull(edit self, node: Node, now: MonotonicTime) {
+fn Witness.end_lull(edit self, now: MonotonicTime) {
   if now > @lull_begins_at + @lease / 2 {
-    for other in 0..@cluster.voters.size {
-      was_current = @candidates[other] is not none and @has_reported_lately(other, @lull_begins_at)
-      if was_current or @heard_from.is_empty() { @awaited_until[other] = now + @lease }
+    began_at_start = @current_until.all(end => end is none)
+    for node in 0..@cluster.voters.size {
+      was_current = @candidates[node] is not none and @has_reported_lately(node, @lull_begins_at)
+      if was_current or began_at_start { @awaited_until[node] = now + @lease }
     }
   }
 
   @lull_begins_at = now
-  @heard_from.add(node)
 }
 
 // Returns whether a refused report of this node's is holding up any change.
 pub fn Witness.is_held_up_by(self, node: Node, now: MonotonicTime) -> Bool {
-  now < @holding_until[node]
+  is_running(@holding_until[node], now)
 }
 
 pub fn Witness.forget_expired(edit self, now: MonotonicTime) {
   claim every node in 0..max_nodes {
     @permissions[node]
-      == if old @permissions[node] is some(end) and end > now {
-        old @permissions[node]
-      } else {
-        none
-      }
+      == if lasts_past(old @permissions[node], now) { old @permissions[node] } else { none }
   }
 
   claim every node in 0..max_nodes {
     @candidates[node]
-      == if @reported_at[node] + @lease > now { old @candidates[node] } else { none }
+      == if lasts_past(@current_until[node], now) { old @candidates[node] } else { none }
   }
 
   for node in 0..max_nodes {
     if not @has_reported_lately(node, now) { @candidates[node] = none }
-    if @permissions[node] is some(end) and end <= now { @permissions[node] = none }
+    if not is_running(@permissions[node], now) { @permissions[node] = none }
   }
 }
 
@@ -776,7 +769,7 @@ fn Witness.decide(edit self, node: Node, now: MonotonicTime) -> Verdict {
     record: @record,
     polled: @polled,
     permissions: @permissions,
-    moving_to: @moving_to,
+    pending_move: @pending_move,
   })
 
   claim @record.newest == old @record.newest and @record.longest_lease == old @record.longest_lease
@@ -881,10 +874,10 @@ fn Witness.can_use_epoch(self) -> Bool {
 // that would first have to join the epoch never will be, since nobody joins one that has ended.
 // Any other is only given so long, since the old writer may be gone.
 fn Witness.successor_in(self, winner: Group, now: MonotonicTime) -> Node? {
-  claim result == if @follows_move(self, winner, now) { @moving_to } else { none }
+  claim result == if @follows_move(self, winner, now) { @pending_move?.to } else { none }
 
-  named = try @moving_to
-  has_time = now < @moved_at + @lease * leases_to_wait_for_move
+  Move { to: named, accepted_at } = try @pending_move
+  has_time = now < accepted_at + @lease * leases_to_wait_for_move
   can_be_ready = @survey().is_up_to_date(named) or (@is_in_step(named) and has_time)
   if winner.has(named) and can_be_ready { named } else { none }
 }
@@ -898,8 +891,12 @@ fn Witness.reason_to_delay(self, now: MonotonicTime) -> WaitReason? {
   claim result is none | some(:unknown_epoch(_) | :starting(_) | :settling(_))
   claim (result is none)
     == (now >= @starting_until and every node in 0..max_nodes {
-      @holding_until[node] <= now
-        and if @candidates[node] is none { @awaited_until[node] <= now } else { @polled.has(node) }
+      not lasts_past(@holding_until[node], now)
+        and if @candidates[node] is none {
+          not lasts_past(@awaited_until[node], now)
+        } else {
+          @polled.has(node)
+        }
     })
 
   ahead = groups.matching(node => @is_held_up_by(node, now))
@@ -909,7 +906,11 @@ fn Witness.reason_to_delay(self, now: MonotonicTime) -> WaitReason? {
   // Reports from before a split make dead nodes look alive. Acting on those could stop the only
   // node that's left, so each has to be sent again or expire. A lull makes live nodes look dead.
   missing = groups.matching(node => {
-    if @candidates[node] is none { now < @awaited_until[node] } else { not @polled.has(node) }
+    if @candidates[node] is none {
+      is_running(@awaited_until[node], now)
+    } else {
+      not @polled.has(node)
+    }
   })
 
   if missing.is_empty() { none } else { :settling(missing) }
@@ -929,7 +930,7 @@ fn Witness.approve(edit self, winner: Group, now: MonotonicTime) {
   @record.opener = opener
   @record.has_ended = false
   @polled = Group {}
-  @moving_to = none
+  @pending_move = none
 }
 
 fn Witness.renew(edit self, node: Node, reason: CarryOnReason, now: MonotonicTime) -> Verdict {

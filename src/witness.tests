@@ -635,7 +635,7 @@ test "after four leases a move is still pending, and is followed if its node is 
   }
 
   expect bench.report('b', "ac") == :wait(:writer_report(0))
-  expect bench.witness.moving_to == 2
+  expect bench.witness.pending_move?.to == 2
   if each(true, false) {
     expect bench.report('c', "ab", at(1, 120)) == :wait(:open_epoch(2, group_of("abc")))
   } else {
@@ -662,7 +662,7 @@ test "a named node that hasn't joined the epoch can't catch up, so it isn't wait
   bench.now += 6s
   expect bench.report('c', "ab", at(0, each(0, 100, 150))) == :wait(:writer_report(0))
   expect bench.report('a', "bc") == :wait(:open_epoch(2, group_of("abc")))
-  expect bench.witness.moving_to is none
+  expect bench.witness.pending_move is none
 }
 
 test "before an epoch is open, a move is followed just if its node is up to date" {

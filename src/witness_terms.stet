@@ -7,6 +7,13 @@ pub spec fn slow_clock_end(start: MonotonicTime, lease: Duration) -> MonotonicTi
   start + lease + lease / 10
 }
 
+// This is what claims mean by is_running. They don't call it, so that a slip there can't change
+// them too.
+spec fn lasts_past(deadline: MonotonicTime?, now: MonotonicTime) -> Bool {
+  end = deadline else return false
+  end > now
+}
+
 // `newest` is what a copy has to reach, once this witness has accepted `version` with `mark`.
 spec fn Witness.takes_in(self, version: Version, mark: Position, newest: Version) -> Bool {
   before = @record
@@ -20,7 +27,7 @@ spec fn Witness.takes_in(self, version: Version, mark: Position, newest: Version
 
 // The version of the node's report, if STATUS would show it.
 spec fn Witness.shown_version(self, node: Node, now: MonotonicTime) -> Version? {
-  if @reported_at[node] + @lease > now { @candidates[node]?.version } else { none }
+  if lasts_past(@current_until[node], now) { @candidates[node]?.version } else { none }
 }
 
 spec fn Witness.has_newest(self, node: Node) -> Bool {
@@ -58,18 +65,19 @@ spec fn Witness.calls_for_new_epoch(self, was: Record, winner: Group) -> Bool {
 // began at the start, and the node is listed.
 spec fn Witness.is_owed_a_wait(self, node: Node, now: MonotonicTime) -> Bool {
   began = @lull_begins_at
+  has_no_report = every other in 0..max_nodes { @current_until[other] is none }
   now > began + @lease / 2
     and node < @cluster.voters.size
-    and (@heard_from.is_empty() or @shown_version(node, began) is not none)
+    and (has_no_report or @shown_version(node, began) is not none)
 }
 
 // The wait after a start is over, and no refused report holds things up. With this report, each
 // node has reported since a change was called for, unless it's silent and isn't awaited.
 spec fn Witness.has_settled(self, before: Witness, node: Node, now: MonotonicTime) -> Bool {
   now >= before.starting_until and every other in 0..max_nodes {
-    @holding_until[other] <= now
+    not lasts_past(@holding_until[other], now)
       and if @candidates[other] is none {
-        @awaited_until[other] <= now
+        not lasts_past(@awaited_until[other], now)
       } else {
         other == node or before.polled.has(other)
       }
@@ -84,17 +92,17 @@ spec fn Witness.has_fenced(self, group: Group, now: MonotonicTime) -> Bool {
 }
 
 spec fn Witness.has_permission(self, node: Node, now: MonotonicTime) -> Bool {
-  @permissions[node] is some(end) and end > now
+  lasts_past(@permissions[node], now)
 }
 
 // A move was pending, and the node that it names is in `winner`. Its copy is up to date, or else
 // it's following the writer in the epoch that the move ended, less than four leases ago.
 spec fn Witness.follows_move(self, before: Witness, winner: Group, now: MonotonicTime) -> Bool {
-  named = before.moving_to else return false
+  Move { to: named, accepted_at } = before.pending_move else return false
   is_following = @candidates[named] is some(report)
     and report.version.epoch == before.record.epoch
     and @record.newest.epoch == before.record.epoch
-    and now < before.moved_at + @lease * 4
+    and now < accepted_at + @lease * 4
   winner.has(named) and (@has_newest(named) or is_following)
 }
 
@@ -109,8 +117,8 @@ spec fn Witness.is_writer_ready(
   now: MonotonicTime,
 ) -> Bool {
   writer = @writer_in(before.record) else return true
-  if @follows_move(before, winner, now) and before.moving_to is some(named) {
-    return @has_newest(named) and not before.has_permission(writer, now)
+  if @follows_move(before, winner, now) and before.pending_move is some(move) {
+    return @has_newest(move.to) and not before.has_permission(writer, now)
   }
 
   if winner.has(writer) {
