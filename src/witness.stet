@@ -1,5 +1,8 @@
 // Decides which nodes have permission to serve. Nothing here waits or reads a clock.
-part witness_terms
+//
+// This file has the witness's state and the requests that change it. witness_decisions.stet works
+// out the answer to a report, and witness_terms.stet defines the terms that the claims use.
+part witness_decisions, witness_terms
 
 import ./cluster { Cluster, Node, max_nodes }
 import ./groups { Group }
@@ -7,9 +10,6 @@ import ./ranking { Candidate, Survey, all_hear_each_other, holds_copy_of }
 import ./records { Record, can_exist, epochs_to_skip, has_unreachable_newest, is_approval }
 import ./verdicts { CarryOnReason, Verdict, WaitReason }
 import ./versions { Epoch, Loss, Position, Version, reaches }
-
-// A move waits this many leases for its node to catch up. After that, failover matters more.
-const leases_to_wait_for_move = 4
 
 // How long a node's permission lasts, and how long its report counts.
 pub type Lease = Duration where 10ms <= it <= 1h, "has to be from 10ms to 1h"
@@ -744,225 +744,4 @@ pub fn Witness.longest_permission(self, node: Node, now: MonotonicTime) -> Durat
 
 fn Witness.protected_position(self, version: Version, mark: Position) -> Position {
   if @has_one_writer { mark } else { version.position }
-}
-
-fn Witness.survey(self) -> Survey {
-  Survey {
-    candidates: @candidates,
-    newest: @record.newest,
-    incumbent: @record.group,
-    writer: @writer(),
-  }
-}
-
-fn Witness.decide(edit self, node: Node, now: MonotonicTime) -> Verdict {
-  proved require @candidates[node] is not none
-  proved require every other in 0..max_nodes {
-    if @permissions[other] is some(end) { end > now }
-  }
-
-  spec was = (old self).record
-
-  // The rules are claimed of `report`. These are the parts that are too slow to prove from there.
-  claim identical(self, Witness {
-    ..old self,
-    record: @record,
-    polled: @polled,
-    permissions: @permissions,
-    pending_move: @pending_move,
-  })
-
-  claim @record.newest == old @record.newest and @record.longest_lease == old @record.longest_lease
-  claim if result is :wait(:open_epoch(epoch, group)) {
-    epoch == @record.epoch
-      and group == @record.group
-      and node == @record.opener
-      and @has_newest(node)
-  }
-
-  claim is_approval(was, @record) or @record.opener == was.opener
-  claim if is_approval(was, @record) {
-    @record.epoch
-        == (if was.epoch == 0 and was.newest.epoch > 0 {
-          was.newest.epoch + epochs_to_skip
-        } else {
-          was.epoch + 1
-        })
-      and @calls_for_new_epoch(was, @record.group)
-      and @has_settled(old self, node, now)
-      and (old self).has_fenced(@record.group, now)
-      and @is_writer_ready(old self, node, @record.group, now)
-  }
-
-  claim if @has_settled(old self, node, now) {
-    every winner: Group {
-      if @calls_for_new_epoch(was, winner)
-          and (old self).has_fenced(winner, now)
-          and @is_writer_ready(old self, node, winner, now) {
-        @record.epoch > was.epoch and @record.group == winner
-      }
-    }
-  }
-
-  // A node that has never been heard from may have the only up-to-date copy.
-  missing = groups.matching(other => other < @cluster.voters.size and @candidates[other] is none)
-  if @record.epoch == 0 and not missing.is_empty() { return :wait(:first_reports(missing)) }
-
-  survey = @survey()
-  best = survey.best_group()
-
-  // There's only one best group, so what's decided for this one settles the claims about any.
-  prove every group: Group { @survey_against(@record).is_best(group) == (best == group) }
-
-  needs_change = best is some(group) and (group != @record.group or not @can_use_epoch())
-  if needs_change { @polled.add(node) } else { @polled = Group {} }
-
-  winner = best else return :wait(:no_up_to_date_copy(@record.newest))
-  if needs_change {
-    if @reason_to_delay(now) is some(reason) {
-      // A group that still works isn't interrupted until its replacement is due.
-      is_working = @can_use_epoch() and survey.can_win(@record.group)
-      if is_working and @record.group.has(node) { return @renew(node, :until_replaced, now) }
-      return :wait(reason)
-    }
-
-    // A writer that's being replaced is waited for even if it stays, or two nodes could write.
-    // Unless a move has decided that, only its own report can.
-    successor = @successor_in(winner, now)
-    is_replaced = successor is not none or (node == @writer() and survey.opener_for(winner) != node)
-    holdouts = groups.matching(other => {
-      @permissions[other] is not none
-        and (not winner.has(other) or (other == @writer() and is_replaced))
-    })
-
-    prove holdouts.is_empty()
-      == (@has_fenced(winner, now)
-        and not (is_replaced and @writer() is some(writer) and @has_permission(writer, now)))
-    if not holdouts.is_empty() {
-      if winner.has(node) { return :wait(:fencing(winner, holdouts)) }
-    } else if successor is some(named) and not survey.is_up_to_date(named) {
-      // On a busy cluster a follower is usually a few writes behind, until the writer has stopped.
-      if winner.has(node) { return :wait(:moving(named, @record.newest)) }
-    } else if successor is none
-        and @writer() is some(writer)
-        and writer != node
-        and winner.has(writer) {
-      // The writer's last report may be behind the others' only because it was sent earlier.
-      if winner.has(node) { return :wait(:writer_report(writer)) }
-    } else {
-      @approve(winner, now)
-      prove @record.group == winner
-    }
-  }
-
-  prove if winner.has(node) { @record.group == winner }
-  if not winner.has(node) {
-    return :stop(survey.why_excluded(node, winner), @record.epoch, winner)
-  }
-
-  @renew(node, :best_group, now)
-}
-
-// An epoch is given up once it has ended, or if its opener is overtaken before it has opened it.
-fn Witness.can_use_epoch(self) -> Bool {
-  is_open = @record.newest.epoch == @record.epoch
-  can_be_opened = @record.opener is some(opener) and @survey().is_up_to_date(opener)
-  not @record.has_ended and (is_open or can_be_opened)
-}
-
-// Returns the member that a pending move makes this group's writer, once it's up to date. A copy
-// that would first have to join the epoch never will be, since nobody joins one that has ended.
-// Any other is only given so long, since the old writer may be gone.
-fn Witness.successor_in(self, winner: Group, now: MonotonicTime) -> Node? {
-  claim result == if @follows_move(self, winner, now) { @pending_move?.to } else { none }
-
-  Move { to: named, accepted_at } = try @pending_move
-  has_time = now < accepted_at + @lease * leases_to_wait_for_move
-  can_be_ready = @survey().is_up_to_date(named) or (@is_in_step(named) and has_time)
-  if winner.has(named) and can_be_ready { named } else { none }
-}
-
-// Returns whether the epoch is open, and this node's copy has joined it.
-fn Witness.is_in_step(self, node: Node) -> Bool {
-  @record.newest.epoch == @record.epoch and @candidates[node]?.version.epoch == @record.epoch
-}
-
-fn Witness.reason_to_delay(self, now: MonotonicTime) -> WaitReason? {
-  claim result is none | some(:unknown_epoch(_) | :starting(_) | :settling(_))
-  claim (result is none)
-    == (now >= @starting_until and every node in 0..max_nodes {
-      not lasts_past(@holding_until[node], now)
-        and if @candidates[node] is none {
-          not lasts_past(@awaited_until[node], now)
-        } else {
-          @polled.has(node)
-        }
-    })
-
-  ahead = groups.matching(node => @is_held_up_by(node, now))
-  if not ahead.is_empty() { return :unknown_epoch(ahead) }
-  if now < @starting_until { return :starting(@starting_until - now) }
-
-  // Reports from before a split make dead nodes look alive. Acting on those could stop the only
-  // node that's left, so each has to be sent again or expire. A lull makes live nodes look dead.
-  missing = groups.matching(node => {
-    if @candidates[node] is none {
-      is_running(@awaited_until[node], now)
-    } else {
-      not @polled.has(node)
-    }
-  })
-
-  if missing.is_empty() { none } else { :settling(missing) }
-}
-
-fn Witness.approve(edit self, winner: Group, now: MonotonicTime) {
-  proved require every node in 0..max_nodes { @permissions[node] is none or winner.has(node) }
-  proved require all_hear_each_other(@candidates, winner)
-  proved require holds_copy_of(@candidates, winner, @record.newest)
-  proved require if @successor_in(winner, now) is some(named) { @has_newest(named) }
-
-  opener = @successor_in(winner, now)
-    else @survey().opener_for(winner)
-    else panic("a group that can win has an up-to-date copy")
-  @record.epoch = @record.next_epoch()
-  @record.group = winner
-  @record.opener = opener
-  @record.has_ended = false
-  @polled = Group {}
-  @pending_move = none
-}
-
-fn Witness.renew(edit self, node: Node, reason: CarryOnReason, now: MonotonicTime) -> Verdict {
-  proved require @record.group.has(node)
-  proved require @record.newest.epoch == @record.epoch
-    or (@record.opener is some(opener) and @has_newest(opener))
-  proved require holds_copy_of(@candidates, @record.group, @record.newest)
-
-  // A writer that had lost writes would give new ones the same versions, even if it first copied
-  // from a follower, since another may be further on.
-  Record { epoch, newest, .. } = @record
-  if node == @writer() and not @survey().is_up_to_date(node) {
-    return :wait(:writer_behind(newest))
-  }
-
-  // Nothing may be written in an epoch until the saved `newest` has reached it. Otherwise the group
-  // could write and then vanish, and a node that it had left behind would still look up to date.
-  if not @is_in_step(node) { return :wait(@step_into_epoch(node)) }
-
-  @permissions[node] = now + with_margin(@lease)
-  :carry_on(reason, epoch, @record.group, @lease, @writer())
-}
-
-// Says how a member gets in step with a new epoch. Only the opener marks its own copy, so that the
-// epoch has one history. The others wait for that, since until then it may still be writing.
-fn Witness.step_into_epoch(self, node: Node) -> WaitReason {
-  Record { epoch, group, newest, .. } = @record
-  if newest.epoch == epoch { return :catch_up(epoch, group, @source_in(group)) }
-  opener = @record.opener else panic("an epoch that can't be opened is given up")
-  if node == opener { :open_epoch(epoch, group) } else { :opening(epoch, opener) }
-}
-
-fn Witness.source_in(self, group: Group) -> Node {
-  @survey().source_in(group) else panic("a group that can win has an up-to-date copy")
 }
