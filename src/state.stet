@@ -7,7 +7,7 @@ import ./groups { Group }
 import ./saved_record { SavedRecord, from_saved, to_saved }
 import ./verdicts { Verdict }
 import ./versions { Epoch, Loss, Position, Version, version_text }
-import ./witness { Lease, UnknownEpoch, Witness }
+import ./witness { Lease, Move, UnknownEpoch, Witness }
 
 const only_row = 0
 
@@ -85,49 +85,44 @@ pub fn start(cluster: Cluster, lease: Lease, has_one_writer: Bool) {
 
 pub fn current() -> Witness { database.state().witness() }
 
-// Like each change below, this returns once its effects are on disk. The clock is read inside the
-// change, so that each call sees a time no earlier than the last one's.
+// Has `work` change the running witness, and returns once the effects are on disk. `work` reads the
+// clock itself, so that each change sees a time no earlier than the last one's.
+fn change_witness<T: Copy + Owned, E: Copy + Owned>(
+  accepted: Loss? = none,
+  work: fn(edit Witness, edit saved_state.Tx) -> T fails E,
+) -> T {
+  database.change(rules.no_caller(), (state, tx) => {
+    tx.allow_when_full()
+    var witness = state.witness()
+    answer = work(edit witness, edit tx)
+    state.keep(witness, accepted)
+    state.prove_is_kept(witness)
+    answer
+  })
+}
+
+// This does nothing when it runs. State.rules alone would pass a change that dropped its witness.
+fn State.prove_is_kept(self, witness: Witness) {
+  proved require identical(@running.row(only_row), some(witness))
+}
+
+// ## Requests
+
 pub fn report(node: Node, hears: Group, version: Version, mark: Position) -> Verdict {
-  answer = database.change(rules.no_caller(), (state, tx) => {
+  answer = change_witness((witness, tx) => {
     claim before Witness.report(_, _, _, _, _, now) { last Clock.monotonic returned now }
 
-    tx.allow_when_full()
-    before = state.witness()
-    var witness = copy before
     now = Clock.monotonic()
+    was_holding = witness.is_held_up_by(node, now)
+    (old_epoch, old_move) = (witness.record.epoch, witness.pending_move)
 
     // A refusal mustn't fail the change, or the hold that it starts would be rolled back.
     verdict: Verdict? = witness.report(node, hears, version, mark, now) catch UnknownEpoch(_) {
       none
     }
 
-    state.keep(witness)
-    if verdict is none and not before.is_held_up_by(node, now) {
-      name = witness.cluster.voters[node].name
-      tx.log_after_commit(
-        "node {name} reported unknown epoch {version.epoch}, so approvals are on hold. Stop the node if it's wrong, or else replace the witness"
-      )
-    }
-
-    if witness.record.epoch != before.record.epoch {
-      (epoch, members) = (state.saved.epoch, state.saved.members.join(","))
-      if witness.has_one_writer and state.saved.opener is some(writer) {
-        tx.log_after_commit("approved epoch {epoch} for {members} writer={writer}")
-      } else {
-        tx.log_after_commit("approved epoch {epoch} for {members}")
-      }
-
-      if before.pending_move?.to is some(named)
-          and witness.writer() is some(writer)
-          and writer != named {
-        (wanted, chosen) = (witness.cluster.voters[named].name, witness.cluster.voters[writer].name)
-        tx.log_after_commit(
-          "the move to {wanted} wasn't followed: the writer of epoch {epoch} is {chosen}"
-        )
-      }
-    }
-
-    state.prove_is_kept(witness)
+    if verdict is none and not was_holding { log_hold(edit tx, witness, node, version.epoch) }
+    if witness.record.epoch != old_epoch { log_approval(edit tx, witness, old_move) }
     verdict
   })
 
@@ -135,46 +130,51 @@ pub fn report(node: Node, hears: Group, version: Version, mark: Position) -> Ver
 }
 
 pub fn confirm_stop(node: Node, epoch: Epoch, version: Version, mark: Position) {
-  database.change(rules.no_caller(), (state, tx) => {
-    tx.allow_when_full()
-    var witness = state.witness()
-    witness.confirm_stop(node, epoch, version, mark)
-    state.keep(witness)
-    state.prove_is_kept(witness)
-  })
+  change_witness((witness, _) => witness.confirm_stop(node, epoch, version, mark))
 }
 
 // This is the only change that State.rules lets lower the newest version.
 pub fn accept_loss(operator: Str, loss: Loss) {
-  database.change(rules.no_caller(), (state, tx) => {
+  change_witness(accepted: loss, (witness, tx) => {
     claim before Witness.accept_loss(_, _, now) { last Clock.monotonic returned now }
 
-    tx.allow_when_full()
-    var witness = state.witness()
     witness.accept_loss(loss, Clock.monotonic())
-    state.keep(witness, accepted: loss)
-
     (lost, kept) = (version_text(loss.lost), version_text(loss.kept))
     tx.log_after_commit("operator {operator} accepted a loss: lost={lost} kept={kept}")
-    state.prove_is_kept(witness)
   })
 }
 
 // The end of the epoch is saved, but the move itself isn't.
 pub fn move_writer(operator: Str, name: Str) {
-  database.change(rules.no_caller(), (state, tx) => {
+  change_witness((witness, tx) => {
     claim before Witness.move_writer(_, _, now) { last Clock.monotonic returned now }
 
-    tx.allow_when_full()
-    var witness = state.witness()
     witness.move_writer(name, Clock.monotonic())
-    state.keep(witness)
     tx.log_after_commit("operator {operator} named the writer: {name}")
-    state.prove_is_kept(witness)
   })
 }
 
-// This does nothing when it runs. State.rules alone would pass a change that dropped its witness.
-fn State.prove_is_kept(self, witness: Witness) {
-  proved require identical(@running.row(only_row), some(witness))
+// ## What a report logs
+
+fn log_hold(edit tx: saved_state.Tx, witness: Witness, node: Node, epoch: Epoch) {
+  name = witness.cluster.voters[node].name
+  tx.log_after_commit(
+    "node {name} reported unknown epoch {epoch}, so approvals are on hold. Stop the node if it's wrong, or else replace the witness"
+  )
+}
+
+// `move` is the one that was pending until this approval.
+fn log_approval(edit tx: saved_state.Tx, witness: Witness, move: Move?) {
+  Witness { cluster, record, .. } = witness
+  (epoch, members) = (record.epoch, record.group.names(cluster).join(","))
+  writer = witness.writer() else return tx.log_after_commit("approved epoch {epoch} for {members}")
+  chosen = cluster.voters[writer].name
+  tx.log_after_commit("approved epoch {epoch} for {members} writer={chosen}")
+
+  if move?.to is some(named) and named != writer {
+    wanted = cluster.voters[named].name
+    tx.log_after_commit(
+      "the move to {wanted} wasn't followed: the writer of epoch {epoch} is {chosen}"
+    )
+  }
 }
