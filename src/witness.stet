@@ -91,9 +91,18 @@ pub type Witness {
   claim every method except [report, take_in] { @holding_until == old @holding_until }
   claim every method { @cluster == old @cluster and @lease == old @lease }
   claim every method { @has_one_writer == old @has_one_writer }
+  claim every method { @starting_until == old @starting_until }
+  // An epoch never changes its opener.
+  claim every method {
+    is_approval(old @record, @record) or @record.opener == old @record.opener
+  }
   // Once a group has been approved, only an accepted loss lowers the newest version.
   claim every method except [accept_loss] {
     old @record.epoch == 0 or reaches(@record.newest, old @record.newest)
+  }
+  // Nor does that get ahead of the approved epoch, where no member's copy could reach it.
+  claim every method {
+    if not has_unreachable_newest(old @record) { not has_unreachable_newest(@record) }
   }
 
 // Starts from what was saved. It isn't known who has permission, even with a new record, since this
@@ -179,15 +188,10 @@ pub fn Witness.report(
     identical(self, Witness { ..old self, holding_until: @holding_until })
   }
 
-  // **Lost epochs.** That lasts for a lease, or until one of the node's reports is taken in, and
-  // meanwhile no epoch is approved.
+  // **Lost epochs.** That lasts for a lease, or until one of the node's reports is taken in.
   claim every other in 0..max_nodes {
     @holding_until[other]
       == if other != node { old @holding_until[other] } else if fails { now + @lease } else { none }
-  }
-
-  claim if is_approval(was, @record) {
-    every other in 0..max_nodes { not lasts_past(@holding_until[other], now) }
   }
 
   // Choices rest on each node's own latest report, and on none that's as old as a lease.
@@ -219,23 +223,11 @@ pub fn Witness.report(
     }
   }
 
-  // No epoch is approved while an awaited node has no current report.
-  claim if is_approval(was, @record) {
-    every other in 0..max_nodes {
-      not lasts_past(@awaited_until[other], now) or @candidates[other] is not none
-    }
-  }
-
   // **Connected and up to date.** That goes for a group when it's approved, and each time that a
   // member is told to carry on.
   claim if succeeds and (is_approval(was, @record) or result is :carry_on(_, _, _, _, _)) {
     all_hear_each_other(@candidates, @record.group)
       and holds_copy_of(@candidates, @record.group, @record.newest)
-  }
-
-  // An approved group is the best one, and gets an epoch that no other has had.
-  claim if is_approval(was, @record) {
-    @record.epoch > was.epoch and @survey_against(was).is_best(@record.group)
   }
 
   // Epochs go up one at a time, so a replacement's first is a billion approvals ahead of the
@@ -256,14 +248,11 @@ pub fn Witness.report(
     not (old self).has_permission(writer, now)
   }
 
-  // So has any from before the start. The saved record allows for that just until then.
-  claim if is_approval(was, @record) { now >= old @starting_until }
+  // The saved lease allows for earlier runs' permission, just until that has been waited out.
   claim if succeeds {
     @record.longest_lease
       == if now < @starting_until { max(was.longest_lease, @lease) } else { @lease }
   }
-
-  claim @starting_until == old @starting_until
 
   // Permission is noted when it's given, with time for a slow clock, and isn't forgotten before it
   // ends.
@@ -289,8 +278,6 @@ pub fn Witness.report(
       and node == @record.opener
       and reaches(version, @record.newest)
   }
-
-  claim is_approval(was, @record) or @record.opener == was.opener
 
   // Only a member is told to join an epoch, and only one that hasn't ended. Any other copy in it
   // would pass for up to date, though the members don't have to put their writes on it.
@@ -332,12 +319,8 @@ pub fn Witness.report(
     reaches(version, @record.newest)
   }
 
-  // Its version counts, whatever it's told, and what counts as up to date never goes back.
+  // Its version counts, whatever it's told.
   claim if succeeds { (old self).takes_in(version, mark, @record.newest) }
-  claim if was.epoch > 0 { reaches(@record.newest, was.newest) }
-
-  // Nor does it get ahead of the approved epoch, where no member's copy could reach it.
-  claim if not has_unreachable_newest(was) { not has_unreachable_newest(@record) }
 
   // **Progress.** A handover happens as soon as it's due, and at no other time.
   claim if succeeds and @has_settled(old self, node, now) {
@@ -490,8 +473,7 @@ pub fn Witness.confirm_stop(edit self, node: Node, epoch: Epoch, version: Versio
 
   // It withdraws only this member's report, and only if the member stopped of its own accord. If
   // there was a report to withdraw, even an expired one, the member is no longer awaited.
-  claim @polled == old @polled
-  claim @told_to_stop == old @told_to_stop
+  claim @polled == old @polled and @told_to_stop == old @told_to_stop
   claim every other in 0..max_nodes {
     is_withdrawn = succeeds and is_current and other == node and not @told_to_stop.has(node)
     ends_wait = is_withdrawn and @current_until[node] is not none
@@ -500,13 +482,10 @@ pub fn Witness.confirm_stop(edit self, node: Node, epoch: Epoch, version: Versio
   }
 
   claim @record.has_ended == (was.has_ended or (succeeds and is_current))
-  claim not is_approval(was, @record) and @starting_until == old @starting_until
-  claim @record.opener == was.opener and @record.longest_lease == was.longest_lease
+  claim not is_approval(was, @record) and @record.longest_lease == was.longest_lease
 
   // Its version counts, even if the confirmation is late or comes from outside the group.
   claim if succeeds { (old self).takes_in(version, mark, @record.newest) }
-  claim if was.epoch > 0 { reaches(@record.newest, was.newest) }
-  claim if not has_unreachable_newest(was) { not has_unreachable_newest(@record) }
 
   if not @record.knows_epoch(max(epoch, version.epoch)) { fail UnknownEpoch {} }
   @record.learn_of(version, @protected_position(version, mark))
@@ -556,11 +535,8 @@ pub fn Witness.accept_loss(edit self, loss: Loss, now: MonotonicTime) {
     @record == Record { ..was, newest: loss.kept, has_ended: true } and @polled.is_empty()
   }
 
-  claim if not has_unreachable_newest(was) { not has_unreachable_newest(@record) }
-
-  // **One side only.** No permission, report or wait after a start is touched.
-  claim @permissions == old @permissions and @starting_until == old @starting_until
-  claim @candidates == old @candidates
+  // **One side only.** No permission or report is touched.
+  claim @permissions == old @permissions and @candidates == old @candidates
   claim @told_to_stop == old @told_to_stop
 
   if @record.epoch == 0 { fail LossRefusal.no_epoch }
@@ -659,10 +635,7 @@ fn Witness.take_in(
   }
 
   claim (old self).takes_in(version, mark, @record.newest)
-  claim @lull_begins_at == now
-    and @polled == old @polled
-    and @starting_until == old @starting_until
-    and @told_to_stop == old @told_to_stop
+  claim @lull_begins_at == now and @polled == old @polled and @told_to_stop == old @told_to_stop
 
   claim @candidates[node] == Candidate { weight: @cluster.voters[node].weight, hears, version }
     and @current_until[node] == now + @lease

@@ -33,7 +33,6 @@ fn Witness.decide(edit self, node: Node, now: MonotonicTime) -> Verdict {
       and @has_newest(node)
   }
 
-  claim is_approval(was, @record) or @record.opener == was.opener
   claim if is_approval(was, @record) {
     @record.epoch
         == (if was.epoch == 0 and was.newest.epoch > 0 {
