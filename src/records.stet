@@ -9,7 +9,7 @@ const max_inherited_epoch = 1 << 62
 // A lost witness may have approved later epochs than any that the remaining copies have joined, so
 // its replacement skips this many. With one number for two epochs, a copy from the earlier could
 // pass for newer than one from the later.
-pub const epochs_to_skip = 1_000_000_000
+const epochs_to_skip = 1_000_000_000
 
 pub data Record {
   epoch: Epoch = 0,  // This is 0 until the first group is approved.
@@ -56,6 +56,12 @@ pub spec fn Record.fits(self, cluster: Cluster) -> Bool {
 
 pub spec fn is_approval(before: Record, after: Record) -> Bool {
   after.epoch != before.epoch or after.group != before.group
+}
+
+// Epochs go up one at a time, so a replacement's first is a billion approvals ahead of the copies.
+pub spec fn has_next_number(before: Record, after: Record) -> Bool {
+  is_replacement = before.epoch == 0 and after.newest.epoch > 0
+  after.epoch == if is_replacement { after.newest.epoch + 1_000_000_000 } else { before.epoch + 1 }
 }
 
 // A node could have been told of this epoch, by this witness or by one that it's replacing.

@@ -7,7 +7,7 @@ part witness_decisions, witness_terms
 import ./cluster { Cluster, Node, max_nodes }
 import ./groups { Group }
 import ./ranking { Candidate, Survey, all_hear_each_other, holds_copy_of }
-import ./records { Record, can_exist, epochs_to_skip, has_unreachable_newest, is_approval }
+import ./records { Record, can_exist, has_next_number, has_unreachable_newest, is_approval }
 import ./verdicts { CarryOnReason, Verdict, WaitReason }
 import ./versions { Epoch, Loss, Position, Version, reaches }
 
@@ -177,51 +177,26 @@ pub fn Witness.report(
 ) -> Verdict {
   require node < @cluster.voters.size, mark <= version.position
 
-  spec was = (old self).record
+  spec before = old self
+  spec was = before.record
   spec has_no_early_group = was.epoch > 0 or was.group.is_empty()  // State.rules proves this.
 
-  // Every report is answered. One is refused only for its epoch, and then only starts a hold.
+  // **Refusals.** Every report is answered. One is refused only for its epoch, and then only starts
+  // a hold. That lasts for a lease, or until one of the node's reports is taken in.
   claim terminates
   claim never panics except [Record.next_epoch]
   claim succeeds == can_exist(was, version.epoch)
   claim if fails {
-    identical(self, Witness { ..old self, holding_until: @holding_until })
+    identical(self, Witness { ..before, holding_until: @holding_until })
   }
 
-  // **Lost epochs.** That lasts for a lease, or until one of the node's reports is taken in.
-  claim every other in 0..max_nodes {
-    @holding_until[other]
-      == if other != node { old @holding_until[other] } else if fails { now + @lease } else { none }
-  }
+  claim @has_set_hold(before, node, if fails { now + @lease } else { none })
 
-  // Choices rest on each node's own latest report, and on none that's as old as a lease.
-  claim if succeeds {
-    @candidates[node] == Candidate { weight: @cluster.voters[node].weight, hears, version }
-      and @current_until[node] == now + @lease
-  }
-
-  claim if succeeds {
-    every other in 0..max_nodes {
-      if other != node {
-        @current_until[other] == old @current_until[other]
-          and @candidates[other]
-            == if lasts_past(@current_until[other], now) { old @candidates[other] } else { none }
-      }
-    }
-  }
-
-  // **Lulls.** A report that ends one has its nodes awaited for a lease, and no other starts a
-  // wait.
-  claim if succeeds {
-    @lull_begins_at == now and every other in 0..max_nodes {
-      @awaited_until[other]
-        == if (old self).is_owed_a_wait(other, now) {
-          now + @lease
-        } else {
-          old @awaited_until[other]
-        }
-    }
-  }
+  // **Taking it in.** Any other report counts, whatever it's told.
+  claim if succeeds { @has_noted_report(before, node, hears, version, now) }
+  claim if succeeds { @has_noted_lull(before, now) }
+  claim if succeeds { before.takes_in(version, mark, @record.newest) }
+  claim if succeeds { @record.longest_lease == before.lease_to_save(now) }
 
   // **Connected and up to date.** That goes for a group when it's approved, and each time that a
   // member is told to carry on.
@@ -230,35 +205,11 @@ pub fn Witness.report(
       and holds_copy_of(@candidates, @record.group, @record.newest)
   }
 
-  // Epochs go up one at a time, so a replacement's first is a billion approvals ahead of the
-  // copies.
-  claim if is_approval(was, @record) {
-    if was.epoch == 0 and @record.newest.epoch > 0 {
-      @record.epoch >= @record.newest.epoch + 1_000_000_000
-    } else {
-      @record.epoch == was.epoch + 1
-    }
-  }
-
-  // **Handover.** The permission of every node that it excludes has ended.
-  claim if is_approval(was, @record) { (old self).has_fenced(@record.group, now) }
-
-  // **One writer.** So has the old writer's, unless it's the new writer too.
-  claim if (old self).writer() is some(writer) and @writer() != writer {
-    not (old self).has_permission(writer, now)
-  }
-
-  // The saved lease allows for earlier runs' permission, just until that has been waited out.
-  claim if succeeds {
-    @record.longest_lease
-      == if now < @starting_until { max(was.longest_lease, @lease) } else { @lease }
-  }
-
-  // Permission is noted when it's given, with time for a slow clock, and isn't forgotten before it
-  // ends.
-  claim if succeeds and result is :carry_on(_, epoch, group, lease, writer) {
+  // **One side only.** By an approval, the permission of every excluded node has ended. Permission
+  // is noted when it's given, with time for a slow clock, and isn't forgotten before it ends.
+  claim if is_approval(was, @record) { before.has_fenced(@record.group, now) }
+  claim if succeeds and result is :carry_on(_, epoch, group, lease, _) {
     epoch == @record.epoch
-      and writer == @writer()
       and group == @record.group
       and group.has(node)
       and lease == @lease
@@ -266,44 +217,16 @@ pub fn Witness.report(
   }
 
   claim every other in 0..max_nodes {
-    @permissions[other] == old @permissions[other]
-      or (old @permissions[other] is some(end) and end <= now)
+    @permissions[other] == before.permissions[other]
+      or (before.permissions[other] is some(end) and end <= now)
       or (succeeds and other == node and result is :carry_on(_, _, _, _, _))
   }
 
-  // Only the opener is told to open an epoch, and only while its copy is up to date.
-  claim if succeeds and result is :wait(:open_epoch(epoch, group)) {
-    epoch == @record.epoch
-      and group == @record.group
-      and node == @record.opener
-      and reaches(version, @record.newest)
-  }
-
-  // Only a member is told to join an epoch, and only one that hasn't ended. Any other copy in it
-  // would pass for up to date, though the members don't have to put their writes on it.
-  claim if succeeds and result is :wait(:open_epoch(_, _) | :catch_up(_, _, _)) {
-    @record.group.has(node) and not @record.has_ended
-  }
-
-  // A copy that's already in the epoch is never marked or replaced.
-  claim if succeeds and result is :wait(:open_epoch(_, _) | :catch_up(_, _, _)) {
-    if has_no_early_group { version.epoch < @record.epoch }
-  }
-
-  // A member is only told to copy from one whose copy is up to date, and has joined the epoch.
-  claim if succeeds and result is :wait(:catch_up(epoch, group, source)) {
-    epoch == @record.epoch
-      and group == @record.group
-      and @record.newest.epoch == epoch
-      and @record.group.has(source)
-      and @candidates[source] is some(member)
-      and reaches(member.version, @record.newest)
-  }
-
-  // No report ends an epoch, and one that has ended is never resumed.
-  claim was.has_ended or not @record.has_ended
-  claim if was.has_ended and @record.epoch == was.epoch {
-    @record.has_ended and not (succeeds and result is :carry_on(_, _, _, _, _))
+  // **One writer.** The old writer's permission has ended by the time that another takes its place.
+  // A CONTINUE names the epoch's writer, which never writes on a copy that lacks a protected write.
+  claim @has_fenced_old_writer(before, now)
+  claim if succeeds and result is :carry_on(_, _, _, _, writer) {
+    writer == @writer() and (writer != node or reaches(version, @record.newest))
   }
 
   // **No lost writes.** By the time that a node may carry on, no copy is up to date unless it has
@@ -314,66 +237,63 @@ pub fn Witness.report(
       and @record.newest.position >= if @has_one_writer { mark } else { version.position }
   }
 
-  // No node may write on a copy that lacks a protected write.
-  claim if succeeds and result is :carry_on(_, _, _, _, writer) and writer == node {
-    reaches(version, @record.newest)
-  }
-
-  // Its version counts, whatever it's told.
-  claim if succeeds { (old self).takes_in(version, mark, @record.newest) }
-
-  // **Progress.** A handover happens as soon as it's due, and at no other time.
-  claim if succeeds and @has_settled(old self, node, now) {
-    every winner: Group {
-      if @calls_for_new_epoch(was, winner)
-          and (old self).has_fenced(winner, now)
-          and @is_writer_ready(old self, node, winner, now) {
-        @record.epoch > was.epoch and @record.group == winner
-      }
-    }
-  }
-
-  claim if is_approval(was, @record) {
-    @calls_for_new_epoch(was, @record.group)
-      and @has_settled(old self, node, now)
-      and @is_writer_ready(old self, node, @record.group, now)
-  }
-
-  // **A move doesn't switch off failover.** Nobody is kept waiting for it after four leases.
-  claim if succeeds and result is :wait(:moving(_, _)) {
-    @pending_move is some(move) and now < move.accepted_at + @lease * 4
-  }
-
-  // While one is called for, a single report from each node is enough to settle it.
+  // **Settling.** While a change is called for, one report from each node is enough to settle it.
+  // Reports that settled one change don't count toward the next.
   claim if succeeds and not is_approval(was, @record) {
     every winner: Group {
       if @calls_for_new_epoch(was, winner) {
         every other in 0..max_nodes {
-          @polled.has(other) == (other == node or (old @polled).has(other))
+          @polled.has(other) == (other == node or before.polled.has(other))
         }
       }
     }
   }
 
-  // Reports that settled one change don't count toward the next.
   claim if is_approval(was, @record) { @polled.is_empty() }
   claim if succeeds and was.epoch > 0 and not @polled.is_empty() {
     any winner: Group { @calls_for_new_epoch(was, winner) }
   }
 
-  // The new epoch has an opener with an up-to-date copy, which is told to open it.
+  // **Handovers.** One happens as soon as it's due, and at no other time. A move keeps nobody
+  // waiting for more than four leases.
+  claim if is_approval(was, @record) { @is_due(before, node, @record.group, now) }
+  claim if succeeds { @has_approved_what_is_due(before, node, now) }
+  claim if succeeds and result is :wait(:moving(_, _)) {
+    @pending_move is some(move) and now < move.accepted_at + @lease * 4
+  }
+
+  // **Epochs.** A new one has the next number, and an opener with an up-to-date copy. No report
+  // ends one, and one that has ended is never resumed.
+  claim if is_approval(was, @record) { has_next_number(was, @record) }
   claim if is_approval(was, @record) {
     not @record.has_ended
       and @record.opener is some(opener)
       and @record.group.has(opener)
       and @has_newest(opener)
-      and if @follows_move(old self, @record.group, now) {
-        opener == (old @pending_move)?.to
+      and if @follows_move(before, @record.group, now) {
+        opener == before.pending_move?.to
       } else {
         @survey_against(was).is_next_opener(opener, @record.group)
       }
   }
 
+  claim was.has_ended or not @record.has_ended
+  claim if was.has_ended and @record.epoch == was.epoch {
+    @record.has_ended and not (succeeds and result is :carry_on(_, _, _, _, _))
+  }
+
+  // **Joining an epoch.** Only a member is told to, and only if the epoch hasn't ended and its copy
+  // isn't in it yet. Any other copy in it would pass for up to date, though the members don't have
+  // to put their writes on it.
+  claim if succeeds and result is :wait(:open_epoch(_, _) | :catch_up(_, _, _)) {
+    @record.group.has(node)
+      and not @record.has_ended
+      and (version.epoch < @record.epoch or not has_no_early_group)
+  }
+
+  // The opener is told to open it, and nobody else is. The others copy from an up-to-date member
+  // that has joined.
+  claim if succeeds { @lets_only_opener_open(node, result) }
   claim if succeeds and @has_best_group() and not @record.has_ended {
     if node == @record.opener
         and @record.group.has(node)
@@ -383,10 +303,18 @@ pub fn Witness.report(
     }
   }
 
-  // A member of a group that works is told to carry on, or first to catch up, until a better group
-  // has settled. The writer has to be up to date for that.
+  claim if succeeds and result is :wait(:catch_up(epoch, group, source)) {
+    epoch == @record.epoch
+      and group == @record.group
+      and @record.newest.epoch == epoch
+      and @record.group.has(source)
+      and @has_newest(source)
+  }
+
+  // **Carrying on.** A member of a group that works is told to, or first to catch up, until a
+  // better group has settled. The writer has to be up to date for that. The reason is the true one.
   claim if succeeds and @is_working() and @record.group.has(node) {
-    if @has_best_group() or not @has_settled(old self, node, now) {
+    if @has_best_group() or not @has_settled(before, node, now) {
       if node == @writer() and not reaches(version, @record.newest) {
         result == :wait(:writer_behind(@record.newest))
       } else if version.epoch == @record.epoch {
@@ -397,46 +325,45 @@ pub fn Witness.report(
     }
   }
 
-  // Once reports have settled, the nodes outside the winner are told to stop. No member of it is.
-  claim if succeeds and @has_settled(old self, node, now) {
+  claim if succeeds and result is :carry_on(reason, _, group, _, _) {
+    (reason == :best_group) == @survey_against(was).is_best(group)
+  }
+
+  // **Stopping.** A node outside the best group is told to, once any change has settled.
+  claim if succeeds and @has_settled(before, node, now) {
     every winner: Group {
       if @calls_for_new_epoch(was, winner) and not winner.has(node) { result is :stop(_, _, _) }
     }
   }
 
-  claim if succeeds and result is :stop(_, epoch, winner) {
-    epoch == @record.epoch and not winner.has(node) and @survey_against(was).is_best(winner)
-  }
-
-  // A STOP or a CONTINUE gives the true reason.
-  claim if succeeds and result is :stop(reason, _, winner) {
-    @survey_against(was).is_reason_for_losing(reason, node, winner)
-  }
-
-  claim if succeeds and result is :carry_on(reason, _, group, _, _) {
-    (reason == :best_group) == @survey_against(was).is_best(group)
-  }
-
-  // Nobody is stopped for a change that hasn't settled, since its winner may be dead.
-  claim if succeeds and result is :stop(_, _, winner) {
-    if @calls_for_new_epoch(was, winner) {
-      @has_settled(old self, node, now)
-    } else {
-      was.epoch > 0 or not has_no_early_group
-    }
-  }
-
-  // While no change is called for, a node outside the approved group is told to stop.
   claim if succeeds and was.epoch > 0 and @survey_against(was).is_best(was.group) {
     if not @calls_for_new_epoch(was, was.group) and not was.group.has(node) {
       result is :stop(_, _, _)
     }
   }
 
+  // Nobody is stopped any sooner, since the winner may be dead.
+  claim if succeeds and result is :stop(_, _, winner) {
+    if @calls_for_new_epoch(was, winner) {
+      @has_settled(before, node, now)
+    } else {
+      was.epoch > 0 or not has_no_early_group
+    }
+  }
+
+  // A STOP names the best group, never goes to one of its members, gives the true reason, and is
+  // remembered.
+  claim if succeeds and result is :stop(reason, epoch, winner) {
+    epoch == @record.epoch
+      and @survey_against(was).is_best(winner)
+      and not winner.has(node)
+      and @survey_against(was).is_reason_for_losing(reason, node, winner)
+  }
+
   claim if succeeds {
     every other in 0..max_nodes {
       @told_to_stop.has(other)
-        == if other == node { result is :stop(_, _, _) } else { (old @told_to_stop).has(other) }
+        == if other == node { result is :stop(_, _, _) } else { before.told_to_stop.has(other) }
     }
   }
 
@@ -624,45 +551,18 @@ fn Witness.take_in(
     mark <= version.position,
     can_exist(@record, version.epoch)
 
-  claim @record == Record {
-    ..old @record,
-    newest: @record.newest,
-    longest_lease: if now < @starting_until {
-      max(old @record.longest_lease, @lease)
-    } else {
-      @lease
-    },
-  }
+  spec before = old self
 
-  claim (old self).takes_in(version, mark, @record.newest)
-  claim @lull_begins_at == now and @polled == old @polled and @told_to_stop == old @told_to_stop
-
-  claim @candidates[node] == Candidate { weight: @cluster.voters[node].weight, hears, version }
-    and @current_until[node] == now + @lease
-  claim every other in 0..max_nodes {
-    if other != node {
-      @current_until[other] == old @current_until[other]
-        and @candidates[other]
-          == if lasts_past(@current_until[other], now) { old @candidates[other] } else { none }
-    }
-  }
-
+  claim @has_set_hold(before, node, none)
+  claim @has_noted_report(before, node, hears, version, now)
+  claim @has_noted_lull(before, now)
+  claim before.takes_in(version, mark, @record.newest)
+  claim @record
+    == Record { ..before.record, newest: @record.newest, longest_lease: before.lease_to_save(now) }
+  claim @polled == before.polled and @told_to_stop == before.told_to_stop
   claim every other in 0..max_nodes {
     @permissions[other]
-      == if (old self).has_permission(other, now) { old @permissions[other] } else { none }
-  }
-
-  claim every other in 0..max_nodes {
-    @holding_until[other] == if other == node { none } else { old @holding_until[other] }
-  }
-
-  claim every other in 0..max_nodes {
-    @awaited_until[other]
-      == if (old self).is_owed_a_wait(other, now) {
-        now + @lease
-      } else {
-        old @awaited_until[other]
-      }
+      == if before.has_permission(other, now) { before.permissions[other] } else { none }
   }
 
   @holding_until[node] = none

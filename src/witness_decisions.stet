@@ -14,47 +14,24 @@ fn Witness.decide(edit self, node: Node, now: MonotonicTime) -> Verdict {
     if @permissions[other] is some(end) { end > now }
   }
 
-  spec was = (old self).record
+  spec before = old self
+  spec was = before.record
 
   // The rules are claimed of `report`. These are the parts that are too slow to prove from there.
   claim identical(self, Witness {
-    ..old self,
+    ..before,
     record: @record,
     polled: @polled,
     permissions: @permissions,
     pending_move: @pending_move,
   })
 
-  claim @record.newest == old @record.newest and @record.longest_lease == old @record.longest_lease
-  claim if result is :wait(:open_epoch(epoch, group)) {
-    epoch == @record.epoch
-      and group == @record.group
-      and node == @record.opener
-      and @has_newest(node)
-  }
-
-  claim if is_approval(was, @record) {
-    @record.epoch
-        == (if was.epoch == 0 and was.newest.epoch > 0 {
-          was.newest.epoch + epochs_to_skip
-        } else {
-          was.epoch + 1
-        })
-      and @calls_for_new_epoch(was, @record.group)
-      and @has_settled(old self, node, now)
-      and (old self).has_fenced(@record.group, now)
-      and @is_writer_ready(old self, node, @record.group, now)
-  }
-
-  claim if @has_settled(old self, node, now) {
-    every winner: Group {
-      if @calls_for_new_epoch(was, winner)
-          and (old self).has_fenced(winner, now)
-          and @is_writer_ready(old self, node, winner, now) {
-        @record.epoch > was.epoch and @record.group == winner
-      }
-    }
-  }
+  claim @record.newest == was.newest and @record.longest_lease == was.longest_lease
+  claim if is_approval(was, @record) { @is_due(before, node, @record.group, now) }
+  claim if is_approval(was, @record) { has_next_number(was, @record) }
+  claim @has_approved_what_is_due(before, node, now)
+  claim @has_fenced_old_writer(before, now)
+  claim @lets_only_opener_open(node, result)
 
   // A node that has never been heard from may have the only up-to-date copy.
   missing = groups.matching(other => other < @cluster.voters.size and @candidates[other] is none)

@@ -1,4 +1,5 @@
-// The terms that the witness's claims use. The server never runs these.
+// The terms that the witness's claims use. The server never runs these. Where one has a
+// `before`, that's the witness before a report, and `self` is the witness after it.
 part of witness
 
 // When a lease ends for a node whose clock takes a tenth too long over it. This is the promise, and
@@ -12,17 +13,6 @@ pub spec fn slow_clock_end(start: MonotonicTime, lease: Duration) -> MonotonicTi
 spec fn lasts_past(deadline: MonotonicTime?, now: MonotonicTime) -> Bool {
   end = deadline else return false
   end > now
-}
-
-// `newest` is what a copy has to reach, once this witness has accepted `version` with `mark`.
-spec fn Witness.takes_in(self, version: Version, mark: Position, newest: Version) -> Bool {
-  before = @record
-  if @has_one_writer and before.epoch > 0 and reaches(version, before.newest) {
-    return newest.epoch == version.epoch and newest.position == max(before.newest.position, mark)
-  }
-
-  is_inherited = before.epoch == 0 and version.epoch > before.newest.epoch
-  newest == if reaches(version, before.newest) or is_inherited { version } else { before.newest }
 }
 
 // The version of the node's report, if STATUS would show it.
@@ -49,16 +39,64 @@ spec fn Witness.writer_in(self, record: Record) -> Node? {
   if @has_one_writer and record.group.has(opener) { opener } else { none }
 }
 
-// `winner` is the best group, and it can't have the epoch in `was`: that's another group's, or has
-// ended, or can't be opened, since its opener has no up-to-date copy.
-spec fn Witness.calls_for_new_epoch(self, was: Record, winner: Group) -> Bool {
-  can_be_opened = was.opener is some(opener) and @has_newest(opener)
-  has_every_report = every node in 0..@cluster.voters.size { @candidates[node] is not none }
-  (was.epoch > 0 or has_every_report)
-    and @survey_against(was).is_best(winner)
-    and (winner != was.group
-      or was.has_ended
-      or not (@record.newest.epoch == was.epoch or can_be_opened))
+// The approved group is connected, has an up-to-date copy, and has opened an epoch that hasn't
+// ended.
+spec fn Witness.is_working(self) -> Bool {
+  @record.epoch > 0
+    and @record.newest.epoch == @record.epoch
+    and not @record.has_ended
+    and @survey_against(@record).can_win(@record.group)
+}
+
+spec fn Witness.has_best_group(self) -> Bool {
+  @record.epoch > 0 and @survey_against(@record).is_best(@record.group)
+}
+
+// Only the opener is told to open an epoch, and only while its copy is up to date.
+spec fn Witness.lets_only_opener_open(self, node: Node, verdict: Verdict) -> Bool {
+  if verdict is :wait(:open_epoch(epoch, group)) {
+    epoch == @record.epoch
+      and group == @record.group
+      and node == @record.opener
+      and @has_newest(node)
+  }
+}
+
+// ## Taking in a report
+
+// This node's hold now ends at `end`, and no other's has changed.
+spec fn Witness.has_set_hold(self, before: Witness, node: Node, end: MonotonicTime?) -> Bool {
+  every other in 0..max_nodes {
+    @holding_until[other] == if other == node { end } else { before.holding_until[other] }
+  }
+}
+
+// Choices rest on each node's own latest report, and on none that's as old as a lease.
+spec fn Witness.has_noted_report(
+  self,
+  before: Witness,
+  node: Node,
+  hears: Group,
+  version: Version,
+  now: MonotonicTime,
+) -> Bool {
+  @candidates[node] == Candidate { weight: @cluster.voters[node].weight, hears, version }
+    and @current_until[node] == now + @lease
+    and every other in 0..max_nodes {
+      if other != node {
+        @current_until[other] == before.current_until[other]
+          and @candidates[other]
+            == if lasts_past(@current_until[other], now) { before.candidates[other] } else { none }
+      }
+    }
+}
+
+// A report that ends a lull has its nodes awaited for a lease, and no other starts a wait.
+spec fn Witness.has_noted_lull(self, before: Witness, now: MonotonicTime) -> Bool {
+  @lull_begins_at == now and every node in 0..max_nodes {
+    @awaited_until[node]
+      == if before.is_owed_a_wait(node, now) { now + @lease } else { before.awaited_until[node] }
+  }
 }
 
 // A report at `now` would end a lull. Either the node's report was current when that began, or it
@@ -69,6 +107,62 @@ spec fn Witness.is_owed_a_wait(self, node: Node, now: MonotonicTime) -> Bool {
   now > began + @lease / 2
     and node < @cluster.voters.size
     and (has_no_report or @shown_version(node, began) is not none)
+}
+
+// `newest` is what a copy has to reach, once this witness has accepted `version` with `mark`.
+spec fn Witness.takes_in(self, version: Version, mark: Position, newest: Version) -> Bool {
+  before = @record
+  if @has_one_writer and before.epoch > 0 and reaches(version, before.newest) {
+    return newest.epoch == version.epoch and newest.position == max(before.newest.position, mark)
+  }
+
+  is_inherited = before.epoch == 0 and version.epoch > before.newest.epoch
+  newest == if reaches(version, before.newest) or is_inherited { version } else { before.newest }
+}
+
+// The saved lease allows for earlier runs' permission, just until that has been waited out.
+spec fn Witness.lease_to_save(self, now: MonotonicTime) -> Duration {
+  if now < @starting_until { max(@record.longest_lease, @lease) } else { @lease }
+}
+
+// ## When a handover is due
+
+spec fn Witness.is_due(
+  self,
+  before: Witness,
+  node: Node,
+  winner: Group,
+  now: MonotonicTime,
+) -> Bool {
+  @calls_for_new_epoch(before.record, winner)
+    and @has_settled(before, node, now)
+    and before.has_fenced(winner, now)
+    and @is_writer_ready(before, node, winner, now)
+}
+
+spec fn Witness.has_approved_what_is_due(
+  self,
+  before: Witness,
+  node: Node,
+  now: MonotonicTime,
+) -> Bool {
+  every winner: Group {
+    if @is_due(before, node, winner, now) {
+      @record.epoch > before.record.epoch and @record.group == winner
+    }
+  }
+}
+
+// `winner` is the best group, and it can't have the epoch in `was`: that's another group's, or has
+// ended, or can't be opened, since its opener has no up-to-date copy.
+spec fn Witness.calls_for_new_epoch(self, was: Record, winner: Group) -> Bool {
+  can_be_opened = was.opener is some(opener) and @has_newest(opener)
+  has_every_report = every node in 0..@cluster.voters.size { @candidates[node] is not none }
+  (was.epoch > 0 or has_every_report)
+    and @survey_against(was).is_best(winner)
+    and (winner != was.group
+      or was.has_ended
+      or not (@record.newest.epoch == was.epoch or can_be_opened))
 }
 
 // The wait after a start is over, and no refused report holds things up. With this report, each
@@ -88,6 +182,13 @@ spec fn Witness.has_settled(self, before: Witness, node: Node, now: MonotonicTim
 spec fn Witness.has_fenced(self, group: Group, now: MonotonicTime) -> Bool {
   every node in 0..max_nodes {
     if not group.has(node) and @permissions[node] is some(end) { end <= now }
+  }
+}
+
+// If the writer has changed, the old one's permission had ended.
+spec fn Witness.has_fenced_old_writer(self, before: Witness, now: MonotonicTime) -> Bool {
+  if before.writer() is some(writer) and @writer() != writer {
+    not before.has_permission(writer, now)
   }
 }
 
@@ -126,17 +227,4 @@ spec fn Witness.is_writer_ready(
       and (@survey_against(before.record).is_next_opener(writer, winner)
         or not before.has_permission(writer, now))
   }
-}
-
-// The approved group is connected, has an up-to-date copy, and has opened an epoch that hasn't
-// ended.
-spec fn Witness.is_working(self) -> Bool {
-  @record.epoch > 0
-    and @record.newest.epoch == @record.epoch
-    and not @record.has_ended
-    and @survey_against(@record).can_win(@record.group)
-}
-
-spec fn Witness.has_best_group(self) -> Bool {
-  @record.epoch > 0 and @survey_against(@record).is_best(@record.group)
 }
