@@ -85,18 +85,20 @@ pub fn start(cluster: Cluster, lease: Lease, has_one_writer: Bool) {
 
 pub fn current() -> Witness { database.state().witness() }
 
+// What one change works on: the running witness, and the loss that it accepts, if any.
+type Draft { witness: Witness, accepted: Loss? = none }
+
 // Has `work` change the running witness, and returns once the effects are on disk. `work` reads the
 // clock itself, so that each change sees a time no earlier than the last one's.
 fn change_witness<T: Copy + Owned, E: Copy + Owned>(
-  accepted: Loss? = none,
-  work: fn(edit Witness, edit saved_state.Tx) -> T fails E,
+  work: fn(edit Draft, edit saved_state.Tx) -> T fails E,
 ) -> T {
   database.change(rules.no_caller(), (state, tx) => {
     tx.allow_when_full()
-    var witness = state.witness()
-    answer = work(edit witness, edit tx)
-    state.keep(witness, accepted)
-    state.prove_is_kept(witness)
+    var draft = Draft { witness: state.witness() }
+    answer = work(edit draft, edit tx)
+    state.keep(draft.witness, draft.accepted)
+    state.prove_is_kept(draft.witness)
     answer
   })
 }
@@ -109,9 +111,10 @@ fn State.prove_is_kept(self, witness: Witness) {
 // ## Requests
 
 pub fn report(node: Node, hears: Group, version: Version, mark: Position) -> Verdict {
-  answer = change_witness((witness, tx) => {
+  answer = change_witness((draft, tx) => {
     claim before Witness.report(_, _, _, _, _, now) { last Clock.monotonic returned now }
 
+    edit witness = draft.witness
     now = Clock.monotonic()
     was_holding = witness.is_held_up_by(node, now)
     (old_epoch, old_move) = (witness.record.epoch, witness.pending_move)
@@ -130,15 +133,16 @@ pub fn report(node: Node, hears: Group, version: Version, mark: Position) -> Ver
 }
 
 pub fn confirm_stop(node: Node, epoch: Epoch, version: Version, mark: Position) {
-  change_witness((witness, _) => witness.confirm_stop(node, epoch, version, mark))
+  change_witness((draft, _) => draft.witness.confirm_stop(node, epoch, version, mark))
 }
 
 // This is the only change that State.rules lets lower the newest version.
 pub fn accept_loss(operator: Str, loss: Loss) {
-  change_witness(accepted: loss, (witness, tx) => {
+  change_witness((draft, tx) => {
     claim before Witness.accept_loss(_, _, now) { last Clock.monotonic returned now }
 
-    witness.accept_loss(loss, Clock.monotonic())
+    draft.witness.accept_loss(loss, Clock.monotonic())
+    draft.accepted = loss
     (lost, kept) = (version_text(loss.lost), version_text(loss.kept))
     tx.log_after_commit("operator {operator} accepted a loss: lost={lost} kept={kept}")
   })
@@ -146,10 +150,10 @@ pub fn accept_loss(operator: Str, loss: Loss) {
 
 // The end of the epoch is saved, but the move itself isn't.
 pub fn move_writer(operator: Str, name: Str) {
-  change_witness((witness, tx) => {
+  change_witness((draft, tx) => {
     claim before Witness.move_writer(_, _, now) { last Clock.monotonic returned now }
 
-    witness.move_writer(name, Clock.monotonic())
+    draft.witness.move_writer(name, Clock.monotonic())
     tx.log_after_commit("operator {operator} named the writer: {name}")
   })
 }
