@@ -69,6 +69,11 @@ pub spec fn can_exist(record: Record, epoch: Epoch) -> Bool {
   epoch <= record.epoch or (record.epoch == 0 and epoch <= 1 << 62)
 }
 
+// No group comes before the first epoch. State.rules proves this of every record that's saved.
+pub spec fn has_no_early_group(record: Record) -> Bool {
+  record.epoch > 0 or record.group.is_empty()
+}
+
 pub spec fn has_unreachable_newest(record: Record) -> Bool {
   0 < record.epoch < record.newest.epoch
 }

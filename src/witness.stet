@@ -1,13 +1,16 @@
 // Decides which nodes have permission to serve. Nothing here waits or reads a clock.
 //
-// This file has the witness's state and the requests that change it. witness_decisions.stet works
-// out the answer to a report, and witness_terms.stet defines the terms that the claims use.
-part witness_decisions, witness_terms
+// This file has the witness's state and the requests that change it, and witness_decisions.stet
+// works out the answer to a report. witness_rules.stet has the rules that the answer is proved to
+// keep, in terms that witness_terms.stet defines.
+part witness_decisions, witness_rules, witness_terms
 
 import ./cluster { Cluster, Node, max_nodes }
 import ./groups { Group }
 import ./ranking { Candidate, Survey, all_hear_each_other, holds_copy_of }
-import ./records { Record, can_exist, has_next_number, has_unreachable_newest, is_approval }
+import ./records {
+  Record, can_exist, has_next_number, has_no_early_group, has_unreachable_newest, is_approval,
+}
 import ./verdicts { CarryOnReason, Verdict, WaitReason }
 import ./versions { Epoch, Loss, Position, Version, reaches }
 
@@ -179,7 +182,6 @@ pub fn Witness.report(
 
   spec before = old self
   spec was = before.record
-  spec has_no_early_group = was.epoch > 0 or was.group.is_empty()  // State.rules proves this.
 
   // **Refusals.** Every report is answered. One is refused only for its epoch, and then only starts
   // a hold. That lasts for a lease, or until one of the node's reports is taken in.
@@ -198,36 +200,10 @@ pub fn Witness.report(
   claim if succeeds { before.takes_in(version, mark, @record.newest) }
   claim if succeeds { @record.longest_lease == before.lease_to_save(now) }
 
-  // **Connected and up to date.** That goes for a group when it's approved, and each time that a
-  // member is told to carry on.
-  claim if succeeds and (is_approval(was, @record) or result is :carry_on(_, _, _, _, _)) {
-    all_hear_each_other(@candidates, @record.group)
-      and holds_copy_of(@candidates, @record.group, @record.newest)
-  }
-
-  // **One side only.** By an approval, the permission of every excluded node has ended. Permission
-  // is noted when it's given, with time for a slow clock, and isn't forgotten before it ends.
+  // **One side only.** By an approval, the permission of every excluded node has ended.
   claim if is_approval(was, @record) { before.has_fenced(@record.group, now) }
-  claim if succeeds and result is :carry_on(_, epoch, group, lease, _) {
-    epoch == @record.epoch
-      and group == @record.group
-      and group.has(node)
-      and lease == @lease
-      and @permissions[node] == slow_clock_end(now, lease)
-  }
-
-  claim every other in 0..max_nodes {
-    @permissions[other] == before.permissions[other]
-      or (before.permissions[other] is some(end) and end <= now)
-      or (succeeds and other == node and result is :carry_on(_, _, _, _, _))
-  }
-
-  // **One writer.** The old writer's permission has ended by the time that another takes its place.
-  // A CONTINUE names the epoch's writer, which never writes on a copy that lacks a protected write.
-  claim @has_fenced_old_writer(before, now)
-  claim if succeeds and result is :carry_on(_, _, _, _, writer) {
-    writer == @writer() and (writer != node or reaches(version, @record.newest))
-  }
+  claim if succeeds { @notes_permission(before, node, result, now) }
+  claim if succeeds { @keeps_one_writer(before, node, result, now) }
 
   // **No lost writes.** By the time that a node may carry on, no copy is up to date unless it has
   // all that the node reported, or with one writer marked, and has been in step with this epoch.
@@ -237,129 +213,16 @@ pub fn Witness.report(
       and @record.newest.position >= if @has_one_writer { mark } else { version.position }
   }
 
-  // **Settling.** While a change is called for, one report from each node is enough to settle it.
-  // Reports that settled one change don't count toward the next.
-  claim if succeeds and not is_approval(was, @record) {
-    every winner: Group {
-      if @calls_for_new_epoch(was, winner) {
-        every other in 0..max_nodes {
-          @polled.has(other) == (other == node or before.polled.has(other))
-        }
-      }
-    }
-  }
+  // **Handovers.** When one happens, and which group and opener it's to.
+  claim if succeeds { @uses_sound_group(was, result) }
+  claim if succeeds { @polls_each_node_once(before, node) }
+  claim if succeeds { @hands_over_when_due(before, node, result, now) }
+  claim if succeeds { @begins_epochs_rightly(before, now) }
 
-  claim if is_approval(was, @record) { @polled.is_empty() }
-  claim if succeeds and was.epoch > 0 and not @polled.is_empty() {
-    any winner: Group { @calls_for_new_epoch(was, winner) }
-  }
-
-  // **Handovers.** One happens as soon as it's due, and at no other time. A move keeps nobody
-  // waiting for more than four leases.
-  claim if is_approval(was, @record) { @is_due(before, node, @record.group, now) }
-  claim if succeeds { @has_approved_what_is_due(before, node, now) }
-  claim if succeeds and result is :wait(:moving(_, _)) {
-    @pending_move is some(move) and now < move.accepted_at + @lease * 4
-  }
-
-  // **Epochs.** A new one has the next number, and an opener with an up-to-date copy. No report
-  // ends one, and one that has ended is never resumed.
-  claim if is_approval(was, @record) { has_next_number(was, @record) }
-  claim if is_approval(was, @record) {
-    not @record.has_ended
-      and @record.opener is some(opener)
-      and @record.group.has(opener)
-      and @has_newest(opener)
-      and if @follows_move(before, @record.group, now) {
-        opener == before.pending_move?.to
-      } else {
-        @survey_against(was).is_next_opener(opener, @record.group)
-      }
-  }
-
-  claim was.has_ended or not @record.has_ended
-  claim if was.has_ended and @record.epoch == was.epoch {
-    @record.has_ended and not (succeeds and result is :carry_on(_, _, _, _, _))
-  }
-
-  // **Joining an epoch.** Only a member is told to, and only if the epoch hasn't ended and its copy
-  // isn't in it yet. Any other copy in it would pass for up to date, though the members don't have
-  // to put their writes on it.
-  claim if succeeds and result is :wait(:open_epoch(_, _) | :catch_up(_, _, _)) {
-    @record.group.has(node)
-      and not @record.has_ended
-      and (version.epoch < @record.epoch or not has_no_early_group)
-  }
-
-  // The opener is told to open it, and nobody else is. The others copy from an up-to-date member
-  // that has joined.
-  claim if succeeds { @lets_only_opener_open(node, result) }
-  claim if succeeds and @has_best_group() and not @record.has_ended {
-    if node == @record.opener
-        and @record.group.has(node)
-        and version == @record.newest
-        and version.epoch != @record.epoch {
-      result == :wait(:open_epoch(@record.epoch, @record.group))
-    }
-  }
-
-  claim if succeeds and result is :wait(:catch_up(epoch, group, source)) {
-    epoch == @record.epoch
-      and group == @record.group
-      and @record.newest.epoch == epoch
-      and @record.group.has(source)
-      and @has_newest(source)
-  }
-
-  // **Carrying on.** A member of a group that works is told to, or first to catch up, until a
-  // better group has settled. The writer has to be up to date for that. The reason is the true one.
-  claim if succeeds and @is_working() and @record.group.has(node) {
-    if @has_best_group() or not @has_settled(before, node, now) {
-      if node == @writer() and not reaches(version, @record.newest) {
-        result == :wait(:writer_behind(@record.newest))
-      } else if version.epoch == @record.epoch {
-        result is :carry_on(_, _, _, _, _)
-      } else {
-        result is :wait(:catch_up(_, _, _))
-      }
-    }
-  }
-
-  claim if succeeds and result is :carry_on(reason, _, group, _, _) {
-    (reason == :best_group) == @survey_against(was).is_best(group)
-  }
-
-  // **Stopping.** A node outside the best group is told to, once any change has settled.
-  claim if succeeds and @has_settled(before, node, now) {
-    every winner: Group {
-      if @calls_for_new_epoch(was, winner) and not winner.has(node) { result is :stop(_, _, _) }
-    }
-  }
-
-  claim if succeeds and was.epoch > 0 and @survey_against(was).is_best(was.group) {
-    if not @calls_for_new_epoch(was, was.group) and not was.group.has(node) {
-      result is :stop(_, _, _)
-    }
-  }
-
-  // Nobody is stopped any sooner, since the winner may be dead.
-  claim if succeeds and result is :stop(_, _, winner) {
-    if @calls_for_new_epoch(was, winner) {
-      @has_settled(before, node, now)
-    } else {
-      was.epoch > 0 or not has_no_early_group
-    }
-  }
-
-  // A STOP names the best group, never goes to one of its members, gives the true reason, and is
-  // remembered.
-  claim if succeeds and result is :stop(reason, epoch, winner) {
-    epoch == @record.epoch
-      and @survey_against(was).is_best(winner)
-      and not winner.has(node)
-      and @survey_against(was).is_reason_for_losing(reason, node, winner)
-  }
-
+  // **Answers.** Who is told what, and for which reason.
+  claim if succeeds { @tells_who_joins(was, node, result) }
+  claim if succeeds { @tells_who_carries_on(before, node, result, now) }
+  claim if succeeds { @tells_who_stops(before, node, result, now) }
   claim if succeeds {
     every other in 0..max_nodes {
       @told_to_stop.has(other)

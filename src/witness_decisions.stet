@@ -9,7 +9,9 @@ const leases_to_wait_for_move = 4
 data Handover { winner: Group, opener: Node, follows_move: Bool }
 
 fn Witness.decide(edit self, node: Node, now: MonotonicTime) -> Verdict {
-  proved require @candidates[node] is not none
+  // The report has been taken in, and permissions that have run out have been forgotten.
+  proved require @candidates[node] is some(report)
+    and (report.version.epoch == @record.newest.epoch or not @has_newest(node))
   proved require every other in 0..max_nodes {
     if @permissions[other] is some(end) { end > now }
   }
@@ -17,7 +19,6 @@ fn Witness.decide(edit self, node: Node, now: MonotonicTime) -> Verdict {
   spec before = old self
   spec was = before.record
 
-  // The rules are claimed of `report`. These are the parts that are too slow to prove from there.
   claim identical(self, Witness {
     ..before,
     record: @record,
@@ -27,11 +28,17 @@ fn Witness.decide(edit self, node: Node, now: MonotonicTime) -> Verdict {
   })
 
   claim @record.newest == was.newest and @record.longest_lease == was.longest_lease
-  claim if is_approval(was, @record) { @is_due(before, node, @record.group, now) }
-  claim if is_approval(was, @record) { has_next_number(was, @record) }
-  claim @has_approved_what_is_due(before, node, now)
-  claim @has_fenced_old_writer(before, now)
-  claim @lets_only_opener_open(node, result)
+
+  // `report` claims the same rules. They're proved here, since from there the proof is too long.
+  claim @notes_permission(before, node, result, now)
+  claim @keeps_one_writer(before, node, result, now)
+  claim @uses_sound_group(was, result)
+  claim @polls_each_node_once(before, node)
+  claim @hands_over_when_due(before, node, result, now)
+  claim @begins_epochs_rightly(before, now)
+  claim @tells_who_joins(was, node, result)
+  claim @tells_who_carries_on(before, node, result, now)
+  claim @tells_who_stops(before, node, result, now)
 
   // A node that has never been heard from may have the only up-to-date copy.
   missing = groups.matching(other => other < @cluster.voters.size and @candidates[other] is none)
@@ -47,6 +54,10 @@ fn Witness.decide(edit self, node: Node, now: MonotonicTime) -> Verdict {
   if needs_change { @polled.add(node) } else { @polled = Group {} }
 
   winner = best else return :wait(:no_up_to_date_copy(@record.newest))
+  prove every group: Group {
+    @calls_for_new_epoch(was, group) == (needs_change and group == winner)
+  }
+
   if not needs_change { return @answer(survey, node, winner, now) }
 
   // A handover begins with the reports settling. A group that still works carries on until then.
@@ -61,6 +72,8 @@ fn Witness.decide(edit self, node: Node, now: MonotonicTime) -> Verdict {
   obstacle = @wait_for_fencing(handover, node)
     else @wait_for_move(handover, survey)
     else @wait_for_writer(handover, node)
+  prove (obstacle is none)
+    == (@has_fenced(winner, now) and @is_writer_ready(before, node, winner, now))
   if obstacle is none { @approve(handover) }
   if obstacle is some(reason) and winner.has(node) { return :wait(reason) }
 
@@ -137,6 +150,8 @@ fn Witness.successor_in(self, winner: Group, now: MonotonicTime) -> Node? {
 // Every excluded node's permission has to end. A writer that's being replaced is waited for even if
 // it stays, or two nodes could write. Unless a move has decided that, only its own report can.
 fn Witness.wait_for_fencing(self, handover: Handover, node: Node) -> WaitReason? {
+  claim result is none | some(:fencing(_, _))
+
   Handover { winner, opener, follows_move } = handover
   is_replaced = follows_move or (node == @writer() and opener != node)
   holdouts = groups.matching(other => {
@@ -165,8 +180,26 @@ fn Witness.approve(edit self, handover: Handover) {
     @permissions[node] is none or handover.winner.has(node)
   }
 
+  proved require if @writer() is some(writer) and writer != handover.opener {
+    @permissions[writer] is none
+  }
+
   proved require all_hear_each_other(@candidates, handover.winner)
   proved require handover.winner.has(handover.opener) and @has_newest(handover.opener)
+
+  claim has_next_number(old @record, @record) and @record.epoch > old @record.epoch
+  claim identical(self, Witness {
+    ..old self,
+    record: Record {
+      ..old @record,
+      epoch: @record.epoch,
+      group: handover.winner,
+      opener: handover.opener,
+      has_ended: false,
+    },
+    polled: Group {},
+    pending_move: none,
+  })
 
   @record.epoch = @record.next_epoch()
   @record.group = handover.winner
@@ -186,6 +219,14 @@ fn Witness.answer(
   winner: Group,
   now: MonotonicTime,
 ) -> Verdict {
+  proved require if winner.has(node) {
+    @record.group == winner
+      and @can_use_epoch()
+      and holds_copy_of(@candidates, winner, @record.newest)
+  }
+
+  claim identical(self, Witness { ..old self, permissions: @permissions })
+
   if winner.has(node) { return @renew(node, :best_group, now) }
   :stop(survey.why_excluded(node, winner), @record.epoch, winner)
 }
@@ -195,6 +236,8 @@ fn Witness.renew(edit self, node: Node, reason: CarryOnReason, now: MonotonicTim
   proved require @record.newest.epoch == @record.epoch
     or (@record.opener is some(opener) and @has_newest(opener))
   proved require holds_copy_of(@candidates, @record.group, @record.newest)
+
+  claim identical(self, Witness { ..old self, permissions: @permissions })
 
   // A writer that had lost writes would give new ones the same versions, even if it first copied
   // from a follower, since another may be further on.

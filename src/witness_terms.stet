@@ -24,6 +24,10 @@ spec fn Witness.has_newest(self, node: Node) -> Bool {
   @candidates[node] is some(report) and reaches(report.version, @record.newest)
 }
 
+spec fn Witness.has_joined(self, node: Node) -> Bool {
+  @candidates[node] is some(report) and report.version.epoch == @record.epoch
+}
+
 // What claims judge a choice by. It's built from the fields, and not by the code's `survey`.
 spec fn Witness.survey_against(self, was: Record) -> Survey {
   Survey {
@@ -50,16 +54,6 @@ spec fn Witness.is_working(self) -> Bool {
 
 spec fn Witness.has_best_group(self) -> Bool {
   @record.epoch > 0 and @survey_against(@record).is_best(@record.group)
-}
-
-// Only the opener is told to open an epoch, and only while its copy is up to date.
-spec fn Witness.lets_only_opener_open(self, node: Node, verdict: Verdict) -> Bool {
-  if verdict is :wait(:open_epoch(epoch, group)) {
-    epoch == @record.epoch
-      and group == @record.group
-      and node == @record.opener
-      and @has_newest(node)
-  }
 }
 
 // ## Taking in a report
@@ -140,19 +134,6 @@ spec fn Witness.is_due(
     and @is_writer_ready(before, node, winner, now)
 }
 
-spec fn Witness.has_approved_what_is_due(
-  self,
-  before: Witness,
-  node: Node,
-  now: MonotonicTime,
-) -> Bool {
-  every winner: Group {
-    if @is_due(before, node, winner, now) {
-      @record.epoch > before.record.epoch and @record.group == winner
-    }
-  }
-}
-
 // `winner` is the best group, and it can't have the epoch in `was`: that's another group's, or has
 // ended, or can't be opened, since its opener has no up-to-date copy.
 spec fn Witness.calls_for_new_epoch(self, was: Record, winner: Group) -> Bool {
@@ -182,13 +163,6 @@ spec fn Witness.has_settled(self, before: Witness, node: Node, now: MonotonicTim
 spec fn Witness.has_fenced(self, group: Group, now: MonotonicTime) -> Bool {
   every node in 0..max_nodes {
     if not group.has(node) and @permissions[node] is some(end) { end <= now }
-  }
-}
-
-// If the writer has changed, the old one's permission had ended.
-spec fn Witness.has_fenced_old_writer(self, before: Witness, now: MonotonicTime) -> Bool {
-  if before.writer() is some(writer) and @writer() != writer {
-    not before.has_permission(writer, now)
   }
 }
 
