@@ -1,58 +1,142 @@
 # Split Cluster Witness
-A tie-breaker for a cluster of up to 16 nodes. Each node reports which others it can hear and how fresh its data is. The witness chooses one group whose members all hear each other, and tells each node to continue, wait or stop, and why.
+When a small cluster's network breaks, both halves may believe that they should keep serving. This server breaks the tie, for a cluster of up to 16 nodes. Each node keeps reporting which others it can hear, and how fresh its data is. The witness chooses one group whose members all hear each other, and tells each node to continue, wait or stop, and why.
 
-A group can win only if it has an up-to-date copy. Of those, the most voting weight wins, then the most up-to-date copies, then the group that's already approved, then (with `--one-writer`) one with the current writer, and then the one with the node that's listed first.
+A new group only starts once the nodes that it leaves out have stopped, or their permission has run out. The winner doesn't need a majority. But nobody serves without the witness's permission, so if the witness is down for longer than a permission lasts, the whole cluster stops.
+
+- To run it, read [Try it](#try-it), [Running it](#running-it) and [Limits](#limits).
+- To write a node, read [How it decides](#how-it-decides), [The protocol](#the-protocol) and [A node's duties](#a-nodes-duties).
+- To look after a cluster, read [An operator's tasks](#an-operators-tasks).
+- To change it, read [What's proved](#whats-proved), [What's only tested](#whats-only-tested) and [The source](#the-source).
+
+## Try it
+Paste this into a shell, in the project's folder. It builds and starts a witness, and plays two nodes on a TCP connection each. They form a group and then lose each other, and b gives way because a has more votes.
+
+```sh
+stet build && bash <<'END'
+export TOKENS=a:a-0123456789abcdef,b:b-0123456789abcdef
+dir=$(mktemp -d)
+exec 5< <(exec tmp/main --listen 127.0.0.1:7400 --nodes a=2,b --lease 5s --data "$dir/data" 2>"$dir/log")
+trap "kill $!; cat <&5; rm -r '$dir'" EXIT
+grep -m 1 'listening on' <&5 || { cat "$dir/log"; exit 1; }
+sleep 6  # A new witness waits out any permission that an earlier one gave.
+
+exec 3<>/dev/tcp/127.0.0.1/7400 4<>/dev/tcp/127.0.0.1/7400
+ask() { echo "$3" >&$2; read -r reply <&$2; printf '%s> %-26s%s\n' "$1" "$3" "$reply"; }
+a() { ask a 3 "$*"; }
+b() { ask b 4 "$*"; }
+
+a HELLO a-0123456789abcdef; b HELLO b-0123456789abcdef
+a REPORT 0:40 b; b REPORT 0:40 a; a REPORT 0:40 b
+a REPORT 1:40 b; b REPORT 0:40 a; b REPORT 1:40 a
+a REPORT 1:55; b REPORT 1:55; a REPORT 1:55
+b STOPPED 1 1:55; a REPORT 1:55; a REPORT 2:55
+END
+```
+
+After the build, it prints each request and its reply. `REPORT 0:40 b` means "my data is at version 0:40, and I can hear b."
+
+```text
+listening on 127.0.0.1:7400
+a> HELLO a-0123456789abcdef  OK a
+b> HELLO b-0123456789abcdef  OK b
+a> REPORT 0:40 b             WAIT first_reports for=b
+b> REPORT 0:40 a             WAIT settling for=a
+a> REPORT 0:40 b             WAIT open_epoch epoch=1 group=a,b
+a> REPORT 1:40 b             CONTINUE best_group epoch=1 group=a,b lease_ms=5000
+b> REPORT 0:40 a             WAIT catch_up epoch=1 group=a,b source=a
+b> REPORT 1:40 a             CONTINUE best_group epoch=1 group=a,b lease_ms=5000
+a> REPORT 1:55               WAIT settling for=b
+b> REPORT 1:55               STOP outweighed epoch=1 winner=a
+a> REPORT 1:55               WAIT fencing winner=a for=b
+b> STOPPED 1 1:55            OK
+a> REPORT 1:55               WAIT open_epoch epoch=2 group=a
+a> REPORT 2:55               CONTINUE best_group epoch=2 group=a lease_ms=5000
+```
 
 ## Running it
-    stet build
-    TOKENS=a:a-0123456789abcdef,b:b-0123456789abcdef \
-      tmp/main --listen 127.0.0.1:7400 --nodes a=2,b --lease 5s --data data
+`stet build` writes the server to tmp/main. It has no TLS, so use a private network or a tunnel.
 
-`--nodes` gives each node's name and weight (1 by default). `--lease` is how long a permission or a report lasts (10s by default). Each node needs a random token in TOKENS, and a token with any other name is an observer's, which can only ask for STATUS. `--operators NAME,...` says which observers may also accept a loss or move the writer (none by default). Each of those names needs a token, and can't be in `--nodes`. `--one-writer` is for a cluster with one writer, as "One writer" says. There's no TLS, so use a private network or a tunnel.
+| Setting | Meaning |
+|-|-|
+| `--listen HOST:PORT` | This is where nodes connect. |
+| `--nodes a=2,b,c` | These are the nodes, each with a voting weight from 1 (the default) to 1,000,000. The list may change at a restart, and taking a member off it ends the epoch. |
+| `--lease 10s` | A permission or a report lasts this long. It may be from 10 ms to an hour, and is 10 s by default. |
+| `--data FOLDER` | The witness saves its decisions here. The default is `data`. |
+| `--operators NAME,...` | These callers may accept a loss or move the writer. Each needs a token, and can't be a node. There are none by default. |
+| `--one-writer` | The witness also says which node may write. See [One writer](#one-writer). |
+| `TOKENS=NAME:TOKEN,...` | Each node needs a random token. A caller that's neither a node nor an operator is an *observer*, and can only ask for STATUS. |
+| `DATA_THERE=1` | A start on a folder with no data is refused. Set this after the first start, or a mistyped `--data` replaces the witness. |
+| `BACKUP_SENT=none` | The log stops asking for backups, which must never be restored. |
 
-A start approves no new group until its lease and a tenth more have passed, or an earlier run's if that's longer. Once a group has been approved, a run that takes in no report doesn't count for this, so a mistyped `--lease` can be put right at once. And once a report is taken in after a start has been waited out, the leases from before that start are forgotten.
+After a start, no new group is approved until a lease and a tenth more have passed. If an earlier run may have given a longer lease, the wait goes by that one.
 
-Here are two nodes on a connection each, once the witness has been up for six seconds. They start, lose each other, and b gives way.
+| Exit code | Meaning |
+|-|-|
+| 0 | It was asked to stop, by SIGTERM or SIGINT. |
+| 1 | It couldn't listen, as when the port is in use, or failed for a reason that isn't below. |
+| 2 | A setting is wrong, or `DATA_THERE=1` is set and the folder has no data. |
+| 3 | Another witness is using the folder. |
+| 4 | The folder is damaged. See [Replacing the witness](#replacing-the-witness). |
+| 101, 102, 143 | It panicked, ran out of memory, or was stopped in the middle of a write, respectively. |
 
-    a> HELLO a-0123456789abcdef    OK a
-    b> HELLO b-0123456789abcdef    OK b
-    a> REPORT 0:40 b               WAIT first_reports for=b
-    b> REPORT 0:40 a               WAIT settling for=a
-    a> REPORT 0:40 b               WAIT open_epoch epoch=1 group=a,b
-    a> REPORT 1:40 b               CONTINUE best_group epoch=1 group=a,b lease_ms=5000
-    b> REPORT 0:40 a               WAIT catch_up epoch=1 group=a,b source=a
-    b> REPORT 1:40 a               CONTINUE best_group epoch=1 group=a,b lease_ms=5000
-    a> REPORT 1:55                 WAIT settling for=b
-    b> REPORT 1:55                 STOP outweighed epoch=1 winner=a
-    a> REPORT 1:55                 WAIT fencing winner=a for=b
-    b> STOPPED 1 1:55              OK
-    a> REPORT 1:55                 WAIT open_epoch epoch=2 group=a
-    a> REPORT 2:55                 CONTINUE best_group epoch=2 group=a lease_ms=5000
+## Limits
+- **A version that's too high before the first group is only cleared by an empty folder.** A loss can't be accepted yet, and a restart remembers the version.
+- **If an opener dies before anyone has caught up, an operator has to accept a loss,** even if no write is missing. The opener had the only copy in the new epoch.
+- **An opener that can't mark its copy holds everyone up** for as long as it reports, so it should stop reporting.
+- **A busy writer may get `writer_behind` often,** if its followers' reports reach the witness sooner. It should report again at once, or its permission may run out.
+- **A lone node can still win** against a heavier group, if only its report gets in between two lulls, or between a start and a lull.
+- **A CONTINUE isn't a lock.** A new group doesn't wait for the members that stay, so one may serve in the old epoch for up to a lease more. Its reads may miss new writes, and its own writes may be thrown away when it catches up.
+
+## How it decides
+Each approved group gets a new number, its *epoch*. A copy of the data has a *version*, `EPOCH:POSITION`. That's the last epoch that it joined (0 at first), and a count that grows with each write and carries on across epochs, such as an index in a log. The witness never sees the data itself.
+
+One version *reaches* another if it's at least as high in both parts. The witness remembers the *newest* version. A node's version that reaches the newest becomes the newest, even if that node is told to wait or stop. A copy is *up to date* if it reaches the newest, even when the node that reported that has gone silent. A report is *current* for a lease.
+
+A group can win only if its members' current reports all name each other, and one of them has an up-to-date copy. The group with the most voting weight is best. Ties go to the one with the most up-to-date copies, then the one that's already approved, then the one with the writer (under `--one-writer`), and then the one with the node that's listed first.
+
+When another group is best, or the epoch has ended, the handover has these steps:
+1. **Reports settle.** Every node with a current report has to report again, so that dead nodes don't look alive.
+2. **The losers are fenced.** Each has to confirm stopping, or its permission has to run out. The witness waits a tenth longer than the lease, in case a node's clock is slow.
+3. **The epoch is opened.** One up-to-date member, the *opener*, marks its copy with the new epoch.
+4. **The other members catch up** by copying from one that has joined the epoch.
+
+Two things can keep reports from settling. A group that still works carries on meanwhile.
+- A *lull* is more than half a lease in which the witness takes in no report, as when it stalls, can't save or is out of reach. So that the first node back doesn't win alone, the nodes whose reports were current when the lull began are *awaited* for a lease after it ends. If it began at a start, every node is.
+- A *hold* begins when a node reports an epoch that the witness hasn't reached. It lasts for a lease, or until one of that node's reports is taken in.
+
+### One writer
+With `--one-writer`, each epoch's opener is its *writer*, and two nodes never have permission as the writer at once. Every CONTINUE, STATUS's first line and the log's line for a new epoch end with ` writer=NAME`. STATUS has `writer=-` before the first group, and from when the writer is taken off `--nodes` until the next epoch.
+
+Unless an operator moves the writer, it's the up-to-date member with the highest position. A tie goes to the old writer, and then to the first listed. If the old writer is in the winning group, only its own report approves the new epoch. If it's being replaced, it's fenced like a loser.
+
+A node may put a *mark*, `committed=POSITION`, after its version. That means "protect my writes up to here; later ones may be dropped," so a writer's last few writes needn't hold up a failover. The newest version then takes the reported epoch, but its position only rises as far as the mark. Leaving the mark out marks the whole copy, and marks are ignored until the first group is approved.
+
+Without the option, marks are ignored, and no reply names a writer or waits for one.
 
 ## The protocol
-It's lines of text over TCP. Each approved group gets a new number, its *epoch*. A copy of the data has a *version*, `EPOCH:POSITION`: the last epoch that it joined (0 at first), and a count that grows with each write and carries on across epochs, such as an index in a log.
+Requests and replies are lines of text over TCP. A request may have 8,192 bytes, and a connection that's silent for ten minutes is closed.
 
 | Request | Meaning |
 |-|-|
 | `HELLO token` | This has to come first. The reply is `OK name`. |
 | `REPORT version [mark] name…` | "This is my copy, and I hear these nodes." The reply is one of those below. |
-| `STOPPED epoch version [mark]` | "I've stopped, my copy ended here, and I'll never serve in this epoch or an earlier one." The reply is `OK`. |
-| `ACCEPT_LOSS lost kept` | From an operator: "Give up the version `lost`, and carry on from `kept`." See "Accepting a loss". |
-| `MOVE_WRITER name` | From an operator: "Make this member the writer." See "Moving the writer". |
-| `STATUS` | The reply is `OK nodes=N …`, and N lines with each node's report and the longest that it could still have permission. |
+| `STOPPED epoch version [mark]` | "I've stopped, my copy ended here, and I'll never serve in this epoch or an earlier one." The reply is `OK`. A member that stops in the current epoch ends it. |
+| `STATUS` | The reply is `OK nodes=N …`, and N lines with each node's current report and the longest that it could still have permission. |
+| `ACCEPT_LOSS lost kept` | See [Accepting a loss](#accepting-a-loss). |
+| `MOVE_WRITER name` | See [Moving the writer](#moving-the-writer). |
 
 | Reply to REPORT | Why |
 |-|-|
 | `CONTINUE best_group` | The node is in the best group. |
 | `CONTINUE until_replaced` | Its group still works, and a better one isn't ready yet. |
-| `WAIT unknown_epoch` | A change seems needed, but some nodes have reported an epoch that this witness hasn't reached. This comes ahead of `starting` and `settling`. |
-| `WAIT starting` | Permission from before the witness started may still be running. |
 | `WAIT first_reports` | The very first group needs a report from every node. |
 | `WAIT no_up_to_date_copy` | No reporting node has the `newest` data. |
-| `WAIT settling` | A change seems needed, and some nodes haven't reported since, or are awaited after a lull. |
-| `WAIT fencing` | The node's group has won, but some excluded nodes, or a writer that's being replaced, still have permission. |
-| `WAIT writer_report` | The old writer is in the winning group, so only its report can approve the new epoch. |
-| `WAIT moving` | An operator has named the next writer, and its report doesn't reach the `newest` version yet. |
+| `WAIT unknown_epoch` | A change is needed, but there's a hold. |
+| `WAIT starting` | Permission from before the witness started may still be running. |
+| `WAIT settling` | A change is needed, but some nodes haven't reported since, or are awaited. |
+| `WAIT fencing` | The node's group has won, but the nodes that are named still have permission. |
+| `WAIT moving` | An operator has named the next writer, which isn't up to date yet. |
+| `WAIT writer_report` | Only the old writer's report can approve the new epoch. |
 | `WAIT open_epoch` | The new epoch starts from this node's copy. |
 | `WAIT opening` | It starts from another node's copy, which hasn't been marked yet. |
 | `WAIT catch_up` | This node's copy hasn't joined the epoch. |
@@ -60,215 +144,119 @@ It's lines of text over TCP. Each approved group gets a new number, its *epoch*.
 | `STOP stale_data` | None of the node's groups has an up-to-date copy. |
 | `STOP outweighed`, `fewer_fresh_copies`, `lost_tie` | Its best group lost for that reason. |
 
-`ERR bad_token`, `hello_first`, `bad_request` and `too_long` close the connection. `ERR not_a_node` is for an observer or an operator, and `ERR unknown_epoch` for an epoch that this witness hasn't reached. After `ERR try_later` or no reply, send the request again, on a new connection if need be.
+| Error | Why |
+|-|-|
+| `ERR bad_token`, `hello_first`, `bad_request`, `too_long` | The caller made that mistake, and the connection is closed. |
+| `ERR not_a_node`, `not_an_operator` | The request isn't one that this caller may send. |
+| `ERR unknown_epoch` | The request names an epoch that the witness hasn't reached. |
+| `ERR try_later` | The witness is busy or can't save. An observer's HELLO also gets this, and is closed, if that name already has 16 connections. Nodes and operators have no such limit. |
 
-Each observer's name may have 16 connections at once. A further HELLO gets `ERR try_later`, and is closed. Nodes and operators have no such limit.
+## A node's duties
+- Keep reporting whatever the last reply was, with well under half a lease between reports. Have one request open at a time. After `ERR try_later` or no reply, send it again, on a new connection if need be.
+- After **CONTINUE**, serve for `lease_ms`, counted from when you *sent* the report. Stop by yourself when that runs out, even if the witness is down. If you've already sent STOPPED for that epoch or a later one, don't serve, and send STOPPED with the reply's epoch.
+- After **WAIT**, you have no new permission, but what you have is good until it runs out.
+- After **open_epoch**, stop writing in the old epoch, durably mark your copy with the new one, and report. If you can't mark it, stop reporting.
+- After **catch_up**, stop writing in the old epoch, and replace your copy with the source's, along with its epoch. Do that only if the copy that you fetched is in the reply's epoch, and yours is still in an earlier one. Otherwise throw it away. Never change a copy's epoch in any other way.
+- After **STOP**, stop serving, and then send STOPPED with that epoch, so that the others needn't wait. Do the same before a planned shutdown.
+- Keep one history within an epoch, as by having one writer, and never put a write on a copy that has moved on to a later epoch.
+- Tell a client that a write is safe only once it's *protected*, or is on every member's copy while each is still in that epoch. A write is protected once a report that includes it has been answered with CONTINUE, and with `--one-writer` only if it's within that report's mark. An accepted loss or a replaced witness may still lose either kind.
 
-### What a node has to do
-- Report several times in each lease, with well under half a lease between reports, whatever the last reply was, and have one request open at a time.
-- **CONTINUE:** serve for `lease_ms`, counted from when you *sent* the report. Stop by yourself when that runs out, even if it's the witness that is down. If you've already sent STOPPED for that epoch or a later one, don't serve, and send STOPPED with the reply's epoch.
-- **WAIT:** you get no new permission, but what you have is good until it runs out.
-- **open_epoch:** stop writing in the old epoch, durably mark your copy with the new one, and report.
-- **catch_up:** stop writing in the old epoch, and replace your copy with the source's, along with its epoch. Do it only if the copy that you fetched is in the reply's epoch, and yours is still in an earlier one. Otherwise throw it away, and keep reporting. Never change a copy's epoch in any other way.
-- **STOP:** stop serving, and then send STOPPED with that epoch, so that the others needn't wait. Do the same before a planned shutdown.
-- Keep one history within an epoch, as by having one writer, and never put a write on a copy that has moved on to a later epoch. The witness compares versions, and never sees the data.
+With `--one-writer`, **the writer** also has these duties:
+- Write only under a CONTINUE that names you, and only in that reply's epoch.
+- In REPORT and STOPPED, give only what's durable, and mark what clients are to be promised. If you mark a write that no follower has, a failover has to wait for it.
+- After you restart, send STOPPED before you write again, since a follower may have writes that you lost. Give your copy's epoch, or STATUS's if the copy is lost.
+- After `writer_behind`, report again at once, since your report may only have been overtaken on its way. If your copy really lacks those writes, stop, and send STOPPED with the epoch of `newest`.
 
-The witness protects a write once a report that includes it has been answered with CONTINUE. With `--one-writer`, that goes only for the writes up to the report's mark. For a later write to survive a change of group, your own replication has to have put it on every member's copy, while each was still in that epoch. Either kind may be lost if an operator accepts a loss.
+**A follower** copies the writer's history, even after the epoch has ended, and makes no writes of its own. It reports its whole version. Its mark is the latest committed position that it knows of, or its own position if that's lower.
 
-### After a lull
-A *lull* is more than half a lease in which the witness takes in no report, as when it stalls, can't save or is out of reach. Each node whose report was current when the lull began is *awaited* for a lease after it ends. If it began at a start, every listed node is. While an awaited node has no current report, no change settles, so the first node back doesn't win alone. A STOPPED that withdraws a node's report ends its wait. An expired report still puts nobody in a group.
+## An operator's tasks
+ACCEPT_LOSS and MOVE_WRITER get the first reply in their tables that applies. A refusal changes nothing, and leaves the connection open.
 
-Here a was cut off from b and c during a lull, and every report and permission has expired. `--one-writer` is off.
+### Accepting a loss
+If the only up-to-date copy is lost, or a node has reported a version that's too high, every node gets `WAIT no_up_to_date_copy`. The cure is to give up that version, **which may lose protected writes.**
 
-    a> REPORT 1:40      WAIT settling for=b,c
-    b> REPORT 1:40 c    WAIT settling for=c
-    c> REPORT 1:40 b    WAIT opening epoch=2 for=b
-    a> REPORT 1:40      STOP outweighed epoch=2 winner=b,c
+1. If a node keeps reporting wrongly, stop it, or its next report becomes the newest again.
+2. Read the newest version and the current reports from STATUS. Just after a restart, give every healthy node time to report first.
+3. Send the newest version as `lost`, and the best one that's reported as `kept`, as in `ACCEPT_LOSS 1:55 1:50`.
 
-### Two epochs at once
-A handover waits for the nodes that it excludes, but not for those that stay. Say that a, b and c are in epoch 1, which b opened, and c is cut off. Then a may open epoch 2 and be told to continue while b, which hasn't heard yet, still has nearly a lease of permission for epoch 1. That lasts until b gets `catch_up` or its permission runs out, even if a and b lose each other meanwhile. Without `--one-writer`:
-- **Promised:** no protected write is lost. Epoch 2 opens from a copy that has them all, and once it's approved, nobody is told to continue in epoch 1. If a later group excludes b, it waits for b as it would for any node.
-- **Not promised:** that only one node serves or writes at a time. b may serve reads that miss a's new writes. Once a has reported its copy as opened, any of b's writes that it lacks are thrown away when b catches up, even if b reports them.
+| Reply | Why |
+|-|-|
+| `ERR not_an_operator` | The caller isn't in `--operators`. |
+| `ERR no_epoch` | No group has been approved yet. |
+| `ERR not_stuck` | A current report has an up-to-date copy. |
+| `ERR wrong_version` | `lost` isn't the newest version, `kept` isn't a current report's, or a current report has another version that reaches `kept`. |
+| `OK` | `kept` is now the newest, and the epoch has ended. The log names the operator and both versions. |
 
-So a CONTINUE isn't a lock. Tell a client that a write is safe only once it's protected or on every member's copy.
-
-### One writer
-With `--one-writer`, the witness says who may write, and a writer's last few writes needn't hold up a failover.
-
-A REPORT or a STOPPED may have a *mark*, `committed=POSITION`, straight after its version: "protect my writes up to here; later ones may be dropped." Leaving it out marks the whole copy. When a version reaches the newest, the newest takes its epoch, and the higher of its own position and the mark. Being up to date, and ACCEPT_LOSS, still go by whole versions. A mark that's malformed, misplaced, repeated or above the version's position is always a bad request. A good one is ignored without the option, and until the first group is approved.
-
-An epoch's *writer* is the node that was chosen to open it. Unless an operator moves the writer, that's the up-to-date member with the highest reported position. A tie goes to the old writer, and then to the first listed. Every CONTINUE, STATUS's first line and the log's line for a new epoch end with ` writer=NAME`. STATUS has `writer=-` before the first group, and from when the writer is taken off `--nodes` until the next epoch.
-
-Without a move, if the old writer is in the winning group, only its own report approves the new epoch. If that would make another member the writer, the old one gets `WAIT fencing` with its own name, until its permission has run out or it has sent STOPPED.
-
-Here b is the writer of a, b and c, and dies with writes that nobody has copied. Its permission runs out after the first line, while a keeps reporting.
-
-    b> REPORT 1:55 committed=50 a c    CONTINUE best_group epoch=1 group=a,b,c lease_ms=1000 writer=b
-    a> REPORT 1:49 committed=45 c      WAIT no_up_to_date_copy newest=1:50
-    c> REPORT 1:52 committed=48 a      WAIT settling for=a
-    a> REPORT 1:51 committed=48 c      WAIT opening epoch=2 for=c
-    c> REPORT 1:52 committed=48 a      WAIT open_epoch epoch=2 group=a,c
-    c> REPORT 2:52 committed=48 a      CONTINUE best_group epoch=2 group=a,c lease_ms=1000 writer=c
-    b> REPORT 1:55 committed=50        STOP stale_data epoch=2 winner=a,c
-
-Beside every node's duties, **a writer has to:**
-- Write only under a CONTINUE that names it, and only in that reply's epoch.
-- Report only what's durable, and mark what clients are to be promised. If it marks a write that no follower has, or leaves the mark out, a failover has to wait for that write. That goes for STOPPED too.
-- Send STOPPED after it restarts, before it writes again. A follower may have writes that the restart lost, and new ones would get the same versions. Give the copy's epoch, or STATUS's if the copy is lost.
-- Report again after `writer_behind`, since the report may only have been overtaken on its way. That reply ends no epoch or permission. If its copy really lacks those writes, it has to stop, and send STOPPED with the epoch of `newest`.
-
-**A follower has to** copy the writer's history, make no writes of its own, and report its whole version. Its mark is the latest committed position that it knows of, or its own position if that's lower.
-
-| Promise | With the option | Without it |
-|-|-|-|
-| Once a report is answered with CONTINUE, no later epoch starts without | its writes up to the mark | any of its writes |
-| Two nodes never have permission as the writer at once | yes, even across restarts and accepted losses | no |
-
-An accepted loss or an empty folder may still lose protected writes. Even with the option, a follower that's still in the old epoch may serve reads that miss new writes.
-
-The option may be turned on or off at a restart. Once it's on, the current epoch's opener is the writer at once, while permission that was given without it may still be running. So pause writes and let the copies catch up before you turn it on, and then write only under a CONTINUE that names the writer.
+The next group is chosen as usual. Until its epoch opens, the lost copy can still come back and win, and if it's from a later epoch than `kept`, it may lack some of that copy's writes. After `ERR try_later` or no reply, look at STATUS, since the loss may have been accepted without being logged.
 
 ### Moving the writer
-Before maintenance on the writer's machine, an operator can have another member take over. Here b is the writer of a, b and c, and ops is an operator. b's permission runs out before c's first report.
+Before maintenance on the writer's machine, send `MOVE_WRITER c` to have the member c take over. **An OK doesn't promise that it will.** Shut the old writer down only once STATUS shows `writer=c` and a `newest` in the new epoch. If it shows another writer, ask again.
 
-    ops> MOVE_WRITER c                 OK
-    ops> STATUS                        OK nodes=3 epoch=1 ended=true group=a,b,c newest=1:40 writer=b moving_to=c
-    b> REPORT 1:46 committed=42 a c    WAIT settling for=a,c
-    a> REPORT 1:45 committed=42 b c    WAIT settling for=c
-    c> REPORT 1:43 committed=42 a b    WAIT open_epoch epoch=2 group=a,b,c
-    c> REPORT 2:43 committed=42 a b    CONTINUE best_group epoch=2 group=a,b,c lease_ms=1000 writer=c
-    ops> STATUS                        OK nodes=3 epoch=2 ended=false group=a,b,c newest=2:42 writer=c
-
-Shut b down once STATUS shows `writer=c` and a `newest` in the new epoch. If it shows another writer, ask again.
-
-The reply is the first of these that applies. A refusal changes nothing, and leaves the connection open.
-
-| Reply to MOVE_WRITER | Why |
+| Reply | Why |
 |-|-|
 | `ERR not_an_operator` | The caller isn't in `--operators`. |
 | `ERR no_writer` | `--one-writer` is off, or STATUS shows `writer=-`. |
 | `ERR not_a_member` | The name isn't in the approved group. |
 | `OK` | The log names the operator and the node. |
 
-A move ends the epoch, and is *pending* until the next one is approved. Meanwhile STATUS's first line ends with ` moving_to=NAME`. A later move replaces it, and a restart of the witness drops it. Naming the current writer only drops a pending move. An epoch that has ended stays ended.
+A move ends the epoch, and STATUS's first line ends with ` moving_to=c` until the next one is approved. A later move replaces it, and a restart of the witness drops it. Naming the current writer only drops a pending move, and an epoch that has ended stays ended.
 
-Groups are ranked and settled as usual. If the named node is in the winning group, it's the next writer, even if another copy is longer, so writes above the mark may be dropped. There's no `writer_report` wait, and any node's report may approve the epoch. But first:
-- The old writer's permission has to run out, unless it sends STOPPED. Until then the members get `WAIT fencing`.
-- The named node has to be up to date. Until then they get `WAIT moving for=NAME newest=VERSION`, so a follower has to go on copying from the old writer after the epoch has ended. **Nobody gets permission during this wait,** which ends four leases after the latest accepted move. To end it sooner, name another member, or the current writer to drop the move.
+If c is in the winning group, it becomes the writer once the old one has been fenced and c is up to date. Any node's report can approve that, and writes above the mark may be dropped. **Nobody gets permission while c catches up,** so that wait ends four leases after the move, or sooner if you name another member. If c is still behind then, or isn't in the winning group, the writer is chosen as usual. If that's another node, the log says that the move wasn't followed, and names both.
 
-All goes as without a move if the named node isn't in the winning group. The same goes if it's behind once those four leases are up. It isn't waited for at all if its copy hasn't joined the epoch or that isn't open yet, since nobody is told to catch up in an epoch that has ended. The move stays pending until an epoch is approved, and if that has another writer, the log says that the move wasn't followed, and names both. A move chooses one epoch's writer at most, so if its node is overtaken before it opens that epoch, the one after has the usual choice.
+### Turning on `--one-writer`
+The option may be turned on or off at a restart. The epoch's opener is then the writer at once, while permission that was given without the option may still be running. So pause writes and let the copies catch up before you turn it on.
 
-### Accepting a loss
-If the only up-to-date copy is lost, or a node has reported a version that's too high, every node gets `WAIT no_up_to_date_copy`. The cure is for an operator to accept the loss. **Protected writes may be lost by it.** If a node keeps reporting wrongly, stop it first, or its next report becomes the newest again.
-
-STATUS shows the newest version, and each *current* report. Here a has died at 1:55, b has kept reporting, and ops is an operator.
-
-    b> REPORT 1:50                 WAIT no_up_to_date_copy newest=1:55
-    ops> ACCEPT_LOSS 1:55 1:50     OK
-    b> REPORT 1:50                 WAIT open_epoch epoch=2 group=b
-    b> REPORT 2:50                 CONTINUE best_group epoch=2 group=b lease_ms=1000
-    a> REPORT 1:55                 STOP stale_data epoch=2 winner=b
-
-The reply is the first of these that applies. A refusal changes nothing, and leaves the connection open.
-
-| Reply to ACCEPT_LOSS | Why |
-|-|-|
-| `ERR not_an_operator` | The caller isn't in `--operators`. |
-| `ERR no_epoch` | No group has been approved yet. |
-| `ERR not_stuck` | A current report has an up-to-date copy. |
-| `ERR wrong_version` | `lost` isn't the newest version, `kept` isn't a current report's, or a current report is ahead of `kept` (as high in both parts, and higher in one). |
-| `OK` | It's saved, and the log names the operator and both versions. |
-
-`kept` becomes the newest version, and the epoch ends. No permission ends, and no report is withdrawn. The next group is chosen, fenced and opened as usual, and only later reports count toward settling it. Until its epoch opens, any copy that comes back and reaches the newest version becomes the newest. So the lost copy can win after all, and if it's from a later epoch than `kept`, it may lack some of that copy's writes.
-
-After `ERR try_later` or no reply, the acceptance may have been saved without being logged. A repeat is then refused, so look at STATUS.
-
-### An epoch that the witness doesn't know
-If a REPORT gets `ERR unknown_epoch`, either the node is wrong or the witness has lost epochs, as when a file was cut short or it has run on the wrong folder. A stale node could then win. So for a lease, or until that node sends a report that's taken in, no epoch is approved, and any change that's needed counts as unsettled. A group that works carries on. The log names the node and its epoch when the hold begins.
-
-    c> REPORT 2:90 a    ERR unknown_epoch
-    b> REPORT 1:40      WAIT unknown_epoch for=c
-
-**If the node is wrong, stop it. Otherwise replace the witness.** Don't just stop a node that's right, since the hold would end and its protected writes could be lost.
+### When a node reports an unknown epoch
+The log names the node and its epoch when the hold begins. Either the node is wrong, or the witness has lost epochs, as when a file was cut short or it's on the wrong folder. **If the node is wrong, stop it. Otherwise replace the witness.** Don't stop a node that's right, since the hold would end and its protected writes could be lost.
 
 ### Replacing the witness
-If the witness's folder is lost or damaged, or has lost epochs, make sure that the old witness has stopped, and start one with an empty folder and the nodes that remain. Give it the longest lease that a node may still hold, which is the earlier one if `--lease` was shortened lately, or it won't wait long enough for the nodes that are left out. It then goes by the newest copy among them, which is the longest of the latest epoch, even if a copy from an earlier epoch is longer. It skips a billion epochs, so nodes need 64 bits for one. A node that was left out can be listed again later, and its old copy counts as stale. But if none of the remaining copies had joined any of the lost witness's epochs, the new one can't tell which to skip, so erase a node's copy before you list it again.
+Do this if the witness's folder is lost or damaged, or has lost epochs. Do it too if a file there may have been cut short, which a start can't always detect. **Never restore the folder from a backup,** since the witness would forget what it had approved.
 
-Never restore the folder from a backup, since the witness would forget what it had approved. For the same reason, use an empty folder if a file in it may have been cut short, which a start can't always detect. Set `BACKUP_SENT=none` to stop the log from asking for backups.
+1. Make sure that the old witness has stopped.
+2. Start one with an empty folder and the nodes that remain. Give it the longest lease that a node may still hold, which is the earlier one if `--lease` was shortened lately.
+
+The new witness goes by the longest copy of the latest epoch, even if a copy from an earlier epoch is longer. It skips a billion epochs, so nodes need 64 bits for one. A node that was left out can be listed again later, and its old copy counts as stale. But if none of the remaining copies had joined an epoch, the witness can't tell which to skip, so erase that node's copy first.
 
 ## What's proved
-These hold for any reports, as long as the clock doesn't go back and the witness's folder stays intact. An epoch's *opener* is the node whose copy it starts from.
+`stet prove` shows that the code which decides and saves keeps these promises, for any requests in any order. It assumes that the clock doesn't go back, that the folder stays intact, and that Stet's libraries save changes and check tokens rightly.
 
-**Which group wins**
-- When a group is approved, and whenever a node is told to continue, every member's latest report is less than a lease old and names every other member, and some member's copy is up to date.
-- The group that's approved beats every other that can win, in the order at the top of this page, with the weights in the witness's list.
-- If a node's latest report was answered with STOP, sending STOPPED doesn't withdraw that report.
-- A version that reaches the newest, in both epoch and position, becomes the newest. With `--one-writer`, it counts only up to its mark, as "One writer" says. That goes for every REPORT and STOPPED that isn't refused, even one that gets WAIT or STOP.
-- Once a group has been approved, neither part of the newest version goes back, except by an accepted loss.
-- A REPORT or a STOPPED is refused for its epoch exactly when that's later than the last one approved. Before the first group, any epoch up to 2^62 is accepted. A refused STOPPED changes nothing. A refused REPORT only holds up any change of group or epoch, for a lease or until one of that node's reports is taken in.
+- **The right group wins.** An approved group is the best one, in the order given above. Whenever a group is approved or a member is told to continue, the members' current reports all name each other, and one has an up-to-date copy.
+- **Only one side serves.** After a node gets a CONTINUE, no group without it is approved or told to continue, until the lease and a tenth more have passed or it has sent STOPPED for that epoch or a later one. This holds across accepted losses, moves and restarts, even with other settings.
+- **There's only one writer,** with `--one-writer`. If that CONTINUE named the node as the writer, none names another for just as long. Each writer is chosen as this page says, and is only told to continue while it's up to date.
+- **Protected writes are kept.** Every group that's told to continue later has a copy that reaches the protected version, and epochs are opened and caught up only from such a copy. No copy from an earlier epoch is told to continue. After the first group, only an accepted loss lowers the newest version, and the version that it keeps is then protected in place of any that it gives up.
+- **A handover comes neither early nor late.** A report approves a new epoch exactly when one is needed, reports have settled, the losers are fenced, and any wait for a start, a move or the old writer is over. Lulls and holds begin and end as described, and a move's wait ends after four leases. No epoch's number is used again.
+- **Nodes are told the right thing.** The members of a group that works are told to continue or catch up, apart from a writer that's behind. Nodes outside the best group are told to stop once any change has settled and a start has been waited out. Its members never are. A STOP or a CONTINUE gives the true reason, and confirming a STOP doesn't withdraw the node's report.
+- **An operator's requests follow their tables.** A refusal changes nothing, and neither request ends a permission or shortens the wait after a start.
+- **Decisions are saved before they're answered.** With the same list of nodes, what's saved reads back exactly, and an epoch that has ended is never resumed. Reports, permissions and a pending move aren't saved.
+- **Nobody speaks for another.** A report or a STOPPED counts only for the node whose token opened the connection. A loss or a move needs a listed operator's token, and STATUS needs a token.
+- **The words match the decisions.** A request that isn't refused as bad is read with the numbers and listed names that were sent. CONTINUE, STOP, `open_epoch` and `catch_up` give the epoch and the members that were decided.
+- **Deciding on a report always ends,** and can't panic unless the epoch's number overflows.
 
-**What a CONTINUE promises,** through any later reports, confirmations, accepted losses, moves and restarts on the same folder, even with another lease or list of nodes, or with `--one-writer` switched
-- No group without that node is approved or told to continue, until the lease and a tenth more have passed, or the node has sent STOPPED for that epoch or a later one.
-- The version that the node reported is protected, or only up to its mark if `--one-writer` was on then. Every group that's told to continue has a copy that reaches it, and epochs are opened and caught up only from such a copy. If an operator accepts a loss and keeps a version that doesn't reach it, the kept one is protected in its place.
-- No copy from an earlier epoch is told to continue. A member may still be serving in one, as "Two epochs at once" says.
-- If it named the node itself as the writer, no CONTINUE names another until the lease and a tenth more have passed, or the node has sent STOPPED for that epoch or a later one.
+The proofs compare versions. They can't show that a node does its duties, or that its data matches its version.
 
-**The writer,** with `--one-writer`
-- A new epoch's writer is chosen as "One writer" and "Moving the writer" say. Any writer that a CONTINUE names is that epoch's opener, and without the option it names none.
-- The writer is only told to continue while its copy is up to date.
-- An operator's MOVE_WRITER is accepted or refused exactly as its table says, and a refusal changes nothing.
-- Naming another member only ends the epoch and leaves that move pending. Naming the writer only drops a pending move.
-- From four leases after the latest accepted move, nobody gets `WAIT moving`, and a named node that's behind has no part in when an epoch is approved, or who writes in it.
-- No other request starts or changes a move, and it's gone once an epoch is approved or the witness restarts. It has no part in which group is best.
+## What's only tested
+`stet test --scripts` checks these.
 
-None of that promises that the named node gets to write. After an OK, another node may become the writer, so check STATUS.
-
-**When each reply is given**
-- While the approved group is connected and has an up-to-date copy, and its epoch is open and hasn't ended, its members are told to continue. One whose copy hasn't joined is told to catch up, and a writer that isn't up to date gets `writer_behind`. That lasts until there's a better group and reports have settled.
-- A report approves a new epoch exactly when all of these hold:
-  - Some group can win, and either it's better than the approved group, or the current epoch has ended or can't be opened.
-  - Reports have settled: every node that isn't silent has reported since a change was first needed, and no silent node is awaited. The very first group needs a report from every node.
-  - No refused report is holding things up.
-  - The excluded nodes' permission has ended, and so has the old writer's if it's being replaced.
-  - Since the witness started, a lease and a tenth more have passed, going by the longer of the new and the saved lease.
-  - If a move chooses the writer, the named node is up to date. Otherwise, if the old writer is in the group, the report is its own.
-- Nodes are awaited just as "After a lull" says. With no lull, none is.
-- A node outside the best group is told to stop, but if that group needs a new epoch, only once reports have settled, no refused report holds things up and a start has been waited out. No member of the best group ever is.
-- A STOP or a CONTINUE gives the true reason, as in the table of replies.
-- Only a member of the approved group is told to open its epoch or to catch up, and only if the epoch hasn't ended and the member's copy isn't in it yet.
-- Once a member has confirmed stopping in the current epoch, nobody is told to continue in it. No report ends an epoch except by starting the next. Each approved group's epoch is one more than the last, apart from a replacement's skip.
-- Deciding on a report always ends, and can't panic unless the epoch's number overflows.
-
-**Accepting a loss**
-- An operator's ACCEPT_LOSS is accepted or refused exactly as its table says, and a refusal changes nothing.
-- An acceptance takes the newest version from `lost` to `kept`, ends the epoch, and has every node that isn't silent report again before the next group settles. It changes no permission, report, wait after a start or epoch's number.
-
-**Saving**
-- Every change saves the witness's *record*: the epoch, its members and opener, whether it has ended, the newest version and the longest lease. Reports, permissions and a pending move aren't saved.
-- Once a group has been approved, a start leaves the saved lease as it was. A report that's taken in raises it to the run's own, and makes it just that once the start has been waited out.
-- A CONTINUE, a WAIT or a STOP is only given once the record is saved. So is the OK to a STOPPED, an ACCEPT_LOSS or a MOVE_WRITER.
-- The record reads back exactly. If the list of nodes has changed, the members and the opener keep their names, nobody takes the place of a missing opener, and the epoch ends if a member is missing, but not for any other change.
-- No start or request lowers the saved epoch or, after the first group, the newest version, except that an acceptance goes from its `lost` to its `kept` as it ends the epoch. None resumes an epoch that has ended, or shortens the saved lease, except to the run's own once its start has been waited out. These four are also checked on every change.
-
-**Names**
-- A report or a confirmation counts only for the node whose token opened the connection, and STATUS needs a token. A loss or a move is accepted only on a connection whose token's name is in the list of operators.
-- A request that isn't refused as bad is read with the numbers and names that were sent, apart from heard nodes that aren't listed. Its mark is never above its position.
-- CONTINUE, STOP, `open_epoch` and `catch_up` name just the members of the group that was decided. A CONTINUE names the writer that was decided.
-
-### Where the proofs stop
-They take Stet's libraries at their word that a finished change is on disk, and that a token is its owner's. They compare versions, and can't show that a node does its duties or that its data matches its version. They cover the functions that decide, save and read back, and only part of how the server joins those together.
-
-These are only tested:
-- That a cluster recovers over many reports, and that the writes themselves survive. A simulated cluster tries that with splits, delays, slow clocks, a witness that stalls, slow catch-ups, two epochs at once, restarts that change the list of nodes, accepted losses, and a replaced witness. It also runs with `--one-writer`, marks, writers that crash and lose their last writes, and moves.
-- That the server starts from the whole saved record, gives those functions its settings, the right time and each request that it reads, and sends the reply that it worded. One test has a report wait behind another change, to show that it's judged by the time at which it's decided. For REPORT, ACCEPT_LOSS and MOVE_WRITER, it's proved that the clock is read inside the change.
-- That the server keeps the hold that a refused REPORT starts, and what it says of a damaged folder.
-- That the heaviest side wins after a lull, if every node is back within a lease.
-- That valid tokens, requests and settings are accepted, that `--nodes` and `--operators` are read rightly, and that a listed operator is treated as one.
-- That a misplaced or repeated mark is refused, and that every CONTINUE names a writer with `--one-writer`.
-- That the replies without `--one-writer`, or without a move, are what they were before those existed.
-- STATUS, the words of a refusal and of the log, which of the other WAIT replies is given and what it says, and that tokens stay out of replies and the log.
-- The limit on an observer's connections, and that one which leaks them can't lock a node out.
-- Saving through crashes, power failures and disk faults.
+- A cluster recovers, and the writes themselves survive. A simulated cluster tries that with splits, delays, slow clocks, stalls, restarts, crashing writers, moves, accepted losses and a replaced witness.
+- The heaviest side wins after a lull, if every node is back within a lease.
+- Saving survives crashes, power failures and disk faults.
+- The server joins the proved parts together rightly. It starts from all that was saved, passes on its settings and each request with the right time, keeps a hold, and sends the reply that it worded.
+- Valid tokens, requests and settings are accepted, and bad ones are refused. A listed operator is treated as one.
+- STATUS, the log, the errors, the other WAIT replies and exit codes 0 to 4 are as described. With `--one-writer`, every CONTINUE names a writer.
+- Tokens stay out of replies and the log, and an observer that leaks connections can't lock a node out.
+- The example at the top of this page prints what it shows.
 
 ## The source
-main.stet starts the server, talk.stet handles a connection, and protocol.stet has the text. state.stet saves each decision before it's sent, in the form that saved_record.stet gives. witness.stet decides who has permission, and ranking.stet finds the best group. histories.stet is only for proofs, and follows a CONTINUE or a STOP through later events. splits.tests has the simulated cluster, whose nodes follow the list above.
+NOTES.md has the rules that must always hold, and the smaller ones that this page leaves out.
+
+| In src/ | What it has |
+|-|-|
+| main.stet, talk.stet, protocol.stet | These start the server, handle a connection, and read and write its lines. |
+| state.stet, records.stet, saved_record.stet | These save each decision before it's sent. |
+| witness.stet, witness_decisions.stet | These take in each request, and decide who has permission. |
+| ranking.stet | This finds the best group. |
+| cluster.stet, groups.stet, versions.stet, verdicts.stet | These are the small types that the rest share. |
+| witness_rules.stet, witness_terms.stet, histories.stet | These are only for the proofs. The last follows a CONTINUE or a STOP through all that can happen later. |
+| main.tests, splits.tests | One runs the real server on a simulated machine, and the other has the simulated cluster. |
+
+The scripts in test/ run the built server on real sockets.

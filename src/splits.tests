@@ -394,7 +394,7 @@ fn World.obey(edit self, node: Node, order: Order, asked_at: MonotonicTime) {
     :serve(epoch, group, lease, writer) => {
       if @machines[node].given_up is some(last) and epoch <= last { return @give_up(node, last) }
 
-      // Every node's clock is as slow as NOTES.md allows for.
+      // Every node's clock is as slow as README.md allows for.
       @machines[node].permission = Permission {
         epoch,
         group,
