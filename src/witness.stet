@@ -238,7 +238,6 @@ pub fn Witness.report(
 
   @take_in(node, hears, version, mark, now)
   verdict = @decide(node, now)
-  prove @candidates[node]?.version == version
   if verdict is :stop(_, _, _) { @told_to_stop.add(node) } else { @told_to_stop.remove(node) }
   verdict
 }
