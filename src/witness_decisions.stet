@@ -67,13 +67,9 @@ fn Witness.decide(edit self, node: Node, now: MonotonicTime) -> Verdict {
     return :wait(reason)
   }
 
-  // Then the winner's members wait for each of these in turn, and the new epoch is approved.
-  handover = @plan_handover(survey, winner, now)
-  obstacle = @wait_for_fencing(handover, node)
-    else @wait_for_move(handover, survey)
-    else @wait_for_writer(handover, node)
-  prove (obstacle is none)
-    == (@has_fenced(winner, now) and @is_writer_ready(before, node, winner, now))
+  // Then the next epoch is planned, and it's approved once nothing stands in the way.
+  handover = @plan_handover(winner, now)
+  obstacle = @obstacle_to(handover, node, now)
   if obstacle is none { @approve(handover) }
   if obstacle is some(reason) and winner.has(node) { return :wait(reason) }
 
@@ -127,10 +123,14 @@ fn Witness.wait_to_settle(self, now: MonotonicTime) -> WaitReason? {
   if missing.is_empty() { none } else { :settling(missing) }
 }
 
-fn Witness.plan_handover(self, survey: Survey, winner: Group, now: MonotonicTime) -> Handover {
+fn Witness.plan_handover(self, winner: Group, now: MonotonicTime) -> Handover {
+  proved require holds_copy_of(@candidates, winner, @record.newest)
+
+  claim result.winner == winner and @is_planned(result, now)
+
   successor = @successor_in(winner, now)
   opener = successor
-    else survey.opener_for(winner)
+    else @survey().opener_for(winner)
     else panic("a group that can win has an up-to-date copy")
   Handover { winner, opener, follows_move: successor is not none }
 }
@@ -147,15 +147,31 @@ fn Witness.successor_in(self, winner: Group, now: MonotonicTime) -> Node? {
   if winner.has(named) and can_be_ready { named } else { none }
 }
 
+// The winner's members wait for each of these in turn.
+fn Witness.obstacle_to(self, handover: Handover, node: Node, now: MonotonicTime) -> WaitReason? {
+  proved require @is_planned(handover, now)
+
+  claim result is none | some(:fencing(_, _) | :moving(_, _) | :writer_report(_))
+  claim (result is none)
+    == (@has_fenced(handover.winner, now) and @is_writer_ready(self, node, handover.winner, now))
+
+  @wait_for_fencing(handover, node, now)
+    else @wait_for_move(handover)
+    else @wait_for_writer(handover, node)
+}
+
 // Every excluded node's permission has to end. A writer that's being replaced is waited for even if
 // it stays, or two nodes could write. Unless a move has decided that, only its own report can.
-fn Witness.wait_for_fencing(self, handover: Handover, node: Node) -> WaitReason? {
-  claim result is none | some(:fencing(_, _))
-
+fn Witness.wait_for_fencing(
+  self,
+  handover: Handover,
+  node: Node,
+  now: MonotonicTime,
+) -> WaitReason? {
   Handover { winner, opener, follows_move } = handover
   is_replaced = follows_move or (node == @writer() and opener != node)
   holdouts = groups.matching(other => {
-    @permissions[other] is not none
+    is_running(@permissions[other], now)
       and (not winner.has(other) or (other == @writer() and is_replaced))
   })
 
@@ -163,8 +179,8 @@ fn Witness.wait_for_fencing(self, handover: Handover, node: Node) -> WaitReason?
 }
 
 // On a busy cluster a follower is usually a few writes behind, until the writer has stopped.
-fn Witness.wait_for_move(self, handover: Handover, survey: Survey) -> WaitReason? {
-  is_behind = handover.follows_move and not survey.is_up_to_date(handover.opener)
+fn Witness.wait_for_move(self, handover: Handover) -> WaitReason? {
+  is_behind = handover.follows_move and not @survey().is_up_to_date(handover.opener)
   if is_behind { :moving(handover.opener, @record.newest) } else { none }
 }
 
@@ -225,8 +241,6 @@ fn Witness.answer(
       and holds_copy_of(@candidates, winner, @record.newest)
   }
 
-  claim identical(self, Witness { ..old self, permissions: @permissions })
-
   if winner.has(node) { return @renew(node, :best_group, now) }
   :stop(survey.why_excluded(node, winner), @record.epoch, winner)
 }
@@ -237,7 +251,14 @@ fn Witness.renew(edit self, node: Node, reason: CarryOnReason, now: MonotonicTim
     or (@record.opener is some(opener) and @has_newest(opener))
   proved require holds_copy_of(@candidates, @record.group, @record.newest)
 
+  // These say all that it does, so that decide's proof needn't look inside.
+  claim @is_answer_to_member(node, reason, result)
   claim identical(self, Witness { ..old self, permissions: @permissions })
+  claim every other in 0..max_nodes {
+    is_renewed = other == node and result is :carry_on(_, _, _, _, _)
+    @permissions[other]
+      == if is_renewed { slow_clock_end(now, @lease) } else { old @permissions[other] }
+  }
 
   // A writer that had lost writes would give new ones the same versions, even if it first copied
   // from a follower, since another may be further on.

@@ -56,6 +56,32 @@ spec fn Witness.has_best_group(self) -> Bool {
   @record.epoch > 0 and @survey_against(@record).is_best(@record.group)
 }
 
+// What a member of the approved group is told, while that group keeps its epoch.
+spec fn Witness.is_answer_to_member(
+  self,
+  node: Node,
+  reason: CarryOnReason,
+  verdict: Verdict,
+) -> Bool {
+  Record { epoch, group, opener, newest, .. } = @record
+  if node == @writer() and not @has_newest(node) {
+    verdict == :wait(:writer_behind(newest))
+  } else if newest.epoch != epoch {
+    if node == opener {
+      verdict == :wait(:open_epoch(epoch, group))
+    } else {
+      verdict is :wait(:opening(_, _))
+    }
+  } else if not @has_joined(node) {
+    verdict is :wait(:catch_up(_, _, source))
+      and verdict == :wait(:catch_up(epoch, group, source))
+      and group.has(source)
+      and @has_newest(source)
+  } else {
+    verdict == :carry_on(reason, epoch, group, @lease, @writer())
+  }
+}
+
 // ## Taking in a report
 
 // This node's hold now ends at `end`, and no other's has changed.
@@ -179,6 +205,17 @@ spec fn Witness.follows_move(self, before: Witness, winner: Group, now: Monotoni
     and @record.newest.epoch == before.record.epoch
     and now < accepted_at + @lease * 4
   winner.has(named) and (@has_newest(named) or is_following)
+}
+
+// The opener is the node that a move names, or else the usual choice.
+spec fn Witness.is_planned(self, handover: Handover, now: MonotonicTime) -> Bool {
+  Handover { winner, opener, follows_move } = handover
+  follows_move == @follows_move(self, winner, now)
+    and if follows_move {
+      opener == @pending_move?.to
+    } else {
+      @survey_against(@record).is_next_opener(opener, winner)
+    }
 }
 
 // With a move to follow, its node is up to date and the old writer's permission has ended.
