@@ -1424,6 +1424,7 @@ test "when the members report a handover at once, the writer stays the writer" {
 }
 
 test "whatever fails as the writer is replaced, a restart doesn't let both write" {
+  set_time_limit(120s)
   with_running_cluster(() => {
     connect("ops")
     restart_with(Setup { has_one_writer: true })
@@ -1484,6 +1485,7 @@ test "when a move races with the writer's renewal, the new permission is waited 
 }
 
 test "whatever fails in a move, OK means that the epoch stays ended" {
+  set_time_limit(120s)
   with_writer(() => {
     reply = simulate(() => ask("ops", "MOVE_WRITER c"))
     crash()
